@@ -6,4 +6,6 @@ pub const max_time = (1 << 62) - 1
 pub const max_period = 1 << 60
 
 pub type Time = Int where -max_time <= it <= max_time
-pub type Period = Int where 1 <= it <= max_period
+
+// A period of one tick has no phase, since every event would be on its beat.
+pub type Period = Int where 2 <= it <= max_period

@@ -1,0 +1,57 @@
+// What a detector accepts, and how it counts it.
+
+import rhythm { Detector, Settings }
+
+const max_time = (1 << 62) - 1
+const usual = Settings { shortest: 50, longest: 300, tolerance: 3 }
+
+test "a range of periods that's empty or too large is refused" {
+  (shortest, longest) = each((1, 9), (-5, 9), (10, 9), (10, (1 << 60) + 1))
+  expect Detector(Settings { shortest, longest, tolerance: 0 }) fails :period_range
+}
+
+test "a tolerance is refused if an event could be on two beats" {
+  tolerance = each(-1, 25, Int.max_value())
+  expect Detector(Settings { ..usual, tolerance }) fails :tolerance
+  _ = Detector(Settings { ..usual, tolerance: 24 })
+}
+
+test "the candidates cover the range closely" {
+  periods = Detector(usual).candidates().map(candidate => candidate.period)
+  expect 49.9 < periods[0] <= 50.0 and 300.0 <= periods[periods.size - 1] < 300.6
+  for at in 1..periods.size { expect 1.0 <= periods[at] / periods[at - 1] < 1.002 }
+}
+
+test "events land in the bin for their phase" {
+  var detector = Detector(Settings { shortest: 128, longest: 128, tolerance: 3 })
+  detector.add_all([10, 10, 100, 139])
+  [candidate] = detector.candidates() else panic("one period has one candidate")
+  expect candidate.counts[5] == 3 and candidate.counts[50] == 1
+}
+
+test "a batch with a refused event adds nothing" {
+  var detector = Detector(usual)
+  detector.add(10)
+  before = detector.candidates()
+  expect detector.add_all([9]) fails :out_of_order(9)
+  expect detector.add_all([20, 30, 29]) fails :out_of_order(29)
+  expect detector.add_all([20, max_time + 1]) fails :out_of_range(max_time + 1)
+  expect detector.add(Int.min_value()) fails :out_of_range(Int.min_value())
+  expect detector.times == [10] and detector.candidates() == before
+}
+
+test "every histogram counts each accepted event once" (times: List<Int>) {
+  var detector = Detector(Settings { shortest: 62, longest: 66, tolerance: 3 })
+  var accepted = List<Int>()
+  for time in times {
+    if -max_time <= time <= max_time and accepted.all(earlier => earlier <= time) {
+      detector.add(time)
+      accepted.push(time)
+    } else {
+      expect detector.add(time) fails _
+    }
+  }
+
+  expect detector.times == accepted
+  expect detector.candidates().all(candidate => candidate.counts.sum() == accepted.size)
+}
