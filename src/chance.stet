@@ -1,0 +1,78 @@
+// Scores a schedule by how unlikely it is that chance alone would fill so many of its cycles, with
+// events so close to its beats.
+
+import ./schedule { Hit, Schedule }
+import ./search { Search }
+import ./ticks { Time }
+
+// How a stream would look to a schedule that has nothing to do with it.
+pub type Chance { search: Search, first: Time, last: Time, windows: List<Window> }
+
+// The ticks within `reach` of a beat. `coverage` is the chance that an event is among them when the
+// beat is placed at random.
+type Window { reach: Int, width: F64, coverage: F64 }
+
+pub fn Chance.new(search: Search, times: [Time]) -> Chance {
+  require times.size > 0
+
+  gaps = List.filled_by(times.size - 1, at => Int(times[at + 1]) - times[at])
+  grain = clock_grain(gaps, search)
+
+  // Narrower windows give credit to events that cluster more tightly than they had to.
+  var windows = List<Window>()
+  for halvings in 0..=search.tolerance.bit_width() {
+    reach = search.tolerance >> halvings
+    width = (2 * reach + 1).round_up(grain)
+    covered = F64(gaps.sum(gap => min(gap, width))) + F64(width)
+    windows.push(Window {
+      reach,
+      width: F64(width),
+      coverage: covered / (F64(gaps.sum()) + F64(width)),
+    })
+  }
+
+  Chance { search, first: times[0], last: times[times.size - 1], windows }
+}
+
+// Times from a coarse clock, such as dates given in seconds, line up exactly far more often than
+// chance would suggest. Returns that clock's step. One that's long enough to be a period isn't
+// blamed on the clock.
+fn clock_grain(gaps: [Int], search: Search) -> Int {
+  var grain = 0
+  for gap in gaps { grain = grain.gcd(gap) }
+  if 0 < grain < search.shortest { grain } else { 1 }
+}
+
+// Estimates the logarithm of the odds against chance doing this well at any period and phase.
+// `closest` has the closest event to each beat that was filled.
+pub fn Chance.score(self, schedule: Schedule, closest: [Hit]) -> F64 {
+  beats = schedule.first_beat_from(@last + @search.tolerance + 1)
+    - schedule.first_beat_from(@first - @search.tolerance)
+  range = (F64(@search.longest) / F64(@search.shortest)).ln()
+
+  var best = -F64.infinity()
+  for window in @windows {
+    filled = closest.count(hit => hit.offset.abs() <= window.reach)
+    if filled == 0 { break }
+
+    // The more schedules there are to tell apart, the better the luckiest of them does.
+    phases = max(schedule.period_in_ticks() / window.width, 1.0)
+    periods = 1.0 + range * F64(@last - @first) / window.width
+    best = max(best, surprise(filled, beats, window.coverage) - (phases * periods).ln())
+  }
+
+  best
+}
+
+// Chernoff's bound: so many successes have a probability of at most e to the minus this.
+fn surprise(successes: Int, trials: Int, probability: F64) -> F64 {
+  expected = F64(trials) * probability
+  if F64(successes) <= expected { return 0.0 }
+
+  from_successes = F64(successes) * (F64(successes) / expected).ln()
+  if successes == trials { return from_successes }
+
+  // This form stays accurate when nearly all of a vast number of trials are failures.
+  share = F64(successes) / F64(trials)
+  from_successes + F64(trials - successes) * ((-share).log1p() - (-probability).log1p())
+}

@@ -1,0 +1,43 @@
+import ./schedule { closest_to_each_beat, fine_per_tick }
+
+const usual = Search { shortest: 40, longest: 400, tolerance: 8 }
+
+fn score_of(period: Int, times: [Time]) -> F64 {
+  schedule = Schedule { start: 0, period: i128(period) * fine_per_tick }
+  Chance(usual, times).score(schedule, closest_to_each_beat(schedule.hits(times, usual.tolerance)))
+}
+
+const jittered: List<Time> = [0, 107, 194, 305, 400, 492, 606, 701]
+
+test "a period scores higher than its half and its double" {
+  expect score_of(100, jittered) > score_of(each(50, 200), jittered)
+}
+
+test "a tighter cluster scores higher" {
+  expect score_of(100, [0, 101, 199, 300, 400, 499, 601, 701]) > score_of(100, jittered)
+}
+
+test "an empty cycle lowers the score" {
+  expect score_of(100, jittered.filter(time => time != 400)) < score_of(100, jittered)
+}
+
+test "bursts score as single events do" {
+  tripled = jittered.flat_map(time => [time, time, time])
+  expect score_of(100, tripled) == score_of(100, jittered)
+}
+
+test "filling every cycle means nothing when events are everywhere" {
+  expect score_of(100, List.filled_by(1000, at => Time(at))) <= 0.0
+  expect score_of(100, List.filled_by(1000, at => Time(at * 20))) <= 0.0
+}
+
+expect clock_grain([60, 0, 90], usual) == 30
+expect clock_grain([100, 200], usual) == 1
+
+test "the surprise of ten heads in ten tosses is exact, and that of five is nothing" {
+  expect surprise(10, 10, 0.5).is_near(1024.0.ln(), 1e-9)
+  expect surprise(5, 10, 0.5) == 0.0
+
+  // Nine or more heads come up 11 times in 1024.
+  expect 3.0 < surprise(9, 10, 0.5) <= (1024.0 / 11.0).ln()
+}
