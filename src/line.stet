@@ -1,0 +1,118 @@
+// Fits straight lines to how early or late events are. If that grows from beat to beat, the period
+// is wrong by the line's slope.
+
+pub data Point { beat: Int, offset: F64 }
+
+// A line is held by one of its points near the data, so that far-off beats cost no precision.
+pub data Line { through: Point, slope: F64 }
+
+// The slopes that a line may have.
+pub data Slopes { low: F64, high: F64 }
+
+fn Line.miss(self, point: Point) -> F64 {
+  point.offset - @through.offset - @slope * F64(point.beat - @through.beat)
+}
+
+// A consensus looks at no more than this, so its cost doesn't grow with the stream.
+const sampled_beats = 128
+const points_per_beat = 4
+const anchor_count = 32
+
+// Returns the line through two points that passes closest to a point on the most beats. A point
+// that it misses by more than `reach` has no pull on it. The points are in order of their beats.
+pub fn consensus(points: [Point], reach: F64, slopes: Slopes) -> Line? {
+  beats = spread(points.chunks_by(point => point.beat), sampled_beats)
+    .map(beat => spread(beat, points_per_beat))
+  anchors = spread(beats.join([]), anchor_count)
+
+  var lines = List<Line>()
+  for at, from in anchors {
+    for to in anchors[at + 1..] {
+      if to.beat == from.beat { continue }
+      slope = (to.offset - from.offset) / F64(to.beat - from.beat)
+      lines.push(Line { through: from, slope: slope.clamp(slopes.low, slopes.high) })
+    }
+  }
+
+  lines.min_by(line => loss(line, beats, reach))
+}
+
+fn loss(line: Line, beats: [List<Point>], reach: F64) -> F64 {
+  var total = 0.0
+  for beat in beats {
+    var closest = reach
+    for point in beat { closest = min(closest, line.miss(point).abs()) }
+    total += closest
+  }
+
+  total
+}
+
+// Returns at most `count` items, evenly spaced from the first to the last.
+fn spread<T: Copy>(items: [T], count: Int) -> List<T> {
+  require count >= 2
+
+  if items.size <= count { return copy items }
+  List.filled_by(count, at => items[at * (items.size - 1) / (count - 1)])
+}
+
+// This and `minimax` take at most one point for each beat, in order.
+pub fn least_squares(points: [Point], slopes: Slopes) -> Line {
+  require points.size >= 2
+
+  middle = points[points.size / 2].beat
+  var mean_beat = 0.0, mean_offset = 0.0
+  for point in points {
+    mean_beat += F64(point.beat - middle) / F64(points.size)
+    mean_offset += point.offset / F64(points.size)
+  }
+
+  var variance = 0.0, covariance = 0.0
+  for point in points {
+    distance = F64(point.beat - middle) - mean_beat
+    variance += distance * distance
+    covariance += distance * (point.offset - mean_offset)
+  }
+
+  slope = (covariance / variance).clamp(slopes.low, slopes.high)
+  Line { through: Point { beat: middle, offset: mean_offset - slope * mean_beat }, slope }
+}
+
+const bisections = 48
+
+// Returns the line whose worst miss is smallest. When events use all of their tolerance, this is
+// the line that keeps every one of them on its beat.
+pub fn minimax(points: [Point], slopes: Slopes) -> Line {
+  require points.size >= 2
+
+  // A steeper line than this would miss the ends by more than a level one misses anything.
+  through = Point { beat: points[points.size / 2].beat, offset: 0.0 }
+  (bottom, top) = extremes(points, Line { through, slope: 0.0 })
+  steepest = 2.0 * (top.offset - bottom.offset) / F64(points[points.size - 1].beat - points[0].beat)
+
+  var low = -steepest, high = steepest
+  for _ in 0..bisections {
+    slope = (low + high) / 2.0
+    (below, above) = extremes(points, Line { through, slope })
+    if above.beat > below.beat { low = slope } else { high = slope }
+  }
+
+  line = Line { through, slope: ((low + high) / 2.0).clamp(slopes.low, slopes.high) }
+  (below, above) = extremes(points, line)
+  Line { ..line, through: Point { ..through, offset: (line.miss(below) + line.miss(above)) / 2.0 } }
+}
+
+// Returns the points that are farthest below and above a line.
+fn extremes(points: [Point], line: Line) -> (Point, Point) {
+  require points.size > 0
+
+  var below = points[0], above = points[0]
+  var lowest = line.miss(below), highest = lowest
+  for point in points {
+    miss = line.miss(point)
+    if miss < lowest { (below, lowest) = (point, miss) }
+    if miss > highest { (above, highest) = (point, miss) }
+  }
+
+  (below, above)
+}
