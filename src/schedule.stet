@@ -3,7 +3,8 @@
 import ./ticks { Time, max_period }
 
 // A schedule is kept in fine units, so that an error in its period doesn't add up over many beats.
-pub const fine_per_tick: i128 = 1 << 48
+pub const fine_bits = 48
+pub const fine_per_tick: i128 = 1 << fine_bits
 
 pub type FinePeriod = i128 where 2 * fine_per_tick <= it <= i128(max_period) * fine_per_tick
 
@@ -17,8 +18,10 @@ pub spec fn Schedule.is_near(self, beat: Int, time: Int, reach: Int) -> Bool {
   time - reach <= (@start + beat * @period).floor_div(fine_per_tick) <= time + reach
 }
 
+pub fn Schedule.fine_time_of(self, beat: Int) -> i128 { @start + i128(beat) * @period }
+
 // The tick in which a beat falls.
-pub fn Schedule.time_of(self, beat: Int) -> Int { Int((@start + i128(beat) * @period) >> 48) }
+pub fn Schedule.time_of(self, beat: Int) -> Int { Int(@fine_time_of(beat) >> fine_bits) }
 
 pub fn Schedule.first_beat_from(self, time: Int) -> Int {
   distance = i128(time) * fine_per_tick - @start

@@ -1,0 +1,86 @@
+// Turns a rough schedule, such as a histogram's peak gives, into ones that are as exact as the
+// events allow. Nothing here is trusted: whatever it proposes is then measured against the events.
+
+import ./line { Line, Point, Slopes, consensus, least_squares, minimax }
+import ./schedule { Hit, Schedule, closest_to_each_beat, fine_per_tick }
+import ./search { Search }
+import ./ticks { Time }
+
+// A rough schedule. If there's a rhythm here, its events are at most `reach` from these beats.
+pub data Lead { schedule: Schedule, reach: Int }
+
+// The first round takes in the events that the consensus didn't sample, and the second settles.
+const rounds = 2
+
+pub spec fn is_in_range(schedule: Schedule, search: Search) -> Bool {
+  search.shortest * fine_per_tick <= schedule.period <= search.longest * fine_per_tick
+}
+
+// Returns a few schedules that suit the events near a lead, or none if they fill under two beats.
+pub fn tune(lead: Lead, search: Search, times: [Time]) -> List<Schedule> {
+  claim every schedule in result { is_in_range(schedule, search) }
+
+  // An event and a line through two others can each be off by the tolerance.
+  reach = 2 * search.tolerance + 1
+
+  rough = lead.schedule
+  nearby = to_points(rough, rough.hits(times, min(lead.reach, rough.widest_reach())))
+  agreed = consensus(nearby, F64(reach), slopes(rough, search)) else return []
+
+  var current = corrected(rough, agreed, search)
+  var proposals: List<Schedule> = [current]
+  for round in 1..=rounds {
+    hits = current.hits(times, min(reach, current.widest_reach()))
+    points = to_points(current, closest_to_each_beat(hits))
+    if points.size < 2 { break }
+
+    allowed = slopes(current, search)
+    averaged = corrected(current, least_squares(points, allowed), search)
+    if round == rounds {
+      // The steadiest estimate goes first, so that it wins a tie.
+      proposals = [averaged, corrected(current, minimax(points, allowed), search)] + proposals
+    }
+
+    current = averaged
+  }
+
+  proposals
+}
+
+// An event is taken to be in the middle of its tick.
+fn to_points(schedule: Schedule, hits: [Hit]) -> List<Point> {
+  hits.map(hit => {
+    middle = i128(hit.time) * fine_per_tick + fine_per_tick / 2
+    Point { beat: hit.beat, offset: to_ticks(middle - schedule.fine_time_of(hit.beat)) }
+  })
+}
+
+// The corrections that keep a schedule's period in the range.
+fn slopes(schedule: Schedule, search: Search) -> Slopes {
+  Slopes {
+    low: to_ticks(i128(search.shortest) * fine_per_tick - schedule.period),
+    high: to_ticks(i128(search.longest) * fine_per_tick - schedule.period),
+  }
+}
+
+fn corrected(schedule: Schedule, line: Line, search: Search) -> Schedule {
+  claim is_in_range(result, search)
+
+  // The slope was limited as a float, so rounding can leave it just outside the range.
+  period = (schedule.period + to_fine(line.slope)).clamp(
+    i128(search.shortest) * fine_per_tick,
+    i128(search.longest) * fine_per_tick,
+  )
+  Schedule {
+    start: schedule.fine_time_of(line.through.beat) + to_fine(line.through.offset),
+    period,
+  }
+}
+
+fn to_ticks(fine: i128) -> F64 { F64(fine) / F64(fine_per_tick) }
+
+fn to_fine(ticks: F64) -> i128 {
+  whole = ticks.trunc().to_int() else panic("a correction is at most a few periods")
+  fraction = (ticks - ticks.trunc()) * F64(fine_per_tick)
+  i128(whole) * fine_per_tick + (fraction.round().to_int() else panic("this is under one tick"))
+}
