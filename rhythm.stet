@@ -7,7 +7,10 @@
 pub module
 
 import ./src/band { Band }
+import ./src/chance { Chance }
+import ./src/fit { Fit, measure, winner }
 import ./src/search { Search }
+import ./src/tuning { tune }
 import ./src/ticks { Period, max_period, max_time }
 
 pub type Time = ticks.Time
@@ -18,15 +21,21 @@ pub data Settings {
   longest: Int,
   // How early or late an event may be and still be on its beat.
   tolerance: Int,
+  // A rhythm isn't claimed until its events span this many full cycles,
+  min_cycles: Int = 4,
+  // and the odds against unrelated events doing as well are about this many to one.
+  min_odds: Int = 1000,
 }
 
-pub type BadSettings = period_range | tolerance
+pub type BadSettings = period_range | tolerance | min_cycles | min_odds
 
 BadSettings is Shown {
   fn text(self) -> Text {
     match self {
       :period_range => "the periods need 2 <= shortest <= longest <= {max_period}"
       :tolerance => "the tolerance has to be at least 0, and less than half of the shortest period"
+      :min_cycles => "min_cycles has to be at least 1"
+      :min_odds => "min_odds has to be at least 1"
     }
   }
 }
@@ -47,8 +56,20 @@ Refusal is Shown {
 // are counted from time 0.
 pub data Candidate { period: F64, counts: List<Int> }
 
+pub data Rhythm {
+  // The period to the nearest tick, and the same without rounding.
+  period: Int,
+  precise_period: F64,
+  // When the first beat that had an event was due. This is the rhythm's phase.
+  first_beat: Int,
+  // The number of events that are within the tolerance of a beat.
+  events_on_beat: Int,
+}
+
 pub type Detector {
   search: Search,
+  pub readonly min_cycles: Int,
+  min_odds: Int,
   // The accepted events, oldest first.
   pub readonly times: List<Time>,
   bands: List<Band>,
@@ -60,12 +81,15 @@ pub type Detector {
 pub fn Detector.new(settings: Settings) -> Detector fails BadSettings {
   claim if succeeds { result.times.is_empty() }
 
-  Settings { shortest, longest, tolerance } = settings
+  Settings { shortest, longest, tolerance, min_cycles, min_odds } = settings
   if not (2 <= shortest <= longest <= max_period) { fail :period_range }
   if not (0 <= tolerance <= (shortest - 1) / 2) { fail :tolerance }
+  if min_cycles < 1 { fail :min_cycles }
+  if min_odds < 1 { fail :min_odds }
 
   search = Search { shortest, longest, tolerance }
-  Detector { search, times: [], bands: search.octaves().map(octave => Band(octave)) }
+  bands = search.octaves().map(octave => Band(octave))
+  Detector { search, min_cycles, min_odds, times: [], bands }
 }
 
 // Adds an event to every candidate's histogram. It may share its time with the previous event, but
@@ -86,6 +110,33 @@ pub fn Detector.add_all(edit self, times: [Int]) fails Refusal {
   counted = @times.size
   @times.append(accepted)
   for edit band in @bands { band.add(@times, counted) }
+}
+
+// Returns the rhythm that the events keep best, or none if it's too early to say or there isn't
+// one.
+pub fn Detector.rhythm(self) -> Rhythm? {
+  // The winner is chosen before its cycles are counted. Otherwise a period that's still too young
+  // would lose to its half, which has had twice as many.
+  fit = try winner(@fits())
+  if fit.full_cycles() < @min_cycles or fit.score < F64(@min_odds).ln() { return none }
+
+  Rhythm {
+    period: fit.schedule.whole_period(),
+    precise_period: fit.schedule.period_in_ticks(),
+    first_beat: fit.schedule.time_of(fit.first_beat()),
+    events_on_beat: fit.on_beat.size,
+  }
+}
+
+// The histograms point out schedules, and each of those is tuned and then measured exactly.
+fn Detector.fits(self) -> List<Fit> {
+  if @times.is_empty() { return [] }
+
+  chance = Chance(@search, @times)
+  @bands
+    .flat_map(band => band.leads(@times))
+    .flat_map(lead => tune(lead, @search, @times))
+    .filter_map(schedule => measure(schedule, @times, @search.tolerance, chance))
 }
 
 // Returns a copy of every candidate's histogram, from the shortest period to the longest.

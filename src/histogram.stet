@@ -22,6 +22,13 @@ pub fn Rate.bin(self, time: Time) -> Bin { Int(@slot(time) & (bin_count - 1)) }
 
 pub fn Rate.period(self) -> F64 { 1.0.ldexp(@shift) / F64(@cycles) }
 
+// How far two rates with the same shift drift apart over a span of time.
+pub fn Rate.bins_apart(self, other: Rate, span: F64) -> F64 {
+  require @shift == other.shift
+
+  (F64((@cycles - other.cycles).abs()) * span).ldexp(bin_bits - @shift)
+}
+
 pub type Histogram {
   pub readonly rate: Rate,
   pub readonly counts: [Int; bin_count],

@@ -30,6 +30,8 @@ pub fn Schedule.first_beat_from(self, time: Int) -> Int {
 
 pub fn Schedule.period_in_ticks(self) -> F64 { F64(@period) / F64(fine_per_tick) }
 
+pub fn Schedule.whole_period(self) -> Int { Int((@period + fine_per_tick / 2) / fine_per_tick) }
+
 // The largest reach at which no event is near two beats.
 pub fn Schedule.widest_reach(self) -> Int { (Int(@period / fine_per_tick) - 1) / 2 }
 

@@ -16,6 +16,9 @@ test "a tolerance is refused if an event could be on two beats" {
   _ = Detector(Settings { ..usual, tolerance: 24 })
 }
 
+expect Detector(Settings { ..usual, min_cycles: 0 }) fails :min_cycles
+expect Detector(Settings { ..usual, min_odds: 0 }) fails :min_odds
+
 test "the candidates cover the range closely" {
   periods = Detector(usual).candidates().map(candidate => candidate.period)
   expect 49.9 < periods[0] <= 50.0 and 300.0 <= periods[periods.size - 1] < 300.6
