@@ -10,7 +10,7 @@ import ./src/band { Band }
 import ./src/chance { Chance }
 import ./src/fit { Fit, measure, winner }
 import ./src/search { Search }
-import ./src/tuning { tune }
+import ./src/tuning { tune, uncertainty }
 import ./src/ticks { Period, max_period, max_time }
 
 pub type Time = ticks.Time
@@ -40,14 +40,14 @@ BadSettings is Shown {
   }
 }
 
-// Why an event wasn't accepted. Each case holds the event's time.
+// Why a time wasn't accepted. Each case holds that time.
 pub type Refusal = out_of_range(Int) | out_of_order(Int)
 
 Refusal is Shown {
   fn text(self) -> Text {
     match self {
       :out_of_range(time) => "the time {time} is more than {max_time} from zero"
-      :out_of_order(time) => "the event at {time} is earlier than the one before it"
+      :out_of_order(time) => "the time {time} is earlier than the previous event"
     }
   }
 }
@@ -55,6 +55,11 @@ Refusal is Shown {
 // A candidate period, and how many events fell in each of 64 equal parts of its cycle. Its cycles
 // are counted from time 0.
 pub data Candidate { period: F64, counts: List<Int> }
+
+// When an event should come. Both ends are included.
+pub data Window { earliest: Int, expected: Int, latest: Int }
+
+pub fn Window.has(self, time: Int) -> Bool { @earliest <= time <= @latest }
 
 pub data Rhythm {
   // The period to the nearest tick, and the same without rounding.
@@ -64,7 +69,15 @@ pub data Rhythm {
   first_beat: Int,
   // The number of events that are within the tolerance of a beat.
   events_on_beat: Int,
+  // The beats from the first up to the next, not including it, and how many of them had no event.
+  beats: Int,
+  missed: Int,
+  // The next beat that can still be filled, give or take the tolerance and the estimate's own
+  // error.
+  next: Window,
 }
+
+pub fn Rhythm.missed_share(self) -> F64 { F64(@missed) / F64(@beats) }
 
 pub type Detector {
   search: Search,
@@ -112,19 +125,44 @@ pub fn Detector.add_all(edit self, times: [Int]) fails Refusal {
   for edit band in @bands { band.add(@times, counted) }
 }
 
-// Returns the rhythm that the events keep best, or none if it's too early to say or there isn't
-// one.
+// Returns the rhythm that the events keep best, as of the latest one. It's none if it's too early
+// to say, or if there isn't one.
 pub fn Detector.rhythm(self) -> Rhythm? {
+  now = try @times.last()
+  @describe(try @best_fit(), now)
+}
+
+// The same, but as of a later time. Beats that have gone by since the latest event count as missed.
+// It refuses a time that an event couldn't have.
+pub fn Detector.rhythm_at(self, now: Int) -> Rhythm? fails Refusal {
+  claim succeeds == can_follow(@times, [now])
+
+  time = checked_time(now, @times.last() else -max_time)
+  @describe(try @best_fit(), time)
+}
+
+fn Detector.best_fit(self) -> Fit? {
   // The winner is chosen before its cycles are counted. Otherwise a period that's still too young
   // would lose to its half, which has had twice as many.
   fit = try winner(@fits())
-  if fit.full_cycles() < @min_cycles or fit.score < F64(@min_odds).ln() { return none }
+  if fit.full_cycles() >= @min_cycles and fit.score >= F64(@min_odds).ln() { fit } else { none }
+}
+
+fn Detector.describe(self, fit: Fit, now: Time) -> Rhythm {
+  schedule = fit.schedule
+  next_beat = max(fit.last_beat() + 1, schedule.first_beat_from(now - @search.tolerance))
+  expected = schedule.time_of(next_beat)
+  reach = @search.tolerance + uncertainty(schedule, fit.filled, next_beat)
+  beats = next_beat - fit.first_beat()
 
   Rhythm {
-    period: fit.schedule.whole_period(),
-    precise_period: fit.schedule.period_in_ticks(),
-    first_beat: fit.schedule.time_of(fit.first_beat()),
+    period: schedule.whole_period(),
+    precise_period: schedule.period_in_ticks(),
+    first_beat: schedule.time_of(fit.first_beat()),
     events_on_beat: fit.on_beat.size,
+    beats,
+    missed: beats - fit.filled.size,
+    next: Window { earliest: expected - reach, expected, latest: expected + reach },
   }
 }
 
@@ -154,11 +192,12 @@ spec fn can_follow(earlier: [Time], times: [Int]) -> Bool {
 
 fn checked_times(times: [Int], latest: Time) -> List<Time> fails Refusal {
   var checked = List<Time>()
-  for number in times {
-    time = Time.of(number) else fail :out_of_range(number)
-    if time < (checked.last() else latest) { fail :out_of_order(time) }
-    checked.push(time)
-  }
+  for time in times { checked.push(checked_time(time, checked.last() else latest)) }
+  checked
+}
 
+fn checked_time(time: Int, latest: Time) -> Time fails Refusal {
+  checked = Time.of(time) else fail :out_of_range(time)
+  if checked < latest { fail :out_of_order(time) }
   checked
 }

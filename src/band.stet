@@ -1,19 +1,22 @@
 // The candidates for one octave of periods. They're alike enough for their peaks to be compared
 // directly, which isn't true of periods that are far apart.
 
-import ./histogram { Histogram, Peak, Rate, Width, bin_count }
+import ./histogram { Histogram, Peak, bin_count }
+import ./rates { grid, needs_zoom, peak_width, zoom }
 import ./schedule { Schedule, fine_bits, fine_per_tick }
 import ./search { Search }
 import ./ticks { Time }
 import ./tuning { Lead }
 
-// A whole octave starts with 2^9 evenly spaced rates.
-const grid_bits = 9
-
 // The number of peaks in each band that get a closer look.
 const leads_per_band = 3
 
-pub type Band { octave: Search, pub readonly histograms: List<Histogram> }
+pub type Band {
+  octave: Search,
+  pub readonly histograms: List<Histogram>,
+  // The number of events that there were when the candidates were last zoomed in on, if they were.
+  zoomed_at: Size?,
+}
 
 pub spec fn Band.is_fold_of(self, times: [Time]) -> Bool {
   every histogram in @histograms { histogram.is_fold_of(times) }
@@ -22,7 +25,7 @@ pub spec fn Band.is_fold_of(self, times: [Time]) -> Bool {
 pub fn Band.new(octave: Search) -> Band {
   claim result.is_fold_of([])
 
-  Band { octave, histograms: grid(octave).map(rate => Histogram(rate, [])) }
+  Band { octave, histograms: grid(octave).map(rate => Histogram(rate, [])), zoomed_at: none }
 }
 
 // Catches up with a stream, of which it has already counted the first `counted` events.
@@ -31,7 +34,20 @@ pub fn Band.add(edit self, times: [Time], counted: Size) {
   proved require @is_fold_of(times[..counted])
   claim @is_fold_of(times)
 
-  for edit histogram in @histograms { histogram.add(times, counted) }
+  if @has_outgrown_candidates(times) {
+    @histograms = zoom(@octave, times).map(rate => Histogram(rate, times))
+    @zoomed_at = times.size
+  } else {
+    for edit histogram in @histograms { histogram.add(times, counted) }
+  }
+}
+
+// Zooming drops most of the octave, so it's also redone whenever the events have grown by half, in
+// case a rhythm has begun elsewhere. Both tests are geometric, which keeps the cost per event
+// level.
+fn Band.has_outgrown_candidates(self, times: [Time]) -> Bool {
+  needs_zoom(@histograms[0].rate, times)
+    or (@zoomed_at is some(size) and times.size >= size + size.ceil_div(2))
 }
 
 // Returns the band's highest peaks. A rhythm also shows at the rates next to its own, so those are
@@ -52,13 +68,6 @@ pub fn Band.leads(self, times: [Time]) -> List<Lead> {
   leads
 }
 
-// Enough bins for events on both sides of a beat, and one more since beats don't line up with bins.
-// A peak of over half the cycle would tell less, not more.
-fn peak_width(octave: Search) -> Width {
-  covered = (i128(2 * octave.tolerance + 1) * bin_count - 1) / octave.shortest + 1
-  Width(min(Int(covered) + 1, bin_count / 2))
-}
-
 // The lead's beats are in the middle of the peak, and it reaches one bin past each side.
 fn to_lead(peak: Peak, first: Time) -> Lead {
   period = (i128(1) << (peak.rate.shift + fine_bits)) / peak.rate.cycles
@@ -68,13 +77,4 @@ fn to_lead(peak: Peak, first: Time) -> Lead {
     schedule: Schedule { start: i128(first) * fine_per_tick + half_bin * half_bins_ahead, period },
     reach: Int(half_bin * (peak.width + 2) / fine_per_tick) + 1,
   }
-}
-
-// The rates go from the octave's shortest period to its longest, and may pass each by one step.
-fn grid(octave: Search) -> List<Rate> {
-  shift = octave.shortest.bit_width() + grid_bits
-  ticks = i128(1) << shift
-  fewest = Int(ticks / octave.longest)
-  most = Int((ticks + octave.shortest - 1) / octave.shortest)
-  List.filled_by(most - fewest + 1, step => Rate { cycles: most - step, shift })
 }

@@ -2,7 +2,7 @@
 
 import ./ticks { Time }
 
-const bin_bits = 6
+pub const bin_bits = 6
 pub const bin_count = 1 << bin_bits
 pub const max_cycles = 1 << 62
 

@@ -1,6 +1,8 @@
 // Fits straight lines to how early or late events are. If that grows from beat to beat, the period
 // is wrong by the line's slope.
 
+import math
+
 pub data Point { beat: Int, offset: F64 }
 
 // A line is held by one of its points near the data, so that far-off beats cost no precision.
@@ -56,26 +58,33 @@ fn spread<T: Copy>(items: [T], count: Int) -> List<T> {
   List.filled_by(count, at => items[at * (items.size - 1) / (count - 1)])
 }
 
-// This and `minimax` take at most one point for each beat, in order.
+// This and the functions below take at most one point for each beat, in order.
 pub fn least_squares(points: [Point], slopes: Slopes) -> Line {
   require points.size >= 2
 
   middle = points[points.size / 2].beat
-  var mean_beat = 0.0, mean_offset = 0.0
-  for point in points {
-    mean_beat += F64(point.beat - middle) / F64(points.size)
-    mean_offset += point.offset / F64(points.size)
-  }
-
-  var variance = 0.0, covariance = 0.0
-  for point in points {
-    distance = F64(point.beat - middle) - mean_beat
-    variance += distance * distance
-    covariance += distance * (point.offset - mean_offset)
-  }
+  mean_beat = mean(points, point => F64(point.beat - middle))
+  mean_offset = mean(points, point => point.offset)
+  variance = mean(points, point => (F64(point.beat - middle) - mean_beat).powi(2))
+  covariance = mean(points, point => (F64(point.beat - middle) - mean_beat) * point.offset)
 
   slope = (covariance / variance).clamp(slopes.low, slopes.high)
   Line { through: Point { beat: middle, offset: mean_offset - slope * mean_beat }, slope }
+}
+
+// How far off a fitted line is likely to be at some beat, given the offsets that remain from it.
+pub fn standard_error(points: [Point], beat: Int) -> F64 {
+  // A line goes exactly through two points, so they say nothing about its error.
+  if points.size <= 2 { return 0.0 }
+
+  distance = mean(points, point => F64(point.beat - beat))
+  variance = mean(points, point => (F64(point.beat - beat) - distance).powi(2))
+  scatter = mean(points, point => point.offset.powi(2))
+  (scatter / F64(points.size - 2) * (1.0 + distance.powi(2) / variance)).sqrt()
+}
+
+fn mean(points: [Point], value: fn(Point) -> F64) -> F64 {
+  math.sum_of(points, value) / F64(points.size)
 }
 
 const bisections = 48

@@ -30,6 +30,12 @@ test "one beat makes no line" {
 expect least_squares(points_of([0.0, 3.0, 0.0, 3.0]), any_slope).is_near(0.6, 0.6)
 expect minimax(points_of([0.0, 3.0, 0.0, 3.0]), any_slope).is_near(1.5, 0.0)
 
+test "a line is less certain farther from its points" {
+  points = points_of([1.0, -1.0, 0.0, -1.0, 1.0])
+  expect standard_error(points, 2).is_near((4.0 / 15.0).sqrt(), 1e-9)
+  expect standard_error(points, 6).is_near(3.0 * standard_error(points, 2), 1e-9)
+}
+
 test "a line whose slope is limited still goes through the middle of its points" {
   points = points_of([0.0, 2.0, 4.0])
   gentle = Slopes { low: -1.0, high: 1.0 }

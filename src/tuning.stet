@@ -1,7 +1,7 @@
 // Turns a rough schedule, such as a histogram's peak gives, into ones that are as exact as the
 // events allow. Nothing here is trusted: whatever it proposes is then measured against the events.
 
-import ./line { Line, Point, Slopes, consensus, least_squares, minimax }
+import ./line { Line, Point, Slopes, consensus, least_squares, minimax, standard_error }
 import ./schedule { Hit, Schedule, closest_to_each_beat, fine_per_tick }
 import ./search { Search }
 import ./ticks { Time }
@@ -45,6 +45,16 @@ pub fn tune(lead: Lead, search: Search, times: [Time]) -> List<Schedule> {
   }
 
   proposals
+}
+
+// How many ticks a tuned schedule may be off by at some beat, which is three standard errors. It's
+// at most half a period, since by then any time is that close to a beat.
+pub fn uncertainty(schedule: Schedule, filled: [Hit], beat: Int) -> Int {
+  claim 0 <= result <= schedule.widest_reach()
+
+  // The hundredth keeps a float's rounding error from adding a tick for a perfect stream.
+  ticks = 3.0 * standard_error(to_points(schedule, filled), beat) - 0.01
+  ticks.ceil().to_int_clamped(0, schedule.widest_reach())
 }
 
 // An event is taken to be in the middle of its tick.

@@ -1,0 +1,45 @@
+// Streams with far more cycles than the first grid of candidates can follow.
+
+import rhythm { Detector, Settings }
+import ./streams { Stream, detector_of }
+
+const usual = Settings { shortest: 600, longest: 2000, tolerance: 10 }
+const long = Stream { period: 1234.567, beats: 1000, jitter: 10 }
+
+test "a period between two candidates is followed for a thousand cycles" {
+  rhythm = detector_of(usual, long.times(0)).rhythm() else panic("it's steady")
+  expect rhythm.precise_period.is_near(long.period, 0.002)
+  expect rhythm.beats == 1000 and rhythm.missed == 0
+}
+
+test "the answer holds at every length, as events come one at a time" {
+  var detector = Detector(usual)
+  for beat, time in (Stream { ..long, beats: 300 }).times(0) {
+    if beat >= 10 and beat % 7 == 0 {
+      expect detector.rhythm() is some(r) and r.missed == 0 and r.next.has(time)
+    }
+
+    detector.add(time)
+    if beat % 20 == 0 {
+      expect detector.candidates().all(candidate => candidate.counts.sum() == beat + 1)
+    }
+  }
+}
+
+test "the share of missed beats is right despite unrelated events" {
+  rhythm = detector_of(usual, Stream { ..long, miss_rate: 0.3, strays: 1000 }.times(0)).rhythm()
+  expect rhythm is some(r) and r.period == 1235 and r.missed_share().is_near(0.3, 0.04)
+}
+
+test "a rhythm that begins after a long run of unrelated events is found" {
+  before = Stream { ..long, start: -2_000_000, miss_rate: 1.0, strays: 100 }.times(0)
+  var detector = Detector(usual)
+  for time in before + Stream { ..long, beats: 80 }.times(0) { detector.add(time) }
+  expect detector.rhythm() is some(r) and r.precise_period.is_near(long.period, 0.1)
+}
+
+test "a rhythm is picked up again after an outage" {
+  times = long.times(0)
+  rhythm = detector_of(usual, times[..100] + times[900..]).rhythm()
+  expect rhythm is some(r) and r.beats == 1000 and r.missed == 800
+}
