@@ -9,6 +9,8 @@ pub module
 import ./src/band { Band }
 import ./src/chance { Chance }
 import ./src/fit { Fit, measure, winner }
+import ./src/multiples { multiples }
+import ./src/schedule { Schedule }
 import ./src/search { Search }
 import ./src/tuning { tune, uncertainty }
 import ./src/ticks { Period, max_period, max_time }
@@ -171,10 +173,14 @@ fn Detector.fits(self) -> List<Fit> {
   if @times.is_empty() { return [] }
 
   chance = Chance(@search, @times)
-  @bands
-    .flat_map(band => band.leads(@times))
-    .flat_map(lead => tune(lead, @search, @times))
-    .filter_map(schedule => measure(schedule, @times, @search.tolerance, chance))
+  leads = @bands.flat_map(band => band.leads(@times))
+  tuned = @measure_all(leads.flat_map(lead => tune(lead, @search, @times)), chance)
+  leader = winner(tuned) else return []
+  tuned + @measure_all(multiples(leader.schedule, leader.filled, @search), chance)
+}
+
+fn Detector.measure_all(self, schedules: [Schedule], chance: Chance) -> List<Fit> {
+  schedules.filter_map(schedule => measure(schedule, @times, @search.tolerance, chance))
 }
 
 // Returns a copy of every candidate's histogram, from the shortest period to the longest.

@@ -30,6 +30,12 @@ test "a period beats its fractions, which hold the same events" {
   expect found(stream.times(1)) is some(r) and r.precise_period.is_near(2400.0, 1.0)
 }
 
+test "a faint rhythm isn't reported at a fraction of its period" {
+  stream = Stream { period: 2876.5, beats: 60, jitter: 1, miss_rate: 0.2, strays: 1500 }
+  rhythm = found(stream.times(each(0..6)), Settings { ..usual, tolerance: 1 })
+  expect rhythm is some(r) and r.precise_period.is_near(2876.5, 0.1)
+}
+
 test "a fraction wins when it holds more events" {
   times = [0, 1000, 1500, 2000, 3000, 3500, 4000, 4500, 5000, 6000]
   expect found(times)?.period == 500

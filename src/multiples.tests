@@ -1,0 +1,24 @@
+const usual = Search { shortest: 10, longest: 400, tolerance: 1 }
+const every_10 = Schedule { start: 0, period: 10 * fine_per_tick }
+
+// Each is a period and the time of its beat 0.
+fn proposed(beats: [Int]) -> List<(Int, Int)> {
+  filled = beats.map(beat => Hit { time: beat * 10, beat, offset: 0 })
+  multiples(every_10, filled, usual)
+    .map(multiple => (multiple.whole_period(), multiple.time_of(0)))
+    .sorted()
+}
+
+expect proposed([1, 12, 23, 45]).has((110, 10))
+expect proposed([-9, -2, 11, 24, 37]).has((130, 110))
+expect proposed([1, 2, 5, 7, 8, 11]).has((30, 20))
+expect proposed([0, 44, 88]).map(multiple => multiple.0) == [20, 30, 40, 50, 60, 70, 110, 220]
+expect proposed([3]) == []
+
+test "the divisors are those that trying every number finds" (number: u8, largest: u8) {
+  expected = List
+    .filled_by(Int(number) + 2, at => at)
+    .filter(divisor => { 2 <= divisor <= largest and (Int(number) + 1) % divisor == 0 })
+
+  expect divisors(Int(number) + 1, largest).sorted() == expected
+}
