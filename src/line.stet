@@ -39,6 +39,27 @@ pub fn consensus(points: [Point], reach: F64, slopes: Slopes) -> Line? {
   lines.min_by(line => loss(line, beats, reach))
 }
 
+// Over an outage that's longer than the rest of the stream, a rough period can gain or lose whole
+// cycles and still land on the beats. This renumbers the beats on the side with fewer points, by
+// the slope of the side with more.
+pub fn bridge_outage(points: [Point], period: F64, reach: F64, slopes: Slopes) -> List<Point> {
+  gaps = List.filled_by(max(points.size - 1, 0), at => points[at + 1].beat - points[at].beat)
+  longest = gaps.find_max_by(gap => gap) else return copy points
+  if gaps[longest] <= gaps.sum() / 2 { return copy points }
+
+  (before, after) = (points[..longest + 1], points[longest + 1..])
+  (trusted, other) = if before.size > after.size { (before, after) } else { (after, before) }
+  line = consensus(trusted, reach, slopes) else return copy points
+
+  // A larger slip would mean another period altogether, which has a lead of its own.
+  limit = gaps[longest] / 4
+  slip = (line.miss(other[0]) / (period + line.slope)).round().to_int(-limit, limit)
+    else return copy points
+  moved =
+    other.map(point => Point { beat: point.beat + slip, offset: point.offset - F64(slip) * period })
+  (trusted + moved).sorted_by(point => point.beat)
+}
+
 fn loss(line: Line, beats: [List<Point>], reach: F64) -> F64 {
   var total = 0.0
   for beat in beats {

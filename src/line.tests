@@ -27,6 +27,13 @@ test "one beat makes no line" {
     is none
 }
 
+test "an outage is given the number of cycles that the slope beside it calls for" {
+  // The period is really 101, and not 100, so 10,100 ticks hold 100 cycles.
+  points = points_of([0.0, 1.0, 2.0]) + [Point { beat: 101, offset: 0.0 }]
+  expect bridge_outage(points, 100.0, 1.0, any_slope).last() == Point { beat: 100, offset: 100.0 }
+  expect bridge_outage(points[..3], 100.0, 1.0, any_slope) == points[..3]
+}
+
 expect least_squares(points_of([0.0, 3.0, 0.0, 3.0]), any_slope).is_near(0.6, 0.6)
 expect minimax(points_of([0.0, 3.0, 0.0, 3.0]), any_slope).is_near(1.5, 0.0)
 

@@ -1,7 +1,9 @@
 // Turns a rough schedule, such as a histogram's peak gives, into ones that are as exact as the
 // events allow. Nothing here is trusted: whatever it proposes is then measured against the events.
 
-import ./line { Line, Point, Slopes, consensus, least_squares, minimax, standard_error }
+import ./line {
+  Line, Point, Slopes, bridge_outage, consensus, least_squares, minimax, standard_error,
+}
 import ./schedule { Hit, Schedule, closest_to_each_beat, fine_per_tick }
 import ./search { Search }
 import ./ticks { Time }
@@ -25,7 +27,8 @@ pub fn tune(lead: Lead, search: Search, times: [Time]) -> List<Schedule> {
 
   rough = lead.schedule
   nearby = to_points(rough, rough.hits(times, min(lead.reach, rough.widest_reach())))
-  agreed = consensus(nearby, F64(reach), slopes(rough, search)) else return []
+  bridged = bridge_outage(nearby, rough.period_in_ticks(), F64(reach), slopes(rough, search))
+  agreed = consensus(bridged, F64(reach), slopes(rough, search)) else return []
 
   var current = corrected(rough, agreed, search)
   var proposals: List<Schedule> = [current]
@@ -90,7 +93,7 @@ fn corrected(schedule: Schedule, line: Line, search: Search) -> Schedule {
 fn to_ticks(fine: i128) -> F64 { F64(fine) / F64(fine_per_tick) }
 
 fn to_fine(ticks: F64) -> i128 {
-  whole = ticks.trunc().to_int() else panic("a correction is at most a few periods")
+  whole = ticks.trunc().to_int() else panic("a correction is less than the stream's span")
   fraction = (ticks - ticks.trunc()) * F64(fine_per_tick)
   i128(whole) * fine_per_tick + (fraction.round().to_int() else panic("this is under one tick"))
 }

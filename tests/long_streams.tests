@@ -43,3 +43,10 @@ test "a rhythm is picked up again after an outage" {
   rhythm = detector_of(usual, times[..100] + times[900..]).rhythm()
   expect rhythm is some(r) and r.beats == 1000 and r.missed == 800
 }
+
+test "the cycles in an outage are counted correctly, though it dwarfs the events on each side" {
+  stream = Stream { period: 1876.54, beats: 1040, jitter: 5 }
+  times = stream.times(each(0..8))
+  rhythm = detector_of(usual, times[..20] + times[1020..]).rhythm()
+  expect rhythm is some(r) and r.beats == 1040 and r.missed == 1000
+}
