@@ -1,7 +1,7 @@
 // Measures schedules against the events, and chooses between them.
 
 import ./chance { Chance }
-import ./schedule { Hit, Schedule, closest_to_each_beat }
+import ./schedule { Hit, Schedule, closest_to_each_beat, has_beat }
 import ./ticks { Time }
 
 // A schedule, and how well the events keep it.
@@ -14,8 +14,26 @@ pub data Fit {
   score: F64,
 } where filled.size > 0
 
+pub spec fn Fit.is_true_of(self, times: [Time], tolerance: Int) -> Bool {
+  @on_beat == times.filter(time => @schedule.is_on_a_beat(time, tolerance))
+    and (every beat: Int {
+      has_beat(@filled, beat) == @schedule.is_filled(beat, times, tolerance)
+    })
+    and are_rising(@filled)
+}
+
+spec fn are_rising(hits: [Hit]) -> Bool {
+  every at in 1..hits.size { hits[at - 1].beat < hits[at].beat }
+}
+
 // Returns none if no event is on a beat.
 pub fn measure(schedule: Schedule, times: [Time], tolerance: Int, chance: Chance) -> Fit? {
+  proved require times.is_sorted()
+  claim (result is none) == not times.any(time => schedule.is_on_a_beat(time, tolerance))
+  claim if result is some(fit) {
+    fit.schedule == schedule and fit.is_true_of(times, tolerance)
+  }
+
   hits = schedule.hits(times, tolerance)
   filled = closest_to_each_beat(hits)
   if filled.is_empty() { return none }
@@ -34,6 +52,37 @@ pub fn Fit.last_beat(self) -> Int { @filled[@filled.size - 1].beat }
 pub fn Fit.full_cycles(self) -> Int { @last_beat() - @first_beat() }
 
 pub fn Fit.empty_cycles(self) -> Int { @full_cycles() + 1 - @filled.size }
+
+// Over any run of beats that holds all the filled ones, `filled` has one item for each of those.
+pub proof fn filled_beats_are_counted(fit: Fit, times: [Time], tolerance: Int, from: Int, to: Int) {
+  require fit.is_true_of(times, tolerance)
+  require from <= fit.filled[0].beat, fit.filled[fit.filled.size - 1].beat < to
+  claim range_list(from, to).count(beat => not fit.schedule.is_filled(beat, times, tolerance))
+    == to - from - fit.filled.size
+
+  count_gaps(fit.filled, from, to)
+  count_same(
+    range_list(from, to),
+    beat => not fit.schedule.is_filled(beat, times, tolerance),
+    beat => not has_beat(fit.filled, beat),
+  )
+}
+
+proof fn count_gaps(hits: [Hit], from: Int, to: Int) {
+  require from <= to, are_rising(hits), every hit in hits { from <= hit.beat < to }
+  claim range_list(from, to).count(beat => not has_beat(hits, beat)) == to - from - hits.size
+  decreases to - from
+
+  if from < to {
+    rest = if has_beat(hits, to - 1) { hits[..hits.size - 1] } else { hits }
+    count_gaps(rest, from, to - 1)
+    count_same(
+      range_list(from, to - 1),
+      beat => not has_beat(hits, beat),
+      beat => not has_beat(rest, beat),
+    )
+  }
+}
 
 // The highest score says which events belong to the rhythm. Several schedules may have just those
 // events on their beats, as a period's half and third do, and the one with the fewest empty cycles

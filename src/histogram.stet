@@ -18,7 +18,11 @@ pub data Rate { cycles: Cycles, shift: Shift }
 // The number of bins, over all cycles, that lie between time 0 and this time.
 fn Rate.slot(self, time: Time) -> i128 { (i128(time) * i128(@cycles)) >> (@shift - bin_bits) }
 
-pub fn Rate.bin(self, time: Time) -> Bin { Int(@slot(time) & (bin_count - 1)) }
+pub fn Rate.bin(self, time: Time) -> Bin {
+  claim result == (time * @cycles).floor_div(1 << (@shift - bin_bits)).floor_mod(bin_count)
+
+  Int(@slot(time) & (bin_count - 1))
+}
 
 pub fn Rate.period(self) -> F64 { 1.0.ldexp(@shift) / F64(@cycles) }
 

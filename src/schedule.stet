@@ -14,16 +14,46 @@ pub data Schedule { start: i128, period: FinePeriod }
 // An event that's near a beat. Its offset is negative if it came early.
 pub data Hit { time: Time, beat: Int, offset: Int }
 
+// The tick in which a beat falls, in exact arithmetic. The claims are written in terms of this.
+pub spec fn Schedule.due(self, beat: Int) -> Int {
+  (Int(@start) + beat * Int(@period)).floor_div(1 << fine_bits)
+}
+
 pub spec fn Schedule.is_near(self, beat: Int, time: Int, reach: Int) -> Bool {
-  time - reach <= (@start + beat * @period).floor_div(fine_per_tick) <= time + reach
+  time - reach <= @due(beat) <= time + reach
+}
+
+pub spec fn Schedule.is_filled(self, beat: Int, times: [Time], reach: Int) -> Bool {
+  any time in times { @is_near(beat, time, reach) }
+}
+
+pub spec fn Schedule.is_on_a_beat(self, time: Int, reach: Int) -> Bool {
+  any beat: Int { @is_near(beat, time, reach) }
+}
+
+pub spec fn has_beat(hits: [Hit], beat: Int) -> Bool {
+  any hit in hits { hit.beat == beat }
+}
+
+// Each cycle lasts at least the period, rounded down to a tick.
+pub proof fn beats_are_spaced(schedule: Schedule, earlier: Int, later: Int) {
+  require earlier <= later
+  claim schedule.due(later) - schedule.due(earlier)
+    >= (later - earlier) * (schedule.period / fine_per_tick)
 }
 
 pub fn Schedule.fine_time_of(self, beat: Int) -> i128 { @start + i128(beat) * @period }
 
 // The tick in which a beat falls.
-pub fn Schedule.time_of(self, beat: Int) -> Int { Int(@fine_time_of(beat) >> fine_bits) }
+pub fn Schedule.time_of(self, beat: Int) -> Int {
+  claim result == @due(beat)
+
+  Int(@fine_time_of(beat) >> fine_bits)
+}
 
 pub fn Schedule.first_beat_from(self, time: Int) -> Int {
+  claim every beat: Int { (beat >= result) == (@due(beat) >= time) }
+
   distance = i128(time) * fine_per_tick - @start
   Int(if distance > 0 { (distance - 1) / @period + 1 } else { distance / @period })
 }
@@ -38,16 +68,62 @@ pub fn Schedule.widest_reach(self) -> Int { (Int(@period / fine_per_tick) - 1) /
 // Returns the events that are at most `reach` from a beat.
 pub fn Schedule.hits(self, times: [Time], reach: Int) -> List<Hit> {
   require 0 <= reach <= @widest_reach()
+  claim every beat: Int { has_beat(result, beat) == @is_filled(beat, times, reach) }
+  claim result.map(hit => hit.time) == times.filter(time => @is_on_a_beat(time, reach))
+  claim if times.is_sorted() {
+    every at in 1..result.size { result[at - 1].beat <= result[at].beat }
+  }
 
-  times.filter_map(time => {
-    beat = @first_beat_from(time - reach)
-    offset = time - @time_of(beat)
-    if offset >= -reach { Hit { time, beat, offset } } else { none }
-  })
+  var hits = List<Hit>()
+  for at, time in times {
+    invariant every hit in hits {
+      times[..at].has(hit.time) and @is_near(hit.beat, hit.time, reach)
+    }
+
+    invariant every beat: Int {
+      if @is_filled(beat, times[..at], reach) { has_beat(hits, beat) }
+    }
+
+    invariant hits.map(hit => hit.time) == times[..at].filter(time => @is_on_a_beat(time, reach))
+    invariant if times.is_sorted() {
+      every later in 1..hits.size { hits[later - 1].beat <= hits[later].beat }
+    }
+
+    hit = @hit(time, reach) else continue
+    prove if times.is_sorted() and hits.size > 0 { hits[hits.size - 1].beat <= hit.beat } by {
+      prove hits[hits.size - 1].time <= time
+      if hit.beat < hits[hits.size - 1].beat {
+        beats_are_spaced(self, hit.beat, hits[hits.size - 1].beat)
+      }
+    }
+
+    hits.push(hit)
+  }
+
+  hits
+}
+
+fn Schedule.hit(self, time: Time, reach: Int) -> Hit? {
+  require 0 <= reach <= @widest_reach()
+  claim every beat: Int {
+    @is_near(beat, time, reach) == (result is some(hit) and hit.beat == beat)
+  }
+
+  claim if result is some(hit) { hit.time == time }
+
+  beat = @first_beat_from(time - reach)
+  proof beats_are_spaced(self, beat, beat + 1)
+  offset = time - @time_of(beat)
+  if offset >= -reach { Hit { time, beat, offset } } else { none }
 }
 
 // Keeps the closest event to each beat, so that a burst weighs no more than a single event.
 pub fn closest_to_each_beat(hits: [Hit]) -> List<Hit> {
+  claim every beat: Int { has_beat(result, beat) == has_beat(hits, beat) }
+  claim if (every at in 1..hits.size { hits[at - 1].beat <= hits[at].beat }) {
+    every at in 1..result.size { result[at - 1].beat < result[at].beat }
+  }
+
   var closest = List<Hit>()
   for hit in hits {
     if edit closest.last() is some(last) and last.beat == hit.beat {
