@@ -8,11 +8,11 @@ pub module
 
 import ./src/band { Band }
 import ./src/chance { Chance }
-import ./src/fit { Fit, measure, winner }
+import ./src/fit { Fit, filled_beats_are_counted, measure, winner }
 import ./src/multiples { multiples }
-import ./src/schedule { Schedule }
+import ./src/schedule { Schedule, beats_are_spaced, fine_bits, has_beat }
 import ./src/search { Search }
-import ./src/tuning { tune, uncertainty }
+import ./src/tuning { is_in_range, tune, uncertainty }
 import ./src/ticks { Period, max_period, max_time }
 
 pub type Time = ticks.Time
@@ -82,19 +82,20 @@ pub data Rhythm {
 pub fn Rhythm.missed_share(self) -> F64 { F64(@missed) / F64(@beats) }
 
 pub type Detector {
+  pub readonly settings: Settings,
   search: Search,
-  pub readonly min_cycles: Int,
-  min_odds: Int,
   // The accepted events, oldest first.
   pub readonly times: List<Time>,
   bands: List<Band>,
 }
+  claim @search.shortest == @settings.shortest and @search.longest == @settings.longest
+  claim @search.tolerance == @settings.tolerance and @settings.min_cycles >= 1
   claim @times.is_sorted()
   // Every candidate's histogram counts each accepted event exactly once.
   claim every band in @bands { band.is_fold_of(@times) }
 
 pub fn Detector.new(settings: Settings) -> Detector fails BadSettings {
-  claim if succeeds { result.times.is_empty() }
+  claim if succeeds { result.settings == settings and result.times.is_empty() }
 
   Settings { shortest, longest, tolerance, min_cycles, min_odds } = settings
   if not (2 <= shortest <= longest <= max_period) { fail :period_range }
@@ -104,7 +105,7 @@ pub fn Detector.new(settings: Settings) -> Detector fails BadSettings {
 
   search = Search { shortest, longest, tolerance }
   bands = search.octaves().map(octave => Band(octave))
-  Detector { search, min_cycles, min_odds, times: [], bands }
+  Detector { settings, search, times: [], bands }
 }
 
 // Adds an event to every candidate's histogram. It may share its time with the previous event, but
@@ -118,6 +119,7 @@ pub fn Detector.add(edit self, time: Int) fails Refusal {
 
 // Adds events that are in order, and faster than `add` would. If one is refused, none is added.
 pub fn Detector.add_all(edit self, times: [Int]) fails Refusal {
+  claim @settings == old @settings
   claim succeeds == can_follow(old @times, times)
   claim if succeeds { @times == old @times + times } else { identical(self, old self) }
 
@@ -130,6 +132,8 @@ pub fn Detector.add_all(edit self, times: [Int]) fails Refusal {
 // Returns the rhythm that the events keep best, as of the latest one. It's none if it's too early
 // to say, or if there isn't one.
 pub fn Detector.rhythm(self) -> Rhythm? {
+  claim if result is some(rhythm) { @is_truthful(rhythm, @times[@times.size - 1]) }
+
   now = try @times.last()
   @describe(try @best_fit(), now)
 }
@@ -138,26 +142,42 @@ pub fn Detector.rhythm(self) -> Rhythm? {
 // It refuses a time that an event couldn't have.
 pub fn Detector.rhythm_at(self, now: Int) -> Rhythm? fails Refusal {
   claim succeeds == can_follow(@times, [now])
+  claim if succeeds and result is some(rhythm) { @is_truthful(rhythm, now) }
 
   time = checked_time(now, @times.last() else -max_time)
   @describe(try @best_fit(), time)
 }
 
 fn Detector.best_fit(self) -> Fit? {
+  claim if result is some(fit) {
+    @is_measured(fit) and fit.full_cycles() >= @settings.min_cycles
+  }
+
+  claim if result is some(fit) {
+    every rival in @fits() {
+      if rival.on_beat == fit.on_beat { fit.empty_cycles() <= rival.empty_cycles() }
+    }
+  }
+
   // The winner is chosen before its cycles are counted. Otherwise a period that's still too young
   // would lose to its half, which has had twice as many.
   fit = try winner(@fits())
-  if fit.full_cycles() >= @min_cycles and fit.score >= F64(@min_odds).ln() { fit } else { none }
+  if fit.full_cycles() < @settings.min_cycles { return none }
+  if fit.score >= F64(@settings.min_odds).ln() { fit } else { none }
 }
 
 fn Detector.describe(self, fit: Fit, now: Time) -> Rhythm {
+  proved require @is_measured(fit) and fit.full_cycles() >= @settings.min_cycles
+  proved require every time in @times { time <= now }
+  claim @is_truthful(result, now)
+
   schedule = fit.schedule
   next_beat = max(fit.last_beat() + 1, schedule.first_beat_from(now - @search.tolerance))
   expected = schedule.time_of(next_beat)
   reach = @search.tolerance + uncertainty(schedule, fit.filled, next_beat)
   beats = next_beat - fit.first_beat()
 
-  Rhythm {
+  rhythm = Rhythm {
     period: schedule.whole_period(),
     precise_period: schedule.period_in_ticks(),
     first_beat: schedule.time_of(fit.first_beat()),
@@ -166,10 +186,24 @@ fn Detector.describe(self, fit: Fit, now: Time) -> Rhythm {
     missed: beats - fit.filled.size,
     next: Window { earliest: expected - reach, expected, latest: expected + reach },
   }
+
+  proof filled_beats_are_counted(fit, @times, @search.tolerance, fit.first_beat(), next_beat)
+  proof beats_are_spaced(schedule, fit.first_beat(), fit.last_beat())
+  prove has_beat(fit.filled, fit.first_beat()) and has_beat(fit.filled, fit.last_beat())
+  prove every beat in fit.first_beat()..fit.last_beat() {
+    schedule.due(beat) + @search.tolerance < now
+  } by {
+    beats_are_spaced(schedule, beat, fit.last_beat())
+  }
+
+  prove @agrees_with(rhythm, schedule, fit.first_beat(), now)
+  rhythm
 }
 
 // The histograms point out schedules, and each of those is tuned and then measured exactly.
 fn Detector.fits(self) -> List<Fit> {
+  claim every fit in result { @is_measured(fit) }
+
   if @times.is_empty() { return [] }
 
   chance = Chance(@search, @times)
@@ -180,20 +214,19 @@ fn Detector.fits(self) -> List<Fit> {
 }
 
 fn Detector.measure_all(self, schedules: [Schedule], chance: Chance) -> List<Fit> {
+  proved require every schedule in schedules { is_in_range(schedule, @search) }
+  claim every fit in result { @is_measured(fit) }
+
   schedules.filter_map(schedule => measure(schedule, @times, @search.tolerance, chance))
 }
 
 // Returns a copy of every candidate's histogram, from the shortest period to the longest.
 pub fn Detector.candidates(self) -> List<Candidate> {
+  claim every candidate in result { candidate.counts.sum() == @times.size }
+
   @bands.flat_map(band => band.histograms.map(histogram => {
     Candidate { period: histogram.rate.period(), counts: copy histogram.counts[..] }
   }))
-}
-
-spec fn can_follow(earlier: [Time], times: [Int]) -> Bool {
-  (every time in times { -max_time <= time <= max_time })
-    and (every at in 1..times.size { times[at - 1] <= times[at] })
-    and (earlier.size == 0 or times.size == 0 or earlier[earlier.size - 1] <= times[0])
 }
 
 fn checked_times(times: [Int], latest: Time) -> List<Time> fails Refusal {
@@ -206,4 +239,59 @@ fn checked_time(time: Int, latest: Time) -> Time fails Refusal {
   checked = Time.of(time) else fail :out_of_range(time)
   if checked < latest { fail :out_of_order(time) }
   checked
+}
+
+// The claims above are written in terms of these definitions, which are never compiled.
+
+spec fn can_follow(earlier: [Time], times: [Int]) -> Bool {
+  (every time in times { -max_time <= time <= max_time })
+    and (every at in 1..times.size { times[at - 1] <= times[at] })
+    and (earlier.size == 0 or times.size == 0 or earlier[earlier.size - 1] <= times[0])
+}
+
+// What a caller can rely on in any rhythm that's reported.
+spec fn Detector.is_truthful(self, rhythm: Rhythm, now: Int) -> Bool {
+  Settings { shortest, longest, tolerance, min_cycles, .. } = @settings
+  Window { earliest, expected, latest } = rhythm.next
+
+  // The period was rounded, perhaps up, and the events at both ends may be off by the tolerance.
+  enough_time = min_cycles * max(shortest, rhythm.period - 1) - 2 * tolerance
+
+  shortest <= rhythm.period <= longest
+    and rhythm.beats > min_cycles
+    and @times.size > 0
+    and @times[@times.size - 1] - @times[0] >= enough_time
+    and earliest <= expected - tolerance
+    and now <= expected + tolerance <= latest
+    and any schedule: Schedule {
+      any first: Int { @agrees_with(rhythm, schedule, first, now) }
+    }
+}
+
+// A rhythm's numbers are those of one steady schedule, counted from its beat `first`.
+spec fn Detector.agrees_with(
+  self,
+  rhythm: Rhythm,
+  schedule: Schedule,
+  first: Int,
+  now: Int,
+) -> Bool {
+  tolerance = @settings.tolerance
+  next = first + rhythm.beats
+
+  2 * (Int(schedule.period) - (rhythm.period << fine_bits)).abs() <= 1 << fine_bits
+    and rhythm.first_beat == schedule.due(first)
+    and rhythm.next.expected == schedule.due(next)
+    and rhythm.events_on_beat == @times.count(time => schedule.is_on_a_beat(time, tolerance))
+    and rhythm.missed
+      == range_list(first, next).count(beat => not schedule.is_filled(beat, @times, tolerance))
+    and schedule.is_filled(first, @times, tolerance)
+    and not schedule.is_filled(next, @times, tolerance)
+    and every beat in first..next {
+      schedule.is_filled(beat, @times, tolerance) or schedule.due(beat) + tolerance < now
+    }
+}
+
+spec fn Detector.is_measured(self, fit: Fit) -> Bool {
+  is_in_range(fit.schedule, @search) and fit.is_true_of(@times, @search.tolerance)
 }
