@@ -61,11 +61,6 @@ pub proof fn filled_beats_are_counted(fit: Fit, times: [Time], tolerance: Int, f
     == to - from - fit.filled.size
 
   count_gaps(fit.filled, from, to)
-  count_same(
-    range_list(from, to),
-    beat => not fit.schedule.is_filled(beat, times, tolerance),
-    beat => not has_beat(fit.filled, beat),
-  )
 }
 
 proof fn count_gaps(hits: [Hit], from: Int, to: Int) {

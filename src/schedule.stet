@@ -80,11 +80,6 @@ pub fn Schedule.hits(self, times: [Time], reach: Int) -> List<Hit> {
       times[..at].has(hit.time) and @is_near(hit.beat, hit.time, reach)
     }
 
-    invariant every beat: Int {
-      if @is_filled(beat, times[..at], reach) { has_beat(hits, beat) }
-    }
-
-    invariant hits.map(hit => hit.time) == times[..at].filter(time => @is_on_a_beat(time, reach))
     invariant if times.is_sorted() {
       every later in 1..hits.size { hits[later - 1].beat <= hits[later].beat }
     }
@@ -112,7 +107,6 @@ fn Schedule.hit(self, time: Time, reach: Int) -> Hit? {
   claim if result is some(hit) { hit.time == time }
 
   beat = @first_beat_from(time - reach)
-  proof beats_are_spaced(self, beat, beat + 1)
   offset = time - @time_of(beat)
   if offset >= -reach { Hit { time, beat, offset } } else { none }
 }

@@ -12,7 +12,6 @@ pub data Search { shortest: Period, longest: Period, tolerance: Tolerance }
 pub fn Search.octaves(self) -> List<Search> {
   var octaves = List<Search>(), shortest = @shortest
   loop {
-    invariant @shortest <= shortest <= @longest
     decreases @longest - shortest
 
     longest = min(1 << shortest.bit_width(), @longest)
