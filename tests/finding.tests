@@ -102,3 +102,32 @@ test "a monthly payment is found among other purchases, in days" {
   rhythm = found(days.sorted(), Settings { shortest: 7, longest: 92, tolerance: 2 })
   expect rhythm is some(r) and r.precise_period.is_near(30.44, 0.1)
 }
+
+test "a steady stream is never put down to a fraction of its period" (seed: u16) {
+  var rng = random.new(seed)
+  stream = Stream {
+    period: 400.0 + 2600.0 * rng.float(),
+    beats: 24,
+    jitter: rng.below(11),
+    miss_rate: 0.25,
+  }
+
+  times = stream.times(seed)
+  rhythm = found(times) else panic("so many beats are plenty")
+  expect rhythm.precise_period.is_near(stream.period, 3.0)
+}
+
+test "of two rhythms, the one with more evidence is reported" {
+  times = Stream { period: 700.0, beats: 40, jitter: 5 }.times(0)
+    + Stream { period: 2345.0, beats: 12, jitter: 5 }.times(0)
+  expect found(times.sorted())?.period == 700
+}
+
+test "chance gets past the odds no more often than they say" {
+  noise = Stream { period: 1000.0, beats: 20, miss_rate: 1.0, strays: each(8, 40) }
+  settings = Settings { shortest: 500, longest: 2000, tolerance: each(5, 100), min_odds: 20 }
+  alarms = List
+    .filled_by(200, seed => found(noise.times(seed), settings))
+    .count(rhythm => rhythm is not none)
+  expect alarms <= 200 / 20
+}
