@@ -60,12 +60,13 @@ pub fn bridge_outage(points: [Point], period: F64, reach: F64, slopes: Slopes) -
   (trusted + moved).sorted_by(point => point.beat)
 }
 
+// The square root favors a line that's exact for most beats over one that bends toward a stray.
 fn loss(line: Line, beats: [List<Point>], reach: F64) -> F64 {
   var total = 0.0
   for beat in beats {
     var closest = reach
     for point in beat { closest = min(closest, line.miss(point).abs()) }
-    total += closest
+    total += closest.sqrt()
   }
 
   total

@@ -50,3 +50,12 @@ test "the cycles in an outage are counted correctly, though it dwarfs the events
   rhythm = detector_of(usual, times[..20] + times[1020..]).rhythm()
   expect rhythm is some(r) and r.beats == 1040 and r.missed == 1000
 }
+
+test "an early stray doesn't bend a rhythm that's much steadier than its tolerance" {
+  stream = Stream { period: 1234.567, beats: 15, jitter: 1 }
+
+  // It's at least a quarter of a cycle from a beat. A closer one could pass for the first of them.
+  times = [stream.due(-each(100, 200)) + 320 + 30 * each(0..20)] + stream.times(0)
+  rhythm = detector_of(Settings { ..usual, tolerance: 120 }, times).rhythm()
+  expect rhythm is some(r) and r.precise_period.is_near(stream.period, 0.3)
+}
