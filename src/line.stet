@@ -49,7 +49,15 @@ pub fn bridge_outage(points: [Point], period: F64, reach: F64, slopes: Slopes) -
 
   (before, after) = (points[..longest + 1], points[longest + 1..])
   (trusted, other) = if before.size > after.size { (before, after) } else { (after, before) }
-  line = consensus(trusted, reach, slopes) else return copy points
+  agreed = consensus(trusted, reach, slopes) else return copy points
+
+  // Any error in the slope is multiplied by the outage, so two points aren't enough to set it.
+  near = trusted.filter(point => agreed.miss(point).abs() <= reach)
+  line = if near.any(point => point.beat != near[0].beat) {
+    least_squares(near, slopes)
+  } else {
+    agreed
+  }
 
   // A larger slip would mean another period altogether, which has a lead of its own.
   limit = gaps[longest] / 4
@@ -80,7 +88,7 @@ fn spread<T: Copy>(items: [T], count: Int) -> List<T> {
   List.filled_by(count, at => items[at * (items.size - 1) / (count - 1)])
 }
 
-// This and the functions below take at most one point for each beat, in order.
+// This and the functions below take points that are in order, and on at least two beats.
 pub fn least_squares(points: [Point], slopes: Slopes) -> Line {
   require points.size >= 2
 

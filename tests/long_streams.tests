@@ -46,7 +46,7 @@ test "a rhythm is picked up again after an outage" {
 
 test "the cycles in an outage are counted correctly, though it dwarfs the events on each side" {
   stream = Stream { period: 1876.54, beats: 1040, jitter: 5 }
-  times = stream.times(each(0..8))
+  times = stream.times(each(0..40))
   rhythm = detector_of(usual, times[..20] + times[1020..]).rhythm()
   expect rhythm is some(r) and r.beats == 1040 and r.missed == 1000
 }
