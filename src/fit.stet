@@ -51,7 +51,13 @@ pub fn Fit.last_beat(self) -> Int { @filled[@filled.size - 1].beat }
 // The cycles from the first filled beat to the last. Silence before or after them adds none.
 pub fn Fit.full_cycles(self) -> Int { @last_beat() - @first_beat() }
 
-pub fn Fit.empty_cycles(self) -> Int { @full_cycles() + 1 - @filled.size }
+pub fn Fit.empty_cycles(self) -> Int {
+  spec beats = range_list(@filled[0].beat, @filled[@filled.size - 1].beat + 1)
+  claim if are_rising(@filled) { result == beats.count(beat => not has_beat(@filled, beat)) }
+
+  proof if are_rising(@filled) { count_gaps(@filled, @first_beat(), @last_beat() + 1) }
+  @full_cycles() + 1 - @filled.size
+}
 
 // Over any run of beats that holds all the filled ones, `filled` has one item for each of those.
 pub proof fn filled_beats_are_counted(fit: Fit, times: [Time], tolerance: Int, from: Int, to: Int) {
