@@ -66,3 +66,10 @@ test "the window widens over a long silence, to keep up with the period's error"
   rhythm = detector.rhythm_at(stream.due(300) - 600) else panic("it's steady")
   expect rhythm.next.has(stream.due(300)) and rhythm.next.latest - rhythm.next.earliest > 100
 }
+
+test "the example in the README" {
+  settings = Settings { shortest: 100, longest: 5000, tolerance: 5 }
+  rhythm = detector_of(settings, [0, 1002, 1999, 2417, 3001, 4998, 5630, 6000, 7001]).rhythm()
+  expect rhythm is some(r) and r.period == 1000 and r.missed_share() == 0.125
+  expect rhythm is some(r) and r.next.earliest == 7990 and r.next.latest == 8008
+}
