@@ -76,6 +76,6 @@ These hold for every call that returns.
 - The window for the next event hasn't closed, is for a beat that has no event yet, and reaches at least the tolerance on each side.
 
 ## What's only tested
-- That a rhythm which is there gets found, and how accurate its period and window are. On streams where the rhythm was barely visible, up to one trial in fifty gave a wrong period, often a multiple or a fraction of the true one.
+- That a rhythm which is there gets found, and how accurate its period and window are. On streams where the rhythm was barely visible, up to one trial in twenty gave a wrong period, often a multiple or a fraction of the true one.
 - That unrelated events are seldom called a rhythm. `min_odds` is an estimate, which was checked on random streams.
 - That no call panics, including at the limits of time. Sums and indexes that aren't proved safe are checked at run time.
