@@ -3,6 +3,7 @@
 
 import ./schedule { Hit, Schedule, fine_per_tick }
 import ./search { Search }
+import ./ticks { Period }
 import ./tuning { is_in_range }
 
 // These are always tried, since many unrelated events can hide any pattern in the gaps.
@@ -19,15 +20,34 @@ pub fn multiples(schedule: Schedule, filled: [Hit], search: Search) -> List<Sche
   gap = commonest(gaps) else return []
   largest = Int(i128(search.longest) * fine_per_tick / schedule.period)
 
-  var factors = divisors(gap, largest)
+  // A fraction's period is only an estimate. If the true one is at the very end of the range, the
+  // multiple that stands for it may be just outside, so the first factor that's too large counts.
+  var factors = divisors(gap, largest + 1)
   for factor in small_factors {
-    if factor <= largest { factors.push_unique(factor) }
+    if factor <= largest + 1 { factors.push_unique(factor) }
   }
 
   factors.map(factor => {
     beat = commonest(filled.map(hit => hit.beat.floor_mod(factor))) else panic("a beat is filled")
-    Schedule { start: schedule.fine_time_of(beat), period: schedule.period * factor }
+    if factor <= largest {
+      Schedule { start: schedule.fine_time_of(beat), period: schedule.period * factor }
+    } else {
+      centered(filled.filter(hit => hit.beat.floor_mod(factor) == beat), factor, search.longest)
+    }
   })
+}
+
+// Returns the schedule with this period whose worst miss is smallest, for events that are `factor`
+// of their own beats to a cycle.
+fn centered(hits: [Hit], factor: Int, period: Period) -> Schedule {
+  require hits.size > 0
+  claim result.period == period * fine_per_tick
+
+  starts = hits.map(hit => i128(hit.time) - i128(hit.beat.floor_div(factor)) * i128(period))
+  earliest = starts.min() else never
+  latest = starts.max() else never
+  start = (earliest + (latest - earliest) / 2) % i128(period)
+  Schedule { start: start * fine_per_tick, period: i128(period) * fine_per_tick }
 }
 
 fn commonest(numbers: [Int]) -> Int? {
