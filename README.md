@@ -69,6 +69,8 @@ Most calls of `add` take microseconds, but one that replaces the candidates take
 ## What's proved
 These hold for every call that returns.
 - Every candidate's histogram counts each accepted event exactly once, in the bin for its phase. An event is accepted exactly when it's in range and in order, and a refused one changes nothing.
+- Every period in the range always has a candidate within about a factor of two of it, however long the stream. It's only tested that the first candidates are closely spaced, and that the finer ones follow the rhythm.
+- Making a detector, adding events and listing the candidates always end, and never panic.
 - Of the schedules that were tried and that have the same events on their beats, the one with the fewest empty cycles is chosen. It's only tested that a period gets tried when one of its fractions leads.
 - A rhythm is only reported when it has had more than `min_cycles` beats, and the stream spans `min_cycles` of its periods, allowing for the tolerance at each end and a tick of rounding in each cycle.
 - Its `period` is in the range that was asked for.

@@ -9,6 +9,7 @@ pub module
 import ./src/band { Band }
 import ./src/chance { Chance }
 import ./src/fit { Fit, filled_beats_are_counted, measure, winner }
+import ./src/histogram { Rate, bin_count }
 import ./src/multiples { multiples }
 import ./src/schedule { Schedule, beats_are_spaced, fine_bits, has_beat }
 import ./src/search { Search }
@@ -91,10 +92,16 @@ pub type Detector {
   claim @search.shortest == @settings.shortest and @search.longest == @settings.longest
   claim @search.tolerance == @settings.tolerance and @settings.min_cycles >= 1
   claim @times.is_sorted()
+  claim every period in @settings.shortest..=@settings.longest {
+    any band in @bands { band.octave.shortest <= period <= band.octave.longest }
+  }
   // Every candidate's histogram counts each accepted event exactly once.
   claim every band in @bands { band.is_fold_of(@times) }
 
 pub fn Detector.new(settings: Settings) -> Detector fails BadSettings {
+  claim never panics
+  claim terminates
+  claim succeeds == are_valid(settings)
   claim if succeeds { result.settings == settings and result.times.is_empty() }
 
   Settings { shortest, longest, tolerance, min_cycles, min_odds } = settings
@@ -111,6 +118,8 @@ pub fn Detector.new(settings: Settings) -> Detector fails BadSettings {
 // Adds an event to every candidate's histogram. It may share its time with the previous event, but
 // can't be earlier.
 pub fn Detector.add(edit self, time: Int) fails Refusal {
+  claim never panics
+  claim terminates
   claim succeeds == can_follow(old @times, [time])
   claim if succeeds { @times == old @times + [time] } else { identical(self, old self) }
 
@@ -119,6 +128,8 @@ pub fn Detector.add(edit self, time: Int) fails Refusal {
 
 // Adds events that are in order, and faster than `add` would. If one is refused, none is added.
 pub fn Detector.add_all(edit self, times: [Int]) fails Refusal {
+  claim never panics
+  claim terminates
   claim @settings == old @settings
   claim succeeds == can_follow(old @times, times)
   claim if succeeds { @times == old @times + times } else { identical(self, old self) }
@@ -222,7 +233,21 @@ fn Detector.measure_all(self, schedules: [Schedule], chance: Chance) -> List<Fit
 
 // Returns a copy of every candidate's histogram, from the shortest period to the longest.
 pub fn Detector.candidates(self) -> List<Candidate> {
+  claim never panics
+  claim terminates
   claim every candidate in result { candidate.counts.sum() == @times.size }
+  claim every candidate in result {
+    any rate: Rate { @is_folded_at(candidate, rate) }
+  }
+
+  // However the stream has gone, no part of the range is left without candidates.
+  claim every period in @settings.shortest..=@settings.longest {
+    any candidate in result {
+      any rate: Rate {
+        @is_folded_at(candidate, rate) and is_within_an_octave(rate, period)
+      }
+    }
+  }
 
   @bands.flat_map(band => band.histograms.map(histogram => {
     Candidate { period: histogram.rate.period(), counts: copy histogram.counts[..] }
@@ -243,10 +268,31 @@ fn checked_time(time: Int, latest: Time) -> Time fails Refusal {
 
 // The claims above are written in terms of these definitions, which are never compiled.
 
+spec fn are_valid(settings: Settings) -> Bool {
+  Settings { shortest, longest, tolerance, min_cycles, min_odds } = settings
+  2 <= shortest <= longest <= 1 << 60
+    and 0 <= 2 * tolerance < shortest
+    and min_cycles >= 1
+    and min_odds >= 1
+}
+
 spec fn can_follow(earlier: [Time], times: [Int]) -> Bool {
   (every time in times { -max_time <= time <= max_time })
     and (every at in 1..times.size { times[at - 1] <= times[at] })
     and (earlier.size == 0 or times.size == 0 or earlier[earlier.size - 1] <= times[0])
+}
+
+spec fn Detector.is_folded_at(self, candidate: Candidate, rate: Rate) -> Bool {
+  identical(candidate.period, rate.period())
+    and candidate.counts.size == bin_count
+    and every bin in 0..bin_count {
+      candidate.counts[bin] == @times.count(time => rate.bin(time) == bin)
+    }
+}
+
+// The rate's period is from half of this one to twice it, give or take a step between rates.
+spec fn is_within_an_octave(rate: Rate, period: Int) -> Bool {
+  (rate.cycles - 1) * period < 2 << rate.shift and 1 << rate.shift < (rate.cycles + 1) * 2 * period
 }
 
 // What a caller can rely on in any rhythm that's reported.

@@ -1,10 +1,12 @@
 // The candidates for one octave of periods. They're alike enough for their peaks to be compared
 // directly, which isn't true of periods that are far apart.
 
+must only panic explicitly
+
 import ./histogram { Histogram, Peak, bin_count }
-import ./rates { grid, needs_zoom, peak_width, zoom }
+import ./rates { are_rates_for, grid, needs_zoom, peak_width, zoom }
 import ./schedule { Schedule, fine_bits, fine_per_tick }
-import ./search { Search }
+import ./search { Octave }
 import ./ticks { Time }
 import ./tuning { Lead }
 
@@ -12,18 +14,19 @@ import ./tuning { Lead }
 const leads_per_band = 3
 
 pub type Band {
-  octave: Search,
+  pub readonly octave: Octave,
   pub readonly histograms: List<Histogram>,
   // The number of events that there were when the candidates were last zoomed in on, if they were.
   zoomed_at: Size?,
 }
+  claim are_rates_for(@histograms.map(histogram => histogram.rate), @octave)
 
 pub spec fn Band.is_fold_of(self, times: [Time]) -> Bool {
   every histogram in @histograms { histogram.is_fold_of(times) }
 }
 
-pub fn Band.new(octave: Search) -> Band {
-  claim result.is_fold_of([])
+pub fn Band.new(octave: Octave) -> Band {
+  claim result.octave == octave and result.is_fold_of([])
 
   Band { octave, histograms: grid(octave).map(rate => Histogram(rate, [])), zoomed_at: none }
 }
@@ -32,7 +35,7 @@ pub fn Band.new(octave: Search) -> Band {
 pub fn Band.add(edit self, times: [Time], counted: Size) {
   require counted <= times.size
   proved require @is_fold_of(times[..counted])
-  claim @is_fold_of(times)
+  claim @octave == old @octave and @is_fold_of(times)
 
   if @has_outgrown_candidates(times) {
     @histograms = zoom(@octave, times).map(rate => Histogram(rate, times))
@@ -60,6 +63,8 @@ pub fn Band.leads(self, times: [Time]) -> List<Lead> {
   var peaks = @histograms.map(histogram => histogram.peak(width))
   var leads = List<Lead>()
   while leads.size < leads_per_band and peaks.max_by(peak => peak.height()) is some(found) {
+    invariant every peak in peaks { peak.rate.shift == @histograms[0].rate.shift }
+
     highest = copy found
     leads.push(to_lead(highest, times[0]))
     peaks.retain(peak => peak.rate.bins_apart(highest.rate, span) > F64(width))

@@ -1,19 +1,23 @@
 // Folds event times onto one candidate cycle, using only whole numbers.
 
-import ./ticks { Time }
+must only panic explicitly
+
+import ./ticks { Time, max_period }
 
 pub const bin_bits = 6
 pub const bin_count = 1 << bin_bits
 pub const max_cycles = 1 << 62
+pub const max_shift = 72
 
 pub type Bin = Int where 0 <= it < bin_count
 pub type Width = Int where 1 <= it <= bin_count
 pub type Cycles = Int where 1 <= it <= max_cycles
-pub type Shift = Int where bin_bits <= it <= 72
+pub type Shift = Int where bin_bits <= it <= max_shift
 
 // A candidate that goes through `cycles` cycles in every 2^shift ticks, and starts one at time 0.
 // In this form a period needn't be a whole number of ticks, and folding a time needs no division.
 pub data Rate { cycles: Cycles, shift: Shift }
+  where 2 * i128(cycles) <= i128(1) << shift <= i128(cycles) * max_period
 
 // The number of bins, over all cycles, that lie between time 0 and this time.
 fn Rate.slot(self, time: Time) -> i128 { (i128(time) * i128(@cycles)) >> (@shift - bin_bits) }
@@ -35,11 +39,12 @@ pub fn Rate.bins_apart(self, other: Rate, span: F64) -> F64 {
 
 pub type Histogram {
   pub readonly rate: Rate,
-  pub readonly counts: [Int; bin_count],
+  pub readonly counts: [Size; bin_count],
   // The number of cycles in which each bin had an event. A burst only adds one to this.
-  filled: [Int; bin_count],
+  filled: [Size; bin_count],
   last_slot: i128?,
 }
+  claim every bin in 0..bin_count { @filled[bin] <= @counts[bin] }
 
 // A run of neighboring bins, which may wrap around the end of the cycle, and their totals.
 pub data Peak { rate: Rate, first_bin: Bin, width: Width, filled: Int, count: Int }
@@ -83,9 +88,14 @@ pub fn Histogram.add(edit self, times: [Time], counted: Size) {
 
 // Returns the run of bins that was filled most often, and of those the one with the most events.
 pub fn Histogram.peak(self, width: Width) -> Peak {
+  claim result.rate == @rate and result.width == width
+
   var filled = @filled[..width].sum(), count = @counts[..width].sum()
   var best = Peak { rate: @rate, first_bin: 0, width, filled, count }
   for first_bin in 1..bin_count {
+    invariant filled.abs() <= (63 + first_bin) * (1 << 56)
+    invariant count.abs() <= (63 + first_bin) * (1 << 56)
+
     entering = (first_bin + width - 1) % bin_count
     filled += @filled[entering] - @filled[first_bin - 1]
     count += @counts[entering] - @counts[first_bin - 1]

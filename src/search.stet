@@ -1,5 +1,7 @@
 // What a detector looks for.
 
+must only panic explicitly
+
 import ./ticks { Period, max_period }
 
 pub type Tolerance = Int where 0 <= it < max_period / 2
@@ -8,10 +10,23 @@ pub type Tolerance = Int where 0 <= it < max_period / 2
 pub data Search { shortest: Period, longest: Period, tolerance: Tolerance }
   where shortest <= longest and 2 * tolerance < shortest
 
+pub type Octave = Search where it.longest <= 2 * it.shortest
+
 // Splits the range of periods at each power of two.
-pub fn Search.octaves(self) -> List<Search> {
-  var octaves = List<Search>(), shortest = @shortest
+pub fn Search.octaves(self) -> List<Octave> {
+  claim every period in @shortest..=@longest {
+    any octave in result { octave.shortest <= period <= octave.longest }
+  }
+
+  claim every octave in result { @shortest <= octave.shortest and octave.longest <= @longest }
+
+  var octaves = List<Octave>(), shortest = @shortest
   loop {
+    invariant @shortest <= shortest <= @longest
+    invariant every period in @shortest..shortest {
+      any octave in octaves { octave.shortest <= period <= octave.longest }
+    }
+
     decreases @longest - shortest
 
     longest = min(1 << shortest.bit_width(), @longest)

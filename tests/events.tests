@@ -58,3 +58,27 @@ test "every histogram counts each accepted event once" (times: List<Int>) {
   expect detector.times == accepted
   expect detector.candidates().all(candidate => candidate.counts.sum() == accepted.size)
 }
+
+test "a long stream keeps candidates in every octave, each folded at the period that it gives" {
+  times = List.filled_by(each(3, 40, 400), beat => beat * 777 / 10 + beat % 3)
+  var detector = Detector(usual)
+  for time in times { detector.add(time) }
+
+  candidates = detector.candidates()
+  periods = candidates.map(candidate => candidate.period)
+  expect periods.all(period => 49.9 < period < 300.6)
+  for (low, high) in [(50.0, 64.0), (64.0, 128.0), (128.0, 256.0), (256.0, 300.0)] {
+    expect periods.any(period => low < period < high)
+  }
+
+  for candidate in candidates {
+    var counts = List.filled(64, 0)
+    for time in times {
+      // The nudge keeps rounding from moving a time that's at the very start of a bin.
+      slot = (F64(time) * 64.0 / candidate.period + 1e-9).to_int() else panic("it's small")
+      counts[slot % 64] += 1
+    }
+
+    expect candidate.counts == counts
+  }
+}
