@@ -70,7 +70,7 @@ Most calls of `add` take microseconds, but one that replaces the candidates take
 These hold for every call that returns.
 - Every candidate's histogram counts each accepted event exactly once, in the bin for its phase. An event is accepted exactly when it's in range and in order, and a refused one changes nothing.
 - Every period in the range always has a candidate within about a factor of two of it, however long the stream. It's only tested that the first candidates are closely spaced, and that the finer ones follow the rhythm.
-- Making a detector, adding events and listing the candidates always end, and never panic.
+- Every call ends, and no sum overflows and no index is out of range, even at the limits of time. Making a detector, adding events and listing the candidates never panic.
 - Of the schedules that were tried and that have the same events on their beats, the one with the fewest empty cycles is chosen. It's only tested that a period gets tried when one of its fractions leads.
 - A rhythm is only reported when it has had more than `min_cycles` beats, and the stream spans `min_cycles` of its periods, allowing for the tolerance at each end and a tick of rounding in each cycle.
 - Its `period` is in the range that was asked for.
@@ -80,4 +80,4 @@ These hold for every call that returns.
 ## What's only tested
 - That a rhythm which is there gets found, and how accurate its period and window are. On streams where the rhythm was barely visible, up to one trial in twenty gave a wrong period, often a multiple or a fraction of the true one.
 - That unrelated events are seldom called a rhythm. `min_odds` is an estimate, which was checked on random streams.
-- That no call panics, including at the limits of time. Sums and indexes that aren't proved safe are checked at run time.
+- That `rhythm` and `rhythm_at` never reach the package's one call of `panic`, in `to_fine`. It checks at run time that a correction which was worked out in floats is a number that fits in an Int.

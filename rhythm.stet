@@ -6,12 +6,18 @@
 
 pub module
 
+part proofs/rhythm
+
+must only panic explicitly
+must terminate
+
 import ./src/band { Band }
 import ./src/chance { Chance }
-import ./src/fit { Fit, filled_beats_are_counted, measure, winner }
-import ./src/histogram { Rate, bin_count }
+import ./src/fit { Fit, filled_beats_are_bounded, filled_beats_are_counted, measure, winner }
+import ./src/histogram { Histogram, Rate, bin_count }
 import ./src/multiples { multiples }
-import ./src/schedule { Schedule, beats_are_spaced, fine_bits, has_beat }
+import ./src/rates { is_in }
+import ./src/schedule { Schedule, beats_are_spaced, fine_bits, fine_per_tick }
 import ./src/search { Search }
 import ./src/tuning { is_in_range, tune, uncertainty }
 import ./src/ticks { Period, max_period, max_time }
@@ -100,7 +106,6 @@ pub type Detector {
 
 pub fn Detector.new(settings: Settings) -> Detector fails BadSettings {
   claim never panics
-  claim terminates
   claim succeeds == are_valid(settings)
   claim if succeeds { result.settings == settings and result.times.is_empty() }
 
@@ -119,7 +124,6 @@ pub fn Detector.new(settings: Settings) -> Detector fails BadSettings {
 // can't be earlier.
 pub fn Detector.add(edit self, time: Int) fails Refusal {
   claim never panics
-  claim terminates
   claim succeeds == can_follow(old @times, [time])
   claim if succeeds { @times == old @times + [time] } else { identical(self, old self) }
 
@@ -129,7 +133,6 @@ pub fn Detector.add(edit self, time: Int) fails Refusal {
 // Adds events that are in order, and faster than `add` would. If one is refused, none is added.
 pub fn Detector.add_all(edit self, times: [Int]) fails Refusal {
   claim never panics
-  claim terminates
   claim @settings == old @settings
   claim succeeds == can_follow(old @times, times)
   claim if succeeds { @times == old @times + times } else { identical(self, old self) }
@@ -143,6 +146,7 @@ pub fn Detector.add_all(edit self, times: [Int]) fails Refusal {
 // Returns the rhythm that the events keep best, as of the latest one. It's none if it's too early
 // to say, or if there isn't one.
 pub fn Detector.rhythm(self) -> Rhythm? {
+  claim never panics except [tuning.to_fine]
   claim if result is some(rhythm) { @is_truthful(rhythm, @times[@times.size - 1]) }
 
   now = try @times.last()
@@ -152,6 +156,7 @@ pub fn Detector.rhythm(self) -> Rhythm? {
 // The same, but as of a later time. Beats that have gone by since the latest event count as missed.
 // It refuses a time that an event couldn't have.
 pub fn Detector.rhythm_at(self, now: Int) -> Rhythm? fails Refusal {
+  claim never panics except [tuning.to_fine]
   claim succeeds == can_follow(@times, [now])
   claim if succeeds and result is some(rhythm) { @is_truthful(rhythm, now) }
 
@@ -198,16 +203,7 @@ fn Detector.describe(self, fit: Fit, now: Time) -> Rhythm {
     next: Window { earliest: expected - reach, expected, latest: expected + reach },
   }
 
-  proof filled_beats_are_counted(fit, @times, @search.tolerance, fit.first_beat(), next_beat)
-  proof beats_are_spaced(schedule, fit.first_beat(), fit.last_beat())
-  prove has_beat(fit.filled, fit.first_beat()) and has_beat(fit.filled, fit.last_beat())
-  prove every beat in fit.first_beat()..fit.last_beat() {
-    schedule.due(beat) + @search.tolerance < now
-  } by {
-    beats_are_spaced(schedule, beat, fit.last_beat())
-  }
-
-  prove @agrees_with(rhythm, schedule, fit.first_beat(), now)
+  proof is_truthful_if_described(self, fit, rhythm, next_beat, now)
   rhythm
 }
 
@@ -234,7 +230,6 @@ fn Detector.measure_all(self, schedules: [Schedule], chance: Chance) -> List<Fit
 // Returns a copy of every candidate's histogram, from the shortest period to the longest.
 pub fn Detector.candidates(self) -> List<Candidate> {
   claim never panics
-  claim terminates
   claim every candidate in result { candidate.counts.sum() == @times.size }
   claim every candidate in result {
     any rate: Rate { @is_folded_at(candidate, rate) }
@@ -249,9 +244,24 @@ pub fn Detector.candidates(self) -> List<Candidate> {
     }
   }
 
-  @bands.flat_map(band => band.histograms.map(histogram => {
-    Candidate { period: histogram.rate.period(), counts: copy histogram.counts[..] }
-  }))
+  candidates = @bands.flat_map(band => band.histograms.map(histogram => to_candidate(histogram)))
+  prove every band in @bands {
+    any candidate in candidates { @is_folded_at(candidate, band.histograms[0].rate) }
+  }
+
+  prove every band in @bands {
+    every period in band.octave.shortest..=band.octave.longest {
+      is_within_an_octave(band.histograms[0].rate, period)
+    }
+  } by {
+    octave_has_rates_near(band, period)
+  }
+
+  candidates
+}
+
+fn to_candidate(histogram: Histogram) -> Candidate {
+  Candidate { period: histogram.rate.period(), counts: copy histogram.counts[..] }
 }
 
 fn checked_times(times: [Int], latest: Time) -> List<Time> fails Refusal {
@@ -292,6 +302,8 @@ spec fn Detector.is_folded_at(self, candidate: Candidate, rate: Rate) -> Bool {
 
 // The rate's period is from half of this one to twice it, give or take a step between rates.
 spec fn is_within_an_octave(rate: Rate, period: Int) -> Bool {
+  opaque
+
   (rate.cycles - 1) * period < 2 << rate.shift and 1 << rate.shift < (rate.cycles + 1) * 2 * period
 }
 

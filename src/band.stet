@@ -1,8 +1,6 @@
 // The candidates for one octave of periods. They're alike enough for their peaks to be compared
 // directly, which isn't true of periods that are far apart.
 
-must only panic explicitly
-
 import ./histogram { Histogram, Peak, bin_count }
 import ./rates { are_rates_for, grid, needs_zoom, peak_width, zoom }
 import ./schedule { Schedule, fine_bits, fine_per_tick }
@@ -79,7 +77,7 @@ fn to_lead(peak: Peak, first: Time) -> Lead {
   half_bin = period / (2 * bin_count)
   half_bins_ahead = 2 * (peak.first_bin - peak.rate.bin(first)) + peak.width - 1
   Lead {
-    schedule: Schedule { start: i128(first) * fine_per_tick + half_bin * half_bins_ahead, period },
+    schedule: Schedule.through(i128(first) * fine_per_tick + half_bin * half_bins_ahead, period),
     reach: Int(half_bin * (peak.width + 2) / fine_per_tick) + 1,
   }
 }

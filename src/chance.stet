@@ -1,7 +1,7 @@
 // Scores a schedule by how unlikely it is that chance alone would fill so many of its cycles, with
 // events so close to its beats.
 
-import ./schedule { Hit, Schedule }
+import ./schedule { Hit, Schedule, max_beat }
 import ./search { Search }
 import ./ticks { Time }
 
@@ -15,6 +15,7 @@ type Window { reach: Int, width: F64, coverage: F64 }
 pub fn Chance.new(search: Search, times: [Time]) -> Chance {
   require times.size > 0
 
+  (first, last) = (times[0], times[times.size - 1])
   gaps = List.filled_by(times.size - 1, at => Int(times[at + 1]) - times[at])
   grain = clock_grain(gaps, search)
 
@@ -23,21 +24,24 @@ pub fn Chance.new(search: Search, times: [Time]) -> Chance {
   for halvings in 0..=search.tolerance.bit_width() {
     reach = search.tolerance >> halvings
     width = (2 * reach + 1).round_up(grain)
-    covered = F64(gaps.sum(gap => min(gap, width))) + F64(width)
+    covered = F64(gaps.sum(gap => i128(min(gap, width)))) + F64(width)
     windows.push(Window {
       reach,
       width: F64(width),
-      coverage: covered / (F64(gaps.sum()) + F64(width)),
+      coverage: covered / (F64(last - first) + F64(width)),
     })
   }
 
-  Chance { search, first: times[0], last: times[times.size - 1], windows }
+  Chance { search, first, last, windows }
 }
 
 // Times from a coarse clock, such as dates given in seconds, line up exactly far more often than
 // chance would suggest. Returns that clock's step. One that's long enough to be a period isn't
 // blamed on the clock.
 fn clock_grain(gaps: [Int], search: Search) -> Int {
+  proved require every gap in gaps { gap > Int.min_value() }
+  claim 1 <= result < search.shortest
+
   var grain = 0
   for gap in gaps { grain = grain.gcd(gap) }
   if 0 < grain < search.shortest { grain } else { 1 }
@@ -65,7 +69,9 @@ pub fn Chance.score(self, schedule: Schedule, closest: [Hit]) -> F64 {
 }
 
 // Chernoff's bound: so many successes have a probability of at most e to the minus this.
-fn surprise(successes: Int, trials: Int, probability: F64) -> F64 {
+fn surprise(successes: Size, trials: Int, probability: F64) -> F64 {
+  require trials >= -2 * max_beat
+
   expected = F64(trials) * probability
   if F64(successes) <= expected { return 0.0 }
 

@@ -1,7 +1,7 @@
 // Measures schedules against the events, and chooses between them.
 
 import ./chance { Chance }
-import ./schedule { Hit, Schedule, closest_to_each_beat, has_beat }
+import ./schedule { Beat, Hit, Schedule, closest_to_each_beat, has_beat }
 import ./ticks { Time }
 
 // A schedule, and how well the events keep it.
@@ -20,14 +20,16 @@ pub spec fn Fit.is_true_of(self, times: [Time], tolerance: Int) -> Bool {
       has_beat(@filled, beat) == @schedule.is_filled(beat, times, tolerance)
     })
     and are_rising(@filled)
+    and @schedule.has_hits(@filled)
 }
 
-spec fn are_rising(hits: [Hit]) -> Bool {
+pub spec fn are_rising(hits: [Hit]) -> Bool {
   every at in 1..hits.size { hits[at - 1].beat < hits[at].beat }
 }
 
 // Returns none if no event is on a beat.
 pub fn measure(schedule: Schedule, times: [Time], tolerance: Int, chance: Chance) -> Fit? {
+  require 0 <= tolerance <= schedule.widest_reach()
   proved require times.is_sorted()
   claim (result is none) == not times.any(time => schedule.is_on_a_beat(time, tolerance))
   claim if result is some(fit) {
@@ -45,8 +47,8 @@ pub fn measure(schedule: Schedule, times: [Time], tolerance: Int, chance: Chance
   }
 }
 
-pub fn Fit.first_beat(self) -> Int { @filled[0].beat }
-pub fn Fit.last_beat(self) -> Int { @filled[@filled.size - 1].beat }
+pub fn Fit.first_beat(self) -> Beat { @filled[0].beat }
+pub fn Fit.last_beat(self) -> Beat { @filled[@filled.size - 1].beat }
 
 // The cycles from the first filled beat to the last. Silence before or after them adds none.
 pub fn Fit.full_cycles(self) -> Int { @last_beat() - @first_beat() }
@@ -57,6 +59,20 @@ pub fn Fit.empty_cycles(self) -> Int {
 
   proof if are_rising(@filled) { count_gaps(@filled, @first_beat(), @last_beat() + 1) }
   @full_cycles() + 1 - @filled.size
+}
+
+pub proof fn filled_beats_are_bounded(fit: Fit, times: [Time], tolerance: Int) {
+  require fit.is_true_of(times, tolerance)
+  claim fit.schedule.is_filled(fit.first_beat(), times, tolerance)
+  claim fit.schedule.is_filled(fit.last_beat(), times, tolerance)
+  claim every beat: Int {
+    if fit.schedule.is_filled(beat, times, tolerance) {
+      fit.first_beat() <= beat <= fit.last_beat()
+    }
+  }
+
+  prove has_beat(fit.filled, fit.first_beat()) and has_beat(fit.filled, fit.last_beat())
+  prove every hit in fit.filled { fit.first_beat() <= hit.beat <= fit.last_beat() }
 }
 
 // Over any run of beats that holds all the filled ones, `filled` has one item for each of those.

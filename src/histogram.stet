@@ -1,7 +1,5 @@
 // Folds event times onto one candidate cycle, using only whole numbers.
 
-must only panic explicitly
-
 import ./ticks { Time, max_period }
 
 pub const bin_bits = 6
@@ -16,8 +14,11 @@ pub type Shift = Int where bin_bits <= it <= max_shift
 
 // A candidate that goes through `cycles` cycles in every 2^shift ticks, and starts one at time 0.
 // In this form a period needn't be a whole number of ticks, and folding a time needs no division.
-pub data Rate { cycles: Cycles, shift: Shift }
-  where 2 * i128(cycles) <= i128(1) << shift <= i128(cycles) * max_period
+pub data Rate { cycles: Cycles, shift: Shift } where is_a_period(cycles, shift)
+
+fn is_a_period(cycles: Cycles, shift: Shift) -> Bool {
+  2 * i128(cycles) <= i128(1) << shift <= i128(cycles) * max_period
+}
 
 // The number of bins, over all cycles, that lie between time 0 and this time.
 fn Rate.slot(self, time: Time) -> i128 { (i128(time) * i128(@cycles)) >> (@shift - bin_bits) }

@@ -2,14 +2,22 @@
 // is wrong by the line's slope.
 
 import math
+import ./schedule { max_beat }
 
-pub data Point { beat: Int, offset: F64 }
+// The distance between any two of these fits in an Int.
+pub type Position = Int where -(1 << 62) < it < 1 << 62
+
+pub data Point { beat: Position, offset: F64 }
 
 // A line is held by one of its points near the data, so that far-off beats cost no precision.
 pub data Line { through: Point, slope: F64 }
 
 // The slopes that a line may have.
 pub data Slopes { low: F64, high: F64 }
+
+spec fn has_beat(points: [Point], beat: Int) -> Bool {
+  any point in points { point.beat == beat }
+}
 
 fn Line.miss(self, point: Point) -> F64 {
   point.offset - @through.offset - @slope * F64(point.beat - @through.beat)
@@ -23,13 +31,25 @@ const anchor_count = 32
 // Returns the line through two points that passes closest to a point on the most beats. A point
 // that it misses by more than `reach` has no pull on it. The points are in order of their beats.
 pub fn consensus(points: [Point], reach: F64, slopes: Slopes) -> Line? {
+  claim if result is some(line) { has_beat(points, line.through.beat) }
+
   beats = spread(points.chunks_by(point => point.beat), sampled_beats)
     .map(beat => spread(beat, points_per_beat))
-  anchors = spread(beats.join([]), anchor_count)
+  anchors = spread(beats.flat_map(beat => beat), anchor_count)
+
+  prove every beat in beats {
+    every point in beat { has_beat(points, point.beat) }
+  }
+
+  prove every anchor in anchors { has_beat(points, anchor.beat) }
 
   var lines = List<Line>()
   for at, from in anchors {
+    invariant every line in lines { has_beat(points, line.through.beat) }
+
     for to in anchors[at + 1..] {
+      invariant every line in lines { has_beat(points, line.through.beat) }
+
       if to.beat == from.beat { continue }
       slope = (to.offset - from.offset) / F64(to.beat - from.beat)
       lines.push(Line { through: from, slope: slope.clamp(slopes.low, slopes.high) })
@@ -43,9 +63,19 @@ pub fn consensus(points: [Point], reach: F64, slopes: Slopes) -> Line? {
 // cycles and still land on the beats. This renumbers the beats on the side with fewer points, by
 // the slope of the side with more.
 pub fn bridge_outage(points: [Point], period: F64, reach: F64, slopes: Slopes) -> List<Point> {
+  proved require every point in points { -max_beat <= point.beat <= max_beat }
+  proved require every at in 1..points.size { points[at - 1].beat <= points[at].beat }
+
+  // A point is moved by at most a quarter of the distance between two others.
+  claim every limit: Int {
+    if (every point in points { -limit <= point.beat <= limit }) {
+      every point in result { -2 * limit <= point.beat <= 2 * limit }
+    }
+  }
+
   gaps = List.filled_by(max(points.size - 1, 0), at => points[at + 1].beat - points[at].beat)
   longest = gaps.find_max_by(gap => gap) else return copy points
-  if gaps[longest] <= gaps.sum() / 2 { return copy points }
+  if gaps[longest] <= (points[points.size - 1].beat - points[0].beat) / 2 { return copy points }
 
   (before, after) = (points[..longest + 1], points[longest + 1..])
   (trusted, other) = if before.size > after.size { (before, after) } else { (after, before) }
@@ -53,7 +83,7 @@ pub fn bridge_outage(points: [Point], period: F64, reach: F64, slopes: Slopes) -
 
   // Any error in the slope is multiplied by the outage, so two points aren't enough to set it.
   near = trusted.filter(point => agreed.miss(point).abs() <= reach)
-  line = if near.any(point => point.beat != near[0].beat) {
+  line = if near.size >= 2 and near.any(point => point.beat != near[0].beat) {
     least_squares(near, slopes)
   } else {
     agreed
@@ -82,7 +112,10 @@ fn loss(line: Line, beats: [List<Point>], reach: F64) -> F64 {
 
 // Returns at most `count` items, evenly spaced from the first to the last.
 fn spread<T: Copy>(items: [T], count: Int) -> List<T> {
-  require count >= 2
+  require 2 <= count <= sampled_beats
+  claim every item in result {
+    any other in items { identical(item, other) }
+  }
 
   if items.size <= count { return copy items }
   List.filled_by(count, at => items[at * (items.size - 1) / (count - 1)])
@@ -91,6 +124,7 @@ fn spread<T: Copy>(items: [T], count: Int) -> List<T> {
 // This and the functions below take points that are in order, and on at least two beats.
 pub fn least_squares(points: [Point], slopes: Slopes) -> Line {
   require points.size >= 2
+  claim result.through.beat == points[points.size / 2].beat
 
   middle = points[points.size / 2].beat
   mean_beat = mean(points, point => F64(point.beat - middle))
@@ -103,7 +137,7 @@ pub fn least_squares(points: [Point], slopes: Slopes) -> Line {
 }
 
 // How far off a fitted line is likely to be at some beat, given the offsets that remain from it.
-pub fn standard_error(points: [Point], beat: Int) -> F64 {
+pub fn standard_error(points: [Point], beat: Position) -> F64 {
   // A line goes exactly through two points, so they say nothing about its error.
   if points.size <= 2 { return 0.0 }
 
@@ -123,6 +157,7 @@ const bisections = 48
 // the line that keeps every one of them on its beat.
 pub fn minimax(points: [Point], slopes: Slopes) -> Line {
   require points.size >= 2
+  claim result.through.beat == points[points.size / 2].beat
 
   // A steeper line than this would miss the ends by more than a level one misses anything.
   through = Point { beat: points[points.size / 2].beat, offset: 0.0 }

@@ -4,8 +4,6 @@
 // Fine enough rates for a long stream would be far too many to keep. So a short stream gets an even
 // grid of them, and a long one gets finer rates around those that have done best.
 
-must only panic explicitly
-
 import ./histogram {
   Cycles, Histogram, Rate, Shift, Width, bin_bits, bin_count, max_cycles, max_shift,
 }
@@ -70,15 +68,15 @@ pub fn needs_zoom(rate: Rate, times: [Time]) -> Bool {
 // Starting from the grid, keeps the best rates and halves the spacing around them, until it's fine
 // enough for the whole stream. The result is in the grid's order.
 pub fn zoom(octave: Octave, times: [Time]) -> List<Rate> {
-  claim are_rates_for(result, octave)
+  claim are_rates_for(result, octave) and not needs_zoom(result[0], times)
 
   width = peak_width(octave)
   var rates = grid(octave)
-  while needs_zoom(rates[0], times) {
+  for shift in rates[0].shift..max_shift {
     invariant rates.size > 0
-    invariant are_rates_for(rates, octave)
-    decreases max_shift - rates[0].shift
+    invariant are_rates_for(rates, octave) and rates[0].shift == shift
 
+    if not needs_zoom(rates[0], times) { break }
     steady = steady_ticks(rates[0])
     stretches =
       times.chunks_by(time => (time - times[0]) / steady).filter(stretch => stretch.size > 1)

@@ -22,10 +22,7 @@ test "it finds the hits that trying every beat does" (
   unsorted: List<i8>,
 ) {
   period = Int(eighths) + 16
-  schedule = Schedule {
-    start: i128(start) * fine_per_tick / 8,
-    period: i128(period) * fine_per_tick / 8,
-  }
+  schedule = Schedule.through(i128(start) * fine_per_tick / 8, i128(period) * fine_per_tick / 8)
 
   limit = Int(reach) % (schedule.widest_reach() + 1)
   times: List<Time> = unsorted.sorted().map(time => Time(time))
@@ -33,7 +30,7 @@ test "it finds the hits that trying every beat does" (
   var expected = List<Hit>()
   for time in times {
     for beat in -100..100 {
-      offset = time - (Int(start) + beat * period).floor_div(8)
+      offset = time - (Int(start).floor_mod(period) + beat * period).floor_div(8)
       if offset.abs() <= limit { expected.push(Hit { time, beat, offset }) }
     }
   }

@@ -1,7 +1,5 @@
 // What a detector looks for.
 
-must only panic explicitly
-
 import ./ticks { Period, max_period }
 
 pub type Tolerance = Int where 0 <= it < max_period / 2

@@ -2,14 +2,14 @@
 // events allow. Nothing here is trusted: whatever it proposes is then measured against the events.
 
 import ./line {
-  Line, Point, Slopes, bridge_outage, consensus, least_squares, minimax, standard_error,
+  Line, Point, Position, Slopes, bridge_outage, consensus, least_squares, minimax, standard_error,
 }
 import ./schedule { Hit, Schedule, closest_to_each_beat, fine_per_tick }
 import ./search { Search }
 import ./ticks { Time }
 
 // A rough schedule. If there's a rhythm here, its events are at most `reach` from these beats.
-pub data Lead { schedule: Schedule, reach: Int }
+pub data Lead { schedule: Schedule, reach: Int } where reach >= 0
 
 // The first round takes in the events that the consensus didn't sample, and the second settles.
 const rounds = 2
@@ -20,6 +20,7 @@ pub spec fn is_in_range(schedule: Schedule, search: Search) -> Bool {
 
 // Returns a few schedules that suit the events near a lead, or none if they fill under two beats.
 pub fn tune(lead: Lead, search: Search, times: [Time]) -> List<Schedule> {
+  proved require times.is_sorted()
   claim every schedule in result { is_in_range(schedule, search) }
 
   // An event and a line through two others can each be off by the tolerance.
@@ -29,6 +30,11 @@ pub fn tune(lead: Lead, search: Search, times: [Time]) -> List<Schedule> {
   nearby = to_points(rough, rough.hits(times, min(lead.reach, rough.widest_reach())))
   bridged = bridge_outage(nearby, rough.period_in_ticks(), F64(reach), slopes(rough, search))
   agreed = consensus(bridged, F64(reach), slopes(rough, search)) else return []
+
+  // Even a bridged beat is within a few times the range of time.
+  spec limit = (1 << 111) / rough.period + 1
+  prove every point in nearby { -limit <= point.beat <= limit }
+  prove -2 * limit <= agreed.through.beat <= 2 * limit
 
   var current = corrected(rough, agreed, search)
   var proposals: List<Schedule> = [current]
@@ -52,7 +58,8 @@ pub fn tune(lead: Lead, search: Search, times: [Time]) -> List<Schedule> {
 
 // How many ticks a tuned schedule may be off by at some beat, which is three standard errors. It's
 // at most half a period, since by then any time is that close to a beat.
-pub fn uncertainty(schedule: Schedule, filled: [Hit], beat: Int) -> Int {
+pub fn uncertainty(schedule: Schedule, filled: [Hit], beat: Position) -> Int {
+  proved require schedule.has_hits(filled)
   claim 0 <= result <= schedule.widest_reach()
 
   // The hundredth keeps a float's rounding error from adding a tick for a perfect stream.
@@ -62,6 +69,9 @@ pub fn uncertainty(schedule: Schedule, filled: [Hit], beat: Int) -> Int {
 
 // An event is taken to be in the middle of its tick.
 fn to_points(schedule: Schedule, hits: [Hit]) -> List<Point> {
+  proved require schedule.has_hits(hits)
+  claim result.size == hits.size and every at, hit in hits { result[at].beat == hit.beat }
+
   hits.map(hit => {
     middle = i128(hit.time) * fine_per_tick + fine_per_tick / 2
     Point { beat: hit.beat, offset: to_ticks(middle - schedule.fine_time_of(hit.beat)) }
@@ -77,6 +87,7 @@ fn slopes(schedule: Schedule, search: Search) -> Slopes {
 }
 
 fn corrected(schedule: Schedule, line: Line, search: Search) -> Schedule {
+  proved require -(1 << 70) <= schedule.due(line.through.beat) <= 1 << 70
   claim is_in_range(result, search)
 
   // The slope was limited as a float, so rounding can leave it just outside the range.
@@ -84,16 +95,15 @@ fn corrected(schedule: Schedule, line: Line, search: Search) -> Schedule {
     i128(search.shortest) * fine_per_tick,
     i128(search.longest) * fine_per_tick,
   )
-  Schedule {
-    start: schedule.fine_time_of(line.through.beat) + to_fine(line.through.offset),
-    period,
-  }
+  Schedule.through(schedule.fine_time_of(line.through.beat) + to_fine(line.through.offset), period)
 }
 
 fn to_ticks(fine: i128) -> F64 { F64(fine) / F64(fine_per_tick) }
 
 fn to_fine(ticks: F64) -> i128 {
+  claim result.abs() <= 1 << 112
+
   whole = ticks.trunc().to_int() else panic("a correction is less than the stream's span")
   fraction = (ticks - ticks.trunc()) * F64(fine_per_tick)
-  i128(whole) * fine_per_tick + (fraction.round().to_int() else panic("this is under one tick"))
+  i128(whole) * fine_per_tick + (fraction.round().to_int() else never)
 }
