@@ -72,12 +72,13 @@ These hold for every call that returns.
 - Every period in the range always has a candidate within about a factor of two of it, however long the stream. It's only tested that the first candidates are closely spaced, and that the finer ones follow the rhythm.
 - Every call ends, and no sum overflows and no index is out of range, even at the limits of time. Making a detector, adding events and listing the candidates never panic.
 - Of the schedules that were tried and that have the same events on their beats, the one with the fewest empty cycles is chosen. It's only tested that a period gets tried when one of its fractions leads.
-- A rhythm is only reported when it has had more than `min_cycles` beats, and the stream spans `min_cycles` of its periods, allowing for the tolerance at each end and a tick of rounding in each cycle.
+- A rhythm is only reported when its first and last beats that have an event are at least `min_cycles` apart. So neither silence nor an event off the beats can make it old enough.
 - Its `period` is in the range that was asked for.
-- Its `period`, `first_beat` and `next.expected` come from one steady schedule, for which `missed` and `events_on_beat` are exact. A beat isn't called missed until its tolerance has run out.
+- Its `period`, `precise_period`, `first_beat` and `next.expected` come from one steady schedule in that range, for which `missed` and `events_on_beat` are exact. No beat before `first_beat` has an event. A beat isn't called missed until its tolerance has run out.
 - The window for the next event hasn't closed, is for a beat that has no event yet, and reaches at least the tolerance on each side.
 
 ## What's only tested
 - That a rhythm which is there gets found, and how accurate its period and window are. On streams where the rhythm was barely visible, up to one trial in twenty gave a wrong period, often a multiple or a fraction of the true one.
+- That converting the schedule's period to a float leaves `precise_period` in the range, and within half a tick of `period` as far as a float can tell.
 - That unrelated events are seldom called a rhythm. `min_odds` is an estimate, which was checked on random streams.
 - That `rhythm` and `rhythm_at` never reach the package's one call of `panic`, in `to_fine`. It checks at run time that a correction which was worked out in floats is a number that fits in an Int.

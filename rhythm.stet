@@ -322,8 +322,18 @@ spec fn Detector.is_truthful(self, rhythm: Rhythm, now: Int) -> Bool {
     and earliest <= expected - tolerance
     and now <= expected + tolerance <= latest
     and any schedule: Schedule {
-      any first: Int { @agrees_with(rhythm, schedule, first, now) }
+      any first: Int {
+        @agrees_with(rhythm, schedule, first, now) and @is_old_enough(schedule, first)
+      }
     }
+}
+
+// Some event is on a beat that's at least `min_cycles` after `first`. Neither an event off the
+// beats nor a silence can make that true.
+spec fn Detector.is_old_enough(self, schedule: Schedule, first: Int) -> Bool {
+  any last: Int {
+    last - first >= @settings.min_cycles and schedule.is_filled(last, @times, @settings.tolerance)
+  }
 }
 
 // A rhythm's numbers are those of one steady schedule, counted from its beat `first`.
@@ -338,12 +348,17 @@ spec fn Detector.agrees_with(
   next = first + rhythm.beats
 
   2 * (Int(schedule.period) - (rhythm.period << fine_bits)).abs() <= 1 << fine_bits
+    and identical(rhythm.precise_period, F64(schedule.period) / F64(fine_per_tick))
+    and is_in_range(schedule, @search)
     and rhythm.first_beat == schedule.due(first)
     and rhythm.next.expected == schedule.due(next)
     and rhythm.events_on_beat == @times.count(time => schedule.is_on_a_beat(time, tolerance))
     and rhythm.missed
       == range_list(first, next).count(beat => not schedule.is_filled(beat, @times, tolerance))
     and schedule.is_filled(first, @times, tolerance)
+    and (every beat: Int {
+      beat >= first or not schedule.is_filled(beat, @times, tolerance)
+    })
     and not schedule.is_filled(next, @times, tolerance)
     and every beat in first..next {
       schedule.is_filled(beat, @times, tolerance) or schedule.due(beat) + tolerance < now

@@ -18,6 +18,7 @@ proof fn is_truthful_if_described(
   require fit.last_beat() < next <= Int.max_value(), schedule.due(next) + tolerance >= now
   require every beat in fit.last_beat() + 1..next { schedule.due(beat) + tolerance < now }
   require rhythm.period == schedule.whole_period()
+  require identical(rhythm.precise_period, schedule.period_in_ticks())
   require rhythm.first_beat == schedule.due(fit.first_beat())
   require rhythm.events_on_beat == fit.on_beat.size
   require rhythm.beats == next - fit.first_beat(), rhythm.missed == rhythm.beats - fit.filled.size
@@ -31,6 +32,7 @@ proof fn is_truthful_if_described(
   filled_beats_are_counted(fit, detector.times, tolerance, fit.first_beat(), next)
   earlier_beats_have_passed(schedule, fit.last_beat(), detector.times, tolerance, now)
   prove detector.agrees_with(rhythm, schedule, fit.first_beat(), now)
+  prove detector.is_old_enough(schedule, fit.first_beat())
   stream_spans_its_cycles(detector, schedule, fit.first_beat(), fit.last_beat())
 }
 

@@ -72,6 +72,8 @@ test "whatever is reported is true of the events" (
   for now in [latest, max_time] {
     rhythm = detector.rhythm_at(now) else continue
     expect shortest <= rhythm.period <= longest
+    expect F64(shortest) <= rhythm.precise_period <= F64(longest)
+    expect rhythm.precise_period.is_near(F64(rhythm.period), 0.5 + 1e-15 * F64(longest))
     expect latest - times[0] >= 2 * shortest - 2 * tolerance
     expect 0 <= rhythm.missed <= rhythm.beats - 2
     expect rhythm.beats - rhythm.missed <= rhythm.events_on_beat <= times.size

@@ -46,6 +46,13 @@ test "silence doesn't make a rhythm old enough" {
   expect Detector(usual).rhythm_at(0) is none
 }
 
+test "nor do a silence and an early stray together" {
+  times = [-4417] + one_missed[..] + [12_417]
+  detector = detector_of(Settings { ..usual, min_cycles: 8 }, times)
+  expect detector.rhythm() is none and detector.rhythm_at(1_000_000) is none
+  expect detector_of(Settings { ..usual, min_cycles: 7 }, times).rhythm() is not none
+}
+
 test "the past can't be asked about" {
   detector = detector_of(usual, one_missed)
   expect detector.rhythm_at(6999) fails :out_of_order(6999)
