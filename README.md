@@ -54,7 +54,7 @@ Time is a whole number of ticks, within 2^62 of zero. A tick can be a nanosecond
 ## How it works
 Each candidate period has a histogram of 64 phases, and every event is added to all of them. There are about 500 candidates to an octave at first. When a stream grows too long for their spacing, finer ones replace them around the best, and all the events are folded onto those.
 
-The highest peaks are tuned against the event times, and scored by how many cycles they fill and how tightly, compared with chance. If several schedules hold the same events, as a period and its half do, the one with the fewest empty cycles wins.
+The highest peaks are tuned against the event times, and scored by how many cycles they fill and how tightly, compared with chance. If several schedules hold the same events, as a period and its half do, the one with the fewest empty cycles wins. Last, the winner is stretched to its longest multiple that loses none of its events.
 
 A detector keeps every time, and about 0.5 MB for each octave. bench/main.stet gave these figures for periods from 10 seconds to an hour:
 
@@ -71,7 +71,8 @@ These hold for every call that returns.
 - Every candidate's histogram counts each accepted event exactly once, in the bin for its phase. An event is accepted exactly when it's in range and in order, and a refused one changes nothing.
 - Every period in the range always has a candidate within about a factor of two of it, however long the stream. It's only tested that the first candidates are closely spaced, and that the finer ones follow the rhythm.
 - Every call ends, and no sum overflows and no index is out of range, even at the limits of time. Making a detector, adding events and listing the candidates never panic.
-- Of the schedules that were tried and that have the same events on their beats, the one with the fewest empty cycles is chosen. It's only tested that a period gets tried when one of its fractions leads.
+- `rhythm` and `rhythm_at` never report a fraction: no whole multiple of the reported schedule is in the range and still has every beat that has an event. That holds whichever schedules were tried.
+- Of the schedules that were tried and that have the same events on their beats as the reported one, none has fewer empty cycles.
 - A rhythm is only reported when its first and last beats that have an event are at least `min_cycles` apart. So neither silence nor an event off the beats can make it old enough.
 - Its `period` is in the range that was asked for.
 - Its `period`, `precise_period`, `first_beat` and `next.expected` come from one steady schedule in that range, for which `missed` and `events_on_beat` are exact. No beat before `first_beat` has an event. A beat isn't called missed until its tolerance has run out.
@@ -79,6 +80,7 @@ These hold for every call that returns.
 
 ## What's only tested
 - That a rhythm which is there gets found, and how accurate its period and window are. On streams where the rhythm was barely visible, up to one trial in twenty gave a wrong period, often a multiple or a fraction of the true one.
+- That a period wins over a fraction when it isn't an exact multiple of it, or when a few unrelated events lie on the fraction's beats alone.
 - That converting the schedule's period to a float leaves `precise_period` in the range, and within half a tick of `period` as far as a float can tell.
 - That unrelated events are seldom called a rhythm. `min_odds` is an estimate, which was checked on random streams.
 - That `rhythm` and `rhythm_at` never reach the package's one call of `panic`, in `to_fine`. It checks at run time that a correction which was worked out in floats is a number that fits in an Int.

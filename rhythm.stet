@@ -15,7 +15,7 @@ import ./src/band { Band }
 import ./src/chance { Chance }
 import ./src/fit { Fit, filled_beats_are_bounded, filled_beats_are_counted, measure, winner }
 import ./src/histogram { Histogram, Rate, bin_count }
-import ./src/multiples { multiples }
+import ./src/multiples { is_fraction, multiples, whole }
 import ./src/rates { is_in }
 import ./src/schedule { Schedule, beats_are_spaced, fine_bits, fine_per_tick }
 import ./src/search { Search }
@@ -148,6 +148,7 @@ pub fn Detector.add_all(edit self, times: [Int]) fails Refusal {
 pub fn Detector.rhythm(self) -> Rhythm? {
   claim never panics except [tuning.to_fine]
   claim if result is some(rhythm) { @is_truthful(rhythm, @times[@times.size - 1]) }
+  claim if @times.last() is some(latest) { @reports_best_fit(result, latest) }
 
   now = try @times.last()
   @describe(try @best_fit(), now)
@@ -159,15 +160,14 @@ pub fn Detector.rhythm_at(self, now: Int) -> Rhythm? fails Refusal {
   claim never panics except [tuning.to_fine]
   claim succeeds == can_follow(@times, [now])
   claim if succeeds and result is some(rhythm) { @is_truthful(rhythm, now) }
+  claim if succeeds { @reports_best_fit(result, now) }
 
   time = checked_time(now, @times.last() else -max_time)
   @describe(try @best_fit(), time)
 }
 
 fn Detector.best_fit(self) -> Fit? {
-  claim if result is some(fit) {
-    @is_measured(fit) and fit.full_cycles() >= @settings.min_cycles
-  }
+  claim if result is some(fit) { @is_reportable(fit) }
 
   claim if result is some(fit) {
     every rival in @fits() {
@@ -177,15 +177,15 @@ fn Detector.best_fit(self) -> Fit? {
 
   // The winner is chosen before its cycles are counted. Otherwise a period that's still too young
   // would lose to its half, which has had twice as many.
-  fit = try winner(@fits())
+  fit = whole(try winner(@fits()), @times, @search)
   if fit.full_cycles() < @settings.min_cycles { return none }
   if fit.score >= F64(@settings.min_odds).ln() { fit } else { none }
 }
 
 fn Detector.describe(self, fit: Fit, now: Time) -> Rhythm {
-  proved require @is_measured(fit) and fit.full_cycles() >= @settings.min_cycles
+  proved require @is_reportable(fit)
   proved require every time in @times { time <= now }
-  claim @is_truthful(result, now)
+  claim @is_truthful(result, now) and @agrees_with(result, fit.schedule, fit.first_beat(), now)
 
   schedule = fit.schedule
   next_beat = max(fit.last_beat() + 1, schedule.first_beat_from(now - @search.tolerance))
@@ -323,7 +323,9 @@ spec fn Detector.is_truthful(self, rhythm: Rhythm, now: Int) -> Bool {
     and now <= expected + tolerance <= latest
     and any schedule: Schedule {
       any first: Int {
-        @agrees_with(rhythm, schedule, first, now) and @is_old_enough(schedule, first)
+        @agrees_with(rhythm, schedule, first, now)
+          and @is_old_enough(schedule, first)
+          and not is_fraction(schedule, first, @times, @search)
       }
     }
 }
@@ -363,6 +365,18 @@ spec fn Detector.agrees_with(
     and every beat in first..next {
       schedule.is_filled(beat, @times, tolerance) or schedule.due(beat) + tolerance < now
     }
+}
+
+// The answer is the fit that `best_fit` chose, so what's claimed of that reaches the caller.
+spec fn Detector.reports_best_fit(self, answer: Rhythm?, now: Int) -> Bool {
+  fit = @best_fit() else return answer is none
+  answer is some(rhythm) and @agrees_with(rhythm, fit.schedule, fit.first_beat(), now)
+}
+
+spec fn Detector.is_reportable(self, fit: Fit) -> Bool {
+  @is_measured(fit)
+    and fit.full_cycles() >= @settings.min_cycles
+    and not is_fraction(fit.schedule, fit.first_beat(), @times, @search)
 }
 
 spec fn Detector.is_measured(self, fit: Fit) -> Bool {

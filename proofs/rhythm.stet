@@ -13,7 +13,7 @@ proof fn is_truthful_if_described(
   spec tolerance = detector.search.tolerance
   spec schedule = fit.schedule
 
-  require detector.is_measured(fit), fit.full_cycles() >= detector.settings.min_cycles
+  require detector.is_reportable(fit)
   require every time in detector.times { time <= now }
   require fit.last_beat() < next <= Int.max_value(), schedule.due(next) + tolerance >= now
   require every beat in fit.last_beat() + 1..next { schedule.due(beat) + tolerance < now }
@@ -26,6 +26,7 @@ proof fn is_truthful_if_described(
   require rhythm.next.earliest <= schedule.due(next) - tolerance
   require rhythm.next.latest >= schedule.due(next) + tolerance
 
+  claim detector.agrees_with(rhythm, schedule, fit.first_beat(), now)
   claim detector.is_truthful(rhythm, now)
 
   filled_beats_are_bounded(fit, detector.times, tolerance)

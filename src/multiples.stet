@@ -1,10 +1,13 @@
 // A faint rhythm can stand out in the histogram of a fraction of its period, and by bad luck not in
 // its own. So that the fraction doesn't win unopposed, its multiples are proposed too.
 
-import ./fit { are_rising }
-import ./schedule { Hit, Schedule, fine_per_tick }
-import ./search { Search }
-import ./ticks { Period, max_period }
+part proofs/multiples
+
+import ./chance { Chance }
+import ./fit { Fit, are_rising }
+import ./schedule { Hit, Schedule, fine_per_tick, has_beat }
+import ./search { Search, Tolerance }
+import ./ticks { Period, Time, max_period }
 import ./tuning { is_in_range }
 
 // These are always tried, since many unrelated events can hide any pattern in the gaps.
@@ -47,6 +50,74 @@ fn multiple(schedule: Schedule, factor: Int, filled: [Hit], search: Search) -> S
   centered(kept, factor, search.longest)
 }
 
+// Whether a multiple of this schedule is in the range and still has every beat that has an event.
+// That multiple would hold the same events, and leave fewer cycles empty. `first` is one such beat.
+pub spec fn is_fraction(schedule: Schedule, first: Int, times: [Time], search: Search) -> Bool {
+  opaque
+
+  any factor: Int {
+    factor >= 2 and schedule.period * factor <= search.longest * fine_per_tick and every beat: Int {
+      (beat - first) % factor == 0 or not schedule.is_filled(beat, times, search.tolerance)
+    }
+  }
+}
+
+// What's proposed above is a guess, and may itself be a fraction. This returns the longest multiple
+// of a fit that's in the range and loses none of its events, which may be the fit itself.
+pub fn whole(fit: Fit, times: [Time], search: Search) -> Fit {
+  require times.size > 0
+  proved require is_in_range(fit.schedule, search) and fit.is_true_of(times, search.tolerance)
+  claim is_in_range(result.schedule, search) and result.is_true_of(times, search.tolerance)
+  claim result.on_beat == fit.on_beat and result.empty_cycles() <= fit.empty_cycles()
+  claim if result.full_cycles() > 0 {
+    not is_fraction(result.schedule, result.first_beat(), times, search)
+  }
+
+  factor = widest_spacing(fit.filled, largest_factor(fit.schedule, search))
+  if factor == 1 {
+    proof if fit.full_cycles() > 0 { is_no_fraction(fit, times, search) }
+    return fit
+  }
+
+  schedule = fit.schedule.multiple(factor, fit.first_beat().floor_mod(factor))
+  filled = fit.filled.map(hit => Hit { ..hit, beat: hit.beat.floor_div(factor) })
+  longer = Fit { ..fit, schedule, filled, score: Chance(search, times).score(schedule, filled) }
+  proof keeps_its_events(fit, longer, factor, times, search.tolerance)
+  proof has_no_wider_spacing(fit, longer, factor, search)
+  proof if longer.full_cycles() > 0 { is_no_fraction(longer, times, search) }
+  longer
+}
+
+spec fn are_spaced_by(hits: [Hit], factor: Int) -> Bool {
+  every hit in hits { (hit.beat - hits[0].beat) % factor == 0 }
+}
+
+// Returns the largest number, up to a limit, that divides every distance between these beats. It's
+// 1 if there's only one beat.
+fn widest_spacing(hits: [Hit], limit: Int) -> Int {
+  require hits.size > 0
+  claim result == 1 or 2 <= result <= limit
+  claim are_spaced_by(hits, result)
+  claim if hits[0].beat != hits[hits.size - 1].beat {
+    every factor in result + 1..=limit { not are_spaced_by(hits, factor) }
+  }
+
+  var spacing = 0
+  for at, hit in hits {
+    invariant spacing >= 0
+    invariant spacing > 0 or every earlier in hits[..at] { earlier.beat == hits[0].beat }
+    invariant every factor in 1..=Int.max_value() {
+      (spacing % factor == 0)
+        == every earlier in hits[..at] { (earlier.beat - hits[0].beat) % factor == 0 }
+    }
+
+    proof gcd_has_the_common_divisors(spacing, hit.beat - hits[0].beat)
+    spacing = spacing.gcd(hit.beat - hits[0].beat)
+  }
+
+  divisors(spacing, limit).max() else 1
+}
+
 fn largest_factor(schedule: Schedule, search: Search) -> Int {
   claim 0 <= result <= max_period
   claim every factor: Int {
@@ -87,13 +158,32 @@ fn commonest(numbers: [Int]) -> Int? {
 // Returns the divisors from 2 to `largest`, in no particular order.
 fn divisors(number: Int, largest: Int) -> List<Int> {
   require number >= 0
-  claim every divisor in result { 2 <= divisor <= largest }
+  claim every divisor in result { 2 <= divisor <= largest and number % divisor == 0 }
+  claim every divisor in 2..=largest { result.has(divisor) or number == 0 or number % divisor != 0 }
 
   var found = List<Int>()
-  for divisor in 1..=min(number.isqrt(), largest) {
+  root = number.isqrt()
+  last = min(root, largest)
+  for divisor in 1..last + 1 {
+    invariant every each in found { each > 0 and number % each == 0 }
+    invariant every tried in 1..divisor {
+      number % tried != 0 or (found.has(tried) and found.has(number / tried))
+    }
+
+    proof if number % divisor == 0 { divisors_come_in_pairs(number, divisor) }
     if number % divisor != 0 { continue }
     found.push(divisor)
     found.push_unique(number / divisor)
+  }
+
+  prove every divisor in 2..=largest {
+    if number > 0 and number % divisor == 0 { found.has(divisor) }
+  } by {
+    divisors_come_in_pairs(number, divisor)
+    one_of_a_pair_is_small(number, divisor, root)
+    if divisor > root {
+      prove 1 <= number / divisor <= last and found.has(number / divisor)
+    }
   }
 
   found.filter(divisor => 2 <= divisor <= largest)

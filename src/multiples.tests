@@ -1,4 +1,4 @@
-import ./ticks { Time }
+import ./fit { measure }
 
 const usual = Search { shortest: 10, longest: 400, tolerance: 1 }
 const every_10 = Schedule { start: 0, period: 10 * fine_per_tick }
@@ -33,4 +33,25 @@ test "the divisors are those that trying every number finds" (number: u8, larges
     .filter(divisor => { 2 <= divisor <= largest and (Int(number) + 1) % divisor == 0 })
 
   expect divisors(Int(number) + 1, largest).sorted() == expected
+}
+
+test "a fit is widened to the longest period that keeps all of its events" (
+  first: i8,
+  spacing: u8,
+  steps: List<u8>,
+) {
+  var times: List<Time> = [Int(first) * 10]
+  for step in steps.first_items(6) {
+    times.push(times[times.size - 1] + 10 * (Int(spacing) + 1) * (Int(step) + 1))
+  }
+
+  periods = List
+    .filled_by(40, at => 10 * (at + 1))
+    .filter(period => times.all(time => (time - times[0]) % period == 0))
+  period = if times.size == 1 { 10 } else { periods[periods.size - 1] }
+  expected = Schedule.through(i128(times[0]) * fine_per_tick, i128(period) * fine_per_tick)
+
+  chance = Chance(usual, times)
+  fit = measure(every_10, times, usual.tolerance, chance) else panic("each time is on a beat")
+  expect whole(fit, times, usual) == measure(expected, times, usual.tolerance, chance)
 }

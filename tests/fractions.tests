@@ -27,3 +27,24 @@ test "an event on a beat of a fraction alone doesn't keep the period from being 
   times = (stream.times(each(0..20)) + on_fractions).sorted()
   expect detector_of(usual, times).rhythm()?.period == 100_000
 }
+
+// The stray at 18,000 makes a tenth of the period lead, and no two gaps between beats are alike.
+// So the multiple that's guessed from them is only half of the period.
+const half_guessed = [
+  0, 18_000, 55_527, 136_754, 143_655, 153_951, 174_684, 180_000, 222_805, 255_409, 304_415,
+  540_000, 732_338, 795_713, 824_121, 846_677, 1_052_296, 1_070_742, 1_080_000, 1_147_566,
+  1_209_603, 1_218_766, 1_229_029, 1_432_216, 1_694_694, 1_790_129, 1_800_000, 1_946_421, 2_037_334,
+  2_080_983, 2_143_750, 2_193_014, 2_429_632, 2_537_458, 2_626_314, 2_669_401, 2_700_000,
+]
+
+test "a multiple that's still a fraction doesn't win" {
+  detector =
+    detector_of(Settings { shortest: 10_000, longest: 200_000, tolerance: 0 }, half_guessed)
+  expect detector.rhythm() is some(r) and r.period == 180_000 and r.missed == 10
+  expect detector.rhythm_at(3_000_000) is some(r) and r.period == 180_000 and r.missed == 11
+}
+
+test "nor do its cycles make the period old enough" {
+  settings = Settings { shortest: 10_000, longest: 200_000, tolerance: 0, min_cycles: 16 }
+  expect detector_of(settings, half_guessed).rhythm() is none
+}
