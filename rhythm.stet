@@ -207,6 +207,10 @@ fn Detector.describe(self, fit: Fit, now: Time) -> Rhythm {
   rhythm
 }
 
+// A multiple that takes the lead may be a fraction too, so its own multiples are tried in turn. The
+// lead seldom changes even twice.
+const rounds_of_multiples = 4
+
 // The histograms point out schedules, and each of those is tuned and then measured exactly.
 fn Detector.fits(self) -> List<Fit> {
   claim every fit in result { @is_measured(fit) }
@@ -215,9 +219,18 @@ fn Detector.fits(self) -> List<Fit> {
 
   chance = Chance(@search, @times)
   leads = @bands.flat_map(band => band.leads(@times))
-  tuned = @measure_all(leads.flat_map(lead => tune(lead, @search, @times)), chance)
-  leader = winner(tuned) else return []
-  tuned + @measure_all(multiples(leader.schedule, leader.filled, @search), chance)
+  var fits = @measure_all(leads.flat_map(lead => tune(lead, @search, @times)), chance)
+  var previous: Schedule? = none
+  for _ in 0..rounds_of_multiples {
+    invariant every fit in fits { @is_measured(fit) }
+
+    leader = winner(fits) else return []
+    if leader.schedule == previous { break }
+    previous = leader.schedule
+    fits.append(@measure_all(multiples(leader.schedule, leader.filled, @search), chance))
+  }
+
+  fits
 }
 
 fn Detector.measure_all(self, schedules: [Schedule], chance: Chance) -> List<Fit> {

@@ -48,3 +48,16 @@ test "nor do its cycles make the period old enough" {
   settings = Settings { shortest: 10_000, longest: 200_000, tolerance: 0, min_cycles: 16 }
   expect detector_of(settings, half_guessed).rhythm() is none
 }
+
+test "a period at the end of the range is reached through a multiple that's still a fraction" {
+  times = [
+    -1, 11_250, 17_797, 180_000, 242_589, 257_296, 285_473, 316_544, 503_417, 510_033, 517_093,
+    539_999, 580_784, 709_417, 753_899, 823_798, 980_642, 1_028_893, 1_079_999, 1_208_669,
+    1_243_507, 1_251_136, 1_254_788, 1_421_526, 1_561_510, 1_603_405, 1_642_519, 1_800_002,
+    2_024_282, 2_140_144, 2_180_559, 2_328_341, 2_331_715, 2_438_926, 2_527_558, 2_571_305,
+    2_626_151, 2_700_000,
+  ]
+
+  settings = Settings { shortest: 10_000, longest: 180_000, tolerance: 2 }
+  expect detector_of(settings, times).rhythm()?.period == 180_000
+}
