@@ -74,6 +74,7 @@ These hold for every call that returns.
 - `rhythm` and `rhythm_at` never report a fraction: no whole multiple of the reported schedule is in the range and still has every beat that has an event. That holds whichever schedules were tried.
 - Of the schedules that were tried and that have the same events on their beats as the reported one, none has fewer empty cycles.
 - A rhythm is only reported when its first and last beats that have an event are at least `min_cycles` apart. So neither silence nor an event off the beats can make it old enough.
+- The winning schedule is reported exactly when it's old enough and its score is at least the logarithm of `min_odds`. What the score is worth is only tested.
 - Its `period` is in the range that was asked for.
 - Its `period`, `precise_period`, `first_beat` and `next.expected` come from one steady schedule in that range, for which `missed` and `events_on_beat` are exact. No beat before `first_beat` has an event. A beat isn't called missed until its tolerance has run out.
 - The window for the next event hasn't closed, is for a beat that has no event yet, and reaches at least the tolerance on each side.
@@ -82,5 +83,5 @@ These hold for every call that returns.
 - That a rhythm which is there gets found, and how accurate its period and window are. On streams where the rhythm was barely visible, up to one trial in twenty gave a wrong period, often a multiple or a fraction of the true one.
 - That a period wins over a fraction when it isn't an exact multiple of it, or when a few unrelated events lie on the fraction's beats alone.
 - That converting the schedule's period to a float leaves `precise_period` in the range, and within half a tick of `period` as far as a float can tell.
-- That unrelated events are seldom called a rhythm. `min_odds` is an estimate, which was checked on random streams.
+- That unrelated events are seldom called a rhythm. `min_odds` is an estimate. It's checked against odds that were worked out by hand, and on thousands of random streams.
 - That `rhythm` and `rhythm_at` never reach the package's one call of `panic`, in `to_fine`. It checks at run time that a correction which was worked out in floats is a number that fits in an Int.

@@ -166,8 +166,28 @@ pub fn Detector.rhythm_at(self, now: Int) -> Rhythm? fails Refusal {
   @describe(try @best_fit(), time)
 }
 
+// The winner is chosen before its cycles are counted. Otherwise a period that's still too young
+// would lose to its half, which has had twice as many.
 fn Detector.best_fit(self) -> Fit? {
-  claim if result is some(fit) { @is_reportable(fit) }
+  claim if result is some(fit) { @is_reportable(fit) and identical(result, @winning_fit()) }
+
+  // The winner is reported exactly when it's old enough and meets the odds.
+  claim (result is not none)
+    == (@winning_fit() is some(fit)
+      and fit.full_cycles() >= @settings.min_cycles
+      and fit.score >= F64(@settings.min_odds).ln())
+
+  fit = try @winning_fit()
+  if fit.full_cycles() < @settings.min_cycles { return none }
+  if fit.score >= F64(@settings.min_odds).ln() { fit } else { none }
+}
+
+fn Detector.winning_fit(self) -> Fit? {
+  claim (result is none) == @fits().is_empty()
+  claim if result is some(fit) { @is_measured(fit) }
+  claim if result is some(fit) and fit.full_cycles() > 0 {
+    not is_fraction(fit.schedule, fit.first_beat(), @times, @search)
+  }
 
   claim if result is some(fit) {
     every rival in @fits() {
@@ -175,11 +195,7 @@ fn Detector.best_fit(self) -> Fit? {
     }
   }
 
-  // The winner is chosen before its cycles are counted. Otherwise a period that's still too young
-  // would lose to its half, which has had twice as many.
-  fit = whole(try winner(@fits()), @times, @search)
-  if fit.full_cycles() < @settings.min_cycles { return none }
-  if fit.score >= F64(@settings.min_odds).ln() { fit } else { none }
+  whole(try winner(@fits()), @times, @search)
 }
 
 fn Detector.describe(self, fit: Fit, now: Time) -> Rhythm {
@@ -380,7 +396,7 @@ spec fn Detector.agrees_with(
     }
 }
 
-// The answer is the fit that `best_fit` chose, so what's claimed of that reaches the caller.
+// The answer is the fit that `best_fit` chose, so its claims and `winning_fit`'s reach the caller.
 spec fn Detector.reports_best_fit(self, answer: Rhythm?, now: Int) -> Bool {
   fit = @best_fit() else return answer is none
   answer is some(rhythm) and @agrees_with(rhythm, fit.schedule, fit.first_beat(), now)
