@@ -16,7 +16,6 @@ import ./src/chance { Chance }
 import ./src/fit { Fit, filled_beats_are_bounded, filled_beats_are_counted, measure, winner }
 import ./src/histogram { Histogram, Rate, bin_count }
 import ./src/multiples { is_fraction, multiples, whole }
-import ./src/rates { is_in }
 import ./src/schedule { Schedule, beats_are_spaced, fine_bits, fine_per_tick }
 import ./src/search { Search }
 import ./src/tuning { is_in_range, tune, uncertainty }
@@ -274,6 +273,8 @@ pub fn Detector.candidates(self) -> List<Candidate> {
   }
 
   candidates = @bands.flat_map(band => band.histograms.map(histogram => to_candidate(histogram)))
+
+  // Each band's first candidate stands for the periods in its octave.
   prove every band in @bands {
     any candidate in candidates { @is_folded_at(candidate, band.histograms[0].rate) }
   }

@@ -32,8 +32,6 @@ proof fn is_truthful_if_described(
   filled_beats_are_bounded(fit, detector.times, tolerance)
   filled_beats_are_counted(fit, detector.times, tolerance, fit.first_beat(), next)
   earlier_beats_have_passed(schedule, fit.last_beat(), detector.times, tolerance, now)
-  prove detector.agrees_with(rhythm, schedule, fit.first_beat(), now)
-  prove detector.is_old_enough(schedule, fit.first_beat())
   stream_spans_its_cycles(detector, schedule, fit.first_beat(), fit.last_beat())
 }
 
@@ -46,9 +44,7 @@ proof fn earlier_beats_have_passed(
 ) {
   require schedule.is_filled(filled, times, tolerance), every time in times { time <= now }
   require 2 * tolerance < schedule.period / fine_per_tick
-  claim every beat in Int.min_value()..filled { schedule.due(beat) + tolerance < now } by {
-    beats_are_spaced(schedule, beat, filled)
-  }
+  claim every beat in Int.min_value()..filled { schedule.due(beat) + tolerance < now }
 }
 
 proof fn stream_spans_its_cycles(detector: Detector, schedule: Schedule, first: Int, last: Int) {
@@ -65,7 +61,6 @@ proof fn stream_spans_its_cycles(detector: Detector, schedule: Schedule, first: 
 
   beats_are_spaced(schedule, first, last)
   prove cycle <= schedule.period / fine_per_tick
-  prove settings.min_cycles * cycle <= (last - first) * (schedule.period / fine_per_tick)
 }
 
 proof fn octave_has_rates_near(band: Band, period: Int) {
@@ -74,8 +69,4 @@ proof fn octave_has_rates_near(band: Band, period: Int) {
   require band.octave.shortest <= period <= band.octave.longest
 
   claim band.histograms.size > 0 and is_within_an_octave(rate, period)
-
-  prove is_in(rate, band.octave)
-  prove (rate.cycles - 1) * period <= (rate.cycles - 1) * 2 * band.octave.shortest
-  prove (rate.cycles + 1) * band.octave.longest <= (rate.cycles + 1) * 2 * period
 }

@@ -71,7 +71,6 @@ pub proof fn filled_beats_are_bounded(fit: Fit, times: [Time], tolerance: Int) {
     }
   }
 
-  prove has_beat(fit.filled, fit.first_beat()) and has_beat(fit.filled, fit.last_beat())
   prove every hit in fit.filled { fit.first_beat() <= hit.beat <= fit.last_beat() }
 }
 
@@ -93,11 +92,6 @@ proof fn count_gaps(hits: [Hit], from: Int, to: Int) {
   if from < to {
     rest = if has_beat(hits, to - 1) { hits[..hits.size - 1] } else { hits }
     count_gaps(rest, from, to - 1)
-    count_same(
-      range_list(from, to - 1),
-      beat => not has_beat(hits, beat),
-      beat => not has_beat(rest, beat),
-    )
   }
 }
 

@@ -41,15 +41,11 @@ pub fn consensus(points: [Point], reach: F64, slopes: Slopes) -> Line? {
     every point in beat { has_beat(points, point.beat) }
   }
 
-  prove every anchor in anchors { has_beat(points, anchor.beat) }
-
   var lines = List<Line>()
   for at, from in anchors {
     invariant every line in lines { has_beat(points, line.through.beat) }
 
     for to in anchors[at + 1..] {
-      invariant every line in lines { has_beat(points, line.through.beat) }
-
       if to.beat == from.beat { continue }
       slope = (to.offset - from.offset) / F64(to.beat - from.beat)
       lines.push(Line { through: from, slope: slope.clamp(slopes.low, slopes.high) })

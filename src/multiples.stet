@@ -41,12 +41,9 @@ fn multiple(schedule: Schedule, factor: Int, filled: [Hit], search: Search) -> S
   claim is_in_range(result, search)
 
   first = commonest(filled.map(hit => hit.beat.floor_mod(factor))) else never
-  prove any hit in filled { hit.beat.floor_mod(factor) == first }
-  prove 0 <= first < factor
   if factor <= largest_factor(schedule, search) { return schedule.multiple(factor, first) }
 
   kept = filled.filter(hit => hit.beat.floor_mod(factor) == first)
-  prove kept.size > 0
   centered(kept, factor, search.longest)
 }
 
@@ -105,13 +102,11 @@ fn widest_spacing(hits: [Hit], limit: Int) -> Int {
   var spacing = 0
   for at, hit in hits {
     invariant spacing >= 0
-    invariant spacing > 0 or every earlier in hits[..at] { earlier.beat == hits[0].beat }
     invariant every factor in 1..=Int.max_value() {
       (spacing % factor == 0)
         == every earlier in hits[..at] { (earlier.beat - hits[0].beat) % factor == 0 }
     }
 
-    proof gcd_has_the_common_divisors(spacing, hit.beat - hits[0].beat)
     spacing = spacing.gcd(hit.beat - hits[0].beat)
   }
 
@@ -170,7 +165,6 @@ fn divisors(number: Int, largest: Int) -> List<Int> {
       number % tried != 0 or (found.has(tried) and found.has(number / tried))
     }
 
-    proof if number % divisor == 0 { divisors_come_in_pairs(number, divisor) }
     if number % divisor != 0 { continue }
     found.push(divisor)
     found.push_unique(number / divisor)

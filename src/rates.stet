@@ -95,8 +95,6 @@ pub fn zoom(octave: Octave, times: [Time]) -> List<Rate> {
 proof fn are_within_a_factor_of_two(a: Rate, b: Rate, octave: Octave) {
   require a.shift == b.shift, is_in(a, octave), is_in(b, octave)
   claim a.cycles <= 2 * b.cycles + 2
-
-  prove (b.cycles + 1) * octave.longest <= (2 * b.cycles + 2) * octave.shortest
 }
 
 // Each stretch is short enough not to smear, and is folded by itself. So every event has a say at
@@ -136,6 +134,8 @@ fn around(rate: Rate, octave: Octave) -> List<Rate> {
   (fewest, most) = cycle_range(octave, shift)
   low = max(i128(2 * rate.cycles - 1), fewest)
   high = min(i128(2 * rate.cycles + 1), most)
+
+  // One of the three is always in range, so an octave is never left without rates.
   prove low <= high
   List.filled_by(Int(high - low + 1), step => rate_in(octave, Int(high) - step, shift))
 }

@@ -122,8 +122,6 @@ pub fn Schedule.hits(self, times: [Time], reach: Int) -> List<Hit> {
 
     hit = @hit(time, reach) else continue
     prove if times.is_sorted() and hits.size > 0 { hits[hits.size - 1].beat <= hit.beat } by {
-      prove hits[hits.size - 1].time <= time
-
       // An earlier beat is over twice the reach away, so a later event can't be near it.
       if hit.beat < hits[hits.size - 1].beat {
         beats_are_spaced(self, hit.beat, hits[hits.size - 1].beat)

@@ -20,7 +20,6 @@ pub fn Search.octaves(self) -> List<Octave> {
 
   var octaves = List<Octave>(), shortest = @shortest
   loop {
-    invariant @shortest <= shortest <= @longest
     invariant every period in @shortest..shortest {
       any octave in octaves { octave.shortest <= period <= octave.longest }
     }

@@ -6,39 +6,11 @@ proof fn divisors_come_in_pairs(number: Int, divisor: Int) {
   require number > 0, divisor > 0, number % divisor == 0
   claim number / divisor > 0 and number % (number / divisor) == 0
   claim number / (number / divisor) == divisor
-
-  division_is_unique(number, number / divisor, divisor, 0)
 }
 
 proof fn one_of_a_pair_is_small(number: Int, divisor: Int, root: Int) {
   require number > 0, divisor > 0, root >= 0, number < (root + 1) * (root + 1)
   claim divisor <= root or number / divisor <= root
-}
-
-proof fn product_is_divisible(factor: Int, other: Int) {
-  require factor > 0
-  claim (other * factor) % factor == 0
-}
-
-proof fn dividing_is_transitive(number: Int, divisor: Int, factor: Int) {
-  require divisor > 0, factor > 0, number % divisor == 0, divisor % factor == 0
-  claim number % factor == 0
-
-  prove number == number / divisor * (divisor / factor) * factor
-
-  product_is_divisible(factor, number / divisor * (divisor / factor))
-}
-
-proof fn gcd_has_the_common_divisors(a: Int, b: Int) {
-  require 0 <= a <= Int.max_value(), Int.min_value() < b <= Int.max_value()
-  claim every factor in 1..=Int.max_value() {
-    (a.gcd(b) % factor == 0) == (a % factor == 0 and b % factor == 0)
-  } by {
-    if a.gcd(b) > 0 and a.gcd(b) % factor == 0 {
-      dividing_is_transitive(a, a.gcd(b), factor)
-      dividing_is_transitive(b, a.gcd(b), factor)
-    }
-  }
 }
 
 proof fn is_no_fraction(fit: Fit, times: [Time], search: Search) {
@@ -49,9 +21,7 @@ proof fn is_no_fraction(fit: Fit, times: [Time], search: Search) {
 
   claim not is_fraction(fit.schedule, fit.first_beat(), times, search)
 
-  prove every hit in fit.filled { fit.schedule.is_filled(hit.beat, times, search.tolerance) } by {
-    prove has_beat(fit.filled, hit.beat)
-  }
+  prove every hit in fit.filled { fit.schedule.is_filled(hit.beat, times, search.tolerance) }
 }
 
 // `longer` is `fit` with just one beat in every `factor`, among which are all the filled ones.
@@ -70,21 +40,10 @@ spec fn is_multiple_of(longer: Fit, fit: Fit, factor: Int) -> Bool {
     }
 }
 
-proof fn shares_its_remainder(beat: Int, first: Int, factor: Int) {
-  require factor > 0, (beat - first) % factor == 0
-  claim beat == beat.floor_div(factor) * factor + first.floor_mod(factor)
-
-  spec quotient = (beat - first) / factor + first.floor_div(factor)
-  prove beat == quotient * factor + first.floor_mod(factor)
-  prove quotient == beat.floor_div(factor)
-}
-
 proof fn beats_are_renumbered(fit: Fit, longer: Fit, factor: Int) {
   require is_multiple_of(longer, fit, factor)
   claim every at in 0..fit.filled.size {
     fit.filled[at].beat == longer.filled[at].beat * factor + fit.filled[0].beat.floor_mod(factor)
-  } by {
-    shares_its_remainder(fit.filled[at].beat, fit.filled[0].beat, factor)
   }
 }
 
@@ -112,19 +71,8 @@ proof fn fills_no_other_beat(
   claim has_beat(longer.filled, beat) and fit.schedule.is_on_a_beat(time, tolerance)
 
   is_due_together(fit, longer, factor, beat)
-  near_beats_are_small(fit.schedule, same, time, tolerance)
-  prove fit.schedule.is_near(same, time, tolerance)
   prove fit.schedule.is_filled(same, times, tolerance)
-  prove has_beat(fit.filled, same)
   beats_are_renumbered(fit, longer, factor)
-  prove every at in 0..fit.filled.size {
-    if fit.filled[at].beat == same { longer.filled[at].beat == beat }
-  }
-}
-
-proof fn near_beats_are_small(schedule: Schedule, beat: Int, time: Time, tolerance: Tolerance) {
-  require schedule.is_near(beat, time, tolerance)
-  claim Int.min_value() <= beat <= Int.max_value()
 }
 
 proof fn hits_are_due_together(fit: Fit, longer: Fit, factor: Int) {
@@ -133,7 +81,6 @@ proof fn hits_are_due_together(fit: Fit, longer: Fit, factor: Int) {
     longer.schedule.due(longer.filled[at].beat) == fit.schedule.due(fit.filled[at].beat)
   } by {
     beats_are_renumbered(fit, longer, factor)
-    is_due_together(fit, longer, factor, longer.filled[at].beat)
   }
 }
 
@@ -174,7 +121,6 @@ proof fn keeps_its_events(fit: Fit, longer: Fit, factor: Int, times: [Time], tol
     longer.schedule.is_filled(longer.filled[at].beat, times, tolerance)
   } by {
     prove has_beat(fit.filled, fit.filled[at].beat)
-    prove fit.schedule.is_filled(fit.filled[at].beat, times, tolerance)
   }
 }
 
@@ -183,8 +129,6 @@ proof fn keeps_its_order(fit: Fit, longer: Fit, factor: Int) {
   claim are_rising(longer.filled) and longer.full_cycles() <= fit.full_cycles()
 
   beats_are_renumbered(fit, longer, factor)
-  prove fit.full_cycles() == longer.full_cycles() * factor
-  prove fit.full_cycles() >= 0
 }
 
 proof fn has_no_wider_spacing(fit: Fit, longer: Fit, factor: Int, search: Search) {
@@ -199,7 +143,6 @@ proof fn has_no_wider_spacing(fit: Fit, longer: Fit, factor: Int, search: Search
     if longer.full_cycles() > 0 { not are_spaced_by(longer.filled, more) }
   } by {
     prove fit.schedule.period * (factor * more) <= search.longest * fine_per_tick
-    prove factor < factor * more <= largest_factor(fit.schedule, search)
     if are_spaced_by(longer.filled, more) { spacings_multiply(fit, longer, factor, more) }
   }
 }
@@ -209,12 +152,4 @@ proof fn spacings_multiply(fit: Fit, longer: Fit, factor: Int, more: Int) {
   claim are_spaced_by(fit.filled, factor * more)
 
   beats_are_renumbered(fit, longer, factor)
-  prove every at in 0..fit.filled.size {
-    (fit.filled[at].beat - fit.filled[0].beat) % (factor * more) == 0
-  } by {
-    spec steps = (longer.filled[at].beat - longer.filled[0].beat) / more
-    prove longer.filled[at].beat - longer.filled[0].beat == steps * more
-    prove fit.filled[at].beat - fit.filled[0].beat == steps * (factor * more)
-    product_is_divisible(factor * more, steps)
-  }
 }
