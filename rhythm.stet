@@ -9,7 +9,6 @@ pub module
 part proofs/rhythm
 
 must only panic explicitly
-must terminate
 
 import ./src/band { Band }
 import ./src/chance { Chance }
@@ -105,6 +104,7 @@ pub type Detector {
 
 pub fn Detector.new(settings: Settings) -> Detector fails BadSettings {
   claim never panics
+  claim terminates
   claim succeeds == are_valid(settings)
   claim if succeeds { result.settings == settings and result.times.is_empty() }
 
@@ -123,6 +123,8 @@ pub fn Detector.new(settings: Settings) -> Detector fails BadSettings {
 // can't be earlier.
 pub fn Detector.add(edit self, time: Int) fails Refusal {
   claim never panics
+  claim terminates
+  claim @settings == old @settings
   claim succeeds == can_follow(old @times, [time])
   claim if succeeds { @times == old @times + [time] } else { identical(self, old self) }
 
@@ -132,6 +134,7 @@ pub fn Detector.add(edit self, time: Int) fails Refusal {
 // Adds events that are in order, and faster than `add` would. If one is refused, none is added.
 pub fn Detector.add_all(edit self, times: [Int]) fails Refusal {
   claim never panics
+  claim terminates
   claim @settings == old @settings
   claim succeeds == can_follow(old @times, times)
   claim if succeeds { @times == old @times + times } else { identical(self, old self) }
@@ -146,6 +149,7 @@ pub fn Detector.add_all(edit self, times: [Int]) fails Refusal {
 // to say, or if there isn't one.
 pub fn Detector.rhythm(self) -> Rhythm? {
   claim never panics except [tuning.to_fine]
+  claim terminates
   claim if result is some(rhythm) { @is_truthful(rhythm, @times[@times.size - 1]) }
   claim if @times.last() is some(latest) { @reports_best_fit(result, latest) }
 
@@ -157,6 +161,7 @@ pub fn Detector.rhythm(self) -> Rhythm? {
 // It refuses a time that an event couldn't have.
 pub fn Detector.rhythm_at(self, now: Int) -> Rhythm? fails Refusal {
   claim never panics except [tuning.to_fine]
+  claim terminates
   claim succeeds == can_follow(@times, [now])
   claim if succeeds and result is some(rhythm) { @is_truthful(rhythm, now) }
   claim if succeeds { @reports_best_fit(result, now) }
@@ -258,6 +263,7 @@ fn Detector.measure_all(self, schedules: [Schedule], chance: Chance) -> List<Fit
 // Returns a copy of every candidate's histogram, from the shortest period to the longest.
 pub fn Detector.candidates(self) -> List<Candidate> {
   claim never panics
+  claim terminates
   claim every candidate in result { candidate.counts.sum() == @times.size }
   claim every candidate in result {
     any rate: Rate { @is_folded_at(candidate, rate) }

@@ -81,8 +81,11 @@ pub fn Histogram.add(edit self, times: [Time], counted: Size) {
 
     slot = @rate.slot(times[at])
     bin = @rate.bin(times[at])
-    @counts[bin] += 1
-    @filled[bin] += Int(@last_slot != slot)
+
+    // With `+= 1`, a count would be excused from being proved to fit.
+    (count, filled) = (@counts[bin] + 1, @filled[bin] + Int(@last_slot != slot))
+    @counts[bin] = count
+    @filled[bin] = filled
     @last_slot = slot
   }
 }
