@@ -1,6 +1,7 @@
 # Notes
 
 ## Open questions about the spec
+- **Are events from a mostly coarse clock "unrelated"?** A clock's step is only allowed for when every gap is a multiple of it. Sixty random times on a step of 100, with one of them moved by a tick, were called a rhythm in every trial. Allowing for a step that most gaps share would stop that, but could hide an exact rhythm among a few strays, so it isn't done.
 - **How many full cycles are "enough"?** Four by default, and the caller can set it. They're counted from the first beat that has an event to the last, so silence alone never adds any. A rhythm also has to beat chance, which takes longer when the tolerance is a large part of the period.
 - **Which events are "accepted"?** Any whose time is in range and isn't before the previous event's. Two events may share a time.
 - **When do two periods "cluster equally well"?** When exactly the same events lie within the tolerance of their beats.

@@ -67,21 +67,29 @@ A detector keeps every time, and about 0.5 MB for each octave. bench/main.stet g
 Most calls of `add` take microseconds, but one that replaces the candidates takes as long as `add_all` would for the whole stream. A million events took under two minutes and 750 MB.
 
 ## What's proved
-These hold for every call that returns.
-- Every candidate's histogram counts each accepted event exactly once, in the bin for its phase. An event is accepted exactly when it's in range and in order, and a refused one changes nothing.
-- Every period in the range always has a candidate within about a factor of two of it, however long the stream. It's only tested that the first candidates are closely spaced, and that the finer ones follow the rhythm.
-- Every call ends, and no sum overflows and no index is out of range, even at the limits of time. Making a detector, adding events and listing the candidates never panic.
-- `rhythm` and `rhythm_at` never report a fraction: no whole multiple of the reported schedule is in the range and still has every beat that has an event. That holds whichever schedules were tried.
-- Of the schedules that were tried and that have the same events on their beats as the reported one, none has fewer empty cycles.
-- A rhythm is only reported when its first and last beats that have an event are at least `min_cycles` apart. So neither silence nor an event off the beats can make it old enough.
-- The winning schedule is reported exactly when it's old enough and its score is at least the logarithm of `min_odds`. What the score is worth is only tested.
-- Its `period` is in the range that was asked for.
-- Its `period`, `precise_period`, `first_beat` and `next.expected` come from one steady schedule in that range, for which `missed` and `events_on_beat` are exact. No beat before `first_beat` has an event. A beat isn't called missed until its tolerance has run out.
+The events:
+- Settings are accepted exactly when they're within the limits above. An event is accepted exactly when it's in range and in order, and a refused one changes nothing.
+- Every candidate's histogram counts each accepted event exactly once, in the bin for its phase.
+- Every period in the range always has a candidate within about a factor of two of it, however long the stream.
+
+Any rhythm that `rhythm` or `rhythm_at` returns:
+- Its `period`, `precise_period`, `first_beat` and `next.expected` come from one steady schedule, whose period is in the range that was asked for, as `period` is.
+- `missed` and `events_on_beat` are exact for that schedule. No beat before `first_beat` has an event, and a beat isn't called missed until its tolerance has run out.
+- Its first and last beats that have an event are at least `min_cycles` apart. So neither silence nor an event off the beats can make it old enough.
+- It's never an exact fraction of a period in the range that has the same events on its beats, whichever schedules were tried. And of those that were tried and have the same events, none has fewer empty cycles.
 - The window for the next event hasn't closed, is for a beat that has no event yet, and reaches at least the tolerance on each side.
+- The schedule that won is returned exactly when it's old enough and its score is at least the logarithm of `min_odds`. Which schedules get tried, and how they score, is only tested.
+
+Every call, as long as memory lasts:
+- It ends, no sum overflows and no index is out of range, even at the limits of time.
+- Making a detector, adding events and listing the candidates never panic. `rhythm` and `rhythm_at` can only panic at the one check below.
+
+## What's checked at run time
+Tuning works out its corrections in floats, and `to_fine` panics if one isn't a number that fits in an Int. That's the one call of `panic` that `stet add` mentions. No test has reached it, including 300,000 generated streams at the limits of time and of the settings.
 
 ## What's only tested
 - That a rhythm which is there gets found, and how accurate its period and window are. On streams where the rhythm was barely visible, up to one trial in twenty gave a wrong period, often a multiple or a fraction of the true one.
-- That a period wins over a fraction when it isn't an exact multiple of it, or when a few unrelated events lie on the fraction's beats alone.
-- That converting the schedule's period to a float leaves `precise_period` in the range, and within half a tick of `period` as far as a float can tell.
-- That unrelated events are seldom called a rhythm. `min_odds` is an estimate. It's checked against odds that were worked out by hand, and on thousands of random streams.
-- That `rhythm` and `rhythm_at` never reach the package's one call of `panic`, in `to_fine`. It checks at run time that a correction which was worked out in floats is a number that fits in an Int.
+- That a period wins over a fraction in the cases that the proof leaves out: when a few unrelated events lie on the fraction's beats alone, or when the period is at the very end of the range, and the fraction's exact multiple is just outside it.
+- That unrelated events are seldom called a rhythm. `min_odds` is an estimate, which is checked against odds that were worked out by hand, and on thousands of random streams. It doesn't hold if most of the times come from a coarse clock and a few don't, so round them all alike.
+- That the first candidates are closely spaced, and that the finer ones follow the rhythm.
+- The conversions to floats: that `precise_period` is still in the range and next to `period`, that a candidate's `period` is the one that it was folded at, and `missed_share()`.
