@@ -178,11 +178,11 @@ fn Detector.best_fit(self) -> Fit? {
   // The winner is reported exactly when it's old enough and meets the odds.
   claim (result is not none)
     == (@winning_fit() is some(fit)
-      and fit.full_cycles() >= @settings.min_cycles
+      and fit.age() >= @settings.min_cycles
       and fit.score >= F64(@settings.min_odds).ln())
 
   fit = try @winning_fit()
-  if fit.full_cycles() < @settings.min_cycles { return none }
+  if fit.age() < @settings.min_cycles { return none }
   if fit.score >= F64(@settings.min_odds).ln() { fit } else { none }
 }
 

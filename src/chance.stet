@@ -1,6 +1,7 @@
 // Scores a schedule by how unlikely it is that chance alone would fill so many of its cycles, with
 // events so close to its beats.
 
+import ./runs { without_stragglers }
 import ./schedule { Hit, Schedule, max_beat }
 import ./search { Search }
 import ./ticks { Time }
@@ -53,10 +54,11 @@ pub fn Chance.score(self, schedule: Schedule, closest: [Hit]) -> F64 {
   beats = schedule.first_beat_from(@last + @search.tolerance + 1)
     - schedule.first_beat_from(@first - @search.tolerance)
   range = (F64(@search.longest) / F64(@search.shortest)).ln()
+  evidence = without_stragglers(closest, schedule.first_beat_from(@last))
 
   var best = -F64.infinity()
   for window in @windows {
-    filled = closest.count(hit => hit.offset.abs() <= window.reach)
+    filled = evidence.count(hit => hit.offset.abs() <= window.reach)
     if filled == 0 { break }
 
     // The more schedules there are to tell apart, the better the luckiest of them does.

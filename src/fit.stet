@@ -1,6 +1,7 @@
 // Measures schedules against the events, and chooses between them.
 
 import ./chance { Chance }
+import ./runs { steady_cycles }
 import ./schedule { Beat, Hit, Schedule, closest_to_each_beat, has_beat }
 import ./ticks { Time }
 
@@ -52,6 +53,13 @@ pub fn Fit.last_beat(self) -> Beat { @filled[@filled.size - 1].beat }
 
 // The cycles from the first filled beat to the last. Silence before or after them adds none.
 pub fn Fit.full_cycles(self) -> Int { @last_beat() - @first_beat() }
+
+// The full cycles that count toward `min_cycles`, which a straggler adds nothing to.
+pub fn Fit.age(self) -> Int {
+  claim if are_rising(@filled) { result <= @full_cycles() }
+
+  steady_cycles(@filled)
+}
 
 pub fn Fit.empty_cycles(self) -> Int {
   spec beats = range_list(@filled[0].beat, @filled[@filled.size - 1].beat + 1)

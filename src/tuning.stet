@@ -4,6 +4,7 @@
 import ./line {
   Line, Point, Position, Slopes, bridge_outage, consensus, least_squares, minimax, standard_error,
 }
+import ./runs { without_stragglers }
 import ./schedule { Hit, Schedule, closest_to_each_beat, fine_per_tick }
 import ./search { Search }
 import ./ticks { Time }
@@ -20,27 +21,59 @@ pub spec fn is_in_range(schedule: Schedule, search: Search) -> Bool {
 
 // Returns a few schedules that suit the events near a lead, or none if they fill under two beats.
 pub fn tune(lead: Lead, search: Search, times: [Time]) -> List<Schedule> {
+  require times.size > 0
   proved require times.is_sorted()
   claim every schedule in result { is_in_range(schedule, search) }
 
-  // An event and a line through two others can each be off by the tolerance.
-  reach = 2 * search.tolerance + 1
-
   rough = lead.schedule
   nearby = to_points(rough, rough.hits(times, min(lead.reach, rough.widest_reach())))
-  bridged = bridge_outage(nearby, rough.period_in_ticks(), F64(reach), slopes(rough, search))
-  agreed = consensus(bridged, F64(reach), slopes(rough, search)) else return []
+  reach = F64(tuning_reach(search))
+  bridged = bridge_outage(nearby, rough.period_in_ticks(), reach, slopes(rough, search))
+  agreed = consensus(bridged, reach, slopes(rough, search)) else return []
 
   // Even a bridged beat is within a few times the range of time.
   spec limit = (1 << 111) / rough.period + 1
   prove every point in nearby { -limit <= point.beat <= limit }
   prove -2 * limit <= agreed.through.beat <= 2 * limit
 
-  var current = corrected(rough, agreed, search)
+  settle(corrected(rough, agreed, search), search, times)
+}
+
+// An event and a line through two others can each be off by the tolerance.
+fn tuning_reach(search: Search) -> Int { 2 * search.tolerance + 1 }
+
+// Returns the schedule that most of these hits agree on.
+fn agree(rough: Schedule, hits: [Hit], search: Search) -> Schedule? {
+  proved require rough.has_hits(hits)
+  claim if result is some(schedule) { is_in_range(schedule, search) }
+
+  line = try consensus(to_points(rough, hits), F64(tuning_reach(search)), slopes(rough, search))
+  corrected(rough, line, search)
+}
+
+// The events that a schedule is tuned to, and whether a straggler near its beats was left out.
+fn guides(schedule: Schedule, search: Search, times: [Time]) -> (List<Hit>, Bool) {
+  require times.size > 0
+  claim schedule.has_hits(result.0)
+
+  reach = min(tuning_reach(search), schedule.widest_reach())
+  closest = closest_to_each_beat(schedule.hits(times, reach))
+  kept = without_stragglers(closest, schedule.first_beat_from(times[times.size - 1]))
+  (kept, kept.size < closest.size)
+}
+
+// Returns a schedule that goes through two events, and others that are fitted to all those near it.
+fn settle(start: Schedule, search: Search, times: [Time]) -> List<Schedule> {
+  require times.size > 0
+  proved require is_in_range(start, search)
+  claim every schedule in result { is_in_range(schedule, search) }
+
+  // One of the two may have been a straggler, so they're chosen again without it.
+  (kept, had_stragglers) = guides(start, search, times)
+  var current = if had_stragglers { agree(start, kept, search) else return [] } else { start }
   var proposals: List<Schedule> = [current]
   for round in 1..=rounds {
-    hits = current.hits(times, min(reach, current.widest_reach()))
-    points = to_points(current, closest_to_each_beat(hits))
+    points = to_points(current, guides(current, search, times).0)
     if points.size < 2 { break }
 
     allowed = slopes(current, search)

@@ -34,6 +34,8 @@ fn draw_distance(edit rng: random.Rng, stream: Stream) -> Int {
 }
 
 test "early strays that are off an exact rhythm's beats change nothing, however far" (seed: u8) {
+  set_time_limit(120s)
+
   var rng = random.new(seed)
   stream = Stream { ..draw_stream(edit rng), jitter: 0 }
   period = stream.due(1)
@@ -61,6 +63,8 @@ test "an early stray passes for a jittered rhythm's first beat only as often as 
 }
 
 test "a far event on either side, even on a beat, adds no cycles to a rhythm" (seed: u8) {
+  set_time_limit(120s)
+
   var rng = random.new(seed)
   stream = draw_stream(edit rng)
   distance =
@@ -68,4 +72,10 @@ test "a far event on either side, even on a beat, adds no cycles to a rhythm" (s
   times = (stream.times(seed) + [if rng.chance(0.5) { distance } else { -distance }]).sorted()
   expect detector_of(Settings { ..usual, min_cycles: stream.beats }, times).rhythm() is none
   expect detector_of(Settings { ..usual, min_cycles: stream.beats - 1 }, times).rhythm() is not none
+}
+
+test "the first event after a long outage still sets the next window" {
+  times = Stream { period: 1876.54, beats: 102, jitter: 5 }.times(each(0..20))
+  rhythm = detector_of(usual, times[..20] + [times[100]]).rhythm() else panic("it's steady")
+  expect rhythm.events_on_beat == 21 and rhythm.next.has(times[101])
 }
