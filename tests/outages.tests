@@ -1,7 +1,8 @@
 // A rhythm that's only seen now and then, with long outages in between.
 
-import rhythm { Settings }
-import ./streams { detector_of }
+import random
+import rhythm { Detector, Settings }
+import ./streams { Stream, detector_of }
 
 const usual = Settings { shortest: 200, longest: 3000, tolerance: 10 }
 
@@ -20,4 +21,33 @@ test "a job that runs every five minutes for an hour at a time isn't said to run
   expect detector_of(usual, times).rhythm() is some(r)
     and r.period == 300
     and r.events_on_beat == 96
+}
+
+test "a rhythm is followed across any number of outages, and their cycles are counted" (seed: u8) {
+  set_time_limit(120s)
+
+  var rng = random.new(seed), beats = List<Int>()
+  shortest_outage = 20 << rng.below(6)
+  for _ in 0..rng.between(3, 10) {
+    start = (beats.last() else 0) + rng.between(shortest_outage, 2 * shortest_outage)
+    beats.append(List.filled_by(rng.between(10, 20), beat => start + beat))
+  }
+
+  stream = Stream {
+    period: 400.0 + 2600.0 * rng.float(),
+    beats: beats[beats.size - 1] + 1,
+    jitter: rng.below(6),
+  }
+
+  all_times = stream.times(seed)
+  times = beats.map(beat => all_times[beat])
+
+  var detector = Detector(usual)
+  for batch in times.chunks(if rng.chance(0.25) { 1 } else { times.size }) {
+    detector.add_all(batch)
+  }
+
+  rhythm = detector.rhythm() else panic("so many beats are plenty")
+  expect rhythm.precise_period.is_near(stream.period, 0.1)
+  expect rhythm.events_on_beat == times.size and rhythm.beats == stream.beats - beats[0]
 }
