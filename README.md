@@ -54,7 +54,7 @@ Time is a whole number of ticks, within 2^62 of zero. A tick can be a nanosecond
 ## How it works
 Each candidate period has a histogram of 64 phases, and every event is added to all of them. There are about 500 candidates to an octave at first. When a stream grows too long for their spacing, finer ones replace them around the best, and all the events are folded onto those.
 
-The highest peaks are tuned against the event times, and scored by how many cycles they fill and how tightly, compared with chance. A straggler, which is a lone event far from the others, is left out of both steps, since a tiny change of period would put a beat on it wherever it was. If several schedules hold the same events, as a period and its half do, the one with the fewest empty cycles wins. Last, the winner is stretched to its longest multiple that loses none of its events.
+The highest peaks are tuned against the event times, and scored by how many cycles they fill and how tightly, compared with chance. A straggler, which is a lone event far from the others, is left out of both steps, since a tiny change of period would put a beat on it wherever it was. A rhythm that comes in runs is also tuned from its longest one, to the period that carries it across the outages to the most events. If several schedules hold the same events, as a period and its half do, the one with the fewest empty cycles wins. Last, the winner is stretched to its longest multiple that loses none of its events.
 
 A detector keeps every time, and about 0.5 MB for each octave. bench/main.stet gave these figures for periods from 10 seconds to an hour:
 
@@ -90,7 +90,8 @@ Tuning works out its corrections in floats, and `to_fine` panics if one isn't a 
 ## What's only tested
 - That a rhythm which is there gets found, and how accurate its period and window are. On streams where the rhythm was barely visible, up to one trial in twenty gave a wrong period, often a multiple or a fraction of the true one.
 - That a straggler neither bends a rhythm nor makes it old enough.
-- That a period wins over a fraction in the cases that the proof leaves out: when a few unrelated events lie on the fraction's beats alone, or when the period is at the very end of the range, and the fraction's exact multiple is just outside it.
+- That a rhythm is followed across its outages. Where they last some hundreds of times as long as its runs, or a run has only a few beats, their cycles may be miscounted, and now and then the period is wrong.
+- That a period wins over a fraction in the cases that the proof leaves out: when a few unrelated events lie on the fraction's beats alone, when the fraction has gained or lost a beat in an outage, or when the period is at the very end of the range, and the fraction's exact multiple is just outside it.
 - That unrelated events are seldom called a rhythm. `min_odds` is an estimate, which is checked against odds that were worked out by hand, and on thousands of random streams. It doesn't hold if most of the times come from a coarse clock and a few don't, so round them all alike.
 - That the first candidates are closely spaced, and that the finer ones follow the rhythm.
 - The conversions to floats: that `precise_period` is still in the range and next to `period`, that a candidate's `period` is the one that it was folded at, and `missed_share()`.

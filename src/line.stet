@@ -2,7 +2,6 @@
 // is wrong by the line's slope.
 
 import math
-import ./schedule { max_beat }
 
 // The distance between any two of these fits in an Int.
 pub type Position = Int where -(1 << 62) < it < 1 << 62
@@ -55,43 +54,40 @@ pub fn consensus(points: [Point], reach: F64, slopes: Slopes) -> Line? {
   lines.min_by(line => loss(line, beats, reach))
 }
 
-// Over an outage that's longer than the rest of the stream, a rough period can gain or lose whole
-// cycles and still land on the beats. This renumbers the beats on the side with fewer points, by
-// the slope of the side with more.
-pub fn bridge_outage(points: [Point], period: F64, reach: F64, slopes: Slopes) -> List<Point> {
-  proved require every point in points { -max_beat <= point.beat <= max_beat }
-  proved require every at in 1..points.size { points[at - 1].beat <= points[at].beat }
+// The most cycles that a bridge tries adding or removing between its pivot and a point.
+const max_slip = 64
 
-  // A point is moved by at most a quarter of the distance between two others.
-  claim every limit: Int {
-    if (every point in points { -limit <= point.beat <= limit }) {
-      every point in result { -2 * limit <= point.beat <= 2 * limit }
+// Returns the line through `pivot` that comes within `reach` of the most points, and of those the
+// most level. A far point may really be some whole cycles before or after the beat that it's given,
+// so it votes for a range of slopes for each beat that it could be on.
+pub fn bridge(points: [Point], pivot: Position, period: F64, reach: F64, slopes: Slopes) -> Line {
+  claim result.through.beat == pivot
+
+  // Each edge is a slope, and whether a range opens or closes there.
+  var edges = List<(F64, Bool)>()
+  for point in spread(points, sampled_beats) {
+    // A larger slip would mean another period altogether, which has a lead of its own.
+    limit = min((point.beat - pivot).abs() / 4, max_slip)
+    for slip in -limit..=limit {
+      cycles = F64(point.beat - pivot) + F64(slip)
+      slope = (point.offset - F64(slip) * period) / cycles
+      low = max(slope - reach / cycles.abs(), slopes.low)
+      high = min(slope + reach / cycles.abs(), slopes.high)
+      if cycles != 0.0 and low < high { edges.extend([(low, true), (high, false)]) }
     }
   }
 
-  gaps = List.filled_by(max(points.size - 1, 0), at => points[at + 1].beat - points[at].beat)
-  longest = gaps.find_max_by(gap => gap) else return copy points
-  if gaps[longest] <= (points[points.size - 1].beat - points[0].beat) / 2 { return copy points }
-
-  (before, after) = (points[..longest + 1], points[longest + 1..])
-  (trusted, other) = if before.size > after.size { (before, after) } else { (after, before) }
-  agreed = consensus(trusted, reach, slopes) else return copy points
-
-  // Any error in the slope is multiplied by the outage, so two points aren't enough to set it.
-  near = trusted.filter(point => agreed.miss(point).abs() <= reach)
-  line = if near.size >= 2 and near.any(point => point.beat != near[0].beat) {
-    least_squares(near, slopes)
-  } else {
-    agreed
+  edges.sort_by(edge => edge.0)
+  var best = 0.0, most = 0, votes = 0
+  for at in 1..edges.size {
+    (from, opens) = edges[at - 1]
+    votes += if opens { 1 } else { -1 }
+    to = edges[at].0
+    slope = if from <= 0.0 <= to { 0.0 } else { (from + to) / 2.0 }
+    if (votes, -slope.abs()) > (most, -best.abs()) { (most, best) = (votes, slope) }
   }
 
-  // A larger slip would mean another period altogether, which has a lead of its own.
-  limit = gaps[longest] / 4
-  slip = (line.miss(other[0]) / (period + line.slope)).round().to_int(-limit, limit)
-    else return copy points
-  moved =
-    other.map(point => Point { beat: point.beat + slip, offset: point.offset - F64(slip) * period })
-  (trusted + moved).sorted_by(point => point.beat)
+  Line { through: Point { beat: pivot, offset: 0.0 }, slope: best }
 }
 
 // The square root favors a line that's exact for most beats over one that bends toward a stray.

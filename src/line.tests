@@ -29,9 +29,16 @@ test "one beat makes no line" {
 
 test "an outage is given the number of cycles that the slope beside it calls for" {
   // The period is really 101, and not 100, so 10,100 ticks hold 100 cycles.
-  points = points_of([0.0, 1.0, 2.0]) + [Point { beat: 101, offset: 0.0 }]
-  expect bridge_outage(points, 100.0, 1.0, any_slope).last() == Point { beat: 100, offset: 100.0 }
-  expect bridge_outage(points[..3], 100.0, 1.0, any_slope) == points[..3]
+  line = bridge([Point { beat: 101, offset: 0.0 }], 0, 100.0, 1.0, Slopes { low: 0.5, high: 1.5 })
+  expect line.is_near(0.0, 1.0)
+}
+
+test "a bridge reaches the most points, and of those is the most level" {
+  // These are at 10,100 and 15,150 ticks. Only the first suits a period of 100, and both suit 101.
+  points = [Point { beat: 101, offset: 0.0 }, Point { beat: 151, offset: 50.0 }]
+  gentle = Slopes { low: -0.5, high: 2.5 }
+  expect bridge(points, 0, 100.0, 1.0, gentle).is_near(0.0, 1.0)
+  expect bridge(points[..each(0, 1)], 0, 100.0, 1.0, gentle).is_near(0.0, 0.0)
 }
 
 expect least_squares(points_of([0.0, 3.0, 0.0, 3.0]), any_slope).is_near(0.6, 0.6)

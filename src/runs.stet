@@ -13,8 +13,8 @@ const outage_factor = 16
 // A lone event is let off for this many beats, since a rhythm that resumes begins with one.
 const beats_of_grace = 16
 
-// Both ends are filled beats.
-data Run { first: Beat, last: Beat }
+// The beats from `first` to `last`, and the number of hits on them.
+data Run { first: Beat, last: Beat, size: Int }
 
 fn gaps_between(hits: [Hit]) -> List<Int> {
   List.filled_by(max(hits.size - 1, 0), at => hits[at + 1].beat - hits[at].beat)
@@ -30,7 +30,7 @@ fn runs(hits: [Hit]) -> List<Run> {
   var found = List<Run>(), start = 0
   for at, hit in hits {
     if at < gaps.size and gaps[at] <= longest_gap { continue }
-    found.push(Run { first: hits[start].beat, last: hit.beat })
+    found.push(Run { first: hits[start].beat, last: hit.beat, size: at + 1 - start })
     start = at + 1
   }
 
@@ -63,4 +63,19 @@ pub fn steady_cycles(hits: [Hit]) -> Int {
   all = runs(hits)
   steady = hits.filter(hit => not is_straggler(hit, all))
   if steady.is_empty() { 0 } else { steady[steady.size - 1].beat - steady[0].beat }
+}
+
+// Returns the hits of the run that has the most.
+pub fn longest_run(hits: [Hit]) -> List<Hit> {
+  claim every hit in result { hits.has(hit) }
+
+  all = runs(hits)
+  longest = all.max_by(run => run.size) else return []
+  hits.filter(hit => longest.first <= hit.beat <= longest.last)
+}
+
+pub fn has_adjacent_beats(hits: [Hit]) -> Bool {
+  claim if result { hits.size >= 2 }
+
+  gaps_between(hits).has(1)
 }

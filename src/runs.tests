@@ -32,3 +32,6 @@ test "a recent event is kept in case the rhythm has resumed, but adds no cycles 
 }
 
 expect kept([]) == [] and kept([7]) == [7]
+
+expect longest_run(hits_on([0, 1, 100, 101, 103, 200, 201])) == hits_on([100, 101, 103])
+expect longest_run(hits_on([7])).is_empty()

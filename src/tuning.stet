@@ -2,9 +2,9 @@
 // events allow. Nothing here is trusted: whatever it proposes is then measured against the events.
 
 import ./line {
-  Line, Point, Position, Slopes, bridge_outage, consensus, least_squares, minimax, standard_error,
+  Line, Point, Position, Slopes, bridge, consensus, least_squares, minimax, standard_error,
 }
-import ./runs { without_stragglers }
+import ./runs { has_adjacent_beats, longest_run, without_stragglers }
 import ./schedule { Hit, Schedule, closest_to_each_beat, fine_per_tick }
 import ./search { Search }
 import ./ticks { Time }
@@ -22,21 +22,45 @@ pub spec fn is_in_range(schedule: Schedule, search: Search) -> Bool {
 // Returns a few schedules that suit the events near a lead, or none if they fill under two beats.
 pub fn tune(lead: Lead, search: Search, times: [Time]) -> List<Schedule> {
   require times.size > 0
-  proved require times.is_sorted()
   claim every schedule in result { is_in_range(schedule, search) }
 
   rough = lead.schedule
-  nearby = to_points(rough, rough.hits(times, min(lead.reach, rough.widest_reach())))
+  nearby = rough.hits(times, min(lead.reach, rough.widest_reach()))
+  agreed = agree(rough, nearby, search) else return []
+  proposals = settle(agreed, search, times)
+  bridged = across_outages(agreed, search, times) else return proposals
+  settle(bridged, search, times) + proposals
+}
+
+// Over an outage, a rough period can gain or lose whole cycles, and so suit one run and miss the
+// others. Returns the schedule that carries its longest run on to the most events elsewhere, or
+// none if that run already spans half of the stream.
+fn across_outages(rough: Schedule, search: Search, times: [Time]) -> Schedule? {
+  require times.size > 0
+  claim if result is some(schedule) { is_in_range(schedule, search) }
+
+  // A run with no two beats in a row may be a fraction's, which has so many beats that it could be
+  // made to join runs that are out of step.
+  run = longest_run(guides(rough, search, times).0)
+  if not has_adjacent_beats(run) { return none }
+
+  (first, last) = (run[0], run[run.size - 1])
+  if last.time - first.time >= (times[times.size - 1] - times[0]) / 2 { return none }
+
+  local = corrected(rough, least_squares(to_points(rough, run), slopes(rough, search)), search)
+  latest = local.first_beat_from(times[times.size - 1])
+  others = without_stragglers(local.hits(times, local.widest_reach()), latest)
+    .filter(hit => not (first.time <= hit.time <= last.time))
+
+  // A steeper correction would lose the ends of the run.
   reach = F64(tuning_reach(search))
-  bridged = bridge_outage(nearby, rough.period_in_ticks(), reach, slopes(rough, search))
-  agreed = consensus(bridged, reach, slopes(rough, search)) else return []
+  steepest = reach / F64(last.beat - first.beat)
+  Slopes { low, high } = slopes(local, search)
+  allowed = Slopes { low: max(low, -steepest), high: min(high, steepest) }
 
-  // Even a bridged beat is within a few times the range of time.
-  spec limit = (1 << 111) / rough.period + 1
-  prove every point in nearby { -limit <= point.beat <= limit }
-  prove -2 * limit <= agreed.through.beat <= 2 * limit
-
-  settle(corrected(rough, agreed, search), search, times)
+  pivot = local.first_beat_from(run[run.size / 2].time)
+  line = bridge(to_points(local, others), pivot, local.period_in_ticks(), reach, allowed)
+  corrected(local, line, search)
 }
 
 // An event and a line through two others can each be off by the tolerance.
@@ -62,13 +86,13 @@ fn guides(schedule: Schedule, search: Search, times: [Time]) -> (List<Hit>, Bool
   (kept, kept.size < closest.size)
 }
 
-// Returns a schedule that goes through two events, and others that are fitted to all those near it.
+// Returns a first guess, and other schedules that are fitted to all the events near its beats.
 fn settle(start: Schedule, search: Search, times: [Time]) -> List<Schedule> {
   require times.size > 0
   proved require is_in_range(start, search)
   claim every schedule in result { is_in_range(schedule, search) }
 
-  // One of the two may have been a straggler, so they're chosen again without it.
+  // The guess may have been drawn to a straggler, and if so it's made again without that.
   (kept, had_stragglers) = guides(start, search, times)
   var current = if had_stragglers { agree(start, kept, search) else return [] } else { start }
   var proposals: List<Schedule> = [current]
