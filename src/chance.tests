@@ -26,6 +26,13 @@ test "bursts score as single events do" {
   expect score_of(100, tripled) == score_of(100, jittered)
 }
 
+test "a straggler scores no more on a beat than off one" {
+  (on_a_beat, off_the_beats) = (Time(-500_000), Time(-500_050))
+  first: List<Time> = [-1_000_050]
+  expect score_of(100, first + [on_a_beat] + jittered)
+    == score_of(100, first + [off_the_beats] + jittered)
+}
+
 test "filling every cycle means nothing when events are everywhere" {
   expect score_of(100, List.filled_by(1000, at => Time(at))) <= 0.0
   expect score_of(100, List.filled_by(1000, at => Time(at * 20))) <= 0.0

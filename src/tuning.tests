@@ -26,3 +26,23 @@ test "a period is kept in the range" {
 }
 
 expect tune(rough, usual, [10, 20, 1500]).is_empty()
+
+fn run_from(start: Int) -> List<Time> { List.filled_by(10, beat => Time(start + beat * 1000)) }
+
+test "no proposal is bent to reach a straggler, whether or not it's near the lead" {
+  straggler: List<Time> = [each(-100_000_050, -100_000_400)]
+  proposals = tune(rough, usual, straggler + run_from(0))
+  expect proposals.size > 0 and proposals.all(schedule => schedule.period_in_ticks() == 1000.0)
+}
+
+test "a period is carried across an outage, and its half isn't" {
+  times = run_from(0) + run_from(100_000)
+  expect across_outages(rough.schedule, usual, times) is not none
+  expect across_outages(Schedule { start: 0, period: 500 * fine_per_tick }, usual, times) is none
+}
+
+test "a straggler has no vote on how an outage is crossed" {
+  straggler: List<Time> = [-100_000_400]
+  bridged = across_outages(rough.schedule, usual, straggler + run_from(0))
+  expect bridged?.period_in_ticks() == 1000.0
+}

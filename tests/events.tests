@@ -67,6 +67,7 @@ test "a long stream keeps candidates in every octave, each folded at the period 
   candidates = detector.candidates()
   periods = candidates.map(candidate => candidate.period)
   expect periods.all(period => 49.9 < period < 300.6)
+  for at in 1..periods.size { expect periods[at - 1] <= periods[at] }
   for (low, high) in [(50.0, 64.0), (64.0, 128.0), (128.0, 256.0), (256.0, 300.0)] {
     expect periods.any(period => low < period < high)
   }
