@@ -25,7 +25,9 @@ next between 7990 and 8008
 demo/main.stet is a longer example, which watches a backup job.
 
 ## Using it
-Time is a whole number of ticks, within 2^62 of zero. A tick can be a nanosecond or a day, as long as the settings and the events agree. The true period needn't be a whole number of them.
+Time is a whole number of ticks, less than 2^62 from zero. A tick can be a nanosecond or a day, as long as the settings and the events agree. The true period needn't be a whole number of them.
+
+If the times come from a coarse clock, such as a camera's frames or a poll, make a tick one step of that clock. Otherwise the clock itself may be reported as a rhythm.
 
 | Setting | Meaning |
 |-|-|
@@ -75,10 +77,10 @@ The events:
 Any rhythm that `rhythm` or `rhythm_at` returns:
 - Its `period`, `precise_period`, `first_beat` and `next.expected` come from one steady schedule, whose period is in the range that was asked for, as `period` is.
 - `missed` and `events_on_beat` are exact for that schedule. No beat before `first_beat` has an event, and a beat isn't called missed until its tolerance has run out.
-- Its first and last beats that have an event are at least `min_cycles` apart. So neither silence nor an event off the beats can make it old enough.
+- Its first and last beats that have an event are at least `min_cycles` apart. So silence can't make it old enough. An unrelated event can, if it's on a beat of the schedule that won.
 - It's never an exact fraction of a period in the range that has the same events on its beats, whichever schedules were tried. And of those that were tried and have the same events, none has fewer empty cycles.
-- The window for the next event hasn't closed, is for a beat that has no event yet, and reaches at least the tolerance on each side.
-- The schedule that won is returned exactly when it's old enough without its stragglers, and its score is at least the logarithm of `min_odds`. Which schedules get tried, how they score, and which events are stragglers, is only tested.
+- The window for the next event hasn't closed, is for a beat that has no event yet, and reaches at least the tolerance on each side. How much wider it gets is only tested.
+- The schedule that won is returned exactly when it's old enough without its stragglers, and its score is at least the logarithm of `min_odds`. Which schedules get tried, how they score, that the top score picks the winner's events, and which events are stragglers, is only tested.
 
 Every call, as long as memory lasts:
 - It ends, no sum overflows and no index is out of range, even at the limits of time.
@@ -92,6 +94,6 @@ Tuning works out its corrections in floats, and `to_fine` panics if one isn't a 
 - That a straggler neither bends a rhythm nor makes it old enough.
 - That a rhythm is followed across its outages. Where they last some hundreds of times as long as its runs, or a run has only a few beats, their cycles may be miscounted, and now and then the period is wrong.
 - That a period wins over a fraction in the cases that the proof leaves out: when a few unrelated events lie on the fraction's beats alone, when the fraction has gained or lost a beat in an outage, or when the period is at the very end of the range, and the fraction's exact multiple is just outside it.
-- That unrelated events are seldom called a rhythm. `min_odds` is an estimate, which is checked against odds that were worked out by hand, and on thousands of random streams. It doesn't hold if most of the times come from a coarse clock and a few don't, so round them all alike.
+- That unrelated events are seldom called a rhythm. `min_odds` is an estimate, which is checked against odds that were worked out by hand, and on thousands of random streams. It doesn't hold for a coarse clock unless every gap is an exact multiple of its step, nor for events that come in groups with a fixed gap, as retries do.
 - That the first candidates are closely spaced, and that the finer ones follow the rhythm.
 - The conversions to floats: that `precise_period` is still in the range and next to `period`, that a candidate's `period` is the one that it was folded at, and `missed_share()`.
