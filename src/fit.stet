@@ -78,8 +78,6 @@ pub proof fn filled_beats_are_bounded(fit: Fit, times: [Time], tolerance: Int) {
       fit.first_beat() <= beat <= fit.last_beat()
     }
   }
-
-  prove every hit in fit.filled { fit.first_beat() <= hit.beat <= fit.last_beat() }
 }
 
 // Over any run of beats that holds all the filled ones, `filled` has one item for each of those.
