@@ -61,3 +61,13 @@ test "a period at the end of the range is reached through a multiple that's stil
   settings = Settings { shortest: 10_000, longest: 180_000, tolerance: 2 }
   expect detector_of(settings, times).rhythm()?.period == 180_000
 }
+
+test "twice the period doesn't win just because every other beat was kept more tightly" {
+  times = [
+    -7, 1346, 2705, 3372, 4052, 5409, 6075, 6759, 8103, 9456, 10_127, 10_818, 11_493, 12_161,
+    13_514, 14_864, 15_538,
+  ]
+
+  rhythm = detector_of(Settings { shortest: 200, longest: 3000, tolerance: 10 }, times).rhythm()
+  expect rhythm is some(r) and r.period == 676 and r.missed == 7
+}
