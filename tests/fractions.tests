@@ -3,6 +3,7 @@
 // In a faint stream, unrelated events often hide a period's own peak, and leave that of one of its
 // fractions. The period is then only tried because that fraction was.
 
+import random
 import rhythm { Settings }
 import ./streams { Stream, detector_of }
 
@@ -70,4 +71,28 @@ test "twice the period doesn't win just because every other beat was kept more t
 
   rhythm = detector_of(Settings { shortest: 200, longest: 3000, tolerance: 10 }, times).rhythm()
   expect rhythm is some(r) and r.period == 676 and r.missed == 7
+}
+
+test "a period beats a multiple whose beats are exact, if half of its other beats are filled" (
+  seed: u8,
+) {
+  var rng = random.new(seed)
+  factor = rng.between(2, 3)
+  stream = Stream {
+    period: 500.0 + 500.0 * rng.float(),
+    beats: factor * rng.between(12, 24),
+    jitter: rng.between(2, 8),
+  }
+
+  var times = List<Int>()
+  for beat, time in stream.times(seed) {
+    if beat % factor == 0 {
+      times.push(stream.due(beat))
+    } else if beat / factor % 4 < 2 {
+      times.push(time)
+    }
+  }
+
+  rhythm = detector_of(Settings { shortest: 200, longest: 3000, tolerance: 10 }, times).rhythm()
+  expect rhythm is some(r) and r.precise_period.is_near(stream.period, 1.0)
 }
