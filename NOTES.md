@@ -27,6 +27,7 @@
 - A straggler is a lone event that's before or after the rest of a rhythm by over twice its length, and by over 16 of its usual gaps. It adds no cycles toward `min_cycles`. It doesn't move the schedule or count as evidence either, unless it's within 16 cycles of the latest event, since the rhythm may be resuming.
 - The longer a stream spans, the more evidence a rhythm needs. So one event from long ago can put off the answer by a few beats.
 - A fraction that holds more events than its period can win. In a stream of a few beats, one stray exactly halfway between two can be enough.
+- A period wins over a tighter multiple if it fills the beats in between at least a quarter as often, and chance would do that less than once in 1000 tries.
 - Short runs with a steady gap, such as three tries a second apart, may be called a rhythm with nearly all of its beats missed, even if the runs begin at random.
 - A true period outside the range may be reported as a fraction or a multiple that's inside it.
 - If every gap between events is a multiple of some step below `shortest`, that step is taken to be the clock's, and lining up with it is no evidence of a rhythm.

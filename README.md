@@ -56,7 +56,9 @@ If the times come from a coarse clock, such as a camera's frames or a poll, make
 ## How it works
 Each candidate period has a histogram of 64 phases, and every event is added to all of them. There are about 500 candidates to an octave at first. When a stream grows too long for their spacing, finer ones replace them around the best, and all the events are folded onto those.
 
-The highest peaks are tuned against the event times, and scored by how many cycles they fill and how tightly, compared with chance. A straggler, which is a lone event far from the others, is left out of both steps, since a tiny change of period would put a beat on it wherever it was. A rhythm that comes in runs is also tuned from its longest one, to the period that carries it across the outages to the most events. If several schedules hold the same events, as a period and its half do, the one with the fewest empty cycles wins. Last, the winner is stretched to its longest multiple that loses none of its events.
+The highest peaks are tuned against the event times, and scored by how many cycles they fill and how tightly, compared with chance. A straggler, which is a lone event far from the others, is left out of both steps, since a tiny change of period would put a beat on it wherever it was. A rhythm that comes in runs is also tuned from its longest one, to the period that carries it across the outages to the most events.
+
+The top score wins, unless a shorter period holds all of its events and enough others in between. If several schedules hold the same events, as a period and its half do, the one with the fewest empty cycles wins. Last, the winner is stretched to its longest multiple that loses none of its events.
 
 A detector keeps every time, and about 0.5 MB for each octave. bench/main.stet gave these figures for periods from 10 seconds to an hour:
 
@@ -80,7 +82,7 @@ Any rhythm that `rhythm` or `rhythm_at` returns:
 - Its first and last beats that have an event are at least `min_cycles` apart. So silence can't make it old enough. An unrelated event can, if it's on a beat of the schedule that won.
 - It's never an exact fraction of a period in the range that has the same events on its beats, whichever schedules were tried. And of those that were tried and have the same events, none has fewer empty cycles.
 - The window for the next event hasn't closed, is for a beat that has no event yet, and reaches at least the tolerance on each side. How much wider it gets is only tested.
-- The schedule that won is returned exactly when it's old enough without its stragglers, and its score is at least the logarithm of `min_odds`. Which schedules get tried, how they score, that the top score picks the winner's events, and which events are stragglers, is only tested.
+- The schedule that won is returned exactly when it's old enough without its stragglers, and its score is at least the logarithm of `min_odds`. Which schedules get tried, how they score, which events the winner is chosen to hold, and which events are stragglers, is only tested.
 
 Every call, as long as memory lasts:
 - It ends, no sum overflows and no index is out of range, even at the limits of time.
@@ -91,6 +93,7 @@ Tuning works out its corrections in floats, and `to_fine` panics if one isn't a 
 
 ## What's only tested
 - That a rhythm which is there gets found, and how accurate its period and window are. On streams where the rhythm was barely visible, up to one trial in twenty gave a wrong period, often a multiple or a fraction of the true one.
+- That a period wins over a multiple whose share of the events clusters more tightly.
 - That a straggler neither bends a rhythm nor makes it old enough.
 - That a rhythm is followed across its outages. Where they last some hundreds of times as long as its runs, or a run has only a few beats, their cycles may be miscounted, and now and then the period is wrong.
 - That a period wins over a fraction in the cases that the proof leaves out: when a few unrelated events lie on the fraction's beats alone, when the fraction has gained or lost a beat in an outage, or when the period is at the very end of the range, and the fraction's exact multiple is just outside it.

@@ -199,7 +199,8 @@ fn Detector.winning_fit(self) -> Fit? {
     }
   }
 
-  whole(try winner(@fits()), @times, @search)
+  if @times.is_empty() { return none }
+  whole(try winner(@fits(), Chance(@search, @times)), @times, @search)
 }
 
 fn Detector.describe(self, fit: Fit, now: Time) -> Rhythm {
@@ -234,6 +235,7 @@ const rounds_of_multiples = 4
 // The histograms point out schedules, and each of those is tuned and then measured exactly.
 fn Detector.fits(self) -> List<Fit> {
   claim every fit in result { @is_measured(fit) }
+  claim if @times.is_empty() { result.is_empty() }
 
   if @times.is_empty() { return [] }
 
@@ -244,7 +246,7 @@ fn Detector.fits(self) -> List<Fit> {
   for _ in 0..rounds_of_multiples {
     invariant every fit in fits { @is_measured(fit) }
 
-    leader = winner(fits) else return []
+    leader = winner(fits, chance) else return []
     if leader.schedule == previous { break }
     previous = leader.schedule
     fits.append(@measure_all(multiples(leader.schedule, leader.filled, @search), chance))

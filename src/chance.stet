@@ -7,7 +7,8 @@ import ./search { Search }
 import ./ticks { Time }
 
 // How a stream would look to a schedule that has nothing to do with it.
-pub type Chance { search: Search, first: Time, last: Time, windows: List<Window> }
+pub type Chance { search: Search, first: Time, last: Time, events: Size, windows: List<Window> }
+  where windows.size > 0
 
 // The ticks within `reach` of a beat. `coverage` is the chance that an event is among them when the
 // beat is placed at random.
@@ -33,7 +34,7 @@ pub fn Chance.new(search: Search, times: [Time]) -> Chance {
     })
   }
 
-  Chance { search, first, last, windows }
+  Chance { search, first, last, events: times.size, windows }
 }
 
 // Times from a coarse clock, such as dates given in seconds, line up exactly far more often than
@@ -68,6 +69,12 @@ pub fn Chance.score(self, schedule: Schedule, closest: [Hit]) -> F64 {
   }
 
   best
+}
+
+// The logarithm of the odds against so many events being on a schedule's beats, out of those that
+// are left when `explained` of them are set aside.
+pub fn Chance.score_of_rest(self, schedule: Schedule, on_beat: Size, explained: Size) -> F64 {
+  surprise(on_beat, @events - explained, @windows[0].width / schedule.period_in_ticks())
 }
 
 // Chernoff's bound: so many successes have a probability of at most e to the minus this.

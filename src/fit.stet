@@ -101,10 +101,35 @@ proof fn count_gaps(hits: [Hit], from: Int, to: Int) {
   }
 }
 
-// The highest score says which events belong to the rhythm. Several schedules may have just those
-// events on their beats, as a period's half and third do, and the one with the fewest empty cycles
-// wins.
-pub fn winner(fits: [Fit]) -> Fit? {
+// A multiple of the period can have the top score, if its share of the events happens to be the
+// tightest. This says whether a fit looks like the period behind such a multiple: it has all of the
+// multiple's events, and enough of its own in between.
+fn Fit.is_behind(self, multiple: Fit, chance: Chance) -> Bool {
+  if 3 * @schedule.period > 2 * multiple.schedule.period { return false }
+
+  // This rules out nearly every fit, without a pass over the events.
+  if not @are_enough(max(@filled.size - multiple.filled.size, 0), multiple, chance) { return false }
+
+  // An event that the multiple only just missed isn't in between.
+  times = @filled.map(hit => hit.time)
+  in_common = multiple.schedule.hits(times, @schedule.widest_reach())
+  @are_enough(times.size - in_common.size, multiple, chance)
+    and Set.of(@on_beat).has_all(Set.of(multiple.on_beat))
+}
+
+// The beats between a multiple's have to be filled at least a quarter as often as its own, and too
+// often for chance.
+fn Fit.are_enough(self, filled_between: Size, multiple: Fit, chance: Chance) -> Bool {
+  beats_between = F64(@full_cycles()) - F64(multiple.full_cycles())
+  filled_share = F64(multiple.filled.size) / F64(multiple.full_cycles() + 1)
+  F64(filled_between) >= beats_between * filled_share / 4.0
+    and chance.score_of_rest(@schedule, filled_between, multiple.on_beat.size) >= 1000.0.ln()
+}
+
+// The highest score says which events belong to the rhythm, unless a shorter period is behind it.
+// Several schedules may have just those events on their beats, as a period's half and third do, and
+// the one with the fewest empty cycles wins.
+pub fn winner(fits: [Fit], chance: Chance) -> Fit? {
   claim (result is none) == fits.is_empty()
   claim if result is some(chosen) {
     (any fit in fits { identical(fit, chosen) }) and every fit in fits {
@@ -112,7 +137,8 @@ pub fn winner(fits: [Fit]) -> Fit? {
     }
   }
 
-  var best = try fits.max_by(fit => fit.score)
+  top = try fits.max_by(fit => fit.score)
+  var best = try fits.max_by(fit => (fit.is_behind(top, chance), fit.score))
   for fit in fits {
     if fit.on_beat != best.on_beat { continue }
     if (fit.empty_cycles(), -fit.score) < (best.empty_cycles(), -best.score) { best = fit }

@@ -9,7 +9,9 @@ fn fit_of(period: Int) -> Fit {
   measure(schedule, times, usual.tolerance, Chance(usual, times)) else panic("time 0 is on a beat")
 }
 
-fn winning_period(fits: [Fit]) -> F64? { winner(fits).map(fit => fit.schedule.period_in_ticks()) }
+fn winning_period(fits: [Fit]) -> F64? {
+  winner(fits, Chance(usual, times)).map(fit => fit.schedule.period_in_ticks())
+}
 
 test "a fit counts its full and empty cycles" {
   fit = fit_of(120)

@@ -96,3 +96,10 @@ test "a period beats a multiple whose beats are exact, if half of its other beat
   rhythm = detector_of(Settings { shortest: 200, longest: 3000, tolerance: 10 }, times).rhythm()
   expect rhythm is some(r) and r.precise_period.is_near(stream.period, 1.0)
 }
+
+test "a fraction doesn't win by events that a tight schedule of the period only just misses" {
+  stream = Stream { period: 1234.0, beats: 30, miss_rate: 0.1, strays: 30 }
+  frames = stream.times(each(0..40)).map(time => time * 3 / 50 * 50 / 3)
+  rhythm = detector_of(Settings { shortest: 200, longest: 3000, tolerance: 10 }, frames).rhythm()
+  expect rhythm is some(r) and r.precise_period.is_near(1234.0, 1.0)
+}
