@@ -3,17 +3,11 @@
 ## Open questions about the spec
 - **Should a caller be able to say how coarse the clock is?** Today its step is guessed, and only allowed for when every gap is an exact multiple of it. Otherwise the clock's own beat is reported, which breaks rule 7 and can displace a real rhythm. That happens if one time is off the step, if the times come from polling, or if the step isn't a whole number of ticks, as with 60 frames a second in milliseconds. With 300 random times, each of those was called a rhythm in 50 of 50 trials. A looser guess could hide an exact rhythm among a few strays, so the alternative is a setting for the step.
 - **Should a fraction win by holding just a few more events?** It can, since it then doesn't cluster "equally well". Eight beats 1000 apart, with one stray 10,500 before them, are reported as a period of 500 with 27 of 36 beats missed, even if `min_cycles` is 9. A job that restarts at another phase often gets a fraction too. The alternative is to ask that a fraction's extra beats be filled about as often as the period's.
-- **Which matters more, a tight cluster or a filled beat?** The score weighs both, so a tighter schedule can win over one that keeps every event. With a tolerance of 10, the times 10, 3001, 6005, 9006, 11993, 14992, 17990 and 21009 get a period of 2997 with one beat missed, though 3000 misses none. The alternative is to prefer the schedule that keeps them all, which would excuse some events that really were late.
-- **Is a straggler that happens to be on a beat the rhythm's first event?** It is. One event exactly 1000 cycles before 20 steady beats gives 999 of 1020 missed. The alternative is to count from the first run of beats.
-- **How many full cycles are "enough"?** Four by default, and the caller can set it. They're counted from the first beat that has an event to the last, leaving out stragglers (below), so silence alone never adds any. A rhythm also has to beat chance, which takes longer when the tolerance is a large part of the period.
-- **Which events are "accepted"?** Any whose time is in range and isn't before the previous event's. Two events may share a time.
-- **When do two periods "cluster equally well"?** When exactly the same events lie within the tolerance of their beats.
-- **Are the candidates fixed?** No. A fixed set smears any period that lies between two of them, so a long stream gets finer ones. That means that a detector keeps every accepted time, to fold onto them.
 
 ## Rules that must always hold
-1. Every candidate's histogram counts each accepted event exactly once, and a refused event changes nothing.
-2. When a period and one of its fractions cluster equally well, I get the one that leaves fewer empty cycles.
-3. I'm never told of a rhythm before enough full cycles of it have passed.
+1. Every candidate's histogram counts each accepted event exactly once, and a refused event changes nothing. An event is refused if it's out of range, or before the previous one. Two may share a time.
+2. When a period and one of its fractions cluster equally well, I get the one that leaves fewer empty cycles. They cluster equally well if exactly the same events lie within the tolerance of their beats.
+3. I'm never told of a rhythm before enough full cycles of it have passed. Four are enough by default. They're counted from the first beat that has an event to the last, leaving out stragglers, so silence alone never adds any.
 4. The period that I get is in the range that I asked for.
 5. A beat is only called missed if its time has passed and no event came within the tolerance of it.
 6. The window for the next event is never one that has already closed.
@@ -25,11 +19,14 @@
 - A rhythm that has stopped is still reported, with a growing share of missed beats.
 - Several events on one beat fill it once. An unrelated event that lands on a beat fills it too.
 - A straggler is a lone event that's before or after the rest of a rhythm by over twice its length, and by over 16 of its usual gaps. It adds no cycles toward `min_cycles`. It doesn't move the schedule or count as evidence either, unless it's within 16 cycles of the latest event, since the rhythm may be resuming.
+- A straggler that's on a beat before the rest is the first beat. One event exactly 1000 cycles before 20 steady beats gives 999 of 1020 missed.
+- A tighter schedule may call a beat missed that a looser one would fill. With a tolerance of 10, the times 10, 3001, 6005, 9006, 11993, 14992, 17990 and 21009 get a period of 2997 with one beat missed, though 3000 misses none.
 - The longer a stream spans, the more evidence a rhythm needs. So one event from long ago can put off the answer by a few beats.
 - A fraction that holds more events than its period can win. In a stream of a few beats, one stray exactly halfway between two can be enough.
 - A period wins over a tighter multiple if it fills the beats in between at least a quarter as often, and chance would do that less than once in 1000 tries.
 - Short runs with a steady gap, such as three tries a second apart, may be called a rhythm with nearly all of its beats missed, even if the runs begin at random.
 - A true period outside the range may be reported as a fraction or a multiple that's inside it.
 - If every gap between events is a multiple of some step below `shortest`, that step is taken to be the clock's, and lining up with it is no evidence of a rhythm.
+- The candidates may be refined as a stream grows, so `candidates()` needn't give the same periods twice.
 - On a long stream, a rhythm that begins late may go unnoticed until the number of events has grown by half. So `add` and `add_all` can differ on a faint rhythm.
 - The window for the next event may already be open, so its `earliest` can be in the past.
