@@ -35,6 +35,7 @@ If the times come from a coarse clock, such as a camera's frames or a poll, make
 | `tolerance` | How early or late an event may be. It has to be under half of `shortest`. |
 | `min_cycles` | The full cycles that a rhythm's events have to span before it's claimed. The default is 4. |
 | `min_odds` | The odds needed against unrelated events doing as well. The default is 1000, for about one false alarm in 1000 streams or fewer. Asking after every event gives chance more tries. |
+| `clock_step` | The ticks from one reading of the clock to the next, rounded up. It has to be at least 1, which is the default, and less than `shortest`. |
 
 | Call | What it does |
 |-|-|

@@ -32,9 +32,11 @@ pub data Settings {
   min_cycles: Int = 4,
   // and the odds against unrelated events doing as well are about this many to one.
   min_odds: Int = 1000,
+  // The ticks from one reading of the events' clock to the next, rounded up.
+  clock_step: Int = 1,
 }
 
-pub type BadSettings = period_range | tolerance | min_cycles | min_odds
+pub type BadSettings = period_range | tolerance | min_cycles | min_odds | clock_step
 
 BadSettings is Shown {
   fn text(self) -> Text {
@@ -43,6 +45,7 @@ BadSettings is Shown {
       :tolerance => "the tolerance has to be at least 0, and less than half of the shortest period"
       :min_cycles => "min_cycles has to be at least 1"
       :min_odds => "min_odds has to be at least 1"
+      :clock_step => "clock_step has to be at least 1, and less than the shortest period"
     }
   }
 }
@@ -108,11 +111,12 @@ pub fn Detector.new(settings: Settings) -> Detector fails BadSettings {
   claim succeeds == are_valid(settings)
   claim if succeeds { result.settings == settings and result.times.is_empty() }
 
-  Settings { shortest, longest, tolerance, min_cycles, min_odds } = settings
+  Settings { shortest, longest, tolerance, min_cycles, min_odds, clock_step } = settings
   if not (2 <= shortest <= longest <= max_period) { fail :period_range }
   if not (0 <= tolerance <= (shortest - 1) / 2) { fail :tolerance }
   if min_cycles < 1 { fail :min_cycles }
   if min_odds < 1 { fail :min_odds }
+  if not (1 <= clock_step < shortest) { fail :clock_step }
 
   search = Search { shortest, longest, tolerance }
   bands = search.octaves().map(octave => Band(octave))
@@ -317,11 +321,12 @@ fn checked_time(time: Int, latest: Time) -> Time fails Refusal {
 // The claims above are written in terms of these definitions, which are never compiled.
 
 spec fn are_valid(settings: Settings) -> Bool {
-  Settings { shortest, longest, tolerance, min_cycles, min_odds } = settings
+  Settings { shortest, longest, tolerance, min_cycles, min_odds, clock_step } = settings
   2 <= shortest <= longest <= 1 << 60
     and 0 <= 2 * tolerance < shortest
     and min_cycles >= 1
     and min_odds >= 1
+    and 1 <= clock_step < shortest
 }
 
 spec fn can_follow(earlier: [Time], times: [Int]) -> Bool {

@@ -1,6 +1,6 @@
 // What a detector accepts, and how it counts it.
 
-import rhythm { Detector, Settings }
+import rhythm { BadSettings, Detector, Settings }
 
 const max_time = (1 << 62) - 1
 const usual = Settings { shortest: 50, longest: 300, tolerance: 3 }
@@ -18,6 +18,19 @@ test "a tolerance is refused if an event could be on two beats" {
 
 expect Detector(Settings { ..usual, min_cycles: 0 }) fails :min_cycles
 expect Detector(Settings { ..usual, min_odds: 0 }) fails :min_odds
+
+test "a clock's step is from 1 to just under the shortest period" {
+  frames = Settings { shortest: 200, longest: 5000, tolerance: 10 }
+  expect frames.clock_step == 1
+  _ = Detector(Settings { ..frames, clock_step: 199 })
+  expect Detector(Settings { ..frames, clock_step: each(-1, 0, 200) }) fails :clock_step
+}
+
+test "a bad step is reported after any other bad setting, in its own words" {
+  expect Detector(Settings { ..usual, min_odds: 0, clock_step: 0 }) fails :min_odds
+  expect "{BadSettings.clock_step}"
+    == "clock_step has to be at least 1, and less than the shortest period"
+}
 
 test "the candidates cover the range closely" {
   periods = Detector(usual).candidates().map(candidate => candidate.period)
