@@ -1,7 +1,8 @@
 // Times from a clock whose steps are many ticks long.
 
+import random
 import rhythm { Settings }
-import ./streams { rhythm_of }
+import ./streams { Stream, detector_of, rhythm_of }
 
 // Makes 300 times, each from its number and a pseudorandom one.
 fn scattered(time_of: fn(Int, Int) -> Int) -> List<Int> {
@@ -34,4 +35,54 @@ test "a nightly job is found by a clock that polls once a minute" {
 test "a clock of 60 frames a second is no rhythm" {
   settings = Settings { shortest: 200, longest: 5000, tolerance: 10, clock_step: 17 }
   expect rhythm_of(settings, scattered((_, drawn) => drawn % 36_000 * 50 / 3)) is none
+}
+
+// A clock whose readings are up to `wobble` ticks to either side of its steps.
+data CoarseClock { step: F64, wobble: Int }
+
+fn draw_clock(edit rng: random.Rng) -> CoarseClock {
+  CoarseClock { step: F64(rng.between(4, 100)) / F64(rng.between(1, 3)), wobble: rng.below(3) }
+}
+
+fn ticks(time: F64) -> Int { time.to_int() else panic("a test's times fit in an Int") }
+
+fn CoarseClock.readings(self, times: [Int], edit rng: random.Rng) -> List<Int> {
+  steps = times.map(time => ticks((F64(time) / @step).floor() * @step))
+  steps.map(time => time + rng.between(-@wobble, @wobble)).sorted()
+}
+
+fn CoarseClock.settings(self, tolerance: Int) -> Settings {
+  Settings { shortest: 300, longest: 3000, tolerance, clock_step: ticks(@step.ceil()) }
+}
+
+test "unrelated events are hardly ever a rhythm by any clock whose step is given" {
+  set_time_limit(120s)
+
+  var rng = random.new(1), alarms = 0
+  for seed in 0..100 {
+    clock = draw_clock(edit rng)
+    noise = Stream { period: 1000.0, beats: 30 << rng.below(5), miss_rate: 1.0, strays: 200 }
+    times = clock.readings(noise.times(seed), edit rng)
+    if detector_of(clock.settings(rng.below(30)), times).rhythm() is not none { alarms += 1 }
+  }
+
+  expect alarms == 0
+}
+
+test "a rhythm is found by any clock, with the tolerance that the README gives" (seed: u8) {
+  set_time_limit(120s)
+
+  var rng = random.new(seed)
+  clock = draw_clock(edit rng)
+  stream = Stream { period: 1000.0 + 2000.0 * rng.float(), beats: 30, strays: 30 }
+  settings = clock.settings(ticks((clock.step / 2.0).ceil()) + clock.wobble + 1)
+  rhythm = detector_of(settings, clock.readings(stream.times(seed), edit rng)).rhythm()
+  expect rhythm is some(r) and r.precise_period.is_near(stream.period, clock.step / 10.0)
+}
+
+test "the clock's step moves no time, and doesn't widen the tolerance" {
+  times = List.filled_by(20, beat => 7 + 3600 * beat + if beat == 9 { 30 } else { 0 })
+  rhythm = rhythm_of(polling, times)
+  expect rhythm is some(r) and (r.first_beat, r.missed, r.next.latest) == (7, 1, 72_012)
+  expect rhythm == rhythm_of(Settings { ..polling, clock_step: 1 }, times)
 }
