@@ -1,7 +1,6 @@
 # Notes
 
 ## Open questions about the spec
-- **Should a caller be able to say how coarse the clock is?** Today its step is guessed, and only allowed for when every gap is an exact multiple of it. Otherwise the clock's own beat is reported, which breaks rule 7 and can displace a real rhythm. That happens if one time is off the step, if the times come from polling, or if the step isn't a whole number of ticks, as with 60 frames a second in milliseconds. With 300 random times, each of those was called a rhythm in 50 of 50 trials. A looser guess could hide an exact rhythm among a few strays, so the alternative is a setting for the step.
 - **Should a fraction win by holding just a few more events?** It can, since it then doesn't cluster "equally well". Eight beats 1000 apart, with one stray 10,500 before them, are reported as a period of 500 with 27 of 36 beats missed, even if `min_cycles` is 9. A job that restarts at another phase often gets a fraction too. The alternative is to ask that a fraction's extra beats be filled about as often as the period's.
 
 ## Rules that must always hold
@@ -11,7 +10,7 @@
 4. The period that I get is in the range that I asked for.
 5. A beat is only called missed if its time has passed and no event came within the tolerance of it.
 6. The window for the next event is never one that has already closed.
-7. Unrelated events alone are hardly ever called a rhythm. The first open question gives an exception.
+7. Unrelated events are hardly ever called a rhythm, even if they come from a coarse clock whose step I gave.
 
 ## Other rules that a user would notice
 - A detector looks for one steady rhythm over its whole stream, and forgets nothing. Of two, it reports the one with more evidence. After a schedule changes, start a new detector.
@@ -26,7 +25,7 @@
 - A period wins over a tighter multiple if it fills the beats in between at least a quarter as often, and chance would do that less than once in 1000 tries.
 - Short runs with a steady gap, such as three tries a second apart, may be called a rhythm with nearly all of its beats missed, even if the runs begin at random.
 - A true period outside the range may be reported as a fraction or a multiple that's inside it.
-- If every gap between events is a multiple of some step below `shortest`, that step is taken to be the clock's, and lining up with it is no evidence of a rhythm.
+- If every gap between events is a multiple of some step below `shortest`, that step is taken to be the clock's, and lining up with it is no evidence of a rhythm. That holds whatever `clock_step` is.
 - The candidates may be refined as a stream grows, so `candidates()` needn't give the same periods twice.
 - On a long stream, a rhythm that begins late may go unnoticed until the number of events has grown by half. So `add` and `add_all` can differ on a faint rhythm.
 - The window for the next event may already be open, so its `earliest` can be in the past.

@@ -27,8 +27,6 @@ demo/main.stet is a longer example, which watches a backup job.
 ## Using it
 Time is a whole number of ticks, less than 2^62 from zero. A tick can be a nanosecond or a day, as long as the settings and the events agree. The true period needn't be a whole number of them.
 
-If the times come from a coarse clock, such as a camera's frames or a poll, make a tick one step of that clock. Otherwise the clock itself may be reported as a rhythm.
-
 | Setting | Meaning |
 |-|-|
 | `shortest`, `longest` | The range of periods to look in, from 2 to 2^60 ticks. |
@@ -53,6 +51,13 @@ If the times come from a coarse clock, such as a camera's frames or a poll, make
 | `next` | The `earliest`, `expected` and `latest` time for the next event. The window is the tolerance plus the estimate's own error. |
 | `beats`, `missed`, `missed_share()` | The beats since the first, and those that had no event. |
 | `events_on_beat` | How many events were within the tolerance of a beat. |
+
+### A coarse clock
+Set `clock_step` if your times come from a clock that moves by more than a tick at once, such as a poll or a camera's frames. It's 60 for a poll each minute in seconds, and 17 for 60 frames a second in milliseconds. Lining up with that clock is then no evidence of a rhythm, even if the times are up to two ticks off its steps. So a real rhythm may need a few more beats.
+
+The setting moves no time, and doesn't widen the tolerance. The clock can put an event anywhere in a step, so give a tolerance of half a step, plus the events' own jitter, plus how far the times stray from the steps, plus a tick for rounding. A smaller one only suits a job that always falls on the same step of its cycle, as a nightly job does with a poll each minute.
+
+If you don't set it, the step is only noticed when every gap is an exact multiple of it. Otherwise the clock itself is likely to be reported, as a rhythm with most of its beats missed, and it can displace a real one.
 
 ## How it works
 Each candidate period has a histogram of 64 phases, and every event is added to all of them. There are about 500 candidates to an octave at first. When a stream grows too long for their spacing, finer ones replace them around the best, and all the events are folded onto those.
@@ -98,6 +103,6 @@ Tuning works out its corrections in floats, and `to_fine` panics if one isn't a 
 - That a straggler neither bends a rhythm nor makes it old enough.
 - That a rhythm is followed across its outages. Where they last some hundreds of times as long as its runs, or a run has only a few beats, their cycles may be miscounted, and now and then the period is wrong.
 - That a period wins over a fraction in the cases that the proof leaves out: when a few unrelated events lie on the fraction's beats alone, when the fraction has gained or lost a beat in an outage, or when the period is at the very end of the range, and the fraction's exact multiple is just outside it.
-- That unrelated events are seldom called a rhythm. `min_odds` is an estimate, which is checked against odds that were worked out by hand, and on thousands of random streams. It doesn't hold for a coarse clock unless every gap is an exact multiple of its step, nor for events that come in groups with a fixed gap, as retries do.
+- That unrelated events are seldom called a rhythm. `min_odds` is an estimate, which is checked against odds that were worked out by hand, and on thousands of random streams. It doesn't hold for a coarse clock whose step is neither given nor noticed, nor for events that come in groups with a fixed gap, as retries do.
 - That the first candidates are closely spaced, and that the finer ones follow the rhythm.
 - The conversions to floats: that `precise_period` is still in the range and next to `period`, that a candidate's `period` is the one that it was folded at, and `missed_share()`.

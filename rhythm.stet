@@ -98,6 +98,7 @@ pub type Detector {
 }
   claim @search.shortest == @settings.shortest and @search.longest == @settings.longest
   claim @search.tolerance == @settings.tolerance and @settings.min_cycles >= 1
+  claim @search.clock_step == @settings.clock_step
   claim @times.is_sorted()
   claim every period in @settings.shortest..=@settings.longest {
     any band in @bands { band.octave.shortest <= period <= band.octave.longest }
@@ -118,7 +119,7 @@ pub fn Detector.new(settings: Settings) -> Detector fails BadSettings {
   if min_odds < 1 { fail :min_odds }
   if not (1 <= clock_step < shortest) { fail :clock_step }
 
-  search = Search { shortest, longest, tolerance }
+  search = Search { shortest, longest, tolerance, clock_step }
   bands = search.octaves().map(octave => Band(octave))
   Detector { settings, search, times: [], bands }
 }

@@ -25,7 +25,7 @@ pub fn Chance.new(search: Search, times: [Time]) -> Chance {
   var windows = List<Window>()
   for halvings in 0..=search.tolerance.bit_width() {
     reach = search.tolerance >> halvings
-    width = (2 * reach + 1).round_up(grain)
+    width = max((2 * reach + 1).round_up(grain), 2 * reach + clock_blur(search))
     covered = F64(gaps.sum(gap => i128(min(gap, width)))) + F64(width)
     windows.push(Window {
       reach,
@@ -37,9 +37,17 @@ pub fn Chance.new(search: Search, times: [Time]) -> Chance {
   Chance { search, first, last, events: times.size, windows }
 }
 
+// The ticks by which a coarse clock's readings may be to either side of its steps.
+const clock_wobble = 2
+
+// The stretch of time whose events could all be given the same tick, by the caller's clock.
+fn clock_blur(search: Search) -> Int {
+  if search.clock_step == 1 { 1 } else { search.clock_step + 2 * clock_wobble }
+}
+
 // Times from a coarse clock, such as dates given in seconds, line up exactly far more often than
-// chance would suggest. Returns that clock's step. One that's long enough to be a period isn't
-// blamed on the clock.
+// chance would suggest. Guesses that clock's step, in case the caller didn't give it. One that's
+// long enough to be a period isn't blamed on the clock.
 fn clock_grain(gaps: [Int], search: Search) -> Int {
   proved require every gap in gaps { gap > Int.min_value() }
   claim 1 <= result < search.shortest

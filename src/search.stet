@@ -5,8 +5,8 @@ import ./ticks { Period, max_period }
 pub type Tolerance = Int where 0 <= it < max_period / 2
 
 // The tolerance is under half of any period, so no event can belong to two beats.
-pub data Search { shortest: Period, longest: Period, tolerance: Tolerance }
-  where shortest <= longest and 2 * tolerance < shortest
+pub data Search { shortest: Period, longest: Period, tolerance: Tolerance, clock_step: Int = 1 }
+  where shortest <= longest and 2 * tolerance < shortest and 1 <= clock_step < shortest
 
 pub type Octave = Search where it.longest <= 2 * it.shortest
 

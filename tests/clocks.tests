@@ -86,3 +86,8 @@ test "the clock's step moves no time, and doesn't widen the tolerance" {
   expect rhythm is some(r) and (r.first_beat, r.missed, r.next.latest) == (7, 1, 72_012)
   expect rhythm == rhythm_of(Settings { ..polling, clock_step: 1 }, times)
 }
+
+test "a step that the gaps show still counts, though a finer one is given" {
+  settings = Settings { ..polling, clock_step: 7 }
+  expect rhythm_of(settings, scattered((_, drawn) => 60 * (drawn % 43_200))) is none
+}
