@@ -14,7 +14,7 @@ import ./src/band { Band }
 import ./src/chance { Chance }
 import ./src/fit { Fit, filled_beats_are_bounded, filled_beats_are_counted, measure, winner }
 import ./src/histogram { Histogram, Rate, bin_count }
-import ./src/multiples { is_fraction, multiples, whole }
+import ./src/multiples { is_fraction, is_mostly_fraction, multiples, whole }
 import ./src/schedule { Schedule, beats_are_spaced, fine_bits, fine_per_tick }
 import ./src/search { Search }
 import ./src/tuning { is_in_range, tune, uncertainty }
@@ -370,6 +370,9 @@ spec fn Detector.is_truthful(self, rhythm: Rhythm, now: Int) -> Bool {
         @agrees_with(rhythm, schedule, first, now)
           and @is_old_enough(schedule, first)
           and not is_fraction(schedule, first, @times, @search)
+          and any fit: Fit {
+            fit.schedule == schedule and @is_measured(fit) and not is_mostly_fraction(fit, @search)
+          }
       }
     }
 }

@@ -59,6 +59,23 @@ pub spec fn is_fraction(schedule: Schedule, first: Int, times: [Time], search: S
   }
 }
 
+// Whether more than four in five of the gaps between a fit's filled beats are whole cycles of one
+// multiple that's in the range. A restart or a few strays can make the rest.
+pub spec fn is_mostly_fraction(fit: Fit, search: Search) -> Bool {
+  opaque
+
+  any factor: Int {
+    factor >= 2
+      and fit.schedule.period * factor <= search.longest * fine_per_tick
+      and are_mostly_spaced_by(fit.filled, factor)
+  }
+}
+
+spec fn are_mostly_spaced_by(hits: [Hit], factor: Int) -> Bool {
+  gaps = range_list(1, hits.size).map(at => hits[at].beat - hits[at - 1].beat)
+  5 * gaps.count(gap => gap % factor == 0) > 4 * gaps.size
+}
+
 // What's proposed above is a guess, and may itself be a fraction. This returns the longest multiple
 // of a fit that's in the range and loses none of its events, which may be the fit itself.
 pub fn whole(fit: Fit, times: [Time], search: Search) -> Fit {
