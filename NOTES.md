@@ -1,7 +1,7 @@
 # Notes
 
 ## Open questions about the spec
-- **Should a fraction win by holding just a few more events?** It can, since it then doesn't cluster "equally well". Eight beats 1000 apart, with one stray 10,500 before them, are reported as a period of 500 with 27 of 36 beats missed, even if `min_cycles` is 9. A job that restarts at another phase often gets a fraction too. The alternative is to ask that a fraction's extra beats be filled about as often as the period's.
+None.
 
 ## Rules that must always hold
 1. Every candidate's histogram counts each accepted event exactly once, and a refused event changes nothing. An event is refused if it's out of range, or before the previous one. Two may share a time.
@@ -11,9 +11,10 @@
 5. A beat is only called missed if its time has passed and no event came within the tolerance of it.
 6. The window for the next event is never one that has already closed.
 7. Unrelated events are hardly ever called a rhythm, even if they come from a coarse clock whose step I gave.
+8. I never get a period when more than four in five of the gaps between its filled beats are whole cycles of one multiple of it that's in my range.
 
 ## Other rules that a user would notice
-- A detector looks for one steady rhythm over its whole stream, and forgets nothing. Of two, it reports the one with more evidence. After a schedule changes, start a new detector.
+- A detector looks for one steady rhythm over its whole stream, and forgets nothing. Of two, it reports the one with more evidence. After a restart at another phase, that may be the old phase, with every beat since counted as missed. So after a schedule changes, start a new detector.
 - While the best rhythm is too young, nothing is reported, not even a fraction of it or a weaker rhythm.
 - A rhythm that has stopped is still reported, with a growing share of missed beats.
 - Several events on one beat fill it once. An unrelated event that lands on a beat fills it too.
@@ -21,8 +22,8 @@
 - A straggler that's on a beat before the rest is the first beat. One event exactly 1000 cycles before 20 steady beats gives 999 of 1020 missed.
 - A tighter schedule may call a beat missed that a looser one would fill. With a tolerance of 10, the times 10, 3001, 6005, 9006, 11993, 14992, 17990 and 21009 get a period of 2997 with one beat missed, though 3000 misses none.
 - The longer a stream spans, the more evidence a rhythm needs. So one event from long ago can put off the answer by a few beats.
-- A fraction that holds more events than its period can win. In a stream of a few beats, one stray exactly halfway between two can be enough.
-- A period wins over a tighter multiple if it fills the beats in between at least a quarter as often, and chance would do that less than once in 1000 tries.
+- A multiple that's estimated as just past `longest` still stands in for its fraction, as `longest`, if that fills as many beats.
+- A period wins over a tighter multiple if it fills the beats in between at least a quarter as often, and chance would do that less than once in 1000 tries. Rule 8 outranks this.
 - Short runs with a steady gap, such as three tries a second apart, may be called a rhythm with nearly all of its beats missed, even if the runs begin at random.
 - A true period outside the range may be reported as a fraction or a multiple that's inside it.
 - If every gap between events is a multiple of some step below `shortest`, that step is taken to be the clock's, and lining up with it is no evidence of a rhythm. That holds whatever `clock_step` is.

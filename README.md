@@ -64,7 +64,9 @@ Each candidate period has a histogram of 64 phases, and every event is added to 
 
 The highest peaks are tuned against the event times, and scored by how many cycles they fill and how tightly, compared with chance. A straggler, which is a lone event far from the others, is left out of both steps, since a tiny change of period would put a beat on it wherever it was. A rhythm that comes in runs is also tuned from its longest one, to the period that carries it across the outages to the most events.
 
-The top score wins, unless a shorter period holds all of its events and enough others in between. If several schedules hold the same events, as a period and its half do, the one with the fewest empty cycles wins. Last, the winner is stretched to its longest multiple that loses none of its events.
+The top score wins, unless a shorter period holds all of its events and enough others in between. If several schedules hold the same events, as a period and its half do, the one with the fewest empty cycles wins.
+
+A restart or a stray can make a fraction of the period win, by lying on its extra beats. So if more than four in five of the gaps between the winner's filled beats are whole cycles of one multiple that's in the range, the longest such multiple stands in its place, at its phase with the most evidence. It has to meet `min_cycles` and `min_odds` itself. Four in five is also the limit: once a fifth of the gaps are odd, you may get the fraction. A restart makes one odd gap and a stray between two beats makes two, so one stray exactly halfway can still halve a rhythm of up to ten beats. And a job on Monday, Wednesday and Friday is reported as daily.
 
 A detector keeps every time, and about 0.5 MB for each octave. bench/main.stet gave these figures for periods from 10 seconds to an hour:
 
@@ -86,7 +88,8 @@ Any rhythm that `rhythm` or `rhythm_at` returns:
 - Its `period`, `precise_period`, `first_beat` and `next.expected` come from one steady schedule, whose period is in the range that was asked for, as `period` is.
 - `missed` and `events_on_beat` are exact for that schedule. No beat before `first_beat` has an event, and a beat isn't called missed until its tolerance has run out.
 - Its first and last beats that have an event are at least `min_cycles` apart. So silence can't make it old enough. An unrelated event can, if it's on a beat of the schedule that won.
-- It's never an exact fraction of a period in the range that has the same events on its beats, whichever schedules were tried. And of those that were tried and have the same events, none has fewer empty cycles.
+- At most four in five of the gaps between its filled beats are whole cycles of any one multiple that's in the range, going by the period before it's rounded. So it's never an exact fraction of a period in the range that has the same events on its beats. Both hold whichever schedules were tried.
+- Of the schedules that were tried, have the same events and keep that limit themselves, none has fewer empty cycles.
 - The window for the next event hasn't closed, is for a beat that has no event yet, and reaches at least the tolerance on each side. How much wider it gets is only tested.
 - The schedule that won is returned exactly when it's old enough without its stragglers, and its score is at least the logarithm of `min_odds`. Which schedules get tried, how they score, which events the winner is chosen to hold, and which events are stragglers, is only tested.
 
@@ -100,9 +103,10 @@ Tuning works out its corrections in floats, and `to_fine` panics if one isn't a 
 ## What's only tested
 - That a rhythm which is there gets found, and how accurate its period and window are. On streams where the rhythm was barely visible, up to one trial in twenty gave a wrong period, often a multiple or a fraction of the true one.
 - That a period wins over a multiple whose share of the events clusters more tightly.
+- That the multiple which stands in for a fraction is the longest, and at its best phase.
 - That a straggler neither bends a rhythm nor makes it old enough.
 - That a rhythm is followed across its outages. Where they last some hundreds of times as long as its runs, or a run has only a few beats, their cycles may be miscounted, and now and then the period is wrong.
-- That a period wins over a fraction in the cases that the proof leaves out: when a few unrelated events lie on the fraction's beats alone, when the fraction has gained or lost a beat in an outage, or when the period is at the very end of the range, and the fraction's exact multiple is just outside it.
+- That a period wins over a fraction in the cases that the proof leaves out: when unrelated events on the fraction's beats make a fifth of its gaps or more, when the fraction has gained or lost a beat in an outage, or when the period is at the very end of the range, and the fraction's exact multiple is just outside it.
 - That unrelated events are seldom called a rhythm. `min_odds` is an estimate, which is checked against odds that were worked out by hand, and on thousands of random streams. It doesn't hold for a coarse clock whose step is neither given nor noticed, nor for events that come in groups with a fixed gap, as retries do.
 - That the first candidates are closely spaced, and that the finer ones follow the rhythm.
 - The conversions to floats: that `precise_period` is still in the range and next to `period`, that a candidate's `period` is the one that it was folded at, and `missed_share()`.

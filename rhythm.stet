@@ -14,7 +14,9 @@ import ./src/band { Band }
 import ./src/chance { Chance }
 import ./src/fit { Fit, filled_beats_are_bounded, filled_beats_are_counted, measure, winner }
 import ./src/histogram { Histogram, Rate, bin_count }
-import ./src/multiples { is_fraction, is_mostly_fraction, multiples, whole }
+import ./src/multiples {
+  is_fraction, is_measured, is_mostly_fraction, is_no_fraction, multiples, whole,
+}
 import ./src/schedule { Schedule, beats_are_spaced, fine_bits, fine_per_tick }
 import ./src/search { Search }
 import ./src/tuning { is_in_range, tune, uncertainty }
@@ -193,19 +195,25 @@ fn Detector.best_fit(self) -> Fit? {
 
 fn Detector.winning_fit(self) -> Fit? {
   claim (result is none) == @fits().is_empty()
-  claim if result is some(fit) { @is_measured(fit) }
+  claim if result is some(fit) { @is_measured(fit) and not is_mostly_fraction(fit, @search) }
   claim if result is some(fit) and fit.full_cycles() > 0 {
     not is_fraction(fit.schedule, fit.first_beat(), @times, @search)
   }
 
   claim if result is some(fit) {
     every rival in @fits() {
-      if rival.on_beat == fit.on_beat { fit.empty_cycles() <= rival.empty_cycles() }
+      if rival.on_beat == fit.on_beat and not is_mostly_fraction(rival, @search) {
+        fit.empty_cycles() <= rival.empty_cycles()
+      }
     }
   }
 
   if @times.is_empty() { return none }
-  whole(try winner(@fits(), Chance(@search, @times)), @times, @search)
+
+  (fits, chance) = (@fits(), Chance(@search, @times))
+  fit = whole(try winner(fits, chance), fits, @times, @search, chance)
+  proof if fit.full_cycles() > 0 { is_no_fraction(fit, @times, @search) }
+  fit
 }
 
 fn Detector.describe(self, fit: Fit, now: Time) -> Rhythm {
@@ -424,8 +432,7 @@ spec fn Detector.is_reportable(self, fit: Fit) -> Bool {
   @is_measured(fit)
     and fit.full_cycles() >= @settings.min_cycles
     and not is_fraction(fit.schedule, fit.first_beat(), @times, @search)
+    and not is_mostly_fraction(fit, @search)
 }
 
-spec fn Detector.is_measured(self, fit: Fit) -> Bool {
-  is_in_range(fit.schedule, @search) and fit.is_true_of(@times, @search.tolerance)
-}
+spec fn Detector.is_measured(self, fit: Fit) -> Bool { is_measured(fit, @times, @search) }

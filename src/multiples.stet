@@ -1,11 +1,15 @@
 // A faint rhythm can stand out in the histogram of a fraction of its period, and by bad luck not in
 // its own. So that the fraction doesn't win unopposed, its multiples are proposed too.
+//
+// A fraction can also win outright, if a restart or a stray lies on its extra beats. Its gaps give
+// it away, and a multiple then stands in for it.
 
 part proofs/multiples
 
 import ./chance { Chance }
-import ./fit { Fit, are_rising }
-import ./schedule { Hit, Schedule, fine_per_tick, has_beat }
+import ./fit { Fit, are_rising, measure }
+import ./runs { gaps_between }
+import ./schedule { Beat, Hit, Schedule, fine_per_tick, has_beat }
 import ./search { Search, Tolerance }
 import ./ticks { Period, Time, max_period }
 import ./tuning { is_in_range }
@@ -20,8 +24,7 @@ pub fn multiples(schedule: Schedule, filled: [Hit], search: Search) -> List<Sche
   proved require is_in_range(schedule, search) and are_rising(filled)
   claim every proposal in result { is_in_range(proposal, search) }
 
-  gaps = List.filled_by(filled.size - 1, at => filled[at + 1].beat - filled[at].beat)
-  gap = commonest(gaps) else return []
+  gap = commonest(gaps_between(filled)) else return []
   largest = largest_factor(schedule, search)
 
   // A fraction's period is only an estimate. If the true one is at the very end of the range, the
@@ -34,17 +37,23 @@ pub fn multiples(schedule: Schedule, filled: [Hit], search: Search) -> List<Sche
   factors.map(factor => multiple(schedule, factor, filled, search))
 }
 
-// Of the ways to keep one beat in every `factor`, takes the one that keeps the most filled beats.
 fn multiple(schedule: Schedule, factor: Int, filled: [Hit], search: Search) -> Schedule {
   require factor >= 2, filled.size > 0
   proved require is_in_range(schedule, search)
   claim is_in_range(result, search)
 
-  first = commonest(filled.map(hit => hit.beat.floor_mod(factor))) else never
-  if factor <= largest_factor(schedule, search) { return schedule.multiple(factor, first) }
+  kept = fullest_phase(filled, factor)
+  if factor > largest_factor(schedule, search) { return centered(kept, factor, search.longest) }
+  schedule.multiple(factor, kept[0].beat.floor_mod(factor))
+}
 
-  kept = filled.filter(hit => hit.beat.floor_mod(factor) == first)
-  centered(kept, factor, search.longest)
+// Of the ways to keep one beat in every `factor`, takes the one that keeps the most filled beats.
+fn fullest_phase(filled: [Hit], factor: Int) -> List<Hit> {
+  require factor >= 2, filled.size > 0
+  claim result.size > 0
+
+  first = commonest(filled.map(hit => hit.beat.floor_mod(factor))) else never
+  filled.filter(hit => hit.beat.floor_mod(factor) == first)
 }
 
 // Whether a multiple of this schedule is in the range and still has every beat that has an event.
@@ -67,67 +76,202 @@ pub spec fn is_mostly_fraction(fit: Fit, search: Search) -> Bool {
   any factor: Int {
     factor >= 2
       and fit.schedule.period * factor <= search.longest * fine_per_tick
-      and are_mostly_spaced_by(fit.filled, factor)
+      and are_mostly_multiples(gaps_of(fit.filled), factor)
   }
 }
 
-spec fn are_mostly_spaced_by(hits: [Hit], factor: Int) -> Bool {
-  gaps = range_list(1, hits.size).map(at => hits[at].beat - hits[at - 1].beat)
+spec fn are_mostly_multiples(gaps: [Int], factor: Int) -> Bool {
   5 * gaps.count(gap => gap % factor == 0) > 4 * gaps.size
 }
 
-// What's proposed above is a guess, and may itself be a fraction. This returns the longest multiple
-// of a fit that's in the range and loses none of its events, which may be the fit itself.
-pub fn whole(fit: Fit, times: [Time], search: Search) -> Fit {
-  require times.size > 0
-  proved require is_in_range(fit.schedule, search) and fit.is_true_of(times, search.tolerance)
-  claim is_in_range(result.schedule, search) and result.is_true_of(times, search.tolerance)
-  claim result.on_beat == fit.on_beat and result.empty_cycles() <= fit.empty_cycles()
-  claim if result.full_cycles() > 0 {
-    not is_fraction(result.schedule, result.first_beat(), times, search)
-  }
-
-  factor = widest_spacing(fit.filled, largest_factor(fit.schedule, search))
-  if factor == 1 {
-    proof if fit.full_cycles() > 0 { is_no_fraction(fit, times, search) }
-    return fit
-  }
-
-  schedule = fit.schedule.multiple(factor, fit.first_beat().floor_mod(factor))
-  filled = fit.filled.map(hit => Hit { ..hit, beat: hit.beat.floor_div(factor) })
-  longer = Fit { ..fit, schedule, filled, score: Chance(search, times).score(schedule, filled) }
-  proof keeps_its_events(fit, longer, factor, times, search.tolerance)
-  proof has_no_wider_spacing(fit, longer, factor, search)
-  proof if longer.full_cycles() > 0 { is_no_fraction(longer, times, search) }
-  longer
+spec fn gaps_of(hits: [Hit]) -> [Int] {
+  range_list(1, hits.size).map(at => hits[at].beat - hits[at - 1].beat)
 }
 
-spec fn are_spaced_by(hits: [Hit], factor: Int) -> Bool {
-  every hit in hits { (hit.beat - hits[0].beat) % factor == 0 }
-}
-
-// Returns the largest number, up to a limit, that divides every distance between these beats. It's
-// 1 if there's only one beat.
-fn widest_spacing(hits: [Hit], limit: Int) -> Int {
-  require hits.size > 0
-  claim result == 1 or 2 <= result <= limit
-  claim are_spaced_by(hits, result)
-  claim if hits[0].beat != hits[hits.size - 1].beat {
-    every factor in result + 1..=limit { not are_spaced_by(hits, factor) }
+// Returns the fit itself, or if it's mostly a fraction, the multiple that stands in its place.
+// `tried` are the fits that it won against.
+pub fn whole(fit: Fit, tried: [Fit], times: [Time], search: Search, chance: Chance) -> Fit {
+  proved require times.is_sorted() and is_measured(fit, times, search)
+  proved require every rival in tried { is_measured(rival, times, search) }
+  claim is_measured(result, times, search) and not is_mostly_fraction(result, search)
+  claim every rival in tried {
+    if rival.on_beat == result.on_beat and not is_mostly_fraction(rival, search) {
+      result.empty_cycles() <= rival.empty_cycles()
+    }
   }
 
-  var spacing = 0
-  for at, hit in hits {
-    invariant spacing >= 0
-    invariant every factor in 1..=Int.max_value() {
-      (spacing % factor == 0)
-        == every earlier in hits[..at] { (earlier.beat - hits[0].beat) % factor == 0 }
+  // A multiple has gaps of its own, so it may have to give way in turn.
+  var current = fit
+  while stand_in(current, times, search, chance) is some(longer) {
+    invariant is_measured(current, times, search)
+    decreases search.longest * fine_per_tick - current.schedule.period
+
+    // A fraction bends to reach its odd events, and may miss whole runs. So the multiple may have
+    // been tuned better already, or tried at a better phase.
+    alike = tried.filter(other => {
+      other.schedule.period > current.schedule.period
+        and (other.schedule.whole_period() - longer.schedule.whole_period()).abs()
+          <= search.tolerance
+    })
+
+    current = (alike + [longer]).max_by(other => other.score) else never
+  }
+
+  with_fewest_empty_cycles(current, tried, search)
+}
+
+// Chooses among the fits that hold the same events as this one, and aren't mostly fractions.
+fn with_fewest_empty_cycles(fit: Fit, tried: [Fit], search: Search) -> Fit {
+  proved require every rival in tried { are_rising(rival.filled) }
+  claim identical(result, fit) or any rival in tried {
+    identical(result, rival) and not is_mostly_fraction(rival, search)
+  }
+
+  claim every rival in tried {
+    if rival.on_beat == result.on_beat and not is_mostly_fraction(rival, search) {
+      result.empty_cycles() <= rival.empty_cycles()
+    }
+  }
+
+  var best = fit
+  for at, rival in tried {
+    invariant best.on_beat == fit.on_beat
+    invariant every earlier in tried[..at] {
+      if earlier.on_beat == fit.on_beat and not is_mostly_fraction(earlier, search) {
+        best.empty_cycles() <= earlier.empty_cycles()
+      }
     }
 
-    spacing = spacing.gcd(hit.beat - hits[0].beat)
+    if rival.on_beat != fit.on_beat or rival.empty_cycles() >= best.empty_cycles() { continue }
+    if usual_factor(rival, search) is none { best = rival }
   }
 
-  divisors(spacing, limit).max() else 1
+  best
+}
+
+pub spec fn is_measured(fit: Fit, times: [Time], search: Search) -> Bool {
+  is_in_range(fit.schedule, search) and fit.is_true_of(times, search.tolerance)
+}
+
+// Returns the longest multiple that most of a fit's gaps keep to, at its best phase.
+fn stand_in(fit: Fit, times: [Time], search: Search, chance: Chance) -> Fit? {
+  proved require times.is_sorted() and is_measured(fit, times, search)
+  claim if result is some(longer) {
+    is_measured(longer, times, search) and longer.schedule.period > fit.schedule.period
+  } else {
+    not is_mostly_fraction(fit, search)
+  }
+
+  if stand_in_at_the_end(fit, times, search, chance) is some(longer) { return longer }
+
+  factor = try usual_factor(fit, search)
+  beat = best_phase(fit, factor, chance)
+  schedule = fit.schedule.multiple(factor, beat.floor_mod(factor))
+  proof keeps_an_event(fit, schedule, factor, beat, times, search.tolerance)
+  measure(schedule, times, search.tolerance, chance)
+}
+
+// A true period at the very end of the range may be estimated as just outside it. It still stands
+// in, if the longest period in the range fills as many beats.
+fn stand_in_at_the_end(fit: Fit, times: [Time], search: Search, chance: Chance) -> Fit? {
+  proved require times.is_sorted() and is_measured(fit, times, search)
+  claim if result is some(longer) {
+    is_measured(longer, times, search) and longer.schedule.period > fit.schedule.period
+  }
+
+  factor = largest_factor(fit.schedule, search) + 1
+  excess = fit.schedule.period * factor - i128(search.longest) * fine_per_tick
+  if excess >= i128(2 * search.tolerance + 1) * fine_per_tick { return none }
+  if not divides_most(factor, gaps_between(fit.filled)) { return none }
+
+  kept = fullest_phase(fit.filled, factor)
+  longer = try measure(centered(kept, factor, search.longest), times, search.tolerance, chance)
+  if longer.filled.size >= kept.size { longer } else { none }
+}
+
+// Returns a filled beat on the phase of a multiple that has the most evidence.
+fn best_phase(fit: Fit, factor: Int, chance: Chance) -> Beat {
+  require factor >= 2
+  proved require fit.schedule.period * factor <= max_period * fine_per_tick
+  claim has_beat(fit.filled, result)
+
+  sorted = fit.filled.sorted_by(hit => hit.beat.floor_mod(factor))
+  phases = sorted.chunks_by(hit => hit.beat.floor_mod(factor))
+  best = phases.max_by(hits => {
+    schedule = fit.schedule.multiple(factor, hits[0].beat.floor_mod(factor))
+    chance.score(schedule, hits.map(hit => Hit { ..hit, beat: hit.beat.floor_div(factor) }))
+  })
+
+  (best else never)[0].beat
+}
+
+// Returns the largest factor that makes a fit mostly a fraction.
+fn usual_factor(fit: Fit, search: Search) -> Int? {
+  spec limit = largest_factor(fit.schedule, search)
+
+  proved require are_rising(fit.filled)
+  claim (result is not none) == is_mostly_fraction(fit, search)
+  claim if result is some(factor) {
+    2 <= factor <= limit
+      and are_mostly_multiples(gaps_of(fit.filled), factor)
+      and every larger in factor + 1..=limit {
+        not are_mostly_multiples(gaps_of(fit.filled), larger)
+      }
+  }
+
+  gaps = gaps_between(fit.filled)
+  prove gaps == gaps_of(fit.filled)
+  divisors_of_most(gaps, largest_factor(fit.schedule, search)).max()
+}
+
+fn divides_most(factor: Int, gaps: [Int]) -> Bool {
+  require factor >= 2
+  claim result == are_mostly_multiples(gaps, factor)
+
+  5 * gaps.count(gap => gap % factor == 0) > 4 * gaps.size
+}
+
+fn divisors_of_most(gaps: [Int], largest: Int) -> List<Int> {
+  proved require every gap in gaps { gap > 0 }
+  claim every factor in result {
+    2 <= factor <= largest and are_mostly_multiples(gaps, factor)
+  }
+
+  claim every factor in 2..=largest {
+    if are_mostly_multiples(gaps, factor) { result.has(factor) }
+  }
+
+  // Such a factor divides one of any fifth of the gaps, and the shortest are the quickest to try.
+  sorted = gaps.sorted()
+  fifth = gaps.size.ceil_div(5)
+  factors = divisors_of_any(sorted[..fifth], largest)
+  prove every factor in 2..=largest {
+    if are_mostly_multiples(gaps, factor) { factors.has(factor) }
+  } by {
+    prove sorted.count(gap => gap % factor == 0) == gaps.count(gap => gap % factor == 0)
+    if are_mostly_multiples(gaps, factor) { divides_one_of_a_fifth(factor, sorted, fifth) }
+  }
+
+  factors.filter(factor => divides_most(factor, gaps))
+}
+
+fn divisors_of_any(numbers: [Int], largest: Int) -> List<Int> {
+  proved require every number in numbers { number > 0 }
+  claim every divisor in result { 2 <= divisor <= largest }
+  claim every number in numbers {
+    every divisor in 2..=largest {
+      if number % divisor == 0 { result.has(divisor) }
+    }
+  }
+
+  distinct(distinct(numbers).flat_map(number => divisors(number, largest)))
+}
+
+fn distinct(numbers: [Int]) -> List<Int> {
+  claim every number in result { numbers.has(number) }
+  claim every number in numbers { result.has(number) }
+
+  Set.of(numbers).keys()
 }
 
 fn largest_factor(schedule: Schedule, search: Search) -> Int {

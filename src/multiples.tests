@@ -35,23 +35,72 @@ test "the divisors are those that trying every number finds" (number: u8, larges
   expect divisors(Int(number) + 1, largest).sorted() == expected
 }
 
-test "a fit is widened to the longest period that keeps all of its events" (
+// The rule as it's worded, which tries every factor and every phase.
+fn slowly_whole(fit: Fit, times: [Time], chance: Chance) -> Fit {
+  gaps = List.filled_by(fit.filled.size - 1, at => fit.filled[at + 1].beat - fit.filled[at].beat)
+  for factor in reverse 2..usual.longest / fit.schedule.whole_period() + 1 {
+    if 5 * gaps.count(gap => gap % factor == 0) <= 4 * gaps.size { continue }
+    best = List
+      .filled_by(factor, first => fit.schedule.multiple(factor, first))
+      .filter_map(schedule => measure(schedule, times, usual.tolerance, chance))
+      .max_by(longer => longer.score)
+    return slowly_whole(best else panic("some phase has an event"), times, chance)
+  }
+
+  fit
+}
+
+test "a fit is widened to the longest period that keeps over four in five of its gaps" (
   first: i8,
   spacing: u8,
   steps: List<u8>,
+  strays: List<u8>,
 ) {
   var times: List<Time> = [Int(first) * 10]
-  for step in steps.first_items(6) {
+  for step in steps {
     times.push(times[times.size - 1] + 10 * (Int(spacing) + 1) * (Int(step) + 1))
   }
 
-  periods = List
-    .filled_by(40, at => 10 * (at + 1))
-    .filter(period => times.all(time => (time - times[0]) % period == 0))
-  period = if times.size == 1 { 10 } else { periods[periods.size - 1] }
-  expected = Schedule.through(i128(times[0]) * fine_per_tick, i128(period) * fine_per_tick)
+  for stray in strays.first_items(each(0, 1, 3)) { times.push(10 * Int(stray)) }
+  times.sort()
 
   chance = Chance(usual, times)
   fit = measure(every_10, times, usual.tolerance, chance) else panic("each time is on a beat")
-  expect whole(fit, times, usual) == measure(expected, times, usual.tolerance, chance)
+  expect whole(fit, [], times, usual, chance) == slowly_whole(fit, times, chance)
+}
+
+// The period and the first event of what stands in for a schedule.
+fn widened(schedule: Schedule, times: [Time], tried: [Schedule] = []) -> (F64, Int) {
+  chance = Chance(usual, times)
+  fit = measure(schedule, times, usual.tolerance, chance) else panic("some time is on a beat")
+  rivals = tried.filter_map(rival => measure(rival, times, usual.tolerance, chance))
+  longer = whole(fit, rivals, times, usual, chance)
+  (longer.schedule.period_in_ticks(), longer.on_beat[0])
+}
+
+fn run_of(count: Int, first: Int, period: Int) -> List<Time> {
+  List.filled_by(count, beat => Time(first + beat * period))
+}
+
+test "a multiple whose own gaps are mostly a multiple's gives way in turn" {
+  expect widened(every_10, run_of(10, 0, 60) + run_of(5, 610, 20)) == (60.0, 0)
+}
+
+test "the phase with the most evidence may be the tighter one, and not the fuller" {
+  loose = run_of(11, 0, 20).map(time => Time(time + 1))
+  expect widened(every_10, loose + run_of(10, 230, 20)) == (20.0, 230)
+}
+
+test "a better phase that was tried stands in, though the fraction misses it" {
+  times = run_of(6, 0, 40) + run_of(6, 250, 40) + run_of(9, 505, 40)
+  tried = Schedule { start: 25 * fine_per_tick, period: 40 * fine_per_tick }
+  expect widened(every_10, times, [tried]) == (40.0, 505)
+}
+
+test "the end of the range stands in for a multiple that's just past it, unless it loses beats" {
+  fraction = Schedule { start: 0, period: 200 * fine_per_tick + fine_per_tick / 16 }
+  expect widened(fraction, run_of(8, 0, 400) + run_of(3, 3400, 400)) == (400.0, 0)
+
+  too_long = List.filled_by(60, beat => Time(fraction.time_of(2 * beat)))
+  expect widened(fraction, too_long) == (200.0625, 0)
 }

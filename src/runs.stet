@@ -16,7 +16,7 @@ const beats_of_grace = 16
 // The beats from `first` to `last`, and the number of hits on them.
 data Run { first: Beat, last: Beat, size: Int }
 
-fn gaps_between(hits: [Hit]) -> List<Int> {
+pub fn gaps_between(hits: [Hit]) -> List<Int> {
   List.filled_by(max(hits.size - 1, 0), at => hits[at + 1].beat - hits[at].beat)
 }
 
