@@ -1,7 +1,8 @@
 # Notes
 
 ## Open questions about the spec
-None.
+- **Should retries that look like a rhythm by themselves be refused too?** They aren't, which is an exception to rule 7. Five even tries span four cycles, which rule 3 says are enough, so `min_cycles` has to be more than the tries span. And when a stream has just a few groups, two that line up within 16 of their gaps can pass for a rhythm that missed some beats. With 2 or 4 groups of three within 50 gaps, that's about 1 trial in 10. Refusing those would lose short, ordinary rhythms that are found today.
+- **Should a job that's retried after every run get its own period?** It often gets the retries' gap, if that's in the range, since the groups do line up. With two retries 1000 ticks apart after each of 30 runs, that was nearly 9 trials in 10. But the times are just those of an hourly job that works three hours a day, so the answer is left as it was. The alternative is to call both daily. Meanwhile, keep `shortest` above the retries' gap.
 
 ## Rules that must always hold
 1. Every candidate's histogram counts each accepted event exactly once, and a refused event changes nothing. An event is refused if it's out of range, or before the previous one. Two may share a time.
@@ -10,7 +11,7 @@ None.
 4. The period that I get is in the range that I asked for.
 5. A beat is only called missed if its time has passed and no event came within the tolerance of it.
 6. The window for the next event is never one that has already closed.
-7. Unrelated events are hardly ever called a rhythm, even if they come from a coarse clock whose step I gave.
+7. Unrelated events are hardly ever called a rhythm, even if they're retried, or come from a coarse clock whose step I gave. The first open question gives the limit.
 8. I never get a period when more than four in five of the gaps between its filled beats are whole cycles of one multiple of it that's in my range.
 
 ## Other rules that a user would notice
@@ -24,7 +25,8 @@ None.
 - The longer a stream spans, the more evidence a rhythm needs. So one event from long ago can put off the answer by a few beats.
 - A multiple that's estimated as just past `longest` still stands in for its fraction, as `longest`, if that fills as many beats.
 - A period wins over a tighter multiple if it fills the beats in between at least a quarter as often, and chance would do that less than once in 1000 tries. Rule 8 outranks this.
-- Short runs with a steady gap, such as three tries a second apart, may be called a rhythm with nearly all of its beats missed, even if the runs begin at random.
+- Groups are parted by over 16 of the rhythm's usual gaps. Their cycles are counted by their shortest gap, so a fraction of it doesn't make them longer. If that usual gap is common among the events off the beats too, a pause of over `min_cycles` gaps is enough to part them, and any group with at most `min_cycles` filled beats is short.
+- If the best schedule is only retries, nothing is reported, not even a weaker rhythm.
 - A true period outside the range may be reported as a fraction or a multiple that's inside it.
 - If every gap between events is a multiple of some step below `shortest`, that step is taken to be the clock's, and lining up with it is no evidence of a rhythm. That holds whatever `clock_step` is.
 - The candidates may be refined as a stream grows, so `candidates()` needn't give the same periods twice.

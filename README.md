@@ -59,6 +59,9 @@ The setting moves no time, and doesn't widen the tolerance. The clock can put an
 
 If you don't set it, the step is only noticed when every gap is an exact multiple of it. Otherwise the clock itself is likely to be reported, as a rhythm with most of its beats missed, and it can displace a real one.
 
+### Retries
+Groups of events that each span fewer than `min_cycles` cycles are only a rhythm if they line up with each other, at odds of `min_odds` against chance. Two such groups are hardly ever enough, since some period joins any two. It takes about three exact groups, or four or five with jitter. Set `min_cycles` to more than your retries span, since five even tries are a rhythm by default.
+
 ## How it works
 Each candidate period has a histogram of 64 phases, and every event is added to all of them. There are about 500 candidates to an octave at first. When a stream grows too long for their spacing, finer ones replace them around the best, and all the events are folded onto those.
 
@@ -91,7 +94,7 @@ Any rhythm that `rhythm` or `rhythm_at` returns:
 - At most four in five of the gaps between its filled beats are whole cycles of any one multiple that's in the range, going by the period before it's rounded. So it's never an exact fraction of a period in the range that has the same events on its beats. Both hold whichever schedules were tried.
 - Of the schedules that were tried, have the same events and keep that limit themselves, none has fewer empty cycles.
 - The window for the next event hasn't closed, is for a beat that has no event yet, and reaches at least the tolerance on each side. How much wider it gets is only tested.
-- The schedule that won is returned exactly when it's old enough without its stragglers, and its score is at least the logarithm of `min_odds`. Which schedules get tried, how they score, which events the winner is chosen to hold, and which events are stragglers, is only tested.
+- The schedule that won is returned exactly when it's old enough without its stragglers, its score is at least the logarithm of `min_odds`, and it isn't taken for retries. Which schedules get tried, how they score, which events the winner is chosen to hold, and which events are stragglers or retries, is only tested.
 
 Every call, as long as memory lasts:
 - It ends, no sum overflows and no index is out of range, even at the limits of time.
@@ -107,6 +110,6 @@ Tuning works out its corrections in floats, and `to_fine` panics if one isn't a 
 - That a straggler neither bends a rhythm nor makes it old enough.
 - That a rhythm is followed across its outages. Where they last some hundreds of times as long as its runs, or a run has only a few beats, their cycles may be miscounted, and now and then the period is wrong.
 - That a period wins over a fraction in the cases that the proof leaves out: when unrelated events on the fraction's beats make a fifth of its gaps or more, when the fraction has gained or lost a beat in an outage, or when the period is at the very end of the range, and the fraction's exact multiple is just outside it.
-- That unrelated events are seldom called a rhythm. `min_odds` is an estimate, which is checked against odds that were worked out by hand, and on thousands of random streams. It doesn't hold for a coarse clock whose step is neither given nor noticed, nor for events that come in groups with a fixed gap, as retries do.
+- That unrelated events are seldom called a rhythm. `min_odds` is an estimate, which is checked against odds that were worked out by hand, and on thousands of random streams. It doesn't hold for a coarse clock whose step is neither given nor noticed. For retries it's looser: the tests allow one false alarm in 20, and a few groups that are crowded within 50 of their gaps get about one in 10.
 - That the first candidates are closely spaced, and that the finer ones follow the rhythm.
 - The conversions to floats: that `precise_period` is still in the range and next to `period`, that a candidate's `period` is the one that it was folded at, and `missed_share()`.

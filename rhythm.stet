@@ -17,6 +17,7 @@ import ./src/histogram { Histogram, Rate, bin_count }
 import ./src/multiples {
   is_fraction, is_measured, is_mostly_fraction, is_no_fraction, multiples, whole,
 }
+import ./src/retries { are_retries }
 import ./src/schedule { Schedule, beats_are_spaced, fine_bits, fine_per_tick }
 import ./src/search { Search }
 import ./src/tuning { is_in_range, tune, uncertainty }
@@ -182,15 +183,22 @@ pub fn Detector.rhythm_at(self, now: Int) -> Rhythm? fails Refusal {
 fn Detector.best_fit(self) -> Fit? {
   claim if result is some(fit) { @is_reportable(fit) and identical(result, @winning_fit()) }
 
-  // The winner is reported exactly when it's old enough and meets the odds.
+  // The winner is reported exactly when it's old enough, meets the odds and isn't just retries.
   claim (result is not none)
     == (@winning_fit() is some(fit)
       and fit.age() >= @settings.min_cycles
-      and fit.score >= F64(@settings.min_odds).ln())
+      and fit.score >= F64(@settings.min_odds).ln()
+      and not @is_only_retries(fit))
 
   fit = try @winning_fit()
   if fit.age() < @settings.min_cycles { return none }
-  if fit.score >= F64(@settings.min_odds).ln() { fit } else { none }
+  if fit.score >= F64(@settings.min_odds).ln() and not @is_only_retries(fit) { fit } else { none }
+}
+
+fn Detector.is_only_retries(self, fit: Fit) -> Bool {
+  require @times.size > 0
+
+  are_retries(fit, @times, Chance(@search, @times), @settings.min_cycles, @settings.min_odds)
 }
 
 fn Detector.winning_fit(self) -> Fit? {

@@ -1,6 +1,7 @@
 // Scores a schedule by how unlikely it is that chance alone would fill so many of its cycles, with
 // events so close to its beats.
 
+import math
 import ./runs { without_stragglers }
 import ./schedule { Hit, Schedule, max_beat }
 import ./search { Search }
@@ -83,6 +84,44 @@ pub fn Chance.score(self, schedule: Schedule, closest: [Hit]) -> F64 {
 // are left when `explained` of them are set aside.
 pub fn Chance.score_of_rest(self, schedule: Schedule, on_beat: Size, explained: Size) -> F64 {
   surprise(on_beat, @events - explained, @windows[0].width / schedule.period_in_ticks())
+}
+
+// How far a gap can be from its true length, when the events at both ends are on their beats.
+pub fn Chance.gap_reach(self) -> Int { 2 * @search.tolerance + clock_blur(@search) }
+
+// The logarithm of the odds against so many of some events being followed by another, at a given
+// gap or within `gap_reach` of it.
+pub fn Chance.score_of_gap(self, followed: Size, events: Size) -> F64 {
+  surprise(followed, events, 2.0 * @windows[0].coverage)
+}
+
+// The logarithm of the odds against these runs lining up so well, if they began at random, as did
+// `elsewhere` more that are off the beats.
+pub fn Chance.score_of_lineup(self, schedule: Schedule, runs: [[Hit]], elsewhere: Size) -> F64 {
+  proved require every run in runs { run.size > 0 }
+
+  length = runs.map(run => Int(run[run.size - 1].time) - run[0].time).max() else return 0.0
+  tightest = @windows.last_where(
+    window => runs.all(run => run.all(hit => hit.offset.abs() <= window.reach))
+  ) else @windows[0]
+  offsets = runs.map(run => math.sum_of(run, hit => F64(hit.offset)) / F64(run.size))
+  count = runs.size + elsewhere
+
+  // Chance only gets to try the periods that suit the runs' own gaps. Over the whole stream, those
+  // drift apart by this many ticks.
+  drift = 2.0 * tightest.width / F64(length) * F64(@last - @first)
+
+  var best = -F64.infinity()
+  for window in @windows {
+    lined_up = offsets.count(offset => offset.abs() <= F64(window.reach) + 0.5)
+    if lined_up == 0 { break }
+
+    // Any one of the runs sets the phase, so only the others are evidence.
+    evidence = surprise(lined_up - 1, count - 1, window.width / schedule.period_in_ticks())
+    best = max(best, evidence - (F64(count) * (1.0 + drift / window.width)).ln())
+  }
+
+  best
 }
 
 // Chernoff's bound: so many successes have a probability of at most e to the minus this.

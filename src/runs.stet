@@ -8,7 +8,7 @@ import ./schedule { Beat, Hit }
 
 // An outage is more than this many times the median gap between filled beats. If beats are missed
 // at random, about one gap in 2^16 is that long.
-const outage_factor = 16
+pub const outage_factor = 16
 
 // A lone event is let off for this many beats, since a rhythm that resumes begins with one.
 const beats_of_grace = 16
@@ -20,21 +20,33 @@ pub fn gaps_between(hits: [Hit]) -> List<Int> {
   List.filled_by(max(hits.size - 1, 0), at => hits[at + 1].beat - hits[at].beat)
 }
 
-// It takes two beats to make a run.
-fn runs(hits: [Hit]) -> List<Run> {
-  gaps = gaps_between(hits)
-  sorted = gaps.filter(gap => gap > 0).sorted()
-  if sorted.is_empty() { return [] }
-  longest_gap = outage_factor * i128(sorted[(sorted.size - 1) / 2])
+pub fn median(numbers: [Int]) -> Int? {
+  sorted = numbers.sorted()
+  if sorted.is_empty() { none } else { sorted[(sorted.size - 1) / 2] }
+}
 
-  var found = List<Run>(), start = 0
-  for at, hit in hits {
+// Splits hits at each gap that's over `factor` times the median one. With no gap, there are none.
+pub fn groups(hits: [Hit], factor: Int) -> List<[Hit]> {
+  claim every group in result { group.size > 0 }
+
+  gaps = gaps_between(hits)
+  longest_gap = i128(factor) * (median(gaps.filter(gap => gap > 0)) else return [])
+
+  var found = List<[Hit]>(), start = 0
+  for at in 0..hits.size {
     if at < gaps.size and gaps[at] <= longest_gap { continue }
-    found.push(Run { first: hits[start].beat, last: hit.beat, size: at + 1 - start })
+    found.push(hits[start..at + 1])
     start = at + 1
   }
 
-  found.filter(run => run.first < run.last)
+  found
+}
+
+// It takes two beats to make a run.
+fn runs(hits: [Hit]) -> List<Run> {
+  groups(hits, outage_factor)
+    .map(group => Run { first: group[0].beat, last: group[group.size - 1].beat, size: group.size })
+    .filter(run => run.first < run.last)
 }
 
 // A straggler is before or after all of the runs, by more than twice what they span together.

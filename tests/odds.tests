@@ -27,6 +27,21 @@ test "a rhythm is reported at just the odds that its events have earned" {
   expect not is_reported(times, Settings { ..settings, min_odds: odds + odds / 1000 })
 }
 
+test "short groups are reported at just the odds against their lining up" {
+  settings = Settings { shortest: 500, longest: 2000, tolerance: 10 }
+  (starts, odds) = each(
+    // Two groups hit the 1 tick in 1000 that any of the 3 sets. Their 2000 ticks leave 1 + 2 *
+    // 99,000 / 2000 periods to try: 1000^2 / 300.
+    (copy [0, 40_000, 97_000][..], 3333),
+    // Chernoff's bound on 3 of 4 groups: (3/4 / 0.001)^3 (1/4 / 0.999) / 500.
+    (copy [0, 20_437, 40_000, 71_000, 97_000][..], 211_149),
+  )
+
+  times = starts.flat_map(start => [start, start + 1000, start + 2000])
+  expect is_reported(times, Settings { ..settings, min_odds: odds - odds / 1000 })
+  expect not is_reported(times, Settings { ..settings, min_odds: odds + odds / 1000 })
+}
+
 test "by default, at most one stream of unrelated events in a thousand is called a rhythm" {
   set_time_limit(120s)
 

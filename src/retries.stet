@@ -1,0 +1,67 @@
+// A score takes unrelated events to be independent, and retries aren't. If a group's first try is
+// on a beat then so are its others, and across a long outage some period will join any two groups.
+// So short groups have to beat chance as groups.
+
+import ./chance { Chance }
+import ./fit { Fit }
+import ./runs { gaps_between, groups, median, outage_factor }
+import ./schedule { Hit }
+import ./ticks { Time }
+
+// Whether a fit is made of short groups, and the odds against their lining up so well by chance are
+// under `min_odds`.
+pub fn are_retries(
+  fit: Fit,
+  times: [Time],
+  chance: Chance,
+  min_cycles: Int,
+  min_odds: Int,
+) -> Bool {
+  gap = usual_gap(fit.filled) else return false
+  (elsewhere, are_everywhere) = groups_among(off_the_beats(fit, times), gap, chance)
+
+  // Where there are groups off the beats too, a longer run may be two that happened to fall close
+  // together, or one that backs off. Otherwise it's a rhythm that missed some beats.
+  pause = if are_everywhere { min(min_cycles, outage_factor) } else { outage_factor }
+  all = groups(fit.filled, pause)
+  if all.size < 2 or not (are_everywhere or are_short(all, min_cycles)) { return false }
+
+  // Either the evidence is enough with each short group counted once, or the groups line up better
+  // than so many of them would.
+  once = all.flat_map(group => if group.size <= min_cycles { group.first_items(1) } else { group })
+  runs = all.filter(group => group.size > 1)
+  needed = F64(min_odds).ln()
+  chance.score(fit.schedule, once) < needed
+    and chance.score_of_lineup(fit.schedule, runs, elsewhere) < needed
+}
+
+// Cycles are measured by the shortest gap, so that a fraction of it doesn't make a group longer.
+fn are_short(all: [[Hit]], min_cycles: Int) -> Bool {
+  gaps = all.map(group => gaps_between(group))
+  cycle = gaps.filter_map(inside => inside.min()).min() else return true
+  gaps.all(inside => inside.sum(gap => i128(gap)) < i128(min_cycles) * cycle)
+}
+
+fn off_the_beats(fit: Fit, times: [Time]) -> List<Time> {
+  on_beat = Set.of(fit.on_beat)
+  times.filter(time => not on_beat.has(time))
+}
+
+fn usual_gap(hits: [Hit]) -> Int? {
+  median(List.filled_by(max(hits.size - 1, 0), at => Int(hits[at + 1].time) - hits[at].time))
+}
+
+// Returns the number of groups with this gap, and whether it's too common for chance.
+fn groups_among(times: [Time], gap: Int, chance: Chance) -> (Size, Bool) {
+  reach = chance.gap_reach()
+  followed = times.filter(time => has_near(times, i128(time) + gap, reach))
+  count = followed.count(time => not has_near(times, i128(time) - gap, reach))
+  (count, chance.score_of_gap(followed.size, times.size) >= 1000.0.ln())
+}
+
+fn has_near(times: [Time], wanted: i128, reach: Int) -> Bool {
+  proved require wanted.abs() <= 1 << 64
+
+  at = times.partition_point(time => time < wanted - reach)
+  at < times.size and times[at] <= wanted + reach
+}
