@@ -2,7 +2,7 @@
 
 import random
 import rhythm { Detector, Settings }
-import ./streams { Stream, detector_of }
+import ./streams { Stream, detector_of, rhythm_of }
 
 const usual = Settings { shortest: 200, longest: 3000, tolerance: 10 }
 
@@ -50,4 +50,24 @@ test "a rhythm is followed across any number of outages, and their cycles are co
   rhythm = detector.rhythm() else panic("so many beats are plenty")
   expect rhythm.precise_period.is_near(stream.period, 0.1)
   expect rhythm.events_on_beat == times.size and rhythm.beats == stream.beats - beats[0]
+}
+
+const for_pairs = Settings { shortest: 100, longest: 5000, tolerance: 5 }
+
+fn pairs(period: Int, beats: [Int]) -> List<Int> {
+  beats.flat_map(beat => [period * beat, period * (beat + 1)])
+}
+
+test "ten pairs of beats that are some 60 cycles apart give their period" {
+  times = pairs(1546, [0, 62, 135, 176, 245, 300, 343, 393, 440, 503])
+  expect rhythm_of(for_pairs, times) is some(r)
+    and (r.period, r.first_beat, r.events_on_beat) == (1546, 0, 20)
+    and (r.missed, r.beats, r.next.expected) == (485, 505, 780_730)
+}
+
+test "and so do ten that are some 500 apart" {
+  times = pairs(2077, [0, 515, 835, 1267, 1828, 2376, 2883, 3338, 3882, 4365])
+  expect rhythm_of(for_pairs, times) is some(r)
+    and (r.period, r.first_beat, r.events_on_beat) == (2077, 0, 20)
+    and (r.missed, r.beats, r.next.expected) == (4347, 4367, 9_070_259)
 }
