@@ -71,3 +71,45 @@ test "and so do ten that are some 500 apart" {
     and (r.period, r.first_beat, r.events_on_beat) == (2077, 0, 20)
     and (r.missed, r.beats, r.next.expected) == (4347, 4367, 9_070_259)
 }
+
+test "ten very short runs give their period 19 times in 20, however far apart they are" {
+  set_time_limit(120s)
+
+  (size, jitter) = each((2, 0), (2, 2), (3, 2))
+  distance = each(40, 300)
+  var rng = random.new(distance), right = 0
+  for _ in 0..40 {
+    period = rng.between(500, 3000)
+    var times = List<Int>(), start = 0
+    for _ in 0..10 {
+      times.append(Stream { period: F64(period), beats: size, start, jitter }.times(start))
+      start += period * rng.between(distance, 2 * distance)
+    }
+
+    rhythm = detector_of(for_pairs, times).rhythm() else continue
+    if rhythm.period == period and rhythm.events_on_beat == times.size { right += 1 }
+  }
+
+  expect right >= 38
+}
+
+test "a job that's retried once after each run keeps its period, and isn't taken for pairs" {
+  set_time_limit(120s)
+
+  var rng = random.new(1), right = 0
+  for seed in 0..40 {
+    stream = Stream {
+      period: 20_000.0 + 70_000.0 * rng.float(),
+      beats: 30,
+      jitter: 5,
+      miss_rate: 0.4,
+    }
+
+    times = stream.times(seed).flat_map(time => [time, time + 1000])
+    rhythm =
+      detector_of(Settings { shortest: 500, longest: 100_000, tolerance: 10 }, times).rhythm()
+    if rhythm is some(r) and r.precise_period.is_near(stream.period, 1.0) { right += 1 }
+  }
+
+  expect right >= 38
+}
