@@ -27,6 +27,7 @@
 - A period wins over a tighter multiple if it fills the beats in between at least a quarter as often, and chance would do that less than once in 1000 tries. Rule 8 outranks this.
 - Groups are parted by over 16 of the rhythm's usual gaps. Their cycles are counted by their shortest gap, so a fraction of it doesn't make them longer. If that usual gap is common among the events off the beats too, a pause of over `min_cycles` gaps is enough to part them, and any group with at most `min_cycles` filled beats is short.
 - If the best schedule is only retries, nothing is reported, not even a weaker rhythm.
+- Pairs of events that recur at a long, steady period in the range are usually given that period, as a job and its retry, and not the gap inside each pair.
 - A true period outside the range may be reported as a fraction or a multiple that's inside it.
 - If every gap between events is a multiple of some step below `shortest`, that step is taken to be the clock's, and lining up with it is no evidence of a rhythm. That holds whatever `clock_step` is.
 - The candidates may be refined as a stream grows, so `candidates()` needn't give the same periods twice.

@@ -65,7 +65,7 @@ Groups of events that each span fewer than `min_cycles` cycles are only a rhythm
 ## How it works
 Each candidate period has a histogram of 64 phases, and every event is added to all of them. There are about 500 candidates to an octave at first. When a stream grows too long for their spacing, finer ones replace them around the best, and all the events are folded onto those.
 
-The highest peaks are tuned against the event times, and scored by how many cycles they fill and how tightly, compared with chance. A straggler, which is a lone event far from the others, is left out of both steps, since a tiny change of period would put a beat on it wherever it was. A rhythm that comes in runs is also tuned from its longest one, to the period that carries it across the outages to the most events.
+The highest peaks are tuned against the event times, and scored by how many cycles they fill and how tightly, compared with chance. A straggler, which is a lone event far from the others, is left out of both steps, since a tiny change of period would put a beat on it wherever it was. A rhythm that comes in runs is also tuned from its longest one, even if that's just two beats, to the period that carries it across the outages to the most events.
 
 The top score wins, unless a shorter period holds all of its events and enough others in between. If several schedules hold the same events, as a period and its half do, the one with the fewest empty cycles wins.
 
@@ -108,7 +108,7 @@ Tuning works out its corrections in floats, and `to_fine` panics if one isn't a 
 - That a period wins over a multiple whose share of the events clusters more tightly.
 - That the multiple which stands in for a fraction is the longest, and at its best phase.
 - That a straggler neither bends a rhythm nor makes it old enough.
-- That a rhythm is followed across its outages. Where they last some hundreds of times as long as its runs, or a run has only a few beats, their cycles may be miscounted, and now and then the period is wrong.
+- That a rhythm is followed across its outages, even when it's seen two beats at a time. Where they last some hundreds of times as long as its runs, their cycles may be miscounted. Very short runs among as many strays may go unnoticed, and now and then get a wrong period.
 - That a period wins over a fraction in the cases that the proof leaves out: when unrelated events on the fraction's beats make a fifth of its gaps or more, when the fraction has gained or lost a beat in an outage, or when the period is at the very end of the range, and the fraction's exact multiple is just outside it.
 - That unrelated events are seldom called a rhythm. `min_odds` is an estimate, which is checked against odds that were worked out by hand, and on thousands of random streams. It doesn't hold for a coarse clock whose step is neither given nor noticed. For retries it's looser: the tests allow one false alarm in 20, and a few groups that are crowded within 50 of their gaps get about one in 10.
 - That the first candidates are closely spaced, and that the finer ones follow the rhythm.

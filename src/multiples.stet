@@ -8,7 +8,7 @@ part proofs/multiples
 
 import ./chance { Chance }
 import ./fit { Fit, are_rising, measure }
-import ./runs { gaps_between }
+import ./runs { gaps_between, groups, outage_factor }
 import ./schedule { Beat, Hit, Schedule, fine_per_tick, has_beat }
 import ./search { Search, Tolerance }
 import ./ticks { Period, Time, max_period }
@@ -222,6 +222,14 @@ fn usual_factor(fit: Fit, search: Search) -> Int? {
   gaps = gaps_between(fit.filled)
   prove gaps == gaps_of(fit.filled)
   divisors_of_most(gaps, largest_factor(fit.schedule, search)).max()
+}
+
+// Whether most runs begin on the beats of a multiple that's in the range, and longer than an
+// outage.
+pub fn runs_keep_a_multiple(schedule: Schedule, filled: [Hit], search: Search) -> Bool {
+  starts = groups(filled, outage_factor).filter(group => group.size > 1).map(run => run[0])
+  gaps = gaps_between(starts).filter(gap => gap > 0)
+  divisors_of_most(gaps, largest_factor(schedule, search)).any(factor => factor > outage_factor)
 }
 
 fn divides_most(factor: Int, gaps: [Int]) -> Bool {

@@ -4,6 +4,7 @@
 import ./line {
   Line, Point, Position, Slopes, bridge, consensus, least_squares, minimax, standard_error,
 }
+import ./multiples { runs_keep_a_multiple }
 import ./runs { has_adjacent_beats, longest_run, without_stragglers }
 import ./schedule { Hit, Schedule, closest_to_each_beat, fine_per_tick }
 import ./search { Search }
@@ -28,20 +29,40 @@ pub fn tune(lead: Lead, search: Search, times: [Time]) -> List<Schedule> {
   nearby = rough.hits(times, min(lead.reach, rough.widest_reach()))
   agreed = agree(rough, nearby, search) else return []
   proposals = settle(agreed, search, times)
-  bridged = across_outages(agreed, search, times) else return proposals
+  bridged = across_outages(agreed, guides(agreed, search, times).0, search, times)
+    else across_short_runs(rough, nearby, search, times)
+    else return proposals
   settle(bridged, search, times) + proposals
 }
 
-// Over an outage, a rough period can gain or lose whole cycles, and so suit one run and miss the
-// others. Returns the schedule that carries its longest run on to the most events elsewhere, or
-// none if that run already spans half of the stream.
-fn across_outages(rough: Schedule, search: Search, times: [Time]) -> Schedule? {
+// If runs are only a few beats long, more events may agree on a line through one from each than on
+// any run. The lead's wider reach still takes in whole runs, so this starts from one of those.
+fn across_short_runs(rough: Schedule, nearby: [Hit], search: Search, times: [Time]) -> Schedule? {
   require times.size > 0
+  proved require rough.has_hits(nearby)
+  claim if result is some(schedule) { is_in_range(schedule, search) }
+
+  bridged = try across_outages(rough, closest_to_each_beat(nearby), search, times)
+
+  // Runs that keep a period of their own are likelier to be a slower job and its retries.
+  if runs_keep_a_multiple(bridged, guides(bridged, search, times).0, search) {
+    none
+  } else {
+    bridged
+  }
+}
+
+// Over an outage, a rough period can gain or lose whole cycles, and so suit one run and miss the
+// others. Returns the schedule that carries the longest run of `filled` on to the most events
+// elsewhere, or none if that run already spans half of the stream.
+fn across_outages(rough: Schedule, filled: [Hit], search: Search, times: [Time]) -> Schedule? {
+  require times.size > 0
+  proved require rough.has_hits(filled)
   claim if result is some(schedule) { is_in_range(schedule, search) }
 
   // A run with no two beats in a row may be a fraction's, which has so many beats that it could be
   // made to join runs that are out of step.
-  run = longest_run(guides(rough, search, times).0)
+  run = longest_run(filled)
   if not has_adjacent_beats(run) { return none }
 
   (first, last) = (run[0], run[run.size - 1])

@@ -35,14 +35,18 @@ test "no proposal is bent to reach a straggler, whether or not it's near the lea
   expect proposals.size > 0 and proposals.all(schedule => schedule.period_in_ticks() == 1000.0)
 }
 
+fn carried(schedule: Schedule, times: [Time]) -> Schedule? {
+  across_outages(schedule, guides(schedule, usual, times).0, usual, times)
+}
+
 test "a period is carried across an outage, and its half isn't" {
   times = run_from(0) + run_from(100_000)
-  expect across_outages(rough.schedule, usual, times) is not none
-  expect across_outages(Schedule { start: 0, period: 500 * fine_per_tick }, usual, times) is none
+  expect carried(rough.schedule, times) is not none
+  expect carried(Schedule { start: 0, period: 500 * fine_per_tick }, times) is none
 }
 
 test "a straggler has no vote on how an outage is crossed" {
   straggler: List<Time> = [-100_000_400]
-  bridged = across_outages(rough.schedule, usual, straggler + run_from(0))
+  bridged = carried(rough.schedule, straggler + run_from(0))
   expect bridged?.period_in_ticks() == 1000.0
 }
