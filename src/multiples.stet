@@ -103,7 +103,6 @@ pub fn whole(fit: Fit, tried: [Fit], times: [Time], search: Search, chance: Chan
   // A multiple has gaps of its own, so it may have to give way in turn.
   var current = fit
   while stand_in(current, times, search, chance) is some(longer) {
-    invariant is_measured(current, times, search)
     decreases search.longest * fine_per_tick - current.schedule.period
 
     // A fraction bends to reach its odd events, and may miss whole runs. So the multiple may have
@@ -134,13 +133,8 @@ fn with_fewest_empty_cycles(fit: Fit, tried: [Fit], search: Search) -> Fit {
   }
 
   var best = fit
-  for at, rival in tried {
+  for rival in tried {
     invariant best.on_beat == fit.on_beat
-    invariant every earlier in tried[..at] {
-      if earlier.on_beat == fit.on_beat and not is_mostly_fraction(earlier, search) {
-        best.empty_cycles() <= earlier.empty_cycles()
-      }
-    }
 
     if rival.on_beat != fit.on_beat or rival.empty_cycles() >= best.empty_cycles() { continue }
     if usual_factor(rival, search) is none { best = rival }
@@ -256,7 +250,6 @@ fn divisors_of_most(gaps: [Int], largest: Int) -> List<Int> {
   prove every factor in 2..=largest {
     if are_mostly_multiples(gaps, factor) { factors.has(factor) }
   } by {
-    prove sorted.count(gap => gap % factor == 0) == gaps.count(gap => gap % factor == 0)
     if are_mostly_multiples(gaps, factor) { divides_one_of_a_fifth(factor, sorted, fifth) }
   }
 

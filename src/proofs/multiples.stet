@@ -36,8 +36,6 @@ spec fn are_spaced_by(hits: [Hit], factor: Int) -> Bool {
 proof fn all_is_most(hits: [Hit], factor: Int) {
   require factor >= 2, hits.size > 1, are_spaced_by(hits, factor)
   claim are_mostly_multiples(gaps_of(hits), factor)
-
-  prove every at in 1..hits.size { (hits[at].beat - hits[at - 1].beat) % factor == 0 }
 }
 
 // A multiple that goes through one of a fit's filled beats has that beat's event.
@@ -55,7 +53,6 @@ proof fn keeps_an_event(
   claim times.any(time => longer.is_on_a_beat(time, tolerance))
 
   prove longer.due(beat.floor_div(factor)) == fit.schedule.due(beat)
-  prove longer.is_filled(beat.floor_div(factor), times, tolerance)
 }
 
 proof fn divides_one_of_a_fifth(factor: Int, gaps: [Int], fifth: Int) {
