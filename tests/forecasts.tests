@@ -35,6 +35,12 @@ test "two events on one beat don't make up for a missed one" {
   expect rhythm is some(r) and r.missed == 1 and r.events_on_beat == 9
 }
 
+test "a tighter schedule may call a beat missed that a looser one would fill" {
+  times = [10, 3001, 6005, 9006, 11_993, 14_992, 17_990, 21_009]
+  rhythm = detector_of(Settings { shortest: 200, longest: 3000, tolerance: 10 }, times).rhythm()
+  expect rhythm is some(r) and r.period == 2997 and r.missed == 1
+}
+
 test "beats before the rhythm began aren't missed" {
   rhythm = detector_of(usual, [-7654] + one_missed).rhythm()
   expect rhythm is some(r) and r.first_beat == 0 and r.missed == 1

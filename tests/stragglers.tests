@@ -79,3 +79,9 @@ test "the first event after a long outage still sets the next window" {
   rhythm = detector_of(usual, times[..20] + [times[100]]).rhythm() else panic("it's steady")
   expect rhythm.events_on_beat == 21 and rhythm.next.has(times[101])
 }
+
+test "a straggler that's on a beat is the first beat" {
+  times = [-1_000_000] + Stream { period: 1000.0, beats: 20 }.times(0)
+  expect detector_of(usual, times).rhythm() is some(r)
+    and (r.first_beat, r.missed, r.beats) == (-1_000_000, 999, 1020)
+}
