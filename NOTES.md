@@ -2,7 +2,7 @@
 
 ## Open questions about the spec
 - **Should retries that look like a rhythm by themselves be refused too?** They aren't, which is an exception to rule 7. Five even tries span four cycles, which rule 3 says are enough, so `min_cycles` has to be more than the tries span. And when a stream has just a few groups, two that line up within 16 of their gaps can pass for a rhythm that missed some beats. With 2 or 4 groups of three within 50 gaps, that's about 1 trial in 10. Refusing those would lose short, ordinary rhythms that are found today.
-- **Should a job that's retried after every run get its own period?** It often gets the retries' gap, if that's in the range, since the groups do line up. With two retries 1000 ticks apart after each of 30 runs, that was nearly 9 trials in 10. But the times are just those of an hourly job that works three hours a day, so the answer is left as it was. The alternative is to call both daily. Meanwhile, keep `shortest` above the retries' gap.
+- **Should a job that's retried after every run get its own period?** It often gets the retries' gap, if that's in the range, since the groups do line up. With two retries 1000 ticks apart after each of 30 runs, that was nearly 9 trials in 10. But the times are just those of an hourly job that works three hours a day, so the answer is left as it was. The alternative is to call both daily. Meanwhile, keep `shortest` above what the retries span.
 
 ## Rules that must always hold
 1. Every candidate's histogram counts each accepted event exactly once, and a refused event changes nothing. An event is refused if it's out of range, or before the previous one. Two may share a time.

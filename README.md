@@ -69,7 +69,7 @@ The highest peaks are tuned against the event times, and scored by how many cycl
 
 The top score wins, unless a shorter period holds all of its events and enough others in between. If several schedules hold the same events, as a period and its half do, the one with the fewest empty cycles wins.
 
-A restart or a stray can make a fraction of the period win, by lying on its extra beats. So if more than four in five of the gaps between the winner's filled beats are whole cycles of one multiple that's in the range, the longest such multiple stands in its place, at its phase with the most evidence. It has to meet `min_cycles` and `min_odds` itself. Four in five is also the limit: once a fifth of the gaps are odd, you may get the fraction. A restart makes one odd gap and a stray between two beats makes two, so one stray exactly halfway can still halve a rhythm of up to ten beats. And a job on Monday, Wednesday and Friday is reported as daily.
+A restart or a stray can make a fraction of the period win, by lying on its extra beats. So if more than four in five of the gaps between the winner's filled beats are whole cycles of one multiple that's in the range, the longest such multiple stands in its place, at its phase with the most evidence. It has to meet `min_cycles` and `min_odds` itself. Four in five is also the limit: once a fifth of the gaps are odd, you may get the fraction. A restart makes one odd gap and a stray between two beats makes two, so one stray exactly halfway can still halve a rhythm of six beats, though never one of eleven or more. And a job on Monday, Wednesday and Friday is reported as daily.
 
 A detector keeps every time, and about 0.5 MB for each octave. bench/main.stet gave these figures for periods from 10 seconds to an hour:
 
@@ -101,7 +101,7 @@ Every call, as long as memory lasts:
 - Making a detector, adding events and listing the candidates never panic. `rhythm` and `rhythm_at` can only panic at the one check below.
 
 ## What's checked at run time
-Tuning works out its corrections in floats, and `to_fine` panics if one isn't a number that fits in an Int. That's the one call of `panic` that `stet add` mentions. No test has reached it, including 300,000 generated streams at the limits of time and of the settings.
+Tuning works out its corrections in floats, and `to_fine` panics if one isn't a number that fits in an Int. That's the one call of `panic` that `stet add` mentions. No test has reached it, including thousands of generated streams at the limits of time and of the settings.
 
 ## What's only tested
 - That a rhythm which is there gets found, and how accurate its period and window are. On streams where the rhythm was barely visible, up to one trial in twenty gave a wrong period, often a multiple or a fraction of the true one.
