@@ -1,8 +1,7 @@
 # Notes
 
 ## Open questions about the spec
-- **Should retries that look like a rhythm by themselves be refused too?** They aren't, which is an exception to rule 7. Five even tries span four cycles, which rule 3 says are enough, so `min_cycles` has to be more than the tries span. And when a stream has just a few groups, two that line up within 16 of their gaps can pass for a rhythm that missed some beats. With 2 or 4 groups of three within 50 gaps, that's about 1 trial in 10. Refusing those would lose short, ordinary rhythms that are found today.
-- **Should a job that's retried after every run get its own period?** It often gets the retries' gap, if that's in the range, since the groups do line up. With two retries 1000 ticks apart after each of 30 runs, that was nearly 9 trials in 10. But the times are just those of an hourly job that works three hours a day, so the answer is left as it was. The alternative is to call both daily. Meanwhile, keep `shortest` above what the retries span.
+None.
 
 ## Rules that must always hold
 1. Every candidate's histogram counts each accepted event exactly once, and a refused event changes nothing. An event is refused if it's out of range, or before the previous one. Two may share a time.
@@ -11,12 +10,15 @@
 4. The period that I get is in the range that I asked for.
 5. A beat is only called missed if its time has passed and no event came within the tolerance of it.
 6. The window for the next event is never one that has already closed.
-7. Unrelated events are hardly ever called a rhythm, even if they're retried, or come from a coarse clock whose step I gave. The first open question gives the limit.
+7. Unrelated events are hardly ever called a rhythm, even if they're retried, or come from a coarse clock whose step I gave. Retries that look like a rhythm by themselves may be called one: five even tries by default, or a few groups that line up within 16 of their gaps.
 8. I never get a period when more than four in five of the gaps between its filled beats are whole cycles of one multiple of it that's in my range.
+9. No rhythm is listed on the strength of another's events. The events that it shares with no other listed rhythm span `min_cycles`.
+10. Every event is listed under each rhythm whose beat it's on, or else as unrelated. Every beat before a rhythm's next, from its first, has one of its events or is in one of its runs, never both.
+11. Rules 2 to 8 hold of each listed rhythm, as they do of the single answer.
 
 ## Other rules that a user would notice
-- A detector looks for one steady rhythm over its whole stream, and forgets nothing. Of two, it reports the one with more evidence. After a restart at another phase, that may be the old phase, with every beat since counted as missed. So after a schedule changes, start a new detector.
-- While the best rhythm is too young, nothing is reported, not even a fraction of it or a weaker rhythm.
+- A detector forgets nothing. The single answer is one steady rhythm over the whole stream: of two, the one with more evidence, or a blend. After a restart at another phase, it may be the old phase, with every beat since counted as missed.
+- While the best rhythm is too young, there's no single answer, not even a fraction of it or a weaker rhythm.
 - A rhythm that has stopped is still reported, with a growing share of missed beats.
 - Several events on one beat fill it once. An unrelated event that lands on a beat fills it too.
 - A straggler is a lone event that's before or after the rest of a rhythm by over twice its length, and by over 16 of its usual gaps. It adds no cycles toward `min_cycles`. It doesn't move the schedule or count as evidence either, unless it's within 16 cycles of the latest event, since the rhythm may be resuming.
@@ -26,10 +28,18 @@
 - A multiple that's estimated as just past `longest` still stands in for its fraction, as `longest`, if that fills as many beats.
 - A period wins over a tighter multiple if it fills the beats in between at least a quarter as often, and chance would do that less than once in 1000 tries. Rule 8 outranks this.
 - Groups are parted by over 16 of the rhythm's usual gaps. Their cycles are counted by their shortest gap, so a fraction of it doesn't make them longer. If that usual gap is common among the events off the beats too, a pause of over `min_cycles` gaps is enough to part them, and any group with at most `min_cycles` filled beats is short.
-- If the best schedule is only retries, nothing is reported, not even a weaker rhythm.
+- If the best schedule is only retries, there's no single answer, not even a weaker rhythm.
+- The single answer for a job that's retried after every run may be the retries' gap, if that's in the range.
 - Pairs of events that recur at a long, steady period in the range are usually given that period, as a job and its retry, and not the gap inside each pair.
 - A true period outside the range may be reported as a fraction or a multiple that's inside it.
 - If every gap between events is a multiple of some step below `shortest`, that step is taken to be the clock's, and lining up with it is no evidence of a rhythm. That holds whatever `clock_step` is.
 - The candidates may be refined as a stream grows, so `candidates()` needn't give the same periods twice.
 - On a long stream, a rhythm that begins late may go unnoticed until the number of events has grown by half. So `add` and `add_all` can differ on a faint rhythm.
 - The window for the next event may already be open, so its `earliest` can be in the past.
+
+### The list
+- Rhythms come in order of first beat, and then of period. Events and runs are oldest first, and repeated times are kept.
+- An event on the beats of two listed rhythms fills both, but each has to meet the odds without the stronger ones' events.
+- Jobs that share a period are listed in place of their blend, if one to seven phases of a multiple in the range are each more than half filled, the other phases are together at most a fifth filled, and each fuller phase is a rhythm by itself. The shortest such multiple decides.
+- An event within three times the tolerance of a beat that a stronger rhythm missed is no evidence for a weaker one. That beat is still missed.
+- A rhythm that's too young isn't listed, nor is a fraction of it, but it doesn't hide the others. One that has stopped stays listed, so a job that was moved is listed twice.
