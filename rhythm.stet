@@ -12,15 +12,14 @@ must only panic explicitly
 
 import ./src/band { Band }
 import ./src/chance { Chance }
-import ./src/fit { Fit, filled_beats_are_bounded, filled_beats_are_counted, measure, winner }
+import ./src/fit { Fit, filled_beats_are_bounded, filled_beats_are_counted, winner }
 import ./src/histogram { Histogram, Rate, bin_count }
-import ./src/multiples {
-  is_fraction, is_measured, is_mostly_fraction, is_no_fraction, multiples, whole,
-}
+import ./src/leads { follow }
+import ./src/multiples { is_fraction, is_measured, is_mostly_fraction, is_no_fraction, whole }
 import ./src/retries { are_retries }
 import ./src/schedule { Schedule, beats_are_spaced, fine_bits, fine_per_tick }
 import ./src/search { Search }
-import ./src/tuning { is_in_range, tune, uncertainty }
+import ./src/tuning { is_in_range, uncertainty }
 import ./src/ticks { Period, max_period, max_time }
 
 pub type Time = ticks.Time
@@ -249,10 +248,6 @@ fn Detector.describe(self, fit: Fit, now: Time) -> Rhythm {
   rhythm
 }
 
-// A multiple that takes the lead may be a fraction too, so its own multiples are tried in turn. The
-// lead seldom changes even twice.
-const rounds_of_multiples = 4
-
 // The histograms point out schedules, and each of those is tuned and then measured exactly.
 fn Detector.fits(self) -> List<Fit> {
   claim every fit in result { @is_measured(fit) }
@@ -260,27 +255,7 @@ fn Detector.fits(self) -> List<Fit> {
 
   if @times.is_empty() { return [] }
 
-  chance = Chance(@search, @times)
-  leads = @bands.flat_map(band => band.leads(@times))
-  var fits = @measure_all(leads.flat_map(lead => tune(lead, @search, @times)), chance)
-  var previous: Schedule? = none
-  for _ in 0..rounds_of_multiples {
-    invariant every fit in fits { @is_measured(fit) }
-
-    leader = winner(fits, chance) else return []
-    if leader.schedule == previous { break }
-    previous = leader.schedule
-    fits.append(@measure_all(multiples(leader.schedule, leader.filled, @search), chance))
-  }
-
-  fits
-}
-
-fn Detector.measure_all(self, schedules: [Schedule], chance: Chance) -> List<Fit> {
-  proved require every schedule in schedules { is_in_range(schedule, @search) }
-  claim every fit in result { @is_measured(fit) }
-
-  schedules.filter_map(schedule => measure(schedule, @times, @search.tolerance, chance))
+  follow(@bands.flat_map(band => band.leads(@times)), @times, @search, Chance(@search, @times))
 }
 
 // Returns a copy of every candidate's histogram, from the shortest period to the longest.

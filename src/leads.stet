@@ -1,0 +1,42 @@
+// Follows up rough schedules, by tuning each one and then measuring it exactly.
+
+import ./chance { Chance }
+import ./fit { Fit, measure, winner }
+import ./multiples { is_measured, multiples }
+import ./schedule { Schedule }
+import ./search { Search }
+import ./ticks { Time }
+import ./tuning { Lead, is_in_range, tune }
+
+// A multiple that takes the lead may be a fraction too, so its own multiples are tried in turn. The
+// lead seldom changes even twice.
+const rounds_of_multiples = 4
+
+// Returns every fit that was tried.
+pub fn follow(leads: [Lead], times: [Time], search: Search, chance: Chance) -> List<Fit> {
+  require times.size > 0
+  proved require times.is_sorted()
+  claim every fit in result { is_measured(fit, times, search) }
+
+  var fits = measure_all(leads.flat_map(lead => tune(lead, search, times)), times, search, chance)
+  var previous: Schedule? = none
+  for _ in 0..rounds_of_multiples {
+    invariant every fit in fits { is_measured(fit, times, search) }
+
+    leader = winner(fits, chance) else return []
+    if leader.schedule == previous { break }
+    previous = leader.schedule
+    longer = multiples(leader.schedule, leader.filled, search)
+    fits.append(measure_all(longer, times, search, chance))
+  }
+
+  fits
+}
+
+fn measure_all(schedules: [Schedule], times: [Time], search: Search, chance: Chance) -> List<Fit> {
+  proved require times.is_sorted()
+  proved require every schedule in schedules { is_in_range(schedule, search) }
+  claim every fit in result { is_measured(fit, times, search) }
+
+  schedules.filter_map(schedule => measure(schedule, times, search.tolerance, chance))
+}
