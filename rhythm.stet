@@ -15,6 +15,7 @@ import ./src/chance { Chance }
 import ./src/fit { Fit, filled_beats_are_bounded, filled_beats_are_counted, winner }
 import ./src/histogram { Histogram, Rate, bin_count }
 import ./src/leads { follow }
+import ./src/listing { Stream, unrelated }
 import ./src/multiples { is_fraction, is_measured, is_mostly_fraction, is_no_fraction, whole }
 import ./src/retries { are_retries }
 import ./src/schedule { Schedule, beats_are_spaced, fine_bits, fine_per_tick }
@@ -90,6 +91,19 @@ pub data Rhythm {
 }
 
 pub fn Rhythm.missed_share(self) -> F64 { F64(@missed) / F64(@beats) }
+
+pub data ListedRhythm {
+  rhythm: Rhythm,
+  // The events that are within the tolerance of its beats, oldest first.
+  events: List<Int>,
+}
+
+pub data Listing {
+  // In order of first beat, and then of period.
+  rhythms: List<ListedRhythm>,
+  // The events that are on no listed rhythm's beats, oldest first.
+  unrelated: List<Int>,
+}
 
 pub type Detector {
   pub readonly settings: Settings,
@@ -175,6 +189,27 @@ pub fn Detector.rhythm_at(self, now: Int) -> Rhythm? fails Refusal {
 
   time = checked_time(now, @times.last() else -max_time)
   @describe(try @best_fit(), time)
+}
+
+// Lists every rhythm that the events keep, as of the latest one.
+pub fn Detector.rhythms(self) -> Listing { @listing(@times.last() else -max_time) }
+
+// The same, but as of a later time, which is refused just as `rhythm_at` refuses it.
+pub fn Detector.rhythms_at(self, now: Int) -> Listing fails Refusal {
+  @listing(checked_time(now, @times.last() else -max_time))
+}
+
+fn Detector.listing(self, now: Time) -> Listing {
+  Settings { min_cycles, min_odds, .. } = @settings
+  fits = Stream { times: @times, search: @search, min_cycles, min_odds }.list(@bands)
+  Listing {
+    rhythms: fits.map(fit => @describe_in_full(fit, now)),
+    unrelated: unrelated(fits, @times).map(time => Int(time)),
+  }
+}
+
+fn Detector.describe_in_full(self, fit: Fit, now: Time) -> ListedRhythm {
+  ListedRhythm { rhythm: @describe(fit, now), events: fit.on_beat.map(time => Int(time)) }
 }
 
 // The winner is chosen before its cycles are counted. Otherwise a period that's still too young

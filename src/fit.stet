@@ -51,6 +51,11 @@ pub fn measure(schedule: Schedule, times: [Time], tolerance: Int, chance: Chance
 pub fn Fit.first_beat(self) -> Beat { @filled[0].beat }
 pub fn Fit.last_beat(self) -> Beat { @filled[@filled.size - 1].beat }
 
+pub fn Fit.off_the_beats(self, times: [Time]) -> List<Time> {
+  on_beat = Set.of(@on_beat)
+  times.filter(time => not on_beat.has(time))
+}
+
 // The cycles from the first filled beat to the last. Silence before or after them adds none.
 pub fn Fit.full_cycles(self) -> Int { @last_beat() - @first_beat() }
 

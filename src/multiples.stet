@@ -200,7 +200,7 @@ fn best_phase(fit: Fit, factor: Int, chance: Chance) -> Beat {
 }
 
 // Returns the largest factor that makes a fit mostly a fraction.
-fn usual_factor(fit: Fit, search: Search) -> Int? {
+pub fn usual_factor(fit: Fit, search: Search) -> Int? {
   spec limit = largest_factor(fit.schedule, search)
 
   proved require are_rising(fit.filled)

@@ -18,7 +18,7 @@ pub fn are_retries(
   min_odds: Int,
 ) -> Bool {
   gap = usual_gap(fit.filled) else return false
-  (elsewhere, are_everywhere) = groups_among(off_the_beats(fit, times), gap, chance)
+  (elsewhere, are_everywhere) = groups_among(fit.off_the_beats(times), gap, chance)
 
   // Where there are groups off the beats too, a longer run may be two that happened to fall close
   // together, or one that backs off. Otherwise it's a rhythm that missed some beats.
@@ -40,11 +40,6 @@ fn are_short(all: [[Hit]], min_cycles: Int) -> Bool {
   gaps = all.map(group => gaps_between(group))
   cycle = gaps.filter_map(inside => inside.min()).min() else return true
   gaps.all(inside => inside.sum(gap => i128(gap)) < i128(min_cycles) * cycle)
-}
-
-fn off_the_beats(fit: Fit, times: [Time]) -> List<Time> {
-  on_beat = Set.of(fit.on_beat)
-  times.filter(time => not on_beat.has(time))
 }
 
 fn usual_gap(hits: [Hit]) -> Int? {

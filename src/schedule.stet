@@ -134,7 +134,7 @@ pub fn Schedule.hits(self, times: [Time], reach: Int) -> List<Hit> {
   hits
 }
 
-fn Schedule.hit(self, time: Time, reach: Int) -> Hit? {
+pub fn Schedule.hit(self, time: Time, reach: Int) -> Hit? {
   require 0 <= reach <= @widest_reach()
   claim every beat: Int {
     @is_near(beat, time, reach) == (result is some(hit) and hit.beat == beat)

@@ -29,6 +29,10 @@ pub fn Stream.times(self, seed: Int) -> List<Int> {
   times.sorted()
 }
 
+pub fn beats(first: Int, period: Int, count: Int) -> List<Int> {
+  List.filled_by(count, beat => first + period * beat)
+}
+
 pub fn detector_of(settings: Settings, times: [Int]) -> Detector {
   var detector = Detector(settings)
   detector.add_all(times)

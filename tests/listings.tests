@@ -1,0 +1,49 @@
+// Lists the rhythms in a test's streams, and checks the rules that hold of every list.
+
+import rhythm { Detector, Listing, Settings }
+import ./streams { detector_of }
+
+pub const day = 86_400
+pub const jobs = Settings { shortest: 3600, longest: 8 * day, tolerance: 60 }
+
+// Sorts the times, and returns their list, which has to be the same by `add` and by `add_all`.
+pub fn listing_of(settings: Settings, times: [Int]) -> Listing {
+  var detector = Detector(settings)
+  for time in times.sorted() { detector.add(time) }
+  listing = batch_listing(settings, times)
+  expect detector.rhythms() == listing
+  listing
+}
+
+pub fn batch_listing(settings: Settings, times: [Int]) -> Listing {
+  sorted = times.sorted()
+  listing = detector_of(settings, sorted).rhythms()
+  expect_rules(listing, settings, sorted)
+  listing
+}
+
+// Each rhythm's period, its first beat, its number of events, its missed beats and all its beats.
+pub fn summary(listing: Listing) -> List<(Int, Int, Int, Int, Int)> {
+  listing.rhythms.map(listed => {
+    rhythm = listed.rhythm
+    (rhythm.period, rhythm.first_beat, listed.events.size, rhythm.missed, rhythm.beats)
+  })
+}
+
+pub fn expect_rules(listing: Listing, settings: Settings, times: [Int]) {
+  expect listing.rhythms.map(listed => (listed.rhythm.first_beat, listed.rhythm.period)).is_sorted()
+
+  held = listing.rhythms.map(listed => Set.of(listed.events))
+  expect listing.unrelated == times.filter(time => not held.any(events => events.has(time)))
+
+  for at, listed in listing.rhythms {
+    rhythm = listed.rhythm
+    expect settings.shortest <= rhythm.period <= settings.longest
+    expect listed.events == times.filter(time => held[at].has(time))
+    expect listed.events.size == rhythm.events_on_beat
+
+    own = listed.events.filter(time => held.count(events => events.has(time)) == 1)
+    cycles = i128(settings.min_cycles) * (rhythm.period - 1)
+    expect own.size > 1 and own[own.size - 1] - own[0] >= cycles - 2 * settings.tolerance
+  }
+}
