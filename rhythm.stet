@@ -16,6 +16,7 @@ import ./src/fit { Fit, filled_beats_are_bounded, filled_beats_are_counted, winn
 import ./src/histogram { Histogram, Rate, bin_count }
 import ./src/leads { follow }
 import ./src/listing { Stream, unrelated }
+import ./src/missed { missed_runs }
 import ./src/multiples { is_fraction, is_measured, is_mostly_fraction, is_no_fraction, whole }
 import ./src/retries { are_retries }
 import ./src/schedule { Schedule, beats_are_spaced, fine_bits, fine_per_tick }
@@ -24,6 +25,7 @@ import ./src/tuning { is_in_range, uncertainty }
 import ./src/ticks { Period, max_period, max_time }
 
 pub type Time = ticks.Time
+pub type MissedRun = missed.MissedRun
 
 pub data Settings {
   // The range of periods to look in, including both ends.
@@ -96,6 +98,8 @@ pub data ListedRhythm {
   rhythm: Rhythm,
   // The events that are within the tolerance of its beats, oldest first.
   events: List<Int>,
+  // The beats that `rhythm.missed` counts, oldest first.
+  missed_runs: List<MissedRun>,
 }
 
 pub data Listing {
@@ -209,7 +213,12 @@ fn Detector.listing(self, now: Time) -> Listing {
 }
 
 fn Detector.describe_in_full(self, fit: Fit, now: Time) -> ListedRhythm {
-  ListedRhythm { rhythm: @describe(fit, now), events: fit.on_beat.map(time => Int(time)) }
+  rhythm = @describe(fit, now)
+  ListedRhythm {
+    rhythm,
+    events: fit.on_beat.map(time => Int(time)),
+    missed_runs: missed_runs(fit, fit.first_beat() + rhythm.beats),
+  }
 }
 
 // The winner is chosen before its cycles are counted. Otherwise a period that's still too young

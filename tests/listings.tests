@@ -1,6 +1,6 @@
 // Lists the rhythms in a test's streams, and checks the rules that hold of every list.
 
-import rhythm { Detector, Listing, Settings }
+import rhythm { Detector, ListedRhythm, Listing, Settings }
 import ./streams { detector_of }
 
 pub const day = 86_400
@@ -30,6 +30,11 @@ pub fn summary(listing: Listing) -> List<(Int, Int, Int, Int, Int)> {
   })
 }
 
+// When each run of missed beats began, and its length.
+pub fn runs_of(listed: ListedRhythm) -> List<(Int, Int)> {
+  listed.missed_runs.map(run => (run.first_due, run.count))
+}
+
 pub fn expect_rules(listing: Listing, settings: Settings, times: [Int]) {
   expect listing.rhythms.map(listed => (listed.rhythm.first_beat, listed.rhythm.period)).is_sorted()
 
@@ -41,6 +46,8 @@ pub fn expect_rules(listing: Listing, settings: Settings, times: [Int]) {
     expect settings.shortest <= rhythm.period <= settings.longest
     expect listed.events == times.filter(time => held[at].has(time))
     expect listed.events.size == rhythm.events_on_beat
+    expect listed.missed_runs.sum(run => run.count) == rhythm.missed
+    expect listed.missed_runs.map(run => run.first_due).is_sorted()
 
     own = listed.events.filter(time => held.count(events => events.has(time)) == 1)
     cycles = i128(settings.min_cycles) * (rhythm.period - 1)

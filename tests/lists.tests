@@ -1,7 +1,8 @@
 // The list of every rhythm in a stream.
 
+import random
 import rhythm { Detector, Listing, Settings }
-import ./listings { day, jobs, listing_of, summary }
+import ./listings { day, jobs, listing_of, runs_of, summary }
 import ./streams { Stream, beats, detector_of, rhythm_of }
 
 const usual = Settings { shortest: 100, longest: 5000, tolerance: 5 }
@@ -34,10 +35,12 @@ test "a job that was moved is listed twice" {
   listing = detector.rhythms_at(4_421_277)
   expect summary(listing) == [(day, 7200, 20, 32, 52), (day, 1_742_817, 30, 1, 31)]
   expect listing.rhythms.map(listed => listed.rhythm.next.expected) == [4_500_000, 4_421_217]
+  expect listing.rhythms.map(listed => runs_of(listed)) == [[(1_735_200, 32)], [(4_334_817, 1)]]
   expect listing.unrelated == []
 
   later = detector.rhythms_at(4_421_278).rhythms[1]
   expect (later.rhythm.missed, later.rhythm.beats, later.rhythm.next.expected) == (2, 32, 4_507_617)
+  expect runs_of(later) == [(4_334_817, 2)]
 }
 
 test "a time is refused just as it is for the single answer" {
@@ -70,4 +73,26 @@ test "a shared event doesn't make a weaker rhythm old enough" {
   (count, rhythms) = each((5, 1), (6, 2))
   times = beats(0, 733, 30) + beats(733, 1700, count)[1..]
   expect listing_of(usual, times).rhythms.size == rhythms
+}
+
+test "a long silence is one run, however many beats it holds" {
+  listing = detector_of(usual, beats(0, 1000, 10)).rhythms_at(1_000_000_000_000_000_000)
+  expect summary(listing) == [(1000, 0, 10, 999_999_999_999_990, 1_000_000_000_000_000)]
+  expect runs_of(listing.rhythms[0]) == [(10_000, 999_999_999_999_990)]
+}
+
+test "the runs are those that visiting every beat finds" (seed: u8, silence: u16) {
+  var rng = random.new(seed)
+  (start, period) = (rng.between(-50_000, 0), rng.between(2600, 5000))
+  times = beats(start, period, 40).filter(time => time < start + 6 * period or rng.chance(0.7))
+  now = times[times.size - 1] + Int(silence)
+
+  var runs = List<(Int, Int)>()
+  for due in start..now - usual.tolerance by period {
+    if times.has(due) { continue }
+    if times.has(due - period) { runs.push((due, 1)) } else { runs[runs.size - 1].1 += 1 }
+  }
+
+  [listed] = detector_of(usual, times).rhythms_at(now).rhythms else panic("there's one rhythm")
+  expect listed.events == times and runs_of(listed) == runs
 }
