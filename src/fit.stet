@@ -51,6 +51,11 @@ pub fn measure(schedule: Schedule, times: [Time], tolerance: Int, chance: Chance
 pub fn Fit.first_beat(self) -> Beat { @filled[0].beat }
 pub fn Fit.last_beat(self) -> Beat { @filled[@filled.size - 1].beat }
 
+pub fn Fit.fills(self, beat: Int) -> Bool {
+  at = @filled.partition_point(hit => hit.beat < beat)
+  at < @filled.size and @filled[at].beat == beat
+}
+
 pub fn Fit.off_the_beats(self, times: [Time]) -> List<Time> {
   on_beat = Set.of(@on_beat)
   times.filter(time => not on_beat.has(time))

@@ -5,6 +5,7 @@ import ./band { Band }
 import ./chance { Chance }
 import ./fit { Fit, measure, winner }
 import ./leads { follow }
+import ./missed { is_late_run }
 import ./multiples { usual_factor, whole }
 import ./retries { are_retries }
 import ./schedule { Schedule }
@@ -32,8 +33,10 @@ pub fn Stream.list(self, bands: [Band]) -> List<Fit> {
     // As for the single answer, the winner is chosen before its cycles are counted. If it's too
     // young it's still set aside, so that no fraction of it is found later.
     fit = whole(winner(fits, chance) else break, fits, rest, @search, chance)
-    if @is_rhythm(fit, rest, chance) and @in_full(fit.schedule) is some(full) {
-      _ = @admit(edit listed, full)
+    if @is_rhythm(fit, rest, chance)
+        and @in_full(fit.schedule) is some(full)
+        and @admit(edit listed, full) {
+      rest.retain(time => not is_late_run(full, time, @search.tolerance))
     }
 
     rest = fit.off_the_beats(rest)

@@ -1,0 +1,42 @@
+// A job's late runs are on a schedule of their own, but they aren't a second job.
+
+import ./listings { day, jobs, listing_of, runs_of, summary }
+import ./streams { beats }
+
+const late_days = [3, 10, 14, 23, 29, 30, 41, 47, 52, 58]
+
+fn sometimes_late(delay: Int) -> List<Int> {
+  List.filled_by(60, at => day * at + if late_days.has(at) { delay } else { 0 })
+}
+
+test "runs that are late or early by three times the tolerance are unrelated, and still missed" {
+  delay = each(180, -180, 130)
+  listing = listing_of(jobs, sometimes_late(delay))
+  expect summary(listing) == [(day, 0, 50, 10, 60)]
+  expect listing.unrelated == late_days.map(at => day * at + delay)
+
+  runs = runs_of(listing.rhythms[0])
+  expect runs.size == 9 and runs.has((2_505_600, 2))
+}
+
+test "runs that are any further off are a second rhythm" {
+  (delay, missed, all) = each((181, 46, 56), (-181, 47, 57))
+  listing = listing_of(jobs, sometimes_late(delay))
+  expect summary(listing) == [(day, 0, 50, 10, 60), (day, 3 * day + delay, 10, missed, all)]
+  expect listing.unrelated == []
+}
+
+test "a job that runs just after a beat which was filled is a second job" {
+  listing = listing_of(jobs, beats(0, day, 60) + beats(150, day, 60))
+  expect summary(listing) == [(day, 0, 60, 0, 60), (day, 150, 60, 0, 60)]
+  expect listing.unrelated == []
+}
+
+test "a job that slips a little for good is late, if it had more runs before than since" {
+  slipped = listing_of(jobs, beats(0, day, 40) + beats(40 * day + 170, day, 10))
+  expect summary(slipped) == [(day, 0, 40, 10, 50)]
+
+  // No beat is missed before a rhythm's first.
+  moved = listing_of(jobs, beats(0, day, 10) + beats(10 * day + 170, day, 40))
+  expect summary(moved) == [(day, 0, 10, 40, 50), (day, 10 * day + 170, 40, 0, 40)]
+}
