@@ -7,14 +7,18 @@ import ./fit { Fit, measure, winner }
 import ./leads { follow }
 import ./missed { is_late_run }
 import ./multiples { usual_factor, whole }
+import ./phases { blended_jobs }
 import ./retries { are_retries }
 import ./schedule { Schedule }
 import ./search { Search }
 import ./ticks { Time }
-import ./tuning { Lead }
+import ./tuning { Lead, tuning_reach }
 
 // All of the events, and what a rhythm among them has to meet.
 pub data Stream { times: [Time], search: Search, min_cycles: Int, min_odds: Int }
+
+// A fit that may be listed, the events that it was found among, and how those look to chance.
+type Job { fit: Fit, among: List<Time>, chance: Chance }
 
 // Returns the fits to list, in order of first beat and then of period. Each is measured against
 // the whole stream. `bands` are the stream's own, which saves folding it again.
@@ -25,21 +29,19 @@ pub fn Stream.list(self, bands: [Band]) -> List<Fit> {
   for round in 0..@times.size {
     if rest.is_empty() { break }
 
-    chance = Chance(@search, rest)
     leads = if round == 0 { bands.flat_map(band => band.leads(rest)) } else { @leads_among(rest) }
-    fits = follow(leads, rest, @search, chance)
-    if not fits.any(fit => @meets_odds(fit)) { break }
+    strongest = @strongest(leads, rest) else break
 
-    // As for the single answer, the winner is chosen before its cycles are counted. If it's too
-    // young it's still set aside, so that no fraction of it is found later.
-    fit = whole(winner(fits, chance) else break, fits, rest, @search, chance)
-    if @is_rhythm(fit, rest, chance)
-        and @in_full(fit.schedule) is some(full)
-        and @admit(edit listed, full) {
-      rest.retain(time => not is_late_run(full, time, @search.tolerance))
+    // A job that isn't listed is set aside too, so that no fraction of it is found later.
+    for job in @jobs_in(strongest) {
+      if @holds_up(job, rest)
+          and @in_full(job.fit.schedule) is some(fit)
+          and @admit(edit listed, fit) {
+        rest.retain(time => not is_late_run(fit, time, @search.tolerance))
+      }
+
+      rest = job.fit.off_the_beats(rest)
     }
-
-    rest = fit.off_the_beats(rest)
   }
 
   listed
@@ -55,13 +57,76 @@ fn Stream.leads_among(self, times: [Time]) -> List<Lead> {
   })
 }
 
+// As for the single answer, the winner is chosen before its cycles are counted. Returns none if
+// nothing here meets the odds.
+fn Stream.strongest(self, leads: [Lead], times: [Time]) -> Job? {
+  require times.size > 0
+
+  chance = Chance(@search, times)
+  fits = follow(leads, times, @search, chance)
+  if not fits.any(fit => @meets_odds(fit)) { return none }
+
+  fit = whole(try winner(fits, chance), fits, times, @search, chance)
+  Job { fit, among: copy times, chance }
+}
+
 fn Stream.meets_odds(self, fit: Fit) -> Bool { fit.score >= F64(@min_odds).ln() }
 
-// Whether a fit would be reported, if `times` were all the events that there are.
-fn Stream.is_rhythm(self, fit: Fit, times: [Time], chance: Chance) -> Bool {
-  fit.age() >= @min_cycles
-    and @meets_odds(fit)
-    and not are_retries(fit, times, chance, @min_cycles, @min_odds)
+// Whether a job would be reported, if the events that it's among were the whole stream.
+fn Stream.is_rhythm(self, job: Job) -> Bool {
+  job.fit.age() >= @min_cycles
+    and @meets_odds(job.fit)
+    and not are_retries(job.fit, job.among, job.chance, @min_cycles, @min_odds)
+}
+
+// Whether a job is still a rhythm by the events in `rest`, now that stronger ones are set aside.
+fn Stream.holds_up(self, job: Job, rest: [Time]) -> Bool {
+  left = Set.of(rest)
+  among = job.among.filter(time => left.has(time))
+  fit = measure(job.fit.schedule, among, @search.tolerance, job.chance) else return false
+  @is_rhythm(Job { fit, among, chance: job.chance })
+}
+
+// Each split at least doubles the period, and none is over 2^60.
+const most_splits = 60
+
+// Returns the jobs that are blended in this one, strongest first, or else just itself. They may be
+// blends in turn, as an hourly job's days are if it rests at weekends.
+fn Stream.jobs_in(self, top: Job) -> List<Job> {
+  var jobs = List<Job>(), pending: List<Job> = [top]
+  for _ in 0..most_splits {
+    for job in replace(edit pending, []) {
+      if @split(job) is some(parts) { pending.append(parts) } else { jobs.push(job) }
+    }
+  }
+
+  (jobs + pending).sorted_by(job => -job.fit.score)
+}
+
+// Returns the jobs that take a blend's place, or none if it stays.
+fn Stream.split(self, blend: Job) -> List<Job>? {
+  if not @is_rhythm(blend) { return none }
+
+  var parts = List<Job>()
+  for schedule in blended_jobs(blend.fit, try @in_full(blend.fit.schedule), @search) {
+    parts.push(try @by_itself(schedule, blend))
+  }
+
+  if parts.is_empty() { return none }
+  if parts.all(part => @is_rhythm(part)) or @is_one_young_job(parts, blend) { parts } else { none }
+}
+
+// A blend bends to suit all of its jobs, so each is tuned again to the events around its own beats.
+fn Stream.by_itself(self, schedule: Schedule, blend: Job) -> Job? {
+  reach = min(tuning_reach(@search), blend.fit.schedule.widest_reach())
+  nearby = blend.among.filter(time => schedule.hit(time, reach) is not none)
+  if nearby.is_empty() { none } else { @strongest([Lead { schedule, reach }], nearby) }
+}
+
+// Whether a blend is just a fraction of a job that's too young, with a few strays on its beats.
+fn Stream.is_one_young_job(self, parts: [Job], blend: Job) -> Bool {
+  [part] = parts else return false
+  part.fit.age() < @min_cycles and 2 * part.fit.filled.size > blend.fit.filled.size
 }
 
 // Measures a schedule against every event, since one that was set aside still fills its beats.

@@ -37,7 +37,8 @@ pub fn multiples(schedule: Schedule, filled: [Hit], search: Search) -> List<Sche
   factors.map(factor => multiple(schedule, factor, filled, search))
 }
 
-fn multiple(schedule: Schedule, factor: Int, filled: [Hit], search: Search) -> Schedule {
+// Returns the multiple at the phase that has the most of `filled`, and at most the longest period.
+pub fn multiple(schedule: Schedule, factor: Int, filled: [Hit], search: Search) -> Schedule {
   require factor >= 2, filled.size > 0
   proved require is_in_range(schedule, search)
   claim is_in_range(result, search)
@@ -275,7 +276,7 @@ fn distinct(numbers: [Int]) -> List<Int> {
   Set.of(numbers).keys()
 }
 
-fn largest_factor(schedule: Schedule, search: Search) -> Int {
+pub fn largest_factor(schedule: Schedule, search: Search) -> Int {
   claim 0 <= result <= max_period
   claim every factor: Int {
     (factor <= result) == (schedule.period * factor <= search.longest * fine_per_tick)

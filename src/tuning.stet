@@ -85,7 +85,7 @@ fn across_outages(rough: Schedule, filled: [Hit], search: Search, times: [Time])
 }
 
 // An event and a line through two others can each be off by the tolerance.
-fn tuning_reach(search: Search) -> Int { 2 * search.tolerance + 1 }
+pub fn tuning_reach(search: Search) -> Int { 2 * search.tolerance + 1 }
 
 // Returns the schedule that most of these hits agree on.
 fn agree(rough: Schedule, hits: [Hit], search: Search) -> Schedule? {

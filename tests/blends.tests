@@ -1,0 +1,110 @@
+// Jobs that share a period, or a fraction of their periods, and so blend in the single answer.
+
+import rhythm { Settings }
+import ./listings { batch_listing, day, jobs, listing_of, runs_of, summary }
+import ./streams { Stream, beats, rhythm_of }
+
+const hour = 3600
+const week = 7 * day
+
+test "two nightly jobs are two rhythms, though the single answer is still their blend" {
+  earlier = beats(7200, day, 10) + beats(7200 + 12 * day, day, 18)
+  times = earlier + beats(18_000, day, 30) + [40_000, 40_000, 1_000_000]
+  listing = listing_of(jobs, times)
+  expect summary(listing) == [(day, 7200, 28, 2, 30), (day, 18_000, 30, 0, 30)]
+  expect listing.rhythms.map(listed => runs_of(listed)) == [[(871_200, 2)], []]
+  expect listing.rhythms.map(listed => listed.rhythm.next.expected) == [2_599_200, 2_610_000]
+  expect listing.unrelated == [40_000, 40_000, 1_000_000]
+  expect rhythm_of(jobs, times) is some(r) and (r.period, r.missed, r.beats) == (10_800, 176, 234)
+}
+
+test "an event on the beats of two rhythms fills both" {
+  (faster, daily) = (beats(0, 25_200, 100), beats(7200, day, 29))
+  expect daily.filter(time => faster.has(time)) == [352_800, 957_600, 1_562_400, 2_167_200]
+
+  listing = listing_of(jobs, Set.of(faster + daily).keys())
+  expect summary(listing) == [(25_200, 0, 100, 0, 100), (day, 7200, 29, 0, 29)]
+  expect listing.rhythms.map(listed => listed.events) == [faster, daily]
+  expect listing.rhythms.map(listed => listed.rhythm.next.expected) == [2_520_000, 2_512_800]
+}
+
+fn weekdays(weeks: Int) -> List<Int> {
+  beats(0, week, weeks).flat_map(start => beats(start, day, 5))
+}
+
+test "a weekday job is five weekly rhythms" {
+  expect summary(listing_of(jobs, weekdays(12)))
+    == beats(0, day, 5).map(first => (week, first, 12, 0, 12))
+}
+
+test "even with jitter, when a week is the longest period" {
+  noise = Stream { period: F64(day), beats: 84, jitter: 30 }.times(each(0..10))
+  listing =
+    batch_listing(Settings { ..jobs, longest: week }, weekdays(12).map(due => noise[due / day]))
+  expect listing.rhythms.map(listed => listed.events.size) == [12, 12, 12, 12, 12]
+}
+
+test "but it's daily until each weekday is old enough, or if a week is out of the range" {
+  expect summary(listing_of(jobs, weekdays(4) + [4 * week])) == [(day, 0, 21, 8, 29)]
+  expect summary(listing_of(Settings { ..jobs, longest: week - 60 }, weekdays(12)))
+    == [(day, 0, 60, 22, 82)]
+}
+
+fn office_hours(days: [Int], hours: Int) -> List<Int> {
+  days.flat_map(start => beats(start + 9 * hour, hour, hours))
+}
+
+test "seven office hours are seven daily rhythms" {
+  listing = listing_of(jobs, office_hours(beats(0, day, 30), 7))
+  expect summary(listing) == beats(9 * hour, hour, 7).map(first => (day, first, 30, 0, 30))
+}
+
+test "eight are too many, so they're one hourly rhythm" {
+  listing = listing_of(jobs, office_hours(beats(0, day, 30), 8))
+  expect summary(listing) == [(hour, 32_400, 240, 464, 704)]
+  expect runs_of(listing.rhythms[0]) == beats(61_200, day, 29).map(first => (first, 16))
+}
+
+test "the jobs in a blend may be blends in turn" {
+  times = office_hours(weekdays(8), 2)
+  expect summary(listing_of(jobs, times)) == times[..10].map(first => (week, first, 8, 0, 8))
+}
+
+test "three subscriptions are three monthly rhythms" {
+  lengths = [
+    31, 29, 31, 30, 31, 30, 31, 31, 30, 31, 30, 31, 31, 28, 31, 30, 31, 30, 31, 31, 30, 31, 30,
+  ]
+  payments = [3, 11, 25].map(date => List.filled_by(24, month => lengths[..month].sum() + date - 1))
+  listing =
+    listing_of(Settings { shortest: 7, longest: 92, tolerance: 2 }, payments.flat_map(all => all))
+  expect listing.rhythms.map(listed => listed.events) == payments and listing.unrelated == []
+  for listed in listing.rhythms {
+    expect 30.3 < listed.rhythm.precise_period < 30.5
+    expect (listed.rhythm.missed, listed.rhythm.beats) == (0, 24)
+  }
+}
+
+test "a stronger rhythm's events don't keep a blend from being split" {
+  times = beats(0, 3 * hour, 240) + beats(hour, day, 30) + beats(2 * hour, day, 30)
+  expect summary(listing_of(jobs, times))
+    == [(3 * hour, 0, 240, 0, 240), (day, hour, 30, 0, 30), (day, 2 * hour, 30, 0, 30)]
+}
+
+test "a blend is split however many of its beats make a cycle" {
+  times = [0, 660, 1500].flat_map(first => beats(first, day, 20))
+  expect summary(listing_of(Settings { shortest: 60, longest: 2 * day, tolerance: 2 }, times))
+    == [0, 660, 1500].map(first => (day, first, 20, 0, 20))
+}
+
+test "a few strays don't get a fraction of a young rhythm listed" {
+  (min_cycles, periods) = each((20, List<Int>()), (19, [1000]))
+  settings = Settings { shortest: 100, longest: 5000, tolerance: 5, min_cycles }
+  listing = listing_of(settings, beats(0, 1000, 20) + [2500, 7500, 15_500])
+  expect listing.rhythms.map(listed => listed.rhythm.period) == periods
+}
+
+test "a rhythm isn't listed if it would leave a stronger one no events of its own" {
+  burst = beats(10 * day + hour, hour, 20)
+  listing = listing_of(jobs, beats(0, day, 60) + burst)
+  expect summary(listing) == [(day, 0, 60, 0, 60)] and listing.unrelated == burst
+}
