@@ -204,8 +204,11 @@ pub fn Detector.rhythms_at(self, now: Int) -> Listing fails Refusal {
 }
 
 fn Detector.listing(self, now: Time) -> Listing {
+  if @times.is_empty() { return Listing { rhythms: [], unrelated: [] } }
+
   Settings { min_cycles, min_odds, .. } = @settings
-  fits = Stream { times: @times, search: @search, min_cycles, min_odds }.list(@bands)
+  chance = Chance(@search, @times)
+  fits = Stream { times: @times, chance, search: @search, min_cycles, min_odds }.list(@bands)
   Listing {
     rhythms: fits.map(fit => @describe_in_full(fit, now)),
     unrelated: unrelated(fits, @times).map(time => Int(time)),

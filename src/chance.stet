@@ -5,11 +5,20 @@ import math
 import ./runs { without_stragglers }
 import ./schedule { Hit, Schedule, max_beat }
 import ./search { Search }
-import ./ticks { Time }
+import ./ticks { Time, max_period }
 
 // How a stream would look to a schedule that has nothing to do with it.
-pub type Chance { search: Search, first: Time, last: Time, events: Size, windows: List<Window> }
-  where windows.size > 0
+pub type Chance {
+  search: Search,
+  first: Time,
+  last: Time,
+  events: Size,
+  grain: Grain,
+  windows: List<Window>,
+} where windows.size > 0
+
+// The step that the events' clock seems to have.
+type Grain = Int where 1 <= it < max_period
 
 // The ticks within `reach` of a beat. `coverage` is the chance that an event is among them when the
 // beat is placed at random.
@@ -18,9 +27,32 @@ type Window { reach: Int, width: F64, coverage: F64 }
 pub fn Chance.new(search: Search, times: [Time]) -> Chance {
   require times.size > 0
 
+  with_grain(search, times, 1)
+}
+
+// The same for some of this stream's events. A few of them may hide the clock's step, so that's
+// carried over. And if the others were taken from around a rhythm's beats, these are crowded into
+// the time that's left, which would look like a rhythm too. `taken` is the share that isn't left.
+pub fn Chance.among(self, times: [Time], taken: F64) -> Chance {
+  require times.size > 0
+
+  var chance = with_grain(@search, times, @grain)
+  for edit window in chance.windows {
+    // However little time is left, they're no denser than all of the events were.
+    densest = @windows.first_where(other => other.reach == window.reach)?.coverage else 1.0
+    crowded = if taken < 1.0 { window.coverage / (1.0 - taken) } else { densest }
+    window.coverage = max(window.coverage, min(crowded, densest))
+  }
+
+  chance
+}
+
+fn with_grain(search: Search, times: [Time], least: Grain) -> Chance {
+  require times.size > 0
+
   (first, last) = (times[0], times[times.size - 1])
   gaps = List.filled_by(times.size - 1, at => Int(times[at + 1]) - times[at])
-  grain = clock_grain(gaps, search)
+  grain = max(clock_grain(gaps, search), least)
 
   // Narrower windows give credit to events that cluster more tightly than they had to.
   var windows = List<Window>()
@@ -35,7 +67,7 @@ pub fn Chance.new(search: Search, times: [Time]) -> Chance {
     })
   }
 
-  Chance { search, first, last, events: times.size, windows }
+  Chance { search, first, last, events: times.size, grain, windows }
 }
 
 // The ticks by which a coarse clock's readings may be to either side of its steps.

@@ -5,7 +5,7 @@ import ./band { Band }
 import ./chance { Chance }
 import ./fit { Fit, measure, winner }
 import ./leads { follow }
-import ./missed { is_late_run }
+import ./missed { is_late_run, late_tolerances }
 import ./multiples { usual_factor, whole }
 import ./phases { blended_jobs }
 import ./retries { are_retries }
@@ -14,37 +14,61 @@ import ./search { Search }
 import ./ticks { Time }
 import ./tuning { Lead, tuning_reach }
 
-// All of the events, and what a rhythm among them has to meet.
-pub data Stream { times: [Time], search: Search, min_cycles: Int, min_odds: Int }
+// All of the events, how they look to chance, and what a rhythm among them has to meet.
+pub data Stream { times: [Time], chance: Chance, search: Search, min_cycles: Int, min_odds: Int }
 
 // A fit that may be listed, the events that it was found among, and how those look to chance.
 type Job { fit: Fit, among: List<Time>, chance: Chance }
 
+// The events that can still be evidence, and the share of the time that the others were taken from.
+type Rest { times: List<Time>, taken: F64 = 0.0 }
+
 // Returns the fits to list, in order of first beat and then of period. Each is measured against
 // the whole stream. `bands` are the stream's own, which saves folding it again.
 pub fn Stream.list(self, bands: [Band]) -> List<Fit> {
-  var listed = List<Fit>(), rest = copy @times
+  var listed = List<Fit>(), rest = Rest { times: copy @times }
 
   // Each round sets at least one event aside.
   for round in 0..@times.size {
-    if rest.is_empty() { break }
+    if rest.times.is_empty() { break }
 
-    leads = if round == 0 { bands.flat_map(band => band.leads(rest)) } else { @leads_among(rest) }
-    strongest = @strongest(leads, rest) else break
+    leads = if round == 0 {
+      bands.flat_map(band => band.leads(rest.times))
+    } else {
+      @leads_among(rest.times)
+    }
+
+    strongest = @strongest(leads, rest.times, rest.taken) else break
 
     // A job that isn't listed is set aside too, so that no fraction of it is found later.
     for job in @jobs_in(strongest) {
-      if @holds_up(job, rest)
+      if @holds_up(job, rest.times)
           and @in_full(job.fit.schedule) is some(fit)
           and @admit(edit listed, fit) {
-        rest.retain(time => not is_late_run(fit, time, @search.tolerance))
+        @set_aside_late_runs(fit, edit rest)
       }
 
-      rest = job.fit.off_the_beats(rest)
+      @set_aside(job.fit, edit rest)
     }
   }
 
   listed
+}
+
+fn Stream.set_aside(self, fit: Fit, edit rest: Rest) {
+  rest.times = fit.off_the_beats(rest.times)
+  rest.taken += F64(2 * @search.tolerance + 1) / fit.schedule.period_in_ticks()
+}
+
+fn Stream.set_aside_late_runs(self, fit: Fit, edit rest: Rest) {
+  require @times.size > 0
+
+  rest.times.retain(time => not is_late_run(fit, time, @search.tolerance))
+
+  period = fit.schedule.period_in_ticks()
+  beats = F64(@times[@times.size - 1] - @times[0]) / period + 1.0
+  empty_share = max(1.0 - F64(fit.filled.size) / beats, 0.0)
+  rest.taken += empty_share * F64(2 * (late_tolerances - 1) * @search.tolerance) / period
 }
 
 fn Stream.leads_among(self, times: [Time]) -> List<Lead> {
@@ -59,10 +83,10 @@ fn Stream.leads_among(self, times: [Time]) -> List<Lead> {
 
 // As for the single answer, the winner is chosen before its cycles are counted. Returns none if
 // nothing here meets the odds.
-fn Stream.strongest(self, leads: [Lead], times: [Time]) -> Job? {
+fn Stream.strongest(self, leads: [Lead], times: [Time], taken: F64) -> Job? {
   require times.size > 0
 
-  chance = Chance(@search, times)
+  chance = @chance.among(times, taken)
   fits = follow(leads, times, @search, chance)
   if not fits.any(fit => @meets_odds(fit)) { return none }
 
@@ -120,7 +144,7 @@ fn Stream.split(self, blend: Job) -> List<Job>? {
 fn Stream.by_itself(self, schedule: Schedule, blend: Job) -> Job? {
   reach = min(tuning_reach(@search), blend.fit.schedule.widest_reach())
   nearby = blend.among.filter(time => schedule.hit(time, reach) is not none)
-  if nearby.is_empty() { none } else { @strongest([Lead { schedule, reach }], nearby) }
+  if nearby.is_empty() { none } else { @strongest([Lead { schedule, reach }], nearby, 0.0) }
 }
 
 // Whether a blend is just a fraction of a job that's too young, with a few strays on its beats.
@@ -131,9 +155,7 @@ fn Stream.is_one_young_job(self, parts: [Job], blend: Job) -> Bool {
 
 // Measures a schedule against every event, since one that was set aside still fills its beats.
 fn Stream.in_full(self, schedule: Schedule) -> Fit? {
-  require @times.size > 0
-
-  measure(schedule, @times, @search.tolerance, Chance(@search, @times))
+  measure(schedule, @times, @search.tolerance, @chance)
 }
 
 // Adds a fit to the list and returns true, unless that would break a rule. The events that it
