@@ -8,7 +8,7 @@ import ./leads { follow }
 import ./missed { is_late_run, late_tolerances }
 import ./multiples { usual_factor, whole }
 import ./phases { blended_jobs }
-import ./retries { are_retries }
+import ./retries { are_retries, first_tries }
 import ./schedule { Schedule }
 import ./search { Search }
 import ./ticks { Time }
@@ -39,6 +39,10 @@ pub fn Stream.list(self, bands: [Band]) -> List<Fit> {
     }
 
     strongest = @strongest(leads, rest.times, rest.taken) else break
+    if @is_only_retries(strongest) {
+      rest.times = first_tries(strongest.fit, rest.times, strongest.chance)
+      continue
+    }
 
     // A job that isn't listed is set aside too, so that no fraction of it is found later.
     for job in @jobs_in(strongest) {
@@ -98,9 +102,11 @@ fn Stream.meets_odds(self, fit: Fit) -> Bool { fit.score >= F64(@min_odds).ln() 
 
 // Whether a job would be reported, if the events that it's among were the whole stream.
 fn Stream.is_rhythm(self, job: Job) -> Bool {
-  job.fit.age() >= @min_cycles
-    and @meets_odds(job.fit)
-    and not are_retries(job.fit, job.among, job.chance, @min_cycles, @min_odds)
+  job.fit.age() >= @min_cycles and @meets_odds(job.fit) and not @is_only_retries(job)
+}
+
+fn Stream.is_only_retries(self, job: Job) -> Bool {
+  are_retries(job.fit, job.among, job.chance, @min_cycles, @min_odds)
 }
 
 // Whether a job is still a rhythm by the events in `rest`, now that stronger ones are set aside.

@@ -35,6 +35,24 @@ pub fn are_retries(
     and chance.score_of_lineup(fit.schedule, runs, elsewhere) < needed
 }
 
+// Keeps only the first try of each group, wherever it is, going by the gaps in this fit's groups.
+// Setting aside just the fit's own would leave fewer groups, which line up by chance more easily.
+pub fn first_tries(fit: Fit, times: [Time], chance: Chance) -> List<Time> {
+  // Each gap in ticks, by its number of cycles.
+  var gaps = Map<Int, Int>()
+  for group in groups(fit.filled, outage_factor) {
+    for at in 1..group.size {
+      gaps[group[at].beat - group[at - 1].beat] = Int(group[at].time) - group[at - 1].time
+    }
+  }
+
+  reach = chance.gap_reach()
+  times.filter(time => {
+    earlier = times[..times.partition_point(other => other < time)]
+    not gaps.any((_, gap) => has_near(earlier, i128(time) - gap, reach))
+  })
+}
+
 // Cycles are measured by the shortest gap, so that a fraction of it doesn't make a group longer.
 fn are_short(all: [[Hit]], min_cycles: Int) -> Bool {
   gaps = all.map(group => gaps_between(group))

@@ -53,3 +53,19 @@ test "a faint rhythm is found beside one whose events would drown it" {
   weekly = Stream { period: 7.0 * F64(day), beats: 6, start: 4500, jitter: 30 }.times(1)
   expect periods(settings, beats(0, 1000, 3100) + weekly).size == 2
 }
+
+test "retries are seldom listed, and don't hide a fainter rhythm" {
+  set_time_limit(120s)
+
+  (groups, delays) =
+    each((3, beats(0, 1000, 3)), (15, beats(0, 1000, 3)), (8, [0, 1000, 3000, 7000]))
+  settings = Settings { shortest: 500, longest: 1_000_000, tolerance: 10 }
+  var rng = random.new(groups), wrong = 0
+  for _ in 0..20 {
+    starts = List.filled_by(groups, _ => rng.below(10_000_000))
+    retries = starts.flat_map(start => delays.map(delay => start + delay))
+    if periods(settings, retries + beats(77, 900_000, 8)) != [900_000] { wrong += 1 }
+  }
+
+  expect wrong <= 20 / 20
+}
