@@ -1,7 +1,7 @@
 # Notes
 
 ## Open questions about the spec
-None.
+- **Should a sparse rhythm be split at phases that luck has filled?** It isn't, which is an exception to the rule for jobs that share a period. By that rule's words, an hourly job that misses 85% of its beats was replaced by several made-up rhythms in 100 trials of 100, since some phase of some multiple is always over half filled. That breaks rule 7. So when the fuller phases hold at most half of the filled beats, each has to be fuller than luck would make one in 100 tries.
 
 ## Rules that must always hold
 1. Every candidate's histogram counts each accepted event exactly once, and a refused event changes nothing. An event is refused if it's out of range, or before the previous one. Two may share a time.

@@ -157,7 +157,7 @@ pub fn Chance.score_of_lineup(self, schedule: Schedule, runs: [[Hit]], elsewhere
 }
 
 // Chernoff's bound: so many successes have a probability of at most e to the minus this.
-fn surprise(successes: Size, trials: Int, probability: F64) -> F64 {
+pub fn surprise(successes: Size, trials: Int, probability: F64) -> F64 {
   require trials >= -2 * max_beat
 
   expected = F64(trials) * probability

@@ -2,6 +2,7 @@
 // empty beats. The blend gives itself away at that period, where a few phases are full and the
 // others are all but empty.
 
+import ./chance { surprise }
 import ./fit { Fit }
 import ./multiples { largest_factor, multiple }
 import ./schedule { Hit, Schedule }
@@ -72,7 +73,17 @@ fn fuller_phases(fit: Fit, lent: [Hit], factor: Int) -> List<Int> {
   other_filled = fit.filled.size - (kept + fuller).sum(tally => tally.own)
   if 5 * other_filled > other_beats { return [] }
 
-  fuller.map(tally => tally.phase)
+  // A sparse rhythm has so many multiples, each with so many phases, that luck fills some. So where
+  // most events are on the other phases, a fuller one has to be more than luck.
+  is_sparse = other_filled >= fuller.sum(tally => tally.own)
+  rate = F64(other_filled) / F64(other_beats)
+  fuller.filter(tally => not (is_sparse and is_luck(tally, rate, factor))).map(tally => tally.phase)
+}
+
+// Whether beats that are filled at this rate would make a phase so full over once in 100 tries,
+// at some factor up to this one.
+fn is_luck(tally: Tally, rate: F64, factor: Int) -> Bool {
+  surprise(tally.own, tally.open(), rate) < (100.0 * F64(factor).powi(2)).ln()
 }
 
 // Leaves out the phases that have no event at all.

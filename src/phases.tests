@@ -20,17 +20,18 @@ fn jobs_of(beats: [Int], lent: [Int] = []) -> List<(Int, Int)> {
 fn slow_jobs_of(filled: [Int]) -> List<(Int, Int)> {
   beats = List.filled_by(filled[filled.size - 1] - filled[0] + 1, at => filled[0] + at)
   for factor in 2..=20 {
-    fuller = List.filled_by(factor, phase => phase).filter(phase => {
-      all = beats.filter(beat => beat.floor_mod(factor) == phase)
-      2 * all.count(beat => filled.has(beat)) > all.size
+    phases = List.filled_by(factor, phase => beats.filter(beat => beat.floor_mod(factor) == phase))
+    fuller = phases.filter(all => 2 * all.count(beat => filled.has(beat)) > all.size)
+    others = beats.filter(beat => not fuller.any(all => all.has(beat)))
+    stray = others.count(beat => filled.has(beat))
+    if not (1 <= fuller.size <= 7) or others.is_empty() or 5 * stray > others.size { continue }
+
+    jobs = fuller.filter(all => {
+      odds = surprise(all.count(beat => filled.has(beat)), all.size, F64(stray) / F64(others.size))
+      2 * stray < filled.size or odds.exp() >= F64(100 * factor * factor)
     })
 
-    others = beats.filter(beat => not fuller.has(beat.floor_mod(factor)))
-    if 1 <= fuller.size <= 7
-        and fuller.size < factor
-        and 5 * others.count(beat => filled.has(beat)) <= others.size {
-      return fuller.map(phase => (factor, phase))
-    }
+    if not jobs.is_empty() { return jobs.map(all => (factor, all[0].floor_mod(factor))) }
   }
 
   []

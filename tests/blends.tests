@@ -108,3 +108,15 @@ test "a rhythm isn't listed if it would leave a stronger one no events of its ow
   listing = listing_of(jobs, beats(0, day, 60) + burst)
   expect summary(listing) == [(day, 0, 60, 0, 60)] and listing.unrelated == burst
 }
+
+test "a job that misses most of its beats isn't split at the phases that luck has filled" {
+  stream = Stream { period: F64(hour), beats: 720, jitter: 30, miss_rate: 0.85 }
+  listing = batch_listing(jobs, stream.times(each(0..10)))
+  expect listing.rhythms.map(listed => listed.rhythm.period) == [hour] and listing.unrelated == []
+}
+
+test "but a steady job is split from it, even with fewer events" {
+  sparse = Stream { period: F64(hour), beats: 720, miss_rate: 0.85 }.times(0)
+  listing = batch_listing(jobs, sparse.filter(time => time % day != 0) + beats(0, day, 30))
+  expect summary(listing) == [(day, 0, 30, 0, 30)]
+}
