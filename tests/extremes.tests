@@ -1,6 +1,7 @@
 // Times and settings at their limits, and streams that make no sense.
 
 import rhythm { Settings }
+import ./listings { expect_rules, runs_of, summary }
 import ./streams { Stream, detector_of }
 
 const max_time = (1 << 62) - 1
@@ -26,6 +27,21 @@ test "the shortest period is found, and can be missed for all of time" {
   detector = detector_of(settings, List.filled_by(40, beat => -max_time + 2 * beat))
   rhythm = detector.rhythm_at(max_time) else panic("it's steady")
   expect rhythm.period == 2 and rhythm.beats == max_time and rhythm.missed == max_time - 40
+}
+
+test "two jobs with the longest period are listed across all of time" {
+  settings = Settings { shortest: max_period / 8, longest: max_period, tolerance: each(0, 1 << 50) }
+  firsts = [-max_time, -max_time + max_period / 4]
+  times = firsts.flat_map(first => List.filled_by(7, beat => first + beat * max_period)).sorted()
+  listing = detector_of(settings, times).rhythms_at(max_time)
+  expect summary(listing) == firsts.map(first => (max_period, first, 7, 1, 8))
+}
+
+test "the shortest period's run of missed beats can last for all of time" {
+  settings = Settings { shortest: 2, longest: 8, tolerance: 0 }
+  detector = detector_of(settings, List.filled_by(40, beat => -max_time + 2 * beat))
+  expect detector.rhythms_at(max_time).rhythms.map(listed => runs_of(listed))
+    == [[(-max_time + 80, max_time - 40)]]
 }
 
 test "events at both ends of time are each counted once" {
@@ -70,6 +86,8 @@ test "whatever is reported is true of the events" (
 
   latest = times[times.size - 1]
   for now in [latest, max_time] {
+    expect_rules(detector.rhythms_at(now), settings, times)
+
     rhythm = detector.rhythm_at(now) else continue
     expect shortest <= rhythm.period <= longest
     expect F64(shortest) <= rhythm.precise_period <= F64(longest)
