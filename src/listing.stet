@@ -9,6 +9,7 @@ import ./missed { is_late_run, late_tolerances }
 import ./multiples { usual_factor, whole }
 import ./phases { blended_jobs }
 import ./retries { are_retries, first_tries }
+import ./runs { steady_cycles }
 import ./schedule { Schedule }
 import ./search { Search }
 import ./ticks { Time }
@@ -109,12 +110,12 @@ fn Stream.is_only_retries(self, job: Job) -> Bool {
   are_retries(job.fit, job.among, job.chance, @min_cycles, @min_odds)
 }
 
-// Whether a job is still a rhythm by the events in `rest`, now that stronger ones are set aside.
+// Whether a job still meets the odds by the events in `rest`, now that stronger ones are set aside.
 fn Stream.holds_up(self, job: Job, rest: [Time]) -> Bool {
   left = Set.of(rest)
   among = job.among.filter(time => left.has(time))
   fit = measure(job.fit.schedule, among, @search.tolerance, job.chance) else return false
-  @is_rhythm(Job { fit, among, chance: job.chance })
+  @meets_odds(fit) and not @is_only_retries(Job { fit, among, chance: job.chance })
 }
 
 // Each split at least doubles the period, and none is over 2^60.
@@ -167,12 +168,27 @@ fn Stream.in_full(self, schedule: Schedule) -> Fit? {
 // Adds a fit to the list and returns true, unless that would break a rule. The events that it
 // shares can make it a fraction, or leave a stronger rhythm too few of its own.
 fn Stream.admit(self, edit listed: List<Fit>, fit: Fit) -> Bool {
-  if fit.age() < @min_cycles or usual_factor(fit, @search) is not none { return false }
+  own = fit.filled.filter(hit => not listed.any(stronger => @explains(stronger, hit.time)))
+  if min(fit.age(), steady_cycles(own)) < @min_cycles { return false }
+  if usual_factor(fit, @search) is not none { return false }
 
-  all = (listed + [fit]).sorted_by(each => rank(each))
+  both = listed + [fit]
+  older = listed.filter(stronger => not @only_looked_old(stronger, both))
+  all = (older + [fit]).sorted_by(each => rank(each))
   if not all.all(each => @has_own_cycles(each, all)) { return false }
   listed = all
   true
+}
+
+fn Stream.explains(self, fit: Fit, time: Time) -> Bool {
+  fit.schedule.hit(time, @search.tolerance) is not none or is_late_run(fit, time, @search.tolerance)
+}
+
+// Whether a fit is a young rhythm that a few of the others' events made old enough. It then gives
+// way to them. One that shares most of its events is a part of the weaker schedule, and stays.
+fn Stream.only_looked_old(self, fit: Fit, all: [Fit]) -> Bool {
+  not @has_own_cycles(fit, all)
+    and 2 * fit.filled.count(hit => @is_unshared(hit.time, all)) > fit.filled.size
 }
 
 fn rank(fit: Fit) -> (Int, i128) {

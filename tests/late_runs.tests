@@ -40,3 +40,9 @@ test "a job that slips a little for good is late, if it had more runs before tha
   moved = listing_of(jobs, beats(0, day, 10) + beats(10 * day + 170, day, 40))
   expect summary(moved) == [(day, 0, 10, 40, 50), (day, 10 * day + 170, 40, 0, 40)]
 }
+
+test "a late run doesn't make a weaker rhythm old enough" {
+  (delay, rhythms) = each((180, 1), (181, 2))
+  daily = beats(0, day, 60).filter(time => time != 30 * day)
+  expect listing_of(jobs, daily + beats(30 * day + delay, 200_003, 5)).rhythms.size == rhythms
+}

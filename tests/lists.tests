@@ -96,3 +96,24 @@ test "the runs are those that visiting every beat finds" (seed: u8, silence: u16
   [listed] = detector_of(usual, times).rhythms_at(now).rhythms else panic("there's one rhythm")
   expect listed.events == times and runs_of(listed) == runs
 }
+
+test "nor a stronger one, which then gives way" {
+  settings = Settings { ..usual, min_cycles: 20 }
+  older = [0, 1, 3, 6, 8, 11, 15, 16, 19, 22, 24, 25].map(beat => 2675 + 733 * beat)
+  expect older.has(21_000)
+
+  listing = listing_of(settings, beats(0, 1000, 20) + older)
+  expect summary(listing) == [(733, 2675, 13, 13, 26)]
+
+  // This one fills the beat at 10,005.
+  expect listing.unrelated == beats(0, 1000, 20).filter(time => time != 10_000)
+}
+
+test "an event that's shared with a young rhythm still counts toward another's age" {
+  older = [0, 1, 3, 6, 8, 11, 14, 16, 19, 20].map(beat => 733 * beat)
+  listing = listing_of(Settings { ..usual, min_cycles: 20 }, beats(1000, 1000, 19) + older)
+  expect summary(listing) == [(733, 0, 11, 15, 26)]
+
+  // This one fills the beat at 10,995.
+  expect listing.unrelated == beats(1000, 1000, 19).filter(time => time != 11_000)
+}
