@@ -15,8 +15,8 @@ import ./src/chance { Chance }
 import ./src/fit { Fit, filled_beats_are_bounded, filled_beats_are_counted, winner }
 import ./src/histogram { Histogram, Rate, bin_count }
 import ./src/leads { follow }
-import ./src/listing { Stream, unrelated }
-import ./src/missed { missed_runs }
+import ./src/listing { Stream, are_ranked, holders, rank, spans_cycles_alone, unrelated }
+import ./src/missed { is_in_run, missed_runs }
 import ./src/multiples { is_fraction, is_measured, is_mostly_fraction, is_no_fraction, whole }
 import ./src/retries { are_retries }
 import ./src/schedule { Schedule, beats_are_spaced, fine_bits, fine_per_tick }
@@ -196,26 +196,49 @@ pub fn Detector.rhythm_at(self, now: Int) -> Rhythm? fails Refusal {
 }
 
 // Lists every rhythm that the events keep, as of the latest one.
-pub fn Detector.rhythms(self) -> Listing { @listing(@times.last() else -max_time) }
+pub fn Detector.rhythms(self) -> Listing {
+  claim never panics except [tuning.to_fine]
+  claim terminates
+  claim @is_true_listing(result, @times.last() else -max_time)
+
+  @listing(@times.last() else -max_time)
+}
 
 // The same, but as of a later time, which is refused just as `rhythm_at` refuses it.
 pub fn Detector.rhythms_at(self, now: Int) -> Listing fails Refusal {
+  claim never panics except [tuning.to_fine]
+  claim terminates
+  claim succeeds == can_follow(@times, [now])
+  claim if succeeds { @is_true_listing(result, now) }
+
   @listing(checked_time(now, @times.last() else -max_time))
 }
 
 fn Detector.listing(self, now: Time) -> Listing {
+  proved require every time in @times { time <= now }
+  claim @is_true_listing(result, now)
+
   if @times.is_empty() { return Listing { rhythms: [], unrelated: [] } }
 
   Settings { min_cycles, min_odds, .. } = @settings
   chance = Chance(@search, @times)
   fits = Stream { times: @times, chance, search: @search, min_cycles, min_odds }.list(@bands)
-  Listing {
+  prove every fit in fits { @is_reportable(fit) } by { is_no_fraction(fit, @times, @search) }
+
+  answer = Listing {
     rhythms: fits.map(fit => @describe_in_full(fit, now)),
     unrelated: unrelated(fits, @times).map(time => Int(time)),
   }
+
+  proof is_true_if_described(self, fits, answer, now)
+  answer
 }
 
 fn Detector.describe_in_full(self, fit: Fit, now: Time) -> ListedRhythm {
+  proved require @is_reportable(fit)
+  proved require every time in @times { time <= now }
+  claim @describes(result, fit, now)
+
   rhythm = @describe(fit, now)
   ListedRhythm {
     rhythm,
@@ -274,6 +297,7 @@ fn Detector.describe(self, fit: Fit, now: Time) -> Rhythm {
   proved require @is_reportable(fit)
   proved require every time in @times { time <= now }
   claim @is_truthful(result, now) and @agrees_with(result, fit.schedule, fit.first_beat(), now)
+  claim result.period == fit.schedule.whole_period()
 
   schedule = fit.schedule
   next_beat = max(fit.last_beat() + 1, schedule.first_beat_from(now - @search.tolerance))
@@ -450,6 +474,79 @@ spec fn Detector.agrees_with(
     and every beat in first..next {
       schedule.is_filled(beat, @times, tolerance) or schedule.due(beat) + tolerance < now
     }
+}
+
+// What a caller can rely on in any list.
+spec fn Detector.is_true_listing(self, answer: Listing, now: Int) -> Bool {
+  opaque
+
+  rhythms = answer.rhythms
+
+  (every listed in rhythms {
+    @is_truthful(listed.rhythm, now) and any schedule: Schedule {
+      any first: Int {
+        @lists(listed, schedule, first, now) and @has_own_cycles(listed, schedule, rhythms)
+      }
+    }
+  })
+    and (every at in 1..rhythms.size { are_in_order(rhythms[at - 1].rhythm, rhythms[at].rhythm) })
+    and answer.unrelated
+      == @times
+        .filter(time => not rhythms.any(listed => listed.events.has(time)))
+        .map(time => Int(time))
+}
+
+spec fn are_in_order(a: Rhythm, b: Rhythm) -> Bool {
+  a.first_beat < b.first_beat or (a.first_beat == b.first_beat and a.period <= b.period)
+}
+
+// A listed rhythm's numbers, events and runs are all those of one schedule.
+spec fn Detector.lists(
+  self,
+  listed: ListedRhythm,
+  schedule: Schedule,
+  first: Int,
+  now: Int,
+) -> Bool {
+  opaque
+
+  tolerance = @settings.tolerance
+
+  @agrees_with(listed.rhythm, schedule, first, now)
+    and listed.events
+      == @times.filter(time => schedule.is_on_a_beat(time, tolerance)).map(time => Int(time))
+    and every beat: Int {
+      listed.missed_runs.any(run => is_in_run(beat, run, schedule))
+        == (first <= beat < first + listed.rhythm.beats
+          and not schedule.is_filled(beat, @times, tolerance))
+    }
+}
+
+// Two of a rhythm's events are `min_cycles` apart, and no other rhythm lists either of them.
+spec fn Detector.has_own_cycles(
+  self,
+  listed: ListedRhythm,
+  schedule: Schedule,
+  all: [ListedRhythm],
+) -> Bool {
+  opaque
+
+  any first in listed.events {
+    any last in listed.events {
+      all.count(each => each.events.has(first)) == 1
+        and all.count(each => each.events.has(last)) == 1
+        and schedule.are_cycles_apart(first, last, @settings.min_cycles, @settings.tolerance)
+    }
+  }
+}
+
+spec fn Detector.describes(self, listed: ListedRhythm, fit: Fit, now: Int) -> Bool {
+  opaque
+
+  @is_truthful(listed.rhythm, now)
+    and @lists(listed, fit.schedule, fit.first_beat(), now)
+    and listed.rhythm.period == fit.schedule.whole_period()
+    and listed.events == fit.on_beat.map(time => Int(time))
 }
 
 // The answer is the fit that `best_fit` chose, so its claims and `winning_fit`'s reach the caller.

@@ -35,6 +35,98 @@ proof fn is_truthful_if_described(
   stream_spans_its_cycles(detector, schedule, fit.first_beat(), fit.last_beat())
 }
 
+// A list whose rhythms describe these fits has all that's known of the fits.
+proof fn is_true_if_described(detector: Detector, fits: [Fit], answer: Listing, now: Int) {
+  spec rhythms = answer.rhythms
+  spec settings = detector.settings
+
+  require rhythms.size == fits.size, are_ranked(fits)
+  require every at in 0..fits.size { detector.describes(rhythms[at], fits[at], now) }
+  require every fit in fits { detector.is_measured(fit) }
+  require every fit in fits {
+    spans_cycles_alone(fit, fits, settings.min_cycles, settings.tolerance)
+  }
+
+  require answer.unrelated
+    == detector.times
+      .filter(time => not fits.any(fit => fit.on_beat.has(time)))
+      .map(time => Int(time))
+
+  claim detector.is_true_listing(answer, now)
+
+  prove have_same_events(rhythms, fits)
+  prove every at in 0..fits.size {
+    detector.has_own_cycles(rhythms[at], fits[at].schedule, rhythms)
+  } by {
+    own_cycles_are_listed(detector, fits, rhythms, at)
+  }
+
+  prove every at in 1..fits.size { are_in_order(rhythms[at - 1].rhythm, rhythms[at].rhythm) } by {
+    rank_gives_order(detector, fits[at - 1], fits[at], rhythms[at - 1], rhythms[at], now)
+  }
+
+  same_events_are_unrelated(detector.times, fits, rhythms)
+}
+
+spec fn have_same_events(rhythms: [ListedRhythm], fits: [Fit]) -> Bool {
+  rhythms.size == fits.size and every at in 0..fits.size {
+    rhythms[at].events == fits[at].on_beat.map(time => Int(time))
+  }
+}
+
+proof fn rank_gives_order(
+  detector: Detector,
+  a: Fit,
+  b: Fit,
+  first: ListedRhythm,
+  second: ListedRhythm,
+  now: Int,
+) {
+  require detector.is_measured(a), detector.is_measured(b), rank(a) <= rank(b)
+  require detector.describes(first, a, now), detector.describes(second, b, now)
+  claim are_in_order(first.rhythm, second.rhythm)
+}
+
+proof fn same_events_are_unrelated(times: [Time], fits: [Fit], rhythms: [ListedRhythm]) {
+  require have_same_events(rhythms, fits)
+  claim times.filter(time => not fits.any(fit => fit.on_beat.has(time)))
+    == times.filter(time => not rhythms.any(listed => listed.events.has(time)))
+}
+
+proof fn own_cycles_are_listed(detector: Detector, fits: [Fit], rhythms: [ListedRhythm], at: Int) {
+  spec settings = detector.settings
+
+  require have_same_events(rhythms, fits), 0 <= at < fits.size
+  require every fit in fits { detector.is_measured(fit) }
+  require spans_cycles_alone(fits[at], fits, settings.min_cycles, settings.tolerance)
+
+  claim detector.has_own_cycles(rhythms[at], fits[at].schedule, rhythms)
+
+  prove every time in fits[at].on_beat {
+    rhythms[at].events.has(time)
+      and rhythms.count(each => each.events.has(time)) == holders(time, fits, settings.tolerance)
+  } by {
+    holders_list_it(detector, fits, rhythms, time)
+  }
+}
+
+proof fn holders_list_it(detector: Detector, fits: [Fit], rhythms: [ListedRhythm], time: Time) {
+  spec tolerance = detector.settings.tolerance
+
+  require have_same_events(rhythms, fits), detector.times.has(time)
+  require every fit in fits { detector.is_measured(fit) }
+
+  claim rhythms.count(each => each.events.has(time)) == holders(time, fits, tolerance)
+
+  decreases fits.size
+
+  if fits.size > 0 {
+    last = fits.size - 1
+    prove rhythms[last].events.has(time) == fits[last].schedule.is_on_a_beat(time, tolerance)
+    holders_list_it(detector, fits[..last], rhythms[..last], time)
+  }
+}
+
 proof fn earlier_beats_have_passed(
   schedule: Schedule,
   filled: Int,

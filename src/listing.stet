@@ -6,37 +6,44 @@ import ./chance { Chance }
 import ./fit { Fit, measure, winner }
 import ./leads { follow }
 import ./missed { is_late_run, late_tolerances }
-import ./multiples { usual_factor, whole }
+import ./multiples { is_measured, is_mostly_fraction, usual_factor, whole }
 import ./phases { blended_jobs }
 import ./retries { are_retries, first_tries }
 import ./runs { steady_cycles }
 import ./schedule { Schedule }
 import ./search { Search }
 import ./ticks { Time }
-import ./tuning { Lead, tuning_reach }
+import ./tuning { Lead, is_in_range, tuning_reach }
 
 // All of the events, how they look to chance, and what a rhythm among them has to meet.
 pub data Stream { times: [Time], chance: Chance, search: Search, min_cycles: Int, min_odds: Int }
+  where min_cycles >= 1
 
 // A fit that may be listed, the events that it was found among, and how those look to chance.
 type Job { fit: Fit, among: List<Time>, chance: Chance }
 
 // The events that can still be evidence, and the share of the time that the others were taken from.
 type Rest { times: List<Time>, taken: F64 = 0.0 }
+  claim @times.is_sorted()
 
 // Returns the fits to list, in order of first beat and then of period. Each is measured against
 // the whole stream. `bands` are the stream's own, which saves folding it again.
 pub fn Stream.list(self, bands: [Band]) -> List<Fit> {
+  proved require @times.is_sorted()
+  claim @can_be_listed(result)
+
   var listed = List<Fit>(), rest = Rest { times: copy @times }
 
   // Each round sets at least one event aside.
   for round in 0..@times.size {
+    invariant @can_be_listed(listed)
+
     if rest.times.is_empty() { break }
 
     leads = if round == 0 {
-      bands.flat_map(band => band.leads(rest.times))
+      leads_in(bands, rest.times)
     } else {
-      @leads_among(rest.times)
+      leads_in(@fold(rest.times), rest.times)
     }
 
     strongest = @strongest(leads, rest.times, rest.taken) else break
@@ -47,6 +54,8 @@ pub fn Stream.list(self, bands: [Band]) -> List<Fit> {
 
     // A job that isn't listed is set aside too, so that no fraction of it is found later.
     for job in @jobs_in(strongest) {
+      invariant @can_be_listed(listed)
+
       if @holds_up(job, rest.times)
           and @in_full(job.fit.schedule) is some(fit)
           and @admit(edit listed, fit) {
@@ -76,20 +85,26 @@ fn Stream.set_aside_late_runs(self, fit: Fit, edit rest: Rest) {
   rest.taken += empty_share * F64(2 * (late_tolerances - 1) * @search.tolerance) / period
 }
 
-fn Stream.leads_among(self, times: [Time]) -> List<Lead> {
-  require times.size > 0
-
-  @search.octaves().flat_map(octave => {
+fn Stream.fold(self, times: [Time]) -> List<Band> {
+  @search.octaves().map(octave => {
     var band = Band(octave)
     band.add(times, 0)
-    band.leads(times)
+    band
   })
+}
+
+fn leads_in(bands: [Band], times: [Time]) -> List<Lead> {
+  require times.size > 0
+
+  bands.flat_map(band => band.leads(times))
 }
 
 // As for the single answer, the winner is chosen before its cycles are counted. Returns none if
 // nothing here meets the odds.
 fn Stream.strongest(self, leads: [Lead], times: [Time], taken: F64) -> Job? {
   require times.size > 0
+  proved require times.is_sorted()
+  claim if result is some(job) { @is_found(job) }
 
   chance = @chance.among(times, taken)
   fits = follow(leads, times, @search, chance)
@@ -112,6 +127,8 @@ fn Stream.is_only_retries(self, job: Job) -> Bool {
 
 // Whether a job still meets the odds by the events in `rest`, now that stronger ones are set aside.
 fn Stream.holds_up(self, job: Job, rest: [Time]) -> Bool {
+  proved require @is_found(job)
+
   left = Set.of(rest)
   among = job.among.filter(time => left.has(time))
   fit = measure(job.fit.schedule, among, @search.tolerance, job.chance) else return false
@@ -124,11 +141,21 @@ const most_splits = 60
 // Returns the jobs that are blended in this one, strongest first, or else just itself. They may be
 // blends in turn, as an hourly job's days are if it rests at weekends.
 fn Stream.jobs_in(self, top: Job) -> List<Job> {
+  proved require @times.is_sorted() and @is_found(top)
+  claim every job in result { @is_found(job) }
+
   var jobs = List<Job>(), pending: List<Job> = [top]
   for _ in 0..most_splits {
-    for job in replace(edit pending, []) {
-      if @split(job) is some(parts) { pending.append(parts) } else { jobs.push(job) }
+    invariant (every job in jobs { @is_found(job) }) and every job in pending { @is_found(job) }
+
+    var next = List<Job>()
+    for job in pending {
+      invariant (every each in jobs { @is_found(each) }) and every each in next { @is_found(each) }
+
+      if @split(job) is some(parts) { next.append(parts) } else { jobs.push(job) }
     }
+
+    pending = next
   }
 
   (jobs + pending).sorted_by(job => -job.fit.score)
@@ -136,6 +163,11 @@ fn Stream.jobs_in(self, top: Job) -> List<Job> {
 
 // Returns the jobs that take a blend's place, or none if it stays.
 fn Stream.split(self, blend: Job) -> List<Job>? {
+  proved require @times.is_sorted() and @is_found(blend)
+  claim if result is some(parts) {
+    every part in parts { @is_found(part) }
+  }
+
   if not @is_rhythm(blend) { return none }
 
   var parts = List<Job>()
@@ -149,6 +181,9 @@ fn Stream.split(self, blend: Job) -> List<Job>? {
 
 // A blend bends to suit all of its jobs, so each is tuned again to the events around its own beats.
 fn Stream.by_itself(self, schedule: Schedule, blend: Job) -> Job? {
+  proved require @is_found(blend) and schedule.period >= blend.fit.schedule.period
+  claim if result is some(job) { @is_found(job) }
+
   reach = min(tuning_reach(@search), blend.fit.schedule.widest_reach())
   nearby = blend.among.filter(time => schedule.hit(time, reach) is not none)
   if nearby.is_empty() { none } else { @strongest([Lead { schedule, reach }], nearby, 0.0) }
@@ -162,53 +197,145 @@ fn Stream.is_one_young_job(self, parts: [Job], blend: Job) -> Bool {
 
 // Measures a schedule against every event, since one that was set aside still fills its beats.
 fn Stream.in_full(self, schedule: Schedule) -> Fit? {
+  proved require @times.is_sorted() and is_in_range(schedule, @search)
+  claim if result is some(fit) { is_measured(fit, @times, @search) }
+
   measure(schedule, @times, @search.tolerance, @chance)
 }
 
 // Adds a fit to the list and returns true, unless that would break a rule. The events that it
 // shares can make it a fraction, or leave a stronger rhythm too few of its own.
 fn Stream.admit(self, edit listed: List<Fit>, fit: Fit) -> Bool {
+  proved require @can_be_listed(listed) and is_measured(fit, @times, @search)
+  claim @can_be_listed(listed)
+
   own = fit.filled.filter(hit => not listed.any(stronger => @explains(stronger, hit.time)))
   if min(fit.age(), steady_cycles(own)) < @min_cycles { return false }
   if usual_factor(fit, @search) is not none { return false }
 
   both = listed + [fit]
   older = listed.filter(stronger => not @only_looked_old(stronger, both))
+  prove every each in older { @is_old_and_whole(each) }
+  prove @is_old_and_whole(fit)
   all = (older + [fit]).sorted_by(each => rank(each))
-  if not all.all(each => @has_own_cycles(each, all)) { return false }
+  prove every each in all { @is_old_and_whole(each) }
+  prove are_ranked(all)
+  if not @all_have_own_cycles(all) { return false }
   listed = all
   true
 }
 
 fn Stream.explains(self, fit: Fit, time: Time) -> Bool {
+  proved require is_in_range(fit.schedule, @search)
+
   fit.schedule.hit(time, @search.tolerance) is not none or is_late_run(fit, time, @search.tolerance)
 }
 
 // Whether a fit is a young rhythm that a few of the others' events made old enough. It then gives
 // way to them. One that shares most of its events is a part of the weaker schedule, and stays.
 fn Stream.only_looked_old(self, fit: Fit, all: [Fit]) -> Bool {
+  proved require is_in_range(fit.schedule, @search) and @are_in_range(all)
+
   not @has_own_cycles(fit, all)
     and 2 * fit.filled.count(hit => @is_unshared(hit.time, all)) > fit.filled.size
 }
 
-fn rank(fit: Fit) -> (Int, i128) {
-  (fit.schedule.time_of(fit.first_beat()), fit.schedule.period)
+pub fn rank(fit: Fit) -> (Int, i128) {
+  first = fit.filled[0]
+  (first.time - first.offset, fit.schedule.period)
+}
+
+fn Stream.all_have_own_cycles(self, all: [Fit]) -> Bool {
+  proved require @are_in_range(all)
+  claim if result {
+    every fit in all { spans_cycles_alone(fit, all, @min_cycles, @search.tolerance) }
+  }
+
+  for at, fit in all {
+    invariant every done in all[..at] {
+      spans_cycles_alone(done, all, @min_cycles, @search.tolerance)
+    }
+
+    if not @has_own_cycles(fit, all) { return false }
+  }
+
+  true
 }
 
 // Whether the events that a fit shares with no other span `min_cycles`.
 fn Stream.has_own_cycles(self, fit: Fit, all: [Fit]) -> Bool {
-  hits = fit.schedule.hits(fit.on_beat, @search.tolerance)
-  first = hits.first_where(hit => @is_unshared(hit.time, all)) else return false
-  last = hits.last_where(hit => @is_unshared(hit.time, all)) else return false
-  last.beat - first.beat >= @min_cycles
+  proved require is_in_range(fit.schedule, @search) and @are_in_range(all)
+  claim if result { spans_cycles_alone(fit, all, @min_cycles, @search.tolerance) }
+
+  first = fit.on_beat.first_where(time => @is_unshared(time, all)) else return false
+  last = fit.on_beat.last_where(time => @is_unshared(time, all)) else return false
+  from = fit.schedule.hit(first, @search.tolerance) else return false
+  to = fit.schedule.hit(last, @search.tolerance) else return false
+  to.beat - from.beat >= @min_cycles
 }
 
 fn Stream.is_unshared(self, time: Time, all: [Fit]) -> Bool {
+  proved require @are_in_range(all)
+  claim result == (holders(time, all, @search.tolerance) == 1)
+
   all.count(fit => fit.schedule.hit(time, @search.tolerance) is not none) == 1
 }
 
 // Returns the events that are on none of these fits' beats.
 pub fn unrelated(fits: [Fit], times: [Time]) -> List<Time> {
+  claim result == times.filter(time => not fits.any(fit => fit.on_beat.has(time)))
+
   related = Set.of(fits.flat_map(fit => fit.on_beat))
   times.filter(time => not related.has(time))
+}
+
+// The claims above are written in terms of these definitions, which are never compiled.
+
+spec fn Stream.is_found(self, job: Job) -> Bool {
+  opaque
+
+  job.among.is_sorted() and is_measured(job.fit, job.among, @search)
+}
+
+spec fn Stream.are_in_range(self, fits: [Fit]) -> Bool {
+  every fit in fits { is_in_range(fit.schedule, @search) }
+}
+
+pub spec fn Stream.can_be_listed(self, fits: [Fit]) -> Bool {
+  opaque
+
+  are_ranked(fits) and every fit in fits {
+    @is_old_and_whole(fit) and spans_cycles_alone(fit, fits, @min_cycles, @search.tolerance)
+  }
+}
+
+pub spec fn Stream.is_old_and_whole(self, fit: Fit) -> Bool {
+  opaque
+
+  is_measured(fit, @times, @search)
+    and fit.full_cycles() >= @min_cycles
+    and not is_mostly_fraction(fit, @search)
+}
+
+pub spec fn are_ranked(fits: [Fit]) -> Bool {
+  every at in 1..fits.size { rank(fits[at - 1]) <= rank(fits[at]) }
+}
+
+// Two of a fit's events are `cycles` apart, and neither is on another's beats.
+pub spec fn spans_cycles_alone(fit: Fit, all: [Fit], cycles: Int, tolerance: Int) -> Bool {
+  opaque
+
+  any first in fit.on_beat {
+    any last in fit.on_beat {
+      holders(first, all, tolerance) == 1
+        and holders(last, all, tolerance) == 1
+        and fit.schedule.are_cycles_apart(first, last, cycles, tolerance)
+    }
+  }
+}
+
+pub spec fn holders(time: Time, all: [Fit], tolerance: Int) -> Int {
+  opaque
+
+  all.count(fit => fit.schedule.is_on_a_beat(time, tolerance))
 }

@@ -1,26 +1,50 @@
 // Finds the beats that a rhythm missed. A silence can hold any number of them, so they're kept as
 // runs, and never visited one by one.
 
-import ./fit { Fit }
-import ./schedule { fine_bits }
+import ./fit { Fit, are_rising }
+import ./schedule { Schedule, fine_bits, has_beat, max_beat }
 import ./search { Tolerance }
 import ./ticks { Time }
 
 // Unbroken missed beats: when the first of them was due, and how many there were.
 pub data MissedRun { first_due: Int, count: Int }
 
+// The beat isn't before the run's first, and the one that's `count` beats earlier is.
+pub spec fn is_in_run(beat: Int, run: MissedRun, schedule: Schedule) -> Bool {
+  schedule.due(beat - run.count) < run.first_due <= schedule.due(beat)
+}
+
 // Returns the runs from a fit's first beat up to the beat `next`, oldest first.
 pub fn missed_runs(fit: Fit, next: Int) -> List<MissedRun> {
+  proved require are_rising(fit.filled) and fit.schedule.has_hits(fit.filled)
+  proved require fit.last_beat() < next <= max_beat + 1
+    and fit.schedule.due(next) <= Int.max_value()
+  claim every beat: Int {
+    result.any(run => is_in_run(beat, run, fit.schedule))
+      == (fit.first_beat() <= beat < next and not has_beat(fit.filled, beat))
+  }
+
   var runs = List<MissedRun>()
   for at, hit in fit.filled {
-    end = fit.filled.get(at + 1)?.beat else next
-    first = hit.beat + 1
-    if first < end {
-      runs.push(MissedRun { first_due: fit.schedule.time_of(first), count: end - first })
+    invariant every beat: Int {
+      runs.any(run => is_in_run(beat, run, fit.schedule))
+        == (fit.first_beat() <= beat < (fit.filled.get(at)?.beat else next)
+          and not has_beat(fit.filled, beat))
     }
+
+    end = fit.filled.get(at + 1)?.beat else next
+    if hit.beat + 1 < end { runs.push(run_of(fit.schedule, hit.beat + 1, end)) }
   }
 
   runs
+}
+
+fn run_of(schedule: Schedule, first: Int, end: Int) -> MissedRun {
+  proved require -max_beat <= first < end <= max_beat + 1
+  proved require Int.min_value() <= schedule.due(first) <= Int.max_value()
+  claim every beat: Int { is_in_run(beat, result, schedule) == (first <= beat < end) }
+
+  MissedRun { first_due: schedule.time_of(first), count: end - first }
 }
 
 // An event this many tolerances from a missed beat may be that beat's own, late or early.

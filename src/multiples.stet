@@ -41,7 +41,7 @@ pub fn multiples(schedule: Schedule, filled: [Hit], search: Search) -> List<Sche
 pub fn multiple(schedule: Schedule, factor: Int, filled: [Hit], search: Search) -> Schedule {
   require factor >= 2, filled.size > 0
   proved require is_in_range(schedule, search)
-  claim is_in_range(result, search)
+  claim is_in_range(result, search) and result.period >= schedule.period
 
   kept = fullest_phase(filled, factor)
   if factor > largest_factor(schedule, search) { return centered(kept, factor, search.longest) }

@@ -50,6 +50,22 @@ pub spec fn Schedule.is_on_a_beat(self, time: Int, reach: Int) -> Bool {
   any beat: Int { @is_near(beat, time, reach) }
 }
 
+pub spec fn Schedule.are_cycles_apart(
+  self,
+  first: Int,
+  last: Int,
+  cycles: Int,
+  reach: Int,
+) -> Bool {
+  opaque
+
+  any from: Int {
+    any to: Int {
+      to - from >= cycles and @is_near(from, first, reach) and @is_near(to, last, reach)
+    }
+  }
+}
+
 pub spec fn Schedule.has_hits(self, hits: [Hit]) -> Bool {
   every hit in hits { hit.offset == hit.time - @due(hit.beat) }
 }
