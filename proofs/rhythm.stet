@@ -54,7 +54,6 @@ proof fn is_true_if_described(detector: Detector, fits: [Fit], answer: Listing, 
 
   claim detector.is_true_listing(answer, now)
 
-  prove have_same_events(rhythms, fits)
   prove every at in 0..fits.size {
     detector.has_own_cycles(rhythms[at], fits[at].schedule, rhythms)
   } by {

@@ -186,6 +186,9 @@ fn Stream.by_itself(self, schedule: Schedule, blend: Job) -> Job? {
 
   reach = min(tuning_reach(@search), blend.fit.schedule.widest_reach())
   nearby = blend.among.filter(time => schedule.hit(time, reach) is not none)
+
+  // Without this step, the proof needs the longer search.
+  prove blend.among.is_sorted() and nearby.is_sorted()
   if nearby.is_empty() { none } else { @strongest([Lead { schedule, reach }], nearby, 0.0) }
 }
 
@@ -251,15 +254,7 @@ fn Stream.all_have_own_cycles(self, all: [Fit]) -> Bool {
     every fit in all { spans_cycles_alone(fit, all, @min_cycles, @search.tolerance) }
   }
 
-  for at, fit in all {
-    invariant every done in all[..at] {
-      spans_cycles_alone(done, all, @min_cycles, @search.tolerance)
-    }
-
-    if not @has_own_cycles(fit, all) { return false }
-  }
-
-  true
+  all.all(fit => @has_own_cycles(fit, all))
 }
 
 // Whether the events that a fit shares with no other span `min_cycles`.
