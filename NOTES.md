@@ -2,6 +2,7 @@
 
 ## Open questions about the spec
 - **Should a sparse rhythm be split at phases that luck has filled?** It isn't, which is an exception to the rule for jobs that share a period. By that rule's words, an hourly job that misses 85% of its beats was replaced by several made-up rhythms in 100 trials of 100, since some phase of some multiple is always over half filled. That breaks rule 7. So when the fuller phases hold at most half of the filled beats, each has to be fuller than luck would make one in 100 tries.
+- **Should a short job that misses half its beats be split less readily?** It isn't. The rule for jobs that share a period is followed, and it splits 7 in 100 jobs that have just 30 beats and miss half of them. That's over the 1 in 20 that's wanted, though over all periods from 4 to 48 hours and daily it's 2 or 3 in 100.
 
 ## Rules that must always hold
 1. Every candidate's histogram counts each accepted event exactly once, and a refused event changes nothing. An event is refused if it's out of range, or before the previous one. Two may share a time.
@@ -40,6 +41,11 @@
 ### The list
 - Rhythms come in order of first beat, and then of period. Events and runs are oldest first, and repeated times are kept.
 - An event on the beats of two listed rhythms fills both, but each has to meet the odds without the stronger ones' events.
-- Jobs that share a period are listed in place of their blend, if one to seven phases of a multiple in the range are each more than half filled, the other phases are together at most a fifth filled, and each fuller phase is a rhythm by itself. The shortest such multiple decides.
-- An event within three times the tolerance of a beat that a stronger rhythm missed is no evidence for a weaker one. That beat is still missed.
+- Jobs that share a period are listed in place of their blend, if one to seven phases of a multiple in the range are each more than half filled, the other phases are together at most a fifth filled, and each fuller phase is a rhythm by itself. The shortest multiple with such phases decides, so if one of them isn't a rhythm, the blend stays. A weekday job is daily until all five days are old enough.
+- When a blend is split, beats that only a stronger rhythm's events fill count as neither filled nor empty, and a phase that's mostly such beats isn't one of the seven.
+- A blend with just one fuller phase, which has most of its events and is too young, is a fraction of a young rhythm, and isn't listed.
+- An event within three times the tolerance of a beat that a stronger rhythm missed is no evidence for a weaker one. That beat is still missed. Only beats after the stronger one's first count, so a job that slips a little for good is listed twice only once the new time is the stronger.
 - A rhythm that's too young isn't listed, nor is a fraction of it, but it doesn't hide the others. One that has stopped stays listed, so a job that was moved is listed twice.
+- If a weaker rhythm would leave a stronger one too few cycles of its own, the stronger one is dropped as too young, so long as most of its events are its own. Otherwise the weaker one isn't listed.
+- Retries don't hide a weaker rhythm from the list.
+- Asking as of a later time never changes which rhythms are listed, only their missed beats and windows.

@@ -1,5 +1,5 @@
 # rhythm
-A Stet package that finds the period and phase behind a stream of event times, such as a recurring payment, a scheduled job or a blinking beacon. It tolerates jitter, missed beats and unrelated events.
+A Stet package that finds the period and phase behind a stream of event times, such as a recurring payment, a scheduled job or a blinking beacon. It tolerates jitter, missed beats and unrelated events, and can list every rhythm in a stream that has several.
 
 Add it to your project with `stet add PATH/TO/THIS/FOLDER local/rhythm`.
 
@@ -42,6 +42,7 @@ Time is a whole number of ticks, less than 2^62 from zero. A tick can be a nanos
 | `add_all(times)` | Adds a sorted batch, faster. If one time is refused, none is added. |
 | `rhythm()` | Returns the best rhythm as of the latest event, or none if there's no convincing one yet. |
 | `rhythm_at(now)` | The same at a later time, so that beats which passed in silence count as missed. |
+| `rhythms()`, `rhythms_at(now)` | Lists every rhythm, with its events and missed beats, and the unrelated events. Both `_at` calls refuse a time that `add` would. |
 | `candidates()` | Returns each candidate's period and histogram, for plotting. |
 
 | In a `Rhythm` | Meaning |
@@ -51,6 +52,54 @@ Time is a whole number of ticks, less than 2^62 from zero. A tick can be a nanos
 | `next` | The `earliest`, `expected` and `latest` time for the next event. The window is the tolerance plus the estimate's own error. |
 | `beats`, `missed`, `missed_share()` | The beats since the first, and those that had no event. |
 | `events_on_beat` | How many events were within the tolerance of a beat. |
+
+### Several rhythms
+The single answer for two nightly jobs may be a blend, such as "every 3 hours, mostly missed". The list tells them apart.
+
+```stet
+import local/rhythm { Detector, Settings }
+
+fn main() {
+  var times: List<Int> = [40_000]
+  for night in 0..30 {
+    if night != 10 and night != 11 { times.push(86_400 * night + 7200) }
+    times.push(86_400 * night + 18_000)
+  }
+
+  var detector = Detector(Settings { shortest: 3600, longest: 691_200, tolerance: 60 })
+  detector.add_all(times.sorted())
+
+  listing = detector.rhythms()
+  for listed in listing.rhythms {
+    rhythm = listed.rhythm
+    Console.print("every {rhythm.period} from {rhythm.first_beat}: {listed.events.size} events")
+    for run in listed.missed_runs { Console.print("  missed {run.count} from {run.first_due}") }
+  }
+
+  Console.print("unrelated: {listing.unrelated}")
+}
+```
+```text
+every 86400 from 7200: 28 events
+  missed 2 from 871200
+every 86400 from 18000: 30 events
+unrelated: [40000]
+```
+
+Rhythms come in order of first beat, and then of period. Events and runs are oldest first, and repeated times are kept.
+- **Shared events.** An event on the beats of two rhythms fills both, and both list it. But each has to meet the odds without the stronger ones' events, and its unshared events have to span `min_cycles`.
+- **Jobs that share a period** are listed in place of their blend, if there are at most seven, each fills over half of its beats and is a rhythm by itself, and the blend's other beats are at most a fifth filled. So a weekday job is five weekly rhythms, once each is old enough, and if a week is in the range.
+- **A late run isn't a second job.** An event within three times the tolerance of a beat that a stronger rhythm missed is no evidence for a weaker one. The beat is still missed.
+- **A young rhythm** isn't listed, and doesn't hide the others. One that has stopped ends in a run of missed beats, so a job that was moved is listed twice.
+
+The list has these limits:
+- Eight or more jobs on one grid stay a blend, so a job on each of eight office hours is hourly. Two daily jobs that are 12 hours apart are one rhythm, as are two that are within about twice the tolerance of each other.
+- Two to five jobs over 60 days, each daily or with a period of 4 to 48 hours, were listed exactly in 99 trials of 100. They had jitter of half the tolerance, a tenth of their beats missed, and a stray a day.
+- Beats that are missed at random can leave one phase nearly empty, and the job is then split. With half of them missed, that was 2 or 3 of those jobs in 100, and 7 in 100 of the slowest, which have just 30 beats.
+- A job with jitter that moves by only a few tolerances may get one slightly wrong period. A move of four tolerances did in 1 trial of 3, and a move of ten in 1 of 100.
+- A rhythm isn't listed if it would leave a stronger one no events of its own. So 20 extra hourly runs of a nightly job are unrelated events.
+- A rhythm has to stand out among the unrelated events, as it does for the single answer. Among some 70 of them for each beat, two rhythms of five were missed.
+- Each call searches afresh, and takes about as long as `add_all` for each rhythm that it finds or sets aside. With periods from an hour to eight days, five rhythms took under 2 s among 10,000 events (bench/list.stet), and 36 s among 200,000. A range of a million to one takes three or four times as long.
 
 ### A coarse clock
 Set `clock_step` if your times come from a clock that moves by more than a tick at once, such as a poll or a camera's frames. It's 60 for a poll each minute in seconds, and 17 for 60 frames a second in milliseconds. Lining up with that clock is then no evidence of a rhythm, even if the times are up to two ticks off its steps. So a real rhythm may need a few more beats.
@@ -70,6 +119,8 @@ The highest peaks are tuned against the event times, and scored by how many cycl
 The top score wins, unless a shorter period holds all of its events and enough others in between. If several schedules hold the same events, as a period and its half do, the one with the fewest empty cycles wins.
 
 A restart or a stray can make a fraction of the period win, by lying on its extra beats. So if more than four in five of the gaps between the winner's filled beats are whole cycles of one multiple that's in the range, the longest such multiple stands in its place, at its phase with the most evidence. It has to meet `min_cycles` and `min_odds` itself. Four in five is also the limit: once a fifth of the gaps are odd, you may get the fraction. A restart makes one odd gap and a stray between two beats makes two, so one stray exactly halfway can still halve a rhythm of six beats, though never one of eleven or more. And a job on Monday, Wednesday and Friday is reported as daily.
+
+The list takes the winner, splits it if it's a blend, sets its events aside, and folds the rest again, until nothing meets the odds. If the winner is only retries, just the first try of each group is kept. To find a blend's jobs it tries every multiple up to 256 times the period, and beyond that the 32 commonest distances between its events.
 
 A detector keeps every time, and about 0.5 MB for each octave. bench/main.stet gave these figures for periods from 10 seconds to an hour:
 
@@ -96,9 +147,18 @@ Any rhythm that `rhythm` or `rhythm_at` returns:
 - The window for the next event hasn't closed, is for a beat that has no event yet, and reaches at least the tolerance on each side. How much wider it gets is only tested.
 - The schedule that won is returned exactly when it's old enough without its stragglers, its score is at least the logarithm of `min_odds`, and it isn't taken for retries. Which schedules get tried, how they score, which events the winner is chosen to hold, and which events are stragglers or retries, is only tested.
 
+Any list that `rhythms` or `rhythms_at` returns:
+- The first four points above, and the one on the window, hold of each of its rhythms. They're in order of first beat, and then of period.
+- A rhythm lists exactly the events on its schedule's beats, and the unrelated events are exactly those that no rhythm lists. Both keep the stream's order and its repeats.
+- A beat is in one of a rhythm's runs exactly when it has no event, and is from the first beat up to the next. That the runs are in order and unbroken is only tested.
+- Each rhythm has two events that no other lists, whose beats are at least `min_cycles` apart.
+- `rhythms_at` refuses exactly the times that `add` would.
+
+An empty list would meet those, so which rhythms get listed is only tested.
+
 Every call, as long as memory lasts:
 - It ends, no sum overflows and no index is out of range, even at the limits of time.
-- Making a detector, adding events and listing the candidates never panic. `rhythm` and `rhythm_at` can only panic at the one check below.
+- Making a detector, adding events and listing the candidates never panic. `rhythm`, `rhythms` and their `_at` forms can only panic at the one check below.
 
 ## What's checked at run time
 Tuning works out its corrections in floats, and `to_fine` panics if one isn't a number that fits in an Int. That's the one call of `panic` that `stet add` mentions. No test has reached it, including thousands of generated streams at the limits of time and of the settings.
@@ -111,5 +171,6 @@ Tuning works out its corrections in floats, and `to_fine` panics if one isn't a 
 - That a rhythm is followed across its outages, even when it's seen two beats at a time. Where they last some hundreds of times as long as its runs, their cycles may be miscounted. Very short runs among as many strays may go unnoticed, and now and then get a wrong period.
 - That a period wins over a fraction in the cases that the proof leaves out: when unrelated events on the fraction's beats make a fifth of its gaps or more, when the fraction has gained or lost a beat in an outage, or when the period is at the very end of the range, and the fraction's exact multiple is just outside it.
 - That unrelated events are seldom called a rhythm. `min_odds` is an estimate, which is checked against odds that were worked out by hand, and on thousands of random streams. It doesn't hold for a coarse clock whose step is neither given nor noticed. For retries it's looser: the tests allow one false alarm in 20, and a few groups that are crowded within 50 of their gaps get about one in 10.
+- That the list finds every rhythm, judges each one's odds without the stronger ones' events and late runs, leaves out young ones and their fractions, and lists noise, retries and coarse clocks about as seldom as the single answer does. The choice of a blend's phases is compared with a slow model.
 - That the first candidates are closely spaced, and that the finer ones follow the rhythm.
 - The conversions to floats: that `precise_period` is still in the range and next to `period`, that a candidate's `period` is the one that it was folded at, and `missed_share()`.
