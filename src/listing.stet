@@ -52,21 +52,29 @@ pub fn Stream.list(self, bands: [Band]) -> List<Fit> {
       continue
     }
 
-    // A job that isn't listed is set aside too, so that no fraction of it is found later.
     for job in @jobs_in(strongest) {
       invariant @can_be_listed(listed)
 
-      if @holds_up(job, rest.times)
-          and @in_full(job.fit.schedule) is some(fit)
-          and @admit(edit listed, fit) {
-        @set_aside_late_runs(fit, edit rest)
-      }
-
-      @set_aside(job.fit, edit rest)
+      @consider(job, edit listed, edit rest)
     }
   }
 
   listed
+}
+
+// A job that isn't listed is set aside too, so that no fraction of it is found later.
+fn Stream.consider(self, job: Job, edit listed: List<Fit>, edit rest: Rest) {
+  require @times.size > 0
+  proved require @times.is_sorted() and @is_found(job) and @can_be_listed(listed)
+  claim @can_be_listed(listed)
+
+  if @holds_up(job, rest.times)
+      and @in_full(job.fit.schedule) is some(fit)
+      and @admit(edit listed, fit) {
+    @set_aside_late_runs(fit, edit rest)
+  }
+
+  @set_aside(job.fit, edit rest)
 }
 
 fn Stream.set_aside(self, fit: Fit, edit rest: Rest) {
@@ -185,11 +193,15 @@ fn Stream.by_itself(self, schedule: Schedule, blend: Job) -> Job? {
   claim if result is some(job) { @is_found(job) }
 
   reach = min(tuning_reach(@search), blend.fit.schedule.widest_reach())
-  nearby = blend.among.filter(time => schedule.hit(time, reach) is not none)
-
-  // Without this step, the proof needs the longer search.
-  prove blend.among.is_sorted() and nearby.is_sorted()
+  nearby = near_the_beats(schedule, blend.among, reach)
   if nearby.is_empty() { none } else { @strongest([Lead { schedule, reach }], nearby, 0.0) }
+}
+
+fn near_the_beats(schedule: Schedule, times: [Time], reach: Int) -> List<Time> {
+  require 0 <= reach <= schedule.widest_reach()
+  claim if times.is_sorted() { result.is_sorted() }
+
+  schedule.hits(times, reach).map(hit => hit.time)
 }
 
 // Whether a blend is just a fraction of a job that's too young, with a few strays on its beats.
@@ -212,20 +224,26 @@ fn Stream.admit(self, edit listed: List<Fit>, fit: Fit) -> Bool {
   proved require @can_be_listed(listed) and is_measured(fit, @times, @search)
   claim @can_be_listed(listed)
 
-  own = fit.filled.filter(hit => not listed.any(stronger => @explains(stronger, hit.time)))
-  if min(fit.age(), steady_cycles(own)) < @min_cycles { return false }
-  if usual_factor(fit, @search) is not none { return false }
+  prove @are_in_range(listed)
+  if not @can_join(fit, listed) { return false }
 
   both = listed + [fit]
   older = listed.filter(stronger => not @only_looked_old(stronger, both))
   prove every each in older { @is_old_and_whole(each) }
-  prove @is_old_and_whole(fit)
-  all = (older + [fit]).sorted_by(each => rank(each))
+  all = ranked(older + [fit])
   prove every each in all { @is_old_and_whole(each) }
-  prove are_ranked(all)
   if not @all_have_own_cycles(all) { return false }
   listed = all
   true
+}
+
+// Whether a fit is no fraction, and is old enough both with and without the stronger ones' events.
+fn Stream.can_join(self, fit: Fit, listed: [Fit]) -> Bool {
+  proved require @are_in_range(listed) and is_measured(fit, @times, @search)
+  claim if result { @is_old_and_whole(fit) }
+
+  own = fit.filled.filter(hit => not listed.any(stronger => @explains(stronger, hit.time)))
+  min(fit.age(), steady_cycles(own)) >= @min_cycles and usual_factor(fit, @search) is none
 }
 
 fn Stream.explains(self, fit: Fit, time: Time) -> Bool {
@@ -241,6 +259,14 @@ fn Stream.only_looked_old(self, fit: Fit, all: [Fit]) -> Bool {
 
   not @has_own_cycles(fit, all)
     and 2 * fit.filled.count(hit => @is_unshared(hit.time, all)) > fit.filled.size
+}
+
+fn ranked(fits: [Fit]) -> List<Fit> {
+  claim are_ranked(result) and every fit in result {
+    any other in fits { identical(fit, other) }
+  }
+
+  fits.sorted_by(fit => rank(fit))
 }
 
 pub fn rank(fit: Fit) -> (Int, i128) {

@@ -38,6 +38,8 @@ pub fn are_retries(
 // Keeps only the first try of each group, wherever it is, going by the gaps in this fit's groups.
 // Setting aside just the fit's own would leave fewer groups, which line up by chance more easily.
 pub fn first_tries(fit: Fit, times: [Time], chance: Chance) -> List<Time> {
+  claim if times.is_sorted() { result.is_sorted() }
+
   // Each gap in ticks, by its number of cycles.
   var gaps = Map<Int, Int>()
   for group in groups(fit.filled, outage_factor) {
