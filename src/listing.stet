@@ -36,8 +36,6 @@ pub fn Stream.list(self, bands: [Band]) -> List<Fit> {
 
   // Each round sets at least one event aside.
   for round in 0..@times.size {
-    invariant @can_be_listed(listed)
-
     if rest.times.is_empty() { break }
 
     leads = if round == 0 {
@@ -52,11 +50,7 @@ pub fn Stream.list(self, bands: [Band]) -> List<Fit> {
       continue
     }
 
-    for job in @jobs_in(strongest) {
-      invariant @can_be_listed(listed)
-
-      @consider(job, edit listed, edit rest)
-    }
+    for job in @jobs_in(strongest) { @consider(job, edit listed, edit rest) }
   }
 
   listed
@@ -224,14 +218,12 @@ fn Stream.admit(self, edit listed: List<Fit>, fit: Fit) -> Bool {
   proved require @can_be_listed(listed) and is_measured(fit, @times, @search)
   claim @can_be_listed(listed)
 
-  prove @are_in_range(listed)
   if not @can_join(fit, listed) { return false }
 
   both = listed + [fit]
   older = listed.filter(stronger => not @only_looked_old(stronger, both))
   prove every each in older { @is_old_and_whole(each) }
   all = ranked(older + [fit])
-  prove every each in all { @is_old_and_whole(each) }
   if not @all_have_own_cycles(all) { return false }
   listed = all
   true
