@@ -1,8 +1,7 @@
 # Notes
 
 ## Open questions about the spec
-- **Should a sparse rhythm be split at phases that luck has filled?** It isn't, which is an exception to the rule for jobs that share a period. By that rule's words, an hourly job that misses 85% of its beats was replaced by several made-up rhythms in 100 trials of 100, since some phase of some multiple is always over half filled. That breaks rule 7. So when the fuller phases hold at most half of the filled beats, each has to be fuller than luck would make one in 100 tries.
-- **Should a short job that misses half its beats be split less readily?** It isn't. The rule for jobs that share a period is followed, and it splits 7 in 100 jobs that have just 30 beats and miss half of them. That's over the 1 in 20 that's wanted, though over all periods from 4 to 48 hours and daily it's 2 or 3 in 100.
+- **Should a usual period have to be close to the estimate?** It doesn't, since the ticket wants one wherever it can be done. Rules 2 and 8 keep a day from replacing a week. But if unrelated events fall at the job's time on other days, and make a fifth of the daily gaps odd, those rules allow it. Naming the week as well avoids that, as it's nearer.
 
 ## Rules that must always hold
 1. Every candidate's histogram counts each accepted event exactly once, and a refused event changes nothing. An event is refused if it's out of range, or before the previous one. Two may share a time.
@@ -16,6 +15,8 @@
 9. No rhythm is listed on the strength of another's events. The events that it shares with no other listed rhythm span `min_cycles`.
 10. Every event is listed under each rhythm whose beat it's on, or else as unrelated. Every beat before a rhythm's next, from its first, has one of its events or is in one of its runs, never both.
 11. Rules 2 to 8 hold of each listed rhythm, as they do of the single answer.
+12. Naming usual periods is no evidence. It never adds a rhythm or takes one away, and with none named, every answer is the estimate.
+13. A rhythm that's given a usual period has at least as many filled beats as it had.
 
 ## Other rules that a user would notice
 - A detector forgets nothing. The single answer is one steady rhythm over the whole stream: of two, the one with more evidence, or a blend. After a restart at another phase, it may be the old phase, with every beat since counted as missed.
@@ -42,6 +43,8 @@
 - Rhythms come in order of first beat, and then of period. Events and runs are oldest first, and repeated times are kept.
 - An event on the beats of two listed rhythms fills both, but each has to meet the odds without the stronger ones' events.
 - Jobs that share a period are listed in place of their blend, if one to seven phases of a multiple in the range are each more than half filled, the other phases are together at most a fifth filled, and each fuller phase is a rhythm by itself. The shortest multiple with such phases decides, so if one of them isn't a rhythm, the blend stays. A weekday job is daily until all five days are old enough.
+- A sparse rhythm isn't split at phases that luck has filled. When the fuller phases hold at most half of the filled beats, each has to be fuller than luck would make one in 100 tries.
+- A short job that misses half its beats may be split by that rule for jobs that share a period, as 7 in 100 are that have just 30 beats.
 - When a blend is split, beats that only a stronger rhythm's events fill count as neither filled nor empty, and a phase that's mostly such beats isn't one of the seven.
 - A blend with just one fuller phase, which has most of its events and is too young, is a fraction of a young rhythm, and isn't listed.
 - An event within three times the tolerance of a beat that a stronger rhythm missed is no evidence for a weaker one. That beat is still missed. Only beats after the stronger one's first count, so a job that slips a little for good is listed twice only once the new time is the stronger.
@@ -49,3 +52,10 @@
 - If a weaker rhythm would leave a stronger one too few cycles of its own, the stronger one is dropped as too young, so long as most of its events are its own. Otherwise the weaker one isn't listed.
 - Retries don't hide a weaker rhythm from the list.
 - Asking as of a later time never changes which rhythms are listed, only their missed beats and windows.
+
+### Usual periods
+- A usual period fits a rhythm if, at some phase, it has a beat within the tolerance of an event from each of the rhythm's filled beats. That can be any of a beat's events, and the two needn't count the same cycles between them.
+- One that fits takes the estimate's place, unless that would break a rule above. Of several, it's the nearest to the precise estimate that breaks none, and of two as near, the shorter. The odds aren't judged again.
+- So one that's outside the range is accepted as a setting, but never reported. Nor is a fraction of the rhythm, even if its multiple is just past `longest`.
+- The phase is halfway between the earliest and the latest of those events, rounded down to a tick. They're the closest to each of the estimate's beats, or if that won't do, the choice of one from each beat that lies closest together. No third choice is tried.
+- In the list, if two rhythms can't both have their usual periods and keep rule 9, the one whose estimate is listed first has its own.
