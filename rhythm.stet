@@ -39,9 +39,12 @@ pub data Settings {
   min_odds: Int = 1000,
   // The ticks from one reading of the events' clock to the next, rounded up.
   clock_step: Int = 1,
+  // Periods to report exactly, in place of an estimate that one of them fits. They're no evidence
+  // of a rhythm, and their order and repeats don't matter.
+  usual_periods: List<Int> = [],
 }
 
-pub type BadSettings = period_range | tolerance | min_cycles | min_odds | clock_step
+pub type BadSettings = period_range | tolerance | min_cycles | min_odds | clock_step | usual_periods
 
 BadSettings is Shown {
   fn text(self) -> Text {
@@ -51,6 +54,7 @@ BadSettings is Shown {
       :min_cycles => "min_cycles has to be at least 1"
       :min_odds => "min_odds has to be at least 1"
       :clock_step => "clock_step has to be at least 1, and less than the shortest period"
+      :usual_periods => "each usual period has to be at least 2"
     }
   }
 }
@@ -132,12 +136,14 @@ pub fn Detector.new(settings: Settings) -> Detector fails BadSettings {
   claim succeeds == are_valid(settings)
   claim if succeeds { result.settings == settings and result.times.is_empty() }
 
-  Settings { shortest, longest, tolerance, min_cycles, min_odds, clock_step } = settings
+  Settings { shortest, longest, tolerance, min_cycles, min_odds, clock_step, usual_periods } =
+    settings
   if not (2 <= shortest <= longest <= max_period) { fail :period_range }
   if not (0 <= tolerance <= (shortest - 1) / 2) { fail :tolerance }
   if min_cycles < 1 { fail :min_cycles }
   if min_odds < 1 { fail :min_odds }
   if not (1 <= clock_step < shortest) { fail :clock_step }
+  if usual_periods.any(period => period < 2) { fail :usual_periods }
 
   search = Search { shortest, longest, tolerance, clock_step }
   bands = search.octaves().map(octave => Band(octave))
@@ -384,12 +390,14 @@ fn checked_time(time: Int, latest: Time) -> Time fails Refusal {
 // The claims above are written in terms of these definitions, which are never compiled.
 
 spec fn are_valid(settings: Settings) -> Bool {
-  Settings { shortest, longest, tolerance, min_cycles, min_odds, clock_step } = settings
+  Settings { shortest, longest, tolerance, min_cycles, min_odds, clock_step, usual_periods } =
+    settings
   2 <= shortest <= longest <= 1 << 60
     and 0 <= 2 * tolerance < shortest
     and min_cycles >= 1
     and min_odds >= 1
     and 1 <= clock_step < shortest
+    and every period in usual_periods { period >= 2 }
 }
 
 spec fn can_follow(earlier: [Time], times: [Int]) -> Bool {

@@ -32,6 +32,18 @@ test "a bad step is reported after any other bad setting, in its own words" {
     == "clock_step has to be at least 1, and less than the shortest period"
 }
 
+test "a usual period under 2 is refused, even beside a good one" {
+  bad = each(1, 0, -86_400, Int.min_value())
+  usual_periods: List<Int> = if each(true, false) { [bad] } else { [86_400, bad] }
+  expect Detector(Settings { ..usual, usual_periods }) fails :usual_periods
+  expect "{BadSettings.usual_periods}" == "each usual period has to be at least 2"
+}
+
+test "there are no usual periods by default, and they needn't be in the range" {
+  expect usual.usual_periods == []
+  _ = Detector(Settings { ..usual, usual_periods: [Int.max_value(), 2, 2] })
+}
+
 test "the candidates cover the range closely" {
   periods = Detector(usual).candidates().map(candidate => candidate.period)
   expect 49.9 < periods[0] <= 50.0 and 300.0 <= periods[periods.size - 1] < 300.6
