@@ -23,6 +23,7 @@ import ./src/schedule { Schedule, beats_are_spaced, fine_bits, fine_per_tick }
 import ./src/search { Search }
 import ./src/tuning { is_in_range, uncertainty }
 import ./src/ticks { Period, max_period, max_time }
+import ./src/usual { Timetable }
 
 pub type Time = ticks.Time
 pub type MissedRun = missed.MissedRun
@@ -185,7 +186,7 @@ pub fn Detector.rhythm(self) -> Rhythm? {
   claim if @times.last() is some(latest) { @reports_best_fit(result, latest) }
 
   now = try @times.last()
-  @describe(try @best_fit(), now)
+  @describe(try @reported_fit(), now)
 }
 
 // The same, but as of a later time. Beats that have gone by since the latest event count as missed.
@@ -198,7 +199,7 @@ pub fn Detector.rhythm_at(self, now: Int) -> Rhythm? fails Refusal {
   claim if succeeds { @reports_best_fit(result, now) }
 
   time = checked_time(now, @times.last() else -max_time)
-  @describe(try @best_fit(), time)
+  @describe(try @reported_fit(), time)
 }
 
 // Lists every rhythm that the events keep, as of the latest one.
@@ -251,6 +252,20 @@ fn Detector.describe_in_full(self, fit: Fit, now: Time) -> ListedRhythm {
     events: fit.on_beat.map(time => Int(time)),
     missed_runs: missed_runs(fit, fit.first_beat() + rhythm.beats),
   }
+}
+
+// The best fit, with the nearest usual period that may take its place.
+fn Detector.reported_fit(self) -> Fit? {
+  claim (result is none) == (@best_fit() is none)
+  claim if result is some(fit) { @is_reportable(fit) }
+
+  estimate = try @best_fit()
+  @timetable().choices(estimate).first() else estimate
+}
+
+fn Detector.timetable(self) -> Timetable {
+  Settings { usual_periods, min_cycles, .. } = @settings
+  Timetable { periods: usual_periods, times: @times, search: @search, min_cycles }
 }
 
 // The winner is chosen before its cycles are counted. Otherwise a period that's still too young
@@ -559,7 +574,7 @@ spec fn Detector.describes(self, listed: ListedRhythm, fit: Fit, now: Int) -> Bo
 
 // The answer is the fit that `best_fit` chose, so its claims and `winning_fit`'s reach the caller.
 spec fn Detector.reports_best_fit(self, answer: Rhythm?, now: Int) -> Bool {
-  fit = @best_fit() else return answer is none
+  fit = @reported_fit() else return answer is none
   answer is some(rhythm) and @agrees_with(rhythm, fit.schedule, fit.first_beat(), now)
 }
 

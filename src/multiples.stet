@@ -149,7 +149,7 @@ pub spec fn is_measured(fit: Fit, times: [Time], search: Search) -> Bool {
 }
 
 // Returns the longest multiple that most of a fit's gaps keep to, at its best phase.
-fn stand_in(fit: Fit, times: [Time], search: Search, chance: Chance) -> Fit? {
+pub fn stand_in(fit: Fit, times: [Time], search: Search, chance: Chance) -> Fit? {
   proved require times.is_sorted() and is_measured(fit, times, search)
   claim if result is some(longer) {
     is_measured(longer, times, search) and longer.schedule.period > fit.schedule.period

@@ -1,0 +1,119 @@
+// Finds the usual periods that may take an estimate's place. They're only tried once a rhythm has
+// been found, so they're never evidence for one.
+
+import ./chance { Chance }
+import ./fit { Fit, measure }
+import ./multiples { is_measured, is_mostly_fraction, stand_in }
+import ./schedule { Hit, Schedule, fine_per_tick }
+import ./search { Search }
+import ./ticks { Period, Time }
+
+// The periods that the caller named, the stream, and what a rhythm in it has to meet.
+pub data Timetable { periods: [Int], times: [Time], search: Search, min_cycles: Int }
+
+// Returns the fits that may take this one's place, with the nearest period first.
+pub fn Timetable.choices(self, estimate: Fit) -> List<Fit> {
+  proved require @times.is_sorted() and is_measured(estimate, @times, @search)
+
+  Set.of(@periods)
+    .keys()
+    .filter(period => @search.shortest <= period <= @search.longest)
+    .filter_map(period => @at_period(estimate, period))
+    .sorted_by(fit => remoteness(fit.schedule, estimate.schedule))
+}
+
+// A multiple of a tuned period can be a few fine units off, which mustn't decide a tie.
+const precision = fine_per_tick >> 32
+
+// How far a period is from the estimate's. Of two that are as far, the shorter comes first.
+fn remoteness(usual: Schedule, estimate: Schedule) -> (i128, i128) {
+  (((usual.period - estimate.period).abs() + precision / 2) / precision, usual.period)
+}
+
+fn Timetable.at_period(self, estimate: Fit, period: Period) -> Fit? {
+  proved require @times.is_sorted() and is_measured(estimate, @times, @search)
+  proved require @search.shortest <= period <= @search.longest
+
+  if not @might_fit(estimate, period) { return none }
+
+  // The events that the estimate went by come first. But a beat may have others, and the estimate
+  // may have miscounted the cycles in an outage.
+  hits = estimate.schedule.hits(estimate.on_beat, @search.tolerance)
+  @centered_on(in_step(estimate.filled, period), period, estimate, hits)
+    else @centered_on(try tightest(hits, estimate.filled.size, period), period, estimate, hits)
+}
+
+// This rules out nearly every period, without a pass over the events. At each end of a gap, another
+// event may be twice the tolerance away, and the usual beat as far again as the tolerance.
+fn Timetable.might_fit(self, estimate: Fit, period: Period) -> Bool {
+  estimate.filled.all(hit => {
+    excess = (Int(hit.time) - estimate.filled[0].time).floor_mod(period)
+    min(excess, period - excess) <= 6 * @search.tolerance
+  })
+}
+
+// Measures the schedule that has a beat in the middle of a stretch. Returns none unless it fits the
+// estimate, whose hits are given, and keeps the rules of a rhythm.
+fn Timetable.centered_on(
+  self,
+  stretch: Stretch,
+  period: Period,
+  estimate: Fit,
+  hits: [Hit],
+) -> Fit? {
+  require @times.size > 0
+
+  if stretch.last - stretch.first > 2 * @search.tolerance { return none }
+
+  // Tuning takes an event to be in the middle of its tick, so an exact one doesn't widen a window.
+  middle = (stretch.first + (stretch.last - stretch.first) / 2).floor_mod(period)
+  schedule = Schedule {
+    start: middle * fine_per_tick + fine_per_tick / 2,
+    period: i128(period) * fine_per_tick,
+  }
+
+  kept = hits.filter(hit => schedule.hit(hit.time, @search.tolerance) is not none)
+  kept_beats = Set.of(kept.map(hit => hit.beat))
+  if not estimate.filled.all(hit => kept_beats.has(hit.beat)) { return none }
+
+  chance = Chance(@search, @times)
+  fit = try measure(schedule, @times, @search.tolerance, chance)
+  if fit.filled.size < estimate.filled.size or fit.age() < @min_cycles { return none }
+  if stand_in(fit, @times, @search, chance) is none { fit } else { none }
+}
+
+// A part of a usual period's cycle, which has an event from each of the estimate's filled beats.
+data Stretch { first: i128, last: i128 }
+
+// Returns the stretch that these hits cover, if their beats are the usual period's too.
+fn in_step(filled: [Hit], period: Period) -> Stretch {
+  require filled.size > 0
+
+  phases = filled.map(hit => i128(hit.time) - i128(hit.beat) * i128(period))
+  Stretch { first: phases.min() else never, last: phases.max() else never }
+}
+
+// Where an event falls in a usual period's cycle, and the estimate's beat that it's on.
+data Mark { phase: Int, beat: Int }
+
+// Returns the shortest stretch to have a hit from each of `beats` beats, if they're on that many.
+fn tightest(hits: [Hit], beats: Size, period: Period) -> Stretch? {
+  once = hits
+    .map(hit => Mark { phase: Int(hit.time).floor_mod(period), beat: hit.beat })
+    .sorted_by(mark => mark.phase)
+
+  // A stretch may run on into the next cycle.
+  marks = once + once.map(mark => Mark { ..mark, phase: mark.phase + period })
+
+  var stretches = List<Stretch>(), latest = Map<Int, Int>(), from = 0
+  for to, mark in marks {
+    // A stretch needn't begin with a mark whose beat comes up again.
+    latest[mark.beat] = to
+    while from < to and latest.get(marks[from].beat) != from { from += 1 }
+    if latest.size == beats {
+      stretches.push(Stretch { first: marks[from].phase, last: mark.phase })
+    }
+  }
+
+  stretches.min_by(stretch => stretch.last - stretch.first)
+}

@@ -1,0 +1,99 @@
+import random
+
+const small = Search { shortest: 40, longest: 70, tolerance: 4 }
+
+// The events on each of a fit's filled beats.
+fn events_by_beat(fit: Fit, tolerance: Int) -> List<List<Int>> {
+  hits = fit.schedule.hits(fit.on_beat, tolerance)
+  hits.chunks_by(hit => hit.beat).map(chunk => chunk.map(hit => Int(hit.time)))
+}
+
+// How late each of a beat's events is for a period at some phase, if that's within the tolerance.
+fn offsets(events: [Int], period: Int, phase: Int, tolerance: Int) -> List<Int> {
+  events
+    .map(time => (time - phase + tolerance).floor_mod(period) - tolerance)
+    .filter(offset => offset <= tolerance)
+}
+
+// Whether some choice of an event from each beat is as late at worst as it's early, or a tick more.
+fn is_centered(beats: [List<Int>]) -> Bool {
+  for early in 0..=small.tolerance {
+    for late in early..=early + 1 {
+      if beats.all(beat => beat.any(offset => -early <= offset <= late))
+          and beats.any(beat => beat.has(-early))
+          and beats.any(beat => beat.has(late)) {
+        return true
+      }
+    }
+  }
+
+  false
+}
+
+// No multiple is in the range, and two beats' events are too far apart to share a usual beat. So
+// nothing else stands in a period's way.
+test "the choices are the periods that trying every phase finds, each centered" (seed: u32) {
+  var rng = random.new(Int(seed)), events = List<Int>(), beat = -rng.below(20)
+  period = rng.between(50, 60)
+  estimated = Schedule.through(i128(rng.below(1000)) << 44, i128(period) * fine_per_tick)
+  for _ in 0..rng.between(2, 6) {
+    for _ in 0..rng.between(1, 4) { events.push(estimated.time_of(beat) + rng.between(-4, 4)) }
+    beat += if rng.chance(0.2) { rng.between(2, 60) } else { 1 }
+  }
+
+  times = events.sorted().filter_map(time => Time.of(time))
+  estimate = measure(estimated, times, small.tolerance, Chance(small, times)) else panic("it's on")
+  beats = events_by_beat(estimate, small.tolerance)
+
+  periods = List.filled_by(100, at => 101 - at)
+  fitting = periods.filter(usual => {
+    small.shortest <= usual <= small.longest
+      and List.filled_by(usual, phase => phase).any(phase => {
+        beats.all(each => not offsets(each, usual, phase, small.tolerance).is_empty())
+      })
+  })
+
+  choices = Timetable { periods, times, search: small, min_cycles: 1 }.choices(estimate)
+  expect choices.map(fit => fit.schedule.whole_period())
+    == fitting.sorted_by(usual => ((usual - period).abs(), usual))
+
+  for fit in choices {
+    (usual, phase) = (fit.schedule.whole_period(), fit.schedule.time_of(0))
+    expect is_centered(beats.map(each => offsets(each, usual, phase, small.tolerance)))
+  }
+}
+
+// Returns the usual periods that may replace a period whose beat 0 is at time 0.
+fn chosen(times: [Time], period: Period, periods: [Int], min_cycles: Int) -> List<Int> {
+  search = Search { shortest: 100, longest: 150, tolerance: 45 }
+  schedule = Schedule.through(0, i128(period) * fine_per_tick)
+  estimate = measure(schedule, times, search.tolerance, Chance(search, times)) else panic("it's on")
+  choices = Timetable { periods, times, search, min_cycles }.choices(estimate)
+  choices.map(fit => fit.schedule.whole_period())
+}
+
+test "a period that fits by putting two filled beats on one is no choice" {
+  expect chosen([-45, 145, 155, 345], 100, [130, 100], 1) == [100]
+}
+
+test "nor is one that leaves the rhythm too young" {
+  times: List<Time> = [0, 100, 1100, 1200]
+  expect chosen(times, 100, [110], 11) == [110]
+  expect chosen(times, 100, [110], 12) == []
+}
+
+test "a phase is centered on the events that fit, when the closest ones don't" {
+  times: List<Time> = [-1043, -1040, -983, -983, -982, -981]
+  schedule = Schedule.through(-1040 * fine_per_tick, 55 * fine_per_tick)
+  estimate = measure(schedule, times, small.tolerance, Chance(small, times)) else panic("it's on")
+  choices = Timetable { periods: [67], times, search: small, min_cycles: 1 }.choices(estimate)
+  expect choices.map(fit => fit.filled.map(hit => hit.offset)) == [[3, -2]]
+}
+
+test "an estimate's rounding error doesn't decide a tie" {
+  times: List<Time> = [0, 55, 110]
+  schedule = Schedule.through(0, 55 * fine_per_tick + each(-3, 3))
+  estimate = measure(schedule, times, small.tolerance, Chance(small, times)) else panic("it's on")
+  choices = Timetable { periods: [56, 54], times, search: small, min_cycles: 1 }.choices(estimate)
+  expect choices.map(fit => fit.schedule.whole_period()) == [54, 56]
+}
