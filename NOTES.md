@@ -58,4 +58,4 @@
 - One that fits takes the estimate's place, unless that would break a rule above. Of several, it's the nearest to the precise estimate that breaks none, and of two as near, the shorter. The odds aren't judged again.
 - So one that's outside the range is accepted as a setting, but never reported. Nor is a fraction of the rhythm, even if its multiple is just past `longest`.
 - The phase is halfway between the earliest and the latest of those events, rounded down to a tick. They're the closest to each of the estimate's beats, or if that won't do, the choice of one from each beat that lies closest together. No third choice is tried.
-- In the list, if two rhythms can't both have their usual periods and keep rule 9, the one whose estimate is listed first has its own.
+- In the list, if two rhythms can't both have their usual periods and keep rule 9, the one whose estimate would be listed first is tried first.

@@ -227,9 +227,10 @@ fn Detector.listing(self, now: Time) -> Listing {
 
   if @times.is_empty() { return Listing { rhythms: [], unrelated: [] } }
 
-  Settings { min_cycles, min_odds, .. } = @settings
+  Settings { min_cycles, min_odds, usual_periods, .. } = @settings
   chance = Chance(@search, @times)
-  fits = Stream { times: @times, chance, search: @search, min_cycles, min_odds }.list(@bands)
+  stream = Stream { times: @times, chance, search: @search, min_cycles, min_odds }
+  fits = stream.with_usual_periods(stream.list(@bands), usual_periods)
   prove every fit in fits { @is_reportable(fit) } by { is_no_fraction(fit, @times, @search) }
 
   answer = Listing {

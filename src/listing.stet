@@ -14,6 +14,7 @@ import ./schedule { Schedule }
 import ./search { Search }
 import ./ticks { Time }
 import ./tuning { Lead, is_in_range, tuning_reach }
+import ./usual { Timetable }
 
 // All of the events, how they look to chance, and what a rhythm among them has to meet.
 pub data Stream { times: [Time], chance: Chance, search: Search, min_cycles: Int, min_odds: Int }
@@ -251,6 +252,43 @@ fn Stream.only_looked_old(self, fit: Fit, all: [Fit]) -> Bool {
 
   not @has_own_cycles(fit, all)
     and 2 * fit.filled.count(hit => @is_unshared(hit.time, all)) > fit.filled.size
+}
+
+// Gives each listed fit the nearest usual period that leaves them all enough cycles of their own.
+pub fn Stream.with_usual_periods(self, estimates: [Fit], periods: [Int]) -> List<Fit> {
+  proved require @times.is_sorted() and @can_be_listed(estimates)
+  claim @can_be_listed(result)
+
+  timetable = Timetable { periods, times: @times, search: @search, min_cycles: @min_cycles }
+  ranked(@choose(estimates, estimates.map(estimate => timetable.choices(estimate))))
+}
+
+// Puts one of each estimate's choices in its place if it can, and prefers the earlier ones.
+fn Stream.choose(self, estimates: [Fit], take choices: List<List<Fit>>) -> List<Fit> {
+  nearest = List.filled_by(estimates.size, at => choices[at].first() else estimates[at])
+  if @all_have_own_cycles(nearest) { return nearest }
+
+  // One fit's change can make room for another's, so they're all tried again after each.
+  var fits = copy estimates
+  while @first_allowed(fits, choices) is some((at, choice)) {
+    fits[at] = choices[at][choice]
+    choices[at].truncate(choice)
+  }
+
+  fits
+}
+
+// Returns the first fit that can give way to one of its choices, and the first such choice.
+fn Stream.first_allowed(self, fits: [Fit], choices: [List<Fit>]) -> (Int, Int)? {
+  for at in 0..fits.size {
+    for choice, fit in choices[at] {
+      var all = copy fits
+      all[at] = fit
+      if @all_have_own_cycles(all) { return (at, choice) }
+    }
+  }
+
+  none
 }
 
 fn ranked(fits: [Fit]) -> List<Fit> {

@@ -1,6 +1,6 @@
 // Times and settings at their limits, and streams that make no sense.
 
-import rhythm { Settings }
+import rhythm { Detector, Rhythm, Settings }
 import ./listings { expect_rules, runs_of, summary }
 import ./streams { Stream, detector_of }
 
@@ -98,4 +98,30 @@ test "whatever is reported is true of the events" (
     expect times.any(time => rhythm.first_beat - tolerance <= time <= rhythm.first_beat + tolerance)
     expect rhythm.next.latest >= now and rhythm.next.expected <= now + longest + tolerance
   }
+
+  expect_naming_is_no_evidence(detector, times)
+}
+
+fn filled(found: Rhythm) -> Int { found.beats - found.missed }
+
+// Names the ends of the range, and some periods around each estimate.
+fn expect_naming_is_no_evidence(detector: Detector, times: [Int]) {
+  before = detector.rhythms().rhythms.map(listed => listed.rhythm)
+  around = before.flat_map(found => [found.period, found.period + 1, max(found.period / 2, 2)])
+  usual_periods = around + [detector.settings.shortest, detector.settings.longest, Int.max_value()]
+  named = detector_of(Settings { ..detector.settings, usual_periods }, times)
+
+  (single, estimate) = (named.rhythm_at(max_time), detector.rhythm_at(max_time))
+  expect (single is none) == (estimate is none)
+  if single is some(found) and estimate is some(was) and found != was {
+    expect usual_periods.has(found.period) and filled(found) >= filled(was)
+  }
+
+  listing = named.rhythms()
+  expect_rules(listing, named.settings, times)
+  after = listing.rhythms.map(listed => listed.rhythm)
+  expect after.size == before.size
+  expect after.all(found => before.has(found) or usual_periods.has(found.period))
+  counts = before.map(found => filled(found)).sorted()
+  for at, count in after.map(found => filled(found)).sorted() { expect count >= counts[at] }
 }

@@ -1,14 +1,19 @@
-// The periods that a caller names, and when the single answer is given one.
+// The periods that a caller names, and when a rhythm is given one.
 
-import rhythm { Rhythm, Settings }
-import ./listings { day, jobs }
+import random
+import rhythm { Detector, Listing, Rhythm, Settings }
+import ./listings { batch_listing, day, jobs, listing_of, runs_of, summary }
 import ./streams { Stream, beats, detector_of, rhythm_of }
 
 const week = 7 * day
 const quick = Settings { shortest: 100, longest: 5000, tolerance: 10 }
 
+// Returns the single answer, which has to be the whole list too.
 fn answer(settings: Settings, usual_periods: [Int], times: [Int]) -> Rhythm {
-  rhythm_of(Settings { ..settings, usual_periods }, times) else panic("there's a rhythm")
+  named = Settings { ..settings, usual_periods }
+  found = rhythm_of(named, times) else panic("there's a rhythm")
+  expect listing_of(named, times).rhythms.map(listed => listed.rhythm) == [found]
+  found
 }
 
 // The period, the first beat, the events, the missed beats, all the beats and when the next is due.
@@ -95,6 +100,84 @@ test "an event that the estimate missed can be the first beat" {
 
 test "naming a period doesn't make a rhythm of too few events" {
   settings = Settings { ..jobs, usual_periods: [day] }
-  expect rhythm_of(settings, [5, 1700, 1700, 900_000]) is none
-  expect rhythm_of(settings, beats(0, day, 4)) is none
+  times: List<Int> = if each(true, false) { [5, 1700, 1700, 900_000] } else { beats(0, day, 4) }
+  expect rhythm_of(settings, times) is none
+  expect listing_of(settings, times) == Listing { rhythms: [], unrelated: times }
+}
+
+fn weekdays() -> List<Int> {
+  List.filled_by(60, at => day * (7 * (at / 5) + at % 5) + (at % 5 - 2) * (2 * (at / 5) - 11))
+}
+
+test "a weekday job is five rhythms of exactly a week, which doesn't fit the single answer" {
+  settings = Settings { ..jobs, usual_periods: [week] }
+  expect summary(listing_of(settings, weekdays()))
+    == beats(0, day, 5).map(first => (week, first, 12, 0, 12))
+
+  single = rhythm_of(settings, weekdays()) else panic("it's daily")
+  expect (single.period, single.first_beat, single.missed, single.beats) == (day, 0, 22, 82)
+}
+
+test "a day fits each of those five, but would take the others' events" {
+  expect listing_of(Settings { ..jobs, usual_periods: [day] }, weekdays())
+    == listing_of(jobs, weekdays())
+}
+
+test "missed beats follow the usual period, also as of a later time" {
+  times = (beats(7171, 86_402, 14) + beats(7171, 86_402, 30)[16..] + [40_000]).sorted()
+  settings = Settings { ..jobs, usual_periods: [day] }
+  var detector = detector_of(settings, if each(true, false) { times } else { [] })
+  for time in times[detector.times.size..] { detector.add(time) }
+
+  (now, missed, next) = each((2_599_260, 2, 2_599_200), (2_599_261, 3, 2_685_600))
+  listing = detector.rhythms_at(now)
+  [listed] = listing.rhythms else panic("there's one rhythm")
+  expect numbers(listed.rhythm) == (day, 7200, 28, missed, 28 + missed, next)
+  expect runs_of(listed) == [(1_216_800, 2), (2_599_200, 1)][..missed - 1]
+  expect detector.rhythm_at(now) == listed.rhythm and listing.unrelated == [40_000]
+}
+
+test "one of two rhythms has a usual period, and the other keeps its estimate" {
+  settings = Settings { ..jobs, usual_periods: [day, 20_000] }
+  times = beats(7191, 86_402, 10) + beats(500, 20_011, 40)
+  listing = listing_of(settings, times)
+  expect listing.rhythms.map(listed => numbers(listed.rhythm))
+    == [(20_011, 500, 40, 0, 40, 800_940), (day, 7200, 10, 0, 10, 871_200)]
+  expect rhythm_of(settings, times) == listing.rhythms[0].rhythm and listing.unrelated == []
+}
+
+test "the list is in order of the first beats that it reports" {
+  times = beats(0, 86_412, 11) + beats(30, 20_011, 44)[1..]
+  expect summary(listing_of(Settings { ..jobs, usual_periods: [day] }, times))
+    == [(20_011, 30, 44, 0, 44), (day, 60, 11, 0, 11)]
+}
+
+test "a usual period isn't taken if it would leave another rhythm too few cycles of its own" {
+  plain = Settings { ..jobs, min_cycles: 7 }
+  named = Settings { ..plain, usual_periods: [day] }
+
+  // The second job only just spans 7 cycles, and its first event is on a beat of the usual day.
+  times = beats(0, 86_412, 11) + beats(110 - day, 50_021, 8)
+  expect listing_of(plain, times).rhythms.map(listed => listed.rhythm.period) == [50_021, 86_412]
+  expect listing_of(named, times) == listing_of(plain, times)
+
+  older = listing_of(named, times + [110 - day + 8 * 50_021])
+  expect older.rhythms.map(listed => listed.rhythm.period) == [day, 50_021]
+}
+
+test "jobs with jitter get their usual periods, and no rhythm comes or goes" {
+  var rng = random.new(each(0..12))
+  periods = [3000, 3600, 4000]
+  times = periods.flat_map(period => {
+    stream = Stream { period: F64(period), beats: 14, start: rng.below(3000), jitter: 5 }
+    Stream { ..stream, miss_rate: 0.1 }.times(rng.below(1000))
+  })
+
+  settings = Settings { ..quick, shortest: 1000 }
+  before = batch_listing(settings, times).rhythms
+  after =
+    batch_listing(Settings { ..settings, usual_periods: periods + [1000, 2000] }, times).rhythms
+  expect after.size == before.size
+  expect after.map(listed => listed.rhythm.precise_period).sorted_by(period => period)
+    == [3000.0, 3600.0, 4000.0]
 }
