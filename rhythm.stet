@@ -259,9 +259,14 @@ fn Detector.describe_in_full(self, fit: Fit, now: Time) -> ListedRhythm {
 fn Detector.reported_fit(self) -> Fit? {
   claim (result is none) == (@best_fit() is none)
   claim if result is some(fit) { @is_reportable(fit) }
+  claim if result is some(fit) and @best_fit() is some(estimate) {
+    identical(fit, estimate) or @timetable().may_replace(fit, estimate)
+  }
 
   estimate = try @best_fit()
-  @timetable().choices(estimate).first() else estimate
+  fit = @timetable().choices(estimate).first() else return estimate
+  proof is_no_fraction(fit, @times, @search)
+  fit
 }
 
 fn Detector.timetable(self) -> Timetable {
@@ -573,7 +578,8 @@ spec fn Detector.describes(self, listed: ListedRhythm, fit: Fit, now: Int) -> Bo
     and listed.events == fit.on_beat.map(time => Int(time))
 }
 
-// The answer is the fit that `best_fit` chose, so its claims and `winning_fit`'s reach the caller.
+// The answer is the fit that `reported_fit` chose, so its claims reach the caller, and through it
+// those of `best_fit` and `winning_fit`.
 spec fn Detector.reports_best_fit(self, answer: Rhythm?, now: Int) -> Bool {
   fit = @reported_fit() else return answer is none
   answer is some(rhythm) and @agrees_with(rhythm, fit.schedule, fit.first_beat(), now)

@@ -259,20 +259,54 @@ pub fn Stream.with_usual_periods(self, estimates: [Fit], periods: [Int]) -> List
   proved require @times.is_sorted() and @can_be_listed(estimates)
   claim @can_be_listed(result)
 
-  timetable = Timetable { periods, times: @times, search: @search, min_cycles: @min_cycles }
-  ranked(@choose(estimates, estimates.map(estimate => timetable.choices(estimate))))
+  // No rhythm comes or goes.
+  claim result.size == estimates.size
+  claim every fit in result {
+    any estimate in estimates { @stands_for(fit, estimate, periods) }
+  }
+
+  claim every estimate in estimates {
+    any fit in result { @stands_for(fit, estimate, periods) }
+  }
+
+  choices = estimates.map(estimate => @timetable(periods).choices(estimate))
+  fits = @choose(estimates, choices)
+  prove every at in 0..fits.size { @stands_for(fits[at], estimates[at], periods) }
+  prove every fit in fits { @is_old_and_whole(fit) }
+
+  all = ranked(fits)
+  prove every fit in fits { spans_cycles_alone(fit, all, @min_cycles, @search.tolerance) } by {
+    order_leaves_cycles_alone(fit, fits, all, @min_cycles, @search.tolerance)
+  }
+
+  all
+}
+
+fn Stream.timetable(self, periods: [Int]) -> Timetable {
+  Timetable { periods, times: @times, search: @search, min_cycles: @min_cycles }
 }
 
 // Puts one of each estimate's choices in its place if it can, and prefers the earlier ones.
-fn Stream.choose(self, estimates: [Fit], take choices: List<List<Fit>>) -> List<Fit> {
+fn Stream.choose(self, estimates: [Fit], choices: [List<Fit>]) -> List<Fit> {
+  proved require choices.size == estimates.size and @all_span_cycles_alone(estimates)
+  proved require @are_in_range(estimates) and every each in choices { @are_in_range(each) }
+  claim @all_span_cycles_alone(result) and are_chosen(result, estimates, choices)
+
   nearest = List.filled_by(estimates.size, at => choices[at].first() else estimates[at])
   if @all_have_own_cycles(nearest) { return nearest }
 
   // One fit's change can make room for another's, so they're all tried again after each.
-  var fits = copy estimates
-  while @first_allowed(fits, choices) is some((at, choice)) {
-    fits[at] = choices[at][choice]
-    choices[at].truncate(choice)
+  var fits = copy estimates, nearer = copy choices
+  while @first_allowed(fits, nearer) is some((at, choice)) {
+    invariant @all_span_cycles_alone(fits) and are_chosen(fits, estimates, choices)
+    invariant nearer.size == choices.size and every each in 0..nearer.size {
+      every fit in nearer[each] { is_among(fit, choices[each]) }
+    }
+
+    decreases nearer.sum(each => each.size)
+
+    fits = replaced(fits, at, nearer[at][choice])
+    nearer[at].truncate(choice)
   }
 
   fits
@@ -280,21 +314,37 @@ fn Stream.choose(self, estimates: [Fit], take choices: List<List<Fit>>) -> List<
 
 // Returns the first fit that can give way to one of its choices, and the first such choice.
 fn Stream.first_allowed(self, fits: [Fit], choices: [List<Fit>]) -> (Int, Int)? {
+  proved require choices.size == fits.size
+  proved require @are_in_range(fits) and every each in choices { @are_in_range(each) }
+  claim if result is some((at, choice)) {
+    0 <= at < fits.size
+      and 0 <= choice < choices[at].size
+      and @all_span_cycles_alone(replaced(fits, at, choices[at][choice]))
+  }
+
   for at in 0..fits.size {
     for choice, fit in choices[at] {
-      var all = copy fits
-      all[at] = fit
-      if @all_have_own_cycles(all) { return (at, choice) }
+      if @all_have_own_cycles(replaced(fits, at, fit)) { return (at, choice) }
     }
   }
 
   none
 }
 
+fn replaced(fits: [Fit], at: Int, fit: Fit) -> List<Fit> {
+  require 0 <= at < fits.size
+
+  var all = copy fits
+  all[at] = fit
+  all
+}
+
 fn ranked(fits: [Fit]) -> List<Fit> {
   claim are_ranked(result) and every fit in result {
     any other in fits { identical(fit, other) }
   }
+
+  claim is_permutation(result, fits)
 
   fits.sorted_by(fit => rank(fit))
 }
@@ -340,6 +390,21 @@ pub fn unrelated(fits: [Fit], times: [Time]) -> List<Time> {
   times.filter(time => not related.has(time))
 }
 
+proof fn order_leaves_cycles_alone(
+  fit: Fit,
+  before: [Fit],
+  after: [Fit],
+  cycles: Int,
+  tolerance: Int,
+) {
+  require is_permutation(after, before), spans_cycles_alone(fit, before, cycles, tolerance)
+  claim spans_cycles_alone(fit, after, cycles, tolerance)
+
+  prove every time in fit.on_beat {
+    holders(time, after, tolerance) == holders(time, before, tolerance)
+  }
+}
+
 // The claims above are written in terms of these definitions, which are never compiled.
 
 spec fn Stream.is_found(self, job: Job) -> Bool {
@@ -358,6 +423,26 @@ pub spec fn Stream.can_be_listed(self, fits: [Fit]) -> Bool {
   are_ranked(fits) and every fit in fits {
     @is_old_and_whole(fit) and spans_cycles_alone(fit, fits, @min_cycles, @search.tolerance)
   }
+}
+
+spec fn Stream.all_span_cycles_alone(self, fits: [Fit]) -> Bool {
+  every fit in fits {
+    spans_cycles_alone(fit, fits, @min_cycles, @search.tolerance)
+  }
+}
+
+pub spec fn Stream.stands_for(self, fit: Fit, estimate: Fit, periods: [Int]) -> Bool {
+  identical(fit, estimate) or @timetable(periods).may_replace(fit, estimate)
+}
+
+spec fn are_chosen(fits: [Fit], estimates: [Fit], choices: [List<Fit>]) -> Bool {
+  fits.size == estimates.size == choices.size and every at in 0..fits.size {
+    identical(fits[at], estimates[at]) or is_among(fits[at], choices[at])
+  }
+}
+
+spec fn is_among(fit: Fit, fits: [Fit]) -> Bool {
+  any other in fits { identical(fit, other) }
 }
 
 pub spec fn Stream.is_old_and_whole(self, fit: Fit) -> Bool {

@@ -125,6 +125,7 @@ pub fn Schedule.hits(self, times: [Time], reach: Int) -> List<Hit> {
   require 0 <= reach <= @widest_reach()
   claim every beat: Int { has_beat(result, beat) == @is_filled(beat, times, reach) }
   claim @has_hits(result)
+  claim every hit in result { times.has(hit.time) and @is_near(hit.beat, hit.time, reach) }
   claim result.map(hit => hit.time) == times.filter(time => @is_on_a_beat(time, reach))
   claim if times.is_sorted() {
     every at in 1..result.size { result[at - 1].beat <= result[at].beat }

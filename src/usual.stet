@@ -14,10 +14,11 @@ pub data Timetable { periods: [Int], times: [Time], search: Search, min_cycles: 
 // Returns the fits that may take this one's place, with the nearest period first.
 pub fn Timetable.choices(self, estimate: Fit) -> List<Fit> {
   proved require @times.is_sorted() and is_measured(estimate, @times, @search)
+  claim every fit in result { @may_replace(fit, estimate) }
+  claim if @periods.is_empty() { result.is_empty() }
 
   Set.of(@periods)
     .keys()
-    .filter(period => @search.shortest <= period <= @search.longest)
     .filter_map(period => @at_period(estimate, period))
     .sorted_by(fit => remoteness(fit.schedule, estimate.schedule))
 }
@@ -30,15 +31,17 @@ fn remoteness(usual: Schedule, estimate: Schedule) -> (i128, i128) {
   (((usual.period - estimate.period).abs() + precision / 2) / precision, usual.period)
 }
 
-fn Timetable.at_period(self, estimate: Fit, period: Period) -> Fit? {
+fn Timetable.at_period(self, estimate: Fit, period: Int) -> Fit? {
   proved require @times.is_sorted() and is_measured(estimate, @times, @search)
-  proved require @search.shortest <= period <= @search.longest
+  claim if result is some(fit) and @periods.has(period) { @may_replace(fit, estimate) }
 
+  if not (@search.shortest <= period <= @search.longest) { return none }
   if not @might_fit(estimate, period) { return none }
 
   // The events that the estimate went by come first. But a beat may have others, and the estimate
   // may have miscounted the cycles in an outage.
-  hits = estimate.schedule.hits(estimate.on_beat, @search.tolerance)
+  hits = estimate.schedule.hits(@times, @search.tolerance)
+  prove @are_hits_of(estimate, hits)
   @centered_on(in_step(estimate.filled, period), period, estimate, hits)
     else @centered_on(try tightest(hits, estimate.filled.size, period), period, estimate, hits)
 }
@@ -62,6 +65,9 @@ fn Timetable.centered_on(
   hits: [Hit],
 ) -> Fit? {
   require @times.size > 0
+  proved require @times.is_sorted() and @search.shortest <= period <= @search.longest
+  proved require @are_hits_of(estimate, hits)
+  claim if result is some(fit) and @periods.has(period) { @may_replace(fit, estimate) }
 
   if stretch.last - stretch.first > 2 * @search.tolerance { return none }
 
@@ -72,9 +78,7 @@ fn Timetable.centered_on(
     period: i128(period) * fine_per_tick,
   }
 
-  kept = hits.filter(hit => schedule.hit(hit.time, @search.tolerance) is not none)
-  kept_beats = Set.of(kept.map(hit => hit.beat))
-  if not estimate.filled.all(hit => kept_beats.has(hit.beat)) { return none }
+  if not @holds_each_beat(schedule, estimate, hits) { return none }
 
   chance = Chance(@search, @times)
   fit = try measure(schedule, @times, @search.tolerance, chance)
@@ -82,8 +86,25 @@ fn Timetable.centered_on(
   if stand_in(fit, @times, @search, chance) is none { fit } else { none }
 }
 
+fn Timetable.holds_each_beat(self, schedule: Schedule, estimate: Fit, hits: [Hit]) -> Bool {
+  proved require @search.tolerance <= schedule.widest_reach() and @are_hits_of(estimate, hits)
+  claim if result { @fits(schedule, estimate) }
+
+  var held = Set<Int>()
+  for hit in hits {
+    invariant every beat in held { @holds(schedule, estimate, beat) }
+
+    if schedule.hit(hit.time, @search.tolerance) is not none { held.add(hit.beat) }
+  }
+
+  estimate.filled.all(hit => held.has(hit.beat))
+}
+
 // A part of a usual period's cycle, which has an event from each of the estimate's filled beats.
-data Stretch { first: i128, last: i128 }
+data Stretch { first: Phase, last: Phase }
+
+// A time less some whole cycles.
+type Phase = i128 where -(1 << 123) <= it <= 1 << 123
 
 // Returns the stretch that these hits cover, if their beats are the usual period's too.
 fn in_step(filled: [Hit], period: Period) -> Stretch {
@@ -116,4 +137,41 @@ fn tightest(hits: [Hit], beats: Size, period: Period) -> Stretch? {
   }
 
   stretches.min_by(stretch => stretch.last - stretch.first)
+}
+
+// The claims above are written in terms of these definitions, which are never compiled.
+
+// A fit has exactly a named period that fits the estimate. It has as many filled beats, is old
+// enough, and is no fraction.
+pub spec fn Timetable.may_replace(self, fit: Fit, estimate: Fit) -> Bool {
+  opaque
+
+  (any period in @periods { fit.schedule.period == period * fine_per_tick })
+    and @fits(fit.schedule, estimate)
+    and is_measured(fit, @times, @search)
+    and fit.filled.size >= estimate.filled.size
+    and fit.full_cycles() >= @min_cycles
+    and not is_mostly_fraction(fit, @search)
+}
+
+// A schedule has a beat near an event from each of the estimate's filled beats.
+spec fn Timetable.fits(self, schedule: Schedule, estimate: Fit) -> Bool {
+  opaque
+
+  every filled in estimate.filled { @holds(schedule, estimate, filled.beat) }
+}
+
+spec fn Timetable.holds(self, schedule: Schedule, estimate: Fit, beat: Int) -> Bool {
+  opaque
+
+  any time in @times {
+    estimate.schedule.is_near(beat, time, @search.tolerance)
+      and schedule.is_on_a_beat(time, @search.tolerance)
+  }
+}
+
+spec fn Timetable.are_hits_of(self, fit: Fit, hits: [Hit]) -> Bool {
+  every hit in hits {
+    @times.has(hit.time) and fit.schedule.is_near(hit.beat, hit.time, @search.tolerance)
+  }
 }
