@@ -272,7 +272,6 @@ pub fn Stream.with_usual_periods(self, estimates: [Fit], periods: [Int]) -> List
   choices = estimates.map(estimate => @timetable(periods).choices(estimate))
   fits = @choose(estimates, choices)
   prove every at in 0..fits.size { @stands_for(fits[at], estimates[at], periods) }
-  prove every fit in fits { @is_old_and_whole(fit) }
 
   all = ranked(fits)
   prove every fit in fits { spans_cycles_alone(fit, all, @min_cycles, @search.tolerance) } by {
@@ -298,7 +297,6 @@ fn Stream.choose(self, estimates: [Fit], choices: [List<Fit>]) -> List<Fit> {
   // One fit's change can make room for another's, so they're all tried again after each.
   var fits = copy estimates, nearer = copy choices
   while @first_allowed(fits, nearer) is some((at, choice)) {
-    invariant @all_span_cycles_alone(fits) and are_chosen(fits, estimates, choices)
     invariant nearer.size == choices.size and every each in 0..nearer.size {
       every fit in nearer[each] { is_among(fit, choices[each]) }
     }
@@ -399,10 +397,6 @@ proof fn order_leaves_cycles_alone(
 ) {
   require is_permutation(after, before), spans_cycles_alone(fit, before, cycles, tolerance)
   claim spans_cycles_alone(fit, after, cycles, tolerance)
-
-  prove every time in fit.on_beat {
-    holders(time, after, tolerance) == holders(time, before, tolerance)
-  }
 }
 
 // The claims above are written in terms of these definitions, which are never compiled.

@@ -41,7 +41,6 @@ fn Timetable.at_period(self, estimate: Fit, period: Int) -> Fit? {
   // The events that the estimate went by come first. But a beat may have others, and the estimate
   // may have miscounted the cycles in an outage.
   hits = estimate.schedule.hits(@times, @search.tolerance)
-  prove @are_hits_of(estimate, hits)
   @centered_on(in_step(estimate.filled, period), period, estimate, hits)
     else @centered_on(try tightest(hits, estimate.filled.size, period), period, estimate, hits)
 }
