@@ -97,3 +97,9 @@ test "an estimate's rounding error doesn't decide a tie" {
   choices = Timetable { periods: [56, 54], times, search: small, min_cycles: 1 }.choices(estimate)
   expect choices.map(fit => fit.schedule.whole_period()) == [54, 56]
 }
+
+test "a straggler doesn't make a usual period old enough" {
+  times: List<Time> = [0, 100, 200, 20_000]
+  expect chosen(times, 100, [100], 2) == [100]
+  expect chosen(times, 100, [100], 3) == []
+}
