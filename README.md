@@ -34,6 +34,7 @@ Time is a whole number of ticks, less than 2^62 from zero. A tick can be a nanos
 | `min_cycles` | The full cycles that a rhythm's events have to span before it's claimed. The default is 4. |
 | `min_odds` | The odds needed against unrelated events doing as well. The default is 1000, for about one false alarm in 1000 streams or fewer. Asking after every event gives chance more tries. |
 | `clock_step` | The ticks from one reading of the clock to the next, rounded up. It has to be at least 1, which is the default, and less than `shortest`. |
+| `usual_periods` | Periods to report exactly, wherever one fits. Each has to be at least 2, and their order and repeats don't matter. There are none by default. |
 
 | Call | What it does |
 |-|-|
@@ -101,6 +102,37 @@ The list has these limits:
 - A rhythm has to stand out among the unrelated events, as it does for the single answer. Among some 70 of them for each beat, two rhythms of five were missed.
 - Each call searches afresh, and takes about as long as `add_all` for each rhythm that it finds or sets aside. With periods from an hour to eight days, five rhythms took under 2 s among 10,000 events (bench/list.stet), and 36 s among 200,000. A range of a million to one takes three or four times as long.
 
+### Usual periods
+A period is estimated from the events, so a weekly job with jitter often comes out a few seconds off. Name the periods in your timetable to get them exactly.
+
+```stet
+import local/rhythm { Detector, Settings }
+
+fn main() {
+  times = List.filled_by(12, week => 32_378 + 604_804 * week)
+  plain = Settings { shortest: 3600, longest: 691_200, tolerance: 60 }
+  named = Settings { ..plain, usual_periods: [86_400, 604_800] }
+
+  for settings in [plain, named] {
+    var detector = Detector(settings)
+    detector.add_all(times)
+    if detector.rhythm() is some(found) {
+      Console.print("every {found.period} from {found.first_beat}, next at {found.next.expected}")
+    }
+  }
+}
+```
+```text
+every 604804 from 32378, next at 7290026
+every 604800 from 32400, next at 7290000
+```
+
+A usual period *fits* a rhythm if, at some phase, it has a beat within the tolerance of an event from each of the rhythm's filled beats. Of those that fit, the nearest to the precise estimate takes its place, and of two as near, the shorter. `period` and `precise_period` are then exactly that, the phase is centered on those events, and the first beat, the events, the missed beats and the window follow. This goes for the single answer and for the list.
+- **Naming a period is no evidence.** It never adds a rhythm or takes one away.
+- **One that fits is passed over** if it's outside the range, is a fraction of the rhythm, fills fewer beats or spans under `min_cycles`. In the list, it also has to leave every rhythm enough cycles of its own.
+- **One event can keep it from fitting,** even an unrelated one that happens to fill a beat of the estimate. And a clock that really drifts goes back to its estimate, once it has drifted by over twice the tolerance.
+- **It needn't be close to the estimate.** If only a day is named, a weekly job stays weekly, unless stray events at the same time on other days make a fifth of the gaps odd. Name the week too.
+
 ### A coarse clock
 Set `clock_step` if your times come from a clock that moves by more than a tick at once, such as a poll or a camera's frames. It's 60 for a poll each minute in seconds, and 17 for 60 frames a second in milliseconds. Lining up with that clock is then no evidence of a rhythm, even if the times are up to two ticks off its steps. So a real rhythm may need a few more beats.
 
@@ -121,6 +153,8 @@ The top score wins, unless a shorter period holds all of its events and enough o
 A restart or a stray can make a fraction of the period win, by lying on its extra beats. So if more than four in five of the gaps between the winner's filled beats are whole cycles of one multiple that's in the range, the longest such multiple stands in its place, at its phase with the most evidence. It has to meet `min_cycles` and `min_odds` itself. Four in five is also the limit: once a fifth of the gaps are odd, you may get the fraction. A restart makes one odd gap and a stray between two beats makes two, so one stray exactly halfway can still halve a rhythm of six beats, though never one of eleven or more. And a job on Monday, Wednesday and Friday is reported as daily.
 
 The list takes the winner, splits it if it's a blend, sets its events aside, and folds the rest again, until nothing meets the odds. If the winner is only retries, just the first try of each group is kept. To find a blend's jobs it tries every multiple up to 256 times the period, and beyond that the 32 commonest distances between its events.
+
+Usual periods are tried last, on the rhythms that were found without them. Even 700,000 of them added only about 50 ms to a single answer among 10,000 events.
 
 A detector keeps every time, and about 0.5 MB for each octave. bench/main.stet gave these figures for periods from 10 seconds to an hour:
 
@@ -143,15 +177,17 @@ Any rhythm that `rhythm` or `rhythm_at` returns:
 - `missed` and `events_on_beat` are exact for that schedule. No beat before `first_beat` has an event, and a beat isn't called missed until its tolerance has run out.
 - Its first and last beats that have an event are at least `min_cycles` apart. So silence can't make it old enough. An unrelated event can, if it's on a beat of the schedule that won.
 - At most four in five of the gaps between its filled beats are whole cycles of any one multiple that's in the range, going by the period before it's rounded. So it's never an exact fraction of a period in the range that has the same events on its beats. Both hold whichever schedules were tried.
-- Of the schedules that were tried, have the same events and keep that limit themselves, none has fewer empty cycles.
+- Of the schedules that were tried, have the same events as the estimate and keep that limit themselves, none has fewer empty cycles than it. A usual period that takes its place may have more.
 - The window for the next event hasn't closed, is for a beat that has no event yet, and reaches at least the tolerance on each side. How much wider it gets is only tested.
-- The schedule that won is returned exactly when it's old enough without its stragglers, its score is at least the logarithm of `min_odds`, and it isn't taken for retries. Which schedules get tried, how they score, which events the winner is chosen to hold, and which events are stragglers or retries, is only tested.
+- There's an answer exactly when the schedule that won is old enough without its stragglers, its score is at least the logarithm of `min_odds`, and it isn't taken for retries. Which schedules get tried, how they score, which events the winner is chosen to hold, and which events are stragglers or retries, is only tested.
+- The answer is that schedule, or else one whose period is exactly a usual one, which fits it and fills at least as many beats. The fit is checked on every call, and a period that fails is passed over.
 
 Any list that `rhythms` or `rhythms_at` returns:
 - The first four points above, and the one on the window, hold of each of its rhythms. They're in order of first beat, and then of period.
 - A rhythm lists exactly the events on its schedule's beats, and the unrelated events are exactly those that no rhythm lists. Both keep the stream's order and its repeats.
 - A beat is in one of a rhythm's runs exactly when it has no event, and is from the first beat up to the next. That the runs are in order and unbroken is only tested.
 - Each rhythm has two events that no other lists, whose beats are at least `min_cycles` apart.
+- Applying the usual periods leaves as many rhythms as were found. Each is an estimate, or has a usual period that fits one and fills at least as many beats, and no estimate is left out.
 - `rhythms_at` refuses exactly the times that `add` would.
 
 An empty list would meet those, so which rhythms get listed is only tested.
@@ -172,5 +208,6 @@ Tuning works out its corrections in floats, and `to_fine` panics if one isn't a 
 - That a period wins over a fraction in the cases that the proof leaves out: when unrelated events on the fraction's beats make a fifth of its gaps or more, when the fraction has gained or lost a beat in an outage, or when the period is at the very end of the range, and the fraction's exact multiple is just outside it.
 - That unrelated events are seldom called a rhythm. `min_odds` is an estimate, which is checked against odds that were worked out by hand, and on thousands of random streams. It doesn't hold for a coarse clock whose step is neither given nor noticed. For retries it's looser: the tests allow one false alarm in 20, and a few groups that are crowded within 50 of their gaps get about one in 10.
 - That the list finds every rhythm, judges each one's odds without the stronger ones' events and late runs, leaves out young ones and their fractions, and lists noise, retries and coarse clocks about as seldom as the single answer does. The choice of a blend's phases is compared with a slow model.
+- That a usual period is taken wherever it can be, that it's the nearest, and that its phase is centered. Those are compared with a slow model that tries every phase. Also that naming periods leaves the estimates alone, and that a straggler doesn't make a usual period old enough.
 - That the first candidates are closely spaced, and that the finer ones follow the rhythm.
 - The conversions to floats: that `precise_period` is still in the range and next to `period`, that a candidate's `period` is the one that it was folded at, and `missed_share()`.
