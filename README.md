@@ -172,25 +172,27 @@ The events:
 - Every candidate's histogram counts each accepted event exactly once, in the bin for its phase.
 - Every period in the range always has a candidate within about a factor of two of it, however long the stream.
 
-Any rhythm that `rhythm` or `rhythm_at` returns:
-- Its `period`, `precise_period`, `first_beat` and `next.expected` come from one steady schedule, whose period is in the range that was asked for, as `period` is.
+Every rhythm that you get, as the single answer or in the list:
+- Its `period`, `precise_period`, `first_beat` and `next.expected` come from one steady schedule. That schedule's period and `period` are both in the range that you asked for.
 - `missed` and `events_on_beat` are exact for that schedule. No beat before `first_beat` has an event, and a beat isn't called missed until its tolerance has run out.
-- Its first and last beats that have an event are at least `min_cycles` apart. So silence can't make it old enough. An unrelated event can, if it's on a beat of the schedule that won.
-- At most four in five of the gaps between its filled beats are whole cycles of any one multiple that's in the range, going by the period before it's rounded. So it's never an exact fraction of a period in the range that has the same events on its beats. Both hold whichever schedules were tried.
-- Of the schedules that were tried, have the same events as the estimate and keep that limit themselves, none has fewer empty cycles than it. A usual period that takes its place may have more.
+- Its first and last filled beats are at least `min_cycles` apart. So silence can't make it old enough, though an unrelated event on one of its beats can.
+- It isn't a mere fraction of a longer period in the range. That is, at most four in five of the gaps between its filled beats are whole cycles of any one multiple of its unrounded period that's in the range.
 - The window for the next event hasn't closed, is for a beat that has no event yet, and reaches at least the tolerance on each side. How much wider it gets is only tested.
-- There's an answer exactly when the schedule that won is old enough without its stragglers, its score is at least the logarithm of `min_odds`, and it isn't taken for retries. Which schedules get tried, how they score, which events the winner is chosen to hold, and which events are stragglers or retries, is only tested.
-- The answer is that schedule, or else one whose period is exactly a usual one, which fits it and fills at least as many beats. The fit is checked on every call, and a period that fails is passed over.
 
-Any list that `rhythms` or `rhythms_at` returns:
-- The first four points above, and the one on the window, hold of each of its rhythms. They're in order of first beat, and then of period.
+The single answer, from `rhythm` or `rhythm_at`:
+- There's an answer exactly when the *estimate*, which is the schedule that won, is old enough without its stragglers, scores at least the logarithm of `min_odds`, and isn't taken for retries. The scores, and which events are stragglers or retries, are only tested.
+- If another schedule that was tried holds the same events as the estimate, and isn't a mere fraction, it leaves at least as many cycles empty.
+- The answer is the estimate, or else has exactly a usual period that fits it and fills at least as many beats. The fit is checked on every call, and a period that fails is passed over. One that passes may be far from the estimate, and leave many more cycles empty.
+
+The list, from `rhythms` or `rhythms_at`:
+- Its rhythms are in order of first beat, and then of period.
 - A rhythm lists exactly the events on its schedule's beats, and the unrelated events are exactly those that no rhythm lists. Both keep the stream's order and its repeats.
-- A beat is in one of a rhythm's runs exactly when it has no event, and is from the first beat up to the next. That the runs are in order and unbroken is only tested.
-- Each rhythm has two events that no other lists, whose beats are at least `min_cycles` apart.
-- Applying the usual periods leaves as many rhythms as were found. Each is an estimate, or has a usual period that fits one and fills at least as many beats, and no estimate is left out.
+- A rhythm's runs hold exactly its beats that have no event, from the first beat up to the next. That the runs are in order and unbroken is only tested.
+- Each rhythm has two events that no other lists, whose beats are at least `min_cycles` apart. This is checked on every call, and a rhythm that would break it is left out.
+- The step that applies usual periods adds and drops no rhythm, and each one keeps its estimate or gets a usual period that fits, as above. That the list you get is that step's whole result, for the periods that you named, is only tested.
 - `rhythms_at` refuses exactly the times that `add` would.
 
-An empty list would meet those, so which rhythms get listed is only tested.
+None of this proves that a schedule is the true one. Never finding a rhythm would meet these rules, and so would reporting a multiple of a job's period, or listing one job twice. Which schedules get tried, which wins and which get listed is only tested.
 
 Every call, as long as memory lasts:
 - It ends, no sum overflows and no index is out of range, even at the limits of time.
