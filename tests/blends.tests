@@ -1,10 +1,9 @@
 // Jobs that share a period, or a fraction of their periods, and so blend in the single answer.
 
 import rhythm { Settings }
-import ./listings { batch_listing, day, jobs, listing_of, runs_of, summary }
+import ./listings { batch_listing, day, hour, jobs, listing_of, runs_of, summary }
 import ./streams { Stream, beats, rhythm_of }
 
-const hour = 3600
 const week = 7 * day
 
 test "two nightly jobs are two rhythms, though the single answer is still their blend" {

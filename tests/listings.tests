@@ -1,8 +1,9 @@
 // Lists the rhythms in a test's streams, and checks the rules that hold of every list.
 
-import rhythm { Detector, ListedRhythm, Listing, Settings }
+import rhythm { Detector, ListedRhythm, Listing, Rhythm, Settings }
 import ./streams { detector_of }
 
+pub const hour = 3600
 pub const day = 86_400
 pub const jobs = Settings { shortest: 3600, longest: 8 * day, tolerance: 60 }
 
@@ -20,6 +21,30 @@ pub fn batch_listing(settings: Settings, times: [Int]) -> Listing {
   listing = detector_of(settings, sorted).rhythms()
   expect_rules(listing, settings, sorted)
   listing
+}
+
+pub type Adding = singly | as_a_batch
+
+// Sorts the times, and returns their single answer and their list.
+pub fn answers(settings: Settings, times: [Int], adding: Adding) -> (Rhythm?, Listing) {
+  sorted = times.sorted()
+  var detector = Detector(settings)
+  match adding {
+    :singly => for time in sorted { detector.add(time) }
+    :as_a_batch => detector.add_all(sorted)
+  }
+
+  listing = detector.rhythms()
+  expect_rules(listing, settings, sorted)
+  (detector.rhythm(), listing)
+}
+
+// Returns the single answer, which has to be the whole list too.
+pub fn only_rhythm(settings: Settings, times: [Int], adding: Adding) -> Rhythm {
+  (single, listing) = answers(settings, times, adding)
+  found = single else panic("there's a rhythm")
+  expect listing.rhythms.map(listed => listed.rhythm) == [found]
+  found
 }
 
 // Each rhythm's period, its first beat, its number of events, its missed beats and all its beats.

@@ -33,6 +33,17 @@ pub fn beats(first: Int, period: Int, count: Int) -> List<Int> {
   List.filled_by(count, beat => first + period * beat)
 }
 
+// The numbers that the tickets' cases draw, starting from `seed`.
+pub fn draws(seed: Int, count: Int) -> List<Int> {
+  var drawn = seed, all = List<Int>()
+  for _ in 0..count {
+    drawn = 48_271 * drawn % 2_147_483_647
+    all.push(drawn)
+  }
+
+  all
+}
+
 pub fn detector_of(settings: Settings, times: [Int]) -> Detector {
   var detector = Detector(settings)
   detector.add_all(times)
