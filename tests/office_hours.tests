@@ -1,7 +1,9 @@
 // Unrelated events that crowd into the same hours, and the jobs among them.
 
+import random
+import rhythm { Settings }
 import ./listings { Adding, answers, day, hour, jobs, only_rhythm }
-import ./streams { beats, draws }
+import ./streams { Stream, beats, draws }
 
 fn a_year_at_the_office() -> List<Int> {
   drawn = draws(1, 25 * 365)
@@ -21,4 +23,66 @@ test "a daily job among them is the only rhythm" {
 
   found = only_rhythm(jobs, a_year_at_the_office() + beats(10 * hour, day, 365), each(Adding.all))
   expect (found.period, found.missed, found.beats) == (day, 0, 365)
+}
+
+// Events at random times between the same hours of each day.
+data Office { days: Int, per_day: Int, opens: Int, open_for: Int, has_weekends: Bool }
+
+fn draw_office(edit rng: random.Rng) -> Office {
+  // Hours that just overlap a fraction of a day, such as 8 and a bit, crowd at that fraction too.
+  whole_hours = hour * [1, 2, 3, 4, 6, 8, 12][rng.below(7)]
+  (days, per_day) = [(365, 1), (365, 5), (120, 25), (30, 100)][rng.below(4)]
+  Office {
+    days,
+    per_day,
+    opens: rng.below(day),
+    open_for: whole_hours + if rng.chance(0.5) { rng.below(900) } else { 0 },
+    has_weekends: rng.chance(0.5),
+  }
+}
+
+fn Office.times(self, edit rng: random.Rng) -> List<Int> {
+  open_days = beats(0, 1, @days).filter(date => not (@has_weekends and date % 7 >= 5))
+  open_days.flat_map(date => {
+    List.filled_by(@per_day, _ => day * date + @opens + rng.below(@open_for))
+  })
+}
+
+test "whatever hours unrelated events keep, they're called a rhythm at most once in 20" {
+  set_time_limit(120s)
+
+  // The times are from a fine clock, or one whose step is guessed, or one whose step is given.
+  (step, clock_step) = each((1, 1), (60, 1), (60, 60))
+  var rng = random.new(step + clock_step), alarms = 0
+  for _ in 0..20 {
+    times = draw_office(edit rng).times(edit rng).map(time => time.round_down(step))
+    (single, listing) = answers(Settings { ..jobs, clock_step }, times, :as_a_batch)
+    if single is not none or not listing.rhythms.is_empty() { alarms += 1 }
+  }
+
+  expect alarms <= 20 / 20
+}
+
+test "a job in or outside those hours is their only rhythm" {
+  set_time_limit(120s)
+
+  (period, start) = each((day, 2 * hour), (day, 9 * hour), (day, 13 * hour), (100_003, 0))
+  var rng = random.new(start)
+  has_weekends = each(true, false)
+  office = Office { days: 120, per_day: 25, opens: 9 * hour, open_for: 8 * hour, has_weekends }
+  job = Stream { period: F64(period), beats: (120 * day).ceil_div(period), start, jitter: 20 }
+  found = only_rhythm(jobs, office.times(edit rng) + job.times(start), :as_a_batch)
+  expect (found.period, found.missed) == (period, 0)
+}
+
+test "jobs that follow each other closely are no crowd" {
+  set_time_limit(120s)
+
+  (apart, jitter, nights) = each((120, 0, 30), (900, 0, 30), (300, 20, 6))
+  times = beats(2 * hour, apart, 12).flat_map(start => {
+    Stream { period: F64(day), beats: nights, start, jitter }.times(start)
+  })
+
+  (_, listing) = answers(jobs, times, :as_a_batch)
+  expect listing.rhythms.map(listed => listed.events.size) == List.filled(12, nights)
 }
