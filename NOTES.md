@@ -10,7 +10,7 @@
 4. The period that I get is in the range that I asked for.
 5. A beat is only called missed if its time has passed and no event came within the tolerance of it.
 6. The window for the next event is never one that has already closed.
-7. Unrelated events are hardly ever called a rhythm, even if they're retried, or come from a coarse clock whose step I gave. Retries that look like a rhythm by themselves may be called one: five even tries by default, or a few groups that line up within 16 of their gaps.
+7. Unrelated events are hardly ever called a rhythm, even if they keep office hours, are retried, or come from a coarse clock whose step I gave. Retries that look like a rhythm by themselves may be called one: five even tries by default, or a few groups that line up within 16 of their gaps.
 8. I never get a period when more than four in five of the gaps between its filled beats are whole cycles of one multiple of it that's in my range.
 9. No rhythm is listed on the strength of another's events. The events that it shares with no other listed rhythm span `min_cycles`.
 10. Every event is listed under each rhythm whose beat it's on, or else as unrelated. Every beat before a rhythm's next, from its first, has one of its events or is in one of its runs, never both.
@@ -35,6 +35,8 @@
 - Pairs of events that recur at a long, steady period in the range are usually given that period, as a job and its retry, and not the gap inside each pair.
 - A true period outside the range may be reported as a fraction or a multiple that's inside it.
 - If every gap between events is a multiple of some step below `shortest`, that step is taken to be the clock's, and lining up with it is no evidence of a rhythm. That holds whatever `clock_step` is.
+- A beat that's inside a crowd is judged against that crowd, and not against the stream as a whole. It's in one if most of the seven windows to one side of it are much busier than the rest of the stream, where a window is twice the tolerance. So a job whose own jitter is many times the tolerance is a crowd too.
+- A window that has the same number of events on over two beats in three belongs to other jobs, and is no part of a crowd.
 - The candidates may be refined as a stream grows, so `candidates()` needn't give the same periods twice.
 - On a long stream, a rhythm that begins late may go unnoticed until the number of events has grown by half. So `add` and `add_all` can differ on a faint rhythm.
 - The window for the next event may already be open, so its `earliest` can be in the past.

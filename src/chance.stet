@@ -2,6 +2,7 @@
 // events so close to its beats.
 
 import math
+import ./flanks { Flanks, slots_per_side }
 import ./runs { without_stragglers }
 import ./schedule { Hit, Schedule, max_beat }
 import ./search { Search }
@@ -12,7 +13,7 @@ pub type Chance {
   search: Search,
   first: Time,
   last: Time,
-  events: Size,
+  times: List<Time>,
   grain: Grain,
   windows: List<Window>,
 } where windows.size > 0
@@ -67,7 +68,7 @@ fn with_grain(search: Search, times: [Time], least: Grain) -> Chance {
     })
   }
 
-  Chance { search, first, last, events: times.size, grain, windows }
+  Chance { search, first, last, times: copy times, grain, windows }
 }
 
 // The ticks by which a coarse clock's readings may be to either side of its steps.
@@ -93,13 +94,19 @@ fn clock_grain(gaps: [Int], search: Search) -> Int {
 // Estimates the logarithm of the odds against chance doing this well at any period and phase.
 // `closest` has the closest event to each beat that was filled.
 pub fn Chance.score(self, schedule: Schedule, closest: [Hit]) -> F64 {
-  beats = schedule.first_beat_from(@last + @search.tolerance + 1)
-    - schedule.first_beat_from(@first - @search.tolerance)
-  range = (F64(@search.longest) / F64(@search.shortest)).ln()
   evidence = without_stragglers(closest, schedule.first_beat_from(@last))
 
+  // A crowd only lowers a score, so most schedules are spared the pass that looks for one.
+  at_best = @score_in(@windows, schedule, evidence)
+  if at_best > 0.0 { @score_in(@windows_at(schedule), schedule, evidence) } else { at_best }
+}
+
+fn Chance.score_in(self, windows: [Window], schedule: Schedule, evidence: [Hit]) -> F64 {
+  beats = @beats_of(schedule)
+  range = (F64(@search.longest) / F64(@search.shortest)).ln()
+
   var best = -F64.infinity()
-  for window in @windows {
+  for window in windows {
     filled = evidence.count(hit => hit.offset.abs() <= window.reach)
     if filled == 0 { break }
 
@@ -112,10 +119,46 @@ pub fn Chance.score(self, schedule: Schedule, closest: [Hit]) -> F64 {
   best
 }
 
+fn Chance.beats_of(self, schedule: Schedule) -> Int {
+  schedule.first_beat_from(@last + @search.tolerance + 1)
+    - schedule.first_beat_from(@first - @search.tolerance)
+}
+
+// The windows as they are at a schedule's beats, which are easier to hit if they're in a crowd.
+fn Chance.windows_at(self, schedule: Schedule) -> List<Window> {
+  claim result.size == @windows.size
+
+  (widest, beats) = (@windows[0], @beats_of(schedule))
+  expected = F64(beats) * widest.coverage
+
+  // A few events over many beats may only show as a crowd in wider slots.
+  is_sparse = expected < 1.0 and beats >= 20
+
+  var windows = copy @windows
+  for scale in [1.0, 4.0].first_items(if is_sparse { 2 } else { 1 }) {
+    flanks = Flanks(schedule, @times, beats, scale * widest.width)
+    slots = scale * F64(slots_per_side)
+    if not is_crowd(slots * flanks.filled(widest.width), slots * expected) { continue }
+
+    for edit window in windows {
+      window.coverage = max(window.coverage, flanks.filled(window.width) / F64(beats))
+    }
+  }
+
+  windows
+}
+
+// Whether luck would give so many events less than once in 1000 tries, by Chernoff's bound.
+fn is_crowd(found: F64, expected: F64) -> Bool {
+  found > expected and found * (found / expected).ln() - found + expected >= 1000.0.ln()
+}
+
 // The logarithm of the odds against so many events being on a schedule's beats, out of those that
 // are left when `explained` of them are set aside.
 pub fn Chance.score_of_rest(self, schedule: Schedule, on_beat: Size, explained: Size) -> F64 {
-  surprise(on_beat, @events - explained, @windows[0].width / schedule.period_in_ticks())
+  crowding = @windows_at(schedule)[0].coverage / @windows[0].coverage
+  share = crowding * @windows[0].width / schedule.period_in_ticks()
+  surprise(on_beat, @times.size - explained, share)
 }
 
 // How far a gap can be from its true length, when the events at both ends are on their beats.
