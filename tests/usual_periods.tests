@@ -2,7 +2,7 @@
 
 import random
 import rhythm { Detector, Listing, Rhythm, Settings }
-import ./listings { batch_listing, day, jobs, listing_of, runs_of, summary }
+import ./listings { batch_listing, day, hour, jobs, listing_of, runs_of, summary }
 import ./streams { Stream, beats, detector_of, rhythm_of }
 
 const week = 7 * day
@@ -187,4 +187,28 @@ test "a day replaces a week if strays make a fifth of its gaps odd, unless a wee
   expect answer(jobs, [], times).period == week
   expect answer(jobs, [day], times).period == day
   expect answer(jobs, [day, week], times).period == week
+}
+
+const in_days = Settings { shortest: 7, longest: 92, tolerance: 3 }
+const payments = [0, 31, 60, 91, 121, 152, 182, 213, 244, 274, 305, 335]
+
+test "a week doesn't replace a month, though it has a beat near every day" {
+  monthly = answer(in_days, [7], payments)
+  expect monthly == answer(in_days, [], payments) and monthly.precise_period.is_near(30.44, 0.05)
+  expect numbers(monthly) == (30, 0, 12, 0, 12, 365)
+
+  thirty = answer(in_days, [7, 30], payments)
+  expect numbers(thirty) == (30, 2, 12, 0, 12, 362) and thirty.precise_period == 30.0
+}
+
+test "nor does it replace eight days" {
+  expect numbers(answer(in_days, [7], beats(0, 8, 30))) == (8, 0, 30, 0, 30, 240)
+}
+
+test "a stray or two don't make a slow job hourly" {
+  weekly = answer(jobs, [hour], beats(0, week, 10) + [1_832_400])
+  expect numbers(weekly) == (week, 0, 10, 0, 10, 6_048_000)
+
+  times = beats(0, 2 * day, 12) + [5 * hour, 7 * day + 11 * hour]
+  expect numbers(answer(jobs, [hour, day, week], times)) == (2 * day, 0, 12, 0, 12, 2_073_600)
 }
