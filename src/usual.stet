@@ -140,12 +140,14 @@ fn tightest(hits: [Hit], beats: Size, period: Period) -> Stretch? {
 
 // The claims above are written in terms of these definitions, which are never compiled.
 
-// A fit has exactly a named period that fits the estimate. It has as many filled beats, is old
-// enough, and is no fraction.
+// A fit has exactly a named period that fits the estimate, and is within a twentieth of it but for
+// the estimate's rounding error. It has as many filled beats, is old enough, and is no fraction.
 pub spec fn Timetable.may_replace(self, fit: Fit, estimate: Fit) -> Bool {
   opaque
 
   (any period in @periods { fit.schedule.period == period * fine_per_tick })
+    and 19 * estimate.schedule.period <= 20 * (fit.schedule.period + precision)
+    and 20 * (fit.schedule.period - precision) <= 21 * estimate.schedule.period
     and @fits(fit.schedule, estimate)
     and is_measured(fit, @times, @search)
     and fit.filled.size >= estimate.filled.size
