@@ -1,7 +1,7 @@
 # Notes
 
 ## Open questions about the spec
-- **Should a usual period have to be close to the estimate?** It doesn't, since the ticket wants one wherever it can be done. Rules 2 and 8 keep a day from replacing a week. But if unrelated events fall at the job's time on other days, and make a fifth of the daily gaps odd, those rules allow it, as two such events do among a dozen weekly runs. Naming the week as well avoids that, as it's nearer.
+None.
 
 ## Rules that must always hold
 1. Every candidate's histogram counts each accepted event exactly once, and a refused event changes nothing. An event is refused if it's out of range, or before the previous one. Two may share a time.
@@ -17,6 +17,7 @@
 11. Rules 2 to 8 hold of each listed rhythm, as they do of the single answer.
 12. Naming usual periods is no evidence. It never adds a rhythm or takes one away, and with none named, every answer is the estimate.
 13. A rhythm that's given a usual period has at least as many filled beats as it had.
+14. A usual period that I get is within a twentieth of the estimate that it replaced.
 
 ## Other rules that a user would notice
 - A detector forgets nothing. The single answer is one steady rhythm over the whole stream: of two, the one with more evidence, or a blend. After a restart at another phase, it may be the old phase, with every beat since counted as missed.
@@ -58,6 +59,6 @@
 ### Usual periods
 - A usual period fits a rhythm if, at some phase, it has a beat within the tolerance of an event from each of the rhythm's filled beats. That can be any of a beat's events, and the two needn't count the same cycles between them.
 - One that fits takes the estimate's place, unless that would break a rule above. Of several, it's the nearest to the precise estimate that breaks none, and of two as near, the shorter. The odds aren't judged again.
-- So one that's outside the range is accepted as a setting, but never reported. Nor is a fraction of the rhythm, even if its multiple is just past `longest`.
+- So one that's outside the range is accepted as a setting, but never reported. One that's exactly a twentieth from the precise estimate may be, and the estimate's rounding error of 2^-32 of a tick doesn't count against it.
 - The phase is halfway between the earliest and the latest of those events, rounded down to a tick. They're the closest to each of the estimate's beats, or if those don't fit, lose a filled beat or break rule 2, 3 or 8, the choice of one from each beat that lies closest together. No other phase is tried, even to keep rule 9.
 - In the list, if two rhythms can't both have their usual periods and keep rule 9, the one whose estimate would be listed first is tried first.

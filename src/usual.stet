@@ -23,7 +23,7 @@ pub fn Timetable.choices(self, estimate: Fit) -> List<Fit> {
     .sorted_by(fit => remoteness(fit.schedule, estimate.schedule))
 }
 
-// A multiple of a tuned period can be a few fine units off, which mustn't decide a tie.
+// A multiple of a tuned period can be a few fine units off, which mustn't decide a close call.
 const precision = fine_per_tick >> 32
 
 // How far a period is from the estimate's. Of two that are as far, the shorter comes first.
@@ -36,13 +36,18 @@ fn Timetable.at_period(self, estimate: Fit, period: Int) -> Fit? {
   claim if result is some(fit) and @periods.has(period) { @may_replace(fit, estimate) }
 
   if not (@search.shortest <= period <= @search.longest) { return none }
-  if not @might_fit(estimate, period) { return none }
+  if not is_close(period, estimate.schedule) or not @might_fit(estimate, period) { return none }
 
   // The events that the estimate went by come first. But a beat may have others, and the estimate
   // may have miscounted the cycles in an outage.
   hits = estimate.schedule.hits(@times, @search.tolerance)
   @centered_on(in_step(estimate.filled, period), period, estimate, hits)
     else @centered_on(try tightest(hits, estimate.filled.size, period), period, estimate, hits)
+}
+
+// A period that's short enough has a beat near almost any event, so it's not enough that it fits.
+fn is_close(period: Period, estimate: Schedule) -> Bool {
+  20 * ((i128(period) * fine_per_tick - estimate.period).abs() - precision) <= estimate.period
 }
 
 // This rules out nearly every period, without a pass over the events. At each end of a gap, another
@@ -65,7 +70,7 @@ fn Timetable.centered_on(
 ) -> Fit? {
   require @times.size > 0
   proved require @times.is_sorted() and @search.shortest <= period <= @search.longest
-  proved require @are_hits_of(estimate, hits)
+  proved require is_close(period, estimate.schedule) and @are_hits_of(estimate, hits)
   claim if result is some(fit) and @periods.has(period) { @may_replace(fit, estimate) }
 
   if stretch.last - stretch.first > 2 * @search.tolerance { return none }

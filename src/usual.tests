@@ -48,6 +48,7 @@ test "the choices are the periods that trying every phase finds, each centered" 
   periods = List.filled_by(100, at => 101 - at)
   fitting = periods.filter(usual => {
     small.shortest <= usual <= small.longest
+      and 20 * (usual - period).abs() <= period
       and List.filled_by(usual, phase => phase).any(phase => {
         beats.all(each => not offsets(each, usual, phase, small.tolerance).is_empty())
       })
@@ -73,20 +74,24 @@ fn chosen(times: [Time], period: Period, periods: [Int], min_cycles: Int) -> Lis
 }
 
 test "a period that fits by putting two filled beats on one is no choice" {
-  expect chosen([-45, 145, 155, 345], 100, [130, 100], 1) == [100]
+  expect chosen([45, 145, 155, 255], 100, [105, 100], 1) == [100]
 }
 
 test "nor is one that leaves the rhythm too young" {
-  times: List<Time> = [0, 100, 1100, 1200]
-  expect chosen(times, 100, [110], 11) == [110]
-  expect chosen(times, 100, [110], 12) == []
+  times: List<Time> = [0, 100, 1000, 1100, 2100, 2200]
+  expect chosen(times, 100, [105], 21) == [105]
+  expect chosen(times, 100, [105], 22) == []
+}
+
+test "a period may differ from the estimate by just a twentieth" {
+  expect chosen([0, 120, 240], 120, [113, 114, 126, 127], 1) == [114, 126]
 }
 
 test "a phase is centered on the events that fit, when the closest ones don't" {
-  times: List<Time> = [-1043, -1040, -983, -983, -982, -981]
+  times: List<Time> = [-1043, -1040, -765, -765, -764, -763]
   schedule = Schedule.through(-1040 * fine_per_tick, 55 * fine_per_tick)
   estimate = measure(schedule, times, small.tolerance, Chance(small, times)) else panic("it's on")
-  choices = Timetable { periods: [67], times, search: small, min_cycles: 1 }.choices(estimate)
+  choices = Timetable { periods: [57], times, search: small, min_cycles: 1 }.choices(estimate)
   expect choices.map(fit => fit.filled.map(hit => hit.offset)) == [[3, -2]]
 }
 

@@ -182,10 +182,10 @@ test "jobs with jitter get their usual periods, and no rhythm comes or goes" {
     == [3000.0, 3600.0, 4000.0]
 }
 
-test "a day replaces a week if strays make a fifth of its gaps odd, unless a week is named too" {
+test "a day doesn't replace a week, even if strays make a fifth of its gaps odd" {
   times = beats(0, week, 12) + [3 * week + day, 8 * week + 3 * day]
   expect answer(jobs, [], times).period == week
-  expect answer(jobs, [day], times).period == day
+  expect answer(jobs, [day], times).period == week
   expect answer(jobs, [day, week], times).period == week
 }
 
