@@ -1,7 +1,8 @@
 // A job that starts late, when the candidates have already been chosen for the events before it.
 
+import random
 import ./listings { Adding, answers, day, jobs, only_rhythm }
-import ./streams { beats, draws }
+import ./streams { Stream, beats, draws }
 
 fn late_start(seed: Int) -> List<Int> {
   draws(seed, 3000).map(drawn => drawn % (365 * day)) + beats(335 * day, 14_400, 180)
@@ -22,4 +23,24 @@ test "whatever the strays, a batch finds that job, and adding singly finds it or
   (single, listing) = answers(jobs, times, :singly)
   expect listing.rhythms.map(listed => listed.rhythm) == if single is some(r) { [r] } else { [] }
   expect (single?.period else 14_400) == 14_400
+}
+
+test "any job that starts late gets its own period or nothing" {
+  set_time_limit(120s)
+
+  var rng = random.new(each(0..16))
+  period = [3600, 7200, rng.between(3600, 20_000)][rng.below(3)]
+  (span, count) = (day * [90, 180][rng.below(2)], rng.between(60, 200))
+  job = Stream {
+    period: F64(period),
+    beats: count,
+    start: span - period * count,
+    jitter: rng.below(30),
+    miss_rate: 0.3 * rng.float(),
+  }
+
+  strays = List.filled_by(800, _ => rng.below(span))
+  (single, listing) = answers(jobs, strays + job.times(period), :singly)
+  expect (single?.period else period) == period
+  expect listing.rhythms.size <= 1 and listing.rhythms.all(each => each.rhythm.period == period)
 }
