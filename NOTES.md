@@ -39,7 +39,7 @@ None.
 - A beat that's inside a crowd is judged against that crowd, and not against the stream as a whole. It's in one if most of the seven windows to one side of it are much busier than the rest of the stream, where a window is twice the tolerance. So a job whose own jitter is many times the tolerance is a crowd too.
 - A window that has the same number of events on over two beats in three belongs to other jobs, and is no part of a crowd.
 - The candidates may be refined as a stream grows, so `candidates()` needn't give the same periods twice.
-- On a long stream, a rhythm that begins late may go unnoticed until the number of events has grown by half. So `add` and `add_all` can differ on a faint rhythm.
+- On a long stream, a rhythm that begins late may go unnoticed until the number of events has grown by half. So `add` may give nothing where `add_all` finds it, but doesn't give a multiple of its period in its place.
 - The window for the next event may already be open, so its `earliest` can be in the past.
 
 ### The list

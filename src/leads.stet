@@ -2,15 +2,16 @@
 
 import ./chance { Chance }
 import ./fit { Fit, measure, winner }
+import ./fractions { fraction }
 import ./multiples { is_measured, multiples }
 import ./schedule { Schedule }
 import ./search { Search }
 import ./ticks { Time }
 import ./tuning { Lead, is_in_range, tune }
 
-// A multiple that takes the lead may be a fraction too, so its own multiples are tried in turn. The
-// lead seldom changes even twice.
-const rounds_of_multiples = 4
+// The leader's multiples and its likeliest fraction are tried against it. If one takes the lead,
+// its own are tried in turn. The lead seldom changes even twice.
+const rounds_of_rivals = 4
 
 // Returns every fit that was tried.
 pub fn follow(leads: [Lead], times: [Time], search: Search, chance: Chance) -> List<Fit> {
@@ -20,14 +21,15 @@ pub fn follow(leads: [Lead], times: [Time], search: Search, chance: Chance) -> L
 
   var fits = measure_all(leads.flat_map(lead => tune(lead, search, times)), times, search, chance)
   var previous: Schedule? = none
-  for _ in 0..rounds_of_multiples {
+  for _ in 0..rounds_of_rivals {
     invariant every fit in fits { is_measured(fit, times, search) }
 
     leader = winner(fits, chance) else return []
     if leader.schedule == previous { break }
     previous = leader.schedule
     longer = multiples(leader.schedule, leader.filled, search)
-    fits.append(measure_all(longer, times, search, chance))
+    shorter = fraction(leader, times, search, chance).map(lead => tune(lead, search, times)) else []
+    fits.append(measure_all(longer + shorter, times, search, chance))
   }
 
   fits

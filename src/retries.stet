@@ -74,7 +74,7 @@ fn groups_among(times: [Time], gap: Int, chance: Chance) -> (Size, Bool) {
   (count, chance.score_of_gap(followed.size, times.size) >= 1000.0.ln())
 }
 
-fn has_near(times: [Time], wanted: i128, reach: Int) -> Bool {
+pub fn has_near(times: [Time], wanted: i128, reach: Int) -> Bool {
   proved require wanted.abs() <= 1 << 64
 
   at = times.partition_point(time => time < wanted - reach)

@@ -1,0 +1,53 @@
+// The candidates that a stream has settled on may suit a multiple of a new job's period, and not
+// the period itself. So that the multiple doesn't win unopposed, the time between its beats is
+// probed.
+
+import ./chance { Chance }
+import ./fit { Fit }
+import ./retries { has_near }
+import ./schedule { Schedule, fine_per_tick }
+import ./search { Search }
+import ./ticks { Time }
+import ./tuning { Lead, tuning_reach }
+
+// Returns a lead for the fraction of a fit's period that the events between its beats keep best, if
+// they fill over a quarter of its other beats, and more than chance would.
+pub fn fraction(fit: Fit, times: [Time], search: Search, chance: Chance) -> Lead? {
+  (period, shortest) = (fit.schedule.period, i128(search.shortest) * fine_per_tick)
+  reach = tuning_reach(search)
+
+  // The period is only an estimate, so a fraction may seem to be just short of the range. And there
+  // are too few events to fill a quarter of a very short one's beats.
+  in_range = (period + i128(reach) * fine_per_tick) / shortest
+  largest = Int(min(in_range, i128(4 * times.size / fit.filled.size)))
+
+  var best: Int? = none, most = 0.0
+  for factor in 2..=largest {
+    found = filled_between(fit, factor, times, chance.gap_reach())
+    if 4 * found <= fit.filled.size or chance.score_of_gap(found, fit.filled.size) < 1000.0.ln() {
+      continue
+    }
+
+    // Half the right factor finds as many, and twice it finds half as many.
+    merit = F64(factor) * F64(found).powi(2)
+    if merit > most { (best, most) = (factor, merit) }
+  }
+
+  middle = fit.filled[fit.filled.size / 2]
+  through = (i128(middle.time) - middle.offset) * fine_per_tick
+  Lead { schedule: Schedule.through(through, max(period / try best, shortest)), reach }
+}
+
+// Tries one of a fraction's beats after each filled beat, and counts those that have an event.
+fn filled_between(fit: Fit, factor: Int, times: [Time], reach: Int) -> Size {
+  require factor >= 2
+
+  step = fit.schedule.period / factor
+  var found = 0
+  for at, hit in fit.filled {
+    ahead = 1 + at % (factor - 1)
+    if has_near(times, i128(hit.time) + step * ahead / fine_per_tick, reach) { found += 1 }
+  }
+
+  found
+}
