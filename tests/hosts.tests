@@ -1,8 +1,9 @@
 // A job with several events on each beat, as when it runs on several hosts.
 
+import random
 import rhythm { Settings }
 import ./listings { Adding, answers, day, jobs, only_rhythm, summary }
-import ./streams { beats }
+import ./streams { Stream, beats }
 
 const two_hosts = [
   (40, 0),
@@ -41,4 +42,55 @@ test "so are two that are always 70 apart" {
 test "but jobs that are 150 apart stay separate" {
   (_, listing) = answers(jobs, beats(7125, day, 30) + beats(7275, day, 30), each(Adding.all))
   expect summary(listing) == [(day, 7125, 30, 0, 30), (day, 7275, 30, 0, 30)]
+}
+
+// Each host keeps a time of its own, and has whatever is left of `reach` as its jitter.
+fn on_hosts(job: Stream, hosts: Int, reach: Int, edit rng: random.Rng) -> List<Int> {
+  bias = if rng.chance(0.5) { 0 } else { rng.below(reach + 1) }
+  beats(0, 1, hosts).flat_map(_ => {
+    start = job.start + rng.between(-bias, bias)
+    Stream { ..job, start, jitter: reach - bias }.times(rng.below(1 << 30))
+  })
+}
+
+test "events that are all within the tolerance of one schedule are one rhythm, named or not" {
+  set_time_limit(120s)
+
+  var rng = random.new(each(0..40))
+  period = [3600, day, rng.between(3600, 8 * day)][rng.below(3)]
+  job = Stream { period: F64(period), beats: rng.between(10, 60), start: rng.below(period) }
+  times = on_hosts(job, rng.between(2, 10), rng.between(30, 60), edit rng)
+
+  estimate = only_rhythm(jobs, times, :as_a_batch)
+  expect (estimate.events_on_beat, estimate.missed, estimate.beats) == (times.size, 0, job.beats)
+
+  named = only_rhythm(Settings { ..jobs, usual_periods: [period] }, times, :as_a_batch)
+  expect (named.precise_period, named.events_on_beat, named.missed) == (job.period, times.size, 0)
+}
+
+test "also among strays, and beside another such job" {
+  set_time_limit(120s)
+
+  var rng = random.new(each(0..10))
+  nightly = [7200, 18_000].map(start => {
+    on_hosts(Stream { period: F64(day), beats: 60, start, miss_rate: 0.1 }, 3, 50, edit rng)
+  })
+
+  strays = List.filled_by(300, _ => rng.below(60 * day))
+  (_, listing) = answers(jobs, nightly.flat_map(times => times) + strays, :as_a_batch)
+  expect listing.rhythms.size == 2
+  for times in nightly {
+    expect listing.rhythms.any(listed => times.all(time => listed.events.has(time)))
+  }
+}
+
+test "two exact jobs are one rhythm up to just twice the tolerance apart" {
+  (apart, count) = each((61, 1), (120, 1), (121, 2))
+  (_, listing) = answers(jobs, beats(0, day, 30) + beats(apart, day, 30), :as_a_batch)
+  expect listing.rhythms.map(listed => listed.events.size) == List.filled(count, 60 / count)
+}
+
+test "a stray beside a beat doesn't move the schedule" {
+  found = only_rhythm(jobs, beats(0, day, 30) + [9 * day + 100], :as_a_batch)
+  expect (found.first_beat, found.events_on_beat) == (0, 30)
 }
