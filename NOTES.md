@@ -24,9 +24,10 @@ None.
 - While the best rhythm is too young, there's no single answer, not even a fraction of it or a weaker rhythm.
 - A rhythm that has stopped is still reported, with a growing share of missed beats.
 - Several events on one beat fill it once. An unrelated event that lands on a beat fills it too.
+- If a rhythm's beats have several events within twice the tolerance, its schedule is moved to hold as many as it can. It takes two such beats, more than strays would make, and either over two in five of its beats or more than there are events elsewhere. It stays where it is if that would leave out over one in twenty, and more than strays would be. The odds are those of the tighter schedule.
 - A straggler is a lone event that's before or after the rest of a rhythm by over twice its length, and by over 16 of its usual gaps. It adds no cycles toward `min_cycles`. It doesn't move the schedule or count as evidence either, unless it's within 16 cycles of the latest event, since the rhythm may be resuming.
 - A straggler that's on a beat before the rest is the first beat. One event exactly 1000 cycles before 20 steady beats gives 999 of 1020 missed.
-- A tighter schedule may call a beat missed that a looser one would fill. With a tolerance of 10, the times 10, 3001, 6005, 9006, 11993, 14992, 17990 and 21009 get a period of 2997 with one beat missed, though 3000 misses none.
+- With one event to a beat, a tighter schedule may call a beat missed that a looser one would fill. With a tolerance of 10, the times 10, 3001, 6005, 9006, 11993, 14992, 17990 and 21009 get a period of 2997 with one beat missed, though 3000 misses none.
 - The longer a stream spans, the more evidence a rhythm needs. So one event from long ago can put off the answer by a few beats.
 - A multiple that's estimated as just past `longest` still stands in for its fraction, as `longest`, if that fills as many beats.
 - A period wins over a tighter multiple if it fills the beats in between at least a quarter as often, and chance would do that less than once in 1000 tries. Rule 8 outranks this.
@@ -60,5 +61,5 @@ None.
 - A usual period fits a rhythm if, at some phase, it has a beat within the tolerance of an event from each of the rhythm's filled beats. That can be any of a beat's events, and the two needn't count the same cycles between them.
 - One that fits takes the estimate's place, unless that would break a rule above. Of several, it's the nearest to the precise estimate that breaks none, and of two as near, the shorter. The odds aren't judged again.
 - So one that's outside the range is accepted as a setting, but never reported. One that's exactly a twentieth from the precise estimate may be, and the estimate's rounding error of 2^-32 of a tick doesn't count against it.
-- The phase is halfway between the earliest and the latest of those events, rounded down to a tick. They're the closest to each of the estimate's beats, or if those don't fit, lose a filled beat or break rule 2, 3 or 8, the choice of one from each beat that lies closest together. No other phase is tried, even to keep rule 9.
+- The phase is halfway between the earliest and the latest of those events, rounded down to a tick. They're the closest to each of the estimate's beats, or if those don't fit, lose a filled beat or break rule 2, 3 or 8, the choice of one from each beat that lies closest together. If another phase keeps more of the estimate's events, it's centered on the most that one can keep. No other phase is tried, even to keep rule 9.
 - In the list, if two rhythms can't both have their usual periods and keep rule 9, the one whose estimate would be listed first is tried first.

@@ -12,6 +12,7 @@ must only panic explicitly
 
 import ./src/band { Band }
 import ./src/chance { Chance }
+import ./src/clusters { gathered }
 import ./src/fit { Fit, filled_beats_are_bounded, filled_beats_are_counted, winner }
 import ./src/histogram { Histogram, Rate, bin_count }
 import ./src/leads { follow }
@@ -315,7 +316,8 @@ fn Detector.winning_fit(self) -> Fit? {
   if @times.is_empty() { return none }
 
   (fits, chance) = (@fits(), Chance(@search, @times))
-  fit = whole(try winner(fits, chance), fits, @times, @search, chance)
+  tight = whole(try winner(fits, chance), fits, @times, @search, chance)
+  fit = whole(gathered(tight, @times, @search, chance) else tight, fits, @times, @search, chance)
   proof if fit.full_cycles() > 0 { is_no_fraction(fit, @times, @search) }
   fit
 }

@@ -154,10 +154,16 @@ fn is_crowd(found: F64, expected: F64) -> Bool {
 }
 
 // The logarithm of the odds against so many events being on a schedule's beats, out of those that
-// are left when `explained` of them are set aside.
-pub fn Chance.score_of_rest(self, schedule: Schedule, on_beat: Size, explained: Size) -> F64 {
+// are left when `explained` of them are set aside. Each beat takes in this many `windows`.
+pub fn Chance.score_of_rest(
+  self,
+  schedule: Schedule,
+  on_beat: Size,
+  explained: Size,
+  windows: F64 = 1.0,
+) -> F64 {
   crowding = @windows_at(schedule)[0].coverage / @windows[0].coverage
-  share = crowding * @windows[0].width / schedule.period_in_ticks()
+  share = windows * crowding * @windows[0].width / schedule.period_in_ticks()
   surprise(on_beat, @times.size - explained, share)
 }
 

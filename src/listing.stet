@@ -3,6 +3,7 @@
 
 import ./band { Band }
 import ./chance { Chance }
+import ./clusters { gathered }
 import ./fit { Fit, measure, winner }
 import ./leads { follow }
 import ./missed { is_late_run, late_tolerances }
@@ -63,13 +64,16 @@ fn Stream.consider(self, job: Job, edit listed: List<Fit>, edit rest: Rest) {
   proved require @times.is_sorted() and @is_found(job) and @can_be_listed(listed)
   claim @can_be_listed(listed)
 
+  if rest.times.is_empty() { return }
+
+  own = gathered(job.fit, rest.times, @search, @chance.among(rest.times, rest.taken)) else job.fit
   if @holds_up(job, rest.times)
-      and @in_full(job.fit.schedule) is some(fit)
+      and @in_full(own.schedule) is some(fit)
       and @admit(edit listed, fit) {
     @set_aside_late_runs(fit, edit rest)
   }
 
-  @set_aside(job.fit, edit rest)
+  @set_aside(own, edit rest)
 }
 
 fn Stream.set_aside(self, fit: Fit, edit rest: Rest) {

@@ -122,16 +122,41 @@ fn settle(start: Schedule, search: Search, times: [Time]) -> List<Schedule> {
     if points.size < 2 { break }
 
     allowed = slopes(current, search)
-    averaged = corrected(current, least_squares(points, allowed), search)
+    average = corrected(current, least_squares(points, allowed), search)
     if round == rounds {
       // The steadiest estimate goes first, so that it wins a tie.
-      proposals = [averaged, corrected(current, minimax(points, allowed), search)] + proposals
+      proposals = [average, corrected(current, minimax(points, allowed), search)] + proposals
     }
 
-    current = averaged
+    current = average
   }
 
   proposals
+}
+
+// Returns the schedule that's fitted to these hits by least squares, if they're on several beats.
+pub fn averaged(schedule: Schedule, hits: [Hit], search: Search) -> Schedule? {
+  proved require schedule.has_hits(hits)
+  claim if result is some(fitted) { is_in_range(fitted, search) }
+
+  if not are_on_several_beats(hits) { return none }
+  corrected(schedule, least_squares(to_points(schedule, hits), slopes(schedule, search)), search)
+}
+
+// Returns the schedules whose worst miss of these hits is smallest, at this period and at any.
+pub fn enclosing(schedule: Schedule, hits: [Hit], search: Search) -> List<Schedule> {
+  proved require schedule.has_hits(hits)
+  claim every fitted in result { is_in_range(fitted, search) }
+
+  if not are_on_several_beats(hits) { return [] }
+  points = to_points(schedule, hits)
+  level = minimax(points, Slopes { low: 0.0, high: 0.0 })
+  tilted = minimax(points, slopes(schedule, search))
+  [corrected(schedule, level, search), corrected(schedule, tilted, search)]
+}
+
+fn are_on_several_beats(hits: [Hit]) -> Bool {
+  hits.size >= 2 and hits[0].beat != hits[hits.size - 1].beat
 }
 
 // How many ticks a tuned schedule may be off by at some beat, which is three standard errors. It's

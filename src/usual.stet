@@ -3,9 +3,10 @@
 
 import ./chance { Chance }
 import ./fit { Fit, measure }
+import ./line { densest }
 import ./multiples { is_measured, is_mostly_fraction, stand_in }
 import ./schedule { Hit, Schedule, fine_per_tick }
-import ./search { Search }
+import ./search { Search, Tolerance }
 import ./ticks { Period, Time }
 
 // The periods that the caller named, the stream, and what a rhythm in it has to meet.
@@ -41,8 +42,19 @@ fn Timetable.at_period(self, estimate: Fit, period: Int) -> Fit? {
   // The events that the estimate went by come first. But a beat may have others, and the estimate
   // may have miscounted the cycles in an outage.
   hits = estimate.schedule.hits(@times, @search.tolerance)
-  @centered_on(in_step(estimate.filled, period), period, estimate, hits)
-    else @centered_on(try tightest(hits, estimate.filled.size, period), period, estimate, hits)
+  fit = try (@centered_on(in_step(estimate.filled, period), period, estimate, hits)
+    else @centered_on(try tightest(hits, estimate.filled.size, period), period, estimate, hits))
+
+  // That phase only suits one event from each beat, and another may keep more of the rest.
+  stretch = fullest(hits, period, @search.tolerance) else return fit
+  fuller = @centered_on(stretch, period, estimate, hits) else return fit
+  if @kept(fuller, hits) > @kept(fit, hits) { fuller } else { fit }
+}
+
+fn Timetable.kept(self, fit: Fit, hits: [Hit]) -> Size {
+  proved require is_measured(fit, @times, @search)
+
+  hits.count(hit => fit.schedule.hit(hit.time, @search.tolerance) is not none)
 }
 
 // A period that's short enough has a beat near almost any event, so it's not enough that it fits.
@@ -121,15 +133,24 @@ fn in_step(filled: [Hit], period: Period) -> Stretch {
 // Where an event falls in a usual period's cycle, and the estimate's beat that it's on.
 data Mark { phase: Int, beat: Int }
 
-// Returns the shortest stretch to have a hit from each of `beats` beats, if they're on that many.
-fn tightest(hits: [Hit], beats: Size, period: Period) -> Stretch? {
+// Returns the marks of two cycles in order, since a stretch may run on into the second.
+fn marks_of(hits: [Hit], period: Period) -> List<Mark> {
   once = hits
     .map(hit => Mark { phase: Int(hit.time).floor_mod(period), beat: hit.beat })
     .sorted_by(mark => mark.phase)
 
-  // A stretch may run on into the next cycle.
-  marks = once + once.map(mark => Mark { ..mark, phase: mark.phase + period })
+  once + once.map(mark => Mark { ..mark, phase: mark.phase + period })
+}
 
+// Returns the stretch that has the most hits, of those that are within the tolerance of one phase.
+fn fullest(hits: [Hit], period: Period, tolerance: Tolerance) -> Stretch? {
+  (first, last) = try densest(marks_of(hits, period).map(mark => mark.phase), 2 * tolerance)
+  Stretch { first, last }
+}
+
+// Returns the shortest stretch to have a hit from each of `beats` beats, if they're on that many.
+fn tightest(hits: [Hit], beats: Size, period: Period) -> Stretch? {
+  marks = marks_of(hits, period)
   var stretches = List<Stretch>(), latest = Map<Int, Int>(), from = 0
   for to, mark in marks {
     // A stretch needn't begin with a mark whose beat comes up again.

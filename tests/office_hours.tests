@@ -78,11 +78,13 @@ test "a job in or outside those hours is their only rhythm" {
 test "jobs that follow each other closely are no crowd" {
   set_time_limit(120s)
 
-  (apart, jitter, nights) = each((120, 0, 30), (900, 0, 30), (300, 20, 6))
+  // Those that are just twice the tolerance apart are listed in pairs.
+  (apart, jitter, nights, count) = each((120, 0, 30, 6), (900, 0, 30, 12), (300, 20, 6, 12))
   times = beats(2 * hour, apart, 12).flat_map(start => {
     Stream { period: F64(day), beats: nights, start, jitter }.times(start)
   })
 
   (_, listing) = answers(jobs, times, :as_a_batch)
-  expect listing.rhythms.map(listed => listed.events.size) == List.filled(12, nights)
+  expect listing.rhythms.map(listed => listed.events.size)
+    == List.filled(count, 12 * nights / count)
 }
