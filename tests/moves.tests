@@ -1,8 +1,9 @@
 // A job that's moved to another time, and so has several steady spells.
 
-import rhythm { Listing }
-import ./listings { Adding, answers, hour, jobs }
-import ./streams { beats, draws }
+import random
+import rhythm { Listing, Settings }
+import ./listings { Adding, answers, day, hour, jobs, only_rhythm }
+import ./streams { Stream, beats, draws }
 
 // Hourly runs that are each of `delays` late in turn, for `length` runs at a time.
 fn spells(delays: [Int], length: Int) -> List<Int> {
@@ -49,4 +50,66 @@ test "nor a multiple of one, when it has jitter" {
   listing = listing_of_hourly(times, each(Adding.all))
   expect listing.rhythms.map(each => (each.rhythm.period, each.events.size))
     == List.filled(4, (hour, 100))
+}
+
+// Each is on a multiple of `step`, and at least four minutes from the others.
+fn draw_delays(count: Int, step: Int, edit rng: random.Rng) -> List<Int> {
+  var delays = List<Int>()
+  while delays.size < count {
+    delay = rng.below(hour).round_down(step)
+    if delays.all(other => 240 <= (delay - other).abs() <= hour - 240) { delays.push(delay) }
+  }
+
+  delays
+}
+
+test "however a job is moved, each spell is listed once, at its period and with all its runs" {
+  set_time_limit(120s)
+
+  var rng = random.new(each(0..60))
+  period = [hour, hour, day][rng.below(3)]
+  (count, step) = [(2, 1800), (3, 900), (5, 300), (5, 60), (4, 1)][rng.below(5)]
+  (jitter, miss_rate) = (20 * rng.below(2), 0.1 * F64(rng.below(2)))
+
+  var runs = List<List<Int>>(), start = 0
+  for delay in draw_delays(count, step, edit rng) {
+    length = rng.between(60, 150)
+    spell = Stream { period: F64(period), beats: length, start: start + delay, jitter, miss_rate }
+    runs.push(spell.times(start))
+    start += length * period
+  }
+
+  (single, listing) = answers(jobs, runs.flat_map(times => times), :as_a_batch)
+  expect single?.period == period
+  expect listing.rhythms.map(listed => listed.rhythm.period) == List.filled(count, period)
+  expect listing.rhythms.map(listed => listed.events) == runs
+}
+
+test "an exact job keeps its period and all its runs, however little it's moved" {
+  set_time_limit(120s)
+
+  (delay, count) = each((7, 1), (50, 1), (120, 1), (121, 2), (180, 2), (-180, 2), (240, 2))
+  listing = listing_of_hourly(spells([0, delay], each(30, 100)), :as_a_batch)
+  expect listing.rhythms.map(listed => listed.rhythm.precise_period) == List.filled(count, 3600.0)
+}
+
+test "or if it's moved on by the same amount again and again" {
+  listing = listing_of_hourly(spells(beats(0, each(150, 300), 5), 100), :as_a_batch)
+  expect listing.rhythms.map(each => (each.rhythm.period, each.events.size))
+    == List.filled(5, (hour, 100))
+}
+
+test "a job that only wanders within its tolerance hasn't been moved" {
+  // One falls behind each day and catches up overnight, and the other follows the seasons.
+  by_day = beats(0, day, 20).flat_map(start => beats(start, 601, 48))
+  by_season = List
+    .filled_by(
+      300,
+      night => day * night + ((F64(night) / 50.0).sin() * 50.0).to_int_clamped(-50, 50),
+    )
+    .filter(time => not (100 * day < time < 130 * day))
+
+  (times, period) = each((by_day, 600), (by_season, day))
+  found = only_rhythm(Settings { ..jobs, shortest: 500 }, times, :as_a_batch)
+  expect (found.period, found.events_on_beat) == (period, times.size)
 }
