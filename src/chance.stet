@@ -3,7 +3,7 @@
 
 import math
 import ./flanks { Flanks, slots_per_side }
-import ./runs { without_stragglers }
+import ./runs { longest_spell, without_stragglers }
 import ./schedule { Hit, Schedule, max_beat }
 import ./search { Search }
 import ./ticks { Time, max_period }
@@ -96,24 +96,66 @@ fn clock_grain(gaps: [Int], search: Search) -> Int {
 pub fn Chance.score(self, schedule: Schedule, closest: [Hit]) -> F64 {
   evidence = without_stragglers(closest, schedule.first_beat_from(@last))
 
-  // A crowd only lowers a score, so most schedules are spared the pass that looks for one.
-  at_best = @score_in(@windows, schedule, evidence)
-  if at_best > 0.0 { @score_in(@windows_at(schedule), schedule, evidence) } else { at_best }
+  max(@score_overall(schedule, evidence), @score_by_spell(schedule, evidence))
 }
 
-fn Chance.score_in(self, windows: [Window], schedule: Schedule, evidence: [Hit]) -> F64 {
+fn Chance.score_overall(self, schedule: Schedule, evidence: [Hit]) -> F64 {
   beats = @beats_of(schedule)
+
+  // A crowd only lowers a score, so most schedules are spared the pass that looks for one.
+  at_best = @best_score(schedule, surprises(evidence, beats, @windows))
+  if at_best <= 0.0 { return at_best }
+  @best_score(schedule, surprises(evidence, beats, @windows_at(schedule)))
+}
+
+// A job that was moved leaves most of each schedule's beats empty, and on round minutes it may fill
+// no more than chance would overall. So its longest spell is judged apart from the other beats.
+fn Chance.score_by_spell(self, schedule: Schedule, evidence: [Hit]) -> F64 {
+  spell = longest_spell(evidence) else return -F64.infinity()
+  (first, last) = (spell[0], spell[spell.size - 1])
+  (beats, spell_beats) = (@beats_of(schedule), last.beat - first.beat + 1)
+  if spell_beats > beats - beats / 10 { return -F64.infinity() }
+
+  // The stream may have been busier than usual during the spell.
+  times = @times.filter(time => first.time <= time <= last.time)
+  if times.is_empty() { return -F64.infinity() }
+  usual = @windows_at(schedule)
+  local = with_grain(@search, times, @grain).windows_at(schedule)
+  busier = List.filled_by(min(usual.size, local.size), at => {
+    if local[at].coverage > usual[at].coverage { local[at] } else { usual[at] }
+  })
+
+  others = evidence.filter(hit => not (first.beat <= hit.beat <= last.beat))
+  outside = surprises(others, beats - spell_beats, usual)
+  var both = surprises(spell, spell_beats, busier)
+  for at, edit each in both { each += outside.get(at) else 0.0 }
+
+  // A spell could have begun at any beat.
+  @best_score(schedule, both) - F64(beats).ln()
+}
+
+// How surprising it is that so many of some beats were filled, in each window that has any hit.
+fn surprises(hits: [Hit], beats: Int, windows: [Window]) -> List<F64> {
+  var all = List<F64>()
+  for window in windows {
+    filled = hits.count(hit => hit.offset.abs() <= window.reach)
+    if filled == 0 { break }
+    all.push(surprise(filled, beats, window.coverage))
+  }
+
+  all
+}
+
+// The more schedules there are to tell apart, the better the luckiest of them does.
+fn Chance.best_score(self, schedule: Schedule, by_window: [F64]) -> F64 {
   range = (F64(@search.longest) / F64(@search.shortest)).ln()
 
   var best = -F64.infinity()
-  for window in windows {
-    filled = evidence.count(hit => hit.offset.abs() <= window.reach)
-    if filled == 0 { break }
-
-    // The more schedules there are to tell apart, the better the luckiest of them does.
+  for at, window in @windows {
+    evidence = by_window.get(at) else break
     phases = max(schedule.period_in_ticks() / window.width, 1.0)
     periods = 1.0 + range * F64(@last - @first) / window.width
-    best = max(best, surprise(filled, beats, window.coverage) - (phases * periods).ln())
+    best = max(best, evidence - (phases * periods).ln())
   }
 
   best
