@@ -119,14 +119,13 @@ fn Chance.score_by_spell(self, schedule: Schedule, evidence: [Hit]) -> F64 {
   // The stream may have been busier than usual during the spell.
   times = @times.filter(time => first.time <= time <= last.time)
   if times.is_empty() { return -F64.infinity() }
-  usual = @windows_at(schedule)
   local = with_grain(@search, times, @grain).windows_at(schedule)
-  busier = List.filled_by(min(usual.size, local.size), at => {
-    if local[at].coverage > usual[at].coverage { local[at] } else { usual[at] }
+  busier = List.filled_by(min(@windows.size, local.size), at => {
+    if local[at].coverage > @windows[at].coverage { local[at] } else { @windows[at] }
   })
 
   others = evidence.filter(hit => not (first.beat <= hit.beat <= last.beat))
-  outside = surprises(others, beats - spell_beats, usual)
+  outside = surprises(others, beats - spell_beats, @windows_at(schedule))
   var both = surprises(spell, spell_beats, busier)
   for at, edit each in both { each += outside.get(at) else 0.0 }
 

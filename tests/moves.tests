@@ -113,3 +113,8 @@ test "a job that only wanders within its tolerance hasn't been moved" {
   found = only_rhythm(Settings { ..jobs, shortest: 500 }, times, :as_a_batch)
   expect (found.period, found.events_on_beat) == (period, times.size)
 }
+
+test "the other spells of a job aren't a crowd around this one" {
+  listing = listing_of_hourly(spells([2700, 1800, 0, 900], 100), :as_a_batch)
+  expect listing.rhythms.map(listed => listed.events.size) == [100, 100, 100, 100]
+}
