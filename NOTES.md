@@ -29,6 +29,7 @@ None.
 - A straggler that's on a beat before the rest is the first beat. One event exactly 1000 cycles before 20 steady beats gives 999 of 1020 missed.
 - With one event to a beat, a tighter schedule may call a beat missed that a looser one would fill. With a tolerance of 10, the times 10, 3001, 6005, 9006, 11993, 14992, 17990 and 21009 get a period of 2997 with one beat missed, though 3000 misses none.
 - A spell is 20 or more filled beats that are over half of the beats that they span, with no gap of over four times the rhythm's usual one. A schedule's longest spell may be judged apart from its other beats, so the beats that are empty since a move don't count against it. That's so even where the clock's step is guessed.
+- A schedule that's tilted against the spells that it passes through gives way to the longest one's own period, if the drift is steady, over five standard errors, and more in all than the clock's step. Spells that one phase can hold are then one rhythm. But a schedule that holds every run through three or more moves stays, as drift.
 - The longer a stream spans, the more evidence a rhythm needs. So one event from long ago can put off the answer by a few beats.
 - A multiple that's estimated as just past `longest` still stands in for its fraction, as `longest`, if that fills as many beats.
 - A period wins over a tighter multiple if it fills the beats in between at least a quarter as often, and chance would do that less than once in 1000 tries. Rule 8 outranks this.

@@ -13,9 +13,9 @@ must only panic explicitly
 import ./src/band { Band }
 import ./src/chance { Chance }
 import ./src/clusters { gathered }
-import ./src/fit { Fit, filled_beats_are_bounded, filled_beats_are_counted, winner }
+import ./src/fit { Fit, filled_beats_are_bounded, filled_beats_are_counted }
 import ./src/histogram { Histogram, Rate, bin_count }
-import ./src/leads { follow }
+import ./src/leads { champion, follow }
 import ./src/listing { Stream, are_ranked, holders, rank, spans_cycles_alone, unrelated }
 import ./src/missed { is_in_run, missed_runs }
 import ./src/multiples { is_fraction, is_measured, is_mostly_fraction, is_no_fraction, whole }
@@ -316,7 +316,7 @@ fn Detector.winning_fit(self) -> Fit? {
   if @times.is_empty() { return none }
 
   (fits, chance) = (@fits(), Chance(@search, @times))
-  tight = whole(try winner(fits, chance), fits, @times, @search, chance)
+  tight = try champion(fits, @times, @search, chance)
   fit = whole(gathered(tight, @times, @search, chance) else tight, fits, @times, @search, chance)
   proof if fit.full_cycles() > 0 { is_no_fraction(fit, @times, @search) }
   fit

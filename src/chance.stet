@@ -75,7 +75,7 @@ fn with_grain(search: Search, times: [Time], least: Grain) -> Chance {
 const clock_wobble = 2
 
 // The stretch of time whose events could all be given the same tick, by the caller's clock.
-fn clock_blur(search: Search) -> Int {
+pub fn clock_blur(search: Search) -> Int {
   if search.clock_step == 1 { 1 } else { search.clock_step + 2 * clock_wobble }
 }
 

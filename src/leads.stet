@@ -3,7 +3,8 @@
 import ./chance { Chance }
 import ./fit { Fit, measure, winner }
 import ./fractions { fraction }
-import ./multiples { is_measured, multiples }
+import ./moves { straightened }
+import ./multiples { is_measured, multiples, whole }
 import ./schedule { Schedule }
 import ./search { Search }
 import ./ticks { Time }
@@ -33,6 +34,17 @@ pub fn follow(leads: [Lead], times: [Time], search: Search, chance: Chance) -> L
   }
 
   fits
+}
+
+// Returns the winner, or the fit that stands in for it if it's a fraction or cuts across a move.
+pub fn champion(fits: [Fit], times: [Time], search: Search, chance: Chance) -> Fit? {
+  require times.size > 0
+  proved require times.is_sorted() and every fit in fits { is_measured(fit, times, search) }
+  claim (result is none) == fits.is_empty()
+  claim if result is some(fit) { is_measured(fit, times, search) }
+
+  fit = whole(try winner(fits, chance), fits, times, search, chance)
+  whole(straightened(fit, times, search, chance) else return fit, fits, times, search, chance)
 }
 
 fn measure_all(schedules: [Schedule], times: [Time], search: Search, chance: Chance) -> List<Fit> {

@@ -4,10 +4,10 @@
 import ./band { Band }
 import ./chance { Chance }
 import ./clusters { gathered }
-import ./fit { Fit, measure, winner }
-import ./leads { follow }
+import ./fit { Fit, measure }
+import ./leads { champion, follow }
 import ./missed { is_late_run, late_tolerances }
-import ./multiples { is_measured, is_mostly_fraction, usual_factor, whole }
+import ./multiples { is_measured, is_mostly_fraction, usual_factor }
 import ./phases { blended_jobs }
 import ./retries { are_retries, first_tries }
 import ./runs { steady_cycles }
@@ -117,7 +117,7 @@ fn Stream.strongest(self, leads: [Lead], times: [Time], taken: F64) -> Job? {
   fits = follow(leads, times, @search, chance)
   if not fits.any(fit => @meets_odds(fit)) { return none }
 
-  fit = whole(try winner(fits, chance), fits, times, @search, chance)
+  fit = try champion(fits, times, @search, chance)
   Job { fit, among: copy times, chance }
 }
 

@@ -17,7 +17,7 @@ const beats_of_grace = 16
 pub const spell_size = 20
 
 // A spell ends at a gap that's over this many times the median one.
-const spell_factor = 4
+pub const spell_factor = 4
 
 // The beats from `first` to `last`, and the number of hits on them.
 data Run { first: Beat, last: Beat, size: Int }

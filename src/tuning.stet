@@ -97,7 +97,7 @@ fn agree(rough: Schedule, hits: [Hit], search: Search) -> Schedule? {
 }
 
 // The events that a schedule is tuned to, and whether a straggler near its beats was left out.
-fn guides(schedule: Schedule, search: Search, times: [Time]) -> (List<Hit>, Bool) {
+pub fn guides(schedule: Schedule, search: Search, times: [Time]) -> (List<Hit>, Bool) {
   require times.size > 0
   claim schedule.has_hits(result.0)
 
@@ -171,7 +171,7 @@ pub fn uncertainty(schedule: Schedule, filled: [Hit], beat: Position) -> Int {
 }
 
 // An event is taken to be in the middle of its tick.
-fn to_points(schedule: Schedule, hits: [Hit]) -> List<Point> {
+pub fn to_points(schedule: Schedule, hits: [Hit]) -> List<Point> {
   proved require schedule.has_hits(hits)
   claim result.size == hits.size and every at, hit in hits { result[at].beat == hit.beat }
 
@@ -189,7 +189,7 @@ fn slopes(schedule: Schedule, search: Search) -> Slopes {
   }
 }
 
-fn corrected(schedule: Schedule, line: Line, search: Search) -> Schedule {
+pub fn corrected(schedule: Schedule, line: Line, search: Search) -> Schedule {
   proved require -(1 << 70) <= schedule.due(line.through.beat) <= 1 << 70
   claim is_in_range(result, search)
 
