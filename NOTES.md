@@ -53,7 +53,7 @@ None.
 - A short job that misses half its beats may be split by that rule for jobs that share a period, as 7 in 100 are that have just 30 beats.
 - When a blend is split, beats that only a stronger rhythm's events fill count as neither filled nor empty, and a phase that's mostly such beats isn't one of the seven.
 - A blend with just one fuller phase, which has most of its events and is too young, is a fraction of a young rhythm, and isn't listed.
-- An event within three times the tolerance of a beat that a stronger rhythm missed is no evidence for a weaker one. That beat is still missed. Only beats after the stronger one's first count, so a job that slips a little for good is listed twice only once the new time is the stronger.
+- An event within three times the tolerance of a beat that a stronger rhythm missed is no evidence for a weaker one. That beat is still missed. Only beats after the stronger one's first count, and not a spell of them with no filled beat in between. So a job that slips a little for good is listed twice once the new time has 20 runs, or is the stronger.
 - A rhythm that's too young isn't listed, nor is a fraction of it, but it doesn't hide the others. One that has stopped stays listed, so a job that was moved is listed twice.
 - If a weaker rhythm would leave a stronger one too few cycles of its own, the stronger one is dropped as too young, so long as most of its events are its own. Otherwise the weaker one isn't listed.
 - Retries don't hide a weaker rhythm from the list.

@@ -6,12 +6,12 @@ import ./chance { Chance }
 import ./clusters { gathered }
 import ./fit { Fit, measure }
 import ./leads { champion, follow }
-import ./missed { is_late_run, late_tolerances }
+import ./missed { late_runs, late_tolerances }
 import ./multiples { is_measured, is_mostly_fraction, usual_factor }
 import ./phases { blended_jobs }
 import ./retries { are_retries, first_tries }
 import ./runs { steady_cycles }
-import ./schedule { Schedule }
+import ./schedule { Hit, Schedule }
 import ./search { Search }
 import ./ticks { Time }
 import ./tuning { Lead, is_in_range, tuning_reach }
@@ -84,7 +84,8 @@ fn Stream.set_aside(self, fit: Fit, edit rest: Rest) {
 fn Stream.set_aside_late_runs(self, fit: Fit, edit rest: Rest) {
   require @times.size > 0
 
-  rest.times.retain(time => not is_late_run(fit, time, @search.tolerance))
+  late = late_runs(fit, @times, @search.tolerance)
+  rest.times.retain(time => not late.has(time))
 
   period = fit.schedule.period_in_ticks()
   beats = F64(@times[@times.size - 1] - @times[0]) / period + 1.0
@@ -239,14 +240,19 @@ fn Stream.can_join(self, fit: Fit, listed: [Fit]) -> Bool {
   proved require @are_in_range(listed) and is_measured(fit, @times, @search)
   claim if result { @is_old_and_whole(fit) }
 
-  own = fit.filled.filter(hit => not listed.any(stronger => @explains(stronger, hit.time)))
+  var own = copy fit.filled
+  for stronger in listed { own = @unexplained(own, stronger) }
   min(fit.age(), steady_cycles(own)) >= @min_cycles and usual_factor(fit, @search) is none
 }
 
-fn Stream.explains(self, fit: Fit, time: Time) -> Bool {
+// Returns the hits that are neither on a fit's beats nor its late runs.
+fn Stream.unexplained(self, hits: [Hit], fit: Fit) -> List<Hit> {
   proved require is_in_range(fit.schedule, @search)
 
-  fit.schedule.hit(time, @search.tolerance) is not none or is_late_run(fit, time, @search.tolerance)
+  late = late_runs(fit, hits.map(hit => hit.time), @search.tolerance)
+  hits.filter(
+    hit => fit.schedule.hit(hit.time, @search.tolerance) is none and not late.has(hit.time)
+  )
 }
 
 // Whether a fit is a young rhythm that a few of the others' events made old enough. It then gives

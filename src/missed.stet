@@ -2,7 +2,8 @@
 // runs, and never visited one by one.
 
 import ./fit { Fit, are_rising }
-import ./schedule { Schedule, fine_bits, has_beat, max_beat }
+import ./runs { longest_spell }
+import ./schedule { Schedule, closest_to_each_beat, fine_bits, has_beat, max_beat }
 import ./search { Tolerance }
 import ./ticks { Time }
 
@@ -50,8 +51,22 @@ fn run_of(schedule: Schedule, first: Int, end: Int) -> MissedRun {
 // An event this many tolerances from a missed beat may be that beat's own, late or early.
 pub const late_tolerances = 3
 
-// Whether an event is that near a beat which has no event, and comes after the fit's first.
-pub fn is_late_run(fit: Fit, time: Time, tolerance: Tolerance) -> Bool {
+// Returns the events that may be a fit's own, late or early. A long spell of them, with no filled
+// beat in between, is the job at a new time.
+pub fn late_runs(fit: Fit, times: [Time], tolerance: Tolerance) -> Set<Time> {
+  near = times.filter(time => is_near_a_missed_beat(fit, time, tolerance))
+
+  var late = Set<Time>()
+  for streak in near.chunks_by(time => fit.filled.partition_point(hit => hit.time < time)) {
+    hits = closest_to_each_beat(fit.schedule.hits(streak, fit.schedule.widest_reach()))
+    if longest_spell(hits) is none { late.extend(streak) }
+  }
+
+  late
+}
+
+// Only the beats after the fit's first count.
+fn is_near_a_missed_beat(fit: Fit, time: Time, tolerance: Tolerance) -> Bool {
   // The reach is under a cycle and a half, so it takes in at most two beats on each side.
   next = fit.schedule.first_beat_from(time)
   [next - 2, next - 1, next, next + 1].any(beat => {

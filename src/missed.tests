@@ -11,6 +11,6 @@ test "a late run is near any beat that was missed, even past one that was filled
     score: 0.0,
   }
 
-  expect is_late_run(fit, time, tolerance)
+  expect is_near_a_missed_beat(fit, time, tolerance)
     == [30, 80, 90, 100, 110].any(due => (time - due).abs() <= 3 * tolerance)
 }

@@ -46,3 +46,9 @@ test "a late run doesn't make a weaker rhythm old enough" {
   daily = beats(0, day, 60).filter(time => time != 30 * day)
   expect listing_of(jobs, daily + beats(30 * day + delay, 200_003, 5)).rhythms.size == rhythms
 }
+
+test "a job that has slipped is listed at its new time once that has 20 runs" {
+  (runs, rhythms) = each((19, 1), (20, 2))
+  listing = listing_of(jobs, beats(0, day, 40) + beats(40 * day + 170, day, runs))
+  expect listing.rhythms.size == rhythms
+}
