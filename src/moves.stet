@@ -25,17 +25,23 @@ pub fn straightened(fit: Fit, times: [Time], search: Search, chance: Chance) -> 
   if not spells.are_tilted(blur) { return none }
 
   // Moves that one schedule holds, again and again, are the job's way of keeping to it.
-  if spells.moves(blur) >= 3 and holds(fit.schedule, spells.hits(), search) { return none }
+  if spells.moves() >= 3 and holds(fit.schedule, spells.hits(), search) { return none }
 
   // The tilted schedule may only have been near a part of each spell.
-  own = try spells_along(spells.level(search), times, search, blur)
-  measure(own.best_schedule(search), times, search.tolerance, chance)
+  whole = try spells_along(spells.level(search), times, search, blur)
+  own = try measure(whole.best_schedule(search), times, search.tolerance, chance)
+
+  // If there's no move in sight, the tilt gained nothing unfairly.
+  if spells.moves() > 0 or own.score > fit.score { own } else { none }
 }
 
-// The long, steady spells that are near a schedule's beats, and the drift that they share.
-type Spells { schedule: Schedule, all: List<Spell>, slope: F64 } where all.size > 0
+// The steady spells near a schedule's beats, the drift that they share, and the largest jump that's
+// still only jitter. One of them is long, and of the others there may be just a glimpse.
+type Spells { schedule: Schedule, all: List<Spell>, slope: F64, limit: F64 } where all.size > 0
 
-type Spell { hits: List<Hit>, points: List<Point> } where points.size >= spell_size
+type Spell { hits: List<Hit>, points: List<Point> } where points.size >= glimpse
+
+const glimpse = 5
 
 fn spells_along(schedule: Schedule, times: [Time], search: Search, blur: F64) -> Spells? {
   require times.size > 0
@@ -56,7 +62,7 @@ fn spells_along(schedule: Schedule, times: [Time], search: Search, blur: F64) ->
         continue
       }
 
-      if end - start >= spell_size {
+      if end - start >= glimpse {
         all.push(Spell { hits: copy run[start..end], points: copy points[start..end] })
       }
 
@@ -64,11 +70,11 @@ fn spells_along(schedule: Schedule, times: [Time], search: Search, blur: F64) ->
     }
   }
 
-  if all.is_empty() { return none }
+  if not all.any(spell => spell.points.size >= spell_size) { return none }
 
   centered = all.flat_map(spell => spell.centered())
   slope = math.sum_of(centered, each => each.beats * each.rise) / leverage(centered)
-  Spells { schedule, all, slope }
+  Spells { schedule, all, slope, limit }
 }
 
 // How far one point is from another.
@@ -117,12 +123,12 @@ fn Spells.are_tilted(self, blur: F64) -> Bool {
 }
 
 // How often one spell is out of step with the next.
-fn Spells.moves(self, blur: F64) -> Size {
+fn Spells.moves(self) -> Size {
   ends = @all.map(spell => {
     least_squares(spell.points, Slopes { low: @slope, high: @slope }).through
   })
 
-  steps_of(ends).count(step => step.jump(@slope).abs() > blur)
+  steps_of(ends).count(step => step.jump(@slope).abs() > @limit)
 }
 
 // The schedule that has the spells' own period, and the longest one's phase.

@@ -99,6 +99,11 @@ test "or if it's moved on by the same amount again and again" {
     == List.filled(5, (hour, 100))
 }
 
+test "the other spells of a job aren't a crowd around this one" {
+  listing = listing_of_hourly(spells([2700, 1800, 0, 900], 100), :as_a_batch)
+  expect listing.rhythms.map(listed => listed.events.size) == [100, 100, 100, 100]
+}
+
 test "a job that only wanders within its tolerance hasn't been moved" {
   // One falls behind each day and catches up overnight, and the other follows the seasons.
   by_day = beats(0, day, 20).flat_map(start => beats(start, 601, 48))
@@ -114,7 +119,9 @@ test "a job that only wanders within its tolerance hasn't been moved" {
   expect (found.period, found.events_on_beat) == (period, times.size)
 }
 
-test "the other spells of a job aren't a crowd around this one" {
-  listing = listing_of_hourly(spells([2700, 1800, 0, 900], 100), :as_a_batch)
-  expect listing.rhythms.map(listed => listed.events.size) == [100, 100, 100, 100]
+test "nor has one that a coarse clock rounds up now and then, even if it misses many runs" {
+  job = Stream { period: 45_778.0, beats: 300, miss_rate: 0.4 }
+  times = job.times(each(0..20)).map(time => time.round_down(60))
+  found = only_rhythm(jobs, times, :as_a_batch)
+  expect (found.period, found.events_on_beat) == (45_778, times.size)
 }
