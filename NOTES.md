@@ -40,7 +40,7 @@ None.
 - A true period outside the range may be reported as a fraction or a multiple that's inside it.
 - If every gap between events is a multiple of some step below `shortest`, that step is taken to be the clock's, and lining up with it is no evidence of a rhythm. That holds whatever `clock_step` is.
 - A beat that's inside a crowd is judged against that crowd, and not against the stream as a whole. It's in one if most of the seven windows to one side of it are much busier than the rest of the stream, where a window is twice the tolerance. So a job whose own jitter is many times the tolerance is a crowd too.
-- A window that has the same number of events on over two beats in three belongs to other jobs, and is no part of a crowd.
+- A window that has the same number of events on over two beats in three, for the whole stream or for 20 beats or more, belongs to other jobs, and is no part of a crowd.
 - The candidates may be refined as a stream grows, so `candidates()` needn't give the same periods twice.
 - On a long stream, a rhythm that begins late may go unnoticed until the number of events has grown by half. So `add` may give nothing where `add_all` finds it, but doesn't give a multiple of its period in its place.
 - The window for the next event may already be open, so its `earliest` can be in the past.

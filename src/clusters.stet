@@ -36,7 +36,7 @@ pub fn gathered(fit: Fit, times: [Time], search: Search, chance: Chance) -> Fit?
   Fit { ..wider, score: fit.score }
 }
 
-fn near_the_beats(schedule: Schedule, times: [Time], search: Search) -> List<Hit> {
+pub fn near_the_beats(schedule: Schedule, times: [Time], search: Search) -> List<Hit> {
   claim schedule.has_hits(result)
 
   hits = schedule.hits(times, min(tuning_reach(search), schedule.widest_reach()))

@@ -2,7 +2,7 @@
 // stream as a whole would suggest, but so is the time beside it. A job has no such flanks.
 
 import math
-import ./runs { median }
+import ./runs { median, spell_size }
 import ./schedule { Reach, Schedule }
 import ./ticks { Time }
 
@@ -68,12 +68,15 @@ fn nearer_side(times: [Time], due: i128, reach: Reach) -> Side {
   if due - before < after - due { :early } else { :late }
 }
 
-// A busy timetable is no crowd. Its slots have the same number of events on over two beats in
-// three, where random events manage little over one in three.
+// A busy timetable is no crowd, even if it only lasts for a spell. Its slots have the same number of
+// events on over two beats in three, where random events manage little over one in three.
 fn are_jobs(events: [Neighbor], beats: Int) -> Bool {
+  if events.is_empty() { return false }
+
   counts = events.chunks_by(each => each.beat).map(chunk => chunk.size)
-  usual = median(counts) else return false
-  3 * i128(counts.count(count => count == usual)) > 2 * i128(beats)
+  usual = median(counts)
+  lasted = max(i128(events[events.size - 1].beat) - events[0].beat + 1, i128(min(beats, spell_size)))
+  3 * i128(counts.count(count => count == usual)) > 2 * lasted
 }
 
 // How many of the beats would be filled if they were moved into a typical slot of the busiest side,

@@ -4,6 +4,7 @@
 
 import math
 import ./chance { Chance, clock_blur }
+import ./clusters { near_the_beats }
 import ./fit { Fit, measure }
 import ./line { Point, Slopes, least_squares }
 import ./multiples { is_measured }
@@ -25,7 +26,7 @@ pub fn straightened(fit: Fit, times: [Time], search: Search, chance: Chance) -> 
   if not spells.are_tilted(blur) { return none }
 
   // Moves that one schedule holds, again and again, are the job's way of keeping to it.
-  if spells.moves() >= 3 and holds(fit.schedule, spells.hits(), search) { return none }
+  if spells.moves() >= 3 and holds(fit.schedule, spells.hits(), search) and not leaves_many(fit, times, search) { return none }
 
   // The tilted schedule may only have been near a part of each spell.
   whole = try spells_along(spells.level(search), times, search, blur)
@@ -33,6 +34,12 @@ pub fn straightened(fit: Fit, times: [Time], search: Search, chance: Chance) -> 
 
   // If there's no move in sight, the tilt gained nothing unfairly.
   if spells.moves() > 0 or own.score > fit.score { own } else { none }
+}
+
+// Whether over a tenth of the events near a fit's beats are off them. If each beat has several, a
+// tilted schedule can pass from one to the next and never miss.
+fn leaves_many(fit: Fit, times: [Time], search: Search) -> Bool {
+  9 * near_the_beats(fit.schedule, times, search).size > 10 * fit.on_beat.size
 }
 
 // The steady spells near a schedule's beats, the drift that they share, and the largest jump that's

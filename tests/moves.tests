@@ -104,6 +104,13 @@ test "the other spells of a job aren't a crowd around this one" {
   expect listing.rhythms.map(listed => listed.events.size) == [100, 100, 100, 100]
 }
 
+test "a job on two hosts is listed once for each spell" {
+  delays = each([900, 1200, 300], [600, 2700, 300])
+  times = spells(delays, 60).flat_map(due => [due - 35, due + 35])
+  expect outline(listing_of_hourly(times, :as_a_batch))
+    == List.filled_by(3, at => (hour, 60 * hour * at + delays[at], 120))
+}
+
 test "a job that only wanders within its tolerance hasn't been moved" {
   // One falls behind each day and catches up overnight, and the other follows the seasons.
   by_day = beats(0, day, 20).flat_map(start => beats(start, 601, 48))
