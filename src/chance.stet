@@ -95,42 +95,56 @@ fn clock_grain(gaps: [Int], search: Search) -> Int {
 // `closest` has the closest event to each beat that was filled.
 pub fn Chance.score(self, schedule: Schedule, closest: [Hit]) -> F64 {
   evidence = without_stragglers(closest, schedule.first_beat_from(@last))
-
-  max(@score_overall(schedule, evidence), @score_by_spell(schedule, evidence))
-}
-
-fn Chance.score_overall(self, schedule: Schedule, evidence: [Hit]) -> F64 {
   beats = @beats_of(schedule)
+  spell = longest_spell(evidence) else []
 
-  // A crowd only lowers a score, so most schedules are spared the pass that looks for one.
-  at_best = @best_score(schedule, surprises(evidence, beats, @windows))
-  if at_best <= 0.0 { return at_best }
-  @best_score(schedule, surprises(evidence, beats, @windows_at(schedule)))
+  // A crowd only lowers a score, so most schedules are spared the passes that look for one.
+  overall = @best_score(schedule, surprises(evidence, beats, @windows))
+  by_spell = @score_by_spell(schedule, evidence, spell, @windows, @windows)
+  if max(overall, by_spell) <= 0.0 { return max(overall, by_spell) }
+
+  windows = @windows_at(schedule)
+  score = @best_score(schedule, surprises(evidence, beats, windows))
+  if by_spell <= score { return score }
+  max(score, @score_by_spell(schedule, evidence, spell, @windows_during(spell, schedule), windows))
 }
 
 // A job that was moved leaves most of each schedule's beats empty, and on round minutes it may fill
 // no more than chance would overall. So its longest spell is judged apart from the other beats.
-fn Chance.score_by_spell(self, schedule: Schedule, evidence: [Hit]) -> F64 {
-  spell = longest_spell(evidence) else return -F64.infinity()
-  (first, last) = (spell[0], spell[spell.size - 1])
-  (beats, spell_beats) = (@beats_of(schedule), last.beat - first.beat + 1)
-  if spell_beats > beats - beats / 10 { return -F64.infinity() }
+fn Chance.score_by_spell(
+  self,
+  schedule: Schedule,
+  evidence: [Hit],
+  spell: [Hit],
+  inside: [Window],
+  outside: [Window],
+) -> F64 {
+  if spell.is_empty() { return -F64.infinity() }
 
-  // The stream may have been busier than usual during the spell.
-  times = @times.filter(time => first.time <= time <= last.time)
-  if times.is_empty() { return -F64.infinity() }
-  local = with_grain(@search, times, @grain).windows_at(schedule)
-  busier = List.filled_by(min(@windows.size, local.size), at => {
-    if local[at].coverage > @windows[at].coverage { local[at] } else { @windows[at] }
-  })
+  (first, last) = (spell[0].beat, spell[spell.size - 1].beat)
+  (beats, spell_beats) = (@beats_of(schedule), last - first + 1)
+  if not (0 < spell_beats <= beats - beats / 10) { return -F64.infinity() }
 
-  others = evidence.filter(hit => not (first.beat <= hit.beat <= last.beat))
-  outside = surprises(others, beats - spell_beats, @windows_at(schedule))
-  var both = surprises(spell, spell_beats, busier)
-  for at, edit each in both { each += outside.get(at) else 0.0 }
+  others = evidence.filter(hit => not (first <= hit.beat <= last))
+  from_others = surprises(others, beats - spell_beats, outside)
+  var both = surprises(spell, spell_beats, inside)
+  for at, edit each in both { each += from_others.get(at) else 0.0 }
 
   // A spell could have begun at any beat.
   @best_score(schedule, both) - F64(beats).ln()
+}
+
+// The stream may have been busier than usual during a spell.
+fn Chance.windows_during(self, spell: [Hit], schedule: Schedule) -> List<Window> {
+  if spell.is_empty() { return copy @windows }
+
+  times = @times.filter(time => spell[0].time <= time <= spell[spell.size - 1].time)
+  if times.is_empty() { return copy @windows }
+
+  local = with_grain(@search, times, @grain).windows_at(schedule)
+  List.filled_by(min(@windows.size, local.size), at => {
+    if local[at].coverage > @windows[at].coverage { local[at] } else { @windows[at] }
+  })
 }
 
 // How surprising it is that so many of some beats were filled, in each window that has any hit.

@@ -37,45 +37,49 @@ pub fn Flanks.new(schedule: Schedule, times: [Time], beats: Int, width: F64) -> 
   Flanks { sides, width }
 }
 
-// Slot 0 is around the beat itself.
-fn neighbors(schedule: Schedule, times: [Time], reach: Int, width: F64) -> List<Neighbor> {
-  require 0 <= reach <= schedule.widest_reach()
+// Returns the events that are at most `reach` from a beat, but not in slot 0, which is the beat's
+// own.
+fn neighbors(schedule: Schedule, times: [Time], reach: Reach, width: F64) -> List<Neighbor> {
+  var found = List<Neighbor>(), next = 0
+  while next < times.size {
+    decreases times.size - next
 
-  var found = List<Neighbor>()
-  hits = schedule.hits(times, reach)
-  for at, hit in hits {
-    slot = (F64(hit.offset.abs()) / width).round().to_int_clamped(0, slots_per_side + 1)
-    if slot == 0 { continue }
+    beat = schedule.first_beat_from(times[next] - reach)
+    due = schedule.time_of(beat)
+    from = next + (times[next..].find_where(time => time >= due - reach) else break)
+    next = from + (times[from..].find_where(time => time > due + reach) else times.size - from)
 
-    side: Side = if hit.offset < 0 { :early } else { :late }
-    gap = if at == 0 { width } else { F64(Int(hit.time) - hits[at - 1].time) }
-    neighbor = Neighbor { beat: hit.beat, side, slot, gap }
-    found.push(neighbor)
-    if side == nearer_side(times, i128(hit.time) - hit.offset, reach) {
-      found.push(Neighbor { ..neighbor, side: :inward })
+    inward = nearer_side(due, times.get(from - 1), times.get(next))
+    for at in from..next {
+      slot =
+        (F64(i128(times[at]) - due).abs() / width).round().to_int_clamped(0, slots_per_side + 1)
+      if slot == 0 { continue }
+
+      side: Side = if times[at] < due { :early } else { :late }
+      gap = if at == 0 { width } else { F64(Int(times[at]) - times[at - 1]) }
+      found.push(Neighbor { beat, side, slot, gap })
+      if side == inward { found.push(Neighbor { beat, side: :inward, slot, gap }) }
     }
   }
 
   found
 }
 
-// The side that has the nearest event of those that are over `reach` from a beat.
-fn nearer_side(times: [Time], due: i128, reach: Reach) -> Side {
-  proved require due.abs() <= 1 << 64
-
-  before = times.get(times.partition_point(time => time < due - reach) - 1) else return :late
-  after = times.get(times.partition_point(time => time <= due + reach)) else return :early
-  if due - before < after - due { :early } else { :late }
+fn nearer_side(due: Int, before: Time?, after: Time?) -> Side {
+  earlier = before else return :late
+  later = after else return :early
+  if i128(due) - earlier < i128(later) - due { :early } else { :late }
 }
 
-// A busy timetable is no crowd, even if it only lasts for a spell. Its slots have the same number of
-// events on over two beats in three, where random events manage little over one in three.
+// A busy timetable is no crowd, even if it only lasts for a spell. Its slots have the same number
+// of events on over two beats in three, where random events manage little over one in three.
 fn are_jobs(events: [Neighbor], beats: Int) -> Bool {
   if events.is_empty() { return false }
 
   counts = events.chunks_by(each => each.beat).map(chunk => chunk.size)
   usual = median(counts)
-  lasted = max(i128(events[events.size - 1].beat) - events[0].beat + 1, i128(min(beats, spell_size)))
+  lasted =
+    max(i128(events[events.size - 1].beat) - events[0].beat + 1, i128(min(beats, spell_size)))
   3 * i128(counts.count(count => count == usual)) > 2 * lasted
 }
 

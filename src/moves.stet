@@ -26,7 +26,11 @@ pub fn straightened(fit: Fit, times: [Time], search: Search, chance: Chance) -> 
   if not spells.are_tilted(blur) { return none }
 
   // Moves that one schedule holds, again and again, are the job's way of keeping to it.
-  if spells.moves() >= 3 and holds(fit.schedule, spells.hits(), search) and not leaves_many(fit, times, search) { return none }
+  if spells.moves() >= 3
+      and holds(fit.schedule, spells.hits(), search)
+      and not leaves_many(fit, times, search) {
+    return none
+  }
 
   // The tilted schedule may only have been near a part of each spell.
   whole = try spells_along(spells.level(search), times, search, blur)
