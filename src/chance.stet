@@ -149,6 +149,8 @@ fn Chance.windows_during(self, spell: [Hit], schedule: Schedule) -> List<Window>
 
 // How surprising it is that so many of some beats were filled, in each window that has any hit.
 fn surprises(hits: [Hit], beats: Int, windows: [Window]) -> List<F64> {
+  require beats >= -2 * max_beat
+
   var all = List<F64>()
   for window in windows {
     filled = hits.count(hit => hit.offset.abs() <= window.reach)

@@ -2,7 +2,8 @@
 // only go by the closest, so the schedule that wins may hug some of them and leave the others out.
 
 import ./chance { Chance }
-import ./fit { Fit, measure }
+import ./fit { Fit }
+import ./leads { measure_all }
 import ./line { densest }
 import ./multiples { is_measured }
 import ./runs { without_stragglers }
@@ -21,9 +22,8 @@ pub fn gathered(fit: Fit, times: [Time], search: Search, chance: Chance) -> Fit?
   held = near.count(hit => hit.offset.abs() <= search.tolerance)
   if held == near.size or not has_clusters(fit.schedule, near, times.size, chance) { return none }
 
-  wider = try proposals(fit.schedule, near, times, search)
-    .filter_map(schedule => measure(schedule, times, search.tolerance, chance))
-    .max_by(each => each.on_beat.size)
+  fits = measure_all(proposals(fit.schedule, near, times, search), times, search, chance)
+  wider = try fits.max_by(each => each.on_beat.size)
   if wider.on_beat.size <= held { return none }
 
   // A few may be late runs. Any more that aren't strays are another job's.

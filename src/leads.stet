@@ -47,7 +47,12 @@ pub fn champion(fits: [Fit], times: [Time], search: Search, chance: Chance) -> F
   whole(straightened(fit, times, search, chance) else return fit, fits, times, search, chance)
 }
 
-fn measure_all(schedules: [Schedule], times: [Time], search: Search, chance: Chance) -> List<Fit> {
+pub fn measure_all(
+  schedules: [Schedule],
+  times: [Time],
+  search: Search,
+  chance: Chance,
+) -> List<Fit> {
   proved require times.is_sorted()
   proved require every schedule in schedules { is_in_range(schedule, search) }
   claim every fit in result { is_measured(fit, times, search) }

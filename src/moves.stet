@@ -6,7 +6,7 @@ import math
 import ./chance { Chance, clock_blur }
 import ./clusters { near_the_beats }
 import ./fit { Fit, measure }
-import ./line { Point, Slopes, least_squares }
+import ./line { Line, Point, Slopes, least_squares }
 import ./multiples { is_measured }
 import ./runs { groups, spell_factor, spell_size }
 import ./schedule { Hit, Schedule }
@@ -17,7 +17,7 @@ import ./tuning { corrected, enclosing, guides, is_in_range, to_points }
 // Returns the fit of a job's longest spell, if this one is tilted against the job's own period.
 pub fn straightened(fit: Fit, times: [Time], search: Search, chance: Chance) -> Fit? {
   require times.size > 0
-  proved require times.is_sorted()
+  proved require times.is_sorted() and is_in_range(fit.schedule, search)
   claim if result is some(own) { is_measured(own, times, search) }
 
   // Rounding, or a coarse clock, can make jumps this large without any move.
@@ -49,8 +49,10 @@ fn leaves_many(fit: Fit, times: [Time], search: Search) -> Bool {
 // The steady spells near a schedule's beats, the drift that they share, and the largest jump that's
 // still only jitter. One of them is long, and of the others there may be just a glimpse.
 type Spells { schedule: Schedule, all: List<Spell>, slope: F64, limit: F64 } where all.size > 0
+  claim every spell in @all { @schedule.has_hits(spell.hits) }
 
-type Spell { hits: List<Hit>, points: List<Point> } where points.size >= glimpse
+type Spell { hits: List<Hit>, points: List<Point> }
+  where hits.size >= glimpse and points.size >= glimpse
 
 const glimpse = 5
 
@@ -135,22 +137,21 @@ fn Spells.are_tilted(self, blur: F64) -> Bool {
 
 // How often one spell is out of step with the next.
 fn Spells.moves(self) -> Size {
-  ends = @all.map(spell => {
-    least_squares(spell.points, Slopes { low: @slope, high: @slope }).through
-  })
+  middles = @all.map(spell => @line_through(spell.points).through)
+  steps_of(middles).count(step => step.jump(@slope).abs() > @limit)
+}
 
-  steps_of(ends).count(step => step.jump(@slope).abs() > @limit)
+fn Spells.line_through(self, points: [Point]) -> Line {
+  require points.size >= 2
+
+  least_squares(points, Slopes { low: @slope, high: @slope })
 }
 
 // The schedule that has the spells' own period, and the longest one's phase.
 fn Spells.level(self, search: Search) -> Schedule {
   claim is_in_range(result, search)
 
-  corrected(
-    @schedule,
-    least_squares(@longest().points, Slopes { low: @slope, high: @slope }),
-    search,
-  )
+  corrected(@schedule, @line_through(to_points(@schedule, @longest().hits)), search)
 }
 
 // After a small move, a phase in between holds every spell. Otherwise it's to hold the longest.

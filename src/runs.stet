@@ -33,7 +33,9 @@ pub fn median(numbers: [Int]) -> Int? {
 
 // Splits hits at each gap that's over `factor` times the median one. With no gap, there are none.
 pub fn groups(hits: [Hit], factor: Int) -> List<[Hit]> {
-  claim every group in result { group.size > 0 }
+  claim every group in result {
+    group.size > 0 and every hit in group { hits.has(hit) }
+  }
 
   gaps = gaps_between(hits)
   longest_gap = i128(factor) * (median(gaps.filter(gap => gap > 0)) else return [])

@@ -48,13 +48,8 @@ fn Timetable.at_period(self, estimate: Fit, period: Int) -> Fit? {
   // That phase only suits one event from each beat, and another may keep more of the rest.
   stretch = fullest(hits, period, @search.tolerance) else return fit
   fuller = @centered_on(stretch, period, estimate, hits) else return fit
-  if @kept(fuller, hits) > @kept(fit, hits) { fuller } else { fit }
-}
-
-fn Timetable.kept(self, fit: Fit, hits: [Hit]) -> Size {
-  proved require is_measured(fit, @times, @search)
-
-  hits.count(hit => fit.schedule.hit(hit.time, @search.tolerance) is not none)
+  lost = fit.off_the_beats(estimate.on_beat)
+  if fuller.off_the_beats(estimate.on_beat).size < lost.size { fuller } else { fit }
 }
 
 // A period that's short enough has a beat near almost any event, so it's not enough that it fits.
