@@ -10,7 +10,7 @@ part proofs/rhythm
 
 must only panic explicitly
 
-import ./src/band { Band }
+import ./src/band { Band, leads_in }
 import ./src/chance { Chance }
 import ./src/clusters { gathered }
 import ./src/fit { Fit, filled_beats_are_bounded, filled_beats_are_counted }
@@ -355,7 +355,7 @@ fn Detector.fits(self) -> List<Fit> {
 
   if @times.is_empty() { return [] }
 
-  follow(@bands.flat_map(band => band.leads(@times)), @times, @search, Chance(@search, @times))
+  follow(leads_in(@bands, @times), @times, @search, Chance(@search, @times))
 }
 
 // Returns a copy of every candidate's histogram, from the shortest period to the longest.

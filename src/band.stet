@@ -4,7 +4,7 @@
 import ./histogram { Histogram, Peak, bin_count }
 import ./rates { are_rates_for, grid, needs_zoom, peak_width, zoom }
 import ./schedule { Schedule, fine_bits, fine_per_tick }
-import ./search { Octave }
+import ./search { Octave, Search }
 import ./ticks { Time }
 import ./tuning { Lead }
 
@@ -69,6 +69,21 @@ pub fn Band.leads(self, times: [Time]) -> List<Lead> {
   }
 
   leads
+}
+
+// Returns a band for each octave, which has counted these events.
+pub fn fold(search: Search, times: [Time]) -> List<Band> {
+  search.octaves().map(octave => {
+    var band = Band(octave)
+    band.add(times, 0)
+    band
+  })
+}
+
+pub fn leads_in(bands: [Band], times: [Time]) -> List<Lead> {
+  require times.size > 0
+
+  bands.flat_map(band => band.leads(times))
 }
 
 // The lead's beats are in the middle of the peak, and it reaches one bin past each side.

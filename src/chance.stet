@@ -99,14 +99,19 @@ pub fn Chance.score(self, schedule: Schedule, closest: [Hit]) -> F64 {
   spell = longest_spell(evidence) else []
 
   // A crowd only lowers a score, so most schedules are spared the passes that look for one.
-  overall = @best_score(schedule, surprises(evidence, beats, @windows))
+  overall = @score_at_best(schedule, evidence)
   by_spell = @score_by_spell(schedule, evidence, spell, @windows, @windows)
   if max(overall, by_spell) <= 0.0 { return max(overall, by_spell) }
 
-  windows = @windows_at(schedule)
+  windows = @windows_at(schedule, evidence.size)
   score = @best_score(schedule, surprises(evidence, beats, windows))
   if by_spell <= score { return score }
   max(score, @score_by_spell(schedule, evidence, spell, @windows_during(spell, schedule), windows))
+}
+
+// The score over the whole stream, if no crowd is allowed for.
+pub fn Chance.score_at_best(self, schedule: Schedule, evidence: [Hit]) -> F64 {
+  @best_score(schedule, surprises(evidence, @beats_of(schedule), @windows))
 }
 
 // A job that was moved leaves most of each schedule's beats empty, and on round minutes it may fill
@@ -141,7 +146,7 @@ fn Chance.windows_during(self, spell: [Hit], schedule: Schedule) -> List<Window>
   times = @times.filter(time => spell[0].time <= time <= spell[spell.size - 1].time)
   if times.is_empty() { return copy @windows }
 
-  local = with_grain(@search, times, @grain).windows_at(schedule)
+  local = with_grain(@search, times, @grain).windows_at(schedule, spell.size)
   List.filled_by(min(@windows.size, local.size), at => {
     if local[at].coverage > @windows[at].coverage { local[at] } else { @windows[at] }
   })
@@ -182,14 +187,14 @@ fn Chance.beats_of(self, schedule: Schedule) -> Int {
 }
 
 // The windows as they are at a schedule's beats, which are easier to hit if they're in a crowd.
-fn Chance.windows_at(self, schedule: Schedule) -> List<Window> {
+fn Chance.windows_at(self, schedule: Schedule, filled: Size) -> List<Window> {
   claim result.size == @windows.size
 
   (widest, beats) = (@windows[0], @beats_of(schedule))
   expected = F64(beats) * widest.coverage
 
-  // A few events over many beats may only show as a crowd in wider slots.
-  is_sparse = expected < 1.0 and beats >= 20
+  // A thin crowd may only show in wider slots. It can't fill most beats, as a young timetable does.
+  is_sparse = expected < 1.0 and F64(filled) < 0.75 * F64(beats)
 
   var windows = copy @windows
   for scale in [1.0, 4.0].first_items(if is_sparse { 2 } else { 1 }) {
@@ -219,7 +224,7 @@ pub fn Chance.score_of_rest(
   explained: Size,
   windows: F64 = 1.0,
 ) -> F64 {
-  crowding = @windows_at(schedule)[0].coverage / @windows[0].coverage
+  crowding = @windows_at(schedule, on_beat)[0].coverage / @windows[0].coverage
   share = windows * crowding * @windows[0].width / schedule.period_in_ticks()
   surprise(on_beat, @times.size - explained, share)
 }

@@ -1,7 +1,7 @@
 // Finds all of a stream's rhythms, strongest first. Each one's events are then set aside, and the
 // rest are searched as if they were the whole stream.
 
-import ./band { Band }
+import ./band { Band, fold, leads_in }
 import ./chance { Chance }
 import ./clusters { gathered }
 import ./fit { Fit, measure }
@@ -43,7 +43,7 @@ pub fn Stream.list(self, bands: [Band]) -> List<Fit> {
     leads = if round == 0 {
       leads_in(bands, rest.times)
     } else {
-      leads_in(@fold(rest.times), rest.times)
+      leads_in(fold(@search, rest.times), rest.times)
     }
 
     strongest = @strongest(leads, rest.times, rest.taken) else break
@@ -91,20 +91,6 @@ fn Stream.set_aside_late_runs(self, fit: Fit, edit rest: Rest) {
   beats = F64(@times[@times.size - 1] - @times[0]) / period + 1.0
   empty_share = max(1.0 - F64(fit.filled.size) / beats, 0.0)
   rest.taken += empty_share * F64(2 * (late_tolerances - 1) * @search.tolerance) / period
-}
-
-fn Stream.fold(self, times: [Time]) -> List<Band> {
-  @search.octaves().map(octave => {
-    var band = Band(octave)
-    band.add(times, 0)
-    band
-  })
-}
-
-fn leads_in(bands: [Band], times: [Time]) -> List<Lead> {
-  require times.size > 0
-
-  bands.flat_map(band => band.leads(times))
 }
 
 // As for the single answer, the winner is chosen before its cycles are counted. Returns none if

@@ -3,7 +3,7 @@
 import random
 import rhythm { Settings }
 import ./listings { Adding, answers, day, hour, jobs, only_rhythm }
-import ./streams { Stream, beats, draws }
+import ./streams { Stream, beats, detector_of, draws }
 
 fn a_year_at_the_office() -> List<Int> {
   drawn = draws(1, 25 * 365)
@@ -73,6 +73,33 @@ test "a job in or outside those hours is their only rhythm" {
   job = Stream { period: F64(period), beats: (120 * day).ceil_div(period), start, jitter: 20 }
   found = only_rhythm(jobs, office.times(edit rng) + job.times(start), :as_a_batch)
   expect (found.period, found.missed) == (period, 0)
+}
+
+// The rest get half a week, whose other beats are in the hours and are often filled by luck.
+test "ten weekly runs after hours are found 8 times in 10, however busy the hours are" {
+  set_time_limit(120s)
+
+  office = Office { days: 70, per_day: 80, opens: 9 * hour, open_for: 8 * hour, has_weekends: true }
+  job = Stream { period: F64(7 * day), beats: 10, start: day + 2 * hour, jitter: 20 }
+  var rng = random.new(1), right = 0
+  for seed in 0..10 {
+    found = detector_of(jobs, (office.times(edit rng) + job.times(seed)).sorted()).rhythm()
+    if found is some(r) and (r.missed, r.beats) == (0, 10) { right += 1 }
+  }
+
+  expect right >= 8
+}
+
+test "a thin crowd is no rhythm either, though most windows beside a beat are empty" {
+  set_time_limit(120s)
+
+  office = Office { days: 120, per_day: 2, opens: 9 * hour, open_for: hour, has_weekends: true }
+  var rng = random.new(1), alarms = 0
+  for _ in 0..60 {
+    if detector_of(jobs, office.times(edit rng).sorted()).rhythm() is not none { alarms += 1 }
+  }
+
+  expect alarms <= 60 / 20
 }
 
 test "jobs that follow each other closely are no crowd" {
