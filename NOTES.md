@@ -1,7 +1,8 @@
 # Notes
 
 ## Open questions about the spec
-None.
+- **Should a job that slips by under three tolerances be listed twice?** One ticket says that a late run is no second job, and a later one that each long, steady spell is listed. So it's late until it has 20 runs in a row at the new time, and is then listed again.
+- **Is one jump of a guessed clock's step a move?** It's taken for one, since a job that's moved by a minute looks the same. So a drifting job on a coarse clock may get a period that's a whole number of steps, until its third jump. Setting `clock_step` avoids that.
 
 ## Rules that must always hold
 1. Every candidate's histogram counts each accepted event exactly once, and a refused event changes nothing. An event is refused if it's out of range, or before the previous one. Two may share a time.
@@ -42,7 +43,7 @@ None.
 - A beat that's inside a crowd is judged against that crowd, and not against the stream as a whole. It's in one if most of the seven windows to one side of it are much busier than the rest of the stream, where a window is twice the tolerance. So a job whose own jitter is many times the tolerance is a crowd too.
 - A window that has the same number of events on over two beats in three, for the whole stream or for 20 beats or more, belongs to other jobs, and is no part of a crowd.
 - The candidates may be refined as a stream grows, so `candidates()` needn't give the same periods twice.
-- On a long stream, a rhythm that begins late may go unnoticed until the number of events has grown by half. So `add` may give nothing where `add_all` finds it, but doesn't give a multiple of its period in its place.
+- On a long stream, a rhythm that begins late may go unnoticed until the number of events has grown by half. So `add` and `add_all` can differ on it, but a multiple of its period isn't given in its place if it fills over a quarter of its beats.
 - The window for the next event may already be open, so its `earliest` can be in the past.
 
 ### The list

@@ -90,14 +90,22 @@ unrelated: [40000]
 Rhythms come in order of first beat, and then of period. Events and runs are oldest first, and repeated times are kept.
 - **Shared events.** An event on the beats of two rhythms fills both, and both list it. But each has to meet the odds without the stronger ones' events, and its unshared events have to span `min_cycles`.
 - **Jobs that share a period** are listed in place of their blend, if there are at most seven, each fills over half of its beats and is a rhythm by itself, and the blend's other beats are at most a fifth filled. So a weekday job is five weekly rhythms, once each is old enough, and if a week is in the range.
-- **A late run isn't a second job.** An event within three times the tolerance of a beat that a stronger rhythm missed is no evidence for a weaker one. The beat is still missed.
-- **A young rhythm** isn't listed, and doesn't hide the others. One that has stopped ends in a run of missed beats, so a job that was moved is listed twice.
+- **A late run isn't a second job.** An event within three times the tolerance of a beat that a stronger rhythm missed is no evidence for a weaker one. The beat is still missed. But 20 such runs in a row are the job at a new time.
+- **A young rhythm** isn't listed, and doesn't hide the others. One that has stopped ends in a run of missed beats.
+- **A job that was moved** is listed once for each time that it has kept, at its own period. Times that are all within the tolerance of one schedule are one rhythm.
+- **A job with several events on each beat,** as from several hosts, is one rhythm with all of them, if they're all within the tolerance of one schedule. So is the single answer. It takes at least two beats that have several, and more than strays would account for.
 
 The list has these limits:
-- Eight or more jobs on one grid stay a blend, so a job on each of eight office hours is hourly. Two daily jobs that are 12 hours apart are one rhythm, as are two that are within about twice the tolerance of each other.
+- Eight or more jobs on one grid stay a blend, so a job on each of eight office hours is hourly. Two daily jobs that are 12 hours apart are one rhythm, as are two that are within twice the tolerance of each other. Jobs that share a period also stay a blend if they were away for over half of their beats, as when both were moved and then moved back.
 - Two to five jobs over 60 days, each daily or with a period of 4 to 48 hours, were listed exactly in 99 trials of 100. They had jitter of half the tolerance, a tenth of their beats missed, and a stray a day.
 - Beats that are missed at random can leave one phase nearly empty, and the job is then split. With half of them missed, that was 2 or 3 of those jobs in 100, and 7 in 100 of the slowest, which have just 30 beats.
-- A job with jitter that moves by only a few tolerances may get one slightly wrong period. A move of four tolerances did in 1 trial of 3, and a move of ten in 1 of 100.
+- Now and then, nightly jobs are each listed as several of a longer period, such as three of three days. So are jobs of different periods on one grid: one every two hours and one every six may be four of six hours.
+- A stray from before a job began may be its first beat, with every beat in between counted as missed.
+- A job that changes its period may be listed at just one of them.
+- A job that's faster than `shortest` is listed once for each phase, so a heartbeat each minute may be 60 hourly rhythms.
+- A short run may go unseen in a long history of strays.
+- A move of under about five times a job's jitter can look like drift, and give one slightly wrong period or leave some runs unrelated. With jitter of ±20 and a tolerance of 60, a move of 90 did in half of the trials, and one of 150 in none. Three or more moves also count as drift, if one schedule holds every run.
+- A spell of under 20 runs may be too short to tell. It takes 28 if the move is half the period and the times are exact, since they then look like a clock's steps. Spells of 30 to 50 runs with jitter of half the tolerance are still merged now and then, if there are many.
 - A rhythm isn't listed if it would leave a stronger one no events of its own. So 20 extra hourly runs of a nightly job are unrelated events.
 - A rhythm has to stand out among the unrelated events, as it does for the single answer. Among some 70 of them for each beat, two rhythms of five were missed.
 - Each call searches afresh, and takes about as long as `add_all` for each rhythm that it finds or sets aside. With periods from an hour to eight days, five rhythms took under 2 s among 10,000 events (bench/list.stet), and 36 s among 200,000. A range of a million to one takes three or four times as long.
@@ -127,18 +135,23 @@ every 604804 from 32378, next at 7290026
 every 604800 from 32400, next at 7290000
 ```
 
-A usual period *fits* a rhythm if, at some phase, it has a beat within the tolerance of an event from each of the rhythm's filled beats. Of those that fit, the nearest to the precise estimate takes its place, and of two as near, the shorter. `period` and `precise_period` are then exactly that, the phase is centered on those events, and the first beat, the events, the missed beats and the window follow. This goes for the single answer and for the list.
+A usual period *fits* a rhythm if, at some phase, it has a beat within the tolerance of an event from each of the rhythm's filled beats. Of those that fit and are within a twentieth of the precise estimate, the nearest takes its place, and of two as near, the shorter. `period` and `precise_period` are then exactly that, the phase is centered on those events, or on more of the rhythm's if it can hold them, and the first beat, the events, the missed beats and the window follow. This goes for the single answer and for the list.
 - **Naming a period is no evidence.** It never adds a rhythm or takes one away.
-- **One that fits is passed over** if it's outside the range, is a fraction of the rhythm, fills fewer beats or spans under `min_cycles`. In the list, it also has to leave every rhythm enough cycles of its own.
+- **One that fits is passed over** if it's outside the range, is over a twentieth from the estimate, is a fraction of the rhythm, fills fewer beats or spans under `min_cycles`. In the list, it also has to leave every rhythm enough cycles of its own.
 - **One event can keep it from fitting,** even an unrelated one that happens to fill a beat of the estimate. And a clock that really drifts goes back to its estimate, once it has drifted by over twice the tolerance.
-- **It needn't be close to the estimate.** If only a day is named, a weekly job stays weekly, unless stray events at the same time on other days make a fifth of the gaps odd. Name the week too.
+
+### Office hours
+Events that only crowd into the same hours, every day or on weekdays, are unrelated. A beat that's inside such a crowd is judged against the time just beside it, so at most one such stream in 20 gets a rhythm, and a job in or outside those hours is still found.
+- **The hours have to be about 30 times the tolerance,** which is half an hour at 60 seconds. Fewer are taken for a beat: 20 minutes sometimes were, and 15 usually. A thin crowd, of a few hundred events in all or fewer, needs four times as long, which is two hours.
+- **A job still has to stand out.** Among 25 events a day in eight hours, two weeks of an exact daily job in those hours were always found. A weekly one with jitter was found half the time after six months, and an exact one 9 times in 10 after a year.
+- **A young weekly job after hours** may get half its period, if the beats in between are in busy hours. Ten runs among 80 events a day did in 1 trial of 10.
 
 ### A coarse clock
 Set `clock_step` if your times come from a clock that moves by more than a tick at once, such as a poll or a camera's frames. It's 60 for a poll each minute in seconds, and 17 for 60 frames a second in milliseconds. Lining up with that clock is then no evidence of a rhythm, even if the times are up to two ticks off its steps. So a real rhythm may need a few more beats.
 
 The setting moves no time, and doesn't widen the tolerance. The clock can put an event anywhere in a step, so give a tolerance of half a step, plus the events' own jitter, plus how far the times stray from the steps, plus a tick for rounding. A smaller one only suits a job that always falls on the same step of its cycle, as a nightly job does with a poll each minute.
 
-If you don't set it, the step is only noticed when every gap is an exact multiple of it. Otherwise the clock itself is likely to be reported, as a rhythm with most of its beats missed, and it can displace a real one.
+If you don't set it, the step is only noticed when every gap is an exact multiple of it. Otherwise the clock itself is likely to be reported, as a rhythm with most of its beats missed, and it can displace a real one. And even if the step is noticed, a job that slips by one step now and then may be taken for one that was moved.
 
 ### Retries
 Groups of events that each span fewer than `min_cycles` cycles are only a rhythm if they line up with each other, at odds of `min_odds` against chance. Two such groups are hardly ever enough, since some period joins any two. It takes about three exact groups, or four or five with jitter. Set `min_cycles` to more than your retries span, since five even tries are a rhythm by default.
@@ -148,9 +161,13 @@ Each candidate period has a histogram of 64 phases, and every event is added to 
 
 The highest peaks are tuned against the event times, and scored by how many cycles they fill and how tightly, compared with chance. A straggler, which is a lone event far from the others, is left out of both steps, since a tiny change of period would put a beat on it wherever it was. A rhythm that comes in runs is also tuned from its longest one, even if that's just two beats, to the period that carries it across the outages to the most events.
 
+A beat is taken to be easier to fill if the time beside it is crowded, and a schedule's longest steady spell may be scored apart from its other beats. The leader's multiples and its likeliest fraction are tried too. If no score is beyond doubt, so are a crowd's multiples, and the best schedule of the few events that are far from any other.
+
 The top score wins, unless a shorter period holds all of its events and enough others in between. If several schedules hold the same events, as a period and its half do, the one with the fewest empty cycles wins.
 
 A restart or a stray can make a fraction of the period win, by lying on its extra beats. So if more than four in five of the gaps between the winner's filled beats are whole cycles of one multiple that's in the range, the longest such multiple stands in its place, at its phase with the most evidence. It has to meet `min_cycles` and `min_odds` itself. Four in five is also the limit: once a fifth of the gaps are odd, you may get the fraction. A restart makes one odd gap and a stray between two beats makes two, so one stray exactly halfway can still halve a rhythm of six beats, though never one of eleven or more. And a job on Monday, Wednesday and Friday is reported as daily.
+
+A winner that's tilted to cut across a moved job's spells gives way to the longest spell's own schedule. And if its beats have several events each, it's shifted to hold them all.
 
 The list takes the winner, splits it if it's a blend, sets its events aside, and folds the rest again, until nothing meets the odds. If the winner is only retries, just the first try of each group is kept. To find a blend's jobs it tries every multiple up to 256 times the period, and beyond that the 32 commonest distances between its events.
 
@@ -160,9 +177,9 @@ A detector keeps every time, and about 0.5 MB for each octave. bench/main.stet g
 
 | Events | `add_all` | `add`, in total | One `rhythm()` |
 |-|-|-|-|
-| 100 | 5 ms | 14 ms | 2 ms |
-| 10,000 | 0.3 s | 0.8 s | 40 ms |
-| 100,000 | 3.4 s | 9 s | 0.5 s |
+| 100 | 5 ms | 14 ms | 3 ms |
+| 10,000 | 0.3 s | 0.8 s | 55 ms |
+| 100,000 | 3.4 s | 9 s | 0.7 s |
 
 Most calls of `add` take microseconds, but one that replaces the candidates takes as long as `add_all` would for the whole stream. A million events took under two minutes and 750 MB.
 
@@ -180,9 +197,9 @@ Every rhythm that you get, as the single answer or in the list:
 - The window for the next event hasn't closed, is for a beat that has no event yet, and reaches at least the tolerance on each side. How much wider it gets is only tested.
 
 The single answer, from `rhythm` or `rhythm_at`:
-- There's an answer exactly when the *estimate*, which is the schedule that won, is old enough without its stragglers, scores at least the logarithm of `min_odds`, and isn't taken for retries. The scores, and which events are stragglers or retries, are only tested.
+- There's an answer exactly when the *estimate*, which is the schedule that won or the one that stands in for it, is old enough without its stragglers, scores at least the logarithm of `min_odds`, and isn't taken for retries. The scores, and which events are stragglers or retries, are only tested.
 - If another schedule that was tried holds the same events as the estimate, and isn't a mere fraction, it leaves at least as many cycles empty.
-- The answer is the estimate, or else has exactly a usual period that fits it and fills at least as many beats. The fit is checked on every call, and a period that fails is passed over. One that passes may be far from the estimate, and leave many more cycles empty.
+- The answer is the estimate, or else has exactly a usual period that fits it, fills at least as many beats, and is within a twentieth of it, give or take 2^-32 of a tick. That's checked on every call, and a period that fails is passed over.
 
 The list, from `rhythms` or `rhythms_at`:
 - Its rhythms are in order of first beat, and then of period.
@@ -205,11 +222,13 @@ Tuning works out its corrections in floats, and `to_fine` panics if one isn't a 
 - That a rhythm which is there gets found, and how accurate its period and window are. On streams where the rhythm was barely visible, up to one trial in twenty gave a wrong period, often a multiple or a fraction of the true one.
 - That a period wins over a multiple whose share of the events clusters more tightly.
 - That the multiple which stands in for a fraction is the longest, and at its best phase.
+- That a job which starts late isn't given a multiple of its period, when its events are added singly.
+- That each spell of a moved job is listed once, at the job's own period, and that a job's several events on a beat are kept together.
 - That a straggler neither bends a rhythm nor makes it old enough.
 - That a rhythm is followed across its outages, even when it's seen two beats at a time. Where they last some hundreds of times as long as its runs, their cycles may be miscounted. Very short runs among as many strays may go unnoticed, and now and then get a wrong period.
 - That a period wins over a fraction in the cases that the proof leaves out: when unrelated events on the fraction's beats make a fifth of its gaps or more, when the fraction has gained or lost a beat in an outage, or when the period is at the very end of the range, and the fraction's exact multiple is just outside it.
-- That unrelated events are seldom called a rhythm. `min_odds` is an estimate, which is checked against odds that were worked out by hand, and on thousands of random streams. It doesn't hold for a coarse clock whose step is neither given nor noticed. For retries it's looser: the tests allow one false alarm in 20, and a few groups that are crowded within 50 of their gaps get about one in 10.
+- That unrelated events are seldom called a rhythm. `min_odds` is an estimate, which is checked against odds that were worked out by hand, and on thousands of random streams. For office hours the tests allow one false alarm in 20. It doesn't hold for a coarse clock whose step is neither given nor noticed. For retries it's looser: the tests allow one false alarm in 20, and a few groups that are crowded within 50 of their gaps get about one in 10.
 - That the list finds every rhythm, judges each one's odds without the stronger ones' events and late runs, leaves out young ones and their fractions, and lists noise, retries and coarse clocks about as seldom as the single answer does. The choice of a blend's phases is compared with a slow model.
-- That a usual period is taken wherever it can be, that it's the nearest, and that its phase is centered. Those are compared with a slow model that tries every phase. Also that naming periods leaves the estimates alone, and that a straggler doesn't make a usual period old enough.
+- That a usual period is taken wherever it can be, that it's the nearest, and that its phase is centered. Those are compared with a slow model that tries every phase. Also that it keeps all of a job's events, that naming periods leaves the estimates alone, and that a straggler doesn't make a usual period old enough.
 - That the first candidates are closely spaced, and that the finer ones follow the rhythm.
 - The conversions to floats: that `precise_period` is still in the range and next to `period`, that a candidate's `period` is the one that it was folded at, and `missed_share()`.
