@@ -1,8 +1,8 @@
 // Jobs that share a period, or a fraction of their periods, and so blend in the single answer.
 
 import rhythm { Settings }
-import ./listings { batch_listing, day, hour, jobs, listing_of, runs_of, summary }
-import ./streams { Stream, beats, rhythm_of }
+import ./helpers/answers { batch_listing, day, hour, jobs, listing_of, runs_of, summary }
+import ./helpers/streams { Stream, beats, rhythm_of }
 
 const week = 7 * day
 

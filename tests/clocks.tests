@@ -2,7 +2,7 @@
 
 import random
 import rhythm { Settings }
-import ./streams { Stream, detector_of, rhythm_of }
+import ./helpers/streams { Stream, detector_of, rhythm_of }
 
 // Makes 300 times, each from its number and a pseudorandom one.
 fn scattered(time_of: fn(Int, Int) -> Int) -> List<Int> {

@@ -1,8 +1,8 @@
 // Times and settings at their limits, and streams that make no sense.
 
 import rhythm { Detector, Rhythm, Settings }
-import ./listings { expect_rules, runs_of, summary }
-import ./streams { Stream, detector_of }
+import ./helpers/answers { expect_rules, runs_of, summary }
+import ./helpers/streams { Stream, detector_of }
 
 const max_time = (1 << 62) - 1
 const max_period = 1 << 60

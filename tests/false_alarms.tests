@@ -2,8 +2,8 @@
 
 import random
 import rhythm { Settings }
-import ./listings { batch_listing, day }
-import ./streams { Stream, beats }
+import ./helpers/answers { batch_listing, day }
+import ./helpers/streams { Stream, beats }
 
 fn periods(settings: Settings, times: [Int]) -> List<Int> {
   batch_listing(settings, times).rhythms.map(listed => listed.rhythm.period)

@@ -2,7 +2,7 @@
 
 import random
 import rhythm { Detector, Rhythm, Settings }
-import ./streams { Stream, detector_of }
+import ./helpers/streams { Stream, detector_of }
 
 const usual = Settings { shortest: 200, longest: 3000, tolerance: 10 }
 

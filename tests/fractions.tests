@@ -5,7 +5,7 @@
 
 import random
 import rhythm { Settings }
-import ./streams { Stream, detector_of }
+import ./helpers/streams { Stream, detector_of }
 
 const usual = Settings { shortest: 10_000, longest: 120_000, tolerance: 2 }
 

@@ -2,8 +2,8 @@
 
 import random
 import rhythm { Settings }
-import ./listings { Adding, answers, day, jobs, only_rhythm, summary }
-import ./streams { Stream, beats }
+import ./helpers/answers { Adding, answers, day, jobs, only_rhythm, summary }
+import ./helpers/streams { Stream, beats }
 
 const two_hosts = [
   (40, 0),

@@ -1,7 +1,7 @@
 // A job's late runs are on a schedule of their own, but they aren't a second job.
 
-import ./listings { day, jobs, listing_of, runs_of, summary }
-import ./streams { beats }
+import ./helpers/answers { day, jobs, listing_of, runs_of, summary }
+import ./helpers/streams { beats }
 
 const late_days = [3, 10, 14, 23, 29, 30, 41, 47, 52, 58]
 

@@ -1,8 +1,8 @@
 // A job that starts late, when the candidates have already been chosen for the events before it.
 
 import random
-import ./listings { Adding, answers, day, jobs, only_rhythm }
-import ./streams { Stream, beats, draws }
+import ./helpers/answers { Adding, answers, day, jobs, only_rhythm }
+import ./helpers/streams { Stream, beats, draws }
 
 fn late_start(seed: Int) -> List<Int> {
   draws(seed, 3000).map(drawn => drawn % (365 * day)) + beats(335 * day, 14_400, 180)

@@ -2,8 +2,8 @@
 
 import random
 import rhythm { Detector, Listing, Settings }
-import ./listings { day, jobs, listing_of, runs_of, summary }
-import ./streams { Stream, beats, detector_of, rhythm_of }
+import ./helpers/answers { day, jobs, listing_of, runs_of, summary }
+import ./helpers/streams { Stream, beats, detector_of, rhythm_of }
 
 const usual = Settings { shortest: 100, longest: 5000, tolerance: 5 }
 
@@ -75,6 +75,27 @@ test "a shared event doesn't make a weaker rhythm old enough" {
   expect listing_of(usual, times).rhythms.size == rhythms
 }
 
+test "nor a stronger one, which then gives way" {
+  settings = Settings { ..usual, min_cycles: 20 }
+  older = [0, 1, 3, 6, 8, 11, 15, 16, 19, 22, 24, 25].map(beat => 2675 + 733 * beat)
+  expect older.has(21_000)
+
+  listing = listing_of(settings, beats(0, 1000, 20) + older)
+  expect summary(listing) == [(733, 2675, 13, 13, 26)]
+
+  // This one fills the beat at 10,005.
+  expect listing.unrelated == beats(0, 1000, 20).filter(time => time != 10_000)
+}
+
+test "an event that's shared with a young rhythm still counts toward another's age" {
+  older = [0, 1, 3, 6, 8, 11, 14, 16, 19, 20].map(beat => 733 * beat)
+  listing = listing_of(Settings { ..usual, min_cycles: 20 }, beats(1000, 1000, 19) + older)
+  expect summary(listing) == [(733, 0, 11, 15, 26)]
+
+  // This one fills the beat at 10,995.
+  expect listing.unrelated == beats(1000, 1000, 19).filter(time => time != 11_000)
+}
+
 test "a long silence is one run, however many beats it holds" {
   listing = detector_of(usual, beats(0, 1000, 10)).rhythms_at(1_000_000_000_000_000_000)
   expect summary(listing) == [(1000, 0, 10, 999_999_999_999_990, 1_000_000_000_000_000)]
@@ -95,25 +116,4 @@ test "the runs are those that visiting every beat finds" (seed: u8, silence: u16
 
   [listed] = detector_of(usual, times).rhythms_at(now).rhythms else panic("there's one rhythm")
   expect listed.events == times and runs_of(listed) == runs
-}
-
-test "nor a stronger one, which then gives way" {
-  settings = Settings { ..usual, min_cycles: 20 }
-  older = [0, 1, 3, 6, 8, 11, 15, 16, 19, 22, 24, 25].map(beat => 2675 + 733 * beat)
-  expect older.has(21_000)
-
-  listing = listing_of(settings, beats(0, 1000, 20) + older)
-  expect summary(listing) == [(733, 2675, 13, 13, 26)]
-
-  // This one fills the beat at 10,005.
-  expect listing.unrelated == beats(0, 1000, 20).filter(time => time != 10_000)
-}
-
-test "an event that's shared with a young rhythm still counts toward another's age" {
-  older = [0, 1, 3, 6, 8, 11, 14, 16, 19, 20].map(beat => 733 * beat)
-  listing = listing_of(Settings { ..usual, min_cycles: 20 }, beats(1000, 1000, 19) + older)
-  expect summary(listing) == [(733, 0, 11, 15, 26)]
-
-  // This one fills the beat at 10,995.
-  expect listing.unrelated == beats(1000, 1000, 19).filter(time => time != 11_000)
 }

@@ -2,8 +2,8 @@
 
 import random
 import rhythm { Listing, Settings }
-import ./listings { Adding, answers, day, hour, jobs, only_rhythm }
-import ./streams { Stream, beats, draws }
+import ./helpers/answers { Adding, answers, day, hour, jobs, only_rhythm }
+import ./helpers/streams { Stream, beats, draws }
 
 // Hourly runs that are each of `delays` late in turn, for `length` runs at a time.
 fn spells(delays: [Int], length: Int) -> List<Int> {

@@ -2,8 +2,8 @@
 
 import random
 import rhythm { Settings }
-import ./listings { Adding, answers, day, hour, jobs, only_rhythm }
-import ./streams { Stream, beats, detector_of, draws }
+import ./helpers/answers { Adding, answers, day, hour, jobs, only_rhythm }
+import ./helpers/streams { Stream, beats, detector_of, draws }
 
 fn a_year_at_the_office() -> List<Int> {
   drawn = draws(1, 25 * 365)

@@ -3,7 +3,7 @@
 
 import random
 import rhythm { Rhythm, Settings }
-import ./streams { Stream, beats, detector_of, rhythm_of }
+import ./helpers/streams { Stream, beats, detector_of, rhythm_of }
 
 // The period, the first beat, the events on a beat, the missed beats and all of the beats.
 fn summary(rhythm: Rhythm?) -> (Int, Int, Int, Int, Int)? {

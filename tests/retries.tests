@@ -2,7 +2,7 @@
 
 import random
 import rhythm { Settings }
-import ./streams { Stream, detector_of, rhythm_of }
+import ./helpers/streams { Stream, detector_of, rhythm_of }
 
 const three_tries: List<Int> = [0, 1000, 2000]
 

@@ -3,7 +3,7 @@
 
 import random
 import rhythm { Settings }
-import ./streams { Stream, detector_of }
+import ./helpers/streams { Stream, detector_of }
 
 const usual = Settings { shortest: 200, longest: 3000, tolerance: 10 }
 

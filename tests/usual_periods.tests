@@ -2,8 +2,8 @@
 
 import random
 import rhythm { Detector, Listing, Rhythm, Settings }
-import ./listings { batch_listing, day, hour, jobs, listing_of, runs_of, summary }
-import ./streams { Stream, beats, detector_of, rhythm_of }
+import ./helpers/answers { batch_listing, day, hour, jobs, listing_of, runs_of, summary }
+import ./helpers/streams { Stream, beats, detector_of, rhythm_of }
 
 const week = 7 * day
 const quick = Settings { shortest: 100, longest: 5000, tolerance: 10 }

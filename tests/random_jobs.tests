@@ -2,8 +2,8 @@
 
 import random
 import rhythm { Listing }
-import ./listings { batch_listing, day, jobs }
-import ./streams { Stream }
+import ./helpers/answers { batch_listing, day, jobs }
+import ./helpers/streams { Stream }
 
 const span = 60 * day
 
