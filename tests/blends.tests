@@ -1,27 +1,27 @@
 // Jobs that share a period, or a fraction of their periods, and so blend in the single answer.
 
 import rhythm { Settings }
-import ./helpers/answers { batch_listing, day, hour, jobs, listing_of, runs_of, summary }
-import ./helpers/streams { Stream, beats, rhythm_of }
+import ./helpers/answers { Answers, ask, ask_both_ways, day, hour, jobs, runs_of, summary }
+import ./helpers/streams { Stream, beats }
 
 const week = 7 * day
 
 test "two nightly jobs are two rhythms, though the single answer is still their blend" {
   earlier = beats(7200, day, 10) + beats(7200 + 12 * day, day, 18)
   times = earlier + beats(18_000, day, 30) + [40_000, 40_000, 1_000_000]
-  listing = listing_of(jobs, times)
+  Answers { single, listing } = ask_both_ways(jobs, times)
   expect summary(listing) == [(day, 7200, 28, 2, 30), (day, 18_000, 30, 0, 30)]
   expect listing.rhythms.map(listed => runs_of(listed)) == [[(871_200, 2)], []]
   expect listing.rhythms.map(listed => listed.rhythm.next.expected) == [2_599_200, 2_610_000]
   expect listing.unrelated == [40_000, 40_000, 1_000_000]
-  expect rhythm_of(jobs, times) is some(r) and (r.period, r.missed, r.beats) == (10_800, 176, 234)
+  expect single is some(r) and (r.period, r.missed, r.beats) == (10_800, 176, 234)
 }
 
 test "an event on the beats of two rhythms fills both" {
   (faster, daily) = (beats(0, 25_200, 100), beats(7200, day, 29))
   expect daily.filter(time => faster.has(time)) == [352_800, 957_600, 1_562_400, 2_167_200]
 
-  listing = listing_of(jobs, Set.of(faster + daily).keys())
+  listing = ask_both_ways(jobs, Set.of(faster + daily).keys()).listing
   expect summary(listing) == [(25_200, 0, 100, 0, 100), (day, 7200, 29, 0, 29)]
   expect listing.rhythms.map(listed => listed.events) == [faster, daily]
   expect listing.rhythms.map(listed => listed.rhythm.next.expected) == [2_520_000, 2_512_800]
@@ -32,20 +32,20 @@ fn weekdays(weeks: Int) -> List<Int> {
 }
 
 test "a weekday job is five weekly rhythms" {
-  expect summary(listing_of(jobs, weekdays(12)))
+  expect summary(ask_both_ways(jobs, weekdays(12)).listing)
     == beats(0, day, 5).map(first => (week, first, 12, 0, 12))
 }
 
 test "even with jitter, when a week is the longest period" {
   noise = Stream { period: F64(day), beats: 84, jitter: 30 }.times(each(0..10))
   listing =
-    batch_listing(Settings { ..jobs, longest: week }, weekdays(12).map(due => noise[due / day]))
+    ask(Settings { ..jobs, longest: week }, weekdays(12).map(due => noise[due / day])).listing
   expect listing.rhythms.map(listed => listed.events.size) == [12, 12, 12, 12, 12]
 }
 
 test "but it's daily until each weekday is old enough, or if a week is out of the range" {
-  expect summary(listing_of(jobs, weekdays(4) + [4 * week])) == [(day, 0, 21, 8, 29)]
-  expect summary(listing_of(Settings { ..jobs, longest: week - 60 }, weekdays(12)))
+  expect summary(ask_both_ways(jobs, weekdays(4) + [4 * week]).listing) == [(day, 0, 21, 8, 29)]
+  expect summary(ask_both_ways(Settings { ..jobs, longest: week - 60 }, weekdays(12)).listing)
     == [(day, 0, 60, 22, 82)]
 }
 
@@ -54,19 +54,20 @@ fn office_hours(days: [Int], hours: Int) -> List<Int> {
 }
 
 test "seven office hours are seven daily rhythms" {
-  listing = listing_of(jobs, office_hours(beats(0, day, 30), 7))
+  listing = ask_both_ways(jobs, office_hours(beats(0, day, 30), 7)).listing
   expect summary(listing) == beats(9 * hour, hour, 7).map(first => (day, first, 30, 0, 30))
 }
 
 test "eight are too many, so they're one hourly rhythm" {
-  listing = listing_of(jobs, office_hours(beats(0, day, 30), 8))
+  listing = ask_both_ways(jobs, office_hours(beats(0, day, 30), 8)).listing
   expect summary(listing) == [(hour, 32_400, 240, 464, 704)]
   expect runs_of(listing.rhythms[0]) == beats(61_200, day, 29).map(first => (first, 16))
 }
 
 test "the jobs in a blend may be blends in turn" {
   times = office_hours(weekdays(8), 2)
-  expect summary(listing_of(jobs, times)) == times[..10].map(first => (week, first, 8, 0, 8))
+  expect summary(ask_both_ways(jobs, times).listing)
+    == times[..10].map(first => (week, first, 8, 0, 8))
 }
 
 test "three subscriptions are three monthly rhythms" {
@@ -74,8 +75,10 @@ test "three subscriptions are three monthly rhythms" {
     31, 29, 31, 30, 31, 30, 31, 31, 30, 31, 30, 31, 31, 28, 31, 30, 31, 30, 31, 31, 30, 31, 30,
   ]
   payments = [3, 11, 25].map(date => List.filled_by(24, month => lengths[..month].sum() + date - 1))
-  listing =
-    listing_of(Settings { shortest: 7, longest: 92, tolerance: 2 }, payments.flat_map(all => all))
+  listing = ask_both_ways(
+    Settings { shortest: 7, longest: 92, tolerance: 2 },
+    payments.flat_map(all => all),
+  ).listing
   expect listing.rhythms.map(listed => listed.events) == payments and listing.unrelated == []
   for listed in listing.rhythms {
     expect 30.3 < listed.rhythm.precise_period < 30.5
@@ -85,37 +88,38 @@ test "three subscriptions are three monthly rhythms" {
 
 test "a stronger rhythm's events don't keep a blend from being split" {
   times = beats(0, 3 * hour, 240) + beats(hour, day, 30) + beats(2 * hour, day, 30)
-  expect summary(listing_of(jobs, times))
+  expect summary(ask_both_ways(jobs, times).listing)
     == [(3 * hour, 0, 240, 0, 240), (day, hour, 30, 0, 30), (day, 2 * hour, 30, 0, 30)]
 }
 
 test "a blend is split however many of its beats make a cycle" {
   times = [0, 660, 1500].flat_map(first => beats(first, day, 20))
-  expect summary(listing_of(Settings { shortest: 60, longest: 2 * day, tolerance: 2 }, times))
-    == [0, 660, 1500].map(first => (day, first, 20, 0, 20))
+  expect summary(
+    ask_both_ways(Settings { shortest: 60, longest: 2 * day, tolerance: 2 }, times).listing
+  ) == [0, 660, 1500].map(first => (day, first, 20, 0, 20))
 }
 
 test "a few strays don't get a fraction of a young rhythm listed" {
   (min_cycles, periods) = each((20, List<Int>()), (19, [1000]))
   settings = Settings { shortest: 100, longest: 5000, tolerance: 5, min_cycles }
-  listing = listing_of(settings, beats(0, 1000, 20) + [2500, 7500, 15_500])
+  listing = ask_both_ways(settings, beats(0, 1000, 20) + [2500, 7500, 15_500]).listing
   expect listing.rhythms.map(listed => listed.rhythm.period) == periods
 }
 
 test "a rhythm isn't listed if it would leave a stronger one no events of its own" {
   burst = beats(10 * day + hour, hour, 20)
-  listing = listing_of(jobs, beats(0, day, 60) + burst)
+  listing = ask_both_ways(jobs, beats(0, day, 60) + burst).listing
   expect summary(listing) == [(day, 0, 60, 0, 60)] and listing.unrelated == burst
 }
 
 test "a job that misses most of its beats isn't split at the phases that luck has filled" {
   stream = Stream { period: F64(hour), beats: 720, jitter: 30, miss_rate: 0.85 }
-  listing = batch_listing(jobs, stream.times(each(0..10)))
+  listing = ask(jobs, stream.times(each(0..10))).listing
   expect listing.rhythms.map(listed => listed.rhythm.period) == [hour] and listing.unrelated == []
 }
 
 test "but a steady job is split from it, even with fewer events" {
   sparse = Stream { period: F64(hour), beats: 720, miss_rate: 0.85 }.times(0)
-  listing = batch_listing(jobs, sparse.filter(time => time % day != 0) + beats(0, day, 30))
+  listing = ask(jobs, sparse.filter(time => time % day != 0) + beats(0, day, 30)).listing
   expect summary(listing) == [(day, 0, 30, 0, 30)]
 }

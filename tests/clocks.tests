@@ -2,7 +2,8 @@
 
 import random
 import rhythm { Settings }
-import ./helpers/streams { Stream, detector_of, rhythm_of }
+import ./helpers/answers { ask_both_ways, detector_of }
+import ./helpers/streams { Stream }
 
 // Makes 300 times, each from its number and a pseudorandom one.
 fn scattered(time_of: fn(Int, Int) -> Int) -> List<Int> {
@@ -22,19 +23,21 @@ fn polled() -> List<Int> {
 }
 
 test "a clock that polls once a minute is no rhythm, though it's sometimes a second late" {
-  expect rhythm_of(polling, polled()) is none
+  expect ask_both_ways(polling, polled()).single is none
 }
 
 test "a nightly job is found by a clock that polls once a minute" {
-  expect rhythm_of(polling, polled() + List.filled_by(30, night => 7200 + 86_400 * night))
-      is some(r)
+  expect ask_both_ways(
+    polling,
+    polled() + List.filled_by(30, night => 7200 + 86_400 * night),
+  ).single is some(r)
     and (r.period, r.first_beat, r.missed, r.beats, r.next.expected)
       == (86_400, 7200, 0, 30, 2_599_200)
 }
 
 test "a clock of 60 frames a second is no rhythm" {
   settings = Settings { shortest: 200, longest: 5000, tolerance: 10, clock_step: 17 }
-  expect rhythm_of(settings, scattered((_, drawn) => drawn % 36_000 * 50 / 3)) is none
+  expect ask_both_ways(settings, scattered((_, drawn) => drawn % 36_000 * 50 / 3)).single is none
 }
 
 // A clock whose readings are up to `wobble` ticks to either side of its steps.
@@ -82,12 +85,12 @@ test "a rhythm is found by any clock, with the tolerance that the README gives" 
 
 test "the clock's step moves no time, and doesn't widen the tolerance" {
   times = List.filled_by(20, beat => 7 + 3600 * beat + if beat == 9 { 30 } else { 0 })
-  rhythm = rhythm_of(polling, times)
+  rhythm = ask_both_ways(polling, times).single
   expect rhythm is some(r) and (r.first_beat, r.missed, r.next.latest) == (7, 1, 72_012)
-  expect rhythm == rhythm_of(Settings { ..polling, clock_step: 1 }, times)
+  expect rhythm == ask_both_ways(Settings { ..polling, clock_step: 1 }, times).single
 }
 
 test "a step that the gaps show still counts, though a finer one is given" {
   settings = Settings { ..polling, clock_step: 7 }
-  expect rhythm_of(settings, scattered((_, drawn) => 60 * (drawn % 43_200))) is none
+  expect ask_both_ways(settings, scattered((_, drawn) => 60 * (drawn % 43_200))).single is none
 }

@@ -1,8 +1,8 @@
 // Times and settings at their limits, and streams that make no sense.
 
 import rhythm { Detector, Rhythm, Settings }
-import ./helpers/answers { expect_rules, runs_of, summary }
-import ./helpers/streams { Stream, detector_of }
+import ./helpers/answers { detector_of, expect_rules, runs_of, summary }
+import ./helpers/streams { Stream, beats }
 
 const max_time = (1 << 62) - 1
 const max_period = 1 << 60

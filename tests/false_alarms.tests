@@ -2,11 +2,11 @@
 
 import random
 import rhythm { Settings }
-import ./helpers/answers { batch_listing, day }
+import ./helpers/answers { ask, day }
 import ./helpers/streams { Stream, beats }
 
 fn periods(settings: Settings, times: [Int]) -> List<Int> {
-  batch_listing(settings, times).rhythms.map(listed => listed.rhythm.period)
+  ask(settings, times).listing.rhythms.map(listed => listed.rhythm.period)
 }
 
 test "unrelated events are no rhythm, alone or beside a real one" {

@@ -2,7 +2,8 @@
 
 import random
 import rhythm { Detector, Rhythm, Settings }
-import ./helpers/streams { Stream, detector_of }
+import ./helpers/answers { detector_of }
+import ./helpers/streams { Stream }
 
 const usual = Settings { shortest: 200, longest: 3000, tolerance: 10 }
 
@@ -76,7 +77,7 @@ test "bursts at random times are no rhythm" {
 
 test "a large burst doesn't hide a rhythm" {
   times = Stream { period: 1000.0, beats: 12, jitter: 5 }.times(0) + List.filled(500, 4321)
-  expect found(times.sorted()) is some(r) and r.precise_period.is_near(1000.0, 1.0)
+  expect found(times) is some(r) and r.precise_period.is_near(1000.0, 1.0)
 }
 
 test "higher odds need more evidence" {
@@ -99,7 +100,7 @@ test "a monthly payment is found among other purchases, in days" {
     first_of_month += length
   }
 
-  rhythm = found(days.sorted(), Settings { shortest: 7, longest: 92, tolerance: 2 })
+  rhythm = found(days, Settings { shortest: 7, longest: 92, tolerance: 2 })
   expect rhythm is some(r) and r.precise_period.is_near(30.44, 0.1)
 }
 
@@ -120,7 +121,7 @@ test "a steady stream is never put down to a fraction of its period" (seed: u16)
 test "of two rhythms, the one with more evidence is reported" {
   times = Stream { period: 700.0, beats: 40, jitter: 5 }.times(0)
     + Stream { period: 2345.0, beats: 12, jitter: 5 }.times(0)
-  expect found(times.sorted())?.period == 700
+  expect found(times)?.period == 700
 }
 
 test "chance gets past the odds no more often than they say" {

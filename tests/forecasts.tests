@@ -1,7 +1,8 @@
 // The window for the next event, and the share of beats that were missed.
 
 import rhythm { Detector, Settings, Window }
-import ./helpers/streams { Stream, detector_of }
+import ./helpers/answers { detector_of }
+import ./helpers/streams { Stream }
 
 const usual = Settings { shortest: 500, longest: 2000, tolerance: 10 }
 const one_missed = [0, 1000, 2000, 4000, 5000, 6000, 7000]

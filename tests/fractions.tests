@@ -5,7 +5,8 @@
 
 import random
 import rhythm { Settings }
-import ./helpers/streams { Stream, detector_of }
+import ./helpers/answers { detector_of }
+import ./helpers/streams { Stream }
 
 const usual = Settings { shortest: 10_000, longest: 120_000, tolerance: 2 }
 

@@ -2,7 +2,7 @@
 
 import random
 import rhythm { Settings }
-import ./helpers/answers { Adding, answers, day, jobs, only_rhythm, summary }
+import ./helpers/answers { Adding, ask, day, jobs, summary }
 import ./helpers/streams { Stream, beats }
 
 const two_hosts = [
@@ -28,19 +28,19 @@ test "a nightly job on two hosts is one rhythm with all of their events" {
 
   is_named = each(false, true)
   settings = Settings { ..jobs, usual_periods: if is_named { [day] } else { [] } }
-  found = only_rhythm(settings, times, each(Adding.all))
+  found = ask(settings, times, each(Adding.all)).only_rhythm()
   expect (found.events_on_beat, found.missed, found.beats) == (24, 0, 12)
   expect found.precise_period.is_near(F64(day), if is_named { 0.0 } else { 5.0 })
 }
 
 test "so are two that are always 70 apart" {
   settings = Settings { ..jobs, usual_periods: if each(false, true) { [day] } else { [] } }
-  found = only_rhythm(settings, beats(7165, day, 30) + beats(7235, day, 30), each(Adding.all))
+  found = ask(settings, beats(7165, day, 30) + beats(7235, day, 30), each(Adding.all)).only_rhythm()
   expect (found.period, found.events_on_beat, found.missed, found.beats) == (day, 60, 0, 30)
 }
 
 test "but jobs that are 150 apart stay separate" {
-  (_, listing) = answers(jobs, beats(7125, day, 30) + beats(7275, day, 30), each(Adding.all))
+  listing = ask(jobs, beats(7125, day, 30) + beats(7275, day, 30), each(Adding.all)).listing
   expect summary(listing) == [(day, 7125, 30, 0, 30), (day, 7275, 30, 0, 30)]
 }
 
@@ -61,10 +61,10 @@ test "events that are all within the tolerance of one schedule are one rhythm, n
   job = Stream { period: F64(period), beats: rng.between(10, 60), start: rng.below(period) }
   times = on_hosts(job, rng.between(2, 10), rng.between(30, 60), edit rng)
 
-  estimate = only_rhythm(jobs, times, :as_a_batch)
+  estimate = ask(jobs, times).only_rhythm()
   expect (estimate.events_on_beat, estimate.missed, estimate.beats) == (times.size, 0, job.beats)
 
-  named = only_rhythm(Settings { ..jobs, usual_periods: [period] }, times, :as_a_batch)
+  named = ask(Settings { ..jobs, usual_periods: [period] }, times).only_rhythm()
   expect (named.precise_period, named.events_on_beat, named.missed) == (job.period, times.size, 0)
 }
 
@@ -77,7 +77,7 @@ test "also among strays, and beside another such job" {
   })
 
   strays = List.filled_by(300, _ => rng.below(60 * day))
-  (_, listing) = answers(jobs, nightly.flat_map(times => times) + strays, :as_a_batch)
+  listing = ask(jobs, nightly.flat_map(times => times) + strays).listing
   expect listing.rhythms.size == 2
   for times in nightly {
     expect listing.rhythms.any(listed => times.all(time => listed.events.has(time)))
@@ -86,11 +86,11 @@ test "also among strays, and beside another such job" {
 
 test "two exact jobs are one rhythm up to just twice the tolerance apart" {
   (apart, count) = each((61, 1), (120, 1), (121, 2))
-  (_, listing) = answers(jobs, beats(0, day, 30) + beats(apart, day, 30), :as_a_batch)
+  listing = ask(jobs, beats(0, day, 30) + beats(apart, day, 30)).listing
   expect listing.rhythms.map(listed => listed.events.size) == List.filled(count, 60 / count)
 }
 
 test "a stray beside a beat doesn't move the schedule" {
-  found = only_rhythm(jobs, beats(0, day, 30) + [9 * day + 100], :as_a_batch)
+  found = ask(jobs, beats(0, day, 30) + [9 * day + 100]).only_rhythm()
   expect (found.first_beat, found.events_on_beat) == (0, 30)
 }

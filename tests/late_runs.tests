@@ -1,6 +1,6 @@
 // A job's late runs are on a schedule of their own, but they aren't a second job.
 
-import ./helpers/answers { day, jobs, listing_of, runs_of, summary }
+import ./helpers/answers { ask_both_ways, day, jobs, runs_of, summary }
 import ./helpers/streams { beats }
 
 const late_days = [3, 10, 14, 23, 29, 30, 41, 47, 52, 58]
@@ -11,7 +11,7 @@ fn sometimes_late(delay: Int) -> List<Int> {
 
 test "runs that are late or early by three times the tolerance are unrelated, and still missed" {
   delay = each(180, -180, 130)
-  listing = listing_of(jobs, sometimes_late(delay))
+  listing = ask_both_ways(jobs, sometimes_late(delay)).listing
   expect summary(listing) == [(day, 0, 50, 10, 60)]
   expect listing.unrelated == late_days.map(at => day * at + delay)
 
@@ -21,34 +21,35 @@ test "runs that are late or early by three times the tolerance are unrelated, an
 
 test "runs that are any further off are a second rhythm" {
   (delay, missed, all) = each((181, 46, 56), (-181, 47, 57))
-  listing = listing_of(jobs, sometimes_late(delay))
+  listing = ask_both_ways(jobs, sometimes_late(delay)).listing
   expect summary(listing) == [(day, 0, 50, 10, 60), (day, 3 * day + delay, 10, missed, all)]
   expect listing.unrelated == []
 }
 
 test "a job that runs just after a beat which was filled is a second job" {
-  listing = listing_of(jobs, beats(0, day, 60) + beats(150, day, 60))
+  listing = ask_both_ways(jobs, beats(0, day, 60) + beats(150, day, 60)).listing
   expect summary(listing) == [(day, 0, 60, 0, 60), (day, 150, 60, 0, 60)]
   expect listing.unrelated == []
 }
 
 test "a job that slips a little for good is late, if it had more runs before than since" {
-  slipped = listing_of(jobs, beats(0, day, 40) + beats(40 * day + 170, day, 10))
+  slipped = ask_both_ways(jobs, beats(0, day, 40) + beats(40 * day + 170, day, 10)).listing
   expect summary(slipped) == [(day, 0, 40, 10, 50)]
 
   // No beat is missed before a rhythm's first.
-  moved = listing_of(jobs, beats(0, day, 10) + beats(10 * day + 170, day, 40))
+  moved = ask_both_ways(jobs, beats(0, day, 10) + beats(10 * day + 170, day, 40)).listing
   expect summary(moved) == [(day, 0, 10, 40, 50), (day, 10 * day + 170, 40, 0, 40)]
 }
 
 test "a late run doesn't make a weaker rhythm old enough" {
   (delay, rhythms) = each((180, 1), (181, 2))
   daily = beats(0, day, 60).filter(time => time != 30 * day)
-  expect listing_of(jobs, daily + beats(30 * day + delay, 200_003, 5)).rhythms.size == rhythms
+  expect ask_both_ways(jobs, daily + beats(30 * day + delay, 200_003, 5)).listing.rhythms.size
+    == rhythms
 }
 
 test "a job that has slipped is listed at its new time once that has 20 runs" {
   (runs, rhythms) = each((19, 1), (20, 2))
-  listing = listing_of(jobs, beats(0, day, 40) + beats(40 * day + 170, day, runs))
+  listing = ask_both_ways(jobs, beats(0, day, 40) + beats(40 * day + 170, day, runs)).listing
   expect listing.rhythms.size == rhythms
 }

@@ -1,7 +1,7 @@
 // A job that starts late, when the candidates have already been chosen for the events before it.
 
 import random
-import ./helpers/answers { Adding, answers, day, jobs, only_rhythm }
+import ./helpers/answers { Adding, Answers, ask, day, jobs }
 import ./helpers/streams { Stream, beats, draws }
 
 fn late_start(seed: Int) -> List<Int> {
@@ -11,16 +11,16 @@ fn late_start(seed: Int) -> List<Int> {
 test "four-hourly runs after a year of strays aren't every 28 hours" {
   set_time_limit(120s)
 
-  expect only_rhythm(jobs, late_start(2), each(Adding.all)).period == 14_400
+  expect ask(jobs, late_start(2), each(Adding.all)).only_rhythm().period == 14_400
 }
 
 test "whatever the strays, a batch finds that job, and adding singly finds it or nothing" {
   set_time_limit(120s)
 
   times = late_start(each(1..=20))
-  expect only_rhythm(jobs, times, :as_a_batch).period == 14_400
+  expect ask(jobs, times).only_rhythm().period == 14_400
 
-  (single, listing) = answers(jobs, times, :singly)
+  Answers { single, listing } = ask(jobs, times, :singly)
   expect listing.rhythms.map(listed => listed.rhythm) == if single is some(r) { [r] } else { [] }
   expect (single?.period else 14_400) == 14_400
 }
@@ -40,7 +40,7 @@ test "any job that starts late gets its own period or nothing" {
   }
 
   strays = List.filled_by(800, _ => rng.below(span))
-  (single, listing) = answers(jobs, strays + job.times(period), :singly)
+  Answers { single, listing } = ask(jobs, strays + job.times(period), :singly)
   expect (single?.period else period) == period
   expect listing.rhythms.size <= 1 and listing.rhythms.all(each => each.rhythm.period == period)
 }

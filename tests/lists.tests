@@ -2,35 +2,38 @@
 
 import random
 import rhythm { Detector, Listing, Settings }
-import ./helpers/answers { day, jobs, listing_of, runs_of, summary }
-import ./helpers/streams { Stream, beats, detector_of, rhythm_of }
+import ./helpers/answers {
+  Adding, Answers, ask_both_ways, day, detector_of, jobs, runs_of, summary,
+}
+import ./helpers/streams { Stream, beats }
 
 const usual = Settings { shortest: 100, longest: 5000, tolerance: 5 }
 
 test "with no rhythm, every event is unrelated" {
-  expect listing_of(usual, []) == Listing { rhythms: [], unrelated: [] }
+  expect ask_both_ways(usual, []).listing == Listing { rhythms: [], unrelated: [] }
   expect Detector(usual).rhythms_at(0) == Listing { rhythms: [], unrelated: [] }
-  expect listing_of(usual, [5, 1700, 1700]) == Listing { rhythms: [], unrelated: [5, 1700, 1700] }
+  expect ask_both_ways(usual, [5, 1700, 1700]).listing
+    == Listing { rhythms: [], unrelated: [5, 1700, 1700] }
 }
 
 test "one rhythm is listed just as the single answer gives it" {
   stream = Stream { period: 1234.5, beats: 30, jitter: 3, miss_rate: 0.2, strays: 10 }
   times = stream.times(each(0..10))
-  [listed] = listing_of(usual, times).rhythms else panic("there's one rhythm")
-  expect listed.rhythm == rhythm_of(usual, times)
+  Answers { single, listing } = ask_both_ways(usual, times)
+  [listed] = listing.rhythms else panic("there's one rhythm")
+  expect listed.rhythm == single
 }
 
 test "rhythms come in order of first beat and then of period, whichever is stronger" {
   times = beats(0, 1700, 10) + beats(0, 733, 30)[1..] + beats(-130, 1009, 20)
-  expect summary(listing_of(usual, times))
+  expect summary(ask_both_ways(usual, times).listing)
     == [(1009, -130, 20, 2, 22), (733, 0, 30, 0, 30), (1700, 0, 10, 3, 13)]
 }
 
 fn moved() -> List<Int> { beats(7200, day, 20) + beats(14_817 + 20 * day, day, 30) }
 
 test "a job that was moved is listed twice" {
-  var detector = detector_of(jobs, if each(true, false) { moved() } else { [] })
-  for time in moved()[detector.times.size..] { detector.add(time) }
+  detector = detector_of(jobs, moved(), each(Adding.all))
 
   listing = detector.rhythms_at(4_421_277)
   expect summary(listing) == [(day, 7200, 20, 32, 52), (day, 1_742_817, 30, 1, 31)]
@@ -54,25 +57,24 @@ test "a young rhythm isn't listed, nor is a fraction of it, and it doesn't hide 
   settings = Settings { ..usual, min_cycles: 20 }
   older = [0, 1, 3, 6, 8, 11, 15, 16, 19, 22, 24, 25].map(beat => 300 + 733 * beat)
   times = beats(0, 1000, 20) + older
-  expect rhythm_of(settings, times) is none
-
-  listing = listing_of(settings, times)
+  Answers { single, listing } = ask_both_ways(settings, times)
+  expect single is none
   expect summary(listing) == [(733, 300, 12, 14, 26)] and listing.unrelated == beats(0, 1000, 20)
   expect listing.rhythms[0].rhythm.next.expected == 19_358
 
-  grown = listing_of(settings, times + [20_000])
+  grown = ask_both_ways(settings, times + [20_000]).listing
   expect summary(grown) == [(1000, 0, 21, 0, 21), (733, 300, 12, 15, 27)] and grown.unrelated == []
 }
 
 test "a second event on some of a rhythm's beats is no second rhythm" {
-  listing = listing_of(jobs, beats(0, 3600, 240) + beats(7200, day, 10))
+  listing = ask_both_ways(jobs, beats(0, 3600, 240) + beats(7200, day, 10)).listing
   expect summary(listing) == [(3600, 0, 250, 0, 240)] and listing.unrelated == []
 }
 
 test "a shared event doesn't make a weaker rhythm old enough" {
   (count, rhythms) = each((5, 1), (6, 2))
   times = beats(0, 733, 30) + beats(733, 1700, count)[1..]
-  expect listing_of(usual, times).rhythms.size == rhythms
+  expect ask_both_ways(usual, times).listing.rhythms.size == rhythms
 }
 
 test "nor a stronger one, which then gives way" {
@@ -80,7 +82,7 @@ test "nor a stronger one, which then gives way" {
   older = [0, 1, 3, 6, 8, 11, 15, 16, 19, 22, 24, 25].map(beat => 2675 + 733 * beat)
   expect older.has(21_000)
 
-  listing = listing_of(settings, beats(0, 1000, 20) + older)
+  listing = ask_both_ways(settings, beats(0, 1000, 20) + older).listing
   expect summary(listing) == [(733, 2675, 13, 13, 26)]
 
   // This one fills the beat at 10,005.
@@ -89,7 +91,8 @@ test "nor a stronger one, which then gives way" {
 
 test "an event that's shared with a young rhythm still counts toward another's age" {
   older = [0, 1, 3, 6, 8, 11, 14, 16, 19, 20].map(beat => 733 * beat)
-  listing = listing_of(Settings { ..usual, min_cycles: 20 }, beats(1000, 1000, 19) + older)
+  listing =
+    ask_both_ways(Settings { ..usual, min_cycles: 20 }, beats(1000, 1000, 19) + older).listing
   expect summary(listing) == [(733, 0, 11, 15, 26)]
 
   // This one fills the beat at 10,995.

@@ -1,7 +1,8 @@
 // Streams with far more cycles than the first grid of candidates can follow.
 
 import rhythm { Detector, Settings }
-import ./helpers/streams { Stream, detector_of }
+import ./helpers/answers { detector_of }
+import ./helpers/streams { Stream }
 
 const usual = Settings { shortest: 600, longest: 2000, tolerance: 10 }
 const long = Stream { period: 1234.567, beats: 1000, jitter: 10 }

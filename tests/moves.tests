@@ -2,7 +2,7 @@
 
 import random
 import rhythm { Listing, Settings }
-import ./helpers/answers { Adding, answers, day, hour, jobs, only_rhythm }
+import ./helpers/answers { Adding, Answers, ask, day, hour, jobs }
 import ./helpers/streams { Stream, beats, draws }
 
 // Hourly runs that are each of `delays` late in turn, for `length` runs at a time.
@@ -12,7 +12,7 @@ fn spells(delays: [Int], length: Int) -> List<Int> {
 
 // Returns the list of a stream whose single answer is hourly, and which has no unrelated event.
 fn listing_of_hourly(times: [Int], adding: Adding) -> Listing {
-  (single, listing) = answers(jobs, times, adding)
+  Answers { single, listing } = ask(jobs, times, adding)
   expect single?.period == hour and listing.unrelated == []
   listing
 }
@@ -32,7 +32,7 @@ test "a job that's moved by half an hour isn't taken for a clock's steps" {
 test "nor once another job is set aside" {
   set_time_limit(120s)
 
-  (_, listing) = answers(jobs, spells([0, 1800], 720) + beats(7, 4111, 1260), each(Adding.all))
+  listing = ask(jobs, spells([0, 1800], 720) + beats(7, 4111, 1260), each(Adding.all)).listing
   expect listing.rhythms.map(listed => listed.rhythm.period) == [hour, 4111, hour]
   expect listing.unrelated == []
 }
@@ -79,7 +79,7 @@ test "however a job is moved, each spell is listed once, at its period and with 
     start += length * period
   }
 
-  (single, listing) = answers(jobs, runs.flat_map(times => times), :as_a_batch)
+  Answers { single, listing } = ask(jobs, runs.flat_map(times => times))
   expect single?.period == period
   expect listing.rhythms.map(listed => listed.rhythm.period) == List.filled(count, period)
   expect listing.rhythms.map(listed => listed.events) == runs
@@ -122,13 +122,13 @@ test "a job that only wanders within its tolerance hasn't been moved" {
     .filter(time => not (100 * day < time < 130 * day))
 
   (times, period) = each((by_day, 600), (by_season, day))
-  found = only_rhythm(Settings { ..jobs, shortest: 500 }, times, :as_a_batch)
+  found = ask(Settings { ..jobs, shortest: 500 }, times).only_rhythm()
   expect (found.period, found.events_on_beat) == (period, times.size)
 }
 
 test "nor has one that a coarse clock rounds up now and then, even if it misses many runs" {
   job = Stream { period: 45_778.0, beats: 300, miss_rate: 0.4 }
   times = job.times(each(0..20)).map(time => time.round_down(60))
-  found = only_rhythm(jobs, times, :as_a_batch)
+  found = ask(jobs, times).only_rhythm()
   expect (found.period, found.events_on_beat) == (45_778, times.size)
 }

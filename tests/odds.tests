@@ -1,7 +1,8 @@
 // How much evidence a rhythm needs, and how often chance supplies it.
 
 import rhythm { Settings }
-import ./helpers/streams { Stream, detector_of }
+import ./helpers/answers { detector_of }
+import ./helpers/streams { Stream }
 
 fn is_reported(times: [Int], settings: Settings) -> Bool {
   detector_of(settings, times).rhythm() is not none

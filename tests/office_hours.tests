@@ -2,8 +2,8 @@
 
 import random
 import rhythm { Settings }
-import ./helpers/answers { Adding, answers, day, hour, jobs, only_rhythm }
-import ./helpers/streams { Stream, beats, detector_of, draws }
+import ./helpers/answers { Adding, Answers, ask, day, detector_of, hour, jobs }
+import ./helpers/streams { Stream, beats, draws }
 
 fn a_year_at_the_office() -> List<Int> {
   drawn = draws(1, 25 * 365)
@@ -14,14 +14,15 @@ test "a year of random events in office hours is no rhythm" {
   set_time_limit(120s)
 
   expect a_year_at_the_office()[..2] == [51_871, 46_194]
-  (single, listing) = answers(jobs, a_year_at_the_office(), each(Adding.all))
+  Answers { single, listing } = ask(jobs, a_year_at_the_office(), each(Adding.all))
   expect single is none and listing.rhythms.size == 0 and listing.unrelated.size == 9125
 }
 
 test "a daily job among them is the only rhythm" {
   set_time_limit(120s)
 
-  found = only_rhythm(jobs, a_year_at_the_office() + beats(10 * hour, day, 365), each(Adding.all))
+  found =
+    ask(jobs, a_year_at_the_office() + beats(10 * hour, day, 365), each(Adding.all)).only_rhythm()
   expect (found.period, found.missed, found.beats) == (day, 0, 365)
 }
 
@@ -56,7 +57,7 @@ test "whatever hours unrelated events keep, they're called a rhythm at most once
   var rng = random.new(step + clock_step), alarms = 0
   for _ in 0..20 {
     times = draw_office(edit rng).times(edit rng).map(time => time.round_down(step))
-    (single, listing) = answers(Settings { ..jobs, clock_step }, times, :as_a_batch)
+    Answers { single, listing } = ask(Settings { ..jobs, clock_step }, times)
     if single is not none or not listing.rhythms.is_empty() { alarms += 1 }
   }
 
@@ -71,7 +72,7 @@ test "a job in or outside those hours is their only rhythm" {
   has_weekends = each(true, false)
   office = Office { days: 120, per_day: 25, opens: 9 * hour, open_for: 8 * hour, has_weekends }
   job = Stream { period: F64(period), beats: (120 * day).ceil_div(period), start, jitter: 20 }
-  found = only_rhythm(jobs, office.times(edit rng) + job.times(start), :as_a_batch)
+  found = ask(jobs, office.times(edit rng) + job.times(start)).only_rhythm()
   expect (found.period, found.missed) == (period, 0)
 }
 
@@ -83,7 +84,7 @@ test "ten weekly runs after hours are found 8 times in 10, however busy the hour
   job = Stream { period: F64(7 * day), beats: 10, start: day + 2 * hour, jitter: 20 }
   var rng = random.new(1), right = 0
   for seed in 0..10 {
-    found = detector_of(jobs, (office.times(edit rng) + job.times(seed)).sorted()).rhythm()
+    found = detector_of(jobs, office.times(edit rng) + job.times(seed)).rhythm()
     if found is some(r) and (r.missed, r.beats) == (0, 10) { right += 1 }
   }
 
@@ -96,7 +97,7 @@ test "a thin crowd is no rhythm either, though most windows beside a beat are em
   office = Office { days: 120, per_day: 2, opens: 9 * hour, open_for: hour, has_weekends: true }
   var rng = random.new(1), alarms = 0
   for _ in 0..60 {
-    if detector_of(jobs, office.times(edit rng).sorted()).rhythm() is not none { alarms += 1 }
+    if detector_of(jobs, office.times(edit rng)).rhythm() is not none { alarms += 1 }
   }
 
   expect alarms <= 60 / 20
@@ -111,7 +112,7 @@ test "jobs that follow each other closely are no crowd" {
     Stream { period: F64(day), beats: nights, start, jitter }.times(start)
   })
 
-  (_, listing) = answers(jobs, times, :as_a_batch)
+  listing = ask(jobs, times).listing
   expect listing.rhythms.map(listed => listed.events.size)
     == List.filled(count, 12 * nights / count)
 }

@@ -2,7 +2,8 @@
 
 import random
 import rhythm { Detector, Settings }
-import ./helpers/streams { Stream, detector_of, rhythm_of }
+import ./helpers/answers { ask_both_ways, detector_of }
+import ./helpers/streams { Stream }
 
 const usual = Settings { shortest: 200, longest: 3000, tolerance: 10 }
 
@@ -60,14 +61,14 @@ fn pairs(period: Int, beats: [Int]) -> List<Int> {
 
 test "ten pairs of beats that are some 60 cycles apart give their period" {
   times = pairs(1546, [0, 62, 135, 176, 245, 300, 343, 393, 440, 503])
-  expect rhythm_of(for_pairs, times) is some(r)
+  expect ask_both_ways(for_pairs, times).single is some(r)
     and (r.period, r.first_beat, r.events_on_beat) == (1546, 0, 20)
     and (r.missed, r.beats, r.next.expected) == (485, 505, 780_730)
 }
 
 test "and so do ten that are some 500 apart" {
   times = pairs(2077, [0, 515, 835, 1267, 1828, 2376, 2883, 3338, 3882, 4365])
-  expect rhythm_of(for_pairs, times) is some(r)
+  expect ask_both_ways(for_pairs, times).single is some(r)
     and (r.period, r.first_beat, r.events_on_beat) == (2077, 0, 20)
     and (r.missed, r.beats, r.next.expected) == (4347, 4367, 9_070_259)
 }

@@ -2,7 +2,7 @@
 
 import random
 import rhythm { Listing }
-import ./helpers/answers { batch_listing, day, jobs }
+import ./helpers/answers { ask, day, jobs }
 import ./helpers/streams { Stream }
 
 const span = 60 * day
@@ -30,7 +30,7 @@ fn is_listed(job: Stream, listing: Listing) -> Bool {
 // Whether the list has exactly these jobs, among a stray a day.
 fn is_right(drawn: [Stream], edit rng: random.Rng) -> Bool {
   strays = List.filled_by(60, _ => rng.below(span))
-  listing = batch_listing(jobs, drawn.flat_map(job => job.times(rng.below(1 << 30))) + strays)
+  listing = ask(jobs, drawn.flat_map(job => job.times(rng.below(1 << 30))) + strays).listing
   listing.rhythms.size == drawn.size and drawn.all(job => is_listed(job, listing))
 }
 

@@ -3,7 +3,8 @@
 
 import random
 import rhythm { Rhythm, Settings }
-import ./helpers/streams { Stream, beats, detector_of, rhythm_of }
+import ./helpers/answers { ask_both_ways, day, detector_of }
+import ./helpers/streams { Stream, beats }
 
 // The period, the first beat, the events on a beat, the missed beats and all of the beats.
 fn summary(rhythm: Rhythm?) -> (Int, Int, Int, Int, Int)? {
@@ -14,20 +15,21 @@ const jobs = Settings { shortest: 300, longest: 86_400, tolerance: 10 }
 const usual = Settings { shortest: 100, longest: 5000, tolerance: 5 }
 
 test "an hourly job that restarts at another phase is still hourly" {
-  rhythm = rhythm_of(jobs, beats(0, 3600, 24) + beats(24 * 3600 + each(1200, 1800), 3600, 16))
+  rhythm =
+    ask_both_ways(jobs, beats(0, 3600, 24) + beats(24 * 3600 + each(1200, 1800), 3600, 16)).single
   expect summary(rhythm) == (3600, 0, 24, 16, 40) and rhythm?.next.expected == 144_000
 }
 
 test "one stray doesn't halve a period, or make it old enough" {
   times = [0] + beats(10_500, 1000, 8)
-  rhythm = rhythm_of(usual, times)
+  rhythm = ask_both_ways(usual, times).single
   expect summary(rhythm) == (1000, 10_500, 8, 0, 8) and rhythm?.next.expected == 18_500
-  expect rhythm_of(Settings { ..usual, min_cycles: 9 }, times) is none
+  expect ask_both_ways(Settings { ..usual, min_cycles: 9 }, times).single is none
 }
 
 test "a job on Monday, Wednesday and Friday is daily, since too few of its gaps are even" {
-  times = [0, 2, 4].flat_map(day => beats(86_400 * day, 7 * 86_400, 8))
-  rhythm = rhythm_of(Settings { shortest: 3600, longest: 864_000, tolerance: 60 }, times)
+  times = [0, 2, 4].flat_map(date => beats(day * date, 7 * day, 8))
+  rhythm = ask_both_ways(Settings { shortest: 3600, longest: 864_000, tolerance: 60 }, times).single
   expect summary(rhythm) == (86_400, 0, 24, 30, 54)
 }
 
@@ -60,17 +62,17 @@ test "a fraction is given up just when more than four in five of its gaps are a 
   (factor, restarts, extra) = (each(2, 3, 7, 11), each(3, 5), each(0, 1))
   gaps = List.filled(extra, factor) + [factor, factor, factor, factor, factor + 1].repeat(restarts)
   times = List.filled_by(gaps.size + 1, at => 400 * gaps[..at].sum())
-  expect rhythm_of(usual, times)?.period == if extra == 0 { 400 } else { 400 * factor }
+  expect ask_both_ways(usual, times).single?.period == if extra == 0 { 400 } else { 400 * factor }
 }
 
 test "the longest multiple that's in the range stands in, and with none the fraction stays" {
   times = beats(0, 3600, 24) + beats(24 * 3600 + 600, 3600, 16)
   (longest, period) = each((3600, 3600), (3500, 1800), (1700, 1200), (1100, 600))
-  expect rhythm_of(Settings { ..jobs, longest }, times)?.period == period
+  expect ask_both_ways(Settings { ..jobs, longest }, times).single?.period == period
 }
 
 test "the multiple that stands in has to meet the odds itself" {
   times = beats(0, 1000, 5) + beats(5500, 1000, 4)
-  expect rhythm_of(usual, times)?.period == 1000
-  expect rhythm_of(Settings { ..usual, min_odds: 1_000_000_000 }, times) is none
+  expect ask_both_ways(usual, times).single?.period == 1000
+  expect ask_both_ways(Settings { ..usual, min_odds: 1_000_000_000 }, times).single is none
 }

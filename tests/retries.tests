@@ -2,7 +2,8 @@
 
 import random
 import rhythm { Settings }
-import ./helpers/streams { Stream, detector_of, rhythm_of }
+import ./helpers/answers { ask_both_ways, detector_of }
+import ./helpers/streams { Stream }
 
 const three_tries: List<Int> = [0, 1000, 2000]
 
@@ -12,8 +13,8 @@ fn retried(starts: [Int], delays: [Int] = three_tries) -> List<Int> {
 
 test "a few groups of three tries are no rhythm, at their gap or a fraction of it" {
   settings = Settings { shortest: 100, longest: 5000, tolerance: 5 }
-  expect rhythm_of(settings, retried([158_176, 339_563, 414_002, 993_908])) is none
-  expect rhythm_of(settings, retried([12_874, 117_858, 492_388])) is none
+  expect ask_both_ways(settings, retried([158_176, 339_563, 414_002, 993_908])).single is none
+  expect ask_both_ways(settings, retried([12_874, 117_858, 492_388])).single is none
 }
 
 const usual = Settings { shortest: 500, longest: 5000, tolerance: 10 }
@@ -76,14 +77,14 @@ test "short groups that do line up are a rhythm, even among strays and other gro
   span = starts[starts.size - 1]
   others = Retries { groups: rng.below(3), span }.times(seed)
   strays = List.filled_by(rng.below(10), _ => rng.below(span))
-  rhythm = detector_of(usual, (retried(starts) + others + strays).sorted()).rhythm()
+  rhythm = detector_of(usual, retried(starts) + others + strays).rhythm()
   expect rhythm is some(r) and r.period == 1000 and r.events_on_beat >= 3 * starts.size
 }
 
 test "two groups are a rhythm once one of them spans min_cycles" {
   (min_cycles, extra) = (each(4, 7), each(0, 1))
   times = Stream { period: 1000.0, beats: min_cycles + extra }.times(0) + retried([100_000])
-  expect (rhythm_of(Settings { ..usual, min_cycles }, times) is none) == (extra == 0)
+  expect (ask_both_ways(Settings { ..usual, min_cycles }, times).single is none) == (extra == 0)
 }
 
 test "retries don't displace a real rhythm" {

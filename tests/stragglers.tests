@@ -3,7 +3,8 @@
 
 import random
 import rhythm { Settings }
-import ./helpers/streams { Stream, detector_of }
+import ./helpers/answers { detector_of }
+import ./helpers/streams { Stream }
 
 const usual = Settings { shortest: 200, longest: 3000, tolerance: 10 }
 
@@ -16,7 +17,7 @@ test "a time that was left at zero isn't the first beat of an hourly job" {
 
 test "one far event doesn't make 20 beats pass for 100 cycles" {
   times = Stream { period: 1000.0, beats: 20 }.times(0) + [each(-100_000_400, 100_000_400)]
-  expect detector_of(Settings { ..usual, min_cycles: 100 }, times.sorted()).rhythm() is none
+  expect detector_of(Settings { ..usual, min_cycles: 100 }, times).rhythm() is none
 }
 
 fn draw_stream(edit rng: random.Rng) -> Stream {

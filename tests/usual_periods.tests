@@ -2,18 +2,16 @@
 
 import random
 import rhythm { Detector, Listing, Rhythm, Settings }
-import ./helpers/answers { batch_listing, day, hour, jobs, listing_of, runs_of, summary }
-import ./helpers/streams { Stream, beats, detector_of, rhythm_of }
+import ./helpers/answers {
+  Adding, Answers, ask, ask_both_ways, day, detector_of, hour, jobs, runs_of, summary,
+}
+import ./helpers/streams { Stream, beats }
 
 const week = 7 * day
 const quick = Settings { shortest: 100, longest: 5000, tolerance: 10 }
 
-// Returns the single answer, which has to be the whole list too.
-fn answer(settings: Settings, usual_periods: [Int], times: [Int]) -> Rhythm {
-  named = Settings { ..settings, usual_periods }
-  found = rhythm_of(named, times) else panic("there's a rhythm")
-  expect listing_of(named, times).rhythms.map(listed => listed.rhythm) == [found]
-  found
+fn rhythm_given(settings: Settings, usual_periods: [Int], times: [Int]) -> Rhythm {
+  ask_both_ways(Settings { ..settings, usual_periods }, times).only_rhythm()
 }
 
 // The period, the first beat, the events, the missed beats, all the beats and when the next is due.
@@ -24,22 +22,23 @@ fn numbers(found: Rhythm) -> (Int, Int, Int, Int, Int, Int) {
 
 test "a weekly job is given exactly a week, if that's named" {
   times = beats(32_378, 604_804, 12)
-  named = answer(jobs, [week], times)
+  named = rhythm_given(jobs, [week], times)
   expect numbers(named) == (week, 32_400, 12, 0, 12, 7_290_000)
     and named.precise_period == 604_800.0
-  expect numbers(answer(jobs, [], times)) == (604_804, 32_378, 12, 0, 12, 7_290_026)
+  expect numbers(rhythm_given(jobs, [], times)) == (604_804, 32_378, 12, 0, 12, 7_290_026)
 }
 
 test "a clock that drifts has the usual period only while that fits" {
-  expect numbers(answer(jobs, [day], beats(0, 86_412, 11))) == (day, 60, 11, 0, 11, 950_460)
-  expect numbers(answer(jobs, [day], beats(0, 86_412, 12))) == (86_412, 0, 12, 0, 12, 1_036_944)
+  expect numbers(rhythm_given(jobs, [day], beats(0, 86_412, 11))) == (day, 60, 11, 0, 11, 950_460)
+  expect numbers(rhythm_given(jobs, [day], beats(0, 86_412, 12)))
+    == (86_412, 0, 12, 0, 12, 1_036_944)
 }
 
 test "the nearest period is taken, and of two as near, the shorter" {
   times = beats(0, 1001, 7)
-  expect numbers(answer(quick, [1003, 1000, 1000], times)) == (1000, 3, 7, 0, 7, 7003)
-  expect numbers(answer(quick, [1002, 1000], times)) == (1000, 3, 7, 0, 7, 7003)
-  expect numbers(answer(quick, [999, 1002], times)) == (1002, -3, 7, 0, 7, 7011)
+  expect numbers(rhythm_given(quick, [1003, 1000, 1000], times)) == (1000, 3, 7, 0, 7, 7003)
+  expect numbers(rhythm_given(quick, [1002, 1000], times)) == (1000, 3, 7, 0, 7, 7003)
+  expect numbers(rhythm_given(quick, [999, 1002], times)) == (1002, -3, 7, 0, 7, 7011)
 }
 
 test "a tie goes to the shorter, however the estimate was reached" (seed: u16) {
@@ -51,58 +50,59 @@ test "a tie goes to the shorter, however the estimate was reached" (seed: u16) {
 
 test "nearness goes by the precise estimate" {
   times = Stream { period: 1001.3, beats: 7 }.times(0)
-  expect answer(quick, [], times).period == 1001
-  expect answer(quick, [1000, 1002], times).period == 1002
+  expect rhythm_given(quick, [], times).period == 1001
+  expect rhythm_given(quick, [1000, 1002], times).period == 1002
 }
 
 test "a rhythm that keeps its usual period exactly is as it was, window and all" {
   times = beats(7200, day, 10)
-  expect answer(jobs, [day], times) == answer(jobs, [], times)
+  expect rhythm_given(jobs, [day], times) == rhythm_given(jobs, [], times)
 }
 
 test "a period that's outside the range is never reported" {
   times = beats(0, 1001, 7)
-  expect answer(Settings { ..quick, shortest: 1001 }, [1000], times).period == 1001
-  expect answer(Settings { ..quick, shortest: 1001 }, [1000, 1003], times).period == 1003
-  expect answer(Settings { ..quick, longest: 1001 }, [1002, Int.max_value()], times).period == 1001
+  expect rhythm_given(Settings { ..quick, shortest: 1001 }, [1000], times).period == 1001
+  expect rhythm_given(Settings { ..quick, shortest: 1001 }, [1000, 1003], times).period == 1003
+  expect rhythm_given(Settings { ..quick, longest: 1001 }, [1002, Int.max_value()], times).period
+    == 1001
 }
 
 test "a fraction fits, but doesn't take a rhythm's place" {
   times = beats(32_378, 604_804, 12)
-  expect answer(jobs, [day, 3600], times) == answer(jobs, [], times)
-  expect answer(jobs, [day, 3600, week], times).period == week
+  expect rhythm_given(jobs, [day, 3600], times) == rhythm_given(jobs, [], times)
+  expect rhythm_given(jobs, [day, 3600, week], times).period == week
 }
 
 test "nor does one that a stray lies on, or whose multiple is just past the range" {
   with_stray = beats(0, week, 12) + [3 * week + day]
-  expect answer(jobs, [day], with_stray) == answer(jobs, [], with_stray)
-  expect answer(quick, [2501], beats(0, 4999, 7)).period == 4999
+  expect rhythm_given(jobs, [day], with_stray) == rhythm_given(jobs, [], with_stray)
+  expect rhythm_given(quick, [2501], beats(0, 4999, 7)).period == 4999
 }
 
 test "any event on a beat will do, and not just the closest" {
   // The last beat's first event is 132 late by the usual period, and its second just 112.
   times = beats(0, 86_412, 12) + [11 * day + 112]
-  expect answer(jobs, [], times).period == 86_412
-  expect numbers(answer(jobs, [day], times)) == (day, 60, 12, 0, 12, 12 * day + 60)
+  expect rhythm_given(jobs, [], times).period == 86_412
+  expect numbers(rhythm_given(jobs, [day], times)) == (day, 60, 12, 0, 12, 12 * day + 60)
 }
 
 test "a usual period may count other cycles in an outage than the estimate did" {
   times = beats(0, 1001, 8) + beats(1_001_000, 1001, 8)
-  expect numbers(answer(quick, [], times)) == (1001, 0, 16, 992, 1008, 1_009_008)
-  expect numbers(answer(quick, [1000], times)) == (1000, 3, 16, 993, 1009, 1_009_003)
+  expect numbers(rhythm_given(quick, [], times)) == (1001, 0, 16, 992, 1008, 1_009_008)
+  expect numbers(rhythm_given(quick, [1000], times)) == (1000, 3, 16, 993, 1009, 1_009_003)
 }
 
 test "an event that the estimate missed can be the first beat" {
   times = beats(0, 86_412, 11) + [-day + 110]
-  expect answer(jobs, [], times).first_beat == 0
-  expect numbers(answer(jobs, [day], times)) == (day, 60 - day, 12, 0, 12, 950_460)
+  expect rhythm_given(jobs, [], times).first_beat == 0
+  expect numbers(rhythm_given(jobs, [day], times)) == (day, 60 - day, 12, 0, 12, 950_460)
 }
 
 test "naming a period doesn't make a rhythm of too few events" {
   settings = Settings { ..jobs, usual_periods: [day] }
   times: List<Int> = if each(true, false) { [5, 1700, 1700, 900_000] } else { beats(0, day, 4) }
-  expect rhythm_of(settings, times) is none
-  expect listing_of(settings, times) == Listing { rhythms: [], unrelated: times }
+  Answers { single, listing } = ask_both_ways(settings, times)
+  expect single is none and listing == Listing { rhythms: [], unrelated: times }
 }
 
 fn weekdays() -> List<Int> {
@@ -110,24 +110,22 @@ fn weekdays() -> List<Int> {
 }
 
 test "a weekday job is five rhythms of exactly a week, which doesn't fit the single answer" {
-  settings = Settings { ..jobs, usual_periods: [week] }
-  expect summary(listing_of(settings, weekdays()))
-    == beats(0, day, 5).map(first => (week, first, 12, 0, 12))
+  answers = ask_both_ways(Settings { ..jobs, usual_periods: [week] }, weekdays())
+  expect summary(answers.listing) == beats(0, day, 5).map(first => (week, first, 12, 0, 12))
 
-  single = rhythm_of(settings, weekdays()) else panic("it's daily")
+  single = answers.single else panic("it's daily")
   expect (single.period, single.first_beat, single.missed, single.beats) == (day, 0, 22, 82)
 }
 
 test "a day fits each of those five, but would take the others' events" {
-  expect listing_of(Settings { ..jobs, usual_periods: [day] }, weekdays())
-    == listing_of(jobs, weekdays())
+  expect ask_both_ways(Settings { ..jobs, usual_periods: [day] }, weekdays()).listing
+    == ask_both_ways(jobs, weekdays()).listing
 }
 
 test "missed beats follow the usual period, also as of a later time" {
   times = (beats(7171, 86_402, 14) + beats(7171, 86_402, 30)[16..] + [40_000]).sorted()
   settings = Settings { ..jobs, usual_periods: [day] }
-  var detector = detector_of(settings, if each(true, false) { times } else { [] })
-  for time in times[detector.times.size..] { detector.add(time) }
+  detector = detector_of(settings, times, each(Adding.all))
 
   (now, missed, next) = each((2_599_260, 2, 2_599_200), (2_599_261, 3, 2_685_600))
   listing = detector.rhythms_at(now)
@@ -140,15 +138,15 @@ test "missed beats follow the usual period, also as of a later time" {
 test "one of two rhythms has a usual period, and the other keeps its estimate" {
   settings = Settings { ..jobs, usual_periods: [day, 20_000] }
   times = beats(7191, 86_402, 10) + beats(500, 20_011, 40)
-  listing = listing_of(settings, times)
+  Answers { single, listing } = ask_both_ways(settings, times)
   expect listing.rhythms.map(listed => numbers(listed.rhythm))
     == [(20_011, 500, 40, 0, 40, 800_940), (day, 7200, 10, 0, 10, 871_200)]
-  expect rhythm_of(settings, times) == listing.rhythms[0].rhythm and listing.unrelated == []
+  expect single == listing.rhythms[0].rhythm and listing.unrelated == []
 }
 
 test "the list is in order of the first beats that it reports" {
   times = beats(0, 86_412, 11) + beats(30, 20_011, 44)[1..]
-  expect summary(listing_of(Settings { ..jobs, usual_periods: [day] }, times))
+  expect summary(ask_both_ways(Settings { ..jobs, usual_periods: [day] }, times).listing)
     == [(20_011, 30, 44, 0, 44), (day, 60, 11, 0, 11)]
 }
 
@@ -158,10 +156,11 @@ test "a usual period isn't taken if it would leave another rhythm too few cycles
 
   // The second job only just spans 7 cycles, and its first event is on a beat of the usual day.
   times = beats(0, 86_412, 11) + beats(110 - day, 50_021, 8)
-  expect listing_of(plain, times).rhythms.map(listed => listed.rhythm.period) == [50_021, 86_412]
-  expect listing_of(named, times) == listing_of(plain, times)
+  expect ask_both_ways(plain, times).listing.rhythms.map(listed => listed.rhythm.period)
+    == [50_021, 86_412]
+  expect ask_both_ways(named, times).listing == ask_both_ways(plain, times).listing
 
-  older = listing_of(named, times + [110 - day + 8 * 50_021])
+  older = ask_both_ways(named, times + [110 - day + 8 * 50_021]).listing
   expect older.rhythms.map(listed => listed.rhythm.period) == [day, 50_021]
 }
 
@@ -174,9 +173,8 @@ test "jobs with jitter get their usual periods, and no rhythm comes or goes" {
   })
 
   settings = Settings { ..quick, shortest: 1000 }
-  before = batch_listing(settings, times).rhythms
-  after =
-    batch_listing(Settings { ..settings, usual_periods: periods + [1000, 2000] }, times).rhythms
+  before = ask(settings, times).listing.rhythms
+  after = ask(Settings { ..settings, usual_periods: periods + [1000, 2000] }, times).listing.rhythms
   expect after.size == before.size
   expect after.map(listed => listed.rhythm.precise_period).sorted_by(period => period)
     == [3000.0, 3600.0, 4000.0]
@@ -184,31 +182,32 @@ test "jobs with jitter get their usual periods, and no rhythm comes or goes" {
 
 test "a day doesn't replace a week, even if strays make a fifth of its gaps odd" {
   times = beats(0, week, 12) + [3 * week + day, 8 * week + 3 * day]
-  expect answer(jobs, [], times).period == week
-  expect answer(jobs, [day], times).period == week
-  expect answer(jobs, [day, week], times).period == week
+  expect rhythm_given(jobs, [], times).period == week
+  expect rhythm_given(jobs, [day], times).period == week
+  expect rhythm_given(jobs, [day, week], times).period == week
 }
 
 const in_days = Settings { shortest: 7, longest: 92, tolerance: 3 }
 const payments = [0, 31, 60, 91, 121, 152, 182, 213, 244, 274, 305, 335]
 
 test "a week doesn't replace a month, though it has a beat near every day" {
-  monthly = answer(in_days, [7], payments)
-  expect monthly == answer(in_days, [], payments) and monthly.precise_period.is_near(30.44, 0.05)
+  monthly = rhythm_given(in_days, [7], payments)
+  expect monthly == rhythm_given(in_days, [], payments)
+    and monthly.precise_period.is_near(30.44, 0.05)
   expect numbers(monthly) == (30, 0, 12, 0, 12, 365)
 
-  thirty = answer(in_days, [7, 30], payments)
+  thirty = rhythm_given(in_days, [7, 30], payments)
   expect numbers(thirty) == (30, 2, 12, 0, 12, 362) and thirty.precise_period == 30.0
 }
 
 test "nor does it replace eight days" {
-  expect numbers(answer(in_days, [7], beats(0, 8, 30))) == (8, 0, 30, 0, 30, 240)
+  expect numbers(rhythm_given(in_days, [7], beats(0, 8, 30))) == (8, 0, 30, 0, 30, 240)
 }
 
 test "a stray or two don't make a slow job hourly" {
-  weekly = answer(jobs, [hour], beats(0, week, 10) + [1_832_400])
+  weekly = rhythm_given(jobs, [hour], beats(0, week, 10) + [1_832_400])
   expect numbers(weekly) == (week, 0, 10, 0, 10, 6_048_000)
 
   times = beats(0, 2 * day, 12) + [5 * hour, 7 * day + 11 * hour]
-  expect numbers(answer(jobs, [hour, day, week], times)) == (2 * day, 0, 12, 0, 12, 2_073_600)
+  expect numbers(rhythm_given(jobs, [hour, day, week], times)) == (2 * day, 0, 12, 0, 12, 2_073_600)
 }

@@ -1,49 +1,46 @@
-// Lists the rhythms in a test's streams, and checks the rules that hold of every list.
+// Asks a detector about a test's streams, and checks the rules that hold of every list.
 
 import rhythm { Detector, ListedRhythm, Listing, Rhythm, Settings }
-import ./streams { detector_of }
 
 pub const hour = 3600
 pub const day = 86_400
 pub const jobs = Settings { shortest: 3600, longest: 8 * day, tolerance: 60 }
 
-// Sorts the times, and returns their list, which has to be the same by `add` and by `add_all`.
-pub fn listing_of(settings: Settings, times: [Int]) -> Listing {
-  var detector = Detector(settings)
-  for time in times.sorted() { detector.add(time) }
-  listing = batch_listing(settings, times)
-  expect detector.rhythms() == listing
-  listing
-}
-
-pub fn batch_listing(settings: Settings, times: [Int]) -> Listing {
-  sorted = times.sorted()
-  listing = detector_of(settings, sorted).rhythms()
-  expect_rules(listing, settings, sorted)
-  listing
-}
-
 pub type Adding = singly | as_a_batch
 
-// Sorts the times, and returns their single answer and their list.
-pub fn answers(settings: Settings, times: [Int], adding: Adding) -> (Rhythm?, Listing) {
-  sorted = times.sorted()
+// Sorts the times, and adds them to a new detector.
+pub fn detector_of(settings: Settings, times: [Int], adding: Adding = :as_a_batch) -> Detector {
   var detector = Detector(settings)
   match adding {
-    :singly => for time in sorted { detector.add(time) }
-    :as_a_batch => detector.add_all(sorted)
+    :singly => for time in times.sorted() { detector.add(time) }
+    :as_a_batch => detector.add_all(times.sorted())
   }
 
+  detector
+}
+
+// What a detector says as of its latest event.
+pub data Answers { single: Rhythm?, listing: Listing }
+
+// Asks a new detector, whose list has to keep the rules of every list.
+pub fn ask(settings: Settings, times: [Int], adding: Adding = :as_a_batch) -> Answers {
+  detector = detector_of(settings, times, adding)
   listing = detector.rhythms()
-  expect_rules(listing, settings, sorted)
-  (detector.rhythm(), listing)
+  expect_rules(listing, settings, times.sorted())
+  Answers { single: detector.rhythm(), listing }
+}
+
+// The same, but the answers also have to be the same by `add` and by `add_all`.
+pub fn ask_both_ways(settings: Settings, times: [Int]) -> Answers {
+  answers = ask(settings, times, :as_a_batch)
+  expect ask(settings, times, :singly) == answers
+  answers
 }
 
 // Returns the single answer, which has to be the whole list too.
-pub fn only_rhythm(settings: Settings, times: [Int], adding: Adding) -> Rhythm {
-  (single, listing) = answers(settings, times, adding)
-  found = single else panic("there's a rhythm")
-  expect listing.rhythms.map(listed => listed.rhythm) == [found]
+pub fn Answers.only_rhythm(self) -> Rhythm {
+  found = @single else panic("there's a rhythm")
+  expect @listing.rhythms.map(listed => listed.rhythm) == [found]
   found
 }
 

@@ -1,7 +1,6 @@
 // Makes streams of events whose true rhythm is known.
 
 import random
-import rhythm { Detector, Rhythm, Settings }
 
 pub data Stream {
   period: F64,
@@ -42,20 +41,4 @@ pub fn draws(seed: Int, count: Int) -> List<Int> {
   }
 
   all
-}
-
-pub fn detector_of(settings: Settings, times: [Int]) -> Detector {
-  var detector = Detector(settings)
-  detector.add_all(times)
-  detector
-}
-
-// Sorts the times, and returns their rhythm, which has to be the same by `add` and by `add_all`.
-pub fn rhythm_of(settings: Settings, times: [Int]) -> Rhythm? {
-  sorted = times.sorted()
-  var detector = Detector(settings)
-  for time in sorted { detector.add(time) }
-  rhythm = detector.rhythm()
-  expect detector_of(settings, sorted).rhythm() == rhythm
-  rhythm
 }
