@@ -1,7 +1,9 @@
 // Jobs that share a period, or a fraction of their periods, and so blend in the single answer.
 
 import rhythm { Settings }
-import ./helpers/answers { Answers, ask, ask_both_ways, day, hour, jobs, runs_of, summary }
+import ./helpers/answers {
+  Answers, Summary, ask, ask_both_ways, day, hour, jobs, runs_of, summaries,
+}
 import ./helpers/streams { Stream, beats }
 
 const week = 7 * day
@@ -10,7 +12,10 @@ test "two nightly jobs are two rhythms, though the single answer is still their 
   earlier = beats(7200, day, 10) + beats(7200 + 12 * day, day, 18)
   times = earlier + beats(18_000, day, 30) + [40_000, 40_000, 1_000_000]
   Answers { single, listing } = ask_both_ways(jobs, times)
-  expect summary(listing) == [(day, 7200, 28, 2, 30), (day, 18_000, 30, 0, 30)]
+  expect summaries(listing) == [
+    Summary { period: day, first_beat: 7200, events: 28, missed: 2, beats: 30 },
+    Summary { period: day, first_beat: 18_000, events: 30, missed: 0, beats: 30 },
+  ]
   expect listing.rhythms.map(listed => runs_of(listed)) == [[(871_200, 2)], []]
   expect listing.rhythms.map(listed => listed.rhythm.next.expected) == [2_599_200, 2_610_000]
   expect listing.unrelated == [40_000, 40_000, 1_000_000]
@@ -22,7 +27,10 @@ test "an event on the beats of two rhythms fills both" {
   expect daily.filter(time => faster.has(time)) == [352_800, 957_600, 1_562_400, 2_167_200]
 
   listing = ask_both_ways(jobs, Set.of(faster + daily).keys()).listing
-  expect summary(listing) == [(25_200, 0, 100, 0, 100), (day, 7200, 29, 0, 29)]
+  expect summaries(listing) == [
+    Summary { period: 25_200, first_beat: 0, events: 100, missed: 0, beats: 100 },
+    Summary { period: day, first_beat: 7200, events: 29, missed: 0, beats: 29 },
+  ]
   expect listing.rhythms.map(listed => listed.events) == [faster, daily]
   expect listing.rhythms.map(listed => listed.rhythm.next.expected) == [2_520_000, 2_512_800]
 }
@@ -32,8 +40,9 @@ fn weekdays(weeks: Int) -> List<Int> {
 }
 
 test "a weekday job is five weekly rhythms" {
-  expect summary(ask_both_ways(jobs, weekdays(12)).listing)
-    == beats(0, day, 5).map(first => (week, first, 12, 0, 12))
+  expect summaries(ask_both_ways(jobs, weekdays(12)).listing)
+    == beats(0, day, 5)
+      .map(first_beat => Summary { period: week, first_beat, events: 12, missed: 0, beats: 12 })
 }
 
 test "even with jitter, when a week is the longest period" {
@@ -44,9 +53,10 @@ test "even with jitter, when a week is the longest period" {
 }
 
 test "but it's daily until each weekday is old enough, or if a week is out of the range" {
-  expect summary(ask_both_ways(jobs, weekdays(4) + [4 * week]).listing) == [(day, 0, 21, 8, 29)]
-  expect summary(ask_both_ways(Settings { ..jobs, longest: week - 60 }, weekdays(12)).listing)
-    == [(day, 0, 60, 22, 82)]
+  expect summaries(ask_both_ways(jobs, weekdays(4) + [4 * week]).listing)
+    == [Summary { period: day, first_beat: 0, events: 21, missed: 8, beats: 29 }]
+  expect summaries(ask_both_ways(Settings { ..jobs, longest: week - 60 }, weekdays(12)).listing)
+    == [Summary { period: day, first_beat: 0, events: 60, missed: 22, beats: 82 }]
 }
 
 fn office_hours(days: [Int], hours: Int) -> List<Int> {
@@ -55,19 +65,26 @@ fn office_hours(days: [Int], hours: Int) -> List<Int> {
 
 test "seven office hours are seven daily rhythms" {
   listing = ask_both_ways(jobs, office_hours(beats(0, day, 30), 7)).listing
-  expect summary(listing) == beats(9 * hour, hour, 7).map(first => (day, first, 30, 0, 30))
+  expect summaries(listing) == beats(9 * hour, hour, 7)
+    .map(first_beat => Summary { period: day, first_beat, events: 30, missed: 0, beats: 30 })
 }
 
 test "eight are too many, so they're one hourly rhythm" {
   listing = ask_both_ways(jobs, office_hours(beats(0, day, 30), 8)).listing
-  expect summary(listing) == [(hour, 32_400, 240, 464, 704)]
+  expect summaries(listing)
+    == [Summary { period: hour, first_beat: 32_400, events: 240, missed: 464, beats: 704 }]
   expect runs_of(listing.rhythms[0]) == beats(61_200, day, 29).map(first => (first, 16))
 }
 
 test "the jobs in a blend may be blends in turn" {
   times = office_hours(weekdays(8), 2)
-  expect summary(ask_both_ways(jobs, times).listing)
-    == times[..10].map(first => (week, first, 8, 0, 8))
+  expect summaries(ask_both_ways(jobs, times).listing) == times[..10].map(first_beat => Summary {
+    period: week,
+    first_beat,
+    events: 8,
+    missed: 0,
+    beats: 8,
+  })
 }
 
 test "three subscriptions are three monthly rhythms" {
@@ -75,10 +92,8 @@ test "three subscriptions are three monthly rhythms" {
     31, 29, 31, 30, 31, 30, 31, 31, 30, 31, 30, 31, 31, 28, 31, 30, 31, 30, 31, 31, 30, 31, 30,
   ]
   payments = [3, 11, 25].map(date => List.filled_by(24, month => lengths[..month].sum() + date - 1))
-  listing = ask_both_ways(
-    Settings { shortest: 7, longest: 92, tolerance: 2 },
-    payments.flat_map(all => all),
-  ).listing
+  in_days = Settings { shortest: 7, longest: 92, tolerance: 2 }
+  listing = ask_both_ways(in_days, payments.flat_map(all => all)).listing
   expect listing.rhythms.map(listed => listed.events) == payments and listing.unrelated == []
   for listed in listing.rhythms {
     expect 30.3 < listed.rhythm.precise_period < 30.5
@@ -88,15 +103,24 @@ test "three subscriptions are three monthly rhythms" {
 
 test "a stronger rhythm's events don't keep a blend from being split" {
   times = beats(0, 3 * hour, 240) + beats(hour, day, 30) + beats(2 * hour, day, 30)
-  expect summary(ask_both_ways(jobs, times).listing)
-    == [(3 * hour, 0, 240, 0, 240), (day, hour, 30, 0, 30), (day, 2 * hour, 30, 0, 30)]
+  expect summaries(ask_both_ways(jobs, times).listing) == [
+    Summary { period: 3 * hour, first_beat: 0, events: 240, missed: 0, beats: 240 },
+    Summary { period: day, first_beat: hour, events: 30, missed: 0, beats: 30 },
+    Summary { period: day, first_beat: 2 * hour, events: 30, missed: 0, beats: 30 },
+  ]
 }
 
 test "a blend is split however many of its beats make a cycle" {
   times = [0, 660, 1500].flat_map(first => beats(first, day, 20))
-  expect summary(
-    ask_both_ways(Settings { shortest: 60, longest: 2 * day, tolerance: 2 }, times).listing
-  ) == [0, 660, 1500].map(first => (day, first, 20, 0, 20))
+  settings = Settings { shortest: 60, longest: 2 * day, tolerance: 2 }
+  expect summaries(ask_both_ways(settings, times).listing)
+    == [0, 660, 1500].map(first_beat => Summary {
+      period: day,
+      first_beat,
+      events: 20,
+      missed: 0,
+      beats: 20,
+    })
 }
 
 test "a few strays don't get a fraction of a young rhythm listed" {
@@ -109,7 +133,9 @@ test "a few strays don't get a fraction of a young rhythm listed" {
 test "a rhythm isn't listed if it would leave a stronger one no events of its own" {
   burst = beats(10 * day + hour, hour, 20)
   listing = ask_both_ways(jobs, beats(0, day, 60) + burst).listing
-  expect summary(listing) == [(day, 0, 60, 0, 60)] and listing.unrelated == burst
+  expect summaries(listing)
+    == [Summary { period: day, first_beat: 0, events: 60, missed: 0, beats: 60 }]
+  expect listing.unrelated == burst
 }
 
 test "a job that misses most of its beats isn't split at the phases that luck has filled" {
@@ -121,5 +147,6 @@ test "a job that misses most of its beats isn't split at the phases that luck ha
 test "but a steady job is split from it, even with fewer events" {
   sparse = Stream { period: F64(hour), beats: 720, miss_rate: 0.85 }.times(0)
   listing = ask(jobs, sparse.filter(time => time % day != 0) + beats(0, day, 30)).listing
-  expect summary(listing) == [(day, 0, 30, 0, 30)]
+  expect summaries(listing)
+    == [Summary { period: day, first_beat: 0, events: 30, missed: 0, beats: 30 }]
 }

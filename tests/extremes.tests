@@ -1,7 +1,7 @@
 // Times and settings at their limits, and streams that make no sense.
 
 import rhythm { Detector, Rhythm, Settings }
-import ./helpers/answers { detector_of, expect_rules, runs_of, summary }
+import ./helpers/answers { Summary, detector_of, expect_rules, runs_of, summaries }
 import ./helpers/streams { Stream, beats }
 
 const max_time = (1 << 62) - 1
@@ -34,7 +34,13 @@ test "two jobs with the longest period are listed across all of time" {
   firsts = [-max_time, -max_time + max_period / 4]
   times = firsts.flat_map(first => List.filled_by(7, beat => first + beat * max_period)).sorted()
   listing = detector_of(settings, times).rhythms_at(max_time)
-  expect summary(listing) == firsts.map(first => (max_period, first, 7, 1, 8))
+  expect summaries(listing) == firsts.map(first_beat => Summary {
+    period: max_period,
+    first_beat,
+    events: 7,
+    missed: 1,
+    beats: 8,
+  })
 }
 
 test "the shortest period's run of missed beats can last for all of time" {

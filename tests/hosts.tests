@@ -2,7 +2,7 @@
 
 import random
 import rhythm { Settings }
-import ./helpers/answers { Adding, ask, day, jobs, summary }
+import ./helpers/answers { Adding, Summary, ask, day, jobs, summaries }
 import ./helpers/streams { Stream, beats }
 
 const two_hosts = [
@@ -41,7 +41,10 @@ test "so are two that are always 70 apart" {
 
 test "but jobs that are 150 apart stay separate" {
   listing = ask(jobs, beats(7125, day, 30) + beats(7275, day, 30), each(Adding.all)).listing
-  expect summary(listing) == [(day, 7125, 30, 0, 30), (day, 7275, 30, 0, 30)]
+  expect summaries(listing) == [
+    Summary { period: day, first_beat: 7125, events: 30, missed: 0, beats: 30 },
+    Summary { period: day, first_beat: 7275, events: 30, missed: 0, beats: 30 },
+  ]
 }
 
 // Each host keeps a time of its own, and has whatever is left of `reach` as its jitter.

@@ -3,7 +3,7 @@
 import random
 import rhythm { Detector, Listing, Settings }
 import ./helpers/answers {
-  Adding, Answers, ask_both_ways, day, detector_of, jobs, runs_of, summary,
+  Adding, Answers, Summary, ask_both_ways, day, detector_of, jobs, runs_of, summaries,
 }
 import ./helpers/streams { Stream, beats }
 
@@ -26,8 +26,11 @@ test "one rhythm is listed just as the single answer gives it" {
 
 test "rhythms come in order of first beat and then of period, whichever is stronger" {
   times = beats(0, 1700, 10) + beats(0, 733, 30)[1..] + beats(-130, 1009, 20)
-  expect summary(ask_both_ways(usual, times).listing)
-    == [(1009, -130, 20, 2, 22), (733, 0, 30, 0, 30), (1700, 0, 10, 3, 13)]
+  expect summaries(ask_both_ways(usual, times).listing) == [
+    Summary { period: 1009, first_beat: -130, events: 20, missed: 2, beats: 22 },
+    Summary { period: 733, first_beat: 0, events: 30, missed: 0, beats: 30 },
+    Summary { period: 1700, first_beat: 0, events: 10, missed: 3, beats: 13 },
+  ]
 }
 
 fn moved() -> List<Int> { beats(7200, day, 20) + beats(14_817 + 20 * day, day, 30) }
@@ -36,7 +39,10 @@ test "a job that was moved is listed twice" {
   detector = detector_of(jobs, moved(), each(Adding.all))
 
   listing = detector.rhythms_at(4_421_277)
-  expect summary(listing) == [(day, 7200, 20, 32, 52), (day, 1_742_817, 30, 1, 31)]
+  expect summaries(listing) == [
+    Summary { period: day, first_beat: 7200, events: 20, missed: 32, beats: 52 },
+    Summary { period: day, first_beat: 1_742_817, events: 30, missed: 1, beats: 31 },
+  ]
   expect listing.rhythms.map(listed => listed.rhythm.next.expected) == [4_500_000, 4_421_217]
   expect listing.rhythms.map(listed => runs_of(listed)) == [[(1_735_200, 32)], [(4_334_817, 1)]]
   expect listing.unrelated == []
@@ -59,16 +65,24 @@ test "a young rhythm isn't listed, nor is a fraction of it, and it doesn't hide 
   times = beats(0, 1000, 20) + older
   Answers { single, listing } = ask_both_ways(settings, times)
   expect single is none
-  expect summary(listing) == [(733, 300, 12, 14, 26)] and listing.unrelated == beats(0, 1000, 20)
+  expect summaries(listing)
+    == [Summary { period: 733, first_beat: 300, events: 12, missed: 14, beats: 26 }]
+  expect listing.unrelated == beats(0, 1000, 20)
   expect listing.rhythms[0].rhythm.next.expected == 19_358
 
   grown = ask_both_ways(settings, times + [20_000]).listing
-  expect summary(grown) == [(1000, 0, 21, 0, 21), (733, 300, 12, 15, 27)] and grown.unrelated == []
+  expect summaries(grown) == [
+    Summary { period: 1000, first_beat: 0, events: 21, missed: 0, beats: 21 },
+    Summary { period: 733, first_beat: 300, events: 12, missed: 15, beats: 27 },
+  ]
+  expect grown.unrelated == []
 }
 
 test "a second event on some of a rhythm's beats is no second rhythm" {
   listing = ask_both_ways(jobs, beats(0, 3600, 240) + beats(7200, day, 10)).listing
-  expect summary(listing) == [(3600, 0, 250, 0, 240)] and listing.unrelated == []
+  expect summaries(listing)
+    == [Summary { period: 3600, first_beat: 0, events: 250, missed: 0, beats: 240 }]
+  expect listing.unrelated == []
 }
 
 test "a shared event doesn't make a weaker rhythm old enough" {
@@ -83,7 +97,8 @@ test "nor a stronger one, which then gives way" {
   expect older.has(21_000)
 
   listing = ask_both_ways(settings, beats(0, 1000, 20) + older).listing
-  expect summary(listing) == [(733, 2675, 13, 13, 26)]
+  expect summaries(listing)
+    == [Summary { period: 733, first_beat: 2675, events: 13, missed: 13, beats: 26 }]
 
   // This one fills the beat at 10,005.
   expect listing.unrelated == beats(0, 1000, 20).filter(time => time != 10_000)
@@ -93,7 +108,8 @@ test "an event that's shared with a young rhythm still counts toward another's a
   older = [0, 1, 3, 6, 8, 11, 14, 16, 19, 20].map(beat => 733 * beat)
   listing =
     ask_both_ways(Settings { ..usual, min_cycles: 20 }, beats(1000, 1000, 19) + older).listing
-  expect summary(listing) == [(733, 0, 11, 15, 26)]
+  expect summaries(listing)
+    == [Summary { period: 733, first_beat: 0, events: 11, missed: 15, beats: 26 }]
 
   // This one fills the beat at 10,995.
   expect listing.unrelated == beats(1000, 1000, 19).filter(time => time != 11_000)
@@ -101,7 +117,15 @@ test "an event that's shared with a young rhythm still counts toward another's a
 
 test "a long silence is one run, however many beats it holds" {
   listing = detector_of(usual, beats(0, 1000, 10)).rhythms_at(1_000_000_000_000_000_000)
-  expect summary(listing) == [(1000, 0, 10, 999_999_999_999_990, 1_000_000_000_000_000)]
+  expect summaries(listing) == [
+    Summary {
+      period: 1000,
+      first_beat: 0,
+      events: 10,
+      missed: 999_999_999_999_990,
+      beats: 1_000_000_000_000_000,
+    },
+  ]
   expect runs_of(listing.rhythms[0]) == [(10_000, 999_999_999_999_990)]
 }
 

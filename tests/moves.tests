@@ -2,7 +2,7 @@
 
 import random
 import rhythm { Listing, Settings }
-import ./helpers/answers { Adding, Answers, ask, day, hour, jobs }
+import ./helpers/answers { Adding, Answers, Summary, ask, day, hour, jobs, summaries }
 import ./helpers/streams { Stream, beats, draws }
 
 // Hourly runs that are each of `delays` late in turn, for `length` runs at a time.
@@ -17,16 +17,14 @@ fn listing_of_hourly(times: [Int], adding: Adding) -> Listing {
   listing
 }
 
-// Each rhythm's period, its first beat and its number of events.
-fn outline(listing: Listing) -> List<(Int, Int, Int)> {
-  listing.rhythms.map(each => (each.rhythm.period, each.rhythm.first_beat, each.events.size))
-}
-
 test "a job that's moved by half an hour isn't taken for a clock's steps" {
   set_time_limit(120s)
 
   listing = listing_of_hourly(spells([0, 1800], 720), each(Adding.all))
-  expect outline(listing) == [(hour, 0, 720), (hour, 2_593_800, 720)]
+  expect summaries(listing) == [
+    Summary { period: hour, first_beat: 0, events: 720, missed: 720, beats: 1440 },
+    Summary { period: hour, first_beat: 2_593_800, events: 720, missed: 0, beats: 720 },
+  ]
 }
 
 test "nor once another job is set aside" {
@@ -39,7 +37,11 @@ test "nor once another job is set aside" {
 
 test "a job that's moved twice doesn't get a period that cuts across its spells" {
   listing = listing_of_hourly(spells([0, 2520, 300], 100), each(Adding.all))
-  expect outline(listing) == [(hour, 0, 100), (hour, 362_520, 100), (hour, 720_300, 100)]
+  expect summaries(listing) == [
+    Summary { period: hour, first_beat: 0, events: 100, missed: 200, beats: 300 },
+    Summary { period: hour, first_beat: 362_520, events: 100, missed: 99, beats: 199 },
+    Summary { period: hour, first_beat: 720_300, events: 100, missed: 0, beats: 100 },
+  ]
 }
 
 test "nor a multiple of one, when it has jitter" {
@@ -107,8 +109,10 @@ test "the other spells of a job aren't a crowd around this one" {
 test "a job on two hosts is listed once for each spell" {
   delays = each([900, 1200, 300], [600, 2700, 300])
   times = spells(delays, 60).flat_map(due => [due - 35, due + 35])
-  expect outline(listing_of_hourly(times, :as_a_batch))
-    == List.filled_by(3, at => (hour, 60 * hour * at + delays[at], 120))
+  found = summaries(listing_of_hourly(times, :as_a_batch))
+  expect found.map(spell => spell.first_beat)
+    == List.filled_by(3, at => 60 * hour * at + delays[at])
+  expect found.all(spell => spell.period == hour and spell.events == 120)
 }
 
 test "a job that only wanders within its tolerance hasn't been moved" {

@@ -3,34 +3,35 @@
 
 import random
 import rhythm { Rhythm, Settings }
-import ./helpers/answers { ask_both_ways, day, detector_of }
+import ./helpers/answers { Summary, ask_both_ways, day, detector_of, summary }
 import ./helpers/streams { Stream, beats }
-
-// The period, the first beat, the events on a beat, the missed beats and all of the beats.
-fn summary(rhythm: Rhythm?) -> (Int, Int, Int, Int, Int)? {
-  rhythm.map(r => (r.period, r.first_beat, r.events_on_beat, r.missed, r.beats))
-}
 
 const jobs = Settings { shortest: 300, longest: 86_400, tolerance: 10 }
 const usual = Settings { shortest: 100, longest: 5000, tolerance: 5 }
 
 test "an hourly job that restarts at another phase is still hourly" {
-  rhythm =
-    ask_both_ways(jobs, beats(0, 3600, 24) + beats(24 * 3600 + each(1200, 1800), 3600, 16)).single
-  expect summary(rhythm) == (3600, 0, 24, 16, 40) and rhythm?.next.expected == 144_000
+  times = beats(0, 3600, 24) + beats(24 * 3600 + each(1200, 1800), 3600, 16)
+  rhythm = ask_both_ways(jobs, times).single else panic("there's a rhythm")
+  expect summary(rhythm)
+    == Summary { period: 3600, first_beat: 0, events: 24, missed: 16, beats: 40 }
+  expect rhythm.next.expected == 144_000
 }
 
 test "one stray doesn't halve a period, or make it old enough" {
   times = [0] + beats(10_500, 1000, 8)
-  rhythm = ask_both_ways(usual, times).single
-  expect summary(rhythm) == (1000, 10_500, 8, 0, 8) and rhythm?.next.expected == 18_500
+  rhythm = ask_both_ways(usual, times).single else panic("there's a rhythm")
+  expect summary(rhythm)
+    == Summary { period: 1000, first_beat: 10_500, events: 8, missed: 0, beats: 8 }
+  expect rhythm.next.expected == 18_500
   expect ask_both_ways(Settings { ..usual, min_cycles: 9 }, times).single is none
 }
 
 test "a job on Monday, Wednesday and Friday is daily, since too few of its gaps are even" {
   times = [0, 2, 4].flat_map(date => beats(day * date, 7 * day, 8))
   rhythm = ask_both_ways(Settings { shortest: 3600, longest: 864_000, tolerance: 60 }, times).single
-  expect summary(rhythm) == (86_400, 0, 24, 30, 54)
+    else panic("there's a rhythm")
+  expect summary(rhythm)
+    == Summary { period: 86_400, first_beat: 0, events: 24, missed: 30, beats: 54 }
 }
 
 test "after restarts at any phases, the period is kept, at the phase of its longest run" (

@@ -3,7 +3,8 @@
 import random
 import rhythm { Detector, Listing, Rhythm, Settings }
 import ./helpers/answers {
-  Adding, Answers, ask, ask_both_ways, day, detector_of, hour, jobs, runs_of, summary,
+  Adding, Answers, Summary, ask, ask_both_ways, day, detector_of, hour, jobs, runs_of, summaries,
+  summary,
 }
 import ./helpers/streams { Stream, beats }
 
@@ -14,31 +15,43 @@ fn rhythm_given(settings: Settings, usual_periods: [Int], times: [Int]) -> Rhyth
   ask_both_ways(Settings { ..settings, usual_periods }, times).only_rhythm()
 }
 
-// The period, the first beat, the events, the missed beats, all the beats and when the next is due.
-fn numbers(found: Rhythm) -> (Int, Int, Int, Int, Int, Int) {
-  Rhythm { period, first_beat, events_on_beat, missed, beats: count, next, .. } = found
-  (period, first_beat, events_on_beat, missed, count, next.expected)
-}
-
 test "a weekly job is given exactly a week, if that's named" {
   times = beats(32_378, 604_804, 12)
   named = rhythm_given(jobs, [week], times)
-  expect numbers(named) == (week, 32_400, 12, 0, 12, 7_290_000)
-    and named.precise_period == 604_800.0
-  expect numbers(rhythm_given(jobs, [], times)) == (604_804, 32_378, 12, 0, 12, 7_290_026)
+  expect summary(named)
+    == Summary { period: week, first_beat: 32_400, events: 12, missed: 0, beats: 12 }
+  expect named.next.expected == 7_290_000
+  expect named.precise_period == 604_800.0
+  estimate = rhythm_given(jobs, [], times)
+  expect summary(estimate)
+    == Summary { period: 604_804, first_beat: 32_378, events: 12, missed: 0, beats: 12 }
+  expect estimate.next.expected == 7_290_026
 }
 
 test "a clock that drifts has the usual period only while that fits" {
-  expect numbers(rhythm_given(jobs, [day], beats(0, 86_412, 11))) == (day, 60, 11, 0, 11, 950_460)
-  expect numbers(rhythm_given(jobs, [day], beats(0, 86_412, 12)))
-    == (86_412, 0, 12, 0, 12, 1_036_944)
+  named = rhythm_given(jobs, [day], beats(0, 86_412, 11))
+  expect summary(named) == Summary { period: day, first_beat: 60, events: 11, missed: 0, beats: 11 }
+  expect named.next.expected == 950_460
+
+  drifted = rhythm_given(jobs, [day], beats(0, 86_412, 12))
+  expect summary(drifted)
+    == Summary { period: 86_412, first_beat: 0, events: 12, missed: 0, beats: 12 }
+  expect drifted.next.expected == 1_036_944
 }
 
 test "the nearest period is taken, and of two as near, the shorter" {
   times = beats(0, 1001, 7)
-  expect numbers(rhythm_given(quick, [1003, 1000, 1000], times)) == (1000, 3, 7, 0, 7, 7003)
-  expect numbers(rhythm_given(quick, [1002, 1000], times)) == (1000, 3, 7, 0, 7, 7003)
-  expect numbers(rhythm_given(quick, [999, 1002], times)) == (1002, -3, 7, 0, 7, 7011)
+  nearest = rhythm_given(quick, [1003, 1000, 1000], times)
+  expect summary(nearest) == Summary { period: 1000, first_beat: 3, events: 7, missed: 0, beats: 7 }
+  expect nearest.next.expected == 7003
+
+  shorter = rhythm_given(quick, [1002, 1000], times)
+  expect summary(shorter) == Summary { period: 1000, first_beat: 3, events: 7, missed: 0, beats: 7 }
+  expect shorter.next.expected == 7003
+
+  longer = rhythm_given(quick, [999, 1002], times)
+  expect summary(longer) == Summary { period: 1002, first_beat: -3, events: 7, missed: 0, beats: 7 }
+  expect longer.next.expected == 7011
 }
 
 test "a tie goes to the shorter, however the estimate was reached" (seed: u16) {
@@ -83,19 +96,31 @@ test "any event on a beat will do, and not just the closest" {
   // The last beat's first event is 132 late by the usual period, and its second just 112.
   times = beats(0, 86_412, 12) + [11 * day + 112]
   expect rhythm_given(jobs, [], times).period == 86_412
-  expect numbers(rhythm_given(jobs, [day], times)) == (day, 60, 12, 0, 12, 12 * day + 60)
+  named = rhythm_given(jobs, [day], times)
+  expect summary(named) == Summary { period: day, first_beat: 60, events: 12, missed: 0, beats: 12 }
+  expect named.next.expected == 12 * day + 60
 }
 
 test "a usual period may count other cycles in an outage than the estimate did" {
   times = beats(0, 1001, 8) + beats(1_001_000, 1001, 8)
-  expect numbers(rhythm_given(quick, [], times)) == (1001, 0, 16, 992, 1008, 1_009_008)
-  expect numbers(rhythm_given(quick, [1000], times)) == (1000, 3, 16, 993, 1009, 1_009_003)
+  estimate = rhythm_given(quick, [], times)
+  expect summary(estimate)
+    == Summary { period: 1001, first_beat: 0, events: 16, missed: 992, beats: 1008 }
+  expect estimate.next.expected == 1_009_008
+
+  named = rhythm_given(quick, [1000], times)
+  expect summary(named)
+    == Summary { period: 1000, first_beat: 3, events: 16, missed: 993, beats: 1009 }
+  expect named.next.expected == 1_009_003
 }
 
 test "an event that the estimate missed can be the first beat" {
   times = beats(0, 86_412, 11) + [-day + 110]
   expect rhythm_given(jobs, [], times).first_beat == 0
-  expect numbers(rhythm_given(jobs, [day], times)) == (day, 60 - day, 12, 0, 12, 950_460)
+  named = rhythm_given(jobs, [day], times)
+  expect summary(named)
+    == Summary { period: day, first_beat: 60 - day, events: 12, missed: 0, beats: 12 }
+  expect named.next.expected == 950_460
 }
 
 test "naming a period doesn't make a rhythm of too few events" {
@@ -111,7 +136,8 @@ fn weekdays() -> List<Int> {
 
 test "a weekday job is five rhythms of exactly a week, which doesn't fit the single answer" {
   answers = ask_both_ways(Settings { ..jobs, usual_periods: [week] }, weekdays())
-  expect summary(answers.listing) == beats(0, day, 5).map(first => (week, first, 12, 0, 12))
+  expect summaries(answers.listing) == beats(0, day, 5)
+    .map(first_beat => Summary { period: week, first_beat, events: 12, missed: 0, beats: 12 })
 
   single = answers.single else panic("it's daily")
   expect (single.period, single.first_beat, single.missed, single.beats) == (day, 0, 22, 82)
@@ -130,7 +156,9 @@ test "missed beats follow the usual period, also as of a later time" {
   (now, missed, next) = each((2_599_260, 2, 2_599_200), (2_599_261, 3, 2_685_600))
   listing = detector.rhythms_at(now)
   [listed] = listing.rhythms else panic("there's one rhythm")
-  expect numbers(listed.rhythm) == (day, 7200, 28, missed, 28 + missed, next)
+  expect summary(listed.rhythm)
+    == Summary { period: day, first_beat: 7200, events: 28, missed, beats: 28 + missed }
+  expect listed.rhythm.next.expected == next
   expect runs_of(listed) == [(1_216_800, 2), (2_599_200, 1)][..missed - 1]
   expect detector.rhythm_at(now) == listed.rhythm and listing.unrelated == [40_000]
 }
@@ -139,15 +167,20 @@ test "one of two rhythms has a usual period, and the other keeps its estimate" {
   settings = Settings { ..jobs, usual_periods: [day, 20_000] }
   times = beats(7191, 86_402, 10) + beats(500, 20_011, 40)
   Answers { single, listing } = ask_both_ways(settings, times)
-  expect listing.rhythms.map(listed => numbers(listed.rhythm))
-    == [(20_011, 500, 40, 0, 40, 800_940), (day, 7200, 10, 0, 10, 871_200)]
+  expect summaries(listing) == [
+    Summary { period: 20_011, first_beat: 500, events: 40, missed: 0, beats: 40 },
+    Summary { period: day, first_beat: 7200, events: 10, missed: 0, beats: 10 },
+  ]
+  expect listing.rhythms.map(listed => listed.rhythm.next.expected) == [800_940, 871_200]
   expect single == listing.rhythms[0].rhythm and listing.unrelated == []
 }
 
 test "the list is in order of the first beats that it reports" {
   times = beats(0, 86_412, 11) + beats(30, 20_011, 44)[1..]
-  expect summary(ask_both_ways(Settings { ..jobs, usual_periods: [day] }, times).listing)
-    == [(20_011, 30, 44, 0, 44), (day, 60, 11, 0, 11)]
+  expect summaries(ask_both_ways(Settings { ..jobs, usual_periods: [day] }, times).listing) == [
+    Summary { period: 20_011, first_beat: 30, events: 44, missed: 0, beats: 44 },
+    Summary { period: day, first_beat: 60, events: 11, missed: 0, beats: 11 },
+  ]
 }
 
 test "a usual period isn't taken if it would leave another rhythm too few cycles of its own" {
@@ -194,20 +227,30 @@ test "a week doesn't replace a month, though it has a beat near every day" {
   monthly = rhythm_given(in_days, [7], payments)
   expect monthly == rhythm_given(in_days, [], payments)
     and monthly.precise_period.is_near(30.44, 0.05)
-  expect numbers(monthly) == (30, 0, 12, 0, 12, 365)
+  expect summary(monthly) == Summary { period: 30, first_beat: 0, events: 12, missed: 0, beats: 12 }
+  expect monthly.next.expected == 365
 
   thirty = rhythm_given(in_days, [7, 30], payments)
-  expect numbers(thirty) == (30, 2, 12, 0, 12, 362) and thirty.precise_period == 30.0
+  expect summary(thirty) == Summary { period: 30, first_beat: 2, events: 12, missed: 0, beats: 12 }
+  expect thirty.next.expected == 362
+  expect thirty.precise_period == 30.0
 }
 
 test "nor does it replace eight days" {
-  expect numbers(rhythm_given(in_days, [7], beats(0, 8, 30))) == (8, 0, 30, 0, 30, 240)
+  named = rhythm_given(in_days, [7], beats(0, 8, 30))
+  expect summary(named) == Summary { period: 8, first_beat: 0, events: 30, missed: 0, beats: 30 }
+  expect named.next.expected == 240
 }
 
 test "a stray or two don't make a slow job hourly" {
   weekly = rhythm_given(jobs, [hour], beats(0, week, 10) + [1_832_400])
-  expect numbers(weekly) == (week, 0, 10, 0, 10, 6_048_000)
+  expect summary(weekly)
+    == Summary { period: week, first_beat: 0, events: 10, missed: 0, beats: 10 }
+  expect weekly.next.expected == 6_048_000
 
   times = beats(0, 2 * day, 12) + [5 * hour, 7 * day + 11 * hour]
-  expect numbers(rhythm_given(jobs, [hour, day, week], times)) == (2 * day, 0, 12, 0, 12, 2_073_600)
+  named = rhythm_given(jobs, [hour, day, week], times)
+  expect summary(named)
+    == Summary { period: 2 * day, first_beat: 0, events: 12, missed: 0, beats: 12 }
+  expect named.next.expected == 2_073_600
 }

@@ -44,12 +44,17 @@ pub fn Answers.only_rhythm(self) -> Rhythm {
   found
 }
 
-// Each rhythm's period, its first beat, its number of events, its missed beats and all its beats.
-pub fn summary(listing: Listing) -> List<(Int, Int, Int, Int, Int)> {
-  listing.rhythms.map(listed => {
-    rhythm = listed.rhythm
-    (rhythm.period, rhythm.first_beat, listed.events.size, rhythm.missed, rhythm.beats)
-  })
+// The numbers of a rhythm that most tests compare.
+pub data Summary { period: Int, first_beat: Int, events: Int, missed: Int, beats: Int }
+
+pub fn summary(rhythm: Rhythm) -> Summary {
+  Rhythm { period, first_beat, events_on_beat, missed, beats, .. } = rhythm
+  Summary { period, first_beat, events: events_on_beat, missed, beats }
+}
+
+pub fn summaries(listing: Listing) -> List<Summary> {
+  expect listing.rhythms.all(listed => listed.events.size == listed.rhythm.events_on_beat)
+  listing.rhythms.map(listed => summary(listed.rhythm))
 }
 
 // When each run of missed beats began, and its length.
