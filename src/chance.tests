@@ -1,10 +1,11 @@
 import ./schedule { closest_to_each_beat, fine_per_tick }
 
-const usual = Search { shortest: 40, longest: 400, tolerance: 8 }
+const near_100 = Search { shortest: 40, longest: 400, tolerance: 8 }
 
 fn score_of(period: Int, times: [Time]) -> F64 {
   schedule = Schedule { start: 0, period: i128(period) * fine_per_tick }
-  Chance(usual, times).score(schedule, closest_to_each_beat(schedule.hits(times, usual.tolerance)))
+  Chance(near_100, times)
+    .score(schedule, closest_to_each_beat(schedule.hits(times, near_100.tolerance)))
 }
 
 const jittered: List<Time> = [0, 107, 194, 305, 400, 492, 606, 701]
@@ -38,8 +39,8 @@ test "filling every cycle means nothing when events are everywhere" {
   expect score_of(100, List.filled_by(1000, at => Time(at * 20))) <= 0.0
 }
 
-expect clock_grain([60, 0, 90], usual) == 30
-expect clock_grain([100, 200], usual) == 1
+expect clock_grain([60, 0, 90], near_100) == 30
+expect clock_grain([100, 200], near_100) == 1
 
 test "the surprise of ten heads in ten tosses is exact, and that of five is nothing" {
   expect surprise(10, 10, 0.5).is_near(1024.0.ln(), 1e-9)

@@ -1,12 +1,12 @@
 import ./fit { measure }
 
-const usual = Search { shortest: 10, longest: 400, tolerance: 1 }
+const up_to_400 = Search { shortest: 10, longest: 400, tolerance: 1 }
 const every_10 = Schedule { start: 0, period: 10 * fine_per_tick }
 
 // Each is a period and the time of its beat 0.
 fn proposed(beats: [Int]) -> List<(Int, Int)> {
   filled = beats.map(beat => Hit { time: beat * 10, beat, offset: 0 })
-  multiples(every_10, filled, usual)
+  multiples(every_10, filled, up_to_400)
     .map(multiple => (multiple.whole_period(), multiple.time_of(0)))
     .sorted()
 }
@@ -22,7 +22,8 @@ test "a multiple that's just too long is proposed at the end of the range" {
 
   // The event at 600 is on a beat of the fraction alone.
   times: List<Time> = [-1, 401, 600, 801, 1201]
-  [whole] = multiples(fraction, fraction.hits(times, 1), usual) else panic("only 2 is near enough")
+  [whole] =
+    multiples(fraction, fraction.hits(times, 1), up_to_400) else panic("only 2 is near enough")
   expect whole.period_in_ticks() == 400.0
   expect whole.hits(times, 1).map(hit => hit.time) == [-1, 401, 801, 1201]
 }
@@ -38,11 +39,11 @@ test "the divisors are those that trying every number finds" (number: u8, larges
 // The rule as it's worded, which tries every factor and every phase.
 fn slowly_whole(fit: Fit, times: [Time], chance: Chance) -> Fit {
   gaps = List.filled_by(fit.filled.size - 1, at => fit.filled[at + 1].beat - fit.filled[at].beat)
-  for factor in reverse 2..usual.longest / fit.schedule.whole_period() + 1 {
+  for factor in reverse 2..up_to_400.longest / fit.schedule.whole_period() + 1 {
     if 5 * gaps.count(gap => gap % factor == 0) <= 4 * gaps.size { continue }
     best = List
       .filled_by(factor, first => fit.schedule.multiple(factor, first))
-      .filter_map(schedule => measure(schedule, times, usual.tolerance, chance))
+      .filter_map(schedule => measure(schedule, times, up_to_400.tolerance, chance))
       .max_by(longer => longer.score)
     return slowly_whole(best else panic("some phase has an event"), times, chance)
   }
@@ -64,17 +65,17 @@ test "a fit is widened to the longest period that keeps over four in five of its
   for stray in strays.first_items(each(0, 1, 3)) { times.push(10 * Int(stray)) }
   times.sort()
 
-  chance = Chance(usual, times)
-  fit = measure(every_10, times, usual.tolerance, chance) else panic("each time is on a beat")
-  expect whole(fit, [], times, usual, chance) == slowly_whole(fit, times, chance)
+  chance = Chance(up_to_400, times)
+  fit = measure(every_10, times, up_to_400.tolerance, chance) else panic("each time is on a beat")
+  expect whole(fit, [], times, up_to_400, chance) == slowly_whole(fit, times, chance)
 }
 
 // The period and the first event of what stands in for a schedule.
 fn widened(schedule: Schedule, times: [Time], tried: [Schedule] = []) -> (F64, Int) {
-  chance = Chance(usual, times)
-  fit = measure(schedule, times, usual.tolerance, chance) else panic("some time is on a beat")
-  rivals = tried.filter_map(rival => measure(rival, times, usual.tolerance, chance))
-  longer = whole(fit, rivals, times, usual, chance)
+  chance = Chance(up_to_400, times)
+  fit = measure(schedule, times, up_to_400.tolerance, chance) else panic("some time is on a beat")
+  rivals = tried.filter_map(rival => measure(rival, times, up_to_400.tolerance, chance))
+  longer = whole(fit, rivals, times, up_to_400, chance)
   (longer.schedule.period_in_ticks(), longer.on_beat[0])
 }
 

@@ -1,7 +1,7 @@
 import random
 import ./schedule { fine_per_tick }
 
-const usual = Search { shortest: 10, longest: 200, tolerance: 0 }
+const up_to_200 = Search { shortest: 10, longest: 200, tolerance: 0 }
 
 fn fit_of(beats: [Int]) -> Fit {
   filled = beats.map(beat => Hit { time: 10 * beat, beat, offset: 0 })
@@ -11,7 +11,7 @@ fn fit_of(beats: [Int]) -> Fit {
 
 // Each is a factor and a phase.
 fn jobs_of(beats: [Int], lent: [Int] = []) -> List<(Int, Int)> {
-  blended_jobs(fit_of(beats), fit_of((beats + lent).sorted()), usual)
+  blended_jobs(fit_of(beats), fit_of((beats + lent).sorted()), up_to_200)
     .map(job => (job.whole_period() / 10, job.time_of(0) / 10))
     .sorted()
 }

@@ -1,12 +1,9 @@
 // Jobs that share a period, or a fraction of their periods, and so blend in the single answer.
 
 import rhythm { Settings }
-import ./helpers/answers {
-  Answers, Summary, ask, ask_both_ways, day, hour, jobs, runs_of, summaries,
-}
+import ./helpers/answers { Answers, Summary, ask, ask_both_ways, runs_of, summaries }
+import ./helpers/settings { day, hour, jobs, pulses, week }
 import ./helpers/streams { Stream, beats }
-
-const week = 7 * day
 
 test "two nightly jobs are two rhythms, though the single answer is still their blend" {
   earlier = beats(7200, day, 10) + beats(7200 + 12 * day, day, 18)
@@ -125,7 +122,7 @@ test "a blend is split however many of its beats make a cycle" {
 
 test "a few strays don't get a fraction of a young rhythm listed" {
   (min_cycles, periods) = each((20, List<Int>()), (19, [1000]))
-  settings = Settings { shortest: 100, longest: 5000, tolerance: 5, min_cycles }
+  settings = Settings { ..pulses, min_cycles }
   listing = ask_both_ways(settings, beats(0, 1000, 20) + [2500, 7500, 15_500]).listing
   expect listing.rhythms.map(listed => listed.rhythm.period) == periods
 }

@@ -3,23 +3,13 @@
 import random
 import rhythm { Settings }
 import ./helpers/answers { ask_both_ways, detector_of }
-import ./helpers/streams { Stream }
-
-// Makes 300 times, each from its number and a pseudorandom one.
-fn scattered(time_of: fn(Int, Int) -> Int) -> List<Int> {
-  var drawn = 2, times = List<Int>()
-  for number in 1..=300 {
-    drawn = 48_271 * drawn % 2_147_483_647
-    times.push(time_of(number, drawn))
-  }
-
-  times
-}
+import ./helpers/streams { Stream, draws }
 
 const polling = Settings { shortest: 300, longest: 172_800, tolerance: 5, clock_step: 60 }
 
 fn polled() -> List<Int> {
-  scattered((number, drawn) => 60 * (drawn % 43_200) + Int(number % 2 == 0))
+  drawn = draws(2, 300)
+  List.filled_by(drawn.size, at => 60 * (drawn[at] % 43_200) + at % 2)
 }
 
 test "a clock that polls once a minute is no rhythm, though it's sometimes a second late" {
@@ -37,7 +27,7 @@ test "a nightly job is found by a clock that polls once a minute" {
 
 test "a clock of 60 frames a second is no rhythm" {
   settings = Settings { shortest: 200, longest: 5000, tolerance: 10, clock_step: 17 }
-  expect ask_both_ways(settings, scattered((_, drawn) => drawn % 36_000 * 50 / 3)).single is none
+  expect ask_both_ways(settings, draws(2, 300).map(drawn => drawn % 36_000 * 50 / 3)).single is none
 }
 
 // A clock whose readings are up to `wobble` ticks to either side of its steps.
@@ -92,5 +82,5 @@ test "the clock's step moves no time, and doesn't widen the tolerance" {
 
 test "a step that the gaps show still counts, though a finer one is given" {
   settings = Settings { ..polling, clock_step: 7 }
-  expect ask_both_ways(settings, scattered((_, drawn) => 60 * (drawn % 43_200))).single is none
+  expect ask_both_ways(settings, draws(2, 300).map(drawn => 60 * (drawn % 43_200))).single is none
 }

@@ -3,7 +3,7 @@
 import rhythm { BadSettings, Detector, Settings }
 
 const max_time = (1 << 62) - 1
-const usual = Settings { shortest: 50, longest: 300, tolerance: 3 }
+const narrow = Settings { shortest: 50, longest: 300, tolerance: 3 }
 
 test "a range of periods that's empty or too large is refused" {
   (shortest, longest) = each((1, 9), (-5, 9), (10, 9), (10, (1 << 60) + 1))
@@ -12,12 +12,12 @@ test "a range of periods that's empty or too large is refused" {
 
 test "a tolerance is refused if an event could be on two beats" {
   tolerance = each(-1, 25, Int.max_value())
-  expect Detector(Settings { ..usual, tolerance }) fails :tolerance
-  _ = Detector(Settings { ..usual, tolerance: 24 })
+  expect Detector(Settings { ..narrow, tolerance }) fails :tolerance
+  _ = Detector(Settings { ..narrow, tolerance: 24 })
 }
 
-expect Detector(Settings { ..usual, min_cycles: 0 }) fails :min_cycles
-expect Detector(Settings { ..usual, min_odds: 0 }) fails :min_odds
+expect Detector(Settings { ..narrow, min_cycles: 0 }) fails :min_cycles
+expect Detector(Settings { ..narrow, min_odds: 0 }) fails :min_odds
 
 test "a clock's step is from 1 to just under the shortest period" {
   frames = Settings { shortest: 200, longest: 5000, tolerance: 10 }
@@ -27,7 +27,7 @@ test "a clock's step is from 1 to just under the shortest period" {
 }
 
 test "a bad step is reported after any other bad setting, in its own words" {
-  expect Detector(Settings { ..usual, min_odds: 0, clock_step: 0 }) fails :min_odds
+  expect Detector(Settings { ..narrow, min_odds: 0, clock_step: 0 }) fails :min_odds
   expect "{BadSettings.clock_step}"
     == "clock_step has to be at least 1, and less than the shortest period"
 }
@@ -35,17 +35,17 @@ test "a bad step is reported after any other bad setting, in its own words" {
 test "a usual period under 2 is refused, even beside a good one" {
   bad = each(1, 0, -86_400, Int.min_value())
   usual_periods: List<Int> = if each(true, false) { [bad] } else { [86_400, bad] }
-  expect Detector(Settings { ..usual, usual_periods }) fails :usual_periods
+  expect Detector(Settings { ..narrow, usual_periods }) fails :usual_periods
   expect "{BadSettings.usual_periods}" == "each usual period has to be at least 2"
 }
 
 test "there are no usual periods by default, and they needn't be in the range" {
-  expect usual.usual_periods == []
-  _ = Detector(Settings { ..usual, usual_periods: [Int.max_value(), 2, 2] })
+  expect narrow.usual_periods == []
+  _ = Detector(Settings { ..narrow, usual_periods: [Int.max_value(), 2, 2] })
 }
 
 test "the candidates cover the range closely" {
-  periods = Detector(usual).candidates().map(candidate => candidate.period)
+  periods = Detector(narrow).candidates().map(candidate => candidate.period)
   expect 49.9 < periods[0] <= 50.0 and 300.0 <= periods[periods.size - 1] < 300.6
   for at in 1..periods.size { expect 1.0 <= periods[at] / periods[at - 1] < 1.002 }
 }
@@ -58,7 +58,7 @@ test "events land in the bin for their phase" {
 }
 
 test "a batch with a refused event adds nothing" {
-  var detector = Detector(usual)
+  var detector = Detector(narrow)
   detector.add(10)
   before = detector.candidates()
   expect detector.add_all([9]) fails :out_of_order(9)
@@ -86,7 +86,7 @@ test "every histogram counts each accepted event once" (times: List<Int>) {
 
 test "a long stream keeps candidates in every octave, each folded at the period that it gives" {
   times = List.filled_by(each(3, 40, 400), beat => beat * 777 / 10 + beat % 3)
-  var detector = Detector(usual)
+  var detector = Detector(narrow)
   for time in times { detector.add(time) }
 
   candidates = detector.candidates()

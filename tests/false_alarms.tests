@@ -2,7 +2,8 @@
 
 import random
 import rhythm { Settings }
-import ./helpers/answers { ask, day }
+import ./helpers/answers { ask }
+import ./helpers/settings { day }
 import ./helpers/streams { Stream, beats }
 
 fn periods(settings: Settings, times: [Int]) -> List<Int> {

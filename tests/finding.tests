@@ -3,11 +3,10 @@
 import random
 import rhythm { Detector, Rhythm, Settings }
 import ./helpers/answers { detector_of }
+import ./helpers/settings { beacons }
 import ./helpers/streams { Stream }
 
-const usual = Settings { shortest: 200, longest: 3000, tolerance: 10 }
-
-fn found(times: [Int], settings: Settings = usual) -> Rhythm? {
+fn found(times: [Int], settings: Settings = beacons) -> Rhythm? {
   detector_of(settings, times).rhythm()
 }
 
@@ -33,7 +32,7 @@ test "a period beats its fractions, which hold the same events" {
 
 test "a faint rhythm isn't reported at a fraction of its period" {
   stream = Stream { period: 2876.5, beats: 60, jitter: 1, miss_rate: 0.2, strays: 1500 }
-  rhythm = found(stream.times(each(0..6)), Settings { ..usual, tolerance: 1 })
+  rhythm = found(stream.times(each(0..6)), Settings { ..beacons, tolerance: 1 })
   expect rhythm is some(r) and r.precise_period.is_near(2876.5, 0.1)
 }
 
@@ -44,7 +43,7 @@ test "a fraction wins when it holds more events" {
 
 test "nothing is claimed until enough full cycles have passed, not even a fraction" {
   min_cycles = each(4, 9)
-  var detector = Detector(Settings { ..usual, min_cycles })
+  var detector = Detector(Settings { ..beacons, min_cycles })
   for beat in 0..min_cycles {
     expect detector.rhythm() is none
     detector.add(beat * 2400)
@@ -57,8 +56,8 @@ test "nothing is claimed until enough full cycles have passed, not even a fracti
 
 test "an early stray doesn't count toward the cycles" {
   times = [-20_017, 0, 1000, 2000, 3000, 4000, 5000, 6000]
-  expect found(times, Settings { ..usual, min_cycles: 7 }) is none
-  expect found(times, Settings { ..usual, min_cycles: 6 })?.period == 1000
+  expect found(times, Settings { ..beacons, min_cycles: 7 }) is none
+  expect found(times, Settings { ..beacons, min_cycles: 6 })?.period == 1000
 }
 
 test "events at one instant are no rhythm" { expect found(List.filled(each(1, 50), 7)) is none }
@@ -83,12 +82,12 @@ test "a large burst doesn't hide a rhythm" {
 test "higher odds need more evidence" {
   times = Stream { period: 1000.0, beats: 8, jitter: 10 }.times(0)
   expect found(times) is not none
-  expect found(times, Settings { ..usual, min_odds: Int.max_value() }) is none
+  expect found(times, Settings { ..beacons, min_odds: Int.max_value() }) is none
 }
 
 test "a range of one period finds its phase" {
   times = Stream { period: 1000.0, beats: 12, start: 345, strays: 20 }.times(0)
-  rhythm = found(times, Settings { ..usual, shortest: 1000, longest: 1000 })
+  rhythm = found(times, Settings { ..beacons, shortest: 1000, longest: 1000 })
   expect rhythm is some(r) and r.precise_period == 1000.0 and r.first_beat == 345
 }
 

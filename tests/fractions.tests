@@ -6,20 +6,21 @@
 import random
 import rhythm { Settings }
 import ./helpers/answers { detector_of }
+import ./helpers/settings { beacons }
 import ./helpers/streams { Stream }
 
-const usual = Settings { shortest: 10_000, longest: 120_000, tolerance: 2 }
+const strict = Settings { shortest: 10_000, longest: 120_000, tolerance: 2 }
 
 test "a faint period is found through its fractions, even at the very end of the range" {
   period = each(100_000.5, 119_999.9, 120_000.0)
   times = Stream { period, beats: 10, jitter: 2, strays: 150 }.times(each(0..40))
-  expect detector_of(usual, times).rhythm() is some(r) and r.precise_period.is_near(period, 1.0)
+  expect detector_of(strict, times).rhythm() is some(r) and r.precise_period.is_near(period, 1.0)
 }
 
 test "a period that's too faint to be found isn't reported at a fraction instead" {
   period = each(100_000.5, 120_000.0)
   times = Stream { period, beats: 10, jitter: 2, strays: 300 }.times(each(0..40))
-  rhythm = detector_of(usual, times).rhythm()
+  rhythm = detector_of(strict, times).rhythm()
   expect rhythm is none or (rhythm is some(r) and r.precise_period.is_near(period, 1.0))
 }
 
@@ -27,7 +28,7 @@ test "an event on a beat of a fraction alone doesn't keep the period from being 
   stream = Stream { period: 100_000.0, beats: 12, strays: 200 }
   on_fractions = [125_000, 220_000, 350_000, 400_000 + 100_000 / 3]
   times = (stream.times(each(0..20)) + on_fractions).sorted()
-  expect detector_of(usual, times).rhythm()?.period == 100_000
+  expect detector_of(strict, times).rhythm()?.period == 100_000
 }
 
 // The stray at 18,000 makes a tenth of the period lead, and no two gaps between beats are alike.
@@ -70,7 +71,7 @@ test "twice the period doesn't win just because every other beat was kept more t
     13_514, 14_864, 15_538,
   ]
 
-  rhythm = detector_of(Settings { shortest: 200, longest: 3000, tolerance: 10 }, times).rhythm()
+  rhythm = detector_of(beacons, times).rhythm()
   expect rhythm is some(r) and r.period == 676 and r.missed == 7
 }
 
@@ -94,13 +95,13 @@ test "a period beats a multiple whose beats are exact, if half of its other beat
     }
   }
 
-  rhythm = detector_of(Settings { shortest: 200, longest: 3000, tolerance: 10 }, times).rhythm()
+  rhythm = detector_of(beacons, times).rhythm()
   expect rhythm is some(r) and r.precise_period.is_near(stream.period, 1.0)
 }
 
 test "a fraction doesn't win by events that a tight schedule of the period only just misses" {
   stream = Stream { period: 1234.0, beats: 30, miss_rate: 0.1, strays: 30 }
   frames = stream.times(each(0..40)).map(time => time * 3 / 50 * 50 / 3)
-  rhythm = detector_of(Settings { shortest: 200, longest: 3000, tolerance: 10 }, frames).rhythm()
+  rhythm = detector_of(beacons, frames).rhythm()
   expect rhythm is some(r) and r.precise_period.is_near(1234.0, 1.0)
 }

@@ -2,7 +2,8 @@
 
 import random
 import rhythm { Settings }
-import ./helpers/answers { Adding, Summary, ask, day, jobs, summaries }
+import ./helpers/answers { Adding, Summary, ask, summaries }
+import ./helpers/settings { day, jobs }
 import ./helpers/streams { Stream, beats }
 
 const two_hosts = [
@@ -21,10 +22,10 @@ const two_hosts = [
 ]
 
 test "a nightly job on two hosts is one rhythm with all of their events" {
-  times = beats(0, 1, 12).flat_map(night => {
-    (first, second) = two_hosts[night]
-    [7200 + day * night + first, 7200 + day * night + second]
-  })
+  var times = List<Int>()
+  for night, (first, second) in two_hosts {
+    times.extend([7200 + day * night + first, 7200 + day * night + second])
+  }
 
   is_named = each(false, true)
   settings = Settings { ..jobs, usual_periods: if is_named { [day] } else { [] } }
@@ -50,10 +51,13 @@ test "but jobs that are 150 apart stay separate" {
 // Each host keeps a time of its own, and has whatever is left of `reach` as its jitter.
 fn on_hosts(job: Stream, hosts: Int, reach: Int, edit rng: random.Rng) -> List<Int> {
   bias = if rng.chance(0.5) { 0 } else { rng.below(reach + 1) }
-  beats(0, 1, hosts).flat_map(_ => {
+  var times = List<Int>()
+  for _ in 0..hosts {
     start = job.start + rng.between(-bias, bias)
-    Stream { ..job, start, jitter: reach - bias }.times(rng.below(1 << 30))
-  })
+    times.append(Stream { ..job, start, jitter: reach - bias }.times(rng.below(1 << 30)))
+  }
+
+  times
 }
 
 test "events that are all within the tolerance of one schedule are one rhythm, named or not" {

@@ -1,6 +1,7 @@
 // A job's late runs are on a schedule of their own, but they aren't a second job.
 
-import ./helpers/answers { Summary, ask_both_ways, day, jobs, runs_of, summaries }
+import ./helpers/answers { Summary, ask_both_ways, runs_of, summaries }
+import ./helpers/settings { day, jobs }
 import ./helpers/streams { beats }
 
 const late_days = [3, 10, 14, 23, 29, 30, 41, 47, 52, 58]

@@ -1,7 +1,8 @@
 // A job that starts late, when the candidates have already been chosen for the events before it.
 
 import random
-import ./helpers/answers { Adding, Answers, ask, day, jobs }
+import ./helpers/answers { Adding, Answers, ask }
+import ./helpers/settings { day, jobs }
 import ./helpers/streams { Stream, beats, draws }
 
 fn late_start(seed: Int) -> List<Int> {

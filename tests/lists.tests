@@ -3,30 +3,29 @@
 import random
 import rhythm { Detector, Listing, Settings }
 import ./helpers/answers {
-  Adding, Answers, Summary, ask_both_ways, day, detector_of, jobs, runs_of, summaries,
+  Adding, Answers, Summary, ask_both_ways, detector_of, runs_of, summaries,
 }
+import ./helpers/settings { day, jobs, pulses }
 import ./helpers/streams { Stream, beats }
 
-const usual = Settings { shortest: 100, longest: 5000, tolerance: 5 }
-
 test "with no rhythm, every event is unrelated" {
-  expect ask_both_ways(usual, []).listing == Listing { rhythms: [], unrelated: [] }
-  expect Detector(usual).rhythms_at(0) == Listing { rhythms: [], unrelated: [] }
-  expect ask_both_ways(usual, [5, 1700, 1700]).listing
+  expect ask_both_ways(pulses, []).listing == Listing { rhythms: [], unrelated: [] }
+  expect Detector(pulses).rhythms_at(0) == Listing { rhythms: [], unrelated: [] }
+  expect ask_both_ways(pulses, [5, 1700, 1700]).listing
     == Listing { rhythms: [], unrelated: [5, 1700, 1700] }
 }
 
 test "one rhythm is listed just as the single answer gives it" {
   stream = Stream { period: 1234.5, beats: 30, jitter: 3, miss_rate: 0.2, strays: 10 }
   times = stream.times(each(0..10))
-  Answers { single, listing } = ask_both_ways(usual, times)
+  Answers { single, listing } = ask_both_ways(pulses, times)
   [listed] = listing.rhythms else panic("there's one rhythm")
   expect listed.rhythm == single
 }
 
 test "rhythms come in order of first beat and then of period, whichever is stronger" {
   times = beats(0, 1700, 10) + beats(0, 733, 30)[1..] + beats(-130, 1009, 20)
-  expect summaries(ask_both_ways(usual, times).listing) == [
+  expect summaries(ask_both_ways(pulses, times).listing) == [
     Summary { period: 1009, first_beat: -130, events: 20, missed: 2, beats: 22 },
     Summary { period: 733, first_beat: 0, events: 30, missed: 0, beats: 30 },
     Summary { period: 1700, first_beat: 0, events: 10, missed: 3, beats: 13 },
@@ -60,7 +59,7 @@ test "a time is refused just as it is for the single answer" {
 }
 
 test "a young rhythm isn't listed, nor is a fraction of it, and it doesn't hide another" {
-  settings = Settings { ..usual, min_cycles: 20 }
+  settings = Settings { ..pulses, min_cycles: 20 }
   older = [0, 1, 3, 6, 8, 11, 15, 16, 19, 22, 24, 25].map(beat => 300 + 733 * beat)
   times = beats(0, 1000, 20) + older
   Answers { single, listing } = ask_both_ways(settings, times)
@@ -88,11 +87,11 @@ test "a second event on some of a rhythm's beats is no second rhythm" {
 test "a shared event doesn't make a weaker rhythm old enough" {
   (count, rhythms) = each((5, 1), (6, 2))
   times = beats(0, 733, 30) + beats(733, 1700, count)[1..]
-  expect ask_both_ways(usual, times).listing.rhythms.size == rhythms
+  expect ask_both_ways(pulses, times).listing.rhythms.size == rhythms
 }
 
 test "nor a stronger one, which then gives way" {
-  settings = Settings { ..usual, min_cycles: 20 }
+  settings = Settings { ..pulses, min_cycles: 20 }
   older = [0, 1, 3, 6, 8, 11, 15, 16, 19, 22, 24, 25].map(beat => 2675 + 733 * beat)
   expect older.has(21_000)
 
@@ -107,7 +106,7 @@ test "nor a stronger one, which then gives way" {
 test "an event that's shared with a young rhythm still counts toward another's age" {
   older = [0, 1, 3, 6, 8, 11, 14, 16, 19, 20].map(beat => 733 * beat)
   listing =
-    ask_both_ways(Settings { ..usual, min_cycles: 20 }, beats(1000, 1000, 19) + older).listing
+    ask_both_ways(Settings { ..pulses, min_cycles: 20 }, beats(1000, 1000, 19) + older).listing
   expect summaries(listing)
     == [Summary { period: 733, first_beat: 0, events: 11, missed: 15, beats: 26 }]
 
@@ -116,7 +115,7 @@ test "an event that's shared with a young rhythm still counts toward another's a
 }
 
 test "a long silence is one run, however many beats it holds" {
-  listing = detector_of(usual, beats(0, 1000, 10)).rhythms_at(1_000_000_000_000_000_000)
+  listing = detector_of(pulses, beats(0, 1000, 10)).rhythms_at(1_000_000_000_000_000_000)
   expect summaries(listing) == [
     Summary {
       period: 1000,
@@ -136,11 +135,11 @@ test "the runs are those that visiting every beat finds" (seed: u8, silence: u16
   now = times[times.size - 1] + Int(silence)
 
   var runs = List<(Int, Int)>()
-  for due in start..now - usual.tolerance by period {
+  for due in start..now - pulses.tolerance by period {
     if times.has(due) { continue }
     if times.has(due - period) { runs.push((due, 1)) } else { runs[runs.size - 1].1 += 1 }
   }
 
-  [listed] = detector_of(usual, times).rhythms_at(now).rhythms else panic("there's one rhythm")
+  [listed] = detector_of(pulses, times).rhythms_at(now).rhythms else panic("there's one rhythm")
   expect listed.events == times and runs_of(listed) == runs
 }

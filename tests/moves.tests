@@ -2,7 +2,8 @@
 
 import random
 import rhythm { Listing, Settings }
-import ./helpers/answers { Adding, Answers, Summary, ask, day, hour, jobs, summaries }
+import ./helpers/answers { Adding, Answers, Summary, ask, summaries }
+import ./helpers/settings { day, hour, jobs }
 import ./helpers/streams { Stream, beats, draws }
 
 // Hourly runs that are each of `delays` late in turn, for `length` runs at a time.

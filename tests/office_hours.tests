@@ -2,7 +2,8 @@
 
 import random
 import rhythm { Settings }
-import ./helpers/answers { Adding, Answers, ask, day, detector_of, hour, jobs }
+import ./helpers/answers { Adding, Answers, ask, detector_of }
+import ./helpers/settings { day, hour, jobs }
 import ./helpers/streams { Stream, beats, draws }
 
 fn a_year_at_the_office() -> List<Int> {
@@ -43,10 +44,13 @@ fn draw_office(edit rng: random.Rng) -> Office {
 }
 
 fn Office.times(self, edit rng: random.Rng) -> List<Int> {
-  open_days = beats(0, 1, @days).filter(date => not (@has_weekends and date % 7 >= 5))
-  open_days.flat_map(date => {
-    List.filled_by(@per_day, _ => day * date + @opens + rng.below(@open_for))
-  })
+  var times = List<Int>()
+  for date in 0..@days {
+    if @has_weekends and date % 7 >= 5 { continue }
+    times.append(List.filled_by(@per_day, _ => day * date + @opens + rng.below(@open_for)))
+  }
+
+  times
 }
 
 test "whatever hours unrelated events keep, they're called a rhythm at most once in 20" {

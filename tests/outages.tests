@@ -3,9 +3,8 @@
 import random
 import rhythm { Detector, Settings }
 import ./helpers/answers { ask_both_ways, detector_of }
+import ./helpers/settings { beacons, pulses }
 import ./helpers/streams { Stream }
-
-const usual = Settings { shortest: 200, longest: 3000, tolerance: 10 }
 
 test "a period beats a fraction that holds the same three runs of events" {
   times = [
@@ -13,13 +12,13 @@ test "a period beats a fraction that holds the same three runs of events" {
     8_030_399, 8_032_804, 8_035_200, 8_037_598,
   ]
 
-  expect detector_of(usual, times).rhythm()?.period == 2400
+  expect detector_of(beacons, times).rhythm()?.period == 2400
 }
 
 test "a job that runs every five minutes for an hour at a time isn't said to run every ten" {
   starts = [0, 310, 777, 1200, 1711, 2050, 2601, 2999]
   times = starts.flat_map(start => List.filled_by(12, beat => (start + beat) * 300))
-  expect detector_of(usual, times).rhythm() is some(r)
+  expect detector_of(beacons, times).rhythm() is some(r)
     and r.period == 300
     and r.events_on_beat == 96
 }
@@ -43,7 +42,7 @@ test "a rhythm is followed across any number of outages, and their cycles are co
   all_times = stream.times(seed)
   times = beats.map(beat => all_times[beat])
 
-  var detector = Detector(usual)
+  var detector = Detector(beacons)
   for batch in times.chunks(if rng.chance(0.25) { 1 } else { times.size }) {
     detector.add_all(batch)
   }
@@ -53,22 +52,20 @@ test "a rhythm is followed across any number of outages, and their cycles are co
   expect rhythm.events_on_beat == times.size and rhythm.beats == stream.beats - beats[0]
 }
 
-const for_pairs = Settings { shortest: 100, longest: 5000, tolerance: 5 }
-
 fn pairs(period: Int, beats: [Int]) -> List<Int> {
   beats.flat_map(beat => [period * beat, period * (beat + 1)])
 }
 
 test "ten pairs of beats that are some 60 cycles apart give their period" {
   times = pairs(1546, [0, 62, 135, 176, 245, 300, 343, 393, 440, 503])
-  expect ask_both_ways(for_pairs, times).single is some(r)
+  expect ask_both_ways(pulses, times).single is some(r)
     and (r.period, r.first_beat, r.events_on_beat) == (1546, 0, 20)
     and (r.missed, r.beats, r.next.expected) == (485, 505, 780_730)
 }
 
 test "and so do ten that are some 500 apart" {
   times = pairs(2077, [0, 515, 835, 1267, 1828, 2376, 2883, 3338, 3882, 4365])
-  expect ask_both_ways(for_pairs, times).single is some(r)
+  expect ask_both_ways(pulses, times).single is some(r)
     and (r.period, r.first_beat, r.events_on_beat) == (2077, 0, 20)
     and (r.missed, r.beats, r.next.expected) == (4347, 4367, 9_070_259)
 }
@@ -87,7 +84,7 @@ test "ten very short runs give their period 19 times in 20, however far apart th
       start += period * rng.between(distance, 2 * distance)
     }
 
-    rhythm = detector_of(for_pairs, times).rhythm() else continue
+    rhythm = detector_of(pulses, times).rhythm() else continue
     if rhythm.period == period and rhythm.events_on_beat == times.size { right += 1 }
   }
 

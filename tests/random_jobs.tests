@@ -2,7 +2,8 @@
 
 import random
 import rhythm { Listing }
-import ./helpers/answers { ask, day, jobs }
+import ./helpers/answers { ask }
+import ./helpers/settings { day, jobs }
 import ./helpers/streams { Stream }
 
 const span = 60 * day

@@ -3,15 +3,15 @@
 
 import random
 import rhythm { Rhythm, Settings }
-import ./helpers/answers { Summary, ask_both_ways, day, detector_of, summary }
+import ./helpers/answers { Summary, ask_both_ways, detector_of, summary }
+import ./helpers/settings { day, pulses }
 import ./helpers/streams { Stream, beats }
 
-const jobs = Settings { shortest: 300, longest: 86_400, tolerance: 10 }
-const usual = Settings { shortest: 100, longest: 5000, tolerance: 5 }
+const frequent_jobs = Settings { shortest: 300, longest: 86_400, tolerance: 10 }
 
 test "an hourly job that restarts at another phase is still hourly" {
   times = beats(0, 3600, 24) + beats(24 * 3600 + each(1200, 1800), 3600, 16)
-  rhythm = ask_both_ways(jobs, times).single else panic("there's a rhythm")
+  rhythm = ask_both_ways(frequent_jobs, times).single else panic("there's a rhythm")
   expect summary(rhythm)
     == Summary { period: 3600, first_beat: 0, events: 24, missed: 16, beats: 40 }
   expect rhythm.next.expected == 144_000
@@ -19,11 +19,11 @@ test "an hourly job that restarts at another phase is still hourly" {
 
 test "one stray doesn't halve a period, or make it old enough" {
   times = [0] + beats(10_500, 1000, 8)
-  rhythm = ask_both_ways(usual, times).single else panic("there's a rhythm")
+  rhythm = ask_both_ways(pulses, times).single else panic("there's a rhythm")
   expect summary(rhythm)
     == Summary { period: 1000, first_beat: 10_500, events: 8, missed: 0, beats: 8 }
   expect rhythm.next.expected == 18_500
-  expect ask_both_ways(Settings { ..usual, min_cycles: 9 }, times).single is none
+  expect ask_both_ways(Settings { ..pulses, min_cycles: 9 }, times).single is none
 }
 
 test "a job on Monday, Wednesday and Friday is daily, since too few of its gaps are even" {
@@ -54,7 +54,8 @@ test "after restarts at any phases, the period is kept, at the phase of its long
   }
 
   longest = if rng.chance(0.5) { period } else { 20_000 }
-  rhythm = detector_of(Settings { ..jobs, longest }, times).rhythm() else panic("it's steady")
+  rhythm =
+    detector_of(Settings { ..frequent_jobs, longest }, times).rhythm() else panic("it's steady")
   expect rhythm.period == period and rhythm.events_on_beat == 24
   expect (rhythm.first_beat - first_beat).abs() <= 2 * jitter
 }
@@ -63,17 +64,17 @@ test "a fraction is given up just when more than four in five of its gaps are a 
   (factor, restarts, extra) = (each(2, 3, 7, 11), each(3, 5), each(0, 1))
   gaps = List.filled(extra, factor) + [factor, factor, factor, factor, factor + 1].repeat(restarts)
   times = List.filled_by(gaps.size + 1, at => 400 * gaps[..at].sum())
-  expect ask_both_ways(usual, times).single?.period == if extra == 0 { 400 } else { 400 * factor }
+  expect ask_both_ways(pulses, times).single?.period == if extra == 0 { 400 } else { 400 * factor }
 }
 
 test "the longest multiple that's in the range stands in, and with none the fraction stays" {
   times = beats(0, 3600, 24) + beats(24 * 3600 + 600, 3600, 16)
   (longest, period) = each((3600, 3600), (3500, 1800), (1700, 1200), (1100, 600))
-  expect ask_both_ways(Settings { ..jobs, longest }, times).single?.period == period
+  expect ask_both_ways(Settings { ..frequent_jobs, longest }, times).single?.period == period
 }
 
 test "the multiple that stands in has to meet the odds itself" {
   times = beats(0, 1000, 5) + beats(5500, 1000, 4)
-  expect ask_both_ways(usual, times).single?.period == 1000
-  expect ask_both_ways(Settings { ..usual, min_odds: 1_000_000_000 }, times).single is none
+  expect ask_both_ways(pulses, times).single?.period == 1000
+  expect ask_both_ways(Settings { ..pulses, min_odds: 1_000_000_000 }, times).single is none
 }

@@ -4,9 +4,8 @@
 import random
 import rhythm { Settings }
 import ./helpers/answers { detector_of }
+import ./helpers/settings { beacons }
 import ./helpers/streams { Stream }
-
-const usual = Settings { shortest: 200, longest: 3000, tolerance: 10 }
 
 test "a time that was left at zero isn't the first beat of an hourly job" {
   stream = Stream { period: 3600.0, beats: 24, start: 1_800_001_234 }
@@ -17,7 +16,7 @@ test "a time that was left at zero isn't the first beat of an hourly job" {
 
 test "one far event doesn't make 20 beats pass for 100 cycles" {
   times = Stream { period: 1000.0, beats: 20 }.times(0) + [each(-100_000_400, 100_000_400)]
-  expect detector_of(Settings { ..usual, min_cycles: 100 }, times).rhythm() is none
+  expect detector_of(Settings { ..beacons, min_cycles: 100 }, times).rhythm() is none
 }
 
 fn draw_stream(edit rng: random.Rng) -> Stream {
@@ -44,8 +43,8 @@ test "early strays that are off an exact rhythm's beats change nothing, however 
     rng.between(period / 4, 3 * period / 4) - draw_distance(edit rng, stream).round_up(period)
   })
 
-  alone = detector_of(usual, stream.times(seed)).rhythm() else panic("it's steady")
-  rhythm = detector_of(usual, strays.sorted() + stream.times(seed)).rhythm()
+  alone = detector_of(beacons, stream.times(seed)).rhythm() else panic("it's steady")
+  rhythm = detector_of(beacons, strays.sorted() + stream.times(seed)).rhythm()
   expect rhythm is some(r)
     and (r.period, r.first_beat, r.missed, r.next) == (period, 0, 0, alone.next)
 }
@@ -56,7 +55,7 @@ test "an early stray passes for a jittered rhythm's first beat only as often as 
   for seed in 0..200 {
     stream = draw_stream(edit rng)
     times = [-draw_distance(edit rng, stream)] + stream.times(seed)
-    rhythm = detector_of(usual, times).rhythm() else panic("so many beats are plenty")
+    rhythm = detector_of(beacons, times).rhythm() else panic("so many beats are plenty")
     if rhythm.beats > stream.beats { mistaken += 1 }
   }
 
@@ -71,18 +70,19 @@ test "a far event on either side, even on a beat, adds no cycles to a rhythm" (s
   distance =
     draw_distance(edit rng, stream).round_up(if rng.chance(0.5) { stream.due(1) } else { 1 })
   times = (stream.times(seed) + [if rng.chance(0.5) { distance } else { -distance }]).sorted()
-  expect detector_of(Settings { ..usual, min_cycles: stream.beats }, times).rhythm() is none
-  expect detector_of(Settings { ..usual, min_cycles: stream.beats - 1 }, times).rhythm() is not none
+  expect detector_of(Settings { ..beacons, min_cycles: stream.beats }, times).rhythm() is none
+  expect detector_of(Settings { ..beacons, min_cycles: stream.beats - 1 }, times).rhythm()
+    is not none
 }
 
 test "the first event after a long outage still sets the next window" {
   times = Stream { period: 1876.54, beats: 102, jitter: 5 }.times(each(0..20))
-  rhythm = detector_of(usual, times[..20] + [times[100]]).rhythm() else panic("it's steady")
+  rhythm = detector_of(beacons, times[..20] + [times[100]]).rhythm() else panic("it's steady")
   expect rhythm.events_on_beat == 21 and rhythm.next.has(times[101])
 }
 
 test "a straggler that's on a beat is the first beat" {
   times = [-1_000_000] + Stream { period: 1000.0, beats: 20 }.times(0)
-  expect detector_of(usual, times).rhythm() is some(r)
+  expect detector_of(beacons, times).rhythm() is some(r)
     and (r.first_beat, r.missed, r.beats) == (-1_000_000, 999, 1020)
 }

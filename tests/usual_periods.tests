@@ -3,12 +3,11 @@
 import random
 import rhythm { Detector, Listing, Rhythm, Settings }
 import ./helpers/answers {
-  Adding, Answers, Summary, ask, ask_both_ways, day, detector_of, hour, jobs, runs_of, summaries,
-  summary,
+  Adding, Answers, Summary, ask, ask_both_ways, detector_of, runs_of, summaries, summary,
 }
+import ./helpers/settings { day, hour, jobs, week }
 import ./helpers/streams { Stream, beats }
 
-const week = 7 * day
 const quick = Settings { shortest: 100, longest: 5000, tolerance: 10 }
 
 fn rhythm_given(settings: Settings, usual_periods: [Int], times: [Int]) -> Rhythm {

@@ -2,10 +2,6 @@
 
 import rhythm { Detector, ListedRhythm, Listing, Rhythm, Settings }
 
-pub const hour = 3600
-pub const day = 86_400
-pub const jobs = Settings { shortest: 3600, longest: 8 * day, tolerance: 60 }
-
 pub type Adding = singly | as_a_batch
 
 // Sorts the times, and adds them to a new detector.
