@@ -1,7 +1,7 @@
 // Jobs that share a period, or a fraction of their periods, and so blend in the single answer.
 
-import rhythm { Settings }
-import ./helpers/answers { Answers, Summary, ask, ask_both_ways, runs_of, summaries }
+import rhythm { Listing, Settings }
+import ./helpers/answers { Adding, Answers, Summary, ask, ask_both_ways, runs_of, summaries }
 import ./helpers/settings { day, hour, jobs, pulses, week }
 import ./helpers/streams { Stream, beats }
 
@@ -125,6 +125,11 @@ test "a few strays don't get a fraction of a young rhythm listed" {
   settings = Settings { ..pulses, min_cycles }
   listing = ask_both_ways(settings, beats(0, 1000, 20) + [2500, 7500, 15_500]).listing
   expect listing.rhythms.map(listed => listed.rhythm.period) == periods
+}
+
+test "nor do two strays on a fifth of a job that has had just three cycles" {
+  times: List<Int> = [0, 200, 600, 1000, 2000, 3000]
+  expect ask(pulses, times, each(Adding.all)).listing == Listing { rhythms: [], unrelated: times }
 }
 
 test "a rhythm isn't listed if it would leave a stronger one no events of its own" {

@@ -1,6 +1,8 @@
 // What a detector accepts, and how it counts it.
 
 import rhythm { BadSettings, Detector, Settings }
+import ./helpers/answers { Adding, detector_of }
+import ./helpers/settings { jobs }
 
 const max_time = (1 << 62) - 1
 const narrow = Settings { shortest: 50, longest: 300, tolerance: 3 }
@@ -42,6 +44,37 @@ test "a usual period under 2 is refused, even beside a good one" {
 test "there are no usual periods by default, and they needn't be in the range" {
   expect narrow.usual_periods == []
   _ = Detector(Settings { ..narrow, usual_periods: [Int.max_value(), 2, 2] })
+}
+
+fn complaint_about(settings: Settings) -> Text? {
+  _ = Detector(settings) catch problem { return "{problem}" }
+  none
+}
+
+test "a caller is told what's wrong with a setting" {
+  expect complaint_about(Settings { ..jobs, shortest: 1 })
+    == "the periods need 2 <= shortest <= longest <= 1152921504606846976"
+  expect complaint_about(Settings { ..jobs, tolerance: 1800 })
+    == "the tolerance has to be at least 0, and less than half of the shortest period"
+  expect complaint_about(Settings { ..jobs, min_cycles: 0 }) == "min_cycles has to be at least 1"
+  expect complaint_about(Settings { ..jobs, min_odds: 0 }) == "min_odds has to be at least 1"
+}
+
+fn complaint_after_10(time: Int, adding: Adding) -> Text? {
+  var detector = detector_of(jobs, [10])
+  match adding {
+    :singly => detector.add(time) catch refusal { return "{refusal}" }
+    :as_a_batch => detector.add_all([time]) catch refusal { return "{refusal}" }
+  }
+
+  none
+}
+
+test "a caller is told why a time was refused" {
+  adding = each(Adding.all)
+  expect complaint_after_10(9, adding) == "the time 9 is earlier than the previous event"
+  expect complaint_after_10(1 << 62, adding)
+    == "the time 4611686018427387904 is more than 4611686018427387903 from zero"
 }
 
 test "the candidates cover the range closely" {

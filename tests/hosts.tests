@@ -2,7 +2,7 @@
 
 import random
 import rhythm { Settings }
-import ./helpers/answers { Adding, Summary, ask, summaries }
+import ./helpers/answers { Adding, Answers, Summary, ask, summaries }
 import ./helpers/settings { day, jobs }
 import ./helpers/streams { Stream, beats }
 
@@ -46,6 +46,17 @@ test "but jobs that are 150 apart stay separate" {
     Summary { period: day, first_beat: 7125, events: 30, missed: 0, beats: 30 },
     Summary { period: day, first_beat: 7275, events: 30, missed: 0, beats: 30 },
   ]
+}
+
+test "of three jobs that one schedule can't hold, two are one rhythm" {
+  times = [7200, 7270, 7340].flat_map(first => beats(first, day, 30))
+  Answers { single, listing } = ask(jobs, times, each(Adding.all))
+  expect summaries(listing) == [
+    Summary { period: day, first_beat: 7235, events: 60, missed: 0, beats: 30 },
+    Summary { period: day, first_beat: 7340, events: 30, missed: 0, beats: 30 },
+  ]
+
+  expect single is some(r) and r.period == day and r.events_on_beat == 30
 }
 
 // Each host keeps a time of its own, and has whatever is left of `reach` as its jitter.

@@ -2,7 +2,7 @@
 
 import random
 import rhythm { Listing, Settings }
-import ./helpers/answers { Adding, Answers, Summary, ask, summaries }
+import ./helpers/answers { Adding, Answers, Summary, ask, runs_of, summaries }
 import ./helpers/settings { day, hour, jobs }
 import ./helpers/streams { Stream, beats, draws }
 
@@ -53,6 +53,19 @@ test "nor a multiple of one, when it has jitter" {
   listing = listing_of_hourly(times, each(Adding.all))
   expect listing.rhythms.map(each => (each.rhythm.period, each.events.size))
     == List.filled(4, (hour, 100))
+}
+
+test "a nightly job that keeps summer time is listed once for each of its two times" {
+  times = List.filled_by(365, night => day * night + if 86 <= night <= 299 { 3600 } else { 7200 })
+  Answers { single, listing } = ask(jobs, times, each(Adding.all))
+  expect summaries(listing) == [
+    Summary { period: day, first_beat: 7200, events: 151, missed: 214, beats: 365 },
+    Summary { period: day, first_beat: 7_434_000, events: 214, missed: 65, beats: 279 },
+  ]
+
+  expect listing.rhythms.map(listed => runs_of(listed)) == [[(7_437_600, 214)], [(25_923_600, 65)]]
+  expect listing.rhythms.map(listed => listed.rhythm.next.expected) == [31_543_200, 31_539_600]
+  expect single == listing.rhythms[1].rhythm and listing.unrelated == []
 }
 
 // Each is on a multiple of `step`, and at least four minutes from the others.

@@ -1,7 +1,8 @@
 // How much evidence a rhythm needs, and how often chance supplies it.
 
 import rhythm { Settings }
-import ./helpers/answers { detector_of }
+import ./helpers/answers { Adding, Answers, ask, detector_of }
+import ./helpers/settings { pulses }
 import ./helpers/streams { Stream }
 
 fn is_reported(times: [Int], settings: Settings) -> Bool {
@@ -41,6 +42,12 @@ test "short groups are reported at just the odds against their lining up" {
   times = starts.flat_map(start => [start, start + 1000, start + 2000])
   expect is_reported(times, Settings { ..settings, min_odds: odds - odds / 1000 })
   expect not is_reported(times, Settings { ..settings, min_odds: odds + odds / 1000 })
+}
+
+test "nine events are too little evidence, if the tolerance is wide" {
+  times = [100, 500, 1100, 1500, 2100, 3100, 3500, 4100, 4500]
+  Answers { single, listing } = ask(Settings { ..pulses, tolerance: 45 }, times, each(Adding.all))
+  expect single is none and listing.rhythms == []
 }
 
 test "by default, at most one stream of unrelated events in a thousand is called a rhythm" {

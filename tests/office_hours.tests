@@ -2,13 +2,18 @@
 
 import random
 import rhythm { Settings }
-import ./helpers/answers { Adding, Answers, ask, detector_of }
-import ./helpers/settings { day, hour, jobs }
+import ./helpers/answers { Adding, Answers, Summary, ask, detector_of, summary }
+import ./helpers/settings { day, hour, jobs, week }
 import ./helpers/streams { Stream, beats, draws }
 
+// Events at drawn times of each day, from nine o'clock on.
+fn from_nine(seed: Int, days: Int, per_day: Int, open_for: Int) -> List<Int> {
+  drawn = draws(seed, per_day * days)
+  List.filled_by(drawn.size, at => day * (at / per_day) + 9 * hour + drawn[at] % open_for)
+}
+
 fn a_year_at_the_office() -> List<Int> {
-  drawn = draws(1, 25 * 365)
-  List.filled_by(drawn.size, at => day * (at / 25) + 9 * hour + drawn[at] % (8 * hour))
+  from_nine(seed: 1, days: 365, per_day: 25, open_for: 8 * hour)
 }
 
 test "a year of random events in office hours is no rhythm" {
@@ -25,6 +30,28 @@ test "a daily job among them is the only rhythm" {
   found =
     ask(jobs, a_year_at_the_office() + beats(10 * hour, day, 365), each(Adding.all)).only_rhythm()
   expect (found.period, found.missed, found.beats) == (day, 0, 365)
+}
+
+test "hours that are just longer than a period are no rhythm" {
+  set_time_limit(120s)
+
+  times = from_nine(seed: 1, days: 120, per_day: 25, open_for: 3900)
+  expect times[..2] == [33_871, 36_294]
+
+  Answers { single, listing } = ask(jobs, times, each(Adding.all))
+  expect single is none and listing.rhythms == [] and listing.unrelated.size == 3000
+}
+
+test "a weekly job inside busy hours is the only rhythm" {
+  set_time_limit(120s)
+
+  busy = from_nine(seed: 3, days: 140, per_day: 50, open_for: 8 * hour)
+  expect busy[..2] == [33_213, 44_982]
+
+  found = ask(jobs, busy + beats(122_400, week, 20), each(Adding.all)).only_rhythm()
+  expect summary(found)
+    == Summary { period: week, first_beat: 122_400, events: 24, missed: 0, beats: 20 }
+  expect found.next.expected == 12_218_400
 }
 
 // Events at random times between the same hours of each day.
