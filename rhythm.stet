@@ -13,17 +13,17 @@ must only panic explicitly
 import ./src/band { Band, leads_in }
 import ./src/chance { Chance }
 import ./src/clusters { gathered }
-import ./src/fit { Fit, filled_beats_are_bounded, filled_beats_are_counted }
+import ./src/fit { Fit, filled_beats_are_bounded, filled_beats_are_counted, is_measured }
 import ./src/histogram { Histogram, Rate, bin_count }
 import ./src/leads { champion, follow }
 import ./src/listing { Stream, are_ranked, holders, rank, spans_cycles_alone, unrelated }
 import ./src/missed { is_in_run, missed_runs }
-import ./src/multiples { is_fraction, is_measured, is_mostly_fraction, is_no_fraction, whole }
+import ./src/multiples { is_fraction, is_mostly_fraction, is_no_fraction, whole }
 import ./src/retries { are_retries }
 import ./src/schedule { Schedule, beats_are_spaced, fine_bits, fine_per_tick }
-import ./src/search { Search }
-import ./src/tuning { is_in_range, uncertainty }
-import ./src/ticks { Period, max_period, max_time }
+import ./src/search { Search, is_in_range }
+import ./src/ticks { max_period, max_time }
+import ./src/tuning { uncertainty }
 import ./src/usual { Timetable }
 
 pub type Time = ticks.Time

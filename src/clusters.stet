@@ -2,15 +2,13 @@
 // only go by the closest, so the schedule that wins may hug some of them and leave the others out.
 
 import ./chance { Chance }
-import ./fit { Fit }
-import ./leads { measure_all }
-import ./line { densest }
-import ./multiples { is_measured }
+import ./fit { Fit, is_measured, measure_all }
+import ./numbers { densest }
 import ./runs { without_stragglers }
 import ./schedule { Hit, Schedule }
-import ./search { Search }
+import ./search { Search, is_in_range }
 import ./ticks { Time }
-import ./tuning { averaged, enclosing, is_in_range, tuning_reach }
+import ./tuning { averaged, enclosing, tuning_reach }
 
 // Returns a fit that takes in the events which this one leaves beside its beats. It's none if those
 // may be strays, or if they're too far apart to be one job's.

@@ -3,6 +3,7 @@
 import ./chance { Chance }
 import ./runs { steady_cycles }
 import ./schedule { Beat, Hit, Schedule, closest_to_each_beat, has_beat }
+import ./search { Search, is_in_range }
 import ./ticks { Time }
 
 // A schedule, and how well the events keep it.
@@ -22,6 +23,10 @@ pub spec fn Fit.is_true_of(self, times: [Time], tolerance: Int) -> Bool {
     })
     and are_rising(@filled)
     and @schedule.has_hits(@filled)
+}
+
+pub spec fn is_measured(fit: Fit, times: [Time], search: Search) -> Bool {
+  is_in_range(fit.schedule, search) and fit.is_true_of(times, search.tolerance)
 }
 
 pub spec fn are_rising(hits: [Hit]) -> Bool {
@@ -46,6 +51,19 @@ pub fn measure(schedule: Schedule, times: [Time], tolerance: Int, chance: Chance
     filled,
     score: chance.score(schedule, filled),
   }
+}
+
+pub fn measure_all(
+  schedules: [Schedule],
+  times: [Time],
+  search: Search,
+  chance: Chance,
+) -> List<Fit> {
+  proved require times.is_sorted()
+  proved require every schedule in schedules { is_in_range(schedule, search) }
+  claim every fit in result { is_measured(fit, times, search) }
+
+  schedules.filter_map(schedule => measure(schedule, times, search.tolerance, chance))
 }
 
 pub fn Fit.first_beat(self) -> Beat { @filled[0].beat }

@@ -1,5 +1,4 @@
 import ./schedule { fine_per_tick }
-import ./search { Search }
 
 const near_120 = Search { shortest: 20, longest: 400, tolerance: 3 }
 const times: List<Time> = [0, 121, 122, 239, 333, 480, 600]

@@ -2,7 +2,8 @@
 // stream as a whole would suggest, but so is the time beside it. A job has no such flanks.
 
 import math
-import ./runs { median, spell_size }
+import ./numbers { high_median, low_median }
+import ./runs { spell_size }
 import ./schedule { Reach, Schedule }
 import ./ticks { Time }
 
@@ -77,7 +78,7 @@ fn are_jobs(events: [Neighbor], beats: Int) -> Bool {
   if events.is_empty() { return false }
 
   counts = events.chunks_by(each => each.beat).map(chunk => chunk.size)
-  usual = median(counts)
+  usual = low_median(counts)
   lasted =
     max(i128(events[events.size - 1].beat) - events[0].beat + 1, i128(min(beats, spell_size)))
   3 * i128(counts.count(count => count == usual)) > 2 * lasted
@@ -89,9 +90,7 @@ pub fn Flanks.filled(self, window: F64) -> F64 {
   var most = 0.0
   for side in @sides {
     covered = side.map(slot => math.sum_of(slot.gaps, gap => min(gap, window)))
-    if not side.is_empty() {
-      most = max(most, covered.sorted_by(ticks => ticks)[side.size / 2])
-    }
+    if high_median(covered) is some(typical) { most = max(most, typical) }
   }
 
   most / @width

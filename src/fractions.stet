@@ -4,10 +4,9 @@
 
 import ./chance { Chance }
 import ./fit { Fit }
-import ./retries { has_near }
 import ./schedule { Schedule, fine_per_tick }
 import ./search { Search }
-import ./ticks { Time }
+import ./ticks { Time, has_near }
 import ./tuning { Lead, tuning_reach }
 
 // Returns a lead for the fraction of a fit's period that the events between its beats keep best, if

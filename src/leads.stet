@@ -2,14 +2,14 @@
 
 import ./band { fold, leads_in }
 import ./chance { Chance }
-import ./fit { Fit, are_rising, measure, winner }
+import ./fit { Fit, are_rising, is_measured, measure_all, winner }
 import ./fractions { fraction }
 import ./moves { straightened }
-import ./multiples { is_measured, multiples, whole }
+import ./multiples { multiples, whole }
 import ./schedule { Schedule }
-import ./search { Search }
+import ./search { Search, is_in_range }
 import ./ticks { Time }
-import ./tuning { Lead, is_in_range, tune, tuning_reach }
+import ./tuning { Lead, tune, tuning_reach }
 
 // The leader's multiples and its likeliest fraction are tried against it. If one takes the lead,
 // its own are tried in turn. The lead seldom changes even twice.
@@ -96,17 +96,4 @@ pub fn champion(fits: [Fit], times: [Time], search: Search, chance: Chance) -> F
 
   fit = whole(try winner(fits, chance), fits, times, search, chance)
   whole(straightened(fit, times, search, chance) else return fit, fits, times, search, chance)
-}
-
-pub fn measure_all(
-  schedules: [Schedule],
-  times: [Time],
-  search: Search,
-  chance: Chance,
-) -> List<Fit> {
-  proved require times.is_sorted()
-  proved require every schedule in schedules { is_in_range(schedule, search) }
-  claim every fit in result { is_measured(fit, times, search) }
-
-  schedules.filter_map(schedule => measure(schedule, times, search.tolerance, chance))
 }

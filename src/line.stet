@@ -182,15 +182,3 @@ fn extremes(points: [Point], line: Line) -> (Point, Point) {
 
   (below, above)
 }
-
-// Returns the lowest and the highest of the most numbers that are within `width` of each other.
-pub fn densest(numbers: [Int], width: Int) -> (Int, Int)? {
-  sorted = numbers.sorted()
-  var best: (Int, Int)? = none, most = 0, from = 0
-  for to, high in sorted {
-    while from < to and i128(high) - sorted[from] > width { from += 1 }
-    if to - from >= most { (best, most) = ((sorted[from], high), to - from + 1) }
-  }
-
-  best
-}

@@ -71,9 +71,3 @@ test "no line has a smaller worst miss than minimax's" (first: i8, second: i8, r
     }
   }
 }
-
-test "the densest numbers may be just the width apart, and the lowest win a tie" {
-  expect densest([9, 0, 20, 13, 10], 4) == (9, 13)
-  expect densest([9, 0, 20, 13, 10], 3) == (9, 10)
-  expect densest([], 4) is none
-}

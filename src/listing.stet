@@ -4,17 +4,17 @@
 import ./band { Band, fold, leads_in }
 import ./chance { Chance }
 import ./clusters { gathered }
-import ./fit { Fit, measure }
+import ./fit { Fit, is_measured, measure }
 import ./leads { champion, follow }
 import ./missed { late_runs, late_tolerances }
-import ./multiples { is_measured, is_mostly_fraction, usual_factor }
+import ./multiples { is_mostly_fraction, usual_factor }
 import ./phases { blended_jobs }
 import ./retries { are_retries, first_tries }
 import ./runs { steady_cycles }
 import ./schedule { Hit, Schedule }
-import ./search { Search }
+import ./search { Search, is_in_range }
 import ./ticks { Time }
-import ./tuning { Lead, is_in_range, tuning_reach }
+import ./tuning { Lead, tuning_reach }
 import ./usual { Timetable }
 
 // All of the events, how they look to chance, and what a rhythm among them has to meet.

@@ -1,4 +1,4 @@
-import ./schedule { Schedule, closest_to_each_beat, fine_per_tick }
+import ./schedule { fine_per_tick }
 
 test "a late run is near any beat that was missed, even past one that was filled" {
   (tolerance, time) = (each(0, 1, 3, 4), each(-30..110))

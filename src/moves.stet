@@ -5,14 +5,14 @@
 import math
 import ./chance { Chance, clock_blur }
 import ./clusters { near_the_beats }
-import ./fit { Fit, measure }
+import ./fit { Fit, is_measured, measure }
 import ./line { Line, Point, Slopes, least_squares }
-import ./multiples { is_measured }
+import ./numbers { high_median }
 import ./runs { groups, spell_factor, spell_size }
 import ./schedule { Hit, Schedule }
-import ./search { Search }
+import ./search { Search, is_in_range }
 import ./ticks { Time }
-import ./tuning { corrected, enclosing, guides, is_in_range, to_points }
+import ./tuning { corrected, enclosing, guides, to_points }
 
 // Returns the fit of a job's longest spell, if this one is tilted against the job's own period.
 pub fn straightened(fit: Fit, times: [Time], search: Search, chance: Chance) -> Fit? {
@@ -61,10 +61,10 @@ fn spells_along(schedule: Schedule, times: [Time], search: Search, blur: F64) ->
 
   runs = groups(guides(schedule, search, times).0, spell_factor)
   steps = runs.flat_map(run => steps_of(to_points(schedule, run)))
-  drift = try middle(steps.map(step => step.rise / step.beats))
+  drift = try high_median(steps.map(step => step.rise / step.beats))
 
   // Nearly every step of an ordinary job is within five times the median one.
-  limit = max(5.0 * try middle(steps.map(step => step.jump(drift).abs())), blur)
+  limit = max(5.0 * try high_median(steps.map(step => step.jump(drift).abs())), blur)
 
   var all = List<Spell>()
   for run in runs {
@@ -108,8 +108,6 @@ fn mean_square(steps: [Step], slope: F64) -> F64 {
 }
 
 fn leverage(steps: [Step]) -> F64 { math.sum_of(steps, step => step.beats.powi(2)) }
-
-fn middle(numbers: [F64]) -> F64? { numbers.sorted_by(number => number).get(numbers.size / 2) }
 
 // The step to each point from the spell's center.
 fn Spell.centered(self) -> List<Step> {

@@ -7,12 +7,11 @@
 part proofs/multiples
 
 import ./chance { Chance }
-import ./fit { Fit, are_rising, measure }
+import ./fit { Fit, are_rising, is_measured, measure }
 import ./runs { gaps_between, groups, outage_factor }
 import ./schedule { Beat, Hit, Schedule, fine_per_tick, has_beat }
-import ./search { Search, Tolerance }
+import ./search { Search, Tolerance, is_in_range }
 import ./ticks { Period, Time, max_period }
-import ./tuning { is_in_range }
 
 // These are always tried, since many unrelated events can hide any pattern in the gaps.
 const small_factors = [2, 3, 4, 5, 6, 7]
@@ -142,10 +141,6 @@ fn with_fewest_empty_cycles(fit: Fit, tried: [Fit], search: Search) -> Fit {
   }
 
   best
-}
-
-pub spec fn is_measured(fit: Fit, times: [Time], search: Search) -> Bool {
-  is_in_range(fit.schedule, search) and fit.is_true_of(times, search.tolerance)
 }
 
 // Returns the longest multiple that most of a fit's gaps keep to, at its best phase.

@@ -1,5 +1,3 @@
-import ./fit { measure }
-
 const up_to_400 = Search { shortest: 10, longest: 400, tolerance: 1 }
 const every_10 = Schedule { start: 0, period: 10 * fine_per_tick }
 

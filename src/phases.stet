@@ -6,8 +6,7 @@ import ./chance { surprise }
 import ./fit { Fit, are_rising }
 import ./multiples { largest_factor, multiple }
 import ./schedule { Hit, Schedule, max_beat }
-import ./search { Search }
-import ./tuning { is_in_range }
+import ./search { Search, is_in_range }
 
 const most_jobs = 7
 

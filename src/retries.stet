@@ -4,9 +4,10 @@
 
 import ./chance { Chance }
 import ./fit { Fit }
-import ./runs { gaps_between, groups, median, outage_factor }
+import ./numbers { low_median }
+import ./runs { gaps_between, groups, outage_factor }
 import ./schedule { Hit }
-import ./ticks { Time }
+import ./ticks { Time, has_near }
 
 // Whether a fit is made of short groups, and the odds against their lining up so well by chance are
 // under `min_odds`.
@@ -63,7 +64,7 @@ fn are_short(all: [[Hit]], min_cycles: Int) -> Bool {
 }
 
 fn usual_gap(hits: [Hit]) -> Int? {
-  median(List.filled_by(max(hits.size - 1, 0), at => Int(hits[at + 1].time) - hits[at].time))
+  low_median(List.filled_by(max(hits.size - 1, 0), at => Int(hits[at + 1].time) - hits[at].time))
 }
 
 // Returns the number of groups with this gap, and whether it's too common for chance.
@@ -72,11 +73,4 @@ fn groups_among(times: [Time], gap: Int, chance: Chance) -> (Size, Bool) {
   followed = times.filter(time => has_near(times, i128(time) + gap, reach))
   count = followed.count(time => not has_near(times, i128(time) - gap, reach))
   (count, chance.score_of_gap(followed.size, times.size) >= 1000.0.ln())
-}
-
-pub fn has_near(times: [Time], wanted: i128, reach: Int) -> Bool {
-  proved require wanted.abs() <= 1 << 64
-
-  at = times.partition_point(time => time < wanted - reach)
-  at < times.size and times[at] <= wanted + reach
 }

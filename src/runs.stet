@@ -4,6 +4,7 @@
 //
 // The hits that these functions take are in order.
 
+import ./numbers { low_median }
 import ./schedule { Beat, Hit }
 
 // An outage is more than this many times the median gap between filled beats. If beats are missed
@@ -26,11 +27,6 @@ pub fn gaps_between(hits: [Hit]) -> List<Int> {
   List.filled_by(max(hits.size - 1, 0), at => hits[at + 1].beat - hits[at].beat)
 }
 
-pub fn median(numbers: [Int]) -> Int? {
-  sorted = numbers.sorted()
-  if sorted.is_empty() { none } else { sorted[(sorted.size - 1) / 2] }
-}
-
 // Splits hits at each gap that's over `factor` times the median one. With no gap, there are none.
 pub fn groups(hits: [Hit], factor: Int) -> List<[Hit]> {
   claim every group in result {
@@ -38,7 +34,7 @@ pub fn groups(hits: [Hit], factor: Int) -> List<[Hit]> {
   }
 
   gaps = gaps_between(hits)
-  longest_gap = i128(factor) * (median(gaps.filter(gap => gap > 0)) else return [])
+  longest_gap = i128(factor) * (low_median(gaps.filter(gap => gap > 0)) else return [])
 
   var found = List<[Hit]>(), start = 0
   for at in 0..hits.size {

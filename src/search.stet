@@ -1,5 +1,6 @@
 // What a detector looks for.
 
+import ./schedule { Schedule, fine_per_tick }
 import ./ticks { Period, max_period }
 
 pub type Tolerance = Int where 0 <= it < max_period / 2
@@ -31,4 +32,8 @@ pub fn Search.octaves(self) -> List<Octave> {
     if longest == @longest { return octaves }
     shortest = longest
   }
+}
+
+pub spec fn is_in_range(schedule: Schedule, search: Search) -> Bool {
+  search.shortest * fine_per_tick <= schedule.period <= search.longest * fine_per_tick
 }

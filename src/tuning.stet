@@ -7,7 +7,7 @@ import ./line {
 import ./multiples { runs_keep_a_multiple }
 import ./runs { has_adjacent_beats, longest_run, without_stragglers }
 import ./schedule { Hit, Schedule, closest_to_each_beat, fine_per_tick }
-import ./search { Search }
+import ./search { Search, is_in_range }
 import ./ticks { Time }
 
 // A rough schedule. If there's a rhythm here, its events are at most `reach` from these beats.
@@ -15,10 +15,6 @@ pub data Lead { schedule: Schedule, reach: Int } where reach >= 0
 
 // The first round takes in the events that the consensus didn't sample, and the second settles.
 const rounds = 2
-
-pub spec fn is_in_range(schedule: Schedule, search: Search) -> Bool {
-  search.shortest * fine_per_tick <= schedule.period <= search.longest * fine_per_tick
-}
 
 // Returns a few schedules that suit the events near a lead, or none if they fill under two beats.
 pub fn tune(lead: Lead, search: Search, times: [Time]) -> List<Schedule> {

@@ -2,9 +2,9 @@
 // been found, so they're never evidence for one.
 
 import ./chance { Chance }
-import ./fit { Fit, measure }
-import ./line { densest }
-import ./multiples { is_measured, is_mostly_fraction, stand_in }
+import ./fit { Fit, is_measured, measure }
+import ./multiples { is_mostly_fraction, stand_in }
+import ./numbers { densest }
 import ./schedule { Hit, Schedule, fine_per_tick }
 import ./search { Search, Tolerance }
 import ./ticks { Period, Time }
