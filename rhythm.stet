@@ -25,6 +25,7 @@ import ./src/search { Search, is_in_range }
 import ./src/ticks { max_period, max_time }
 import ./src/tuning { uncertainty }
 import ./src/usual { Timetable }
+import ./src/verdict { is_rhythm }
 
 pub type Time = ticks.Time
 pub type MissedRun = missed.MissedRun
@@ -123,8 +124,8 @@ pub type Detector {
   bands: List<Band>,
 }
   claim @search.shortest == @settings.shortest and @search.longest == @settings.longest
-  claim @search.tolerance == @settings.tolerance and @settings.min_cycles >= 1
-  claim @search.clock_step == @settings.clock_step
+  claim @search.tolerance == @settings.tolerance and @search.clock_step == @settings.clock_step
+  claim @search.min_cycles == @settings.min_cycles and @search.min_odds == @settings.min_odds
   claim @times.is_sorted()
   claim every period in @settings.shortest..=@settings.longest {
     any band in @bands { band.octave.shortest <= period <= band.octave.longest }
@@ -147,7 +148,7 @@ pub fn Detector.new(settings: Settings) -> Detector fails BadSettings {
   if not (1 <= clock_step < shortest) { fail :clock_step }
   if usual_periods.any(period => period < 2) { fail :usual_periods }
 
-  search = Search { shortest, longest, tolerance, clock_step }
+  search = Search { shortest, longest, tolerance, clock_step, min_cycles, min_odds }
   bands = search.octaves().map(octave => Band(octave))
   Detector { settings, search, times: [], bands }
 }
@@ -228,10 +229,9 @@ fn Detector.listing(self, now: Time) -> Listing {
 
   if @times.is_empty() { return Listing { rhythms: [], unrelated: [] } }
 
-  Settings { min_cycles, min_odds, usual_periods, .. } = @settings
   chance = Chance(@search, @times)
-  stream = Stream { times: @times, chance, search: @search, min_cycles, min_odds }
-  fits = stream.with_usual_periods(stream.list(@bands), usual_periods)
+  stream = Stream { times: @times, chance, search: @search }
+  fits = stream.with_usual_periods(stream.list(@bands), @settings.usual_periods)
   prove every fit in fits { @is_reportable(fit) } by { is_no_fraction(fit, @times, @search) }
 
   answer = Listing {
@@ -271,8 +271,7 @@ fn Detector.reported_fit(self) -> Fit? {
 }
 
 fn Detector.timetable(self) -> Timetable {
-  Settings { usual_periods, min_cycles, .. } = @settings
-  Timetable { periods: usual_periods, times: @times, search: @search, min_cycles }
+  Timetable { periods: @settings.usual_periods, times: @times, search: @search }
 }
 
 // The winner is chosen before its cycles are counted. Otherwise a period that's still too young
@@ -285,17 +284,10 @@ fn Detector.best_fit(self) -> Fit? {
     == (@winning_fit() is some(fit)
       and fit.age() >= @settings.min_cycles
       and fit.score >= F64(@settings.min_odds).ln()
-      and not @is_only_retries(fit))
+      and not are_retries(fit, @times, @search, Chance(@search, @times)))
 
   fit = try @winning_fit()
-  if fit.age() < @settings.min_cycles { return none }
-  if fit.score >= F64(@settings.min_odds).ln() and not @is_only_retries(fit) { fit } else { none }
-}
-
-fn Detector.is_only_retries(self, fit: Fit) -> Bool {
-  require @times.size > 0
-
-  are_retries(fit, @times, Chance(@search, @times), @settings.min_cycles, @settings.min_odds)
+  if is_rhythm(fit, @times, @search, Chance(@search, @times)) { fit } else { none }
 }
 
 fn Detector.winning_fit(self) -> Fit? {

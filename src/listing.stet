@@ -16,10 +16,10 @@ import ./search { Search, is_in_range }
 import ./ticks { Time }
 import ./tuning { Lead, tuning_reach }
 import ./usual { Timetable }
+import ./verdict { is_convincing, is_rhythm, meets_odds }
 
 // All of the events, how they look to chance, and what a rhythm among them has to meet.
-pub data Stream { times: [Time], chance: Chance, search: Search, min_cycles: Int, min_odds: Int }
-  where min_cycles >= 1
+pub data Stream { times: [Time], chance: Chance, search: Search }
 
 // A fit that may be listed, the events that it was found among, and how those look to chance.
 type Job { fit: Fit, among: List<Time>, chance: Chance }
@@ -47,7 +47,7 @@ pub fn Stream.list(self, bands: [Band]) -> List<Fit> {
     }
 
     strongest = @strongest(leads, rest.times, rest.taken) else break
-    if @is_only_retries(strongest) {
+    if are_retries(strongest.fit, strongest.among, @search, strongest.chance) {
       rest.times = first_tries(strongest.fit, rest.times, strongest.chance)
       continue
     }
@@ -102,22 +102,14 @@ fn Stream.strongest(self, leads: [Lead], times: [Time], taken: F64) -> Job? {
 
   chance = @chance.among(times, taken)
   fits = follow(leads, times, @search, chance)
-  if not fits.any(fit => @meets_odds(fit)) { return none }
+  if not fits.any(fit => meets_odds(fit, @search)) { return none }
 
   fit = try champion(fits, times, @search, chance)
   Job { fit, among: copy times, chance }
 }
 
-fn Stream.meets_odds(self, fit: Fit) -> Bool { fit.score >= F64(@min_odds).ln() }
-
 // Whether a job would be reported, if the events that it's among were the whole stream.
-fn Stream.is_rhythm(self, job: Job) -> Bool {
-  job.fit.age() >= @min_cycles and @meets_odds(job.fit) and not @is_only_retries(job)
-}
-
-fn Stream.is_only_retries(self, job: Job) -> Bool {
-  are_retries(job.fit, job.among, job.chance, @min_cycles, @min_odds)
-}
+fn Stream.is_rhythm(self, job: Job) -> Bool { is_rhythm(job.fit, job.among, @search, job.chance) }
 
 // Whether a job still meets the odds by the events in `rest`, now that stronger ones are set aside.
 fn Stream.holds_up(self, job: Job, rest: [Time]) -> Bool {
@@ -126,7 +118,7 @@ fn Stream.holds_up(self, job: Job, rest: [Time]) -> Bool {
   left = Set.of(rest)
   among = job.among.filter(time => left.has(time))
   fit = measure(job.fit.schedule, among, @search.tolerance, job.chance) else return false
-  @meets_odds(fit) and not @is_only_retries(Job { fit, among, chance: job.chance })
+  is_convincing(fit, among, @search, job.chance)
 }
 
 // Each split at least doubles the period, and none is over 2^60.
@@ -193,7 +185,7 @@ fn near_the_beats(schedule: Schedule, times: [Time], reach: Int) -> List<Time> {
 // Whether a blend is just a fraction of a job that's too young, with a few strays on its beats.
 fn Stream.is_one_young_job(self, parts: [Job], blend: Job) -> Bool {
   [part] = parts else return false
-  part.fit.age() < @min_cycles and 2 * part.fit.filled.size > blend.fit.filled.size
+  part.fit.age() < @search.min_cycles and 2 * part.fit.filled.size > blend.fit.filled.size
 }
 
 // Measures a schedule against every event, since one that was set aside still fills its beats.
@@ -228,7 +220,7 @@ fn Stream.can_join(self, fit: Fit, listed: [Fit]) -> Bool {
 
   var own = copy fit.filled
   for stronger in listed { own = @unexplained(own, stronger) }
-  min(fit.age(), steady_cycles(own)) >= @min_cycles and usual_factor(fit, @search) is none
+  min(fit.age(), steady_cycles(own)) >= @search.min_cycles and usual_factor(fit, @search) is none
 }
 
 // Returns the hits that are neither on a fit's beats nor its late runs.
@@ -270,15 +262,17 @@ pub fn Stream.with_usual_periods(self, estimates: [Fit], periods: [Int]) -> List
   prove every at in 0..fits.size { @stands_for(fits[at], estimates[at], periods) }
 
   all = ranked(fits)
-  prove every fit in fits { spans_cycles_alone(fit, all, @min_cycles, @search.tolerance) } by {
-    order_leaves_cycles_alone(fit, fits, all, @min_cycles, @search.tolerance)
+  prove every fit in fits {
+    spans_cycles_alone(fit, all, @search.min_cycles, @search.tolerance)
+  } by {
+    order_leaves_cycles_alone(fit, fits, all, @search.min_cycles, @search.tolerance)
   }
 
   all
 }
 
 fn Stream.timetable(self, periods: [Int]) -> Timetable {
-  Timetable { periods, times: @times, search: @search, min_cycles: @min_cycles }
+  Timetable { periods, times: @times, search: @search }
 }
 
 // Puts one of each estimate's choices in its place if it can, and prefers the earlier ones.
@@ -351,7 +345,9 @@ pub fn rank(fit: Fit) -> (Int, i128) {
 fn Stream.all_have_own_cycles(self, all: [Fit]) -> Bool {
   proved require @are_in_range(all)
   claim if result {
-    every fit in all { spans_cycles_alone(fit, all, @min_cycles, @search.tolerance) }
+    every fit in all {
+      spans_cycles_alone(fit, all, @search.min_cycles, @search.tolerance)
+    }
   }
 
   all.all(fit => @has_own_cycles(fit, all))
@@ -360,13 +356,15 @@ fn Stream.all_have_own_cycles(self, all: [Fit]) -> Bool {
 // Whether the events that a fit shares with no other span `min_cycles`.
 fn Stream.has_own_cycles(self, fit: Fit, all: [Fit]) -> Bool {
   proved require is_in_range(fit.schedule, @search) and @are_in_range(all)
-  claim if result { spans_cycles_alone(fit, all, @min_cycles, @search.tolerance) }
+  claim if result {
+    spans_cycles_alone(fit, all, @search.min_cycles, @search.tolerance)
+  }
 
   first = fit.on_beat.first_where(time => @is_unshared(time, all)) else return false
   last = fit.on_beat.last_where(time => @is_unshared(time, all)) else return false
   from = fit.schedule.hit(first, @search.tolerance) else return false
   to = fit.schedule.hit(last, @search.tolerance) else return false
-  to.beat - from.beat >= @min_cycles
+  to.beat - from.beat >= @search.min_cycles
 }
 
 fn Stream.is_unshared(self, time: Time, all: [Fit]) -> Bool {
@@ -411,13 +409,13 @@ pub spec fn Stream.can_be_listed(self, fits: [Fit]) -> Bool {
   opaque
 
   are_ranked(fits) and every fit in fits {
-    @is_old_and_whole(fit) and spans_cycles_alone(fit, fits, @min_cycles, @search.tolerance)
+    @is_old_and_whole(fit) and spans_cycles_alone(fit, fits, @search.min_cycles, @search.tolerance)
   }
 }
 
 spec fn Stream.all_span_cycles_alone(self, fits: [Fit]) -> Bool {
   every fit in fits {
-    spans_cycles_alone(fit, fits, @min_cycles, @search.tolerance)
+    spans_cycles_alone(fit, fits, @search.min_cycles, @search.tolerance)
   }
 }
 
@@ -439,7 +437,7 @@ pub spec fn Stream.is_old_and_whole(self, fit: Fit) -> Bool {
   opaque
 
   is_measured(fit, @times, @search)
-    and fit.full_cycles() >= @min_cycles
+    and fit.full_cycles() >= @search.min_cycles
     and not is_mostly_fraction(fit, @search)
 }
 

@@ -4,7 +4,7 @@ const exact = Search { shortest: 100, longest: 5000, tolerance: 0 }
 
 // Each schedule is a first beat and a period. Returns the periods that are chosen.
 fn chosen(times: [Time], estimates: [(Int, Int)], choices: [List<(Int, Int)>]) -> List<Int> {
-  stream = Stream { times, chance: Chance(exact, times), search: exact, min_cycles: 1, min_odds: 1 }
+  stream = Stream { times, chance: Chance(exact, times), search: exact }
   stream.choose(stream.fits_of(estimates), choices.map(schedules => stream.fits_of(schedules)))
     .map(fit => fit.schedule.whole_period())
 }

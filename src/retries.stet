@@ -7,17 +7,13 @@ import ./fit { Fit }
 import ./numbers { low_median }
 import ./runs { gaps_between, groups, outage_factor }
 import ./schedule { Hit }
+import ./search { Search }
 import ./ticks { Time, has_near }
 
 // Whether a fit is made of short groups, and the odds against their lining up so well by chance are
 // under `min_odds`.
-pub fn are_retries(
-  fit: Fit,
-  times: [Time],
-  chance: Chance,
-  min_cycles: Int,
-  min_odds: Int,
-) -> Bool {
+pub fn are_retries(fit: Fit, times: [Time], search: Search, chance: Chance) -> Bool {
+  min_cycles = search.min_cycles
   gap = usual_gap(fit.filled) else return false
   (elsewhere, are_everywhere) = groups_among(fit.off_the_beats(times), gap, chance)
 
@@ -31,7 +27,7 @@ pub fn are_retries(
   // than so many of them would.
   once = all.flat_map(group => if group.size <= min_cycles { group.first_items(1) } else { group })
   runs = all.filter(group => group.size > 1)
-  needed = F64(min_odds).ln()
+  needed = search.min_score()
   chance.score(fit.schedule, once) < needed
     and chance.score_of_lineup(fit.schedule, runs, elsewhere) < needed
 }

@@ -5,9 +5,23 @@ import ./ticks { Period, max_period }
 
 pub type Tolerance = Int where 0 <= it < max_period / 2
 
-// The tolerance is under half of any period, so no event can belong to two beats.
-pub data Search { shortest: Period, longest: Period, tolerance: Tolerance, clock_step: Int = 1 }
-  where shortest <= longest and 2 * tolerance < shortest and 1 <= clock_step < shortest
+pub data Search {
+  shortest: Period,
+  longest: Period,
+  // This is under half of any period, so no event can belong to two beats.
+  tolerance: Tolerance,
+  clock_step: Int = 1,
+  // What a rhythm has to meet.
+  min_cycles: Int = 1,
+  min_odds: Int = 1,
+}
+  where shortest <= longest
+    and 2 * tolerance < shortest
+    and 1 <= clock_step < shortest
+    and min_cycles >= 1
+
+// A score is the logarithm of some odds, and this is the lowest that meets `min_odds`.
+pub fn Search.min_score(self) -> F64 { F64(@min_odds).ln() }
 
 pub type Octave = Search where it.longest <= 2 * it.shortest
 

@@ -10,7 +10,7 @@ import ./search { Search, Tolerance }
 import ./ticks { Period, Time }
 
 // The periods that the caller named, the stream, and what a rhythm in it has to meet.
-pub data Timetable { periods: [Int], times: [Time], search: Search, min_cycles: Int }
+pub data Timetable { periods: [Int], times: [Time], search: Search }
 
 // Returns the fits that may take this one's place, with the nearest period first.
 pub fn Timetable.choices(self, estimate: Fit) -> List<Fit> {
@@ -93,7 +93,7 @@ fn Timetable.centered_on(
 
   chance = Chance(@search, @times)
   fit = try measure(schedule, @times, @search.tolerance, chance)
-  if fit.filled.size < estimate.filled.size or fit.age() < @min_cycles { return none }
+  if fit.filled.size < estimate.filled.size or fit.age() < @search.min_cycles { return none }
   if stand_in(fit, @times, @search, chance) is none { fit } else { none }
 }
 
@@ -172,7 +172,7 @@ pub spec fn Timetable.may_replace(self, fit: Fit, estimate: Fit) -> Bool {
     and @fits(fit.schedule, estimate)
     and is_measured(fit, @times, @search)
     and fit.filled.size >= estimate.filled.size
-    and fit.full_cycles() >= @min_cycles
+    and fit.full_cycles() >= @search.min_cycles
     and not is_mostly_fraction(fit, @search)
 }
 

@@ -54,7 +54,7 @@ test "the choices are the periods that trying every phase finds, each centered" 
       })
   })
 
-  choices = Timetable { periods, times, search: small, min_cycles: 1 }.choices(estimate)
+  choices = Timetable { periods, times, search: small }.choices(estimate)
   expect choices.map(fit => fit.schedule.whole_period())
     == fitting.sorted_by(usual => ((usual - period).abs(), usual))
 
@@ -66,10 +66,10 @@ test "the choices are the periods that trying every phase finds, each centered" 
 
 // Returns the usual periods that may replace a period whose beat 0 is at time 0.
 fn chosen(times: [Time], period: Period, periods: [Int], min_cycles: Int) -> List<Int> {
-  search = Search { shortest: 100, longest: 150, tolerance: 45 }
+  search = Search { shortest: 100, longest: 150, tolerance: 45, min_cycles }
   schedule = Schedule.through(0, i128(period) * fine_per_tick)
   estimate = measure(schedule, times, search.tolerance, Chance(search, times)) else panic("it's on")
-  choices = Timetable { periods, times, search, min_cycles }.choices(estimate)
+  choices = Timetable { periods, times, search }.choices(estimate)
   choices.map(fit => fit.schedule.whole_period())
 }
 
@@ -91,7 +91,7 @@ test "a phase is centered on the events that fit, when the closest ones don't" {
   times: List<Time> = [-1043, -1040, -765, -765, -764, -763]
   schedule = Schedule.through(-1040 * fine_per_tick, 55 * fine_per_tick)
   estimate = measure(schedule, times, small.tolerance, Chance(small, times)) else panic("it's on")
-  choices = Timetable { periods: [57], times, search: small, min_cycles: 1 }.choices(estimate)
+  choices = Timetable { periods: [57], times, search: small }.choices(estimate)
   expect choices.map(fit => fit.filled.map(hit => hit.offset)) == [[3, -2]]
 }
 
@@ -99,7 +99,7 @@ test "an estimate's rounding error doesn't decide a tie" {
   times: List<Time> = [0, 55, 110]
   schedule = Schedule.through(0, 55 * fine_per_tick + each(-3, 3))
   estimate = measure(schedule, times, small.tolerance, Chance(small, times)) else panic("it's on")
-  choices = Timetable { periods: [56, 54], times, search: small, min_cycles: 1 }.choices(estimate)
+  choices = Timetable { periods: [56, 54], times, search: small }.choices(estimate)
   expect choices.map(fit => fit.schedule.whole_period()) == [54, 56]
 }
 
