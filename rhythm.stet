@@ -11,17 +11,19 @@ part proofs/rhythm
 must only panic explicitly
 
 import ./src/band { Band, leads_in }
-import ./src/chance { Chance }
 import ./src/clusters { gathered }
 import ./src/fit { Fit, filled_beats_are_bounded, filled_beats_are_counted, is_measured }
 import ./src/histogram { Histogram, Rate, bin_count }
 import ./src/leads { champion, follow }
-import ./src/listing { Stream, are_ranked, holders, rank, spans_cycles_alone, unrelated }
+import ./src/listing {
+  are_ranked, holders, list, rank, spans_cycles_alone, stands_for, unrelated, with_usual_periods,
+}
 import ./src/missed { is_in_run, missed_runs }
 import ./src/multiples { is_fraction, is_mostly_fraction, is_no_fraction, whole }
 import ./src/retries { are_retries }
 import ./src/schedule { Schedule, beats_are_spaced, fine_bits, fine_per_tick }
 import ./src/search { Search, is_in_range }
+import ./src/stream { Stream }
 import ./src/ticks { max_period, max_time }
 import ./src/tuning { uncertainty }
 import ./src/usual { Timetable }
@@ -227,11 +229,8 @@ fn Detector.listing(self, now: Time) -> Listing {
   proved require every time in @times { time <= now }
   claim @is_true_listing(result, now)
 
-  if @times.is_empty() { return Listing { rhythms: [], unrelated: [] } }
-
-  chance = Chance(@search, @times)
-  stream = Stream { times: @times, chance, search: @search }
-  fits = stream.with_usual_periods(stream.list(@bands), @settings.usual_periods)
+  stream = @stream() else return Listing { rhythms: [], unrelated: [] }
+  fits = with_usual_periods(list(@bands, stream), @settings.usual_periods, stream)
   prove every fit in fits { @is_reportable(fit) } by { is_no_fraction(fit, @times, @search) }
 
   answer = Listing {
@@ -256,62 +255,77 @@ fn Detector.describe_in_full(self, fit: Fit, now: Time) -> ListedRhythm {
   }
 }
 
+// There's nothing to search until there's an event.
+fn Detector.stream(self) -> Stream? {
+  claim (result is none) == @times.is_empty()
+  claim if result is some(stream) { @is_seen_as(stream) }
+
+  if @times.is_empty() { none } else { Stream(@search, @times) }
+}
+
 // The best fit, with the nearest usual period that may take its place.
 fn Detector.reported_fit(self) -> Fit? {
-  claim (result is none) == (@best_fit() is none)
+  claim (result is none) == (@estimate() is none)
   claim if result is some(fit) { @is_reportable(fit) }
-  claim if result is some(fit) and @best_fit() is some(estimate) {
-    identical(fit, estimate) or @timetable().may_replace(fit, estimate)
+  claim if result is some(fit) and @estimate() is some(estimate) and @stream() is some(stream) {
+    stands_for(fit, estimate, @settings.usual_periods, stream)
   }
 
-  estimate = try @best_fit()
-  fit = @timetable().choices(estimate).first() else return estimate
+  stream = try @stream()
+  estimate = try @best_fit(stream)
+  timetable = Timetable { periods: @settings.usual_periods, stream }
+  fit = timetable.choices(estimate).first() else return estimate
   proof is_no_fraction(fit, @times, @search)
   fit
 }
 
-fn Detector.timetable(self) -> Timetable {
-  Timetable { periods: @settings.usual_periods, times: @times, search: @search }
-}
-
 // The winner is chosen before its cycles are counted. Otherwise a period that's still too young
 // would lose to its half, which has had twice as many.
-fn Detector.best_fit(self) -> Fit? {
-  claim if result is some(fit) { @is_reportable(fit) and identical(result, @winning_fit()) }
+fn Detector.best_fit(self, stream: Stream) -> Fit? {
+  proved require @is_seen_as(stream)
+  claim if result is some(fit) {
+    @is_reportable(fit) and identical(result, @winning_fit(stream))
+  }
 
   // The winner is reported exactly when it's old enough, meets the odds and isn't just retries.
   claim (result is not none)
-    == (@winning_fit() is some(fit)
+    == (@winning_fit(stream) is some(fit)
       and fit.age() >= @settings.min_cycles
       and fit.score >= F64(@settings.min_odds).ln()
-      and not are_retries(fit, @times, @search, Chance(@search, @times)))
+      and not are_retries(fit, stream))
 
-  fit = try @winning_fit()
-  if is_rhythm(fit, @times, @search, Chance(@search, @times)) { fit } else { none }
+  fit = try @winning_fit(stream)
+  if is_rhythm(fit, stream) { fit } else { none }
 }
 
-fn Detector.winning_fit(self) -> Fit? {
-  claim (result is none) == @fits().is_empty()
+fn Detector.winning_fit(self, stream: Stream) -> Fit? {
+  proved require @is_seen_as(stream)
+  claim (result is none) == @fits(stream).is_empty()
   claim if result is some(fit) { @is_measured(fit) and not is_mostly_fraction(fit, @search) }
   claim if result is some(fit) and fit.full_cycles() > 0 {
     not is_fraction(fit.schedule, fit.first_beat(), @times, @search)
   }
 
   claim if result is some(fit) {
-    every rival in @fits() {
+    every rival in @fits(stream) {
       if rival.on_beat == fit.on_beat and not is_mostly_fraction(rival, @search) {
         fit.empty_cycles() <= rival.empty_cycles()
       }
     }
   }
 
-  if @times.is_empty() { return none }
-
-  (fits, chance) = (@fits(), Chance(@search, @times))
-  tight = try champion(fits, @times, @search, chance)
-  fit = whole(gathered(tight, @times, @search, chance) else tight, fits, @times, @search, chance)
+  fits = @fits(stream)
+  tight = try champion(fits, stream)
+  fit = whole(gathered(tight, stream) else tight, fits, stream)
   proof if fit.full_cycles() > 0 { is_no_fraction(fit, @times, @search) }
   fit
+}
+
+// The histograms point out schedules, and each of those is tuned and then measured exactly.
+fn Detector.fits(self, stream: Stream) -> List<Fit> {
+  claim every fit in result { is_measured(fit, stream) }
+
+  follow(leads_in(@bands, stream.times), stream)
 }
 
 fn Detector.describe(self, fit: Fit, now: Time) -> Rhythm {
@@ -338,16 +352,6 @@ fn Detector.describe(self, fit: Fit, now: Time) -> Rhythm {
 
   proof is_truthful_if_described(self, fit, rhythm, next_beat, now)
   rhythm
-}
-
-// The histograms point out schedules, and each of those is tuned and then measured exactly.
-fn Detector.fits(self) -> List<Fit> {
-  claim every fit in result { @is_measured(fit) }
-  claim if @times.is_empty() { result.is_empty() }
-
-  if @times.is_empty() { return [] }
-
-  follow(leads_in(@bands, @times), @times, @search, Chance(@search, @times))
 }
 
 // Returns a copy of every candidate's histogram, from the shortest period to the longest.
@@ -579,6 +583,9 @@ spec fn Detector.reports_best_fit(self, answer: Rhythm?, now: Int) -> Bool {
   answer is some(rhythm) and @agrees_with(rhythm, fit.schedule, fit.first_beat(), now)
 }
 
+// The single answer's fit, before any usual period is tried.
+spec fn Detector.estimate(self) -> Fit? { @best_fit(try @stream()) }
+
 spec fn Detector.is_reportable(self, fit: Fit) -> Bool {
   @is_measured(fit)
     and fit.full_cycles() >= @settings.min_cycles
@@ -586,4 +593,10 @@ spec fn Detector.is_reportable(self, fit: Fit) -> Bool {
     and not is_mostly_fraction(fit, @search)
 }
 
-spec fn Detector.is_measured(self, fit: Fit) -> Bool { is_measured(fit, @times, @search) }
+spec fn Detector.is_measured(self, fit: Fit) -> Bool {
+  is_in_range(fit.schedule, @search) and fit.is_true_of(@times, @search.tolerance)
+}
+
+spec fn Detector.is_seen_as(self, stream: Stream) -> Bool {
+  stream.times == @times and stream.search == @search
+}

@@ -6,27 +6,29 @@ import ./fit { Fit, is_measured, measure_all }
 import ./numbers { densest }
 import ./runs { without_stragglers }
 import ./schedule { Hit, Schedule }
-import ./search { Search, is_in_range }
-import ./ticks { Time }
+import ./search { is_in_range }
+import ./stream { Stream }
 import ./tuning { averaged, enclosing, tuning_reach }
 
 // Returns a fit that takes in the events which this one leaves beside its beats. It's none if those
 // may be strays, or if they're too far apart to be one job's.
-pub fn gathered(fit: Fit, times: [Time], search: Search, chance: Chance) -> Fit? {
-  proved require times.is_sorted() and is_in_range(fit.schedule, search)
-  claim if result is some(wider) { is_measured(wider, times, search) }
+pub fn gathered(fit: Fit, stream: Stream) -> Fit? {
+  proved require is_in_range(fit.schedule, stream.search)
+  claim if result is some(wider) { is_measured(wider, stream) }
 
-  near = near_the_beats(fit.schedule, times, search)
-  held = near.count(hit => hit.offset.abs() <= search.tolerance)
-  if held == near.size or not has_clusters(fit.schedule, near, times.size, chance) { return none }
+  near = near_the_beats(fit.schedule, stream)
+  held = near.count(hit => hit.offset.abs() <= stream.search.tolerance)
+  if held == near.size or not has_clusters(fit.schedule, near, stream.times.size, stream.chance) {
+    return none
+  }
 
-  fits = measure_all(proposals(fit.schedule, near, times, search), times, search, chance)
+  fits = measure_all(proposals(fit.schedule, near, stream), stream)
   wider = try fits.max_by(each => each.on_beat.size)
   if wider.on_beat.size <= held { return none }
 
   // A few may be late runs. Any more that aren't strays are another job's.
-  left_out = near.count(hit => wider.schedule.hit(hit.time, search.tolerance) is none)
-  if 20 * left_out > near.size and are_related(fit.schedule, left_out, near.size, chance) {
+  left_out = near.count(hit => wider.schedule.hit(hit.time, stream.search.tolerance) is none)
+  if 20 * left_out > near.size and are_related(fit.schedule, left_out, near.size, stream.chance) {
     return none
   }
 
@@ -34,10 +36,10 @@ pub fn gathered(fit: Fit, times: [Time], search: Search, chance: Chance) -> Fit?
   Fit { ..wider, score: fit.score }
 }
 
-pub fn near_the_beats(schedule: Schedule, times: [Time], search: Search) -> List<Hit> {
+pub fn near_the_beats(schedule: Schedule, stream: Stream) -> List<Hit> {
   claim schedule.has_hits(result)
 
-  hits = schedule.hits(times, min(tuning_reach(search), schedule.widest_reach()))
+  hits = schedule.hits(stream.times, min(tuning_reach(stream.search), schedule.widest_reach()))
   without_stragglers(hits, (hits.last() else return []).beat)
 }
 
@@ -59,19 +61,19 @@ fn are_related(schedule: Schedule, count: Size, near: Size, chance: Chance) -> B
 
 // One stray can spoil a schedule that has to hold every event, so less and less of each cluster's
 // fringe is taken.
-fn proposals(schedule: Schedule, near: [Hit], times: [Time], search: Search) -> List<Schedule> {
+fn proposals(schedule: Schedule, near: [Hit], stream: Stream) -> List<Schedule> {
   proved require schedule.has_hits(near)
-  claim every proposal in result { is_in_range(proposal, search) }
+  claim every proposal in result { is_in_range(proposal, stream.search) }
 
-  middle = averaged(schedule, near, search) else return []
-  hits = near_the_beats(middle, times, search)
+  middle = averaged(schedule, near, stream.search) else return []
+  hits = near_the_beats(middle, stream)
   offsets = hits.map(hit => Int(hit.offset))
 
   var all = List<Schedule>()
-  for halvings in 0..=search.tolerance.bit_width() + 1 {
-    fringe = (2 * search.tolerance) >> halvings
-    (low, high) = densest(offsets, 2 * search.tolerance + fringe) else break
-    all.append(enclosing(middle, hits.filter(hit => low <= hit.offset <= high), search))
+  for halvings in 0..=stream.search.tolerance.bit_width() + 1 {
+    fringe = (2 * stream.search.tolerance) >> halvings
+    (low, high) = densest(offsets, 2 * stream.search.tolerance + fringe) else break
+    all.append(enclosing(middle, hits.filter(hit => low <= hit.offset <= high), stream.search))
   }
 
   all

@@ -3,7 +3,8 @@
 import ./chance { Chance }
 import ./runs { steady_cycles }
 import ./schedule { Beat, Hit, Schedule, closest_to_each_beat, has_beat }
-import ./search { Search, is_in_range }
+import ./search { is_in_range }
+import ./stream { Stream }
 import ./ticks { Time }
 
 // A schedule, and how well the events keep it.
@@ -25,8 +26,8 @@ pub spec fn Fit.is_true_of(self, times: [Time], tolerance: Int) -> Bool {
     and @schedule.has_hits(@filled)
 }
 
-pub spec fn is_measured(fit: Fit, times: [Time], search: Search) -> Bool {
-  is_in_range(fit.schedule, search) and fit.is_true_of(times, search.tolerance)
+pub spec fn is_measured(fit: Fit, stream: Stream) -> Bool {
+  is_in_range(fit.schedule, stream.search) and fit.is_true_of(stream.times, stream.search.tolerance)
 }
 
 pub spec fn are_rising(hits: [Hit]) -> Bool {
@@ -34,36 +35,31 @@ pub spec fn are_rising(hits: [Hit]) -> Bool {
 }
 
 // Returns none if no event is on a beat.
-pub fn measure(schedule: Schedule, times: [Time], tolerance: Int, chance: Chance) -> Fit? {
-  require 0 <= tolerance <= schedule.widest_reach()
-  proved require times.is_sorted()
-  claim (result is none) == not times.any(time => schedule.is_on_a_beat(time, tolerance))
+pub fn measure(schedule: Schedule, stream: Stream) -> Fit? {
+  spec tolerance = stream.search.tolerance
+
+  require stream.search.tolerance <= schedule.widest_reach()
+  claim (result is none) == not stream.times.any(time => schedule.is_on_a_beat(time, tolerance))
   claim if result is some(fit) {
-    fit.schedule == schedule and fit.is_true_of(times, tolerance)
+    fit.schedule == schedule and fit.is_true_of(stream.times, tolerance)
   }
 
-  hits = schedule.hits(times, tolerance)
+  hits = schedule.hits(stream.times, stream.search.tolerance)
   filled = closest_to_each_beat(hits)
   if filled.is_empty() { return none }
   Fit {
     schedule,
     on_beat: hits.map(hit => hit.time),
     filled,
-    score: chance.score(schedule, filled),
+    score: stream.chance.score(schedule, filled),
   }
 }
 
-pub fn measure_all(
-  schedules: [Schedule],
-  times: [Time],
-  search: Search,
-  chance: Chance,
-) -> List<Fit> {
-  proved require times.is_sorted()
-  proved require every schedule in schedules { is_in_range(schedule, search) }
-  claim every fit in result { is_measured(fit, times, search) }
+pub fn measure_all(schedules: [Schedule], stream: Stream) -> List<Fit> {
+  proved require every schedule in schedules { is_in_range(schedule, stream.search) }
+  claim every fit in result { is_measured(fit, stream) }
 
-  schedules.filter_map(schedule => measure(schedule, times, search.tolerance, chance))
+  schedules.filter_map(schedule => measure(schedule, stream))
 }
 
 pub fn Fit.first_beat(self) -> Beat { @filled[0].beat }

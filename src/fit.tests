@@ -1,12 +1,12 @@
 import ./schedule { fine_per_tick }
+import ./search { Search }
 
 const near_120 = Search { shortest: 20, longest: 400, tolerance: 3 }
 const times: List<Time> = [0, 121, 122, 239, 333, 480, 600]
 
 fn fit_of(period: Int) -> Fit {
   schedule = Schedule { start: 0, period: i128(period) * fine_per_tick }
-  measure(schedule, times, near_120.tolerance, Chance(near_120, times))
-    else panic("time 0 is on a beat")
+  measure(schedule, Stream(near_120, times)) else panic("time 0 is on a beat")
 }
 
 fn winning_period(fits: [Fit]) -> F64? {
@@ -21,7 +21,7 @@ test "a fit counts its full and empty cycles" {
 
 test "a schedule that no event keeps has no fit" {
   schedule = Schedule { start: 50 * fine_per_tick, period: 120 * fine_per_tick }
-  expect measure(schedule, times, near_120.tolerance, Chance(near_120, times)) is none
+  expect measure(schedule, Stream(near_120, times)) is none
 }
 
 test "a period beats a fraction that holds the same events, whatever their scores" {

@@ -2,28 +2,28 @@
 // the period itself. So that the multiple doesn't win unopposed, the time between its beats is
 // probed.
 
-import ./chance { Chance }
 import ./fit { Fit }
 import ./schedule { Schedule, fine_per_tick }
-import ./search { Search }
-import ./ticks { Time, has_near }
+import ./stream { Stream }
+import ./ticks { has_near }
 import ./tuning { Lead, tuning_reach }
 
 // Returns a lead for the fraction of a fit's period that the events between its beats keep best, if
 // they fill over a quarter of its other beats, and more than chance would.
-pub fn fraction(fit: Fit, times: [Time], search: Search, chance: Chance) -> Lead? {
-  (period, shortest) = (fit.schedule.period, i128(search.shortest) * fine_per_tick)
-  reach = tuning_reach(search)
+pub fn fraction(fit: Fit, stream: Stream) -> Lead? {
+  (period, shortest) = (fit.schedule.period, i128(stream.search.shortest) * fine_per_tick)
+  reach = tuning_reach(stream.search)
 
   // The period is only an estimate, so a fraction may seem to be just short of the range. And there
   // are too few events to fill a quarter of a very short one's beats.
   in_range = (period + i128(reach) * fine_per_tick) / shortest
-  largest = Int(min(in_range, i128(4 * times.size / fit.filled.size)))
+  largest = Int(min(in_range, i128(4 * stream.times.size / fit.filled.size)))
 
   var best: Int? = none, most = 0.0
   for factor in 2..=largest {
-    found = filled_between(fit, factor, times, chance.gap_reach())
-    if 4 * found <= fit.filled.size or chance.score_of_gap(found, fit.filled.size) < 1000.0.ln() {
+    found = filled_between(fit, factor, stream)
+    if 4 * found <= fit.filled.size
+        or stream.chance.score_of_gap(found, fit.filled.size) < 1000.0.ln() {
       continue
     }
 
@@ -38,14 +38,14 @@ pub fn fraction(fit: Fit, times: [Time], search: Search, chance: Chance) -> Lead
 }
 
 // Tries one of a fraction's beats after each filled beat, and counts those that have an event.
-fn filled_between(fit: Fit, factor: Int, times: [Time], reach: Int) -> Size {
+fn filled_between(fit: Fit, factor: Int, stream: Stream) -> Size {
   require factor >= 2
 
-  step = fit.schedule.period / factor
+  (step, reach) = (fit.schedule.period / factor, stream.chance.gap_reach())
   var found = 0
   for at, hit in fit.filled {
     ahead = 1 + at % (factor - 1)
-    if has_near(times, i128(hit.time) + step * ahead / fine_per_tick, reach) { found += 1 }
+    if has_near(stream.times, i128(hit.time) + step * ahead / fine_per_tick, reach) { found += 1 }
   }
 
   found

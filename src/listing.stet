@@ -2,7 +2,6 @@
 // rest are searched as if they were the whole stream.
 
 import ./band { Band, fold, leads_in }
-import ./chance { Chance }
 import ./clusters { gathered }
 import ./fit { Fit, is_measured, measure }
 import ./leads { champion, follow }
@@ -13,16 +12,14 @@ import ./retries { are_retries, first_tries }
 import ./runs { steady_cycles }
 import ./schedule { Hit, Schedule }
 import ./search { Search, is_in_range }
+import ./stream { Stream }
 import ./ticks { Time }
 import ./tuning { Lead, tuning_reach }
 import ./usual { Timetable }
 import ./verdict { is_convincing, is_rhythm, meets_odds }
 
-// All of the events, how they look to chance, and what a rhythm among them has to meet.
-pub data Stream { times: [Time], chance: Chance, search: Search }
-
-// A fit that may be listed, the events that it was found among, and how those look to chance.
-type Job { fit: Fit, among: List<Time>, chance: Chance }
+// A fit that may be listed, and the events that it was found among.
+type Job { fit: Fit, among: Stream }
 
 // The events that can still be evidence, and the share of the time that the others were taken from.
 type Rest { times: List<Time>, taken: F64 = 0.0 }
@@ -30,95 +27,86 @@ type Rest { times: List<Time>, taken: F64 = 0.0 }
 
 // Returns the fits to list, in order of first beat and then of period. Each is measured against
 // the whole stream. `bands` are the stream's own, which saves folding it again.
-pub fn Stream.list(self, bands: [Band]) -> List<Fit> {
-  proved require @times.is_sorted()
-  claim @can_be_listed(result)
+pub fn list(bands: [Band], stream: Stream) -> List<Fit> {
+  claim can_be_listed(result, stream)
 
-  var listed = List<Fit>(), rest = Rest { times: copy @times }
+  var listed = List<Fit>(), rest = Rest { times: copy stream.times }
 
   // Each round sets at least one event aside.
-  for round in 0..@times.size {
+  for round in 0..stream.times.size {
     if rest.times.is_empty() { break }
 
     leads = if round == 0 {
       leads_in(bands, rest.times)
     } else {
-      leads_in(fold(@search, rest.times), rest.times)
+      leads_in(fold(stream.search, rest.times), rest.times)
     }
 
-    strongest = @strongest(leads, rest.times, rest.taken) else break
-    if are_retries(strongest.fit, strongest.among, @search, strongest.chance) {
-      rest.times = first_tries(strongest.fit, rest.times, strongest.chance)
+    top = strongest(leads, stream.among(rest.times, rest.taken)) else break
+    if are_retries(top.fit, top.among) {
+      rest.times = first_tries(top.fit, top.among)
       continue
     }
 
-    for job in @jobs_in(strongest) { @consider(job, edit listed, edit rest) }
+    for job in jobs_in(top, stream) { consider(job, edit listed, edit rest, stream) }
   }
 
   listed
 }
 
 // A job that isn't listed is set aside too, so that no fraction of it is found later.
-fn Stream.consider(self, job: Job, edit listed: List<Fit>, edit rest: Rest) {
-  require @times.size > 0
-  proved require @times.is_sorted() and @is_found(job) and @can_be_listed(listed)
-  claim @can_be_listed(listed)
+fn consider(job: Job, edit listed: List<Fit>, edit rest: Rest, stream: Stream) {
+  proved require is_found(job, stream.search) and can_be_listed(listed, stream)
+  claim can_be_listed(listed, stream)
 
   if rest.times.is_empty() { return }
 
-  own = gathered(job.fit, rest.times, @search, @chance.among(rest.times, rest.taken)) else job.fit
-  if @holds_up(job, rest.times)
-      and @in_full(own.schedule) is some(fit)
-      and @admit(edit listed, fit) {
-    @set_aside_late_runs(fit, edit rest)
+  own = gathered(job.fit, stream.among(rest.times, rest.taken)) else job.fit
+
+  // It's measured against every event, since one that was set aside still fills its beats.
+  if holds_up(job, rest.times)
+      and measure(own.schedule, stream) is some(fit)
+      and admit(edit listed, fit, stream) {
+    set_aside_late_runs(fit, edit rest, stream)
   }
 
-  @set_aside(own, edit rest)
+  set_aside(own, edit rest, stream)
 }
 
-fn Stream.set_aside(self, fit: Fit, edit rest: Rest) {
+fn set_aside(fit: Fit, edit rest: Rest, stream: Stream) {
   rest.times = fit.off_the_beats(rest.times)
-  rest.taken += F64(2 * @search.tolerance + 1) / fit.schedule.period_in_ticks()
+  rest.taken += F64(2 * stream.search.tolerance + 1) / fit.schedule.period_in_ticks()
 }
 
-fn Stream.set_aside_late_runs(self, fit: Fit, edit rest: Rest) {
-  require @times.size > 0
-
-  late = late_runs(fit, @times, @search.tolerance)
+fn set_aside_late_runs(fit: Fit, edit rest: Rest, stream: Stream) {
+  late = late_runs(fit, stream.times, stream.search.tolerance)
   rest.times.retain(time => not late.has(time))
 
   period = fit.schedule.period_in_ticks()
-  beats = F64(@times[@times.size - 1] - @times[0]) / period + 1.0
+  beats = F64(stream.span()) / period + 1.0
   empty_share = max(1.0 - F64(fit.filled.size) / beats, 0.0)
-  rest.taken += empty_share * F64(2 * (late_tolerances - 1) * @search.tolerance) / period
+  rest.taken += empty_share * F64(2 * (late_tolerances - 1) * stream.search.tolerance) / period
 }
 
 // As for the single answer, the winner is chosen before its cycles are counted. Returns none if
 // nothing here meets the odds.
-fn Stream.strongest(self, leads: [Lead], times: [Time], taken: F64) -> Job? {
-  require times.size > 0
-  proved require times.is_sorted()
-  claim if result is some(job) { @is_found(job) }
+fn strongest(leads: [Lead], take among: Stream) -> Job? {
+  claim if result is some(job) { is_found(job, among.search) }
 
-  chance = @chance.among(times, taken)
-  fits = follow(leads, times, @search, chance)
-  if not fits.any(fit => meets_odds(fit, @search)) { return none }
+  fits = follow(leads, among)
+  if not fits.any(fit => meets_odds(fit, among.search)) { return none }
 
-  fit = try champion(fits, times, @search, chance)
-  Job { fit, among: copy times, chance }
+  fit = try champion(fits, among)
+  Job { fit, among }
 }
 
-// Whether a job would be reported, if the events that it's among were the whole stream.
-fn Stream.is_rhythm(self, job: Job) -> Bool { is_rhythm(job.fit, job.among, @search, job.chance) }
-
 // Whether a job still meets the odds by the events in `rest`, now that stronger ones are set aside.
-fn Stream.holds_up(self, job: Job, rest: [Time]) -> Bool {
-  proved require @is_found(job)
+fn holds_up(job: Job, rest: [Time]) -> Bool {
+  proved require is_measured(job.fit, job.among)
 
-  left = Set.of(rest)
-  among = job.among.filter(time => left.has(time))
-  fit = measure(job.fit.schedule, among, @search.tolerance, job.chance) else return false
-  is_convincing(fit, among, @search, job.chance)
+  left = job.among.keeping(Set.of(rest)) else return false
+  fit = measure(job.fit.schedule, left) else return false
+  is_convincing(fit, left)
 }
 
 // Each split at least doubles the period, and none is over 2^60.
@@ -126,19 +114,21 @@ const most_splits = 60
 
 // Returns the jobs that are blended in this one, strongest first, or else just itself. They may be
 // blends in turn, as an hourly job's days are if it rests at weekends.
-fn Stream.jobs_in(self, top: Job) -> List<Job> {
-  proved require @times.is_sorted() and @is_found(top)
-  claim every job in result { @is_found(job) }
+fn jobs_in(top: Job, stream: Stream) -> List<Job> {
+  proved require is_found(top, stream.search)
+  claim every job in result { is_found(job, stream.search) }
 
   var jobs = List<Job>(), pending: List<Job> = [top]
   for _ in 0..most_splits {
-    invariant (every job in jobs { @is_found(job) }) and every job in pending { @is_found(job) }
+    invariant (every job in jobs { is_found(job, stream.search) })
+      and every job in pending { is_found(job, stream.search) }
 
     var next = List<Job>()
     for job in pending {
-      invariant (every each in jobs { @is_found(each) }) and every each in next { @is_found(each) }
+      invariant (every each in jobs { is_found(each, stream.search) })
+        and every each in next { is_found(each, stream.search) }
 
-      if @split(job) is some(parts) { next.append(parts) } else { jobs.push(job) }
+      if split(job, stream) is some(parts) { next.append(parts) } else { jobs.push(job) }
     }
 
     pending = next
@@ -148,31 +138,35 @@ fn Stream.jobs_in(self, top: Job) -> List<Job> {
 }
 
 // Returns the jobs that take a blend's place, or none if it stays.
-fn Stream.split(self, blend: Job) -> List<Job>? {
-  proved require @times.is_sorted() and @is_found(blend)
+fn split(blend: Job, stream: Stream) -> List<Job>? {
+  proved require is_found(blend, stream.search)
   claim if result is some(parts) {
-    every part in parts { @is_found(part) }
+    every part in parts { is_found(part, stream.search) }
   }
 
-  if not @is_rhythm(blend) { return none }
+  if not is_rhythm(blend.fit, blend.among) { return none }
 
   var parts = List<Job>()
-  for schedule in blended_jobs(blend.fit, try @in_full(blend.fit.schedule), @search) {
-    parts.push(try @by_itself(schedule, blend))
+  for schedule in blended_jobs(blend.fit, try measure(blend.fit.schedule, stream), stream.search) {
+    parts.push(try by_itself(schedule, blend, stream))
   }
 
   if parts.is_empty() { return none }
-  if parts.all(part => @is_rhythm(part)) or @is_one_young_job(parts, blend) { parts } else { none }
+  if parts.all(part => is_rhythm(part.fit, part.among)) or is_one_young_job(parts, blend, stream) {
+    parts
+  } else {
+    none
+  }
 }
 
 // A blend bends to suit all of its jobs, so each is tuned again to the events around its own beats.
-fn Stream.by_itself(self, schedule: Schedule, blend: Job) -> Job? {
-  proved require @is_found(blend) and schedule.period >= blend.fit.schedule.period
-  claim if result is some(job) { @is_found(job) }
+fn by_itself(schedule: Schedule, blend: Job, stream: Stream) -> Job? {
+  proved require is_found(blend, stream.search) and schedule.period >= blend.fit.schedule.period
+  claim if result is some(job) { is_found(job, stream.search) }
 
-  reach = min(tuning_reach(@search), blend.fit.schedule.widest_reach())
-  nearby = near_the_beats(schedule, blend.among, reach)
-  if nearby.is_empty() { none } else { @strongest([Lead { schedule, reach }], nearby, 0.0) }
+  reach = min(tuning_reach(stream.search), blend.fit.schedule.widest_reach())
+  nearby = near_the_beats(schedule, blend.among.times, reach)
+  if nearby.is_empty() { none } else { strongest([Lead { schedule, reach }], stream.among(nearby)) }
 }
 
 fn near_the_beats(schedule: Schedule, times: [Time], reach: Int) -> List<Time> {
@@ -183,110 +177,102 @@ fn near_the_beats(schedule: Schedule, times: [Time], reach: Int) -> List<Time> {
 }
 
 // Whether a blend is just a fraction of a job that's too young, with a few strays on its beats.
-fn Stream.is_one_young_job(self, parts: [Job], blend: Job) -> Bool {
+fn is_one_young_job(parts: [Job], blend: Job, stream: Stream) -> Bool {
   [part] = parts else return false
-  part.fit.age() < @search.min_cycles and 2 * part.fit.filled.size > blend.fit.filled.size
-}
-
-// Measures a schedule against every event, since one that was set aside still fills its beats.
-fn Stream.in_full(self, schedule: Schedule) -> Fit? {
-  proved require @times.is_sorted() and is_in_range(schedule, @search)
-  claim if result is some(fit) { is_measured(fit, @times, @search) }
-
-  measure(schedule, @times, @search.tolerance, @chance)
+  part.fit.age() < stream.search.min_cycles and 2 * part.fit.filled.size > blend.fit.filled.size
 }
 
 // Adds a fit to the list and returns true, unless that would break a rule. The events that it
 // shares can make it a fraction, or leave a stronger rhythm too few of its own.
-fn Stream.admit(self, edit listed: List<Fit>, fit: Fit) -> Bool {
-  proved require @can_be_listed(listed) and is_measured(fit, @times, @search)
-  claim @can_be_listed(listed)
+fn admit(edit listed: List<Fit>, fit: Fit, stream: Stream) -> Bool {
+  proved require can_be_listed(listed, stream) and is_measured(fit, stream)
+  claim can_be_listed(listed, stream)
 
-  if not @can_join(fit, listed) { return false }
+  if not can_join(fit, listed, stream) { return false }
 
   both = listed + [fit]
-  older = listed.filter(stronger => not @only_looked_old(stronger, both))
-  prove every each in older { @is_old_and_whole(each) }
+  older = listed.filter(stronger => not only_looked_old(stronger, both, stream))
+  prove every each in older { is_old_and_whole(each, stream) }
   all = ranked(older + [fit])
-  if not @all_have_own_cycles(all) { return false }
+  if not all_have_own_cycles(all, stream) { return false }
   listed = all
   true
 }
 
 // Whether a fit is no fraction, and is old enough both with and without the stronger ones' events.
-fn Stream.can_join(self, fit: Fit, listed: [Fit]) -> Bool {
-  proved require @are_in_range(listed) and is_measured(fit, @times, @search)
-  claim if result { @is_old_and_whole(fit) }
+fn can_join(fit: Fit, listed: [Fit], stream: Stream) -> Bool {
+  proved require are_in_range(listed, stream) and is_measured(fit, stream)
+  claim if result { is_old_and_whole(fit, stream) }
 
   var own = copy fit.filled
-  for stronger in listed { own = @unexplained(own, stronger) }
-  min(fit.age(), steady_cycles(own)) >= @search.min_cycles and usual_factor(fit, @search) is none
+  for stronger in listed { own = unexplained(own, stronger, stream) }
+  min(fit.age(), steady_cycles(own)) >= stream.search.min_cycles
+    and usual_factor(fit, stream.search) is none
 }
 
 // Returns the hits that are neither on a fit's beats nor its late runs.
-fn Stream.unexplained(self, hits: [Hit], fit: Fit) -> List<Hit> {
-  proved require is_in_range(fit.schedule, @search)
+fn unexplained(hits: [Hit], fit: Fit, stream: Stream) -> List<Hit> {
+  proved require is_in_range(fit.schedule, stream.search)
 
-  late = late_runs(fit, hits.map(hit => hit.time), @search.tolerance)
+  late = late_runs(fit, hits.map(hit => hit.time), stream.search.tolerance)
   hits.filter(
-    hit => fit.schedule.hit(hit.time, @search.tolerance) is none and not late.has(hit.time)
+    hit => fit.schedule.hit(hit.time, stream.search.tolerance) is none and not late.has(hit.time)
   )
 }
 
 // Whether a fit is a young rhythm that a few of the others' events made old enough. It then gives
 // way to them. One that shares most of its events is a part of the weaker schedule, and stays.
-fn Stream.only_looked_old(self, fit: Fit, all: [Fit]) -> Bool {
-  proved require is_in_range(fit.schedule, @search) and @are_in_range(all)
+fn only_looked_old(fit: Fit, all: [Fit], stream: Stream) -> Bool {
+  proved require is_in_range(fit.schedule, stream.search) and are_in_range(all, stream)
 
-  not @has_own_cycles(fit, all)
-    and 2 * fit.filled.count(hit => @is_unshared(hit.time, all)) > fit.filled.size
+  not has_own_cycles(fit, all, stream)
+    and 2 * fit.filled.count(hit => is_unshared(hit.time, all, stream)) > fit.filled.size
 }
 
 // Gives each listed fit the nearest usual period that leaves them all enough cycles of their own.
-pub fn Stream.with_usual_periods(self, estimates: [Fit], periods: [Int]) -> List<Fit> {
-  proved require @times.is_sorted() and @can_be_listed(estimates)
-  claim @can_be_listed(result)
+pub fn with_usual_periods(estimates: [Fit], periods: [Int], stream: Stream) -> List<Fit> {
+  proved require can_be_listed(estimates, stream)
+  claim can_be_listed(result, stream)
 
   // No rhythm comes or goes.
   claim result.size == estimates.size
   claim every fit in result {
-    any estimate in estimates { @stands_for(fit, estimate, periods) }
+    any estimate in estimates { stands_for(fit, estimate, periods, stream) }
   }
 
   claim every estimate in estimates {
-    any fit in result { @stands_for(fit, estimate, periods) }
+    any fit in result { stands_for(fit, estimate, periods, stream) }
   }
 
-  choices = estimates.map(estimate => @timetable(periods).choices(estimate))
-  fits = @choose(estimates, choices)
-  prove every at in 0..fits.size { @stands_for(fits[at], estimates[at], periods) }
+  choices = estimates.map(estimate => timetable(periods, stream).choices(estimate))
+  fits = choose(estimates, choices, stream)
+  prove every at in 0..fits.size { stands_for(fits[at], estimates[at], periods, stream) }
 
   all = ranked(fits)
   prove every fit in fits {
-    spans_cycles_alone(fit, all, @search.min_cycles, @search.tolerance)
+    spans_cycles_alone(fit, all, stream.search.min_cycles, stream.search.tolerance)
   } by {
-    order_leaves_cycles_alone(fit, fits, all, @search.min_cycles, @search.tolerance)
+    order_leaves_cycles_alone(fit, fits, all, stream.search.min_cycles, stream.search.tolerance)
   }
 
   all
 }
 
-fn Stream.timetable(self, periods: [Int]) -> Timetable {
-  Timetable { periods, times: @times, search: @search }
-}
+fn timetable(periods: [Int], stream: Stream) -> Timetable { Timetable { periods, stream } }
 
 // Puts one of each estimate's choices in its place if it can, and prefers the earlier ones.
-fn Stream.choose(self, estimates: [Fit], choices: [List<Fit>]) -> List<Fit> {
-  proved require choices.size == estimates.size and @all_span_cycles_alone(estimates)
-  proved require @are_in_range(estimates) and every each in choices { @are_in_range(each) }
-  claim @all_span_cycles_alone(result) and are_chosen(result, estimates, choices)
+fn choose(estimates: [Fit], choices: [List<Fit>], stream: Stream) -> List<Fit> {
+  proved require choices.size == estimates.size and all_span_cycles_alone(estimates, stream)
+  proved require are_in_range(estimates, stream)
+    and every each in choices { are_in_range(each, stream) }
+  claim all_span_cycles_alone(result, stream) and are_chosen(result, estimates, choices)
 
   nearest = List.filled_by(estimates.size, at => choices[at].first() else estimates[at])
-  if @all_have_own_cycles(nearest) { return nearest }
+  if all_have_own_cycles(nearest, stream) { return nearest }
 
   // One fit's change can make room for another's, so they're all tried again after each.
   var fits = copy estimates, nearer = copy choices
-  while @first_allowed(fits, nearer) is some((at, choice)) {
+  while first_allowed(fits, nearer, stream) is some((at, choice)) {
     invariant nearer.size == choices.size and every each in 0..nearer.size {
       every fit in nearer[each] { is_among(fit, choices[each]) }
     }
@@ -301,18 +287,18 @@ fn Stream.choose(self, estimates: [Fit], choices: [List<Fit>]) -> List<Fit> {
 }
 
 // Returns the first fit that can give way to one of its choices, and the first such choice.
-fn Stream.first_allowed(self, fits: [Fit], choices: [List<Fit>]) -> (Int, Int)? {
+fn first_allowed(fits: [Fit], choices: [List<Fit>], stream: Stream) -> (Int, Int)? {
   proved require choices.size == fits.size
-  proved require @are_in_range(fits) and every each in choices { @are_in_range(each) }
+  proved require are_in_range(fits, stream) and every each in choices { are_in_range(each, stream) }
   claim if result is some((at, choice)) {
     0 <= at < fits.size
       and 0 <= choice < choices[at].size
-      and @all_span_cycles_alone(replaced(fits, at, choices[at][choice]))
+      and all_span_cycles_alone(replaced(fits, at, choices[at][choice]), stream)
   }
 
   for at in 0..fits.size {
     for choice, fit in choices[at] {
-      if @all_have_own_cycles(replaced(fits, at, fit)) { return (at, choice) }
+      if all_have_own_cycles(replaced(fits, at, fit), stream) { return (at, choice) }
     }
   }
 
@@ -342,36 +328,36 @@ pub fn rank(fit: Fit) -> (Int, i128) {
   (first.time - first.offset, fit.schedule.period)
 }
 
-fn Stream.all_have_own_cycles(self, all: [Fit]) -> Bool {
-  proved require @are_in_range(all)
+fn all_have_own_cycles(all: [Fit], stream: Stream) -> Bool {
+  proved require are_in_range(all, stream)
   claim if result {
     every fit in all {
-      spans_cycles_alone(fit, all, @search.min_cycles, @search.tolerance)
+      spans_cycles_alone(fit, all, stream.search.min_cycles, stream.search.tolerance)
     }
   }
 
-  all.all(fit => @has_own_cycles(fit, all))
+  all.all(fit => has_own_cycles(fit, all, stream))
 }
 
 // Whether the events that a fit shares with no other span `min_cycles`.
-fn Stream.has_own_cycles(self, fit: Fit, all: [Fit]) -> Bool {
-  proved require is_in_range(fit.schedule, @search) and @are_in_range(all)
+fn has_own_cycles(fit: Fit, all: [Fit], stream: Stream) -> Bool {
+  proved require is_in_range(fit.schedule, stream.search) and are_in_range(all, stream)
   claim if result {
-    spans_cycles_alone(fit, all, @search.min_cycles, @search.tolerance)
+    spans_cycles_alone(fit, all, stream.search.min_cycles, stream.search.tolerance)
   }
 
-  first = fit.on_beat.first_where(time => @is_unshared(time, all)) else return false
-  last = fit.on_beat.last_where(time => @is_unshared(time, all)) else return false
-  from = fit.schedule.hit(first, @search.tolerance) else return false
-  to = fit.schedule.hit(last, @search.tolerance) else return false
-  to.beat - from.beat >= @search.min_cycles
+  first = fit.on_beat.first_where(time => is_unshared(time, all, stream)) else return false
+  last = fit.on_beat.last_where(time => is_unshared(time, all, stream)) else return false
+  from = fit.schedule.hit(first, stream.search.tolerance) else return false
+  to = fit.schedule.hit(last, stream.search.tolerance) else return false
+  to.beat - from.beat >= stream.search.min_cycles
 }
 
-fn Stream.is_unshared(self, time: Time, all: [Fit]) -> Bool {
-  proved require @are_in_range(all)
-  claim result == (holders(time, all, @search.tolerance) == 1)
+fn is_unshared(time: Time, all: [Fit], stream: Stream) -> Bool {
+  proved require are_in_range(all, stream)
+  claim result == (holders(time, all, stream.search.tolerance) == 1)
 
-  all.count(fit => fit.schedule.hit(time, @search.tolerance) is not none) == 1
+  all.count(fit => fit.schedule.hit(time, stream.search.tolerance) is not none) == 1
 }
 
 // Returns the events that are on none of these fits' beats.
@@ -395,32 +381,33 @@ proof fn order_leaves_cycles_alone(
 
 // The claims above are written in terms of these definitions, which are never compiled.
 
-spec fn Stream.is_found(self, job: Job) -> Bool {
+spec fn is_found(job: Job, search: Search) -> Bool {
   opaque
 
-  job.among.is_sorted() and is_measured(job.fit, job.among, @search)
+  job.among.search == search and is_measured(job.fit, job.among)
 }
 
-spec fn Stream.are_in_range(self, fits: [Fit]) -> Bool {
-  every fit in fits { is_in_range(fit.schedule, @search) }
+spec fn are_in_range(fits: [Fit], stream: Stream) -> Bool {
+  every fit in fits { is_in_range(fit.schedule, stream.search) }
 }
 
-pub spec fn Stream.can_be_listed(self, fits: [Fit]) -> Bool {
+pub spec fn can_be_listed(fits: [Fit], stream: Stream) -> Bool {
   opaque
 
   are_ranked(fits) and every fit in fits {
-    @is_old_and_whole(fit) and spans_cycles_alone(fit, fits, @search.min_cycles, @search.tolerance)
+    is_old_and_whole(fit, stream)
+      and spans_cycles_alone(fit, fits, stream.search.min_cycles, stream.search.tolerance)
   }
 }
 
-spec fn Stream.all_span_cycles_alone(self, fits: [Fit]) -> Bool {
+spec fn all_span_cycles_alone(fits: [Fit], stream: Stream) -> Bool {
   every fit in fits {
-    spans_cycles_alone(fit, fits, @search.min_cycles, @search.tolerance)
+    spans_cycles_alone(fit, fits, stream.search.min_cycles, stream.search.tolerance)
   }
 }
 
-pub spec fn Stream.stands_for(self, fit: Fit, estimate: Fit, periods: [Int]) -> Bool {
-  identical(fit, estimate) or @timetable(periods).may_replace(fit, estimate)
+pub spec fn stands_for(fit: Fit, estimate: Fit, periods: [Int], stream: Stream) -> Bool {
+  identical(fit, estimate) or timetable(periods, stream).may_replace(fit, estimate)
 }
 
 spec fn are_chosen(fits: [Fit], estimates: [Fit], choices: [List<Fit>]) -> Bool {
@@ -433,12 +420,12 @@ spec fn is_among(fit: Fit, fits: [Fit]) -> Bool {
   any other in fits { identical(fit, other) }
 }
 
-pub spec fn Stream.is_old_and_whole(self, fit: Fit) -> Bool {
+pub spec fn is_old_and_whole(fit: Fit, stream: Stream) -> Bool {
   opaque
 
-  is_measured(fit, @times, @search)
-    and fit.full_cycles() >= @search.min_cycles
-    and not is_mostly_fraction(fit, @search)
+  is_measured(fit, stream)
+    and fit.full_cycles() >= stream.search.min_cycles
+    and not is_mostly_fraction(fit, stream.search)
 }
 
 pub spec fn are_ranked(fits: [Fit]) -> Bool {

@@ -4,15 +4,15 @@ const exact = Search { shortest: 100, longest: 5000, tolerance: 0 }
 
 // Each schedule is a first beat and a period. Returns the periods that are chosen.
 fn chosen(times: [Time], estimates: [(Int, Int)], choices: [List<(Int, Int)>]) -> List<Int> {
-  stream = Stream { times, chance: Chance(exact, times), search: exact }
-  stream.choose(stream.fits_of(estimates), choices.map(schedules => stream.fits_of(schedules)))
+  stream = Stream(exact, times)
+  choose(fits_of(estimates, stream), choices.map(schedules => fits_of(schedules, stream)), stream)
     .map(fit => fit.schedule.whole_period())
 }
 
-fn Stream.fits_of(self, schedules: [(Int, Int)]) -> List<Fit> {
+fn fits_of(schedules: [(Int, Int)], stream: Stream) -> List<Fit> {
   schedules.map(((first, period)) => {
     schedule = Schedule.through(i128(first) * fine_per_tick, i128(period) * fine_per_tick)
-    measure(schedule, @times, 0, @chance) else panic("it has an event")
+    measure(schedule, stream) else panic("it has an event")
   })
 }
 

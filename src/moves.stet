@@ -3,7 +3,7 @@
 // beats at one rate in every spell, and jump in between.
 
 import math
-import ./chance { Chance, clock_blur }
+import ./chance { clock_blur }
 import ./clusters { near_the_beats }
 import ./fit { Fit, is_measured, measure }
 import ./line { Line, Point, Slopes, least_squares }
@@ -11,30 +11,29 @@ import ./numbers { high_median }
 import ./runs { groups, spell_factor, spell_size }
 import ./schedule { Hit, Schedule }
 import ./search { Search, is_in_range }
-import ./ticks { Time }
+import ./stream { Stream }
 import ./tuning { corrected, enclosing, guides, to_points }
 
 // Returns the fit of a job's longest spell, if this one is tilted against the job's own period.
-pub fn straightened(fit: Fit, times: [Time], search: Search, chance: Chance) -> Fit? {
-  require times.size > 0
-  proved require times.is_sorted() and is_in_range(fit.schedule, search)
-  claim if result is some(own) { is_measured(own, times, search) }
+pub fn straightened(fit: Fit, stream: Stream) -> Fit? {
+  proved require is_in_range(fit.schedule, stream.search)
+  claim if result is some(own) { is_measured(own, stream) }
 
   // Rounding, or a coarse clock, can make jumps this large without any move.
-  blur = F64(clock_blur(search) + 1)
-  spells = try spells_along(fit.schedule, times, search, blur)
+  blur = F64(clock_blur(stream.search) + 1)
+  spells = try spells_along(fit.schedule, stream, blur)
   if not spells.are_tilted(blur) { return none }
 
   // Moves that one schedule holds, again and again, are the job's way of keeping to it.
   if spells.moves() >= 3
-      and holds(fit.schedule, spells.hits(), search)
-      and not leaves_many(fit, times, search) {
+      and holds(fit.schedule, spells.hits(), stream.search)
+      and not leaves_many(fit, stream) {
     return none
   }
 
   // The tilted schedule may only have been near a part of each spell.
-  whole = try spells_along(spells.level(search), times, search, blur)
-  own = try measure(whole.best_schedule(search), times, search.tolerance, chance)
+  whole = try spells_along(spells.level(stream.search), stream, blur)
+  own = try measure(whole.best_schedule(stream.search), stream)
 
   // If there's no move in sight, the tilt gained nothing unfairly.
   if spells.moves() > 0 or own.score > fit.score { own } else { none }
@@ -42,8 +41,8 @@ pub fn straightened(fit: Fit, times: [Time], search: Search, chance: Chance) -> 
 
 // Whether over a tenth of the events near a fit's beats are off them. If each beat has several, a
 // tilted schedule can pass from one to the next and never miss.
-fn leaves_many(fit: Fit, times: [Time], search: Search) -> Bool {
-  9 * near_the_beats(fit.schedule, times, search).size > 10 * fit.on_beat.size
+fn leaves_many(fit: Fit, stream: Stream) -> Bool {
+  9 * near_the_beats(fit.schedule, stream).size > 10 * fit.on_beat.size
 }
 
 // The steady spells near a schedule's beats, the drift that they share, and the largest jump that's
@@ -56,10 +55,8 @@ type Spell { hits: List<Hit>, points: List<Point> }
 
 const glimpse = 5
 
-fn spells_along(schedule: Schedule, times: [Time], search: Search, blur: F64) -> Spells? {
-  require times.size > 0
-
-  runs = groups(guides(schedule, search, times).0, spell_factor)
+fn spells_along(schedule: Schedule, stream: Stream, blur: F64) -> Spells? {
+  runs = groups(guides(schedule, stream).0, spell_factor)
   steps = runs.flat_map(run => steps_of(to_points(schedule, run)))
   drift = try high_median(steps.map(step => step.rise / step.beats))
 

@@ -11,6 +11,7 @@ import ./fit { Fit, are_rising, is_measured, measure }
 import ./runs { gaps_between, groups, outage_factor }
 import ./schedule { Beat, Hit, Schedule, fine_per_tick, has_beat }
 import ./search { Search, Tolerance, is_in_range }
+import ./stream { Stream }
 import ./ticks { Period, Time, max_period }
 
 // These are always tried, since many unrelated events can hide any pattern in the gaps.
@@ -90,33 +91,33 @@ spec fn gaps_of(hits: [Hit]) -> [Int] {
 
 // Returns the fit itself, or if it's mostly a fraction, the multiple that stands in its place.
 // `tried` are the fits that it won against.
-pub fn whole(fit: Fit, tried: [Fit], times: [Time], search: Search, chance: Chance) -> Fit {
-  proved require times.is_sorted() and is_measured(fit, times, search)
-  proved require every rival in tried { is_measured(rival, times, search) }
-  claim is_measured(result, times, search) and not is_mostly_fraction(result, search)
+pub fn whole(fit: Fit, tried: [Fit], stream: Stream) -> Fit {
+  proved require is_measured(fit, stream)
+  proved require every rival in tried { is_measured(rival, stream) }
+  claim is_measured(result, stream) and not is_mostly_fraction(result, stream.search)
   claim every rival in tried {
-    if rival.on_beat == result.on_beat and not is_mostly_fraction(rival, search) {
+    if rival.on_beat == result.on_beat and not is_mostly_fraction(rival, stream.search) {
       result.empty_cycles() <= rival.empty_cycles()
     }
   }
 
   // A multiple has gaps of its own, so it may have to give way in turn.
   var current = fit
-  while stand_in(current, times, search, chance) is some(longer) {
-    decreases search.longest * fine_per_tick - current.schedule.period
+  while stand_in(current, stream) is some(longer) {
+    decreases stream.search.longest * fine_per_tick - current.schedule.period
 
     // A fraction bends to reach its odd events, and may miss whole runs. So the multiple may have
     // been tuned better already, or tried at a better phase.
     alike = tried.filter(other => {
       other.schedule.period > current.schedule.period
         and (other.schedule.whole_period() - longer.schedule.whole_period()).abs()
-          <= search.tolerance
+          <= stream.search.tolerance
     })
 
     current = (alike + [longer]).max_by(other => other.score) else never
   }
 
-  with_fewest_empty_cycles(current, tried, search)
+  with_fewest_empty_cycles(current, tried, stream.search)
 }
 
 // Chooses among the fits that hold the same events as this one, and aren't mostly fractions.
@@ -144,38 +145,38 @@ fn with_fewest_empty_cycles(fit: Fit, tried: [Fit], search: Search) -> Fit {
 }
 
 // Returns the longest multiple that most of a fit's gaps keep to, at its best phase.
-pub fn stand_in(fit: Fit, times: [Time], search: Search, chance: Chance) -> Fit? {
-  proved require times.is_sorted() and is_measured(fit, times, search)
+pub fn stand_in(fit: Fit, stream: Stream) -> Fit? {
+  proved require is_measured(fit, stream)
   claim if result is some(longer) {
-    is_measured(longer, times, search) and longer.schedule.period > fit.schedule.period
+    is_measured(longer, stream) and longer.schedule.period > fit.schedule.period
   } else {
-    not is_mostly_fraction(fit, search)
+    not is_mostly_fraction(fit, stream.search)
   }
 
-  if stand_in_at_the_end(fit, times, search, chance) is some(longer) { return longer }
+  if stand_in_at_the_end(fit, stream) is some(longer) { return longer }
 
-  factor = try usual_factor(fit, search)
-  beat = best_phase(fit, factor, chance)
+  factor = try usual_factor(fit, stream.search)
+  beat = best_phase(fit, factor, stream.chance)
   schedule = fit.schedule.multiple(factor, beat.floor_mod(factor))
-  proof keeps_an_event(fit, schedule, factor, beat, times, search.tolerance)
-  measure(schedule, times, search.tolerance, chance)
+  proof keeps_an_event(fit, schedule, factor, beat, stream.times, stream.search.tolerance)
+  measure(schedule, stream)
 }
 
 // A true period at the very end of the range may be estimated as just outside it. It still stands
 // in, if the longest period in the range fills as many beats.
-fn stand_in_at_the_end(fit: Fit, times: [Time], search: Search, chance: Chance) -> Fit? {
-  proved require times.is_sorted() and is_measured(fit, times, search)
+fn stand_in_at_the_end(fit: Fit, stream: Stream) -> Fit? {
+  proved require is_measured(fit, stream)
   claim if result is some(longer) {
-    is_measured(longer, times, search) and longer.schedule.period > fit.schedule.period
+    is_measured(longer, stream) and longer.schedule.period > fit.schedule.period
   }
 
-  factor = largest_factor(fit.schedule, search) + 1
-  excess = fit.schedule.period * factor - i128(search.longest) * fine_per_tick
-  if excess >= i128(2 * search.tolerance + 1) * fine_per_tick { return none }
+  factor = largest_factor(fit.schedule, stream.search) + 1
+  excess = fit.schedule.period * factor - i128(stream.search.longest) * fine_per_tick
+  if excess >= i128(2 * stream.search.tolerance + 1) * fine_per_tick { return none }
   if not divides_most(factor, gaps_between(fit.filled)) { return none }
 
   kept = fullest_phase(fit.filled, factor)
-  longer = try measure(centered(kept, factor, search.longest), times, search.tolerance, chance)
+  longer = try measure(centered(kept, factor, stream.search.longest), stream)
   if longer.filled.size >= kept.size { longer } else { none }
 }
 

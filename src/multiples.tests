@@ -35,15 +35,15 @@ test "the divisors are those that trying every number finds" (number: u8, larges
 }
 
 // The rule as it's worded, which tries every factor and every phase.
-fn slowly_whole(fit: Fit, times: [Time], chance: Chance) -> Fit {
+fn slowly_whole(fit: Fit, stream: Stream) -> Fit {
   gaps = List.filled_by(fit.filled.size - 1, at => fit.filled[at + 1].beat - fit.filled[at].beat)
   for factor in reverse 2..up_to_400.longest / fit.schedule.whole_period() + 1 {
     if 5 * gaps.count(gap => gap % factor == 0) <= 4 * gaps.size { continue }
     best = List
       .filled_by(factor, first => fit.schedule.multiple(factor, first))
-      .filter_map(schedule => measure(schedule, times, up_to_400.tolerance, chance))
+      .filter_map(schedule => measure(schedule, stream))
       .max_by(longer => longer.score)
-    return slowly_whole(best else panic("some phase has an event"), times, chance)
+    return slowly_whole(best else panic("some phase has an event"), stream)
   }
 
   fit
@@ -63,17 +63,17 @@ test "a fit is widened to the longest period that keeps over four in five of its
   for stray in strays.first_items(each(0, 1, 3)) { times.push(10 * Int(stray)) }
   times.sort()
 
-  chance = Chance(up_to_400, times)
-  fit = measure(every_10, times, up_to_400.tolerance, chance) else panic("each time is on a beat")
-  expect whole(fit, [], times, up_to_400, chance) == slowly_whole(fit, times, chance)
+  stream = Stream(up_to_400, times)
+  fit = measure(every_10, stream) else panic("each time is on a beat")
+  expect whole(fit, [], stream) == slowly_whole(fit, stream)
 }
 
 // The period and the first event of what stands in for a schedule.
 fn widened(schedule: Schedule, times: [Time], tried: [Schedule] = []) -> (F64, Int) {
-  chance = Chance(up_to_400, times)
-  fit = measure(schedule, times, up_to_400.tolerance, chance) else panic("some time is on a beat")
-  rivals = tried.filter_map(rival => measure(rival, times, up_to_400.tolerance, chance))
-  longer = whole(fit, rivals, times, up_to_400, chance)
+  stream = Stream(up_to_400, times)
+  fit = measure(schedule, stream) else panic("some time is on a beat")
+  rivals = tried.filter_map(rival => measure(rival, stream))
+  longer = whole(fit, rivals, stream)
   (longer.schedule.period_in_ticks(), longer.on_beat[0])
 }
 

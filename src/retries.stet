@@ -7,15 +7,15 @@ import ./fit { Fit }
 import ./numbers { low_median }
 import ./runs { gaps_between, groups, outage_factor }
 import ./schedule { Hit }
-import ./search { Search }
+import ./stream { Stream }
 import ./ticks { Time, has_near }
 
 // Whether a fit is made of short groups, and the odds against their lining up so well by chance are
 // under `min_odds`.
-pub fn are_retries(fit: Fit, times: [Time], search: Search, chance: Chance) -> Bool {
-  min_cycles = search.min_cycles
+pub fn are_retries(fit: Fit, stream: Stream) -> Bool {
+  min_cycles = stream.search.min_cycles
   gap = usual_gap(fit.filled) else return false
-  (elsewhere, are_everywhere) = groups_among(fit.off_the_beats(times), gap, chance)
+  (elsewhere, are_everywhere) = groups_among(fit.off_the_beats(stream.times), gap, stream.chance)
 
   // Where there are groups off the beats too, a longer run may be two that happened to fall close
   // together, or one that backs off. Otherwise it's a rhythm that missed some beats.
@@ -27,15 +27,15 @@ pub fn are_retries(fit: Fit, times: [Time], search: Search, chance: Chance) -> B
   // than so many of them would.
   once = all.flat_map(group => if group.size <= min_cycles { group.first_items(1) } else { group })
   runs = all.filter(group => group.size > 1)
-  needed = search.min_score()
-  chance.score(fit.schedule, once) < needed
-    and chance.score_of_lineup(fit.schedule, runs, elsewhere) < needed
+  needed = stream.search.min_score()
+  stream.chance.score(fit.schedule, once) < needed
+    and stream.chance.score_of_lineup(fit.schedule, runs, elsewhere) < needed
 }
 
 // Keeps only the first try of each group, wherever it is, going by the gaps in this fit's groups.
 // Setting aside just the fit's own would leave fewer groups, which line up by chance more easily.
-pub fn first_tries(fit: Fit, times: [Time], chance: Chance) -> List<Time> {
-  claim if times.is_sorted() { result.is_sorted() }
+pub fn first_tries(fit: Fit, stream: Stream) -> List<Time> {
+  claim result.is_sorted()
 
   // Each gap in ticks, by its number of cycles.
   var gaps = Map<Int, Int>()
@@ -45,7 +45,7 @@ pub fn first_tries(fit: Fit, times: [Time], chance: Chance) -> List<Time> {
     }
   }
 
-  reach = chance.gap_reach()
+  (times, reach) = (stream.times[..], stream.chance.gap_reach())
   times.filter(time => {
     earlier = times[..times.partition_point(other => other < time)]
     not gaps.any((_, gap) => has_near(earlier, i128(time) - gap, reach))

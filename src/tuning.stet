@@ -8,7 +8,7 @@ import ./multiples { runs_keep_a_multiple }
 import ./runs { has_adjacent_beats, longest_run, without_stragglers }
 import ./schedule { Hit, Schedule, closest_to_each_beat, fine_per_tick }
 import ./search { Search, is_in_range }
-import ./ticks { Time }
+import ./stream { Stream }
 
 // A rough schedule. If there's a rhythm here, its events are at most `reach` from these beats.
 pub data Lead { schedule: Schedule, reach: Int } where reach >= 0
@@ -17,31 +17,29 @@ pub data Lead { schedule: Schedule, reach: Int } where reach >= 0
 const rounds = 2
 
 // Returns a few schedules that suit the events near a lead, or none if they fill under two beats.
-pub fn tune(lead: Lead, search: Search, times: [Time]) -> List<Schedule> {
-  require times.size > 0
-  claim every schedule in result { is_in_range(schedule, search) }
+pub fn tune(lead: Lead, stream: Stream) -> List<Schedule> {
+  claim every schedule in result { is_in_range(schedule, stream.search) }
 
   rough = lead.schedule
-  nearby = rough.hits(times, min(lead.reach, rough.widest_reach()))
-  agreed = agree(rough, nearby, search) else return []
-  proposals = settle(agreed, search, times)
-  bridged = across_outages(agreed, guides(agreed, search, times).0, search, times)
-    else across_short_runs(rough, nearby, search, times)
+  nearby = rough.hits(stream.times, min(lead.reach, rough.widest_reach()))
+  agreed = agree(rough, nearby, stream.search) else return []
+  proposals = settle(agreed, stream)
+  bridged = across_outages(agreed, guides(agreed, stream).0, stream)
+    else across_short_runs(rough, nearby, stream)
     else return proposals
-  settle(bridged, search, times) + proposals
+  settle(bridged, stream) + proposals
 }
 
 // If runs are only a few beats long, more events may agree on a line through one from each than on
 // any run. The lead's wider reach still takes in whole runs, so this starts from one of those.
-fn across_short_runs(rough: Schedule, nearby: [Hit], search: Search, times: [Time]) -> Schedule? {
-  require times.size > 0
+fn across_short_runs(rough: Schedule, nearby: [Hit], stream: Stream) -> Schedule? {
   proved require rough.has_hits(nearby)
-  claim if result is some(schedule) { is_in_range(schedule, search) }
+  claim if result is some(schedule) { is_in_range(schedule, stream.search) }
 
-  bridged = try across_outages(rough, closest_to_each_beat(nearby), search, times)
+  bridged = try across_outages(rough, closest_to_each_beat(nearby), stream)
 
   // Runs that keep a period of their own are likelier to be a slower job and its retries.
-  if runs_keep_a_multiple(bridged, guides(bridged, search, times).0, search) {
+  if runs_keep_a_multiple(bridged, guides(bridged, stream).0, stream.search) {
     none
   } else {
     bridged
@@ -51,10 +49,9 @@ fn across_short_runs(rough: Schedule, nearby: [Hit], search: Search, times: [Tim
 // Over an outage, a rough period can gain or lose whole cycles, and so suit one run and miss the
 // others. Returns the schedule that carries the longest run of `filled` on to the most events
 // elsewhere, or none if that run already spans half of the stream.
-fn across_outages(rough: Schedule, filled: [Hit], search: Search, times: [Time]) -> Schedule? {
-  require times.size > 0
+fn across_outages(rough: Schedule, filled: [Hit], stream: Stream) -> Schedule? {
   proved require rough.has_hits(filled)
-  claim if result is some(schedule) { is_in_range(schedule, search) }
+  claim if result is some(schedule) { is_in_range(schedule, stream.search) }
 
   // A run with no two beats in a row may be a fraction's, which has so many beats that it could be
   // made to join runs that are out of step.
@@ -62,22 +59,23 @@ fn across_outages(rough: Schedule, filled: [Hit], search: Search, times: [Time])
   if not has_adjacent_beats(run) { return none }
 
   (first, last) = (run[0], run[run.size - 1])
-  if last.time - first.time >= (times[times.size - 1] - times[0]) / 2 { return none }
+  if last.time - first.time >= stream.span() / 2 { return none }
 
-  local = corrected(rough, least_squares(to_points(rough, run), slopes(rough, search)), search)
-  latest = local.first_beat_from(times[times.size - 1])
-  others = without_stragglers(local.hits(times, local.widest_reach()), latest)
+  along_run = least_squares(to_points(rough, run), slopes(rough, stream.search))
+  local = corrected(rough, along_run, stream.search)
+  latest = local.first_beat_from(stream.last())
+  others = without_stragglers(local.hits(stream.times, local.widest_reach()), latest)
     .filter(hit => not (first.time <= hit.time <= last.time))
 
   // A steeper correction would lose the ends of the run.
-  reach = F64(tuning_reach(search))
+  reach = F64(tuning_reach(stream.search))
   steepest = reach / F64(last.beat - first.beat)
-  Slopes { low, high } = slopes(local, search)
+  Slopes { low, high } = slopes(local, stream.search)
   allowed = Slopes { low: max(low, -steepest), high: min(high, steepest) }
 
   pivot = local.first_beat_from(run[run.size / 2].time)
   line = bridge(to_points(local, others), pivot, local.period_in_ticks(), reach, allowed)
-  corrected(local, line, search)
+  corrected(local, line, stream.search)
 }
 
 // An event and a line through two others can each be off by the tolerance.
@@ -93,35 +91,38 @@ fn agree(rough: Schedule, hits: [Hit], search: Search) -> Schedule? {
 }
 
 // The events that a schedule is tuned to, and whether a straggler near its beats was left out.
-pub fn guides(schedule: Schedule, search: Search, times: [Time]) -> (List<Hit>, Bool) {
-  require times.size > 0
+pub fn guides(schedule: Schedule, stream: Stream) -> (List<Hit>, Bool) {
   claim schedule.has_hits(result.0)
 
-  reach = min(tuning_reach(search), schedule.widest_reach())
-  closest = closest_to_each_beat(schedule.hits(times, reach))
-  kept = without_stragglers(closest, schedule.first_beat_from(times[times.size - 1]))
+  reach = min(tuning_reach(stream.search), schedule.widest_reach())
+  closest = closest_to_each_beat(schedule.hits(stream.times, reach))
+  kept = without_stragglers(closest, schedule.first_beat_from(stream.last()))
   (kept, kept.size < closest.size)
 }
 
 // Returns a first guess, and other schedules that are fitted to all the events near its beats.
-fn settle(start: Schedule, search: Search, times: [Time]) -> List<Schedule> {
-  require times.size > 0
-  proved require is_in_range(start, search)
-  claim every schedule in result { is_in_range(schedule, search) }
+fn settle(start: Schedule, stream: Stream) -> List<Schedule> {
+  proved require is_in_range(start, stream.search)
+  claim every schedule in result { is_in_range(schedule, stream.search) }
 
   // The guess may have been drawn to a straggler, and if so it's made again without that.
-  (kept, had_stragglers) = guides(start, search, times)
-  var current = if had_stragglers { agree(start, kept, search) else return [] } else { start }
+  (kept, had_stragglers) = guides(start, stream)
+  var current = if had_stragglers {
+    agree(start, kept, stream.search) else return []
+  } else {
+    start
+  }
+
   var proposals: List<Schedule> = [current]
   for round in 1..=rounds {
-    points = to_points(current, guides(current, search, times).0)
+    points = to_points(current, guides(current, stream).0)
     if points.size < 2 { break }
 
-    allowed = slopes(current, search)
-    average = corrected(current, least_squares(points, allowed), search)
+    allowed = slopes(current, stream.search)
+    average = corrected(current, least_squares(points, allowed), stream.search)
     if round == rounds {
       // The steadiest estimate goes first, so that it wins a tie.
-      proposals = [average, corrected(current, minimax(points, allowed), search)] + proposals
+      proposals = [average, corrected(current, minimax(points, allowed), stream.search)] + proposals
     }
 
     current = average

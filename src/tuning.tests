@@ -1,4 +1,5 @@
 import random
+import ./ticks { Time }
 
 const near_rough = Search { shortest: 500, longest: 2000, tolerance: 4 }
 const rough = Lead { schedule: Schedule { start: 0, period: 1000 * fine_per_tick }, reach: 100 }
@@ -11,32 +12,33 @@ fn jittered(seed: u8) -> List<Time> {
 
 test "some proposal keeps every event on its beat, though they use all their tolerance" (seed: u8) {
   times = jittered(seed)
-  expect tune(rough, near_rough, times).any(schedule => schedule.hits(times, 4).size == 200)
+  expect tune(rough, Stream(near_rough, times)).any(schedule => schedule.hits(times, 4).size == 200)
 }
 
 test "strays near the lead don't move the period" (seed: u8) {
   var rng = random.new(seed), times = jittered(seed)
   for _ in 0..1000 { times.push(rng.below(200_000)) }
-  expect tune(rough, near_rough, times.sorted())[0].period_in_ticks().is_near(1000.25, 0.02)
+  expect tune(rough, Stream(near_rough, times.sorted()))[0].period_in_ticks().is_near(1000.25, 0.02)
 }
 
 test "a period is kept in the range" {
-  proposals = tune(rough, Search { ..near_rough, longest: 1000 }, jittered(1))
+  proposals = tune(rough, Stream(Search { ..near_rough, longest: 1000 }, jittered(1)))
   expect proposals.size > 0 and proposals.all(schedule => schedule.period_in_ticks() == 1000.0)
 }
 
-expect tune(rough, near_rough, [10, 20, 1500]).is_empty()
+expect tune(rough, Stream(near_rough, [10, 20, 1500])).is_empty()
 
 fn run_from(start: Int) -> List<Time> { List.filled_by(10, beat => Time(start + beat * 1000)) }
 
 test "no proposal is bent to reach a straggler, whether or not it's near the lead" {
   straggler: List<Time> = [each(-100_000_050, -100_000_400)]
-  proposals = tune(rough, near_rough, straggler + run_from(0))
+  proposals = tune(rough, Stream(near_rough, straggler + run_from(0)))
   expect proposals.size > 0 and proposals.all(schedule => schedule.period_in_ticks() == 1000.0)
 }
 
 fn carried(schedule: Schedule, times: [Time]) -> Schedule? {
-  across_outages(schedule, guides(schedule, near_rough, times).0, near_rough, times)
+  stream = Stream(near_rough, times)
+  across_outages(schedule, guides(schedule, stream).0, stream)
 }
 
 test "a period is carried across an outage, and its half isn't" {

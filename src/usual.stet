@@ -1,20 +1,20 @@
 // Finds the usual periods that may take an estimate's place. They're only tried once a rhythm has
 // been found, so they're never evidence for one.
 
-import ./chance { Chance }
 import ./fit { Fit, is_measured, measure }
 import ./multiples { is_mostly_fraction, stand_in }
 import ./numbers { densest }
 import ./schedule { Hit, Schedule, fine_per_tick }
-import ./search { Search, Tolerance }
-import ./ticks { Period, Time }
+import ./search { Tolerance }
+import ./stream { Stream }
+import ./ticks { Period }
 
-// The periods that the caller named, the stream, and what a rhythm in it has to meet.
-pub data Timetable { periods: [Int], times: [Time], search: Search }
+// The periods that the caller named, and the stream.
+pub data Timetable { periods: [Int], stream: read Stream }
 
 // Returns the fits that may take this one's place, with the nearest period first.
 pub fn Timetable.choices(self, estimate: Fit) -> List<Fit> {
-  proved require @times.is_sorted() and is_measured(estimate, @times, @search)
+  proved require is_measured(estimate, @stream)
   claim every fit in result { @may_replace(fit, estimate) }
   claim if @periods.is_empty() { result.is_empty() }
 
@@ -33,20 +33,20 @@ fn remoteness(usual: Schedule, estimate: Schedule) -> (i128, i128) {
 }
 
 fn Timetable.at_period(self, estimate: Fit, period: Int) -> Fit? {
-  proved require @times.is_sorted() and is_measured(estimate, @times, @search)
+  proved require is_measured(estimate, @stream)
   claim if result is some(fit) and @periods.has(period) { @may_replace(fit, estimate) }
 
-  if not (@search.shortest <= period <= @search.longest) { return none }
+  if not (@stream.search.shortest <= period <= @stream.search.longest) { return none }
   if not is_close(period, estimate.schedule) or not @might_fit(estimate, period) { return none }
 
   // The events that the estimate went by come first. But a beat may have others, and the estimate
   // may have miscounted the cycles in an outage.
-  hits = estimate.schedule.hits(@times, @search.tolerance)
+  hits = estimate.schedule.hits(@stream.times, @stream.search.tolerance)
   fit = try (@centered_on(in_step(estimate.filled, period), period, estimate, hits)
     else @centered_on(try tightest(hits, estimate.filled.size, period), period, estimate, hits))
 
   // That phase only suits one event from each beat, and another may keep more of the rest.
-  stretch = fullest(hits, period, @search.tolerance) else return fit
+  stretch = fullest(hits, period, @stream.search.tolerance) else return fit
   fuller = @centered_on(stretch, period, estimate, hits) else return fit
   lost = fit.off_the_beats(estimate.on_beat)
   if fuller.off_the_beats(estimate.on_beat).size < lost.size { fuller } else { fit }
@@ -62,7 +62,7 @@ fn is_close(period: Period, estimate: Schedule) -> Bool {
 fn Timetable.might_fit(self, estimate: Fit, period: Period) -> Bool {
   estimate.filled.all(hit => {
     excess = (Int(hit.time) - estimate.filled[0].time).floor_mod(period)
-    min(excess, period - excess) <= 6 * @search.tolerance
+    min(excess, period - excess) <= 6 * @stream.search.tolerance
   })
 }
 
@@ -75,12 +75,11 @@ fn Timetable.centered_on(
   estimate: Fit,
   hits: [Hit],
 ) -> Fit? {
-  require @times.size > 0
-  proved require @times.is_sorted() and @search.shortest <= period <= @search.longest
+  proved require @stream.search.shortest <= period <= @stream.search.longest
   proved require is_close(period, estimate.schedule) and @are_hits_of(estimate, hits)
   claim if result is some(fit) and @periods.has(period) { @may_replace(fit, estimate) }
 
-  if stretch.last - stretch.first > 2 * @search.tolerance { return none }
+  if stretch.last - stretch.first > 2 * @stream.search.tolerance { return none }
 
   // Tuning takes an event to be in the middle of its tick, so an exact one doesn't widen a window.
   middle = (stretch.first + (stretch.last - stretch.first) / 2).floor_mod(period)
@@ -91,21 +90,21 @@ fn Timetable.centered_on(
 
   if not @holds_each_beat(schedule, estimate, hits) { return none }
 
-  chance = Chance(@search, @times)
-  fit = try measure(schedule, @times, @search.tolerance, chance)
-  if fit.filled.size < estimate.filled.size or fit.age() < @search.min_cycles { return none }
-  if stand_in(fit, @times, @search, chance) is none { fit } else { none }
+  fit = try measure(schedule, @stream)
+  if fit.filled.size < estimate.filled.size or fit.age() < @stream.search.min_cycles { return none }
+  if stand_in(fit, @stream) is none { fit } else { none }
 }
 
 fn Timetable.holds_each_beat(self, schedule: Schedule, estimate: Fit, hits: [Hit]) -> Bool {
-  proved require @search.tolerance <= schedule.widest_reach() and @are_hits_of(estimate, hits)
+  proved require @stream.search.tolerance <= schedule.widest_reach()
+    and @are_hits_of(estimate, hits)
   claim if result { @fits(schedule, estimate) }
 
   var held = Set<Int>()
   for hit in hits {
     invariant every beat in held { @holds(schedule, estimate, beat) }
 
-    if schedule.hit(hit.time, @search.tolerance) is not none { held.add(hit.beat) }
+    if schedule.hit(hit.time, @stream.search.tolerance) is not none { held.add(hit.beat) }
   }
 
   estimate.filled.all(hit => held.has(hit.beat))
@@ -170,10 +169,10 @@ pub spec fn Timetable.may_replace(self, fit: Fit, estimate: Fit) -> Bool {
     and 19 * estimate.schedule.period <= 20 * (fit.schedule.period + precision)
     and 20 * (fit.schedule.period - precision) <= 21 * estimate.schedule.period
     and @fits(fit.schedule, estimate)
-    and is_measured(fit, @times, @search)
+    and is_measured(fit, @stream)
     and fit.filled.size >= estimate.filled.size
-    and fit.full_cycles() >= @search.min_cycles
-    and not is_mostly_fraction(fit, @search)
+    and fit.full_cycles() >= @stream.search.min_cycles
+    and not is_mostly_fraction(fit, @stream.search)
 }
 
 // A schedule has a beat near an event from each of the estimate's filled beats.
@@ -186,14 +185,15 @@ spec fn Timetable.fits(self, schedule: Schedule, estimate: Fit) -> Bool {
 spec fn Timetable.holds(self, schedule: Schedule, estimate: Fit, beat: Int) -> Bool {
   opaque
 
-  any time in @times {
-    estimate.schedule.is_near(beat, time, @search.tolerance)
-      and schedule.is_on_a_beat(time, @search.tolerance)
+  any time in @stream.times {
+    estimate.schedule.is_near(beat, time, @stream.search.tolerance)
+      and schedule.is_on_a_beat(time, @stream.search.tolerance)
   }
 }
 
 spec fn Timetable.are_hits_of(self, fit: Fit, hits: [Hit]) -> Bool {
   every hit in hits {
-    @times.has(hit.time) and fit.schedule.is_near(hit.beat, hit.time, @search.tolerance)
+    @stream.times.has(hit.time)
+      and fit.schedule.is_near(hit.beat, hit.time, @stream.search.tolerance)
   }
 }

@@ -1,4 +1,6 @@
 import random
+import ./search { Search }
+import ./ticks { Time }
 
 const small = Search { shortest: 40, longest: 70, tolerance: 4 }
 
@@ -42,7 +44,8 @@ test "the choices are the periods that trying every phase finds, each centered" 
   }
 
   times = events.sorted().filter_map(time => Time.of(time))
-  estimate = measure(estimated, times, small.tolerance, Chance(small, times)) else panic("it's on")
+  stream = Stream(small, times)
+  estimate = measure(estimated, stream) else panic("it's on")
   beats = events_by_beat(estimate, small.tolerance)
 
   periods = List.filled_by(100, at => 101 - at)
@@ -54,7 +57,7 @@ test "the choices are the periods that trying every phase finds, each centered" 
       })
   })
 
-  choices = Timetable { periods, times, search: small }.choices(estimate)
+  choices = Timetable { periods, stream }.choices(estimate)
   expect choices.map(fit => fit.schedule.whole_period())
     == fitting.sorted_by(usual => ((usual - period).abs(), usual))
 
@@ -68,8 +71,9 @@ test "the choices are the periods that trying every phase finds, each centered" 
 fn chosen(times: [Time], period: Period, periods: [Int], min_cycles: Int) -> List<Int> {
   search = Search { shortest: 100, longest: 150, tolerance: 45, min_cycles }
   schedule = Schedule.through(0, i128(period) * fine_per_tick)
-  estimate = measure(schedule, times, search.tolerance, Chance(search, times)) else panic("it's on")
-  choices = Timetable { periods, times, search }.choices(estimate)
+  stream = Stream(search, times)
+  estimate = measure(schedule, stream) else panic("it's on")
+  choices = Timetable { periods, stream }.choices(estimate)
   choices.map(fit => fit.schedule.whole_period())
 }
 
@@ -90,16 +94,18 @@ test "a period may differ from the estimate by just a twentieth" {
 test "a phase is centered on the events that fit, when the closest ones don't" {
   times: List<Time> = [-1043, -1040, -765, -765, -764, -763]
   schedule = Schedule.through(-1040 * fine_per_tick, 55 * fine_per_tick)
-  estimate = measure(schedule, times, small.tolerance, Chance(small, times)) else panic("it's on")
-  choices = Timetable { periods: [57], times, search: small }.choices(estimate)
+  stream = Stream(small, times)
+  estimate = measure(schedule, stream) else panic("it's on")
+  choices = Timetable { periods: [57], stream }.choices(estimate)
   expect choices.map(fit => fit.filled.map(hit => hit.offset)) == [[3, -2]]
 }
 
 test "an estimate's rounding error doesn't decide a tie" {
   times: List<Time> = [0, 55, 110]
   schedule = Schedule.through(0, 55 * fine_per_tick + each(-3, 3))
-  estimate = measure(schedule, times, small.tolerance, Chance(small, times)) else panic("it's on")
-  choices = Timetable { periods: [56, 54], times, search: small }.choices(estimate)
+  stream = Stream(small, times)
+  estimate = measure(schedule, stream) else panic("it's on")
+  choices = Timetable { periods: [56, 54], stream }.choices(estimate)
   expect choices.map(fit => fit.schedule.whole_period()) == [54, 56]
 }
 
