@@ -15,12 +15,11 @@ import ./src/clusters { gathered }
 import ./src/fit { Fit, filled_beats_are_bounded, filled_beats_are_counted, is_measured }
 import ./src/histogram { Histogram, Rate, bin_count }
 import ./src/leads { champion, follow }
-import ./src/listing {
-  are_ranked, holders, list, rank, spans_cycles_alone, stands_for, unrelated, with_usual_periods,
-}
+import ./src/listing { list, unrelated }
 import ./src/missed { is_in_run, missed_runs }
 import ./src/multiples { is_fraction, is_mostly_fraction, is_no_fraction, whole }
 import ./src/retries { are_retries }
+import ./src/roster { are_ranked, holders, rank, spans_cycles_alone }
 import ./src/schedule { Schedule, beats_are_spaced, fine_bits, fine_per_tick }
 import ./src/search { Search, is_in_range }
 import ./src/stream { Stream }
@@ -230,7 +229,7 @@ fn Detector.listing(self, now: Time) -> Listing {
   claim @is_true_listing(result, now)
 
   stream = @stream() else return Listing { rhythms: [], unrelated: [] }
-  fits = with_usual_periods(list(@bands, stream), @settings.usual_periods, stream)
+  fits = @timetable(stream).apply_to_all(list(@bands, stream))
   prove every fit in fits { @is_reportable(fit) } by { is_no_fraction(fit, @times, @search) }
 
   answer = Listing {
@@ -268,15 +267,17 @@ fn Detector.reported_fit(self) -> Fit? {
   claim (result is none) == (@estimate() is none)
   claim if result is some(fit) { @is_reportable(fit) }
   claim if result is some(fit) and @estimate() is some(estimate) and @stream() is some(stream) {
-    stands_for(fit, estimate, @settings.usual_periods, stream)
+    @timetable(stream).stands_for(fit, estimate)
   }
 
   stream = try @stream()
-  estimate = try @best_fit(stream)
-  timetable = Timetable { periods: @settings.usual_periods, stream }
-  fit = timetable.choices(estimate).first() else return estimate
+  fit = @timetable(stream).apply_to(try @best_fit(stream))
   proof is_no_fraction(fit, @times, @search)
   fit
+}
+
+fn Detector.timetable(self, stream: Stream) -> Timetable {
+  Timetable { periods: @settings.usual_periods, stream }
 }
 
 // The winner is chosen before its cycles are counted. Otherwise a period that's still too young

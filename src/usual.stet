@@ -1,19 +1,113 @@
-// Finds the usual periods that may take an estimate's place. They're only tried once a rhythm has
-// been found, so they're never evidence for one.
+// Puts the caller's usual periods in place of the estimates that they fit. They're only tried once
+// a rhythm has been found, so they're never evidence for one.
 
 import ./fit { Fit, is_measured, measure }
 import ./multiples { is_mostly_fraction, stand_in }
 import ./numbers { densest }
+import ./roster {
+  all_have_own_cycles, all_span_cycles_alone, are_in_range, can_be_listed,
+  order_leaves_cycles_alone, ranked, spans_cycles_alone,
+}
 import ./schedule { Hit, Schedule, fine_per_tick }
-import ./search { Tolerance }
+import ./search { Search, Tolerance }
 import ./stream { Stream }
 import ./ticks { Period }
 
 // The periods that the caller named, and the stream.
 pub data Timetable { periods: [Int], stream: read Stream }
 
+// Gives a fit the nearest usual period that may take its place, if there is one.
+pub fn Timetable.apply_to(self, estimate: Fit) -> Fit {
+  proved require is_measured(estimate, @stream)
+  claim @stands_for(result, estimate)
+
+  @choices(estimate).first() else estimate
+}
+
+// Gives each listed fit the nearest usual period that leaves them all enough cycles of their own.
+pub fn Timetable.apply_to_all(self, estimates: [Fit]) -> List<Fit> {
+  proved require can_be_listed(estimates, @stream)
+  claim can_be_listed(result, @stream)
+
+  // No rhythm comes or goes.
+  claim result.size == estimates.size
+  claim every fit in result {
+    any estimate in estimates { @stands_for(fit, estimate) }
+  }
+
+  claim every estimate in estimates {
+    any fit in result { @stands_for(fit, estimate) }
+  }
+
+  choices = estimates.map(estimate => @choices(estimate))
+  fits = choose(estimates, choices, @stream.search)
+  prove every at in 0..fits.size { @stands_for(fits[at], estimates[at]) }
+
+  all = ranked(fits)
+  prove every fit in fits {
+    spans_cycles_alone(fit, all, @stream.search.min_cycles, @stream.search.tolerance)
+  } by {
+    order_leaves_cycles_alone(fit, fits, all, @stream.search.min_cycles, @stream.search.tolerance)
+  }
+
+  all
+}
+
+// Puts one of each estimate's choices in its place if it can, and prefers the earlier ones.
+fn choose(estimates: [Fit], choices: [List<Fit>], search: Search) -> List<Fit> {
+  proved require choices.size == estimates.size and all_span_cycles_alone(estimates, search)
+  proved require are_in_range(estimates, search)
+    and every each in choices { are_in_range(each, search) }
+  claim all_span_cycles_alone(result, search) and are_chosen(result, estimates, choices)
+
+  nearest = List.filled_by(estimates.size, at => choices[at].first() else estimates[at])
+  if all_have_own_cycles(nearest, search) { return nearest }
+
+  // One fit's change can make room for another's, so they're all tried again after each.
+  var fits = copy estimates, nearer = copy choices
+  while first_allowed(fits, nearer, search) is some((at, choice)) {
+    invariant nearer.size == choices.size and every each in 0..nearer.size {
+      every fit in nearer[each] { is_among(fit, choices[each]) }
+    }
+
+    decreases nearer.sum(each => each.size)
+
+    fits = replaced(fits, at, nearer[at][choice])
+    nearer[at].truncate(choice)
+  }
+
+  fits
+}
+
+// Returns the first fit that can give way to one of its choices, and the first such choice.
+fn first_allowed(fits: [Fit], choices: [List<Fit>], search: Search) -> (Int, Int)? {
+  proved require choices.size == fits.size
+  proved require are_in_range(fits, search) and every each in choices { are_in_range(each, search) }
+  claim if result is some((at, choice)) {
+    0 <= at < fits.size
+      and 0 <= choice < choices[at].size
+      and all_span_cycles_alone(replaced(fits, at, choices[at][choice]), search)
+  }
+
+  for at in 0..fits.size {
+    for choice, fit in choices[at] {
+      if all_have_own_cycles(replaced(fits, at, fit), search) { return (at, choice) }
+    }
+  }
+
+  none
+}
+
+fn replaced(fits: [Fit], at: Int, fit: Fit) -> List<Fit> {
+  require 0 <= at < fits.size
+
+  var all = copy fits
+  all[at] = fit
+  all
+}
+
 // Returns the fits that may take this one's place, with the nearest period first.
-pub fn Timetable.choices(self, estimate: Fit) -> List<Fit> {
+fn Timetable.choices(self, estimate: Fit) -> List<Fit> {
   proved require is_measured(estimate, @stream)
   claim every fit in result { @may_replace(fit, estimate) }
   claim if @periods.is_empty() { result.is_empty() }
@@ -160,9 +254,13 @@ fn tightest(hits: [Hit], beats: Size, period: Period) -> Stretch? {
 
 // The claims above are written in terms of these definitions, which are never compiled.
 
+pub spec fn Timetable.stands_for(self, fit: Fit, estimate: Fit) -> Bool {
+  identical(fit, estimate) or @may_replace(fit, estimate)
+}
+
 // A fit has exactly a named period that fits the estimate, and is within a twentieth of it but for
 // the estimate's rounding error. It has as many filled beats, is old enough, and is no fraction.
-pub spec fn Timetable.may_replace(self, fit: Fit, estimate: Fit) -> Bool {
+spec fn Timetable.may_replace(self, fit: Fit, estimate: Fit) -> Bool {
   opaque
 
   (any period in @periods { fit.schedule.period == period * fine_per_tick })
@@ -196,4 +294,14 @@ spec fn Timetable.are_hits_of(self, fit: Fit, hits: [Hit]) -> Bool {
     @stream.times.has(hit.time)
       and fit.schedule.is_near(hit.beat, hit.time, @stream.search.tolerance)
   }
+}
+
+spec fn are_chosen(fits: [Fit], estimates: [Fit], choices: [List<Fit>]) -> Bool {
+  fits.size == estimates.size == choices.size and every at in 0..fits.size {
+    identical(fits[at], estimates[at]) or is_among(fits[at], choices[at])
+  }
+}
+
+spec fn is_among(fit: Fit, fits: [Fit]) -> Bool {
+  any other in fits { identical(fit, other) }
 }
