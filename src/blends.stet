@@ -3,11 +3,11 @@
 
 import ./fit { measure }
 import ./jobs { Job, is_found, strongest }
+import ./nearby { reach_around }
 import ./phases { blended_jobs }
 import ./schedule { Schedule }
 import ./stream { Stream }
-import ./ticks { Time }
-import ./tuning { Lead, tuning_reach }
+import ./tuning { Lead }
 import ./verdict { is_rhythm }
 
 // Each split at least doubles the period, and none is over 2^60.
@@ -65,16 +65,9 @@ fn by_itself(schedule: Schedule, blend: Job, stream: Stream) -> Job? {
   proved require is_found(blend, stream.search) and schedule.period >= blend.fit.schedule.period
   claim if result is some(job) { is_found(job, stream.search) }
 
-  reach = min(tuning_reach(stream.search), blend.fit.schedule.widest_reach())
-  nearby = near_the_beats(schedule, blend.among.times, reach)
+  reach = reach_around(blend.fit.schedule, stream.search)
+  nearby = schedule.hits(blend.among.times, reach).map(hit => hit.time)
   if nearby.is_empty() { none } else { strongest([Lead { schedule, reach }], stream.among(nearby)) }
-}
-
-fn near_the_beats(schedule: Schedule, times: [Time], reach: Int) -> List<Time> {
-  require 0 <= reach <= schedule.widest_reach()
-  claim if times.is_sorted() { result.is_sorted() }
-
-  schedule.hits(times, reach).map(hit => hit.time)
 }
 
 // Whether a blend is just a fraction of a job that's too young, with a few strays on its beats.

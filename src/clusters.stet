@@ -3,12 +3,12 @@
 
 import ./chance { Chance }
 import ./fit { Fit, is_measured, measure_all }
+import ./nearby { clustered_hits }
 import ./numbers { densest }
-import ./runs { without_stragglers }
 import ./schedule { Hit, Schedule }
 import ./search { is_in_range }
 import ./stream { Stream }
-import ./tuning { averaged, enclosing, tuning_reach }
+import ./tuning { averaged, enclosing }
 
 // Returns a fit that takes in the events which this one leaves beside its beats. It's none if those
 // may be strays, or if they're too far apart to be one job's.
@@ -16,7 +16,7 @@ pub fn gathered(fit: Fit, stream: Stream) -> Fit? {
   proved require is_in_range(fit.schedule, stream.search)
   claim if result is some(wider) { is_measured(wider, stream) }
 
-  near = near_the_beats(fit.schedule, stream)
+  near = clustered_hits(fit.schedule, stream)
   held = near.count(hit => hit.offset.abs() <= stream.search.tolerance)
   if held == near.size or not has_clusters(fit.schedule, near, stream.times.size, stream.chance) {
     return none
@@ -34,13 +34,6 @@ pub fn gathered(fit: Fit, stream: Stream) -> Fit? {
 
   // The tighter schedule is still the evidence that there's a rhythm.
   Fit { ..wider, score: fit.score }
-}
-
-pub fn near_the_beats(schedule: Schedule, stream: Stream) -> List<Hit> {
-  claim schedule.has_hits(result)
-
-  hits = schedule.hits(stream.times, min(tuning_reach(stream.search), schedule.widest_reach()))
-  without_stragglers(hits, (hits.last() else return []).beat)
 }
 
 // Whether a job has several events to a beat. Another job that crosses it now and then looks the
@@ -66,7 +59,7 @@ fn proposals(schedule: Schedule, near: [Hit], stream: Stream) -> List<Schedule> 
   claim every proposal in result { is_in_range(proposal, stream.search) }
 
   middle = averaged(schedule, near, stream.search) else return []
-  hits = near_the_beats(middle, stream)
+  hits = clustered_hits(middle, stream)
   offsets = hits.map(hit => Int(hit.offset))
 
   var all = List<Schedule>()

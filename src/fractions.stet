@@ -3,10 +3,11 @@
 // probed.
 
 import ./fit { Fit }
+import ./nearby { tuning_reach }
 import ./schedule { Schedule, fine_per_tick }
 import ./stream { Stream }
 import ./ticks { has_near }
-import ./tuning { Lead, tuning_reach }
+import ./tuning { Lead }
 
 // Returns a lead for the fraction of a fit's period that the events between its beats keep best, if
 // they fill over a quarter of its other beats, and more than chance would.

@@ -5,11 +5,12 @@ import ./fit { Fit, are_rising, is_measured, measure_all, winner }
 import ./fractions { fraction }
 import ./moves { straightened }
 import ./multiples { multiples, whole }
+import ./nearby { tuning_reach }
 import ./schedule { Schedule }
 import ./search { is_in_range }
 import ./stream { Stream }
 import ./ticks { Time }
-import ./tuning { Lead, tune, tuning_reach }
+import ./tuning { Lead, tune }
 
 // The leader's multiples and its likeliest fraction are tried against it. If one takes the lead,
 // its own are tried in turn. The lead seldom changes even twice.

@@ -4,15 +4,15 @@
 
 import math
 import ./chance { clock_blur }
-import ./clusters { near_the_beats }
 import ./fit { Fit, is_measured, measure }
 import ./line { Line, Point, Slopes, least_squares }
+import ./nearby { clustered_hits, guides }
 import ./numbers { high_median }
 import ./runs { groups, spell_factor, spell_size }
 import ./schedule { Hit, Schedule }
 import ./search { Search, is_in_range }
 import ./stream { Stream }
-import ./tuning { corrected, enclosing, guides, to_points }
+import ./tuning { corrected, enclosing, to_points }
 
 // Returns the fit of a job's longest spell, if this one is tilted against the job's own period.
 pub fn straightened(fit: Fit, stream: Stream) -> Fit? {
@@ -42,7 +42,7 @@ pub fn straightened(fit: Fit, stream: Stream) -> Fit? {
 // Whether over a tenth of the events near a fit's beats are off them. If each beat has several, a
 // tilted schedule can pass from one to the next and never miss.
 fn leaves_many(fit: Fit, stream: Stream) -> Bool {
-  9 * near_the_beats(fit.schedule, stream).size > 10 * fit.on_beat.size
+  9 * clustered_hits(fit.schedule, stream).size > 10 * fit.on_beat.size
 }
 
 // The steady spells near a schedule's beats, the drift that they share, and the largest jump that's
@@ -56,7 +56,7 @@ type Spell { hits: List<Hit>, points: List<Point> }
 const glimpse = 5
 
 fn spells_along(schedule: Schedule, stream: Stream, blur: F64) -> Spells? {
-  runs = groups(guides(schedule, stream).0, spell_factor)
+  runs = groups(guides(schedule, stream), spell_factor)
   steps = runs.flat_map(run => steps_of(to_points(schedule, run)))
   drift = try high_median(steps.map(step => step.rise / step.beats))
 

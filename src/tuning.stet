@@ -5,7 +5,8 @@ import ./line {
   Line, Point, Position, Slopes, bridge, consensus, least_squares, minimax, standard_error,
 }
 import ./multiples { runs_keep_a_multiple }
-import ./runs { has_adjacent_beats, longest_run, without_stragglers }
+import ./nearby { guides, guides_among, near_the_beats, tuning_reach }
+import ./runs { has_adjacent_beats, longest_run }
 import ./schedule { Hit, Schedule, closest_to_each_beat, fine_per_tick }
 import ./search { Search, is_in_range }
 import ./stream { Stream }
@@ -24,7 +25,7 @@ pub fn tune(lead: Lead, stream: Stream) -> List<Schedule> {
   nearby = rough.hits(stream.times, min(lead.reach, rough.widest_reach()))
   agreed = agree(rough, nearby, stream.search) else return []
   proposals = settle(agreed, stream)
-  bridged = across_outages(agreed, guides(agreed, stream).0, stream)
+  bridged = across_outages(agreed, guides(agreed, stream), stream)
     else across_short_runs(rough, nearby, stream)
     else return proposals
   settle(bridged, stream) + proposals
@@ -39,11 +40,7 @@ fn across_short_runs(rough: Schedule, nearby: [Hit], stream: Stream) -> Schedule
   bridged = try across_outages(rough, closest_to_each_beat(nearby), stream)
 
   // Runs that keep a period of their own are likelier to be a slower job and its retries.
-  if runs_keep_a_multiple(bridged, guides(bridged, stream).0, stream.search) {
-    none
-  } else {
-    bridged
-  }
+  if runs_keep_a_multiple(bridged, guides(bridged, stream), stream.search) { none } else { bridged }
 }
 
 // Over an outage, a rough period can gain or lose whole cycles, and so suit one run and miss the
@@ -63,8 +60,7 @@ fn across_outages(rough: Schedule, filled: [Hit], stream: Stream) -> Schedule? {
 
   along_run = least_squares(to_points(rough, run), slopes(rough, stream.search))
   local = corrected(rough, along_run, stream.search)
-  latest = local.first_beat_from(stream.last())
-  others = without_stragglers(local.hits(stream.times, local.widest_reach()), latest)
+  others = guides_among(local.hits(stream.times, local.widest_reach()), local, stream)
     .filter(hit => not (first.time <= hit.time <= last.time))
 
   // A steeper correction would lose the ends of the run.
@@ -78,9 +74,6 @@ fn across_outages(rough: Schedule, filled: [Hit], stream: Stream) -> Schedule? {
   corrected(local, line, stream.search)
 }
 
-// An event and a line through two others can each be off by the tolerance.
-pub fn tuning_reach(search: Search) -> Int { 2 * search.tolerance + 1 }
-
 // Returns the schedule that most of these hits agree on.
 fn agree(rough: Schedule, hits: [Hit], search: Search) -> Schedule? {
   proved require rough.has_hits(hits)
@@ -90,32 +83,20 @@ fn agree(rough: Schedule, hits: [Hit], search: Search) -> Schedule? {
   corrected(rough, line, search)
 }
 
-// The events that a schedule is tuned to, and whether a straggler near its beats was left out.
-pub fn guides(schedule: Schedule, stream: Stream) -> (List<Hit>, Bool) {
-  claim schedule.has_hits(result.0)
-
-  reach = min(tuning_reach(stream.search), schedule.widest_reach())
-  closest = closest_to_each_beat(schedule.hits(stream.times, reach))
-  kept = without_stragglers(closest, schedule.first_beat_from(stream.last()))
-  (kept, kept.size < closest.size)
-}
-
 // Returns a first guess, and other schedules that are fitted to all the events near its beats.
 fn settle(start: Schedule, stream: Stream) -> List<Schedule> {
   proved require is_in_range(start, stream.search)
   claim every schedule in result { is_in_range(schedule, stream.search) }
 
   // The guess may have been drawn to a straggler, and if so it's made again without that.
-  (kept, had_stragglers) = guides(start, stream)
-  var current = if had_stragglers {
-    agree(start, kept, stream.search) else return []
-  } else {
-    start
-  }
+  closest = closest_to_each_beat(near_the_beats(start, stream))
+  kept = guides_among(closest, start, stream)
+  var current = start
+  if kept.size < closest.size { current = agree(start, kept, stream.search) else return [] }
 
   var proposals: List<Schedule> = [current]
   for round in 1..=rounds {
-    points = to_points(current, guides(current, stream).0)
+    points = to_points(current, guides(current, stream))
     if points.size < 2 { break }
 
     allowed = slopes(current, stream.search)

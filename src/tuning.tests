@@ -38,7 +38,7 @@ test "no proposal is bent to reach a straggler, whether or not it's near the lea
 
 fn carried(schedule: Schedule, times: [Time]) -> Schedule? {
   stream = Stream(near_rough, times)
-  across_outages(schedule, guides(schedule, stream).0, stream)
+  across_outages(schedule, guides(schedule, stream), stream)
 }
 
 test "a period is carried across an outage, and its half isn't" {
