@@ -2,11 +2,13 @@
 // events so close to its beats.
 
 import math
+import ./clock { Grain, clock_blur, clock_grain }
 import ./flanks { Flanks, slots_per_side }
+import ./odds { beyond_luck, surprise }
 import ./runs { longest_spell, without_stragglers }
 import ./schedule { Hit, Schedule, max_beat }
 import ./search { Search }
-import ./ticks { Time, max_period }
+import ./ticks { Time }
 
 // How a stream would look to a schedule that has nothing to do with it.
 pub type Chance {
@@ -17,9 +19,6 @@ pub type Chance {
   grain: Grain,
   windows: List<Window>,
 } where windows.size > 0
-
-// The step that the events' clock seems to have.
-type Grain = Int where 1 <= it < max_period
 
 // The ticks within `reach` of a beat. `coverage` is the chance that an event is among them when the
 // beat is placed at random.
@@ -69,26 +68,6 @@ fn with_grain(search: Search, times: [Time], least: Grain) -> Chance {
   }
 
   Chance { search, first, last, times: copy times, grain, windows }
-}
-
-// The ticks by which a coarse clock's readings may be to either side of its steps.
-const clock_wobble = 2
-
-// The stretch of time whose events could all be given the same tick, by the caller's clock.
-pub fn clock_blur(search: Search) -> Int {
-  if search.clock_step == 1 { 1 } else { search.clock_step + 2 * clock_wobble }
-}
-
-// Times from a coarse clock, such as dates given in seconds, line up exactly far more often than
-// chance would suggest. Guesses that clock's step, in case the caller didn't give it. One that's
-// long enough to be a period isn't blamed on the clock.
-fn clock_grain(gaps: [Int], search: Search) -> Int {
-  proved require every gap in gaps { gap > Int.min_value() }
-  claim 1 <= result < search.shortest
-
-  var grain = 0
-  for gap in gaps { grain = grain.gcd(gap) }
-  if 0 < grain < search.shortest { grain } else { 1 }
 }
 
 // Estimates the logarithm of the odds against chance doing this well at any period and phase.
@@ -210,9 +189,9 @@ fn Chance.windows_at(self, schedule: Schedule, filled: Size) -> List<Window> {
   windows
 }
 
-// Whether luck would give so many events less than once in 1000 tries, by Chernoff's bound.
+// Whether luck would give so many events too seldom, by Chernoff's bound.
 fn is_crowd(found: F64, expected: F64) -> Bool {
-  found > expected and found * (found / expected).ln() - found + expected >= 1000.0.ln()
+  found > expected and found * (found / expected).ln() - found + expected >= beyond_luck
 }
 
 // The logarithm of the odds against so many events being on a schedule's beats, out of those that
@@ -265,19 +244,4 @@ pub fn Chance.score_of_lineup(self, schedule: Schedule, runs: [[Hit]], elsewhere
   }
 
   best
-}
-
-// Chernoff's bound: so many successes have a probability of at most e to the minus this.
-pub fn surprise(successes: Size, trials: Int, probability: F64) -> F64 {
-  require trials >= -2 * max_beat
-
-  expected = F64(trials) * probability
-  if F64(successes) <= expected { return 0.0 }
-
-  from_successes = F64(successes) * (F64(successes) / expected).ln()
-  if successes == trials { return from_successes }
-
-  // This form stays accurate when nearly all of a vast number of trials are failures.
-  share = F64(successes) / F64(trials)
-  from_successes + F64(trials - successes) * ((-share).log1p() - (-probability).log1p())
 }

@@ -38,14 +38,3 @@ test "filling every cycle means nothing when events are everywhere" {
   expect score_of(100, List.filled_by(1000, at => Time(at))) <= 0.0
   expect score_of(100, List.filled_by(1000, at => Time(at * 20))) <= 0.0
 }
-
-expect clock_grain([60, 0, 90], near_100) == 30
-expect clock_grain([100, 200], near_100) == 1
-
-test "the surprise of ten heads in ten tosses is exact, and that of five is nothing" {
-  expect surprise(10, 10, 0.5).is_near(1024.0.ln(), 1e-9)
-  expect surprise(5, 10, 0.5) == 0.0
-
-  // Nine or more heads come up 11 times in 1024.
-  expect 3.0 < surprise(9, 10, 0.5) <= (1024.0 / 11.0).ln()
-}

@@ -5,6 +5,7 @@ import ./chance { Chance }
 import ./fit { Fit, is_measured, measure_all }
 import ./nearby { clustered_hits }
 import ./numbers { densest }
+import ./odds { beyond_luck }
 import ./schedule { Hit, Schedule }
 import ./search { is_in_range }
 import ./stream { Stream }
@@ -49,7 +50,7 @@ fn has_clusters(schedule: Schedule, near: [Hit], events: Size, chance: Chance) -
 fn are_related(schedule: Schedule, count: Size, near: Size, chance: Chance) -> Bool {
   require count <= near
 
-  count > 1 and chance.score_of_rest(schedule, count, near - count, windows: 2.0) >= 1000.0.ln()
+  count > 1 and chance.score_of_rest(schedule, count, near - count, windows: 2.0) >= beyond_luck
 }
 
 // One stray can spoil a schedule that has to hold every event, so less and less of each cluster's

@@ -1,6 +1,7 @@
 // Measures schedules against the events, and chooses between them.
 
 import ./chance { Chance }
+import ./odds { beyond_luck }
 import ./runs { steady_cycles }
 import ./schedule { Beat, Hit, Schedule, closest_to_each_beat, has_beat }
 import ./search { is_in_range }
@@ -147,7 +148,7 @@ fn Fit.are_enough(self, filled_between: Size, multiple: Fit, chance: Chance) -> 
   beats_between = F64(@full_cycles()) - F64(multiple.full_cycles())
   filled_share = F64(multiple.filled.size) / F64(multiple.full_cycles() + 1)
   F64(filled_between) >= beats_between * filled_share / 4.0
-    and chance.score_of_rest(@schedule, filled_between, multiple.on_beat.size) >= 1000.0.ln()
+    and chance.score_of_rest(@schedule, filled_between, multiple.on_beat.size) >= beyond_luck
 }
 
 // The highest score says which events belong to the rhythm, unless a shorter period is behind it.

@@ -4,6 +4,7 @@
 
 import ./fit { Fit }
 import ./nearby { tuning_reach }
+import ./odds { beyond_luck }
 import ./schedule { Schedule, fine_per_tick }
 import ./stream { Stream }
 import ./ticks { has_near }
@@ -24,7 +25,7 @@ pub fn fraction(fit: Fit, stream: Stream) -> Lead? {
   for factor in 2..=largest {
     found = filled_between(fit, factor, stream)
     if 4 * found <= fit.filled.size
-        or stream.chance.score_of_gap(found, fit.filled.size) < 1000.0.ln() {
+        or stream.chance.score_of_gap(found, fit.filled.size) < beyond_luck {
       continue
     }
 

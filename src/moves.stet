@@ -3,7 +3,7 @@
 // beats at one rate in every spell, and jump in between.
 
 import math
-import ./chance { clock_blur }
+import ./clock { clock_blur }
 import ./fit { Fit, is_measured, measure }
 import ./line { Line, Point, Slopes, least_squares }
 import ./nearby { clustered_hits, guides }

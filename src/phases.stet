@@ -2,9 +2,9 @@
 // empty beats. The blend gives itself away at that period, where a few phases are full and the
 // others are all but empty.
 
-import ./chance { surprise }
 import ./fit { Fit, are_rising }
 import ./multiples { largest_factor, multiple }
+import ./odds { surprise }
 import ./schedule { Hit, Schedule, max_beat }
 import ./search { Search, is_in_range }
 

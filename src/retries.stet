@@ -5,6 +5,7 @@
 import ./chance { Chance }
 import ./fit { Fit }
 import ./numbers { low_median }
+import ./odds { beyond_luck }
 import ./runs { gaps_between, groups, outage_factor }
 import ./schedule { Hit }
 import ./stream { Stream }
@@ -68,5 +69,5 @@ fn groups_among(times: [Time], gap: Int, chance: Chance) -> (Size, Bool) {
   reach = chance.gap_reach()
   followed = times.filter(time => has_near(times, i128(time) + gap, reach))
   count = followed.count(time => not has_near(times, i128(time) - gap, reach))
-  (count, chance.score_of_gap(followed.size, times.size) >= 1000.0.ln())
+  (count, chance.score_of_gap(followed.size, times.size) >= beyond_luck)
 }
