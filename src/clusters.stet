@@ -50,7 +50,7 @@ fn has_clusters(schedule: Schedule, near: [Hit], events: Size, chance: Chance) -
 fn are_related(schedule: Schedule, count: Size, near: Size, chance: Chance) -> Bool {
   require count <= near
 
-  count > 1 and chance.score_of_rest(schedule, count, near - count, windows: 2.0) >= beyond_luck
+  count > 1 and chance.score_of_rest(schedule, count, near - count, spread: 2.0) >= beyond_luck
 }
 
 // One stray can spoil a schedule that has to hold every event, so less and less of each cluster's

@@ -85,11 +85,11 @@ fn are_jobs(events: [Neighbor], beats: Int) -> Bool {
 }
 
 // How many of the beats would be filled if they were moved into a typical slot of the busiest side,
-// and took in this many ticks.
-pub fn Flanks.filled(self, window: F64) -> F64 {
+// and took in this many `ticks`.
+pub fn Flanks.filled(self, ticks: F64) -> F64 {
   var most = 0.0
   for side in @sides {
-    covered = side.map(slot => math.sum_of(slot.gaps, gap => min(gap, window)))
+    covered = side.map(slot => math.sum_of(slot.gaps, gap => min(gap, ticks)))
     if high_median(covered) is some(typical) { most = max(most, typical) }
   }
 

@@ -2,12 +2,13 @@
 // on a beat then so are its others, and across a long outage some period will join any two groups.
 // So short groups have to beat chance as groups.
 
+import math
 import ./chance { Chance }
 import ./fit { Fit }
 import ./numbers { low_median }
-import ./odds { beyond_luck }
+import ./odds { beyond_luck, surprise }
 import ./runs { gaps_between, groups, outage_factor }
-import ./schedule { Hit }
+import ./schedule { Hit, Schedule }
 import ./stream { Stream }
 import ./ticks { Time, has_near }
 
@@ -30,7 +31,36 @@ pub fn are_retries(fit: Fit, stream: Stream) -> Bool {
   runs = all.filter(group => group.size > 1)
   needed = stream.search.min_score()
   stream.chance.score(fit.schedule, once) < needed
-    and stream.chance.score_of_lineup(fit.schedule, runs, elsewhere) < needed
+    and score_of_lineup(fit.schedule, runs, elsewhere, stream.chance) < needed
+}
+
+// The logarithm of the odds against these runs lining up so well, if they began at random, as did
+// `elsewhere` more that are off the beats.
+fn score_of_lineup(schedule: Schedule, runs: [[Hit]], elsewhere: Size, chance: Chance) -> F64 {
+  proved require every run in runs { run.size > 0 }
+
+  length = runs.map(run => Int(run[run.size - 1].time) - run[0].time).max() else return 0.0
+  tightest = chance.zones.last_where(
+    zone => runs.all(run => run.all(hit => hit.offset.abs() <= zone.reach))
+  ) else chance.zones[0]
+  offsets = runs.map(run => math.sum_of(run, hit => F64(hit.offset)) / F64(run.size))
+  count = runs.size + elsewhere
+
+  // Chance only gets to try the periods that suit the runs' own gaps. Over the whole stream, those
+  // drift apart by this many ticks.
+  drift = 2.0 * tightest.width / F64(length) * F64(chance.last - chance.first)
+
+  var best = -F64.infinity()
+  for zone in chance.zones {
+    lined_up = offsets.count(offset => offset.abs() <= F64(zone.reach) + 0.5)
+    if lined_up == 0 { break }
+
+    // Any one of the runs sets the phase, so only the others are evidence.
+    evidence = surprise(lined_up - 1, count - 1, zone.width / schedule.period_in_ticks())
+    best = max(best, evidence - (F64(count) * (1.0 + drift / zone.width)).ln())
+  }
+
+  best
 }
 
 // Keeps only the first try of each group, wherever it is, going by the gaps in this fit's groups.
