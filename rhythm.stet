@@ -13,11 +13,11 @@ must only panic explicitly
 import ./src/band { Band, leads_in }
 import ./src/clusters { gathered }
 import ./src/fit { Fit, filled_beats_are_bounded, filled_beats_are_counted, is_measured }
+import ./src/fractions { is_fraction, is_mostly_fraction, is_no_fraction, whole }
 import ./src/histogram { Histogram, Rate, bin_count }
 import ./src/leads { champion, follow }
 import ./src/listing { list, unrelated }
 import ./src/missed { is_in_run, missed_runs }
-import ./src/multiples { is_fraction, is_mostly_fraction, is_no_fraction, whole }
 import ./src/retries { are_retries }
 import ./src/roster { are_ranked, holders, rank, spans_cycles_alone }
 import ./src/schedule { Schedule, beats_are_spaced, fine_bits, fine_per_tick }

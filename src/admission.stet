@@ -1,8 +1,8 @@
 // Decides whether a fit may join the stronger ones that are listed already.
 
 import ./fit { Fit, is_measured }
+import ./fractions { dominant_factor }
 import ./missed { late_runs }
-import ./multiples { usual_factor }
 import ./roster {
   all_have_own_cycles, are_in_range, can_be_listed, has_own_cycles, is_old_and_whole, is_unshared,
   ranked,
@@ -37,7 +37,7 @@ fn can_join(fit: Fit, listed: [Fit], stream: Stream) -> Bool {
   var own = copy fit.filled
   for stronger in listed { own = unexplained(own, stronger, stream.search) }
   min(fit.age(), steady_cycles(own)) >= stream.search.min_cycles
-    and usual_factor(fit, stream.search) is none
+    and dominant_factor(fit, stream.search) is none
 }
 
 // Returns the hits that are neither on a fit's beats nor its late runs.

@@ -2,10 +2,10 @@
 
 import ./band { fold, leads_in }
 import ./fit { Fit, are_rising, is_measured, measure_all, winner }
-import ./fractions { fraction }
+import ./fractions { whole }
 import ./moves { straightened }
-import ./multiples { multiples, whole }
 import ./nearby { tuning_reach }
+import ./rivals { fraction, multiples }
 import ./schedule { Schedule }
 import ./search { is_in_range }
 import ./stream { Stream }

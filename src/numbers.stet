@@ -27,3 +27,18 @@ pub fn densest(numbers: [Int], width: Int) -> (Int, Int)? {
 
   best
 }
+
+pub fn commonest(numbers: [Int]) -> Int? {
+  claim (result is none) == numbers.is_empty()
+  claim if result is some(number) { numbers.has(number) }
+
+  var counts = Map<Int, Int>()
+  for at, number in numbers {
+    invariant at == 0 or counts.has(numbers[at - 1])
+    invariant every key, _ in counts { numbers.has(key) }
+
+    counts.increment(number)
+  }
+
+  counts.entry_list().max_by(entry => entry.value)?.key
+}

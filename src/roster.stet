@@ -2,7 +2,7 @@
 // it shares with no other.
 
 import ./fit { Fit, is_measured }
-import ./multiples { is_mostly_fraction }
+import ./fractions { is_mostly_fraction }
 import ./search { Search, is_in_range }
 import ./stream { Stream }
 import ./ticks { Time }

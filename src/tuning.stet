@@ -1,10 +1,10 @@
 // Turns a rough schedule, such as a histogram's peak gives, into ones that are as exact as the
 // events allow. Nothing here is trusted: whatever it proposes is then measured against the events.
 
+import ./fractions { runs_keep_a_multiple }
 import ./line {
   Line, Point, Position, Slopes, bridge, consensus, least_squares, minimax, standard_error,
 }
-import ./multiples { runs_keep_a_multiple }
 import ./nearby { guides, guides_among, near_the_beats, tuning_reach }
 import ./runs { has_adjacent_beats, longest_run }
 import ./schedule { Hit, Schedule, closest_to_each_beat, fine_per_tick }

@@ -2,7 +2,7 @@
 // a rhythm has been found, so they're never evidence for one.
 
 import ./fit { Fit, is_measured, measure }
-import ./multiples { is_mostly_fraction, stand_in }
+import ./fractions { is_mostly_fraction, stand_in }
 import ./numbers { densest }
 import ./roster {
   all_have_own_cycles, all_span_cycles_alone, are_in_range, can_be_listed,

@@ -1,17 +1,6 @@
-// The lemmas behind the claims in src/multiples.stet.
+// The lemmas behind the claims in src/fractions.stet.
 
-part of multiples
-
-proof fn divisors_come_in_pairs(number: Int, divisor: Int) {
-  require number > 0, divisor > 0, number % divisor == 0
-  claim number / divisor > 0 and number % (number / divisor) == 0
-  claim number / (number / divisor) == divisor
-}
-
-proof fn one_of_a_pair_is_small(number: Int, divisor: Int, root: Int) {
-  require number > 0, divisor > 0, root >= 0, number < (root + 1) * (root + 1)
-  claim divisor <= root or number / divisor <= root
-}
+part of fractions
 
 // All of an exact fraction's gaps are its multiple's, so it's mostly a fraction too.
 pub proof fn is_no_fraction(fit: Fit, times: [Time], search: Search) {
