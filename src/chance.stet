@@ -7,7 +7,7 @@ import ./odds { surprise }
 import ./runs { without_stragglers }
 import ./schedule { Hit, Schedule }
 import ./search { Search }
-import ./split { Split, split_at_spell }
+import ./spells { Spell, spell_to_judge_apart }
 import ./ticks { Time }
 import ./zones { Zone, surprises, zones_of }
 
@@ -56,21 +56,24 @@ fn with_grain(search: Search, times: [Time], least: Grain) -> Chance {
 
 // Estimates the logarithm of the odds against chance doing this well at any period and phase.
 // `closest` has the closest event to each beat that was filled. The schedule is scored as a whole,
-// and split at its longest spell, and gets the better of the two.
+// and with its longest spell apart, and gets the better of the two.
 pub fn Chance.score(self, schedule: Schedule, closest: [Hit]) -> F64 {
   evidence = without_stragglers(closest, schedule.first_beat_from(@last))
-  split = split_at_spell(evidence, @beats_of(schedule))
+  spell = spell_to_judge_apart(evidence, @beats_of(schedule))
 
   // Looking for a crowd takes more passes over the events, and can only lower a score. So each is
   // first worked out as if there were none, and most schedules need no more.
-  split_at_best = split.map(parts => @split_score_at_best(schedule, parts)) else -F64.infinity()
-  at_best = max(@score_at_best(schedule, evidence), split_at_best)
+  spell_at_best = spell.map(each => @spell_score_at_best(schedule, each)) else -F64.infinity()
+  at_best = max(@score_at_best(schedule, evidence), spell_at_best)
   if at_best <= 0.0 { return at_best }
 
   crowded = @zones_at(schedule, evidence.size)
   as_a_whole = @whole_score(schedule, evidence, crowded)
-  if split_at_best <= as_a_whole { return as_a_whole }
-  max(as_a_whole, @split_score_in_crowds(schedule, split else return as_a_whole, crowded))
+  if spell is some(promising) and spell_at_best > as_a_whole {
+    max(as_a_whole, @spell_score_in_crowds(schedule, promising, crowded))
+  } else {
+    as_a_whole
+  }
 }
 
 // The score as a whole, if no crowd is allowed for.
@@ -83,18 +86,18 @@ fn Chance.whole_score(self, schedule: Schedule, evidence: [Hit], zones: [Zone]) 
 }
 
 // With no crowd, the spell's beats are as easy to fill as any others.
-fn Chance.split_score_at_best(self, schedule: Schedule, split: Split) -> F64 {
-  @split_score(schedule, split.surprises(in_spell: @zones, elsewhere: @zones))
+fn Chance.spell_score_at_best(self, schedule: Schedule, spell: Spell) -> F64 {
+  @spell_score(schedule, spell.surprises(in_spell: @zones, elsewhere: @zones))
 }
 
 // `crowded` has the zones at this schedule's beats, over the whole stream.
-fn Chance.split_score_in_crowds(self, schedule: Schedule, split: Split, crowded: [Zone]) -> F64 {
-  in_spell = @zones_during(split.spell, schedule)
-  @split_score(schedule, split.surprises(in_spell, elsewhere: crowded))
+fn Chance.spell_score_in_crowds(self, schedule: Schedule, spell: Spell, crowded: [Zone]) -> F64 {
+  in_spell = @zones_during(spell.hits, schedule)
+  @spell_score(schedule, spell.surprises(in_spell, elsewhere: crowded))
 }
 
 // A spell could have begun at any beat, which gives chance that many more tries.
-fn Chance.split_score(self, schedule: Schedule, by_zone: [F64]) -> F64 {
+fn Chance.spell_score(self, schedule: Schedule, by_zone: [F64]) -> F64 {
   @best_score(schedule, by_zone) - F64(@beats_of(schedule)).ln()
 }
 

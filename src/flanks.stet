@@ -3,8 +3,8 @@
 
 import math
 import ./numbers { high_median, low_median }
-import ./runs { spell_size }
 import ./schedule { Reach, Schedule }
+import ./spells { spell_size }
 import ./ticks { Time }
 
 // A side is judged by its median slot, so a few slots of retries or late runs don't make a crowd.
@@ -78,10 +78,10 @@ fn are_jobs(events: [Neighbor], beats: Int) -> Bool {
   if events.is_empty() { return false }
 
   counts = events.chunks_by(each => each.beat).map(chunk => chunk.size)
-  usual = low_median(counts)
+  typical_count = low_median(counts)
   lasted =
     max(i128(events[events.size - 1].beat) - events[0].beat + 1, i128(min(beats, spell_size)))
-  3 * i128(counts.count(count => count == usual)) > 2 * lasted
+  3 * i128(counts.count(count => count == typical_count)) > 2 * lasted
 }
 
 // How many of the beats would be filled if they were moved into a typical slot of the busiest side,

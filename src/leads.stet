@@ -19,7 +19,9 @@ const rounds_of_rivals = 4
 // A score that no faint rhythm reaches, nor a schedule that has borrowed a crowd's events.
 const beyond_doubt = 50.0
 
-// Returns every fit that was tried.
+// Tunes and measures the leads, and their rivals. Unless one of those is beyond doubt, it searches
+// twice more, for a job inside a crowd's hours and for one outside them. Returns every fit that was
+// measured against the whole stream.
 pub fn follow(leads: [Lead], stream: Stream) -> List<Fit> {
   claim every fit in result { is_measured(fit, stream) }
 

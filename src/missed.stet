@@ -2,9 +2,9 @@
 // runs, and never visited one by one.
 
 import ./fit { Fit, are_rising }
-import ./runs { longest_spell }
 import ./schedule { Schedule, closest_to_each_beat, fine_bits, has_beat, max_beat }
 import ./search { Tolerance }
+import ./spells { longest_spell }
 import ./ticks { Time }
 
 // Unbroken missed beats: when the first of them was due, and how many there were.

@@ -8,35 +8,36 @@ import ./fit { Fit, is_measured, measure }
 import ./line { Line, Point, Slopes, least_squares }
 import ./nearby { clustered_hits, guides }
 import ./numbers { high_median }
-import ./runs { groups, spell_factor, spell_size }
+import ./runs { groups }
 import ./schedule { Hit, Schedule }
 import ./search { Search, is_in_range }
+import ./spells { spell_factor, spell_size }
 import ./stream { Stream }
 import ./tuning { corrected, enclosing, to_points }
 
-// Returns the fit of a job's longest spell, if this one is tilted against the job's own period.
+// Returns the fit of a job's longest segment, if this one is tilted against the job's own period.
 pub fn straightened(fit: Fit, stream: Stream) -> Fit? {
   proved require is_in_range(fit.schedule, stream.search)
   claim if result is some(own) { is_measured(own, stream) }
 
   // Rounding, or a coarse clock, can make jumps this large without any move.
   blur = F64(clock_blur(stream.search) + 1)
-  spells = try spells_along(fit.schedule, stream, blur)
-  if not spells.are_tilted(blur) { return none }
+  segments = try segments_along(fit.schedule, stream, blur)
+  if not segments.are_tilted(blur) { return none }
 
   // Moves that one schedule holds, again and again, are the job's way of keeping to it.
-  if spells.moves() >= 3
-      and holds(fit.schedule, spells.hits(), stream.search)
+  if segments.moves() >= 3
+      and holds(fit.schedule, segments.hits(), stream.search)
       and not leaves_many(fit, stream) {
     return none
   }
 
   // The tilted schedule may only have been near a part of each spell.
-  whole = try spells_along(spells.level(stream.search), stream, blur)
+  whole = try segments_along(segments.level(stream.search), stream, blur)
   own = try measure(whole.best_schedule(stream.search), stream)
 
   // If there's no move in sight, the tilt gained nothing unfairly.
-  if spells.moves() > 0 or own.score > fit.score { own } else { none }
+  if segments.moves() > 0 or own.score > fit.score { own } else { none }
 }
 
 // Whether over a tenth of the events near a fit's beats are off them. If each beat has several, a
@@ -45,17 +46,19 @@ fn leaves_many(fit: Fit, stream: Stream) -> Bool {
   9 * clustered_hits(fit.schedule, stream).size > 10 * fit.on_beat.size
 }
 
-// The steady spells near a schedule's beats, the drift that they share, and the largest jump that's
-// still only jitter. One of them is long, and of the others there may be just a glimpse.
-type Spells { schedule: Schedule, all: List<Spell>, slope: F64, limit: F64 } where all.size > 0
-  claim every spell in @all { @schedule.has_hits(spell.hits) }
+// The segments near a schedule's beats, the drift that they share, and the largest jump that's
+// still only jitter. At least one of them is as long as a spell.
+type Segments { schedule: Schedule, all: List<Segment>, slope: F64, limit: F64 } where all.size > 0
+  claim every segment in @all { @schedule.has_hits(segment.hits) }
 
-type Spell { hits: List<Hit>, points: List<Point> }
+// What a schedule sees of one of a job's spells, which may be just a glimpse. It ends at a gap, as
+// a spell does, and also where the events jump.
+type Segment { hits: List<Hit>, points: List<Point> }
   where hits.size >= glimpse and points.size >= glimpse
 
 const glimpse = 5
 
-fn spells_along(schedule: Schedule, stream: Stream, blur: F64) -> Spells? {
+fn segments_along(schedule: Schedule, stream: Stream, blur: F64) -> Segments? {
   runs = groups(guides(schedule, stream), spell_factor)
   steps = runs.flat_map(run => steps_of(to_points(schedule, run)))
   drift = try high_median(steps.map(step => step.rise / step.beats))
@@ -63,7 +66,7 @@ fn spells_along(schedule: Schedule, stream: Stream, blur: F64) -> Spells? {
   // Nearly every step of an ordinary job is within five times the median one.
   limit = max(5.0 * try high_median(steps.map(step => step.jump(drift).abs())), blur)
 
-  var all = List<Spell>()
+  var all = List<Segment>()
   for run in runs {
     points = to_points(schedule, run)
     var start = 0
@@ -73,18 +76,18 @@ fn spells_along(schedule: Schedule, stream: Stream, blur: F64) -> Spells? {
       }
 
       if end - start >= glimpse {
-        all.push(Spell { hits: copy run[start..end], points: copy points[start..end] })
+        all.push(Segment { hits: copy run[start..end], points: copy points[start..end] })
       }
 
       start = end
     }
   }
 
-  if not all.any(spell => spell.points.size >= spell_size) { return none }
+  if not all.any(segment => segment.points.size >= spell_size) { return none }
 
-  centered = all.flat_map(spell => spell.centered())
+  centered = all.flat_map(segment => segment.centered())
   slope = math.sum_of(centered, each => each.beats * each.rise) / leverage(centered)
-  Spells { schedule, all, slope, limit }
+  Segments { schedule, all, slope, limit }
 }
 
 // How far one point is from another.
@@ -106,51 +109,52 @@ fn mean_square(steps: [Step], slope: F64) -> F64 {
 
 fn leverage(steps: [Step]) -> F64 { math.sum_of(steps, step => step.beats.powi(2)) }
 
-// The step to each point from the spell's center.
-fn Spell.centered(self) -> List<Step> {
+// The step to each point from the segment's center.
+fn Segment.centered(self) -> List<Step> {
   steps = @points.map(point => Step(@points[0], point))
   beats = math.sum_of(steps, step => step.beats) / F64(steps.size)
   rise = math.sum_of(steps, step => step.rise) / F64(steps.size)
   steps.map(step => Step { beats: step.beats - beats, rise: step.rise - rise })
 }
 
-fn Spells.longest(self) -> Spell { @all.max_by(spell => spell.points.size) else never }
-fn Spells.hits(self) -> List<Hit> { @all.flat_map(spell => spell.hits) }
+fn Segments.longest(self) -> Segment { @all.max_by(segment => segment.points.size) else never }
+fn Segments.hits(self) -> List<Hit> { @all.flat_map(segment => segment.hits) }
 
 // Whether the drift is too steady and too large to be put down to jitter, or to the clock.
-fn Spells.are_tilted(self, blur: F64) -> Bool {
-  centered = @all.flat_map(spell => spell.centered())
+fn Segments.are_tilted(self, blur: F64) -> Bool {
+  centered = @all.flat_map(segment => segment.centered())
   scatter = mean_square(centered, @slope)
 
   // Jitter varies twice as much from one event to the next as it does from a line. A job that
   // wanders varies less, and its drift says little.
-  is_steady = scatter <= mean_square(@all.flat_map(spell => steps_of(spell.points)), @slope) + 1.0
+  is_steady =
+    scatter <= mean_square(@all.flat_map(segment => steps_of(segment.points)), @slope) + 1.0
   is_steady
     and @slope.abs() > 5.0 * (scatter / leverage(centered)).sqrt()
     and @slope.abs() * F64(@longest().points.size) > blur
 }
 
-// How often one spell is out of step with the next.
-fn Spells.moves(self) -> Size {
-  middles = @all.map(spell => @line_through(spell.points).through)
+// How often one segment is out of step with the next.
+fn Segments.moves(self) -> Size {
+  middles = @all.map(segment => @line_through(segment.points).through)
   steps_of(middles).count(step => step.jump(@slope).abs() > @limit)
 }
 
-fn Spells.line_through(self, points: [Point]) -> Line {
+fn Segments.line_through(self, points: [Point]) -> Line {
   require points.size >= 2
 
   least_squares(points, Slopes { low: @slope, high: @slope })
 }
 
-// The schedule that has the spells' own period, and the longest one's phase.
-fn Spells.level(self, search: Search) -> Schedule {
+// The schedule that has the segments' own period, and the longest one's phase.
+fn Segments.level(self, search: Search) -> Schedule {
   claim is_in_range(result, search)
 
   corrected(@schedule, @line_through(to_points(@schedule, @longest().hits)), search)
 }
 
-// After a small move, a phase in between holds every spell. Otherwise it's to hold the longest.
-fn Spells.best_schedule(self, search: Search) -> Schedule {
+// After a small move, a phase in between holds every segment. Otherwise it's to hold the longest.
+fn Segments.best_schedule(self, search: Search) -> Schedule {
   claim is_in_range(result, search)
 
   level = @level(search)

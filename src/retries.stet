@@ -16,7 +16,7 @@ import ./ticks { Time, has_near }
 // under `min_odds`.
 pub fn are_retries(fit: Fit, stream: Stream) -> Bool {
   min_cycles = stream.search.min_cycles
-  gap = usual_gap(fit.filled) else return false
+  gap = median_gap(fit.filled) else return false
   (elsewhere, are_everywhere) = groups_among(fit.off_the_beats(stream.times), gap, stream.chance)
 
   // Where there are groups off the beats too, a longer run may be two that happened to fall close
@@ -90,7 +90,7 @@ fn are_short(all: [[Hit]], min_cycles: Int) -> Bool {
   gaps.all(inside => inside.sum(gap => i128(gap)) < i128(min_cycles) * cycle)
 }
 
-fn usual_gap(hits: [Hit]) -> Int? {
+fn median_gap(hits: [Hit]) -> Int? {
   low_median(List.filled_by(max(hits.size - 1, 0), at => Int(hits[at + 1].time) - hits[at].time))
 }
 

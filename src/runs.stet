@@ -14,12 +14,6 @@ pub const outage_factor = 16
 // A lone event is let off for this many beats, since a rhythm that resumes begins with one.
 const beats_of_grace = 16
 
-// A long, steady spell has at least this many filled beats.
-pub const spell_size = 20
-
-// A spell ends at a gap that's over this many times the median one.
-pub const spell_factor = 4
-
 // The beats from `first` to `last`, and the number of hits on them.
 data Run { first: Beat, last: Beat, size: Int }
 
@@ -88,15 +82,6 @@ pub fn longest_run(hits: [Hit]) -> List<Hit> {
   all = runs(hits)
   longest = all.max_by(run => run.size) else return []
   hits.filter(hit => longest.first <= hit.beat <= longest.last)
-}
-
-// Returns the hits of the spell that has the most, if that's long and fills over half of its beats.
-pub fn longest_spell(hits: [Hit]) -> List<Hit>? {
-  claim if result is some(spell) { spell.size >= spell_size }
-
-  spell = try groups(hits, spell_factor).max_by(group => group.size)
-  cycles = spell[spell.size - 1].beat - spell[0].beat
-  if spell.size >= spell_size and cycles < 2 * spell.size - 1 { copy spell } else { none }
 }
 
 pub fn has_adjacent_beats(hits: [Hit]) -> Bool {

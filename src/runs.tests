@@ -35,10 +35,3 @@ expect kept([]) == [] and kept([7]) == [7]
 
 expect longest_run(hits_on([0, 1, 100, 101, 103, 200, 201])) == hits_on([100, 101, 103])
 expect longest_run(hits_on([7])).is_empty()
-
-test "a spell has 20 filled beats, and fills over half of those that it spans" {
-  steady = List.filled_by(20, at => at)
-  expect longest_spell(hits_on([-30] + steady + [24, 25]))?.size == 20
-  expect longest_spell(hits_on(steady[1..])) is none
-  expect longest_spell(hits_on(steady.map(beat => 3 * beat))) is none
-}
