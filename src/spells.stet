@@ -1,4 +1,4 @@
-// A spell is a long, steady stretch of a schedule's filled beats.
+// A spell is a long, steady series of a schedule's filled beats.
 //
 // A job that was moved leaves most of each schedule's beats empty, and on round minutes it may fill
 // no more than chance would overall. So its longest spell is also judged apart from the rest.
