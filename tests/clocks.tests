@@ -62,7 +62,7 @@ test "unrelated events are hardly ever a rhythm by any clock whose step is given
   expect alarms == 0
 }
 
-test "a rhythm is found by any clock, with the tolerance that the README gives" (seed: u8) {
+test "a rhythm is found by any clock, with the tolerance that LIMITS.md gives" (seed: u8) {
   set_time_limit(120s)
 
   var rng = random.new(seed)
